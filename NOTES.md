@@ -1,0 +1,45 @@
+# Notes
+
+## Open questions
+- **May the coordinator touch a leader's walk?** The brief only says that leaders change their own. Here the coordinator can't edit one, but can take it off a night. Otherwise a leader who is ill, or has left, would go on counting as cover.
+- **May a night with long gaps be approved?** Here it may, after a warning, since a few teams can't always cover a long beach.
+- **Does a resting team watch its marker?** Here it does, for the whole rest, and it watches no other.
+- **Are the markers evenly spaced?** Here they are, and they're numbered without a break.
+
+## Who may do what
+A plan shows when the beach is unwatched, which is just what an egg poacher wants to know. So an account alone shows nothing.
+
+| Who | May |
+|-|-|
+| A visitor | Sign in, or create an account |
+| Someone waiting to be let in | See and change their own name and password |
+| A volunteer | Also see the beach and every night, and preview another start for any walk |
+| A patrol leader | Also plan walks, and change, copy or remove their own |
+| A coordinator | Also describe the beach, open and cancel nights, set their hours and limit, approve them, remove any walk, and invite people, let them in or disable them |
+
+## Rules that must always hold
+1. Nobody sees the beach or a plan until a coordinator has let them in.
+2. A marker's gaps run between passes by any team. The first begins at the night's start, and the last runs to its end.
+3. Every gap that's longer than the night's limit is shaded, and no other is.
+4. Only a leader or a coordinator plans a walk, and only in their own name.
+5. Nobody changes someone else's walk. Only its leader or a coordinator removes it.
+6. Any change to a night's walks, hours, limit or beach removes its approval.
+7. Only a coordinator describes the beach, opens or cancels a night, sets its hours and limit, or approves it.
+8. A coordinator approves only the plan that they were looking at.
+9. A preview changes nothing until the walk's leader saves it.
+10. Every walk belongs to an open night, and stays between that night's first and last markers.
+11. A night that has ended never changes.
+
+## Other rules
+- Times are Costa Rica's, whatever the device says. A night is named for its evening, and a time before noon means the next morning.
+- Each pass is rounded to the nearest minute, from the whole distance walked so far, so rounding doesn't add up.
+- A gap that's exactly as long as the limit is within it.
+- A team is on the beach from its start until the end of its last rest.
+- A walk may begin before the night or run past it, but passes outside the night's hours don't count. A walk is refused if it misses those hours altogether, or runs past noon.
+- A team has one walk a night, so two walks on a night can't share a team's name.
+- Saving something as it already was is no change, and keeps the approval.
+- A night with no walks can't be approved, and one with walks can't be canceled.
+- A change to the beach applies to every night that hasn't ended. It's refused if a walk on one of them would be left off the beach.
+- Opening a run of nights leaves alone any that are open already. Copying a walk to several nights does all of them or none.
+- The best start is the one, within two hours either way in steps of five minutes, that leaves the least time over the limit, added up over all markers. Of equals, it's the smallest move, and then the earlier.
+- A beach has up to 400 markers and 12 landmarks, a night up to 12 walks, and a walk up to 40 stops. Up to 31 nights are opened at once, no more than a year ahead.
