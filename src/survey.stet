@@ -1,0 +1,46 @@
+// The coordinator's description of the beach.
+import calls { Edit }
+import server/backend { Staff, User }
+import ../share/beach { Beach, max_landmarks, max_markers }
+import ./access
+import ./state { State }
+
+// This is none until a coordinator has described the beach.
+export query current(user: User, db: State) -> Beach? { access.current_beach(db, user) }
+
+// allow(mass-assignment): a coordinator sets every field of the beach.
+export mutation describe(_: Staff, edit db: State, change: Edit<Beach?>) -> Beach? {
+  described = change.over(db.beach) else fail calls.invalid("Describe the beach first.")
+  check_markers(described)
+  check_landmarks(described)
+  db.beach = described
+  described
+}
+
+fn check_markers(described: Beach) {
+  if described.marker_count() < 2 {
+    fail calls.invalid("The last marker has to come after the first.", field: "last_marker")
+  }
+
+  if described.marker_count() > max_markers {
+    fail calls.invalid("A beach can have up to {max_markers} markers.", field: "last_marker")
+  }
+}
+
+fn check_landmarks(described: Beach) {
+  landmarks = described.landmarks
+  if landmarks.size > max_landmarks {
+    fail calls.invalid("A beach can have up to {max_landmarks} landmarks.")
+  }
+
+  for i, landmark in landmarks {
+    field = "landmarks[{i}].marker"
+    if not described.has(landmark.marker) {
+      fail calls.invalid("The beach has no marker {landmark.marker}.", field: field)
+    }
+
+    if landmarks[..i].any(other => other.marker == landmark.marker or other.id == landmark.id) {
+      fail calls.invalid("That landmark is listed already.", field: field)
+    }
+  }
+}
