@@ -6,7 +6,9 @@ import ./access
 import ./state { State }
 
 // This is none until a coordinator has described the beach.
-export query current(user: User, db: State) -> Beach? { access.current_beach(db, user) }
+export query current(user: User, db: State) -> Beach? {
+  access.current_beach(db, access.viewer(user))
+}
 
 // allow(mass-assignment): a coordinator sets every field of the beach.
 export mutation describe(_: Staff, edit db: State, change: Edit<Beach?>) -> Beach? {

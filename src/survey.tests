@@ -1,7 +1,7 @@
 import test_tabs
 import server/scenarios
 import ../share/beach { Landmark }
-import ./account { joined, signed_in }
+import ./account { as_coordinator, joined }
 import ./main { play }
 
 with scenarios
@@ -11,7 +11,7 @@ pub const short_beach = Beach { name: "Playa Baula", first_marker: 1, last_marke
 
 test "a coordinator describes the beach, and is told of a landmark that's off it" with test_tabs {
   play(() => {
-    coordinator = signed_in("admin")
+    coordinator = as_coordinator()
     tab = coordinator.open_tab("/")
     tab.type("Name of the beach", "Playa Baula")
     tab.type("First marker", "1")
@@ -32,7 +32,7 @@ test "a coordinator describes the beach, and is told of a landmark that's off it
 
 test "a beach that makes no sense is refused" {
   play(() => {
-    coordinator = signed_in("admin")
+    coordinator = as_coordinator()
     station = Landmark { id: 1, marker: 2, name: "Station" }
     for (wrong, reason) in [
       (Beach { ..short_beach, last_marker: 1 }, "The last marker has to come after the first."),

@@ -1,6 +1,7 @@
 // The page. Each screen is a view with an address. To add one, write it in a file of its own and
 // import that file here.
 import calls { CallError }
+import icons { Icon }
 import site
 import ./layout { Layout }
 import ./account_screen
@@ -9,7 +10,6 @@ import ./people_screen
 import ./reset_screens
 import ./sign_in { SignInForm }
 
-// The page's settings, which an ordinary app leaves as they are.
 const config = site.Config {}
 
 // This takes a screen's place if there's no such address, or if a query that the screen awaits is
@@ -17,9 +17,31 @@ const config = site.Config {}
 view ErrorPage(error: CallError) at else in Layout {
   // If a session has just ended, the layout is already offering a sign-in.
   if error.kind is :signed_out and not Server.session_ended {
-    <SignInForm/>
+    <main class="shore"><SignInForm/></main>
+  } else if error.code == "waiting" {
+    <main class="shore"><WaitingRoom message={error.message}/></main>
   } else {
-    <h1>{error.message}</h1>
-    <a href="/">"Go to the list"</a>
+    <main class="flow narrow">
+      <h1>{error.message}</h1>
+      <a href="/">"Go to the nights"</a>
+    </main>
   }
+}
+
+view WaitingRoom(message: Str) {
+  // This brings the screen that they asked for as soon as they're let in.
+  task live { await Server.follow_changes() }
+
+  <div class="card stack sign-in">
+    <hgroup>
+      <Icon name={icons.turtle} class="emblem"/>
+      <h1>"Nearly there"</h1>
+      <p>{message}</p>
+    </hgroup>
+    <p>
+      "Tell your coordinator that you've joined. The plans will appear here once they've let you in."
+    </p>
+    <a class="button" href="/account">"Change your name or password"</a>
+    <button on.click={Server.sign_out("/")}>"Sign out"</button>
+  </div>
 }

@@ -1,11 +1,12 @@
 // Where a coordinator describes the beach.
 import editing { Draft }
 import icons { Icon }
+import widgets/toasts
 import ../../share/beach { Beach, Landmark, max_landmarks }
 import ../../src/survey
-import ./layout { Field, Layout }
+import ./layout { Field, Shell }
 
-view BeachScreen() at "/" in Layout {
+view BeachScreen() at "/" in Shell {
   live saved = await Server.survey.current()
   var draft = Draft.of(@saved)
 
@@ -15,13 +16,15 @@ view BeachScreen() at "/" in Layout {
       <h1>"The beach"</h1>
       <p>"Walks are planned from one numbered marker to another."</p>
     </hgroup>
-    <button on.click={Server.sign_out("/")}>"Sign out"</button>
   </header>
   <form
     class="card settings"
     edits={edit @draft}
     key={1}
-    on.submit={await Server.survey.describe(form)}
+    on.submit={
+      await Server.survey.describe(form)
+      toasts.show("The beach is saved.", kind: :success)
+    }
   >
     <Field label="Name of the beach" value={edit @draft.name} required/>
     <div class="fields">
