@@ -1,19 +1,25 @@
 // What the server saves, and the rules that it follows. Rows are held in memory, and each change is
 // synced to a log on disk before the reply is sent.
+import time { Date }
 import server/members
 import server/saved_state
 import server/store
 import ../share/beach { Beach }
 import ../share/roles { Role }
+import ../share/terms { Terms }
 
 // A form shows the message that follows each `where`.
 pub type UserName = Text
   where not it.is_blank() and it.char_count() <= 100, "Enter a name of up to 100 characters."
 
+// Each night has its own copy of the beach, so that moving the markers doesn't rewrite the past.
+pub data Night { beach: Beach, terms: Terms }
+
 pub type State {
   // By user id. Show these to others, and not email addresses.
   pub names: store.Table<Text, UserName> = store.Table(),
   pub beach: Beach? = none,
+  pub nights: store.Table<Date, Night> = store.Table(),
 }
 
 pub State is store.Tables
@@ -38,17 +44,35 @@ pub State is saved_state.Stored {
   // This runs after every change, whichever mutation, job or sign-up made it. If a rule is broken,
   // nothing is saved.
   fn rules(before: State, after: State, edit tx: saved_state.Tx) {
-    State { names, beach } = after
+    State { names, beach, nights } = after
+    is_coordinator = tx.role >= Role.coordinator.rank
 
     only_own_name = names.all_changes(before.names, (member_id, _, _) => member_id == tx.user_id)
-    tx.guard_rule(
-      "only a coordinator can set someone else's name",
-      only_own_name or tx.role >= Role.coordinator.rank,
-    )
+    tx.guard_rule("only a coordinator can set someone else's name", only_own_name or is_coordinator)
 
-    tx.guard_rule(
+    kept_beach = tx.keeps_rule(
       "only a coordinator can describe the beach",
-      beach == before.beach or tx.role >= Role.coordinator.rank,
+      is_coordinator or beach == before.beach,
     )
+    proved require kept_beach
+
+    same_settings = nights.all_changes(before.nights, (_, was, now) => {
+      was?.terms == now?.terms and was?.beach == now?.beach
+    })
+
+    kept_settings = tx.keeps_rule(
+      "only a coordinator can open, set or cancel a night",
+      is_coordinator or same_settings,
+    )
+    proved require kept_settings
+
+    past_is_fixed =
+      nights.all_changes(before.nights, (date, _, _) => not before.has_ended(date, tx.now))
+    kept_past = tx.keeps_rule("a night that has ended never changes", past_is_fixed)
+    proved require kept_past
   }
+}
+
+fn State.has_ended(self, date: Date, now: Moment) -> Bool {
+  @nights.get(date) is some(night) and night.terms.have_ended(date, now)
 }

@@ -1,9 +1,10 @@
 // The coordinator's description of the beach.
 import calls { Edit }
-import server/backend { Staff, User }
+import time { Date }
+import server/backend { Staff, Tx, User }
 import ../share/beach { Beach, max_landmarks, max_markers }
 import ./access
-import ./state { State }
+import ./state { Night, State }
 
 // This is none until a coordinator has described the beach.
 export query current(user: User, db: State) -> Beach? {
@@ -11,12 +12,20 @@ export query current(user: User, db: State) -> Beach? {
 }
 
 // allow(mass-assignment): a coordinator sets every field of the beach.
-export mutation describe(_: Staff, edit db: State, change: Edit<Beach?>) -> Beach? {
+export mutation describe(_: Staff, edit db: State, edit tx: Tx, change: Edit<Beach?>) -> Beach? {
   described = change.over(db.beach) else fail calls.invalid("Describe the beach first.")
   check_markers(described)
   check_landmarks(described)
   db.beach = described
+  for date in db.nights.all().keys() { move_night(edit db, edit tx, date, described) }
   described
+}
+
+// A night that's over keeps the beach that it was walked on.
+fn move_night(edit db: State, edit tx: Tx, date: Date, described: Beach) {
+  night = db.nights.get(date) else return
+  if night.terms.have_ended(date, tx.now) or night.beach == described { return }
+  db.nights.put(date, Night { beach: described, terms: night.terms })
 }
 
 fn check_markers(described: Beach) {

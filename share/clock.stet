@@ -1,0 +1,47 @@
+// Time on the beach. A night crosses midnight, so its times are counted in minutes from noon on the
+// day that it begins. 20:00 is minute 480, and 04:00 the next morning is minute 960.
+import time { Date, TimeOfDay }
+
+pub const minutes_a_day = 1_440
+const noon = 720
+
+// Costa Rica keeps this offset all year.
+const behind_utc = 6h
+
+pub fn minute_of(time_of_day: TimeOfDay) -> Int {
+  claim 0 <= result < minutes_a_day
+
+  (time_of_day.hour * 60 + time_of_day.minute + noon) % minutes_a_day
+}
+
+pub fn time_at(minute: Int) -> TimeOfDay {
+  TimeOfDay.from_ms_since_midnight((minute + noon) * 60_000)
+}
+
+pub fn moment(night: Date, minute: Int) -> Moment {
+  night.start_of_day() + behind_utc + 1m * (noon + minute)
+}
+
+pub fn local_date(now: Moment) -> Date { time.date(now - behind_utc) }
+pub fn local_time(now: Moment) -> TimeOfDay { time.time_of_day(now - behind_utc) }
+
+// As in "04:05".
+pub fn label(minute: Int) -> Text {
+  shown = time_at(minute)
+  "{shown.hour.zero_pad(2)}:{shown.minute.zero_pad(2)}"
+}
+
+// As in "1 h 5 min".
+pub fn length(minutes: Int) -> Text {
+  match (minutes / 60, minutes % 60) {
+    (0, rest) => "{rest} min"
+    (hours, 0) => "{hours} h"
+    (hours, rest) => "{hours} h {rest} min"
+  }
+}
+
+// A stretch of a night, from one minute to another.
+pub data Span { from: Int, to: Int }
+
+pub fn Span.minutes(self) -> Int { @to - @from }
+pub fn Span.label(self) -> Text { "{label(@from)}–{label(@to)}" }

@@ -1,0 +1,18 @@
+pub fn at(text: Str) -> TimeOfDay { TimeOfDay.parse(text) else panic("not a time") }
+pub fn march(day: Int) -> Date { Date.of(2027, 3, day) else panic("not in March") }
+
+expect minute_of(at("12:00")) == 0 and minute_of(at("11:59")) == 1_439
+expect minute_of(at("23:59")) + 1 == minute_of(at("00:00"))
+expect Span { from: 480, to: 965 }.label() == "20:00–04:05"
+expect [0, 45, 60, 125].map(length) == ["0 min", "45 min", "1 h", "2 h 5 min"]
+
+test "a minute reads back from its time of day" {
+  for minute in 0..minutes_a_day { expect minute_of(time_at(minute)) == minute }
+}
+
+test "the small hours belong to the evening before, in Costa Rica's time" {
+  expect "{moment(march(1), minute_of(at("04:00")))}" == "2027-03-02T10:00:00.000Z"
+
+  evening = moment(march(1), minute_of(at("20:00")))
+  expect local_date(evening) == march(1) and local_time(evening) == at("20:00")
+}

@@ -1,0 +1,22 @@
+// What the coordinator asks of a night.
+import json { Json }
+import time { Date, TimeOfDay }
+import ./clock { Span }
+
+pub type Limit = Int where 1 <= it <= 1_440, "Enter a limit from 1 to 1440 minutes."
+
+pub data Terms {
+  starts: TimeOfDay,
+  ends: TimeOfDay,
+  limit: Limit,  // the most minutes that a marker should go unvisited
+}
+
+pub Terms is Json
+
+pub fn Terms.hours(self) -> Span {
+  Span { from: clock.minute_of(@starts), to: clock.minute_of(@ends) }
+}
+
+pub fn Terms.have_ended(self, night: Date, now: Moment) -> Bool {
+  now >= clock.moment(night, @hours().to)
+}

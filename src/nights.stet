@@ -1,0 +1,80 @@
+// The nights that everyone looks at, and what the coordinator does to them.
+import calls { Edit }
+import time { Date }
+import server/backend { Now, Staff, Tx, User }
+import ../share/beach { Beach }
+import ../share/clock
+import ../share/terms { Terms }
+import ./access { Viewer }
+import ./state { Night, State }
+
+pub type NightCount = Int where 1 <= it <= 31, "Open from 1 to 31 nights at a time."
+
+const max_days_ahead = 366
+
+// All that's planned for one night.
+pub data Plan { key date: Date, beach: Beach, terms: Terms, has_ended: Bool }
+
+pub fn plan_of(db: State, viewer: Viewer, date: Date, now: Moment) -> Plan? {
+  night = try access.night(db, viewer, date)
+  Plan {
+    date,
+    beach: night.beach,
+    terms: night.terms,
+    has_ended: night.terms.have_ended(date, now),
+  }
+}
+
+export query plan(user: User, db: State, now: Now, date: Date) -> Plan {
+  plan_of(db, access.viewer(user), date, now) else fail access.no_such_night()
+}
+
+// Returns how many of these nights weren't open already.
+// allow(mass-assignment): a coordinator sets all of a night's terms.
+export mutation open(
+  _: Staff,
+  edit db: State,
+  edit tx: Tx,
+  first: Date,
+  count: NightCount,
+  terms: Terms,
+) -> Int {
+  beach = copy (db.beach else fail calls.invalid("Describe the beach before you open a night."))
+  check_terms(terms, first, tx.now)
+  if time.days_between(clock.local_date(tx.now), first) + count > max_days_ahead {
+    fail calls.invalid("Nights can be opened up to a year ahead.", field: "first")
+  }
+
+  last = first.plus_days(count - 1) else panic("it's within a year")
+  dates = first.through(last).filter(date => not db.nights.has(date))
+  for date in dates { db.nights.insert(date, Night { beach, terms }) }
+  dates.size
+}
+
+// allow(mass-assignment): a coordinator sets all of a night's terms.
+export mutation set_terms(
+  _: Staff,
+  edit db: State,
+  edit tx: Tx,
+  date: Date,
+  change: Edit<Terms>,
+) -> Terms {
+  night = access.night_to_change(db, tx, date)
+  terms = change.over(night.terms)
+  check_terms(terms, date, tx.now)
+  if terms != night.terms { db.nights.put(date, Night { beach: night.beach, terms }) }
+  terms
+}
+
+export mutation cancel(_: Staff, edit db: State, edit tx: Tx, date: Date) {
+  _ = access.night_to_change(db, tx, date)
+  db.nights.remove(date)
+}
+
+fn check_terms(terms: Terms, date: Date, now: Moment) {
+  if terms.hours().minutes() <= 0 {
+    fail calls.invalid("A night has to end after it starts, and before noon.", field: "ends")
+  }
+
+  if terms.have_ended(date, now) { fail calls.invalid("That night would be over already.") }
+}
