@@ -33,3 +33,11 @@ pub fn Beach.meters(self) -> Int { (@last_marker - @first_marker) * @spacing }
 pub fn Beach.landmark_at(self, marker: Int) -> Text? {
   @landmarks.first_where(landmark => landmark.marker == marker)?.name
 }
+
+pub fn Beach.markers(self) -> List<Marker> {
+  claim every marker: Marker { result.has(marker) == @has(marker) }
+
+  var markers = List<Marker>()
+  for marker in @first_marker..=@last_marker { markers.push(marker) }
+  markers
+}

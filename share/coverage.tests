@@ -1,0 +1,94 @@
+import ./clock { at }
+import ./walk { Walk, walk_of }
+
+const five_markers = Beach { name: "Playa Baula", first_marker: 1, last_marker: 5, spacing: 500 }
+
+fn two_hours(limit: Int) -> Terms { Terms { starts: at("23:00"), ends: at("01:00"), limit } }
+fn legs_of(walks: [Walk]) -> List<Leg> { walks.flat_map(planned => planned.legs(500)) }
+
+fn gap_labels(marker: Marker, walks: [Walk]) -> List<Text> {
+  gaps_at(marker, legs_of(walks), two_hours(60).hours()).map(span => span.label())
+}
+
+test "with no walks, each marker has one gap, of the whole night" {
+  expect gap_labels(3, []) == ["23:00–01:00"]
+  measured = measure(five_markers, two_hours(45), [])
+  expect measured.markers_over == 5 and measured.minutes_over == 5 * 75
+}
+
+test "gaps run between passes by any team, from the night's start and to its end" {
+  north = walk_of("North", "23:00", 1, [(5, 20), (1, 0)])
+  south = walk_of("South", "23:30", 5, [(1, 0)])
+  expect gap_labels(3, [north]) == ["23:00–23:20", "23:20–00:20", "00:20–01:00"]
+  expect gap_labels(3, [north, south])
+    == ["23:00–23:20", "23:20–23:50", "23:50–00:20", "00:20–01:00"]
+}
+
+test "a pass during another team's rest doesn't cut the rest short" {
+  resting = walk_of("North", "23:00", 3, [(3, 90)])
+  expect gap_labels(3, [resting, walk_of("South", "23:00", 1, [(5, 0)])]) == ["00:30–01:00"]
+}
+
+test "passes outside the night's hours don't count" {
+  walks = [walk_of("Early", "22:30", 1, [(5, 0)]), walk_of("Late", "00:55", 1, [(5, 0)])]
+  expect gap_labels(2, walks) == ["23:00–01:00"]
+}
+
+test "a gap that's exactly as long as the limit is within it" {
+  legs = legs_of([walk_of("North", "23:40", 1, [(5, 0)])])
+  expect measure(five_markers, two_hours(80), legs).markers_over == 0
+
+  measured = measure(five_markers, two_hours(79), legs)
+  expect measured.long_gaps.map(gap => "{gap.marker}: {gap.span.label()}")
+    == ["1: 23:40–01:00", "5: 23:00–00:20"]
+  expect measured.minutes_over == 2 and measured.longest?.marker == 1
+}
+
+// ## Against a model that moves each team a minute at a time
+
+type Sketch { start: u8, start_marker: u8, stops: List<(u8, u8)> }
+
+fn sketched(sketch: Sketch) -> Walk {
+  stops = sketch.stops.map(((marker, rest)) => (1 + Int(marker % 5), Int(rest % 25)))
+  walk_of("Team", clock.label(560 + Int(sketch.start)), 1 + Int(sketch.start_marker % 5), stops)
+}
+
+// Each marker and minute at which this team is there. It covers 50 meters a minute.
+fn footprints(planned: Walk) -> List<(Int, Int)> {
+  var prints = List<(Int, Int)>()
+  var meters: Int = planned.start_marker * 500, minute = clock.minute_of(planned.start)
+  for stop in planned.stops {
+    while meters != stop.marker * 500 {
+      if meters % 500 == 0 { prints.push((meters / 500, minute)) }
+      meters += if meters < stop.marker * 500 { 50 } else { -50 }
+      minute += 1
+    }
+
+    for rested in 0..=stop.rest { prints.push((meters / 500, minute + rested)) }
+    minute += stop.rest
+  }
+
+  prints
+}
+
+test "the long gaps are those that a watcher at each marker would count" (
+  sketches: List<Sketch>,
+  limit_seed: u8,
+) {
+  (walks, limit) = (sketches.map(sketched), 1 + Int(limit_seed % 60))
+  prints = Set.of(walks.flat_map(footprints))
+  var expected = List<Gap>()
+  for marker in 1..=5 {
+    var last_seen = 660
+    for minute in 660..=780 {
+      if minute < 780 and not prints.has((marker, minute)) { continue }
+      if minute - last_seen > limit {
+        expected.push(Gap { marker, span: Span { from: last_seen, to: minute } })
+      }
+
+      last_seen = minute
+    }
+  }
+
+  expect long_gaps(five_markers, two_hours(limit), legs_of(walks)) == expected
+}
