@@ -25,6 +25,9 @@ pub fn moment(night: Date, minute: Int) -> Moment {
 pub fn local_date(now: Moment) -> Date { time.date(now - behind_utc) }
 pub fn local_time(now: Moment) -> TimeOfDay { time.time_of_day(now - behind_utc) }
 
+// As in "March 1".
+pub fn date_label(date: Date) -> Text { "{time.month_names[date.month - 1]} {date.day}" }
+
 // As in "04:05".
 pub fn label(minute: Int) -> Text {
   shown = time_at(minute)

@@ -3,25 +3,37 @@
 import calls { CallError }
 import time { Date }
 import server/backend { Tx, User }
+import server/private_rows { Private }
 import ../share/beach { Beach }
 import ../share/roles { Role }
+import ../share/walk { Walk }
 import ./state { Night, State }
 
 // Someone who has been let in. Only this module can make one, so a query can't skip the check.
-pub check Viewer { pub readonly id: Text }
+pub check Viewer { pub readonly id: Text, pub readonly rank: Int }
 
-pub fn viewer(user: User) -> Viewer {
-  claim succeeds == (user.role > Role.waiting.rank)
+pub fn viewer(user: User) -> Viewer { admit(user.id, user.role) }
 
-  if user.role < Role.volunteer.rank {
+// Whoever is making this change.
+pub fn editor(tx: Tx) -> Viewer { admit(tx.user_id, tx.role) }
+
+fn admit(id: Str, rank: Int) -> Viewer {
+  claim succeeds == (rank > Role.waiting.rank)
+
+  if rank < Role.volunteer.rank {
     fail calls.forbidden("A coordinator hasn't let you in yet.").with_code("waiting")
   }
 
-  Viewer { id: user.id }
+  Viewer { id, rank }
 }
 
 pub fn may_lead(rank: Int) -> Bool { rank >= Role.leader.rank }
 pub fn may_coordinate(rank: Int) -> Bool { rank >= Role.coordinator.rank }
+
+// Everyone who has been let in may read every private row, and nobody else may read any.
+pub fn unseal<T: Copy + Owned>(_viewer: Viewer, stored: Private<T>) -> T {
+  stored.read(private_rows.read_as(stored.owner)) else panic("the reader is its owner's")
+}
 
 pub fn current_beach(db: State, _viewer: Viewer) -> Beach? { db.beach }
 
@@ -43,4 +55,38 @@ pub fn night_to_change(db: State, tx: Tx, date: Date) -> Night {
   }
 
   saved
+}
+
+// ## Walks
+
+pub data OwnedWalk { id: Text, leader_id: Text, walk: Walk }
+
+// In the order that they were added.
+pub fn walks(db: State, viewer: Viewer, date: Date) -> List<OwnedWalk> {
+  db.walks.all().under(date).map(row => OwnedWalk {
+    id: row.key().1,
+    leader_id: row.value().owner,
+    walk: unseal(viewer, row.value()),
+  })
+}
+
+pub type WalkAction = change | remove
+
+// The page's buttons come from this too, so it offers only what the server would allow.
+pub fn may(viewer: Viewer, action: WalkAction, leader_id: Str) -> Bool {
+  is_theirs = viewer.id == leader_id and may_lead(viewer.rank)
+  is_theirs or (action is :remove and may_coordinate(viewer.rank))
+}
+
+pub fn walk_to(action: WalkAction, db: State, tx: Tx, date: Date, id: Str) -> Walk {
+  caller = editor(tx)
+  stored = db.walks.get((date, id)) else fail calls.not_found("That walk has been removed.")
+  if not may(caller, action, stored.owner) {
+    fail calls.forbidden(match action {
+      :change => "Only its own leader can change a walk."
+      :remove => "Only its own leader or a coordinator can remove a walk."
+    })
+  }
+
+  unseal(caller, stored)
 }

@@ -1,28 +1,53 @@
 // The nights that everyone looks at, and what the coordinator does to them.
 import calls { Edit }
 import time { Date }
+import unicode
 import server/backend { Now, Staff, Tx, User }
 import ../share/beach { Beach }
 import ../share/clock
 import ../share/terms { Terms }
+import ../share/walk { Walk }
 import ./access { Viewer }
+import ./account
 import ./state { Night, State }
 
 pub type NightCount = Int where 1 <= it <= 31, "Open from 1 to 31 nights at a time."
 
 const max_days_ahead = 366
 
-// All that's planned for one night.
-pub data Plan { key date: Date, beach: Beach, terms: Terms, has_ended: Bool }
+pub data PlannedWalk {
+  key id: Text,
+  leader: Text,
+  walk: Walk,
+  is_mine: Bool,
+  may_change: Bool,
+  may_remove: Bool,
+}
 
-pub fn plan_of(db: State, viewer: Viewer, date: Date, now: Moment) -> Plan? {
+// All that's planned for one night. Its walks are in order of their teams' names, so that a team
+// tends to keep its color from night to night.
+pub data Plan {
+  key date: Date,
+  beach: Beach,
+  terms: Terms,
+  walks: List<PlannedWalk>,
+  has_ended: Bool,
+}
+
+fn plan_of(db: State, viewer: Viewer, date: Date, now: Moment) -> Plan? {
   night = try access.night(db, viewer, date)
-  Plan {
-    date,
-    beach: night.beach,
-    terms: night.terms,
-    has_ended: night.terms.have_ended(date, now),
-  }
+  has_ended = night.terms.have_ended(date, now)
+  var walks = access.walks(db, viewer, date).map(owned => PlannedWalk {
+    id: owned.id,
+    leader: account.name_of(db, owned.leader_id),
+    walk: owned.walk,
+    is_mine: owned.leader_id == viewer.id,
+    may_change: not has_ended and access.may(viewer, :change, owned.leader_id),
+    may_remove: not has_ended and access.may(viewer, :remove, owned.leader_id),
+  })
+
+  walks.sort_by(planned => unicode.name_key(planned.walk.team))
+  Plan { date, beach: night.beach, terms: night.terms, walks, has_ended }
 }
 
 export query plan(user: User, db: State, now: Now, date: Date) -> Plan {
@@ -68,6 +93,10 @@ export mutation set_terms(
 
 export mutation cancel(_: Staff, edit db: State, edit tx: Tx, date: Date) {
   _ = access.night_to_change(db, tx, date)
+  if db.walks.count_under(date) > 0 {
+    fail calls.invalid("Remove this night's walks before you cancel it.")
+  }
+
   db.nights.remove(date)
 }
 

@@ -8,6 +8,7 @@ import ./people
 import ./reset
 import ./state { database }
 import ./survey
+import ./walks
 
 pub fn config() -> http.Config {
   http.Config {
@@ -22,6 +23,7 @@ pub fn add(edit router: backend.Router) {
   people.add_routes(edit router)
   reset.add_routes(edit router)
   survey.add_routes(edit router)
+  walks.add_routes(edit router)
   backend.add_sign_out(edit router, database)
   router.background(() => account_mail.send_codes(database))
   router.background(() => account_mail.send_links(database))

@@ -2,11 +2,13 @@
 // synced to a log on disk before the reply is sent.
 import time { Date }
 import server/members
+import server/private_rows { Private }
 import server/saved_state
 import server/store
 import ../share/beach { Beach }
 import ../share/roles { Role }
 import ../share/terms { Terms }
+import ../share/walk { Walk }
 
 // A form shows the message that follows each `where`.
 pub type UserName = Text
@@ -20,6 +22,9 @@ pub type State {
   pub names: store.Table<Text, UserName> = store.Table(),
   pub beach: Beach? = none,
   pub nights: store.Table<Date, Night> = store.Table(),
+
+  // By night and id. A walk's owner is its leader.
+  pub walks: store.Table<(Date, Text), Private<Walk>> = store.Table(),
 }
 
 pub State is store.Tables
@@ -44,7 +49,7 @@ pub State is saved_state.Stored {
   // This runs after every change, whichever mutation, job or sign-up made it. If a rule is broken,
   // nothing is saved.
   fn rules(before: State, after: State, edit tx: saved_state.Tx) {
-    State { names, beach, nights } = after
+    State { names, beach, nights, walks } = after
     is_coordinator = tx.role >= Role.coordinator.rank
 
     only_own_name = names.all_changes(before.names, (member_id, _, _) => member_id == tx.user_id)
@@ -66,11 +71,48 @@ pub State is saved_state.Stored {
     )
     proved require kept_settings
 
-    past_is_fixed =
-      nights.all_changes(before.nights, (date, _, _) => not before.has_ended(date, tx.now))
+    only_own_walks = walks.all_changes(before.walks, (_, was, now) => {
+      was_theirs = was is none or was?.owner == tx.user_id
+      if now is some(saved) {
+        was_theirs and saved.owner == tx.user_id and tx.role >= Role.leader.rank
+      } else {
+        was_theirs or is_coordinator
+      }
+    })
+
+    kept_own_walks = tx.keeps_rule("leaders change only their own walks", only_own_walks)
+    proved require kept_own_walks
+
+    past_is_fixed = nights.all_changes(
+      before.nights,
+      (date, _, _) => not before.has_ended(date, tx.now),
+    ) and walks.all_changes(before.walks, (key, _, _) => not before.has_ended(key.0, tx.now))
     kept_past = tx.keeps_rule("a night that has ended never changes", past_is_fixed)
     proved require kept_past
   }
+
+  fn invariants(before: State, after: State, edit checks: saved_state.Checks) {
+    State { nights, walks, .. } = after
+
+    // This can be broken by saving a walk, or by changing or canceling its night.
+    saved_walks_fit = walks.all_changes(before.walks, (key, _, now) => {
+      stored = now else return true
+      fits(stored.read(private_rows.read_as(stored.owner)), nights.get(key.0))
+    })
+
+    kept_walks_fit = nights.all_changes(before.nights, (date, _, night) => {
+      walks.all()
+        .under(date)
+        .values()
+        .all(stored => fits(stored.read(private_rows.read_as(stored.owner)), night))
+    })
+
+    checks.guard_rule("a walk stays on its night's beach", saved_walks_fit and kept_walks_fit)
+  }
+}
+
+fn fits(walk: read Walk?, night: Night?) -> Bool {
+  walk is some(planned) and night is some(open) and planned.stays_on(open.beach)
 }
 
 fn State.has_ended(self, date: Date, now: Moment) -> Bool {

@@ -3,6 +3,7 @@
 import ../share/clock { march }
 import ./nights { short_night }
 import ./survey { short_beach }
+import ./walks { north_walk, south_walk }
 
 // Marta is the coordinator, Ana and Beto are leaders, and Vera is a volunteer.
 table role_of(user_id: Str) -> Role {
@@ -13,10 +14,14 @@ table role_of(user_id: Str) -> Role {
 
 fn plain_night() -> Night { Night { beach: short_beach, terms: short_night() } }
 
-// It's noon on March 2, so the first of these nights is over.
+// It's noon on March 2, so the first of these nights is over. Ana has a walk on the first two.
 fn sample_state() -> State {
   var sample = State {}
   for day in 1..=3 { sample.nights.insert(march(day), plain_night()) }
+  for day in 1..=2 {
+    sample.walks.insert((march(day), "first"), Private("ana", north_walk()))
+  }
+
   sample
 }
 
@@ -56,4 +61,35 @@ test "the past" {
   rule = "a night that has ended never changes"
   looser = Night { ..plain_night(), terms: Terms { ..short_night(), limit: 600 } }
   expect broken_rule("marta", db => db.nights.put(march(1), looser)) == rule
+  expect broken_rule("ana", db => put_walk(edit db, 1, each("first", "second"), "ana")) == rule
+}
+
+fn put_walk(edit db: State, day: Int, id: Str, leader_id: Str) {
+  db.walks.put((march(day), id), Private(leader_id, south_walk()))
+}
+
+test "whose walk it is" {
+  rule = "leaders change only their own walks"
+  expect broken_rule("ana", db => put_walk(edit db, 2, "first", "ana")) is none
+  expect broken_rule("beto", db => put_walk(edit db, 2, "second", "beto")) is none
+  expect broken_rule("vera", db => put_walk(edit db, 2, "second", "vera")) == rule
+  expect broken_rule("ana", db => put_walk(edit db, 2, "first", "beto")) == rule
+  for other in ["beto", "marta"] {
+    expect broken_rule(other, db => put_walk(edit db, 2, "second", "ana")) == rule
+    expect broken_rule(other, db => put_walk(edit db, 2, "first", "ana")) == rule
+    expect broken_rule(other, db => put_walk(edit db, 2, "first", other)) == rule
+  }
+
+  expect broken_rule("beto", db => db.walks.remove((march(2), "first"))) == rule
+  expect broken_rule(each("ana", "marta"), db => db.walks.remove((march(2), "first"))) is none
+}
+
+test "walks and their beach" {
+  rule = "a walk stays on its night's beach"
+  shorter = Night { ..plain_night(), beach: Beach { ..short_beach, last_marker: 4 } }
+  astray = Private("ana", Walk { ..north_walk(), start_marker: 0 })
+  expect broken_rule("marta", db => db.nights.put(march(2), shorter)) == rule
+  expect broken_rule("marta", db => db.nights.remove(march(2))) == rule
+  expect broken_rule("ana", db => put_walk(edit db, 9, "first", "ana")) == rule
+  expect broken_rule("ana", db => db.walks.put((march(2), "first"), astray)) == rule
 }

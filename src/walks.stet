@@ -1,0 +1,81 @@
+// What leaders do to their walks.
+import calls { Edit, Seen }
+import time { Date }
+import unicode
+import server/backend { Tx }
+import server/private_rows { Private }
+import ../share/beach { Beach }
+import ../share/walk { Walk, max_stops }
+import ./access
+import ./state { Night, State }
+
+const max_walks = 12
+
+// allow(mass-assignment): a leader sets all of a Walk, and its owner is kept outside it.
+export mutation add(edit db: State, edit tx: Tx, date: Date, walk: Walk) -> Text {
+  night = access.night_to_change(db, tx, date)
+  if db.walks.count_under(date) >= max_walks {
+    fail calls.invalid("A night can have up to {max_walks} walks.")
+  }
+
+  id = tx.new_id()
+  save(edit db, tx, date, night, id, walk)
+  id
+}
+
+// allow(mass-assignment): as for `add`.
+export mutation change(
+  edit db: State,
+  edit tx: Tx,
+  date: Date,
+  id: Text,
+  edited: Edit<Walk>,
+) -> Walk {
+  night = access.night_to_change(db, tx, date)
+  saved = access.walk_to(:change, db, tx, date, id)
+  walk = edited.over(saved)
+  if walk != saved { save(edit db, tx, date, night, id, walk) }
+  walk
+}
+
+// allow(mass-assignment): `seen` is only compared.
+export mutation remove(edit db: State, edit tx: Tx, date: Date, id: Text, seen: Seen<Walk>) {
+  _ = access.night_to_change(db, tx, date)
+  saved = access.walk_to(:remove, db, tx, date, id)
+  seen.check_unchanged(saved)
+  db.walks.remove((date, id))
+}
+
+fn save(edit db: State, tx: Tx, date: Date, night: Night, id: Str, walk: Walk) {
+  check_route(walk, night.beach)
+  if walk.timing_problem(night.beach.spacing, night.terms.hours()) is some(problem) {
+    fail calls.invalid(problem)
+  }
+
+  check_team_is_free(db, tx, date, id, walk.team)
+  db.walks.put((date, id), Private(tx.user_id, walk))
+}
+
+fn check_route(walk: Walk, beach: Beach) {
+  if walk.stops.is_empty() or walk.stops.size > max_stops {
+    fail calls.invalid("A walk needs from 1 to {max_stops} stops.")
+  }
+
+  off_beach = "The markers run from {beach.first_marker} to {beach.last_marker}."
+  if not beach.has(walk.start_marker) { fail calls.invalid(off_beach, field: "start_marker") }
+  for i, stop in walk.stops {
+    if not beach.has(stop.marker) { fail calls.invalid(off_beach, field: "stops[{i}].marker") }
+    if walk.stops[..i].any(other => other.id == stop.id) {
+      fail calls.invalid("A stop is listed twice.")
+    }
+  }
+}
+
+// One team can't be in two places, so a second walk would show cover that isn't there.
+fn check_team_is_free(db: State, tx: Tx, date: Date, id: Str, team: Str) {
+  for other in access.walks(db, access.editor(tx), date) {
+    if other.id != id and unicode.name_key(other.walk.team) == unicode.name_key(team) {
+      fail calls.invalid("{other.walk.team} already has a walk that night.", field: "team")
+    }
+  }
+}

@@ -1,0 +1,172 @@
+import tasks
+import server/scenarios { TestClient, anonymous, kill, start, wait }
+import ../share/clock { at, march }
+import ../share/walk { walk_of }
+import ./account { joined }
+import ./main { play }
+import ./nights { open_season, plan_for }
+import ./people { invited }
+import ./survey { short_beach }
+
+with scenarios
+
+// It passes markers 1 to 5 from 23:00 to 23:40, and is back at marker 3 at midnight.
+pub fn north_walk() -> Walk { walk_of("North", "23:00", 1, [(5, 0), (3, 0)]) }
+
+// It passes markers 5 to 3 from 23:50 to 00:10, and rests there until 00:20.
+pub fn south_walk() -> Walk { walk_of("South", "23:50", 5, [(3, 10)]) }
+
+// Invites a leader, who plans this walk for March 1. Returns them and the walk's id.
+pub fn leading(name: Str, walk: Walk) -> (TestClient, Text) {
+  (leader, _) = invited(name)
+  id = leader.send(Server.walks.add(march(1), walk))
+  (leader, id)
+}
+
+pub fn teams_on(client: TestClient, day: Int) -> List<Text> {
+  plan_for(client, day).walks.map(planned => Text(planned.walk.team))
+}
+
+test "a leader plans a walk, changes it and removes it" {
+  play(() => {
+    (coordinator, (ana, id)) = (open_season(), leading("ana", north_walk()))
+    expect teams_on(coordinator, 1) == ["North"] and teams_on(coordinator, 2).is_empty()
+
+    slower = Walk { ..north_walk(), pace: 2.5 }
+    _ = ana.send(Server.walks.change(march(1), id, Edit.of(north_walk(), slower)))
+    expect plan_for(coordinator, 1).walks[0].walk == slower
+
+    expect coordinator.send(Server.nights.cancel(march(1))) fails e
+      and e.message == "Remove this night's walks before you cancel it."
+    ana.send(Server.walks.remove(march(1), id, Seen.of(slower)))
+    coordinator.send(Server.nights.cancel(march(1)))
+  })
+}
+
+test "only its leader changes a walk, and only they or a coordinator remove it" {
+  play(() => {
+    (coordinator, (ana, id)) = (open_season(), leading("ana", north_walk()))
+    changing = Server.walks.change(march(1), id, Edit.of(north_walk(), south_walk()))
+    removing = Server.walks.remove(march(1), id, Seen.of(north_walk()))
+    for other in [invited("beto").0, invited("vera", :volunteer).0] {
+      offered = copy plan_for(other, 1).walks[0]
+      expect not offered.may_change and not offered.may_remove
+      expect other.send(changing) fails e and e.kind is :forbidden
+      expect other.send(removing) fails e and e.kind is :forbidden
+    }
+
+    expect not plan_for(coordinator, 1).walks[0].may_change
+    expect coordinator.send(changing) fails e
+      and e.message == "Only its own leader can change a walk."
+    coordinator.send(removing)
+    expect ana.send(changing) fails e and e.message == "That walk has been removed."
+  })
+}
+
+test "volunteers, newcomers, visitors and former leaders can't plan" {
+  play(() => {
+    (coordinator, (ana, ana_id)) = (open_season(), invited("ana"))
+    adding = Server.walks.add(march(1), north_walk())
+    expect anonymous().send(adding) fails e and e.kind is :signed_out
+    expect joined("mal").send(adding) fails e and e.kind is :forbidden
+
+    id = ana.send(adding)
+    coordinator.send(Server.people.set_role(ana_id, :volunteer))
+    expect not plan_for(ana, 1).walks[0].may_change
+    expect ana.send(Server.walks.add(march(2), north_walk())) fails e and e.kind is :forbidden
+    expect ana.send(Server.walks.remove(march(1), id, Seen.of(north_walk()))) fails e
+      and e.kind is :forbidden
+  })
+}
+
+test "a walk that can't be right is refused, with the reason" {
+  play(() => {
+    (_, (ana, _)) = (open_season(), leading("ana", north_walk()))
+    stop = south_walk().stops[0]
+    for (wrong, reason) in [
+      (walk_of("South", "23:00", 1, []), "A walk needs from 1 to 40 stops."),
+      (walk_of("South", "23:00", 1, List.filled(41, (1, 1))), "A walk needs from 1 to 40 stops."),
+      (walk_of("South", "23:00", 0, [(5, 0)]), "The markers run from 1 to 5."),
+      (walk_of("South", "23:00", 1, [(6, 0)]), "The markers run from 1 to 5."),
+      (
+        walk_of("South", "11:00", 1, [(5, 0)]),
+        "This walk (11:00–11:40) misses the night's hours (23:00–01:00).",
+      ),
+      (
+        walk_of("South", "23:00", 1, [(5, 600), (1, 600)]),
+        "This walk would run past noon. Check its pace and its rests.",
+      ),
+      (walk_of(" north ", "23:00", 1, [(5, 0)]), "North already has a walk that night."),
+      (Walk { ..south_walk(), stops: [stop, stop] }, "A stop is listed twice."),
+    ] {
+      expect ana.send(Server.walks.add(march(1), wrong)) fails e and e.message == reason
+    }
+  })
+}
+
+test "a walk isn't changed or removed from a screen that's out of date" {
+  play(() => {
+    (coordinator, (ana, id)) = (open_season(), leading("ana", north_walk()))
+    changing = Server.walks.change(march(1), id, Edit.of(north_walk(), Walk {
+      ..north_walk(),
+      start: at("23:10"),
+    }))
+
+    _ = ana.send(changing)
+    expect ana.send(Server.walks.change(march(1), id, Edit.of(north_walk(), south_walk()))) fails e
+      and e.code == "changed_elsewhere"
+    expect coordinator.send(Server.walks.remove(march(1), id, Seen.of(north_walk()))) fails e
+      and e.code == "changed_elsewhere"
+  })
+}
+
+test "the walks of a night that's over stay as they were" {
+  play(() => {
+    (_, (ana, id)) = (open_season(), leading("ana", north_walk()))
+    wait(22h)
+    expect not plan_for(ana, 1).walks[0].may_change and not plan_for(ana, 1).walks[0].may_remove
+    expect ana.send(Server.walks.add(march(1), south_walk())) fails e and e.kind is :forbidden
+    expect ana.send(Server.walks.change(march(1), id, Edit.of(north_walk(), south_walk()))) fails e
+      and e.kind is :forbidden
+    expect ana.send(Server.walks.remove(march(1), id, Seen.of(north_walk()))) fails e
+      and e.kind is :forbidden
+  })
+}
+
+test "the beach can't lose a marker that a coming walk goes to" {
+  play(() => {
+    (coordinator, _) = (open_season(), leading("ana", north_walk()))
+    shorter = Beach { ..short_beach, last_marker: 4 }
+    expect coordinator.send(Server.survey.describe(Edit.of(short_beach, shorter))) fails e
+      and e.message == "North walks beyond those markers on March 1. That walk has to change first."
+  })
+}
+
+test "of three leaders who race for a night's last two places, two succeed" {
+  play(() => {
+    coordinator = open_season()
+    for i in 1..=10 {
+      _ = coordinator.send(Server.walks.add(march(1), Walk { ..north_walk(), team: "Early {i}" }))
+    }
+
+    leaders = ["ana", "beto", "cruz"].map(name => invited(name).0)
+    replies = simulate(only: [], () => tasks.map_index(3, i => {
+      leaders[i].post_call(Server.walks.add(march(1), Walk { ..north_walk(), team: "Late {i}" }))
+    }))
+
+    expect replies.count(reply => reply.status() == 200) == 2
+      and teams_on(coordinator, 1).size == 12
+  })
+}
+
+test "a walk is added once, even if it's sent again after a restart" {
+  play(() => {
+    (_, (ana, _)) = (open_season(), invited("ana"))
+    same_call = ana.with_header("idempotency-key", "first-walk")
+    id = same_call.send(Server.walks.add(march(1), north_walk()))
+    kill()
+    start([])
+    expect same_call.send(Server.walks.add(march(1), north_walk())) == id
+    expect teams_on(ana, 1) == ["North"]
+  })
+}
