@@ -24,6 +24,8 @@ pub data PlannedWalk {
   may_remove: Bool,
 }
 
+pub data Approved { by: Text, at: Moment }
+
 // All that's planned for one night. Its walks are in order of their teams' names, so that a team
 // tends to keep its color from night to night.
 pub data Plan {
@@ -31,10 +33,11 @@ pub data Plan {
   beach: Beach,
   terms: Terms,
   walks: List<PlannedWalk>,
+  approval: Approved?,
   has_ended: Bool,
 }
 
-fn plan_of(db: State, viewer: Viewer, date: Date, now: Moment) -> Plan? {
+pub fn plan_of(db: State, viewer: Viewer, date: Date, now: Moment) -> Plan? {
   night = try access.night(db, viewer, date)
   has_ended = night.terms.have_ended(date, now)
   var walks = access.walks(db, viewer, date).map(owned => PlannedWalk {
@@ -47,7 +50,12 @@ fn plan_of(db: State, viewer: Viewer, date: Date, now: Moment) -> Plan? {
   })
 
   walks.sort_by(planned => unicode.name_key(planned.walk.team))
-  Plan { date, beach: night.beach, terms: night.terms, walks, has_ended }
+  approval = night.approval.map(given => Approved {
+    by: account.name_of(db, given.coordinator_id),
+    at: given.at,
+  })
+
+  Plan { date, beach: night.beach, terms: night.terms, walks, approval, has_ended }
 }
 
 export query plan(user: User, db: State, now: Now, date: Date) -> Plan {
@@ -87,7 +95,10 @@ export mutation set_terms(
   night = access.night_to_change(db, tx, date)
   terms = change.over(night.terms)
   check_terms(terms, date, tx.now)
-  if terms != night.terms { db.nights.put(date, Night { beach: night.beach, terms }) }
+  if terms != night.terms {
+    db.nights.put(date, Night { ..night, terms, approval: none })
+  }
+
   terms
 }
 

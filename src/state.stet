@@ -14,8 +14,10 @@ import ../share/walk { Walk }
 pub type UserName = Text
   where not it.is_blank() and it.char_count() <= 100, "Enter a name of up to 100 characters."
 
+pub data Approval { coordinator_id: Text, at: Moment }
+
 // Each night has its own copy of the beach, so that moving the markers doesn't rewrite the past.
-pub data Night { beach: Beach, terms: Terms }
+pub data Night { beach: Beach, terms: Terms, approval: Approval? = none }
 
 pub type State {
   // By user id. Show these to others, and not email addresses.
@@ -61,10 +63,7 @@ pub State is saved_state.Stored {
     )
     proved require kept_beach
 
-    same_settings = nights.all_changes(before.nights, (_, was, now) => {
-      was?.terms == now?.terms and was?.beach == now?.beach
-    })
-
+    same_settings = nights.all_changes(before.nights, (_, was, now) => have_same_settings(was, now))
     kept_settings = tx.keeps_rule(
       "only a coordinator can open, set or cancel a night",
       is_coordinator or same_settings,
@@ -82,6 +81,27 @@ pub State is saved_state.Stored {
 
     kept_own_walks = tx.keeps_rule("leaders change only their own walks", only_own_walks)
     proved require kept_own_walks
+
+    approved_by_coordinator = nights.all_new_values(
+      before.nights,
+      night => night.approval,
+      approval => {
+        approval is none or (is_coordinator and approval?.coordinator_id == tx.user_id)
+      },
+    )
+    kept_approver = tx.keeps_rule("only a coordinator can approve a night", approved_by_coordinator)
+    proved require kept_approver
+
+    changes_unapprove = walks.all_changes(
+      before.walks,
+      (key, _, _) => nights.get(key.0)?.approval is none,
+    )
+      and nights.all_changes(
+        before.nights,
+        (_, was, now) => now?.approval is none or have_same_settings(was, now),
+      )
+    kept_unapproved = tx.keeps_rule("any change removes a night's approval", changes_unapprove)
+    proved require kept_unapproved
 
     past_is_fixed = nights.all_changes(
       before.nights,
@@ -111,10 +131,18 @@ pub State is saved_state.Stored {
   }
 }
 
+fn have_same_settings(a: Night?, b: Night?) -> Bool {
+  a?.terms == b?.terms and a?.beach == b?.beach
+}
+
 fn fits(walk: read Walk?, night: Night?) -> Bool {
   walk is some(planned) and night is some(open) and planned.stays_on(open.beach)
 }
 
 fn State.has_ended(self, date: Date, now: Moment) -> Bool {
   @nights.get(date) is some(night) and night.terms.have_ended(date, now)
+}
+
+pub fn State.remove_approval(edit self, date: Date) {
+  _ = @nights.update(date, night => { night.approval = none })
 }

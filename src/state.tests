@@ -14,11 +14,16 @@ table role_of(user_id: Str) -> Role {
 
 fn plain_night() -> Night { Night { beach: short_beach, terms: short_night() } }
 
-// It's noon on March 2, so the first of these nights is over. Ana has a walk on the first two.
+fn approved_by(coordinator_id: Str) -> Night {
+  Night { ..plain_night(), approval: Approval { coordinator_id, at: Moment.epoch() } }
+}
+
+// It's noon on March 2, so the first of these nights is over.
 fn sample_state() -> State {
   var sample = State {}
   for day in 1..=3 { sample.nights.insert(march(day), plain_night()) }
-  for day in 1..=2 {
+  sample.nights.insert(march(5), approved_by("marta"))
+  for day in [1, 2, 5] {
     sample.walks.insert((march(day), "first"), Private("ana", north_walk()))
   }
 
@@ -92,4 +97,22 @@ test "walks and their beach" {
   expect broken_rule("marta", db => db.nights.remove(march(2))) == rule
   expect broken_rule("ana", db => put_walk(edit db, 9, "first", "ana")) == rule
   expect broken_rule("ana", db => db.walks.put((march(2), "first"), astray)) == rule
+}
+
+test "who approves" {
+  rule = "only a coordinator can approve a night"
+  expect broken_rule("marta", db => db.nights.put(march(2), approved_by("marta"))) is none
+  expect broken_rule("marta", db => db.nights.put(march(2), approved_by("ana"))) == rule
+  expect broken_rule("ana", db => db.nights.put(march(2), approved_by(each("ana", "marta"))))
+    == rule
+}
+
+test "changes to an approved night" {
+  rule = "any change removes a night's approval"
+  looser = Night { ..approved_by("marta"), terms: Terms { ..short_night(), limit: 600 } }
+  longer = Night { ..approved_by("marta"), beach: Beach { ..short_beach, last_marker: 9 } }
+  expect broken_rule("ana", db => put_walk(edit db, 5, each("first", "second"), "ana")) == rule
+  expect broken_rule("ana", db => db.walks.remove((march(5), "first"))) == rule
+  expect broken_rule("marta", db => db.nights.put(march(5), looser)) == rule
+  expect broken_rule("marta", db => db.nights.put(march(5), longer)) == rule
 }

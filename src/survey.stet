@@ -27,7 +27,7 @@ fn move_night(edit db: State, edit tx: Tx, date: Date, described: Beach) {
   night = db.nights.get(date) else return
   if night.terms.have_ended(date, tx.now) or night.beach == described { return }
   check_walks_stay_on(db, tx, date, described)
-  db.nights.put(date, Night { beach: described, terms: night.terms })
+  db.nights.put(date, Night { ..night, beach: described, approval: none })
 }
 
 fn check_walks_stay_on(db: State, tx: Tx, date: Date, described: Beach) {

@@ -44,6 +44,7 @@ export mutation remove(edit db: State, edit tx: Tx, date: Date, id: Text, seen: 
   saved = access.walk_to(:remove, db, tx, date, id)
   seen.check_unchanged(saved)
   db.walks.remove((date, id))
+  db.remove_approval(date)
 }
 
 fn save(edit db: State, tx: Tx, date: Date, night: Night, id: Str, walk: Walk) {
@@ -54,6 +55,7 @@ fn save(edit db: State, tx: Tx, date: Date, night: Night, id: Str, walk: Walk) {
 
   check_team_is_free(db, tx, date, id, walk.team)
   db.walks.put((date, id), Private(tx.user_id, walk))
+  db.remove_approval(date)
 }
 
 fn check_route(walk: Walk, beach: Beach) {

@@ -1,0 +1,34 @@
+// A coordinator's approval of a night. Any change to the plan removes it (`State.rules`).
+import calls { Seen }
+import server/backend { Staff, Tx }
+import ./access
+import ./nights { Plan }
+import ./state { Approval, Night, State }
+
+// allow(mass-assignment): `seen` is only compared.
+export mutation approve(_: Staff, edit db: State, edit tx: Tx, seen: Seen<Plan>) {
+  (date, night) = (seen.value.date, night_as_seen(db, tx, seen))
+  if db.walks.count_under(date) == 0 { fail calls.invalid("There are no walks to approve yet.") }
+  if night.approval is not none { return }
+  db.nights.put(date, Night {
+    ..night,
+    approval: Approval { coordinator_id: tx.user_id, at: tx.now },
+  })
+}
+
+// allow(mass-assignment): `seen` is only compared.
+export mutation withdraw(_: Staff, edit db: State, edit tx: Tx, seen: Seen<Plan>) {
+  if night_as_seen(db, tx, seen).approval is none { return }
+  db.remove_approval(seen.value.date)
+}
+
+fn night_as_seen(db: State, tx: Tx, seen: Seen<Plan>) -> Night {
+  date = seen.value.date
+  night = access.night_to_change(db, tx, date)
+  current = nights.plan_of(db, access.editor(tx), date, tx.now) else fail access.no_such_night()
+  seen.check_unchanged(
+    current,
+    message: "This night has changed since you saw it. Look at it again first.",
+  )
+  night
+}

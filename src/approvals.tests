@@ -1,0 +1,121 @@
+import calls { Edit }
+import tasks
+import server/scenarios { TestClient, kill, start, wait }
+import ../share/beach { Beach }
+import ../share/clock { at, march }
+import ../share/terms { Terms }
+import ../share/walk { Walk }
+import ./main { play }
+import ./nights { open_season, plan_for, short_night }
+import ./survey { short_beach }
+import ./walks { leading, north_walk, south_walk }
+
+with scenarios
+
+pub fn approve_day(coordinator: TestClient, day: Int) {
+  coordinator.send(Server.approvals.approve(Seen.of(plan_for(coordinator, day))))
+}
+
+pub fn is_approved(client: TestClient, day: Int) -> Bool {
+  plan_for(client, day).approval is not none
+}
+
+type Tweak = add | change | remove | hours | limit | beach | withdraw
+
+test "any change removes that night's approval, and only the beach's reaches another night" {
+  play(() => {
+    (coordinator, (ana, id)) = (open_season(), leading("ana", north_walk()))
+    _ = ana.send(Server.walks.add(march(2), north_walk()))
+    for day in 1..=2 { approve_day(coordinator, day) }
+    expect plan_for(ana, 1).approval?.by == "Coordinator"
+
+    tweak = Tweak.all[each(0..Tweak.all.size)]
+    (walk, terms, date) = (north_walk(), short_night(), march(1))
+    match tweak {
+      :add => _ = ana.send(Server.walks.add(date, south_walk()))
+      :change =>
+        _ = ana.send(Server.walks.change(date, id, Edit.of(walk, Walk { ..walk, team: "Norte" })))
+      :remove => ana.send(Server.walks.remove(date, id, Seen.of(walk)))
+      :hours => _ = coordinator.send(Server.nights.set_terms(date, Edit.of(terms, Terms {
+        ..terms,
+        ends: at("02:00"),
+      })))
+      :limit => _ = coordinator.send(Server.nights.set_terms(date, Edit.of(terms, Terms {
+        ..terms,
+        limit: 61,
+      })))
+      :beach => _ = coordinator.send(Server.survey.describe(Edit.of(short_beach, Beach {
+        ..short_beach,
+        spacing: 400,
+      })))
+      :withdraw => coordinator.send(Server.approvals.withdraw(Seen.of(plan_for(coordinator, 1))))
+    }
+
+    expect not is_approved(ana, 1)
+    expect is_approved(ana, 2) == (tweak != :beach)
+  })
+}
+
+test "an approval outlasts a save that changes nothing, a refused change and a restart" {
+  play(() => {
+    (coordinator, (ana, id)) = (open_season(), leading("ana", north_walk()))
+    approve_day(coordinator, 1)
+    _ = ana.send(Server.walks.change(march(1), id, Edit.of(north_walk(), north_walk())))
+    _ = coordinator.send(Server.nights.set_terms(march(1), Edit.of(short_night(), short_night())))
+    _ = coordinator.send(Server.survey.describe(Edit.of(short_beach, short_beach)))
+    expect ana.send(Server.walks.add(march(1), north_walk())) fails _
+    kill()
+    start([])
+    expect is_approved(ana, 1)
+  })
+}
+
+test "a leader can't approve a night, or withdraw its approval" {
+  play(() => {
+    (coordinator, (ana, _)) = (open_season(), leading("ana", north_walk()))
+    expect approve_day(ana, 1) fails e and e.kind is :forbidden
+    approve_day(coordinator, 1)
+    expect ana.send(Server.approvals.withdraw(Seen.of(plan_for(ana, 1)))) fails e
+      and e.kind is :forbidden
+  })
+}
+
+test "a night isn't approved if it's empty, has changed unseen or is over" {
+  play(() => {
+    (coordinator, (ana, _)) = (open_season(), leading("ana", north_walk()))
+    expect approve_day(coordinator, 2) fails e and e.message == "There are no walks to approve yet."
+
+    seen = Seen.of(plan_for(coordinator, 1))
+    _ = ana.send(Server.walks.add(march(1), south_walk()))
+    expect coordinator.send(Server.approvals.approve(seen)) fails e
+      and e.message.contains("has changed since you saw it")
+
+    wait(22h)
+    expect approve_day(coordinator, 1) fails e and e.message.contains("That night is over")
+  })
+}
+
+test "if an approval races a change, the night ends up unapproved" {
+  play(() => {
+    (coordinator, (ana, _)) = (open_season(), leading("ana", north_walk()))
+    seen = Seen.of(plan_for(coordinator, 1))
+    _ = simulate(only: [], () => tasks.map_index(2, i => {
+      if i == 0 {
+        coordinator.post_call(Server.approvals.approve(seen))
+      } else {
+        ana.post_call(Server.walks.add(march(1), south_walk()))
+      }
+    }))
+
+    expect plan_for(ana, 1).walks.size == 2 and not is_approved(ana, 1)
+  })
+}
+
+test "a crash never leaves a change saved and the approval standing" {
+  play(() => {
+    (coordinator, (ana, _)) = (open_season(), leading("ana", north_walk()))
+    approve_day(coordinator, 1)
+    _ = simulate(() => ana.post_call(Server.walks.add(march(1), south_walk())))
+    expect is_approved(ana, 1) == (plan_for(ana, 1).walks.size == 1)
+  })
+}
