@@ -101,6 +101,8 @@ pub data Coverage {
   minutes_over: Int,  // the time beyond the limit, added up over all the markers
 }
 
+pub fn Coverage.longest_minutes(self) -> Int { @longest?.span.minutes() else 0 }
+
 pub fn measure(beach: Beach, terms: Terms, legs: [Leg]) -> Coverage {
   over = long_gaps(beach, terms, legs)
   Coverage {

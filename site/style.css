@@ -4,6 +4,29 @@
 
 :root { --font-heading: "Iowan Old Style", Charter, Georgia, serif }
 
+/* A chart is dark in either theme, like the beach that it shows. No team is red, as the gaps are. */
+:root { --sky: #0d1733; --sky-text: #b9c5e4; --sky-grid: #ffffff14; --gap: #582a47; --overdue: #b8424f }
+.team-1 { --team: #5cd6f2 }
+.team-2 { --team: #ffd666 }
+.team-3 { --team: #7fe3a2 }
+.team-4 { --team: #c9adff }
+.team-5 { --team: #ffb37a }
+.team-6 { --team: #d5dcec }
+
+.plot { display: block; position: relative; width: 100%; height: 100%; overflow: visible; clip-path: inset(-4px 0) }
+.plot rect { shape-rendering: crispEdges }
+.plot .gap { fill: var(--gap) }
+.plot .overdue { fill: var(--overdue) }
+.plot .outlined { fill: #ffffff59 }
+.plot .walk { fill: none; stroke: var(--team); stroke-width: 2.5; stroke-linejoin: round; stroke-linecap: round; vector-effect: non-scaling-stroke }
+.plot .proposed { stroke-width: 4 }
+.plot .replaced { stroke-width: 1.5; stroke-dasharray: 3 6; opacity: .7 }
+
+@media print {
+  :root { --sky: #fff; --sky-text: #222; --sky-grid: #0002; --gap: #fbdcdc; --overdue: #ee9c9c }
+  .plot .walk { stroke: color-mix(in srgb, var(--team) 55%, black) }
+}
+
 /* Forms */
 .settings { max-width: 44rem }
 .fields { display: grid; grid-template-columns: repeat(auto-fit, minmax(8.5rem, 1fr)); gap: 1rem; align-items: start }

@@ -6,6 +6,7 @@ import site
 import ./layout { Layout }
 import ./account_screen
 import ./beach_screen
+import ./night_screen
 import ./people_screen
 import ./reset_screens
 import ./sign_in { SignInForm }

@@ -1,0 +1,124 @@
+// The chart of distance against time, with its axes, its labels and its key. Its words are HTML
+// that's placed over the plot, so that they stay the same size on any screen.
+import ../../share/beach { Marker }
+import ../../share/clock
+import ../../share/coverage { Gap }
+import ./plot { Line, Picture, Plot }
+
+data Spot { marker: Marker, minute: Int }
+
+pub view Chart(picture: Picture, long_gaps: [Gap]) {
+  var spot: Spot? = none
+  live pointed_gap = if @spot is some(at) { gap_at(picture, at) } else { none }
+
+  <figure class="chart">
+    <div class="chart-area">
+      <TimeAxis picture={picture}/>
+      <MarkerAxis picture={picture}/>
+      <Plot
+        picture={picture}
+        long_gaps={long_gaps}
+        outlined={@pointed_gap}
+        role="img"
+        aria-label="The walks, by marker and time"
+        on.pointermove={@spot = spot_under(picture, event)}
+        on.click={@spot = spot_under(picture, event)}
+        on.pointerleave={if not event.touch { @spot = none }}
+      />
+      for landmark in picture.beach.landmarks {
+        <span class="landmark" style.bottom="{up(picture, landmark.marker)}%">
+          <span>{landmark.name}</span>
+        </span>
+      }
+      for i, line in picture.lines key i {
+        if line.stroke != :replaced { <TeamLabel picture={picture} line={line}/> }
+      }
+    </div>
+    <figcaption>
+      <span class="key gap-key">"Gap longer than {clock.length(picture.terms.limit)}"</span>
+      <span class="key overdue-key">"Its time over the limit"</span>
+      <span class="readout">
+        if @spot is some(at) {
+          {describe(at, @pointed_gap)}
+        } else {
+          "Point at the chart to read any gap."
+        }
+      </span>
+    </figcaption>
+  </figure>
+}
+
+view TimeAxis(picture: Picture) {
+  live hours = picture.terms.hours()
+
+  for minute in ticks(@hours.from, @hours.to, [15, 30, 60, 120, 180]) {
+    <span class="time-tick" style.left="{across(picture, minute)}%">
+      <span>{clock.label(minute)}</span>
+    </span>
+  }
+}
+
+view MarkerAxis(picture: Picture) {
+  <span class="axis-title">"Marker"</span>
+  for marker in ticks(picture.beach.first_marker, picture.beach.last_marker, [
+    1, 2, 5, 10, 20, 50,
+  ]) {
+    <span class="marker-tick" style.bottom="{up(picture, marker)}%"><span>"{marker}"</span></span>
+  }
+}
+
+// The round numbers in a range, by the first of `steps` that doesn't crowd them.
+fn ticks(low: Int, high: Int, steps: [Int]) -> List<Int> {
+  step = steps.first_where(size => high - low <= size * 10) else return []
+  first = low.ceil_div(step)
+  List.filled_by(high / step - first + 1, i => (first + i) * step)
+}
+
+// Teams often set out from the same place, so a name goes halfway along the first leg that shows.
+view TeamLabel(picture: Picture, line: Line) {
+  hours = picture.terms.hours()
+  midpoints = line.legs.map(leg => {
+    marker = (leg.from + leg.to) / 2
+    Spot { marker, minute: leg.minute_at(marker) }
+  })
+
+  at = midpoints.first_where(spot => hours.from <= spot.minute <= hours.to) else return
+
+  <span
+    class="team-label team-{line.color}"
+    style.left="{across(picture, at.minute)}%"
+    style.bottom="{up(picture, at.marker)}%"
+    style.translate="{-across(picture, at.minute)}% 50%"
+  >
+    {line.team}
+  </span>
+}
+
+// These two give a place in the plot, as a percentage of its width or its height.
+fn across(picture: Picture, minute: Int) -> F64 {
+  hours = picture.terms.hours()
+  F64(minute - hours.from) * 100.0 / F64(hours.minutes())
+}
+
+fn up(picture: Picture, marker: Int) -> F64 {
+  (F64(marker - picture.beach.first_marker) + 0.5) * 100.0 / F64(picture.beach.marker_count())
+}
+
+fn spot_under(picture: Picture, pointer: PointerEvent) -> Spot {
+  (hours, rows) = (picture.terms.hours(), picture.beach.marker_count())
+  row = (pointer.y / pointer.height * F64(rows)).floor().to_int_clamped(0, rows - 1)
+  elapsed = (pointer.x / pointer.width * F64(hours.minutes())).floor()
+    .to_int_clamped(0, hours.minutes() - 1)
+  Spot { marker: picture.beach.last_marker - row, minute: hours.from + elapsed }
+}
+
+fn gap_at(picture: Picture, spot: Spot) -> Gap? {
+  gaps = coverage.gaps_at(spot.marker, picture.legs(), picture.terms.hours())
+  span = try gaps.first_where(gap => gap.from <= spot.minute < gap.to)
+  Gap { marker: spot.marker, span }
+}
+
+fn describe(spot: Spot, gap: Gap?) -> Text {
+  span = gap?.span else return "Marker {spot.marker}: a team is here at {clock.label(spot.minute)}"
+  "Marker {spot.marker}: unvisited {span.label()} ({clock.length(span.minutes())})"
+}

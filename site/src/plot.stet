@@ -1,0 +1,78 @@
+// The drawing inside a chart. Its units are the night's own: x is a minute, and y is a marker.
+import ../../share/beach { Beach }
+import ../../share/coverage { Gap }
+import ../../share/terms { Terms }
+import ../../share/walk { Leg }
+import ../../src/nights { Plan }
+
+// A `proposed` line is a walk that isn't saved yet, and a `replaced` one is what it would replace.
+pub type Stroke = saved | proposed | replaced
+
+pub data Line { team: Text, color: Int, legs: List<Leg>, stroke: Stroke = :saved }
+
+pub data Picture { beach: Beach, terms: Terms, lines: List<Line> }
+
+// style.css has a `team-N` class for each of these.
+pub fn color_at(position: Int) -> Int { position % 6 + 1 }
+
+pub fn picture_of(plan: Plan) -> Picture {
+  lines = List.filled_by(plan.walks.size, i => {
+    walk = plan.walks[i].walk
+    Line { team: walk.team, color: color_at(i), legs: walk.legs(plan.beach.spacing) }
+  })
+
+  Picture { beach: plan.beach, terms: plan.terms, lines }
+}
+
+// The legs that count as cover.
+pub fn Picture.legs(self) -> List<Leg> {
+  @lines.filter(line => line.stroke != :replaced).flat_map(line => line.legs)
+}
+
+pub fn Picture.measure(self) -> coverage.Coverage { coverage.measure(@beach, @terms, @legs()) }
+
+pub view Plot(picture: Picture, long_gaps: [Gap], outlined: Gap? = none, ...svg) {
+  live hours = picture.terms.hours()
+  live top = -F64(picture.beach.last_marker) - 0.5
+
+  <svg
+    class="plot"
+    viewBox="{@hours.from} {@top} {@hours.minutes()} {picture.beach.marker_count()}"
+    preserveAspectRatio="none"
+    ...
+  >
+    // This puts the higher markers at the top.
+    <g transform="scale(1 -1)">
+      for i, gap in long_gaps key i {
+        <Band class="gap" marker={gap.marker} from={gap.span.from} to={gap.span.to}/>
+        <Band
+          class="overdue"
+          marker={gap.marker}
+          from={gap.span.from + picture.terms.limit}
+          to={gap.span.to}
+        />
+      }
+      for i, line in picture.lines key i {
+        <path class="walk team-{line.color} {line.stroke.name}" d={path_of(line.legs)}/>
+      }
+      if outlined is some(gap) {
+        <Band class="outlined" marker={gap.marker} from={gap.span.from} to={gap.span.to}/>
+      }
+    </g>
+  </svg>
+}
+
+view Band(marker: Int, from: Int, to: Int, ...rect) {
+  <rect x={from} y={F64(marker) - 0.5} width={to - from} height="1" .../>
+}
+
+fn path_of(legs: [Leg]) -> Text {
+  first = legs.first() else return ""
+  var path = "M{first.sets_out()},{first.from}"
+  for leg in legs {
+    path.add(" L{leg.arrives()},{leg.to}")
+    if leg.rest > 0 { path.add(" H{leg.moves_on()}") }
+  }
+
+  path
+}

@@ -1,0 +1,82 @@
+// The night's screen, compared with answers that were worked out by hand. With both walks, the
+// night runs from 23:00 to 01:00, its limit is an hour, and the markers are visited like this:
+//
+//   5  23:40, 23:50
+//   4  23:30, 23:50, 00:00
+//   3  23:20, 00:00, 00:10 to 00:20
+//   2  23:10
+//   1  23:00
+import test_tabs { BrowserTab, css }
+import server/scenarios { becomes_true }
+import ./main { play }
+import ./nights { open_season }
+import ./walks { leading, north_walk, south_walk }
+
+with scenarios, test_tabs
+
+pub const first_night = "/nights/2027-03-01"
+
+pub fn figures(tab: BrowserTab) -> List<Text> { tab.texts(css(".figures dd")) }
+
+// Whether the chart has a band of this class. Minute 660 is 23:00.
+pub fn has_band(tab: BrowserTab, class: Str, marker: Int, from: Int, to: Int) -> Bool {
+  tab.count(css("rect.{class}[y='{marker - 1}.5'][x='{from}'][width='{to - from}']")) == 1
+}
+
+test "the chart draws each walk, and shades just the gaps that are over the limit" {
+  play(() => {
+    (coordinator, _, _) =
+      (open_season(), leading("beto", south_walk()), leading("ana", north_walk()))
+    tab = coordinator.open_tab(first_night)
+    expect tab.attribute(css("svg.plot"), "viewBox") == "660 -5.5 120 5"
+    expect tab.attribute(css("path.team-1"), "d") == "M660,1 L700,5 L720,3"
+    expect tab.attribute(css("path.team-2"), "d") == "M710,5 L730,3 H740"
+    expect tab.texts(css(".team-label")) == ["North", "South"]
+    expect tab.texts(css(".marker-tick")) == ["1", "2", "3", "4", "5"]
+    expect tab.texts(css(".time-tick"))[3..6] == ["23:45", "00:00", "00:15"]
+
+    expect tab.count(css("rect.gap")) == 3
+    for (marker, last_pass) in [(1, 660), (2, 670), (5, 710)] {
+      expect has_band(tab, "gap", marker, last_pass, 780)
+      expect has_band(tab, "overdue", marker, last_pass + 60, 780)
+    }
+
+    expect figures(tab) == [
+      "2 h",
+      "Marker 1, 23:00–01:00",
+      "3 of 5",
+      "The limit is 1 h",
+      "2 h",
+      "All markers added up",
+    ]
+  })
+}
+
+test "an open screen follows what the leaders do" {
+  play(() => {
+    tab = open_season().open_tab(first_night)
+    expect figures(tab)[2] == "5 of 5" and figures(tab)[4] == "5 h"
+    _ = leading("ana", north_walk())
+    expect becomes_true(15s, () => figures(tab)[2] == "4 of 5")
+    expect figures(tab)[4] == "2 h 20 min"
+  })
+}
+
+test "pointing at the chart reads out the gap that's there, and the axes line up with the plot" {
+  play(() => {
+    (coordinator, _, _) =
+      (open_season(), leading("ana", north_walk()), leading("beto", south_walk()))
+    tab = coordinator.open_tab(first_night)
+    area = tab.bounding_box(css(".chart-area"))
+    tab.point_at(css(".chart-area"), area.width * 0.62, area.height * 0.5)
+    expect tab.is_visible("Marker 3: a team is here at 00:14")
+    tab.point_at(css(".chart-area"), area.width * 0.3, area.height * 0.3)
+    expect tab.is_visible("Marker 4: unvisited 23:30–23:50 (20 min)")
+
+    outline = tab.bounding_box(css("rect.outlined"))
+    expect (tab.bounding_box(css(".time-tick", text: "23:30")).x - outline.x).abs() < 3.0
+    expect (
+      tab.bounding_box(css(".marker-tick", text: "4")).y - outline.y - outline.height / 2.0
+    ).abs() < 3.0
+  })
+}
