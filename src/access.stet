@@ -41,6 +41,10 @@ pub fn current_beach(db: State, _viewer: Viewer) -> Beach? { db.beach }
 
 pub fn night(db: State, _viewer: Viewer, date: Date) -> Night? { db.nights.get(date) }
 
+pub fn last_night(db: State, _viewer: Viewer) -> Night? {
+  db.nights.all().reversed().limit(1).values().first()
+}
+
 pub fn no_such_night() -> CallError { calls.not_found("That night isn't open.") }
 
 // Every change to a night's plan begins here.

@@ -12,7 +12,7 @@ pub const short_beach = Beach { name: "Playa Baula", first_marker: 1, last_marke
 test "a coordinator describes the beach, and is told of a landmark that's off it" with test_tabs {
   play(() => {
     coordinator = as_coordinator()
-    tab = coordinator.open_tab("/")
+    tab = coordinator.open_tab("/beach")
     tab.type("Name of the beach", "Playa Baula")
     tab.type("First marker", "1")
     tab.type("Last marker", "5")

@@ -1,12 +1,13 @@
 // Where a coordinator describes the beach.
 import editing { Draft }
 import icons { Icon }
+import router
 import widgets/toasts
 import ../../share/beach { Beach, Landmark, max_landmarks }
 import ../../src/survey
 import ./layout { Field, Shell }
 
-view BeachScreen() at "/" in Shell {
+view BeachScreen() at "/beach" in Shell {
   live saved = await Server.survey.current()
   var draft = Draft.of(@saved)
 
@@ -24,6 +25,7 @@ view BeachScreen() at "/" in Shell {
     on.submit={
       await Server.survey.describe(form)
       toasts.show("The beach is saved.", kind: :success)
+      router.push("/")
     }
   >
     <Field label="Name of the beach" value={edit @draft.name} required/>

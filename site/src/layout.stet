@@ -42,6 +42,9 @@ pub view Shell(children: view()) in Layout {
       if @me.may_coordinate {
         <nav>
           <a href="/" aria-current={if @section == "nights" { "page" }}>
+            <Icon name={icons.moon_star}/>"Nights"
+          </a>
+          <a href="/beach" aria-current={if @section == "beach" { "page" }}>
             <Icon name={icons.signpost}/>"Beach"
           </a>
           <a href="/people" aria-current={if @section == "people" { "page" }}>

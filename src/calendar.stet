@@ -1,0 +1,36 @@
+// Finding one's way among the nights.
+import time { Date }
+import server/backend { Now, User }
+import ../share/clock
+import ../share/terms { Terms }
+import ./access { Viewer }
+import ./nights { Plan }
+import ./state { State }
+
+// `plan` is none if that night isn't open.
+pub data Day { key date: Date, plan: Plan? }
+
+// `latest_terms` are those of the last open night, to suggest for the next.
+pub data Week { first: Date, tonight: Date, days: List<Day>, latest_terms: Terms? }
+
+// Seven nights, which begin with tonight unless `from` is given.
+export query week(user: User, db: State, now: Now, from: Date?) -> Week {
+  viewer = access.viewer(user)
+  tonight = date_of_tonight(db, viewer, now)
+  first = from else tonight
+  dates = List.filled_by(7, i => i).filter_map(i => first.plus_days(i))
+  Week {
+    first,
+    tonight,
+    days: dates.map(date => Day { date, plan: nights.plan_of(db, viewer, date, now) }),
+    latest_terms: access.last_night(db, viewer)?.terms,
+  }
+}
+
+// After midnight, "tonight" is still the night that's being walked.
+fn date_of_tonight(db: State, viewer: Viewer, now: Moment) -> Date {
+  today = clock.local_date(now)
+  yesterday = clock.local_date(now - 24h)
+  night = access.night(db, viewer, yesterday) else return today
+  if night.terms.have_ended(yesterday, now) { today } else { yesterday }
+}
