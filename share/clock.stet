@@ -34,6 +34,11 @@ pub fn label(minute: Int) -> Text {
   "{shown.hour.zero_pad(2)}:{shown.minute.zero_pad(2)}"
 }
 
+// As in "March 1 at 04:05".
+pub fn moment_label(at: Moment) -> Text {
+  "{date_label(local_date(at))} at {label(minute_of(local_time(at)))}"
+}
+
 // As in "1 h 5 min".
 pub fn length(minutes: Int) -> Text {
   match (minutes / 60, minutes % 60) {

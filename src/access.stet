@@ -41,6 +41,8 @@ pub fn current_beach(db: State, _viewer: Viewer) -> Beach? { db.beach }
 
 pub fn night(db: State, _viewer: Viewer, date: Date) -> Night? { db.nights.get(date) }
 
+pub fn open_dates(db: State, _viewer: Viewer) -> List<Date> { db.nights.all().keys() }
+
 pub fn last_night(db: State, _viewer: Viewer) -> Night? {
   db.nights.all().reversed().limit(1).values().first()
 }

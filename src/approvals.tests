@@ -1,11 +1,13 @@
 import calls { Edit }
 import tasks
-import server/scenarios { TestClient, kill, start, wait }
+import test_tabs { css }
+import server/scenarios { TestClient, becomes_true, kill, start, wait }
 import ../share/beach { Beach }
 import ../share/clock { at, march }
 import ../share/terms { Terms }
 import ../share/walk { Walk }
 import ./main { play }
+import ./night_screen { figures, first_night }
 import ./nights { open_season, plan_for, short_night }
 import ./survey { short_beach }
 import ./walks { leading, north_walk, south_walk }
@@ -117,5 +119,65 @@ test "a crash never leaves a change saved and the approval standing" {
     approve_day(coordinator, 1)
     _ = simulate(() => ana.post_call(Server.walks.add(march(1), south_walk())))
     expect is_approved(ana, 1) == (plan_for(ana, 1).walks.size == 1)
+  })
+}
+
+// ## Through the page
+
+test "a coordinator is warned of gaps, approves, and sees a leader's change undo that"
+    with test_tabs {
+  play(() => {
+    (coordinator, (ana, _)) = (open_season(), leading("ana", north_walk()))
+    expect ana.open_tab(first_night).count(css("main > header button")) == 0
+
+    tab = coordinator.open_tab(first_night)
+    tab.click("Approve")
+    expect tab.is_visible("4 markers would be over the limit, and the longest gap is 2 h.")
+    tab.click("Approve anyway")
+    expect tab.is_visible("Approved") and tab.is_visible("by Coordinator, March 1 at 03:00")
+
+    _ = ana.send(Server.walks.add(march(1), south_walk()))
+    expect becomes_true(15s, () => tab.is_visible("Needs approval"))
+  })
+}
+
+test "a change that overtakes an approval isn't approved" with test_tabs {
+  play(() => {
+    (coordinator, (ana, _)) = (open_season(), leading("ana", north_walk()))
+    tab = coordinator.open_tab(first_night)
+    tab.click("Approve")
+    tab.set_network(:late_request(2s))
+    tab.click("Approve anyway")
+    _ = ana.send(Server.walks.add(march(1), south_walk()))
+    expect becomes_true(15s, () => tab.has_text(css("body"), "has changed since"))
+    expect not is_approved(ana, 1)
+  })
+}
+
+test "nor is one that arrives behind the warning" with test_tabs {
+  play(() => {
+    (coordinator, (ana, _)) = (open_season(), leading("ana", north_walk()))
+    tab = coordinator.open_tab(first_night)
+    tab.click("Approve")
+    _ = ana.send(Server.walks.add(march(1), south_walk()))
+    wait(15s)
+    tab.click("Approve anyway")
+    expect tab.has_text(css("body"), "has changed since") and not is_approved(ana, 1)
+  })
+}
+
+test "a new limit redraws the night, and one within it is approved with no warning" with test_tabs {
+  play(() => {
+    (coordinator, _) = (open_season(), leading("ana", north_walk()))
+    tab = coordinator.open_tab(first_night)
+    tab.click("Settings")
+    tab.click("Hours and limit")
+    tab.type("Most minutes that a marker should go unvisited", "120")
+    tab.click("Save")
+    expect figures(tab)[2] == "0 of 5" and tab.count(css("rect.gap")) == 0
+    tab.click("Approve")
+    expect is_approved(coordinator, 1)
+    tab.click("Withdraw approval")
+    expect not is_approved(coordinator, 1)
   })
 }

@@ -34,3 +34,14 @@ fn date_of_tonight(db: State, viewer: Viewer, now: Moment) -> Date {
   night = access.night(db, viewer, yesterday) else return today
   if night.terms.have_ended(yesterday, now) { today } else { yesterday }
 }
+
+pub data Neighbors { earlier: Date?, later: Date? }
+
+// The open nights on either side of this one.
+export query neighbors(user: User, db: State, date: Date) -> Neighbors {
+  dates = access.open_dates(db, access.viewer(user))
+  Neighbors {
+    earlier: dates.last_where(other => other < date),
+    later: dates.first_where(other => other > date),
+  }
+}

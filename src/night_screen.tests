@@ -80,3 +80,18 @@ test "pointing at the chart reads out the gap that's there, and the axes line up
     ).abs() < 3.0
   })
 }
+
+test "a coordinator cancels an empty night, and the links then skip it" {
+  play(() => {
+    tab = open_season().open_tab(first_night)
+    tab.click("Next night")
+    tab.click("Settings")
+    tab.click("Cancel the night")
+    tab.click("Cancel it")
+    expect tab.address() == "/"
+
+    tab.visit("/nights/2027-03-03")
+    tab.click("Previous night")
+    expect tab.address() == first_night
+  })
+}

@@ -1,5 +1,10 @@
 // A night's approval.
+import calls
 import icons { Icon }
+import widgets/dialog
+import ../../share/clock
+import ../../share/coverage { Coverage }
+import ../../src/approvals
 import ../../src/nights { Plan }
 
 pub view StatusBadge(plan: Plan) {
@@ -12,4 +17,31 @@ pub view StatusBadge(plan: Plan) {
   } else {
     <span class="badge warning">"Needs approval"</span>
   }
+}
+
+// If a leader changes the plan while this is on the screen, the next press is stopped and says so.
+pub view ApprovalButton(plan: Plan, measured: Coverage) {
+  live decision = calls.deciding_on(plan)
+
+  if plan.approval is none {
+    <button
+      class="primary"
+      on.click={if await accepts_gaps(measured) { await Server.approvals.approve(@decision.seen) }}
+    >
+      <Icon name={icons.check}/>"Approve"
+    </button>
+  } else {
+    <button on.click={await Server.approvals.withdraw(@decision.seen)}>"Withdraw approval"</button>
+  }
+}
+
+fn accepts_gaps(measured: Coverage) -> Bool {
+  if measured.long_gaps.is_empty() { return true }
+  markers = measured.markers_over.with_noun("marker", "markers")
+  longest = clock.length(measured.longest_minutes())
+  await dialog.confirm(
+    "Approve a night with gaps?",
+    detail: "{markers} would be over the limit, and the longest gap is {longest}.",
+    accept: "Approve anyway",
+  )
 }

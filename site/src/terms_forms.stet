@@ -48,6 +48,28 @@ pub view OpenNightsDialog(first: Date, count: Int, suggested: Terms?, on.close) 
   </dialog.Dialog>
 }
 
+pub view TermsDialog(date: Date, terms: Terms, on.close) {
+  var draft = Draft.of(terms)
+
+  <dialog.Dialog aria-label="This night's hours and limit" on.close={on.close()}>
+    <form
+      edits={edit @draft}
+      key={date}
+      on.submit={
+        await Server.nights.set_terms(date, form)
+        on.close()
+      }
+    >
+      <hgroup><h2>"Hours and limit"</h2><p>"A change removes this night's approval."</p></hgroup>
+      <TermsFields terms={edit @draft}/>
+      <footer>
+        <button type="button" on.click={on.close()}>"Cancel"</button>
+        <button class="primary">"Save"</button>
+      </footer>
+    </form>
+  </dialog.Dialog>
+}
+
 view TermsFields(edit terms: Draft<Terms>) {
   <div class="fields">
     <Field label="Night starts" type="time" value={edit @terms.starts} required/>
