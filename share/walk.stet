@@ -85,6 +85,12 @@ pub fn Walk.meters(self, spacing: Spacing) -> Int {
   @legs(spacing).last().map(leg => leg.meters_at(leg.to)) else 0
 }
 
+// As in "20:00–23:30 · 8.4 km at 3.0 km/h".
+pub fn Walk.summary(self, spacing: Spacing) -> Text {
+  kilometers = F64(@meters(spacing)) / 1000.0
+  "{@hours(spacing).label()} · {kilometers.to_fixed(1)} km at {@pace} km/h"
+}
+
 // The same walk, starting this much later. It's none if the start would cross noon, since that
 // would read as the other end of the night.
 pub fn Walk.shifted(self, minutes: Int) -> Walk? {

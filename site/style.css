@@ -22,7 +22,31 @@
 .plot .proposed { stroke-width: 4 }
 .plot .replaced { stroke-width: 1.5; stroke-dasharray: 3 6; opacity: .7 }
 
+/* A night's chart, which stays in view beside its walks. */
+.shell > main.flow { max-width: 90rem }
+.board { display: grid; grid-template-columns: minmax(0, 1fr) 21rem; gap: 1.5rem; align-items: start }
+.board > :first-child { position: sticky; top: calc(var(--look-bars) + .75rem); min-width: 0 }
+.board > aside { --gap: .75rem }
+.board h2 { margin: 0 }
+.figures { grid-template-columns: repeat(3, minmax(0, 1fr)); gap: 1rem }
+
+.walk-card { display: grid; gap: .4rem; padding: .8rem 1rem; border-inline-start: .35rem solid var(--team) }
+.walk-card :is(h3, p) { margin: 0; overflow-wrap: anywhere }
+.walk-card h3 { font-size: 1.15rem }
+.walk-card .row { --gap: .4rem }
+
+@media (max-width: 60rem) {
+  .board { grid-template-columns: minmax(0, 1fr) }
+  .board > :first-child { position: static }
+}
+
+@media (max-width: 40rem) {
+  .figures :is(dt, dd) { font-size: .72rem }
+  .figures dt + dd { font-size: 1.15rem }
+}
+
 @media print {
+  .no-print { display: none }
   :root { --sky: #fff; --sky-text: #222; --sky-grid: #0002; --gap: #fbdcdc; --overdue: #ee9c9c }
   .plot .walk { stroke: color-mix(in srgb, var(--team) 55%, black) }
 }

@@ -7,7 +7,7 @@
 //   2  23:10
 //   1  23:00
 import test_tabs { BrowserTab, css }
-import server/scenarios { becomes_true }
+import server/scenarios { becomes_true, wait }
 import ./main { play }
 import ./nights { open_season }
 import ./walks { leading, north_walk, south_walk }
@@ -93,5 +93,45 @@ test "a coordinator cancels an empty night, and the links then skip it" {
     tab.visit("/nights/2027-03-03")
     tab.click("Previous night")
     expect tab.address() == first_night
+  })
+}
+
+test "the table has each marker's gaps, with the longest first" {
+  play(() => {
+    (coordinator, _, _) =
+      (open_season(), leading("ana", north_walk()), leading("beto", south_walk()))
+    expect coordinator.open_tab(first_night).texts(css("tbody tr")) == [
+      "1 2 h 1 h 23:00–01:00",
+      "2 1 h 50 min 50 min 23:10–01:00",
+      "5 1 h 10 min 10 min 23:50–01:00",
+      "4 1 h None",
+      "3 40 min None",
+    ]
+  })
+}
+
+test "each walk is summed up, and a leader can remove only their own" {
+  play(() => {
+    (_, (ana, _), _) = (open_season(), leading("ana", north_walk()), leading("beto", south_walk()))
+    tab = ana.open_tab(first_night)
+    expect tab.texts(css(".walk-card h3 + span")) == ["Your team", "beto"]
+    expect tab.texts(css(".walk-card p"))
+      == ["23:00–00:00 · 3.0 km at 3.0 km/h", "23:50–00:20 · 1.0 km at 3.0 km/h"]
+    expect not tab.is_visible("More for South")
+
+    tab.click("More for North")
+    tab.click("Remove from this night")
+    tab.click("Remove it")
+    expect tab.texts(css(".team-label")) == ["South"]
+  })
+}
+
+test "a night that's over has nothing to change" {
+  play(() => {
+    (coordinator, _) = (open_season(), leading("ana", north_walk()))
+    wait(22h)
+    tab = coordinator.open_tab(first_night)
+    expect tab.is_visible("This night is over")
+    for button in ["Approve", "Settings", "More for North"] { expect not tab.is_visible(button) }
   })
 }

@@ -7,8 +7,10 @@ import ../../src/nights
 import ./chart { Chart }
 import ./figures { Figures }
 import ./layout { Shell }
+import ./marker_table { MarkerTable }
 import ./night_header { NightHeader }
 import ./plot
+import ./walk_list { WalkList }
 
 view NightScreen(date: Date) at "/nights/{date}" in Shell {
   live plan = await Server.nights.plan(date)
@@ -24,6 +26,15 @@ view NightScreen(date: Date) at "/nights/{date}" in Shell {
     neighbors={@neighbors}
     may_coordinate={@me.may_coordinate}
   />
-  <Figures picture={@picture} measured={@measured}/>
-  <Chart picture={@picture} long_gaps={@measured.long_gaps}/>
+  <div class="board">
+    <div class="stack">
+      <Figures picture={@picture} measured={@measured}/>
+      <Chart picture={@picture} long_gaps={@measured.long_gaps}/>
+    </div>
+    <aside class="stack" aria-label="Walks">
+      <h2>"Walks"</h2>
+      <WalkList plan={@plan}/>
+    </aside>
+  </div>
+  <MarkerTable picture={@picture}/>
 }

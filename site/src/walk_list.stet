@@ -1,0 +1,53 @@
+// The night's walks, beside its chart.
+import calls
+import icons { Icon }
+import widgets/dialog
+import widgets/menus
+import ../../src/nights { Plan, PlannedWalk }
+import ../../src/walks
+import ./plot
+
+pub view WalkList(plan: Plan) {
+  if plan.walks.is_empty() {
+    <p class="empty">"Nobody has planned a walk for this night."</p>
+  }
+  for i, planned in plan.walks {
+    <WalkCard plan={plan} planned={planned} color={plot.color_at(i)}/>
+  }
+}
+
+view WalkCard(plan: Plan, planned: PlannedWalk, color: Int) {
+  live walk = planned.walk
+
+  <article class="card walk-card team-{color}">
+    <div class="row">
+      <h3>{@walk.team}</h3>
+      <span class="muted">
+        if planned.is_mine { "Your team" } else { {planned.leader} }
+      </span>
+    </div>
+    <p>{@walk.summary(plan.beach.spacing)}</p>
+    <div class="row no-print">
+      if planned.may_remove { <WalkMenu plan={plan} planned={planned}/> }
+    </div>
+  </article>
+}
+
+view WalkMenu(plan: Plan, planned: PlannedWalk) {
+  live decision = calls.deciding_on(planned.walk)
+
+  fn remove() {
+    detail = if plan.approval is none { "" } else { "The night will need approving again." }
+    question = "Remove {planned.walk.team}'s walk?"
+    if await dialog.confirm(question, detail: detail, accept: "Remove it", is_destructive: true) {
+      await Server.walks.remove(plan.date, planned.id, @decision.seen)
+    }
+  }
+
+  <menus.Menu class="ghost icon small end" aria-label="More for {planned.walk.team}">
+    view label() { <Icon name={icons.ellipsis}/> }
+    <menus.MenuItem class="danger" on.click={await remove()}>
+      "Remove from this night"
+    </menus.MenuItem>
+  </menus.Menu>
+}
