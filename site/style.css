@@ -24,7 +24,7 @@
 
 /* A night's chart, which stays in view beside its walks. */
 .shell > main.flow { max-width: 90rem }
-.board { display: grid; grid-template-columns: minmax(0, 1fr) 21rem; gap: 1.5rem; align-items: start }
+.board { display: grid; grid-template-columns: minmax(0, 1fr) 23rem; gap: 1.5rem; align-items: start }
 .board > :first-child { position: sticky; top: calc(var(--look-bars) + .75rem); min-width: 0 }
 .board > aside { --gap: .75rem }
 .board h2 { margin: 0 }

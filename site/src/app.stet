@@ -10,6 +10,7 @@ import ./night_screen
 import ./people_screen
 import ./reset_screens
 import ./sign_in { SignInForm }
+import ./walk_screens
 import ./week_screen
 
 const config = site.Config {}

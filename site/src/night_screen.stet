@@ -1,4 +1,5 @@
 // One night: its chart, its walks and its gaps.
+import icons { Icon }
 import locale
 import time { Date }
 import ../../src/account
@@ -32,7 +33,18 @@ view NightScreen(date: Date) at "/nights/{date}" in Shell {
       <Chart picture={@picture} long_gaps={@measured.long_gaps}/>
     </div>
     <aside class="stack" aria-label="Walks">
-      <h2>"Walks"</h2>
+      <div class="row">
+        <h2>"Walks"</h2>
+        if @me.may_lead and not @plan.has_ended {
+          <a
+            class="button end no-print"
+            class.primary={not @me.may_coordinate}
+            href="/nights/{date}/new-walk"
+          >
+            <Icon name={icons.plus}/>"Plan a walk"
+          </a>
+        }
+      </div>
       <WalkList plan={@plan}/>
     </aside>
   </div>

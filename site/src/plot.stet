@@ -2,7 +2,7 @@
 import ../../share/beach { Beach }
 import ../../share/coverage { Gap }
 import ../../share/terms { Terms }
-import ../../share/walk { Leg }
+import ../../share/walk { Leg, Walk }
 import ../../src/nights { Plan }
 
 // A `proposed` line is a walk that isn't saved yet, and a `replaced` one is what it would replace.
@@ -22,6 +22,21 @@ pub fn picture_of(plan: Plan) -> Picture {
   })
 
   Picture { beach: plan.beach, terms: plan.terms, lines }
+}
+
+// The plan as it would be with `walk` in place of the one that has this id, or else added.
+pub fn picture_with(plan: Plan, id: Text?, walk: Walk) -> Picture {
+  var picture = picture_of(plan)
+  position = plan.walks.find_where(planned => planned.id == id)
+  if position is some(i) { picture.lines[i].stroke = :replaced }
+  picture.lines.push(Line {
+    team: walk.team,
+    color: color_at(position else plan.walks.size),
+    legs: walk.legs(plan.beach.spacing),
+    stroke: :proposed,
+  })
+
+  picture
 }
 
 // The legs that count as cover.

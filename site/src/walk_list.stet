@@ -28,6 +28,15 @@ view WalkCard(plan: Plan, planned: PlannedWalk, color: Int) {
     </div>
     <p>{@walk.summary(plan.beach.spacing)}</p>
     <div class="row no-print">
+      if planned.may_change {
+        <a
+          class="button small"
+          href="/nights/{plan.date}/walks/{planned.id}/edit"
+          aria-label="Edit {@walk.team}"
+        >
+          "Edit"
+        </a>
+      }
       if planned.may_remove { <WalkMenu plan={plan} planned={planned}/> }
     </div>
   </article>

@@ -1,0 +1,140 @@
+// Where a leader plans a walk or changes one. The chart follows what they type.
+import calls
+import editing { Draft }
+import locale
+import router
+import time { Date }
+import ../../share/beach { Name }
+import ../../share/walk { Stop, Walk }
+import ../../src/account
+import ../../src/nights { Plan }
+import ../../src/walks
+import ./chart { Chart }
+import ./figures { Figures }
+import ./layout { Field, Shell }
+import ./plot
+import ./stop_fields { StopFields }
+
+view NewWalkScreen(date: Date) at "/nights/{date}/new-walk" in Shell {
+  live plan = await Server.nights.plan(date)
+  live me = await Server.account.me()
+
+  if @plan.has_ended {
+    <DeadEnd date={date} reason="That night is over."/>
+  } else if not @me.may_lead {
+    <DeadEnd date={date} reason="Only patrol leaders plan walks."/>
+  } else {
+    <WalkEditor plan={@plan} id={none} initial={out_and_back(@plan, @me.name)}/>
+  }
+}
+
+view EditWalkScreen(date: Date, id: Text) at "/nights/{date}/walks/{id}/edit" in Shell {
+  live plan = await Server.nights.plan(date)
+
+  match @plan.walks.first_where(planned => planned.id == id) {
+    none => <DeadEnd date={date} reason="That walk has been removed."/>
+    some(planned) if planned.may_change => <WalkEditor plan={@plan} id={id} initial={planned.walk}/>
+    some(_) if @plan.has_ended => <DeadEnd date={date} reason="That night is over."/>
+    some(_) => <DeadEnd date={date} reason="Only its own leader can change a walk."/>
+  }
+}
+
+pub view DeadEnd(date: Date, reason: Str) {
+  <h1>{reason}</h1>
+  <a href="/nights/{date}">"Back to the night"</a>
+}
+
+// Something for a new walk to begin from.
+fn out_and_back(plan: Plan, leader: Str) -> Walk {
+  Walk {
+    team: Name.of("{leader.cut(' ').0}'s team") else "My team",
+    start: plan.terms.starts,
+    start_marker: plan.beach.first_marker,
+    pace: 3.0,
+    stops: [
+      Stop { id: 1, marker: plan.beach.last_marker, rest: 10 },
+      Stop { id: 2, marker: plan.beach.first_marker },
+    ],
+  }
+}
+
+// `id` is none for a walk that's being added.
+view WalkEditor(plan: Plan, id: Text?, initial: Walk) {
+  var draft = Draft.of(initial)
+  var drawn = initial
+  live typed = if @draft.value() is some(walk) and walk.stays_on(plan.beach) {
+    some(walk)
+  } else {
+    none
+  }
+
+  live picture = plot.picture_with(plan, id, @drawn)
+  live measured = @picture.measure()
+  live saved = plot.picture_of(plan).measure()
+  live heading = if id is none { "Plan a walk" } else { "Change your walk" }
+
+  // The chart keeps the last whole walk, so that it doesn't flash while a number is retyped.
+  task redraw {
+    restart on @typed
+
+    if @typed is some(walk) { @drawn = walk }
+  }
+
+  <title>{@heading}</title>
+  <header>
+    <hgroup>
+      <h1>{@heading}</h1><p>"{locale.date(plan.date, :full)} · {plan.terms.hours().label()}"</p>
+    </hgroup>
+  </header>
+  <div class="board">
+    <div class="stack">
+      <Figures picture={@picture} measured={@measured} saved={@saved}/>
+      <Chart picture={@picture} long_gaps={@measured.long_gaps}/>
+    </div>
+    <form
+      class="card"
+      edits={edit @draft}
+      key={plan.date}
+      on.submit={
+        if id is some(walk_id) {
+          await Server.walks.change(plan.date, walk_id, form)
+        } else {
+          _ = await Server.walks.add(plan.date, form)
+        }
+
+        router.push("/nights/{plan.date}")
+      }
+    >
+      <div class="fields">
+        <Field label="Team" value={edit @draft.team} required/>
+        <Field label="Start time" type="time" value={edit @draft.start} required/>
+        <Field label="From marker" type="number" value={edit @draft.start_marker} required/>
+        <Field label="Pace in km/h" type="number" step="0.1" value={edit @draft.pace} required/>
+      </div>
+      <StopFields stops={edit @draft.stops} walk={@typed} beach={plan.beach}/>
+      <Outlook plan={plan} walk={@typed}/>
+      <footer>
+        <button type="button" on.click={router.push("/nights/{plan.date}")}>"Cancel"</button>
+        <button class="primary">"Save the walk"</button>
+      </footer>
+    </form>
+  </div>
+}
+
+// What a leader should know before they save.
+view Outlook(plan: Plan, walk: Walk?) {
+  if walk is some(whole) {
+    (hours, night) = (whole.hours(plan.beach.spacing), plan.terms.hours())
+    <output>{whole.summary(plan.beach.spacing)}</output>
+    if hours.from < night.from or hours.to > night.to {
+      <p class="alert warning">"Passes outside the night's hours don't count."</p>
+    }
+  } else {
+    <output class="muted">
+      "The chart will follow once every field is filled in, with markers from {plan.beach.first_marker} to {plan.beach.last_marker}."
+    </output>
+  }
+  if plan.approval is not none {
+    <p class="alert warning">"Saving a change removes this night's approval."</p>
+  }
+}

@@ -1,0 +1,112 @@
+// Planning a walk through the page.
+import calls { Edit, Seen }
+import test_tabs { css }
+import server/scenarios { becomes_true, wait }
+import ../share/clock { at, march }
+import ../share/walk { Walk }
+import ./approvals { approve_day, is_approved }
+import ./main { play }
+import ./night_screen { figures, first_night }
+import ./nights { open_season, plan_for }
+import ./people { invited }
+import ./walks { leading, north_walk, teams_on }
+
+with scenarios, test_tabs
+
+test "a leader plans a walk, and sees its times and its effect before saving" {
+  play(() => {
+    (_, (ana, _)) = (open_season(), invited("ana"))
+    tab = ana.open_tab(first_night)
+    tab.click("Plan a walk")
+    tab.type("Team", "Baula")
+    tab.type("Start time", "23:10")
+    tab.type("Pace in km/h", "6")
+    tab.type("Marker of stop 2", "2")
+    tab.click("Add a turn or a rest")
+    expect tab.value("Marker of stop 3") == "5"
+    expect tab.texts(css(".arrival")) == ["23:30", "23:55", "00:10"]
+    expect tab.is_visible("23:10–00:10 · 5.0 km at 6.0 km/h")
+    expect figures(tab)
+      == ["1 h 50 min", "Down from 2 h", "2 of 5", "Down from 5", "55 min", "Down from 5 h"]
+    expect teams_on(ana, 1).is_empty()
+
+    tab.click("Save the walk")
+    expect tab.address() == first_night
+    expect tab.attribute(css("path.walk"), "d") == "M670,1 L690,5 H700 L715,2 L730,5"
+  })
+}
+
+test "a leader reorders and removes stops, and is warned that the approval will go" {
+  play(() => {
+    (coordinator, (ana, _)) = (open_season(), leading("ana", north_walk()))
+    approve_day(coordinator, 1)
+    tab = ana.open_tab(first_night)
+    tab.click("Edit North")
+    expect tab.is_visible("Saving a change removes this night's approval.")
+    tab.click("Add a turn or a rest")
+    tab.type("Marker of stop 3", "4")
+    tab.press_in(css(".stops li:nth-child(3) > button"), "space")
+    for key in ["up", "space"] { tab.press(key) }
+    tab.click("Remove stop 1")
+    tab.click("Save the walk")
+    expect plan_for(ana, 1).walks[0].walk.stops.map(stop => stop.marker) == [4, 3]
+    expect not is_approved(ana, 1)
+  })
+}
+
+test "a mistake is explained, and what was typed stays" {
+  play(() => {
+    tab = open_season().open_tab("{first_night}/new-walk")
+    tab.type("Pace in km/h", "30")
+    tab.click("Save the walk")
+    expect tab.is_visible("Enter a pace from 0.5 to 8 km/h.")
+
+    tab.type("Pace in km/h", "1.5")
+    expect tab.is_visible("Passes outside the night's hours don't count.")
+    tab.type("Marker of stop 1", "50")
+    tab.click("Save the walk")
+    expect tab.is_visible("The markers run from 1 to 5.") and tab.value("Marker of stop 1") == "50"
+  })
+}
+
+test "a walk is saved once, whatever the network does" {
+  play(() => {
+    (_, (ana, _)) = (open_season(), invited("ana"))
+    tab = ana.open_tab("{first_night}/new-walk")
+    tab.set_network(each(:lost_request(1), :lost_reply(1), :repeat(5s)))
+    tab.click("Save the walk")
+    wait(45s)
+    expect teams_on(ana, 1) == ["ana's team"] and tab.address() == first_night
+  })
+}
+
+test "an edit doesn't undo one that was made on another device" {
+  play(() => {
+    (_, (ana, id)) = (open_season(), leading("ana", north_walk()))
+    tab = ana.open_tab("{first_night}/walks/{id}/edit")
+    tab.type("Pace in km/h", "4")
+    later = Walk { ..north_walk(), start: at("23:30") }
+    _ = ana.send(Server.walks.change(march(1), id, Edit.of(north_walk(), later)))
+
+    // The first press shows the other change.
+    for _ in 0..2 { tab.click("Save the walk") }
+    expect plan_for(ana, 1).walks[0].walk == Walk { ..later, pace: 4.0 }
+  })
+}
+
+test "the editor says why it can't be used" {
+  play(() => {
+    (coordinator, (ana, id)) = (open_season(), leading("ana", north_walk()))
+    editor = "{first_night}/walks/{id}/edit"
+    expect coordinator.open_tab(editor).is_visible("Only its own leader can change a walk.")
+
+    volunteer = invited("vera", :volunteer).0.open_tab(first_night)
+    expect not volunteer.is_visible("Plan a walk") and not volunteer.is_visible("Edit North")
+    volunteer.visit("{first_night}/new-walk")
+    expect volunteer.is_visible("Only patrol leaders plan walks.")
+
+    tab = ana.open_tab(editor)
+    coordinator.send(Server.walks.remove(march(1), id, Seen.of(north_walk())))
+    expect becomes_true(15s, () => tab.is_visible("That walk has been removed."))
+  })
+}
