@@ -98,7 +98,7 @@ pub data Coverage {
   long_gaps: List<Gap>,
   longest: Gap?,  // It may be within the limit. It's none if no marker is ever left.
   markers_over: Int,
-  minutes_over: Int,  // the time beyond the limit, added up over all the markers
+  minutes_over: Int,
 }
 
 pub fn Coverage.longest_minutes(self) -> Int { @longest?.span.minutes() else 0 }
@@ -110,9 +110,14 @@ pub fn measure(beach: Beach, terms: Terms, legs: [Leg]) -> Coverage {
       .filter_map(marker => longest_at(marker, legs, terms.hours()))
       .max_by(gap => gap.span.minutes()),
     markers_over: Set.of(over.map(gap => gap.marker)).size,
-    minutes_over: over.sum(gap => gap.span.minutes() - terms.limit),
+    minutes_over: minutes_over(over, terms),
     long_gaps: over,
   }
+}
+
+// The time by which these gaps are over the limit, added up.
+pub fn minutes_over(gaps: [Gap], terms: Terms) -> Int {
+  gaps.sum(gap => gap.span.minutes() - terms.limit)
 }
 
 // Of gaps that are equally long, this gives the first.

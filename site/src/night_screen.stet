@@ -11,25 +11,30 @@ import ./layout { Shell }
 import ./marker_table { MarkerTable }
 import ./night_header { NightHeader }
 import ./plot
+import ./preview { Preview }
 import ./walk_list { WalkList }
 
 view NightScreen(date: Date) at "/nights/{date}" in Shell {
   live plan = await Server.nights.plan(date)
   live neighbors = await Server.calendar.neighbors(date)
   live me = await Server.account.me()
-  live picture = plot.picture_of(@plan)
-  live measured = @picture.measure()
+  var trial: Preview? = none
+  live saved_picture = plot.picture_of(@plan)
+  live saved = @saved_picture.measure()
+  live previewed = preview.picture_during(@trial, @plan)
+  live picture = @previewed else @saved_picture
+  live measured = @previewed?.measure() else @saved
 
   <title>{locale.date(date, :full)}</title>
   <NightHeader
     plan={@plan}
-    measured={@measured}
+    measured={@saved}
     neighbors={@neighbors}
     may_coordinate={@me.may_coordinate}
   />
   <div class="board">
     <div class="stack">
-      <Figures picture={@picture} measured={@measured}/>
+      <Figures picture={@picture} measured={@measured} saved={@previewed.map(_ => @saved)}/>
       <Chart picture={@picture} long_gaps={@measured.long_gaps}/>
     </div>
     <aside class="stack" aria-label="Walks">
@@ -45,7 +50,7 @@ view NightScreen(date: Date) at "/nights/{date}" in Shell {
           </a>
         }
       </div>
-      <WalkList plan={@plan}/>
+      <WalkList plan={@plan} trial={edit @trial}/>
     </aside>
   </div>
   <MarkerTable picture={@picture}/>

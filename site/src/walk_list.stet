@@ -6,18 +6,20 @@ import widgets/menus
 import ../../src/nights { Plan, PlannedWalk }
 import ../../src/walks
 import ./plot
+import ./preview { Preview, PreviewPanel }
 
-pub view WalkList(plan: Plan) {
+pub view WalkList(plan: Plan, edit trial: Preview?) {
   if plan.walks.is_empty() {
     <p class="empty">"Nobody has planned a walk for this night."</p>
   }
   for i, planned in plan.walks {
-    <WalkCard plan={plan} planned={planned} color={plot.color_at(i)}/>
+    <WalkCard plan={plan} planned={planned} color={plot.color_at(i)} trial={edit @trial}/>
   }
 }
 
-view WalkCard(plan: Plan, planned: PlannedWalk, color: Int) {
+view WalkCard(plan: Plan, planned: PlannedWalk, color: Int, edit trial: Preview?) {
   live walk = planned.walk
+  live shift = if @trial?.of == planned { @trial?.minutes } else { none }
 
   <article class="card walk-card team-{color}">
     <div class="row">
@@ -28,6 +30,14 @@ view WalkCard(plan: Plan, planned: PlannedWalk, color: Int) {
     </div>
     <p>{@walk.summary(plan.beach.spacing)}</p>
     <div class="row no-print">
+      <button
+        class="small"
+        aria-label="Try another start for {@walk.team}"
+        aria-pressed={@shift is not none}
+        on.click={@trial = if @shift is none { Preview { of: planned } } else { none }}
+      >
+        <Icon name={icons.move_horizontal}/>"Try another start"
+      </button>
       if planned.may_change {
         <a
           class="button small"
@@ -39,6 +49,15 @@ view WalkCard(plan: Plan, planned: PlannedWalk, color: Int) {
       }
       if planned.may_remove { <WalkMenu plan={plan} planned={planned}/> }
     </div>
+    if @shift is some(minutes) {
+      <PreviewPanel
+        plan={plan}
+        planned={planned}
+        minutes={minutes}
+        on.shift={@trial = Preview { of: planned, minutes: value }}
+        on.close={@trial = none}
+      />
+    }
   </article>
 }
 

@@ -1,0 +1,25 @@
+import ./clock { at }
+import ./walk { walk_of }
+
+const five_markers = Beach { name: "Playa Baula", first_marker: 1, last_marker: 5, spacing: 500 }
+
+// The shifts of a lone team that takes 40 minutes to walk the beach once, on a night of two hours.
+fn shifts_from(start: Str, limit: Int) -> List<Shift> {
+  night = Terms { starts: at("23:00"), ends: at("01:00"), limit }
+  possible(five_markers, night, walk_of("Baula", start, 1, [(5, 0)]), [])
+}
+
+test "the best start puts a lone walk in the middle of the night" {
+  expect best(shifts_from("23:00", 80)) == Shift { minutes: 40, minutes_over: 0 }
+  expect best(shifts_from("00:15", 80)) == Shift { minutes: -35, minutes_over: 0 }
+}
+
+test "a start is moved no further than it needs to be" {
+  expect best(shifts_from("00:15", 90))?.minutes == -25
+  expect best(shifts_from("23:45", 90))?.minutes == 0
+}
+
+test "a start that would miss the night isn't offered" {
+  offered = shifts_from("23:00", 60)
+  expect offered.first()?.minutes == -35 and offered.last()?.minutes == 115
+}

@@ -1,0 +1,70 @@
+// Previewing an earlier or a later start. night_screen.tests works out the night as it's saved.
+import test_tabs { css }
+import server/scenarios { wait }
+import ../share/clock { at }
+import ./approvals { approve_day, is_approved }
+import ./main { play }
+import ./night_screen { figures, first_night, has_band }
+import ./nights { open_season, plan_for }
+import ./walks { leading, north_walk, south_walk }
+
+with scenarios, test_tabs
+
+test "a preview redraws the gaps and compares the figures, and changes nothing" {
+  play(() => {
+    (coordinator, (ana, _), _) =
+      (open_season(), leading("ana", north_walk()), leading("beto", south_walk()))
+    approve_day(coordinator, 1)
+    before = plan_for(coordinator, 1)
+
+    tab = ana.open_tab(first_night)
+    tab.click("Try another start for North")
+    tab.type("Move the start", "25")
+    tab.click("Start later")
+    expect tab.texts(css(".preview output")) == ["23:30 30 min later"]
+    expect tab.attribute(css("path.proposed"), "d") == "M690,1 L730,5 L750,3"
+    expect tab.attribute(css("path.replaced"), "d") == "M660,1 L700,5 L720,3"
+    expect tab.count(css("rect.gap")) == 2 and has_band(tab, "gap", 2, 700, 780)
+    expect figures(tab)
+      == ["1 h 30 min", "Down from 2 h", "2 of 5", "Down from 3", "50 min", "Down from 2 h"]
+    expect tab.is_visible("Saving removes this night's approval.")
+
+    // The walk as it's saved no longer counts as cover.
+    tab.type("Move the start", "115")
+    expect has_band(tab, "gap", 3, 660, 730) and figures(tab)[3] == "Up from 3"
+
+    tab.click("Try another start for North")
+    expect tab.count(css("rect.gap")) == 3 and plan_for(coordinator, 1) == before
+  })
+}
+
+test "saving the best start moves the walk once, even if the reply is lost" {
+  play(() => {
+    (coordinator, (ana, _), _) =
+      (open_season(), leading("ana", north_walk()), leading("beto", south_walk()))
+    approve_day(coordinator, 1)
+    tab = ana.open_tab(first_night)
+    tab.click("Try another start for North")
+
+    // That leaves markers 1 and 3 ten minutes over each.
+    tab.click("Best start: 23:50")
+    expect figures(tab)[4] == "20 min"
+    tab.set_network(each(:ok, :lost_reply(1)))
+    tab.click("Save this start")
+    wait(45s)
+    expect plan_for(ana, 1).walks[0].walk.start == at("23:50") and not is_approved(ana, 1)
+    expect tab.count(css(".preview")) == 0 and figures(tab)[4] == "20 min"
+  })
+}
+
+test "anyone may preview another's walk, but isn't offered a way to save it" {
+  play(() => {
+    (coordinator, _) = (open_season(), leading("ana", north_walk()))
+    tab = coordinator.open_tab(first_night)
+    tab.click("Try another start for North")
+    tab.click("Start earlier")
+    expect tab.texts(css(".preview output")) == ["22:55 5 min earlier"]
+    expect tab.is_visible("Only the team's leader can save a new start.")
+      and not tab.is_visible("Save this start")
+  })
+}
