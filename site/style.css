@@ -5,7 +5,7 @@
 :root { --font-heading: "Iowan Old Style", Charter, Georgia, serif }
 
 /* A chart is dark in either theme, like the beach that it shows. No team is red, as the gaps are. */
-:root { --sky: #0d1733; --sky-text: #b9c5e4; --sky-grid: #ffffff14; --gap: #582a47; --overdue: #b8424f }
+:root { --sky: #0d1733; --sky-text: #b9c5e4; --sky-grid: #ffffff14; --unvisited: #4d2745; --overdue: #9c3a4d }
 .team-1 { --team: #5cd6f2 }
 .team-2 { --team: #ffd666 }
 .team-3 { --team: #7fe3a2 }
@@ -15,7 +15,7 @@
 
 .plot { display: block; position: relative; width: 100%; height: 100%; overflow: visible; clip-path: inset(-4px 0) }
 .plot rect { shape-rendering: crispEdges }
-.plot .gap { fill: var(--gap) }
+.plot .gap { fill: var(--unvisited) }
 .plot .overdue { fill: var(--overdue) }
 .plot .outlined { fill: #ffffff59 }
 .plot .walk { fill: none; stroke: var(--team); stroke-width: 2.5; stroke-linejoin: round; stroke-linecap: round; vector-effect: non-scaling-stroke }
@@ -23,21 +23,26 @@
 .plot .replaced { stroke-width: 1.5; stroke-dasharray: 3 6; opacity: .7 }
 
 /* A night's chart, which stays in view beside its walks. */
-.shell > main.flow { max-width: 90rem }
-.board { display: grid; grid-template-columns: minmax(0, 1fr) 23rem; gap: 1.5rem; align-items: start }
+.board { display: grid; grid-template-columns: minmax(0, 1fr) 22rem; gap: 1.5rem; align-items: start }
 .board > :first-child { position: sticky; top: calc(var(--look-bars) + .75rem); min-width: 0 }
 .board > aside { --gap: .75rem }
 .board h2 { margin: 0 }
+.board > form { gap: .75rem }
 .figures { grid-template-columns: repeat(3, minmax(0, 1fr)); gap: 1rem }
 
 .walk-card { display: grid; gap: .4rem; padding: .8rem 1rem; border-inline-start: .35rem solid var(--team) }
-.walk-card :is(h3, p) { margin: 0; overflow-wrap: anywhere }
+.walk-card > *, .walk-card h3 { margin: 0; overflow-wrap: anywhere }
 .walk-card h3 { font-size: 1.15rem }
 .walk-card .row { --gap: .4rem }
+.walk-card > :first-child { align-items: baseline }
+
+@media (min-width: 60.01rem) {
+  .board > form > footer { position: sticky; bottom: 0; margin-block: 0 -1rem; padding-block: .75rem; background: var(--card) }
+}
 
 @media (max-width: 60rem) {
-  .board { grid-template-columns: minmax(0, 1fr) }
-  .board > :first-child { position: static }
+  .board { display: flex; flex-direction: column; align-items: stretch; gap: 1rem }
+  .board > :first-child { display: contents }
 }
 
 @media (max-width: 40rem) {
@@ -47,7 +52,7 @@
 
 @media print {
   .no-print { display: none }
-  :root { --sky: #fff; --sky-text: #222; --sky-grid: #0002; --gap: #fbdcdc; --overdue: #ee9c9c }
+  :root { --sky: #fff; --sky-text: #222; --sky-grid: #0002; --unvisited: #fbdcdc; --overdue: #ee9c9c }
   .plot .walk { stroke: color-mix(in srgb, var(--team) 55%, black) }
 }
 

@@ -13,7 +13,7 @@
 
 figcaption { display: flex; flex-wrap: wrap; gap: .25rem 1.1rem; margin-top: 2.2rem; color: inherit; font-size: inherit }
 .key::before { content: ""; display: inline-block; width: .8rem; height: .8rem; margin-right: .4rem; border-radius: .2rem; vertical-align: -.1rem }
-.gap-key::before { background: var(--gap) }
+.gap-key::before { background: var(--unvisited) }
 .overdue-key::before { background: var(--overdue) }
 .readout { flex: 1 0 min(100%, 20rem); text-align: right }
 
@@ -22,6 +22,13 @@ figcaption { display: flex; flex-wrap: wrap; gap: .25rem 1.1rem; margin-top: 2.2
   .chart-area { height: 16rem }
   .time-tick:nth-child(even) span { display: none }
   .readout { text-align: left }
+}
+
+/* On a phone, a smaller chart stays in view while a walk is being changed below it. */
+@media screen and (max-width: 60rem) and (min-height: 36rem) {
+  :global(.board:has(.preview, > form)) .chart { position: sticky; top: 0; z-index: 2; padding-bottom: 1.9rem }
+  :global(.board:has(.preview, > form)) .chart-area { height: 11rem }
+  :global(.board:has(.preview, > form)) figcaption { display: none }
 }
 
 @media print { .readout { display: none } }

@@ -20,10 +20,17 @@ const columns = [
 ]
 
 pub view MarkerTable(picture: Picture) {
+  var query = data_table.Query { page_size: 10 }
   live legs = picture.legs()
   live rows = picture.beach.markers().map(marker => row_for(picture, @legs, marker))
-  live table =
-    data_table.table(@rows, row => "{row.marker}", columns, default_sort: "-longest,marker")
+  live table = data_table.table(
+    @rows,
+    row => "{row.marker}",
+    columns,
+    @query,
+    default_sort: "-longest",
+    on.query: @query = value,
+  )
 
   <data_table.Table table={@table} label="Gaps at each marker" cards={false}>
     view cell(row, field) {

@@ -81,7 +81,9 @@ fn describe(minutes: Int) -> Text {
 }
 
 view ShiftBars(possible: [Shift], chosen: Int) {
-  live worst = max(possible.map(shift => shift.minutes_over).max() else 0, 1)
+  live totals = possible.map(shift => shift.minutes_over)
+  live least = @totals.min() else 0
+  live spread = max((@totals.max() else 0) - @least, 1)
 
   <svg
     class="bars"
@@ -90,9 +92,8 @@ view ShiftBars(possible: [Shift], chosen: Int) {
     aria-hidden="true"
   >
     for shift in possible {
-      // A start with no time over the limit still gets a sliver, to tell it from one that isn't
-      // possible.
-      height = 5 + shift.minutes_over * 100 / @worst
+      // The best start still gets a stub, to tell it from one that isn't possible.
+      height = 10 + (shift.minutes_over - @least) * 95 / @spread
       <rect
         class.chosen={shift.minutes == chosen}
         x={shift.minutes}

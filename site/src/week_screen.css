@@ -6,6 +6,8 @@
 .night { overflow: hidden; background: var(--card); color: inherit; text-decoration: none }
 .night:hover { border-color: var(--primary); box-shadow: 0 4px 16px #0d173326 }
 .thumbnail { height: 10.5rem; padding: .75rem; background: var(--sky) }
+.unplanned { display: grid; place-content: center; justify-items: center; gap: .25rem; color: var(--sky-text) }
+.lone-turtle { width: 2.25rem; height: 2.25rem; stroke-width: 1.25 }
 .summary, .closed { display: grid; gap: .35rem; padding: .8rem 1rem 1rem }
 .closed { border-style: dashed; place-content: center; justify-items: center }
 

@@ -112,8 +112,12 @@ view NightCard(plan: Plan, name: Str) {
   live measured = @picture.measure()
 
   <a class="night" href="/nights/{plan.date}">
-    <div class="thumbnail">
-      <Plot picture={@picture} long_gaps={@measured.long_gaps} aria-hidden="true"/>
+    <div class="thumbnail" class.unplanned={plan.walks.is_empty()}>
+      if plan.walks.is_empty() {
+        <Icon name={icons.turtle} class="lone-turtle"/> "Nobody on the beach"
+      } else {
+        <Plot picture={@picture} long_gaps={@measured.long_gaps} aria-hidden="true"/>
+      }
     </div>
     <div class="summary">
       <DayName date={plan.date} name={name}/>
