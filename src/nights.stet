@@ -20,6 +20,7 @@ pub data PlannedWalk {
   leader: Text,
   walk: Walk,
   is_mine: Bool,
+  may_copy: Bool,
   may_change: Bool,
   may_remove: Bool,
 }
@@ -45,6 +46,7 @@ pub fn plan_of(db: State, viewer: Viewer, date: Date, now: Moment) -> Plan? {
     leader: account.name_of(db, owned.leader_id),
     walk: owned.walk,
     is_mine: owned.leader_id == viewer.id,
+    may_copy: access.may(viewer, :change, owned.leader_id),
     may_change: not has_ended and access.may(viewer, :change, owned.leader_id),
     may_remove: not has_ended and access.may(viewer, :remove, owned.leader_id),
   })

@@ -9,7 +9,7 @@ import ./main { play }
 import ./night_screen { figures, first_night }
 import ./nights { open_season, plan_for }
 import ./people { invited }
-import ./walks { leading, north_walk, teams_on }
+import ./walks { leading, north_walk, south_walk, teams_on }
 
 with scenarios, test_tabs
 
@@ -108,5 +108,25 @@ test "the editor says why it can't be used" {
     tab = ana.open_tab(editor)
     coordinator.send(Server.walks.remove(march(1), id, Seen.of(north_walk())))
     expect becomes_true(15s, () => tab.is_visible("That walk has been removed."))
+  })
+}
+
+test "a leader copies last night's walk to the coming nights, which removes their approval" {
+  play(() => {
+    (coordinator, (ana, _)) = (open_season(), leading("ana", north_walk()))
+    _ = coordinator.send(Server.walks.add(march(3), south_walk()))
+    approve_day(coordinator, 3)
+    wait(24h)
+
+    tab = ana.open_tab(first_night)
+    tab.click("More for North")
+    tab.click("Copy to other nights")
+    choices = tab.texts(css("dialog label"))
+    expect choices
+      == ["Tuesday, March 2, 2027", "Wednesday, March 3, 2027 Will need approving again"]
+    for choice in choices { tab.click(choice) }
+    tab.click("Copy")
+    expect teams_on(ana, 2) == ["North"] and teams_on(ana, 3) == ["North", "South"]
+    expect not is_approved(ana, 3)
   })
 }

@@ -2,25 +2,19 @@
 import calls { Edit, Seen }
 import time { Date }
 import unicode
-import server/backend { Tx }
+import server/backend { Now, Tx, User }
 import server/private_rows { Private }
 import ../share/beach { Beach }
+import ../share/clock
 import ../share/walk { Walk, max_stops }
-import ./access
+import ./access { OwnedWalk, Viewer }
 import ./state { Night, State }
 
 const max_walks = 12
 
 // allow(mass-assignment): a leader sets all of a Walk, and its owner is kept outside it.
 export mutation add(edit db: State, edit tx: Tx, date: Date, walk: Walk) -> Text {
-  night = access.night_to_change(db, tx, date)
-  if db.walks.count_under(date) >= max_walks {
-    fail calls.invalid("A night can have up to {max_walks} walks.")
-  }
-
-  id = tx.new_id()
-  save(edit db, tx, date, night, id, walk)
-  id
+  add_to(edit db, edit tx, date, walk)
 }
 
 // allow(mass-assignment): as for `add`.
@@ -45,6 +39,51 @@ export mutation remove(edit db: State, edit tx: Tx, date: Date, id: Text, seen: 
   seen.check_unchanged(saved)
   db.walks.remove((date, id))
   db.remove_approval(date)
+}
+
+pub data FreeNight { key date: Date, is_approved: Bool }
+
+// The nights that a walk of this team's could be copied to.
+export query nights_without(user: User, db: State, now: Now, team: Text) -> List<FreeNight> {
+  viewer = access.viewer(user)
+  access.open_dates(db, viewer).filter_map(date => {
+    night = try access.night(db, viewer, date)
+    if night.terms.have_ended(date, now) or walk_of_team(db, viewer, date, team) is not none {
+      return none
+    }
+
+    FreeNight { date, is_approved: night.approval is not none }
+  })
+}
+
+// allow(mass-assignment): `seen` is only compared.
+export mutation copy_to(
+  edit db: State,
+  edit tx: Tx,
+  date: Date,
+  id: Text,
+  seen: Seen<Walk>,
+  targets: List<Date>,
+) {
+  walk = access.walk_to(:change, db, tx, date, id)
+  seen.check_unchanged(walk)
+  if targets.is_empty() { fail calls.invalid("Choose at least one night.") }
+  for target in targets {
+    _ = add_to(edit db, edit tx, target, walk) catch refusal {
+      fail calls.invalid("Nothing was copied. {clock.date_label(target)}: {refusal.message}")
+    }
+  }
+}
+
+fn add_to(edit db: State, edit tx: Tx, date: Date, walk: Walk) -> Text {
+  night = access.night_to_change(db, tx, date)
+  if db.walks.count_under(date) >= max_walks {
+    fail calls.invalid("A night can have up to {max_walks} walks.")
+  }
+
+  id = tx.new_id()
+  save(edit db, tx, date, night, id, walk)
+  id
 }
 
 fn save(edit db: State, tx: Tx, date: Date, night: Night, id: Str, walk: Walk) {
@@ -75,9 +114,12 @@ fn check_route(walk: Walk, beach: Beach) {
 
 // One team can't be in two places, so a second walk would show cover that isn't there.
 fn check_team_is_free(db: State, tx: Tx, date: Date, id: Str, team: Str) {
-  for other in access.walks(db, access.editor(tx), date) {
-    if other.id != id and unicode.name_key(other.walk.team) == unicode.name_key(team) {
-      fail calls.invalid("{other.walk.team} already has a walk that night.", field: "team")
-    }
+  if walk_of_team(db, access.editor(tx), date, team) is some(other) and other.id != id {
+    fail calls.invalid("{other.walk.team} already has a walk that night.", field: "team")
   }
+}
+
+fn walk_of_team(db: State, viewer: Viewer, date: Date, team: Str) -> OwnedWalk? {
+  access.walks(db, viewer, date)
+    .first_where(other => unicode.name_key(other.walk.team) == unicode.name_key(team))
 }

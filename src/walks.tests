@@ -170,3 +170,17 @@ test "a walk is added once, even if it's sent again after a restart" {
     expect teams_on(ana, 1) == ["North"]
   })
 }
+
+test "a walk is copied to all the chosen nights or to none, and only by its leader" {
+  play(() => {
+    (coordinator, (ana, id)) = (open_season(), leading("ana", north_walk()))
+    copying = Server.walks.copy_to(march(1), id, Seen.of(north_walk()), [march(2), march(3)])
+    expect coordinator.send(copying) fails e and e.kind is :forbidden
+
+    _ = coordinator.send(Server.walks.add(march(3), north_walk()))
+    expect ana.send(copying) fails e
+      and e.message == "Nothing was copied. March 3: North already has a walk that night."
+    expect teams_on(ana, 2).is_empty()
+    expect ana.send(Server.walks.nights_without("North")).map(night => night.date) == [march(2)]
+  })
+}

@@ -5,6 +5,7 @@ import widgets/dialog
 import widgets/menus
 import ../../src/nights { Plan, PlannedWalk }
 import ../../src/walks
+import ./copy_dialog { CopyDialog }
 import ./plot
 import ./preview { Preview, PreviewPanel }
 
@@ -47,7 +48,7 @@ view WalkCard(plan: Plan, planned: PlannedWalk, color: Int, edit trial: Preview?
           "Edit"
         </a>
       }
-      if planned.may_remove { <WalkMenu plan={plan} planned={planned}/> }
+      if planned.may_copy or planned.may_remove { <WalkMenu plan={plan} planned={planned}/> }
     </div>
     if @shift is some(minutes) {
       <PreviewPanel
@@ -63,6 +64,7 @@ view WalkCard(plan: Plan, planned: PlannedWalk, color: Int, edit trial: Preview?
 
 view WalkMenu(plan: Plan, planned: PlannedWalk) {
   live decision = calls.deciding_on(planned.walk)
+  var is_copying = false
 
   fn remove() {
     detail = if plan.approval is none { "" } else { "The night will need approving again." }
@@ -74,8 +76,16 @@ view WalkMenu(plan: Plan, planned: PlannedWalk) {
 
   <menus.Menu class="ghost icon small end" aria-label="More for {planned.walk.team}">
     view label() { <Icon name={icons.ellipsis}/> }
-    <menus.MenuItem class="danger" on.click={await remove()}>
-      "Remove from this night"
-    </menus.MenuItem>
+    if planned.may_copy {
+      <menus.MenuItem on.click={@is_copying = true}>"Copy to other nights"</menus.MenuItem>
+    }
+    if planned.may_remove {
+      <menus.MenuItem class="danger" on.click={await remove()}>
+        "Remove from this night"
+      </menus.MenuItem>
+    }
   </menus.Menu>
+  if @is_copying {
+    <CopyDialog date={plan.date} planned={planned} on.close={@is_copying = false}/>
+  }
 }
