@@ -10,6 +10,7 @@ import ./night_screen
 import ./people_screen
 import ./reset_screens
 import ./sign_in { SignInForm }
+import ./timetable_screen
 import ./walk_screens
 import ./week_screen
 

@@ -33,12 +33,19 @@ view WalkCard(plan: Plan, planned: PlannedWalk, color: Int, edit trial: Preview?
     <div class="row no-print">
       <button
         class="small"
-        aria-label="Try another start for {@walk.team}"
+        aria-label="Try a start for {@walk.team}"
         aria-pressed={@shift is not none}
         on.click={@trial = if @shift is none { Preview { of: planned } } else { none }}
       >
-        <Icon name={icons.move_horizontal}/>"Try another start"
+        <Icon name={icons.move_horizontal}/>"Try a start"
       </button>
+      <a
+        class="button small"
+        href="/nights/{plan.date}/walks/{planned.id}"
+        aria-label="Timetable for {@walk.team}"
+      >
+        "Timetable"
+      </a>
       if planned.may_change {
         <a
           class="button small"

@@ -1,0 +1,28 @@
+.steps { padding: 0; list-style: none; font-size: 1.1rem }
+.steps li { display: grid; grid-template-columns: 5.25rem 1fr; margin: 0; break-inside: avoid }
+.steps time { font-size: 1.5rem; font-weight: 600; line-height: 1.1; font-variant-numeric: tabular-nums }
+.steps div { position: relative; padding: 0 0 1.1rem 1.25rem; border-left: 2px solid var(--border) }
+.steps li:last-child div { border-color: transparent }
+.steps div::before { content: ""; position: absolute; left: -7px; top: .4rem; border: 6px solid var(--primary-text); border-radius: 50% }
+.steps p { margin: 0; color: var(--muted-foreground) }
+
+.red-light {
+  --primary-text: #f00;
+  --muted-foreground: #e00;
+  --border: #600;
+  width: 100vw;
+  max-width: none;
+  height: 100dvh;
+  max-height: none;
+  margin: 0;
+  border: 0;
+  border-radius: 0;
+  outline: 0;
+  background: #000;
+  color: #f00;
+  scrollbar-color: #600 #000;
+}
+.red-light::backdrop { background: #000 }
+.red-light h2 { margin: 0; color: inherit }
+.red-light button { border: 1px solid #900; outline-color: #900; background: #000; color: inherit; box-shadow: none }
+.red-light .steps { margin-top: 1.5rem }

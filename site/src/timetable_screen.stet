@@ -1,0 +1,107 @@
+// One walk, step by step, to print or to read on the beach.
+import icons { Icon }
+import locale
+import time { Date }
+import widgets/dialog
+import ../../share/beach { Beach }
+import ../../share/clock
+import ../../share/walk { Leg, Walk }
+import ../../src/nights { Plan, PlannedWalk }
+import ./approval { StatusBadge }
+import ./layout { Shell }
+import ./walk_screens { DeadEnd }
+
+view TimetableScreen(date: Date, id: Text) at "/nights/{date}/walks/{id}" in Shell {
+  live plan = await Server.nights.plan(date)
+
+  if @plan.walks.first_where(planned => planned.id == id) is some(planned) {
+    <Timetable plan={@plan} planned={planned}/>
+  } else {
+    <DeadEnd date={date} reason="That walk has been removed."/>
+  }
+}
+
+view Timetable(plan: Plan, planned: PlannedWalk) {
+  var is_red = false
+
+  <title>"{planned.walk.team}, {clock.date_label(plan.date)}"</title>
+  <header>
+    <hgroup>
+      <h1>{planned.walk.team}</h1>
+      <p class="row">
+        <a href="/nights/{plan.date}">{locale.date(plan.date, :full)}</a>
+        <StatusBadge plan={plan}/>
+      </p>
+      <p>"Led by {planned.leader} · {planned.walk.summary(plan.beach.spacing)}"</p>
+    </hgroup>
+    <div class="row no-print">
+      <button on.click={Window.print()}><Icon name={icons.printer}/>"Print"</button>
+      <button class="primary" on.click={@is_red = true}>
+        <Icon name={icons.flashlight}/>"Red light"
+      </button>
+    </div>
+  </header>
+  <Steps walk={planned.walk} beach={plan.beach}/>
+
+  // White light turns a nesting turtle back to the sea, so teams only use red.
+  if @is_red {
+    <dialog.Dialog class="red-light" aria-label="Timetable in red light" on.close={@is_red = false}>
+      <div class="row">
+        <h2>{planned.walk.team}</h2>
+        <button class="end" on.click={@is_red = false}>"Leave red light"</button>
+      </div>
+      <Steps walk={planned.walk} beach={plan.beach}/>
+    </dialog.Dialog>
+  }
+}
+
+view Steps(walk: Walk, beach: Beach) {
+  live legs = walk.legs(beach.spacing)
+
+  <ol class="steps">
+    <Step
+      beach={beach}
+      minute={clock.minute_of(walk.start)}
+      marker={walk.start_marker}
+      instruction="Start"
+    />
+    for i, leg in @legs key i {
+      <Step
+        beach={beach}
+        minute={leg.arrives()}
+        marker={leg.to}
+        instruction={instruction_after(@legs, i)}
+      />
+    }
+  </ol>
+}
+
+view Step(beach: Beach, minute: Int, marker: Int, instruction: Str) {
+  <li>
+    <time>{clock.label(minute)}</time>
+    <div>
+      <strong>
+        "Marker {marker}" if beach.landmark_at(marker) is some(name) { " · {name}" }
+      </strong>
+      <p>{instruction}</p>
+    </div>
+  </li>
+}
+
+fn instruction_after(legs: [Leg], i: Int) -> Text {
+  // A leg that only rests has no direction, so look past those.
+  came = legs[..=i].last_where(leg => leg.from != leg.to).map(leg => leg.to > leg.from)
+  goes = legs[i + 1..].first_where(leg => leg.from != leg.to).map(leg => leg.to > leg.from)
+  next = if i == legs.size - 1 {
+    "Finish"
+  } else if legs[i + 1].to == legs[i].to {
+    "Stay here"
+  } else if came is none or came == goes {
+    "Walk on"
+  } else {
+    "Turn around"
+  }
+
+  if legs[i].rest == 0 { return next }
+  "Rest until {clock.label(legs[i].moves_on())}, then {next.lower_ascii()}"
+}

@@ -1,0 +1,34 @@
+import calls { Edit }
+import test_tabs { css }
+import server/scenarios
+import ../share/beach { Beach, Landmark }
+import ../share/walk { walk_of }
+import ./main { play }
+import ./night_screen { first_night }
+import ./nights { open_season }
+import ./people { invited }
+import ./survey { short_beach }
+import ./walks { leading }
+
+test "a volunteer reads a team's timetable, in red light too" with scenarios, test_tabs {
+  play(() => {
+    named = Beach { ..short_beach, landmarks: [Landmark { id: 1, marker: 5, name: "River" }] }
+    _ = open_season().send(Server.survey.describe(Edit.of(short_beach, named)))
+    _ = leading("ana", walk_of("Baula", "23:00", 1, [(3, 5), (5, 0), (5, 10), (2, 0), (4, 0)]))
+
+    tab = invited("vera", :volunteer).0.open_tab(first_night)
+    tab.click("Timetable for Baula")
+    steps = tab.texts(css(".steps li"))
+    expect steps == [
+      "23:00 Marker 1 Start",
+      "23:20 Marker 3 Rest until 23:25, then walk on",
+      "23:45 Marker 5 · River Stay here",
+      "23:45 Marker 5 · River Rest until 23:55, then turn around",
+      "00:25 Marker 2 Turn around",
+      "00:45 Marker 4 Finish",
+    ]
+
+    tab.click("Red light")
+    expect tab.texts(css(".red-light li")) == steps
+  })
+}
