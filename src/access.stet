@@ -7,7 +7,7 @@ import server/private_rows { Private }
 import ../share/beach { Beach }
 import ../share/roles { Role }
 import ../share/walk { Walk }
-import ./state { Night, State }
+import ./state { Event, Night, State }
 
 // Someone who has been let in. Only this module can make one, so a query can't skip the check.
 pub check Viewer { pub readonly id: Text, pub readonly rank: Int }
@@ -61,6 +61,12 @@ pub fn night_to_change(db: State, tx: Tx, date: Date) -> Night {
   }
 
   saved
+}
+
+// Each with the id of whoever caused it, and the newest first.
+pub fn latest_events(db: State, viewer: Viewer, date: Date, count: Size) -> List<(Text, Event)> {
+  rows = db.events.all().under(date).reversed().limit(count).values()
+  rows.map(stored => (stored.owner, unseal(viewer, stored)))
 }
 
 // ## Walks

@@ -10,6 +10,7 @@ export mutation approve(_: Staff, edit db: State, edit tx: Tx, seen: Seen<Plan>)
   (date, night) = (seen.value.date, night_as_seen(db, tx, seen))
   if db.walks.count_under(date) == 0 { fail calls.invalid("There are no walks to approve yet.") }
   if night.approval is not none { return }
+  db.note_change(edit tx, date, :approved)
   db.nights.put(date, Night {
     ..night,
     approval: Approval { coordinator_id: tx.user_id, at: tx.now },
@@ -19,7 +20,7 @@ export mutation approve(_: Staff, edit db: State, edit tx: Tx, seen: Seen<Plan>)
 // allow(mass-assignment): `seen` is only compared.
 export mutation withdraw(_: Staff, edit db: State, edit tx: Tx, seen: Seen<Plan>) {
   if night_as_seen(db, tx, seen).approval is none { return }
-  db.remove_approval(seen.value.date)
+  db.note_change(edit tx, seen.value.date, :withdrew)
 }
 
 fn night_as_seen(db: State, tx: Tx, seen: Seen<Plan>) -> Night {

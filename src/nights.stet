@@ -98,6 +98,7 @@ export mutation set_terms(
   terms = change.over(night.terms)
   check_terms(terms, date, tx.now)
   if terms != night.terms {
+    db.note_change(edit tx, date, :set_terms(terms))
     db.nights.put(date, Night { ..night, terms, approval: none })
   }
 
@@ -111,6 +112,7 @@ export mutation cancel(_: Staff, edit db: State, edit tx: Tx, date: Date) {
   }
 
   db.nights.remove(date)
+  for key in db.events.all().under(date).keys() { db.events.remove(key) }
 }
 
 fn check_terms(terms: Terms, date: Date, now: Moment) {

@@ -5,6 +5,7 @@ import ./account
 import ./account_mail
 import ./approvals
 import ./calendar
+import ./history
 import ./nights
 import ./people
 import ./reset
@@ -23,6 +24,7 @@ pub fn add(edit router: backend.Router) {
   account.add_routes(edit router)
   approvals.add_routes(edit router)
   calendar.add_routes(edit router)
+  history.add_routes(edit router)
   nights.add_routes(edit router)
   people.add_routes(edit router)
   reset.add_routes(edit router)

@@ -19,6 +19,19 @@ pub data Approval { coordinator_id: Text, at: Moment }
 // Each night has its own copy of the beach, so that moving the markers doesn't rewrite the past.
 pub data Night { beach: Beach, terms: Terms, approval: Approval? = none }
 
+pub type Deed =
+  | added(team: Text)
+  | changed(team: Text)
+  | moved(team: Text, from: Int, to: Int)
+  | removed(team: Text)
+  | set_terms(terms: Terms)
+  | changed_beach
+  | approved
+  | withdrew
+
+// `was_approved` is about the night as it was just before.
+pub data Event { at: Moment, deed: Deed, was_approved: Bool }
+
 pub type State {
   // By user id. Show these to others, and not email addresses.
   pub names: store.Table<Text, UserName> = store.Table(),
@@ -27,6 +40,9 @@ pub type State {
 
   // By night and id. A walk's owner is its leader.
   pub walks: store.Table<(Date, Text), Private<Walk>> = store.Table(),
+
+  // By night and id. An event's owner is whoever caused it.
+  pub events: store.Table<(Date, Text), Private<Event>> = store.Table(),
 }
 
 pub State is store.Tables
@@ -51,7 +67,7 @@ pub State is saved_state.Stored {
   // This runs after every change, whichever mutation, job or sign-up made it. If a rule is broken,
   // nothing is saved.
   fn rules(before: State, after: State, edit tx: saved_state.Tx) {
-    State { names, beach, nights, walks } = after
+    State { names, beach, nights, walks, events: _ } = after
     is_coordinator = tx.role >= Role.coordinator.rank
 
     only_own_name = names.all_changes(before.names, (member_id, _, _) => member_id == tx.user_id)
@@ -143,6 +159,9 @@ fn State.has_ended(self, date: Date, now: Moment) -> Bool {
   @nights.get(date) is some(night) and night.terms.have_ended(date, now)
 }
 
-pub fn State.remove_approval(edit self, date: Date) {
+// Adds this to the night's history, and removes any approval that the night had.
+pub fn State.note_change(edit self, edit tx: saved_state.Tx, date: Date, take deed: Deed) {
+  event = Event { at: tx.now, deed, was_approved: @nights.get(date)?.approval is not none }
+  @events.insert((date, tx.new_id()), Private(tx.user_id, event))
   _ = @nights.update(date, night => { night.approval = none })
 }

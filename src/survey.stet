@@ -27,6 +27,7 @@ fn move_night(edit db: State, edit tx: Tx, date: Date, described: Beach) {
   night = db.nights.get(date) else return
   if night.terms.have_ended(date, tx.now) or night.beach == described { return }
   check_walks_stay_on(db, tx, date, described)
+  db.note_change(edit tx, date, :changed_beach)
   db.nights.put(date, Night { ..night, beach: described, approval: none })
 }
 

@@ -8,7 +8,7 @@ import ../share/beach { Beach }
 import ../share/clock
 import ../share/walk { Walk, max_stops }
 import ./access { OwnedWalk, Viewer }
-import ./state { Night, State }
+import ./state { Deed, Night, State }
 
 const max_walks = 12
 
@@ -28,7 +28,10 @@ export mutation change(
   night = access.night_to_change(db, tx, date)
   saved = access.walk_to(:change, db, tx, date, id)
   walk = edited.over(saved)
-  if walk != saved { save(edit db, tx, date, night, id, walk) }
+  if walk != saved {
+    save(edit db, edit tx, date, night, id, walk, kind_of_change(saved, walk))
+  }
+
   walk
 }
 
@@ -38,7 +41,7 @@ export mutation remove(edit db: State, edit tx: Tx, date: Date, id: Text, seen: 
   saved = access.walk_to(:remove, db, tx, date, id)
   seen.check_unchanged(saved)
   db.walks.remove((date, id))
-  db.remove_approval(date)
+  db.note_change(edit tx, date, :removed(saved.team))
 }
 
 pub data FreeNight { key date: Date, is_approved: Bool }
@@ -82,11 +85,16 @@ fn add_to(edit db: State, edit tx: Tx, date: Date, walk: Walk) -> Text {
   }
 
   id = tx.new_id()
-  save(edit db, tx, date, night, id, walk)
+  save(edit db, edit tx, date, night, id, walk, :added(walk.team))
   id
 }
 
-fn save(edit db: State, tx: Tx, date: Date, night: Night, id: Str, walk: Walk) {
+fn kind_of_change(saved: Walk, walk: Walk) -> Deed {
+  if walk != (Walk { ..saved, start: walk.start }) { return :changed(walk.team) }
+  :moved(walk.team, clock.minute_of(saved.start), clock.minute_of(walk.start))
+}
+
+fn save(edit db: State, edit tx: Tx, date: Date, night: Night, id: Str, walk: Walk, deed: Deed) {
   check_route(walk, night.beach)
   if walk.timing_problem(night.beach.spacing, night.terms.hours()) is some(problem) {
     fail calls.invalid(problem)
@@ -94,7 +102,7 @@ fn save(edit db: State, tx: Tx, date: Date, night: Night, id: Str, walk: Walk) {
 
   check_team_is_free(db, tx, date, id, walk.team)
   db.walks.put((date, id), Private(tx.user_id, walk))
-  db.remove_approval(date)
+  db.note_change(edit tx, date, deed)
 }
 
 fn check_route(walk: Walk, beach: Beach) {

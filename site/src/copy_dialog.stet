@@ -20,7 +20,7 @@ pub view CopyDialog(date: Date, planned: PlannedWalk, on.close) {
       }
     >
       <hgroup>
-        <h2>"Copy {planned.walk.team}'s walk"</h2>
+        <h2>"Copy the walk for {planned.walk.team}"</h2>
         <p>"Each copy is a walk of its own, which you can then change."</p>
       </hgroup>
       if @choices is some(choices) {

@@ -4,11 +4,12 @@ import locale
 import time { Date }
 import ../../src/account
 import ../../src/calendar
+import ../../src/history
 import ../../src/nights
 import ./chart { Chart }
 import ./figures { Figures }
 import ./layout { Shell }
-import ./marker_table { MarkerTable }
+import ./night_details { NightDetails }
 import ./night_header { NightHeader }
 import ./plot
 import ./preview { Preview }
@@ -17,6 +18,7 @@ import ./walk_list { WalkList }
 view NightScreen(date: Date) at "/nights/{date}" in Shell {
   live plan = await Server.nights.plan(date)
   live neighbors = await Server.calendar.neighbors(date)
+  live entries = await Server.history.recent(date)
   live me = await Server.account.me()
   var trial: Preview? = none
   live saved_picture = plot.picture_of(@plan)
@@ -53,5 +55,5 @@ view NightScreen(date: Date) at "/nights/{date}" in Shell {
       <WalkList plan={@plan} trial={edit @trial}/>
     </aside>
   </div>
-  <MarkerTable picture={@picture}/>
+  <NightDetails picture={@picture} entries={@entries}/>
 }

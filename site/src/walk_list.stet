@@ -75,7 +75,7 @@ view WalkMenu(plan: Plan, planned: PlannedWalk) {
 
   fn remove() {
     detail = if plan.approval is none { "" } else { "The night will need approving again." }
-    question = "Remove {planned.walk.team}'s walk?"
+    question = "Remove the walk for {planned.walk.team}?"
     if await dialog.confirm(question, detail: detail, accept: "Remove it", is_destructive: true) {
       await Server.walks.remove(plan.date, planned.id, @decision.seen)
     }

@@ -1,0 +1,53 @@
+import calls { Edit, Seen }
+import test_tabs { css }
+import server/scenarios { wait }
+import ../share/clock { at, march }
+import ../share/terms { Terms }
+import ../share/walk { Walk }
+import ./approvals { approve_day }
+import ./main { play }
+import ./night_screen { first_night }
+import ./nights { open_season, short_night }
+import ./walks { leading, north_walk }
+
+with scenarios
+
+test "the history says who did what, and which change ended the approval" with test_tabs {
+  play(() => {
+    (coordinator, (ana, id)) = (open_season(), leading("ana", north_walk()))
+    _ = ana.send(Server.walks.add(march(2), north_walk()))
+    approve_day(coordinator, 1)
+    wait(12h)
+    later = Walk { ..north_walk(), start: at("23:20") }
+    slower = Walk { ..north_walk(), pace: 2.0 }
+    _ = ana.send(Server.walks.change(march(1), id, Edit.of(north_walk(), later)))
+    _ = ana.send(Server.walks.change(march(1), id, Edit.of(later, slower)))
+    coordinator.send(Server.walks.remove(march(1), id, Seen.of(slower)))
+
+    tab = ana.open_tab(first_night)
+    tab.click("Recent changes")
+    expect tab.texts(css(".history div > span, .history .badge")) == [
+      "Coordinator removed the walk for North",
+      "ana changed the walk for North",
+      "ana moved the start for North from 23:00 to 23:20",
+      "Approval removed",
+      "Coordinator approved the night",
+      "ana planned a walk for North",
+    ]
+    expect tab.texts(css(".history small"))[2..4] == ["March 1 at 15:00", "March 1 at 03:00"]
+  })
+}
+
+test "a night that's canceled and opened again starts with no history" {
+  play(() => {
+    coordinator = open_season()
+    strict = Terms { ..short_night(), limit: 45 }
+    _ = coordinator.send(Server.nights.set_terms(march(1), Edit.of(short_night(), strict)))
+    expect coordinator.send(Server.history.recent(march(1)))[0].what
+      == "set the night to 23:00–01:00, with a limit of 45 min"
+
+    coordinator.send(Server.nights.cancel(march(1)))
+    _ = coordinator.send(Server.nights.open(march(1), 1, strict))
+    expect coordinator.send(Server.history.recent(march(1))).is_empty()
+  })
+}
