@@ -30,6 +30,12 @@ fn admit(id: Str, rank: Int) -> Viewer {
 pub fn may_lead(rank: Int) -> Bool { rank >= Role.leader.rank }
 pub fn may_coordinate(rank: Int) -> Bool { rank >= Role.coordinator.rank }
 
+fn check_may_lead(tx: Tx) {
+  if not may_lead(tx.role) {
+    fail calls.forbidden("Only patrol leaders and coordinators can change a plan.")
+  }
+}
+
 // Everyone who has been let in may read every private row, and nobody else may read any.
 pub fn unseal<T: Copy + Owned>(_viewer: Viewer, stored: Private<T>) -> T {
   stored.read(private_rows.read_as(stored.owner)) else panic("the reader is its owner's")
@@ -51,10 +57,7 @@ pub fn no_such_night() -> CallError { calls.not_found("That night isn't open.") 
 
 // Every change to a night's plan begins here.
 pub fn night_to_change(db: State, tx: Tx, date: Date) -> Night {
-  if not may_lead(tx.role) {
-    fail calls.forbidden("Only patrol leaders and coordinators can change a plan.")
-  }
-
+  check_may_lead(tx)
   saved = db.nights.get(date) else fail no_such_night()
   if saved.terms.have_ended(date, tx.now) {
     fail calls.forbidden("That night is over, so its plan can't be changed.")
@@ -91,6 +94,7 @@ pub fn may(viewer: Viewer, action: WalkAction, leader_id: Str) -> Bool {
 }
 
 pub fn walk_to(action: WalkAction, db: State, tx: Tx, date: Date, id: Str) -> Walk {
+  check_may_lead(tx)
   caller = editor(tx)
   stored = db.walks.get((date, id)) else fail calls.not_found("That walk has been removed.")
   if not may(caller, action, stored.owner) {

@@ -1,51 +1,130 @@
+import calls { Edit, Seen }
 import server/access_test { Customer }
-import server/scenarios { anonymous }
+import server/scenarios { TestClient, anonymous }
 import server/two_worlds
+import ../share/clock { march }
+import ../share/walk { Walk }
 import ./account { as_coordinator, joined }
+import ./approvals { approve_day }
 import ./main { play }
+import ./nights { Plan, open_season, plan_for, short_night }
 import ./people { invited }
+import ./survey { short_beach }
+import ./walks { north_walk }
 
-// This fails if a user can see or change what's another's, or use what's only for staff. It finds
-// each export by itself, so keep it when you replace the example. If the app is meant to share
-// something, list that here.
+// This finds each export by itself, and fails if one lets a leader change another's walk, or lets
+// a role do more than it should. The plans are meant to be read by the whole project.
 test "each route keeps users apart" with scenarios {
   set_time_limit(5m)
   access_test.run(play, set_up_users, [
     :shared("/_calls/account/join"),
     :shared("/_calls/reset/*"),
     :shared("/_calls/calendar/*"),
+    :shared("/_calls/history/recent"),
+    :shared("/_calls/nights/plan"),
     :shared("/_calls/survey/current"),
+    :shared("/_calls/walks/nights_without"),
+
+    // A night isn't any one leader's, and a team's name is just text.
+    :shared_input("/_calls/walks/add", "date"),
+    :shared_input("/_calls/walks/add /_calls/walks/change", "team"),
   ])
 }
 
-// The test above lets a `:shared` route send anything. This one plays a scene twice, changing only
-// a secret, and fails if any route then sends an outsider something different. Copy it for each
-// thing that your app hides, such as a private title or a bid.
-test "only a coordinator can tell what a member's email address is" with scenarios {
+// These two play a scene twice, changing only a secret, and fail if any route then sends an
+// outsider something different.
+test "someone who hasn't been let in can't tell that anything is planned" with scenarios {
   set_time_limit(5m)
   two_worlds.run(play, worlds => {
-    (admin, (bo, _)) = (as_coordinator(), invited("bo"))
-    _ = worlds.secretly_either(
-      owner: admin,
-      outsiders: [bo, anonymous()],
-      () => admin.post_call(Server.people.invite("Ann", "ann@example.com", :volunteer)),
-      () => admin.post_call(Server.people.invite("Ann", "amy@example.com", :volunteer)),
-    )
+    (coordinator, newcomer) = (as_coordinator(), joined("mal"))
+    _ = worlds.secretly(owner: coordinator, outsiders: [newcomer, anonymous()], () => {
+      open_season().post_call(Server.walks.add(march(1), north_walk()))
+    })
+
+    expect probe(newcomer).all(status => status == 403)
   })
 }
 
-// This is called for each of two users, on one server.
+test "only a coordinator can tell what a member's email address is" with scenarios {
+  set_time_limit(5m)
+  two_worlds.run(play, worlds => {
+    (admin, (ana, _), (bo, _)) = (as_coordinator(), invited("ana"), invited("bo", :volunteer))
+    _ = worlds.secretly_either(
+      owner: admin,
+      outsiders: [ana, bo, anonymous()],
+      () => admin.post_call(Server.people.invite("Ann", "ann@example.com", :volunteer)),
+      () => admin.post_call(Server.people.invite("Ann", "amy@example.com", :volunteer)),
+    )
+
+    _ = probe(ana)
+    expect probe(bo).all(status => status == 403)
+  })
+}
+
+// Makes the calls whose arguments two_worlds can't make up, and returns their statuses.
+fn probe(outsider: TestClient) -> List<Int> {
+  (date, walk, terms) = (march(1), north_walk(), short_night())
+  guess = Plan { date, beach: short_beach, terms, walks: [], approval: none, has_ended: false }
+  replies = [
+    outsider.post_call(Server.nights.open(date, 1, terms)),
+    outsider.post_call(Server.nights.set_terms(date, Edit.of(terms, terms))),
+    outsider.post_call(Server.approvals.approve(Seen.of(guess))),
+    outsider.post_call(Server.approvals.withdraw(Seen.of(guess))),
+    outsider.post_call(Server.walks.add(date, walk)),
+    outsider.post_call(Server.walks.change(date, "any", Edit.of(walk, walk))),
+    outsider.post_call(Server.walks.copy_to(date, "any", Seen.of(walk), [march(2)])),
+    outsider.post_call(Server.walks.remove(date, "any", Seen.of(walk))),
+  ]
+  replies.map(reply => reply.status())
+}
+
+// This is called for each of two leaders, on one server.
 fn set_up_users(name: Str) -> Customer {
   ((leader, _), signed_out, coordinator) = (invited(name), joined("old-{name}"), as_coordinator())
   expect signed_out.post("/_calls/sign_out", "").status() == 204
   (leaver, leaver_id) = invited("left-{name}")
+
+  // The test fills a night with walks as it tries things, so each leader starts on their own.
+  day = if name == access_test.names[0] { 10 } else { 20 }
+  plan_some_nights(coordinator, leader, name, day)
+  _ = leaver.send(Server.walks.add(march(day), Walk { ..north_walk(), team: "left-{name}" }))
   Customer {
     people: [leader],
     staff: [copy coordinator],
-    staff_only: ["/_calls/people/*", "/_calls/survey/describe"],
-    refused: [(signed_out, "/_calls/account/me"), (joined("new-{name}"), not_for_newcomers)],
+    staff_only: [
+      "/_calls/approvals/*",
+      "/_calls/nights/* except /_calls/nights/plan",
+      "/_calls/people/*",
+      "/_calls/survey/describe",
+    ],
+    refused: [
+      (signed_out, "/_calls/account/me"),
+      (joined("new-{name}"), not_for_newcomers),
+      (
+        invited("helper-{name}", :volunteer).0,
+        "/_calls/walks/* except /_calls/walks/nights_without",
+      ),
+    ],
     leavers: [(leaver, coordinator.new_call(Server.people.set_disabled(leaver_id, true)))],
   }
+}
+
+// Shows the test a call that works for each export.
+fn plan_some_nights(coordinator: TestClient, leader: TestClient, name: Str, day: Int) {
+  (date, terms, walk) = (march(day), short_night(), Walk { ..north_walk(), team: name })
+  beach = coordinator.send(Server.survey.current())
+  _ = coordinator.send(Server.survey.describe(Edit.of(beach, short_beach)))
+  _ = coordinator.send(Server.nights.open(date, 4, terms))
+  _ = coordinator.send(Server.nights.set_terms(date, Edit.of(terms, terms)))
+  coordinator.send(Server.nights.cancel(march(day + 3)))
+
+  spare = leader.send(Server.walks.add(date, walk))
+  leader.send(Server.walks.remove(date, spare, Seen.of(walk)))
+  id = leader.send(Server.walks.add(date, walk))
+  _ = leader.send(Server.walks.change(date, id, Edit.of(walk, walk)))
+  leader.send(Server.walks.copy_to(date, id, Seen.of(walk), [march(day + 1), march(day + 2)]))
+  approve_day(coordinator, day)
+  coordinator.send(Server.approvals.withdraw(Seen.of(plan_for(coordinator, day))))
 }
 
 // What a role may use comes after `except`, so that a route that's added later is refused too.
