@@ -82,7 +82,12 @@ export mutation open(
 
   last = first.plus_days(count - 1) else panic("it's within a year")
   dates = first.through(last).filter(date => not db.nights.has(date))
-  for date in dates { db.nights.insert(date, Night { beach, terms }) }
+  for date in dates {
+    invariant db.only_reopens_nights_of(old db, tx.now)
+
+    db.nights.insert(date, Night { beach, terms })
+  }
+
   dates.size
 }
 

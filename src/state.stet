@@ -165,3 +165,11 @@ pub fn State.note_change(edit self, edit tx: saved_state.Tx, date: Date, take de
   @events.insert((date, tx.new_id()), Private(tx.user_id, event))
   _ = @nights.update(date, night => { night.approval = none })
 }
+
+// Each night that differs from `before` hadn't ended, and is now unapproved.
+pub spec fn State.only_reopens_nights_of(self, before: State, now: Moment) -> Bool {
+  every date: Date {
+    @nights.row(date) == before.nights.row(date)
+      or (not before.has_ended(date, now) and @nights.row(date)?.approval is none)
+  }
+}

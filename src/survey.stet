@@ -18,7 +18,12 @@ export mutation describe(_: Staff, edit db: State, edit tx: Tx, change: Edit<Bea
   check_markers(described)
   check_landmarks(described)
   db.beach = described
-  for date in db.nights.all().keys() { move_night(edit db, edit tx, date, described) }
+  for date in db.nights.all().keys() {
+    invariant db.only_reopens_nights_of(old db, tx.now)
+
+    move_night(edit db, edit tx, date, described)
+  }
+
   described
 }
 

@@ -28,10 +28,10 @@ export mutation change(
   night = access.night_to_change(db, tx, date)
   saved = access.walk_to(:change, db, tx, date, id)
   walk = edited.over(saved)
-  if walk != saved {
-    save(edit db, edit tx, date, night, id, walk, kind_of_change(saved, walk))
-  }
-
+  if walk == saved { return walk }
+  check_walk(db, tx, date, night, id, walk)
+  db.walks.put((date, id), Private(tx.user_id, walk))
+  db.note_change(edit tx, date, kind_of_change(saved, walk))
   walk
 }
 
@@ -72,6 +72,23 @@ export mutation copy_to(
   seen.check_unchanged(walk)
   if targets.is_empty() { fail calls.invalid("Choose at least one night.") }
   for target in targets {
+    // A night has at most lost its approval, and a walk that's new is the caller's.
+    invariant every day: Date {
+      db.nights.row(day) == (old db).nights.row(day)
+        or ((old db).nights.row(day) is some(night)
+          and not night.terms.have_ended(day, tx.now)
+          and db.nights.row(day) == (Night { ..night, approval: none }))
+    }
+
+    invariant every key: (Date, Text) {
+      db.walks.row(key) == (old db).walks.row(key)
+        or ((old db).walks.row(key) is none
+          and db.walks.row(key)?.owner == tx.user_id
+          and db.nights.row(key.0) is some(night)
+          and night.approval is none
+          and not night.terms.have_ended(key.0, tx.now))
+    }
+
     _ = add_to(edit db, edit tx, target, walk) catch refusal {
       fail calls.invalid("Nothing was copied. {clock.date_label(target)}: {refusal.message}")
     }
@@ -85,7 +102,9 @@ fn add_to(edit db: State, edit tx: Tx, date: Date, walk: Walk) -> Text {
   }
 
   id = tx.new_id()
-  save(edit db, edit tx, date, night, id, walk, :added(walk.team))
+  check_walk(db, tx, date, night, id, walk)
+  db.walks.insert((date, id), Private(tx.user_id, walk))
+  db.note_change(edit tx, date, :added(walk.team))
   id
 }
 
@@ -94,15 +113,13 @@ fn kind_of_change(saved: Walk, walk: Walk) -> Deed {
   :moved(walk.team, clock.minute_of(saved.start), clock.minute_of(walk.start))
 }
 
-fn save(edit db: State, edit tx: Tx, date: Date, night: Night, id: Str, walk: Walk, deed: Deed) {
+fn check_walk(db: State, tx: Tx, date: Date, night: Night, id: Str, walk: Walk) {
   check_route(walk, night.beach)
   if walk.timing_problem(night.beach.spacing, night.terms.hours()) is some(problem) {
     fail calls.invalid(problem)
   }
 
   check_team_is_free(db, tx, date, id, walk.team)
-  db.walks.put((date, id), Private(tx.user_id, walk))
-  db.note_change(edit tx, date, deed)
 }
 
 fn check_route(walk: Walk, beach: Beach) {
