@@ -43,11 +43,13 @@
 @media (max-width: 60rem) {
   .board { display: flex; flex-direction: column; align-items: stretch; gap: 1rem }
   .board > :first-child { display: contents }
+  .board :is(input, button) { scroll-margin-top: 19rem }
 }
 
 @media (max-width: 40rem) {
-  .figures :is(dt, dd) { font-size: .72rem }
-  .figures dt + dd { font-size: 1.15rem }
+  .figures { grid-template-columns: minmax(0, 1fr); gap: .35rem }
+  .figures > div { display: grid; grid-template-columns: 1fr auto; align-items: center; gap: 0 .5rem; padding-top: .35rem }
+  .figures dt + dd { grid-area: 1 / 2 / span 2; font-size: 1.35rem }
 }
 
 @media print {

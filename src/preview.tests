@@ -18,7 +18,7 @@ test "a preview redraws the gaps and compares the figures, and changes nothing" 
     before = plan_for(coordinator, 1)
 
     tab = ana.open_tab(first_night)
-    tab.click("Try a start for North")
+    tab.click("Preview start for North")
     tab.type("Move the start", "25")
     tab.click("Start later")
     expect tab.texts(css(".preview output")) == ["23:30 30 min later"]
@@ -33,7 +33,7 @@ test "a preview redraws the gaps and compares the figures, and changes nothing" 
     tab.type("Move the start", "115")
     expect has_band(tab, "gap", 3, 660, 730) and figures(tab)[3] == "Up from 3"
 
-    tab.click("Try a start for North")
+    tab.click("Preview start for North")
     expect tab.count(css("rect.gap")) == 3 and plan_for(coordinator, 1) == before
   })
 }
@@ -44,7 +44,7 @@ test "saving the best start moves the walk once, even if the reply is lost" {
       (open_season(), leading("ana", north_walk()), leading("beto", south_walk()))
     approve_day(coordinator, 1)
     tab = ana.open_tab(first_night)
-    tab.click("Try a start for North")
+    tab.click("Preview start for North")
 
     // That leaves markers 1 and 3 ten minutes over each.
     tab.click("Best start: 23:50")
@@ -61,7 +61,7 @@ test "anyone may preview another's walk, but isn't offered a way to save it" {
   play(() => {
     (coordinator, _) = (open_season(), leading("ana", north_walk()))
     tab = coordinator.open_tab(first_night)
-    tab.click("Try a start for North")
+    tab.click("Preview start for North")
     tab.click("Start earlier")
     expect tab.texts(css(".preview output")) == ["22:55 5 min earlier"]
     expect tab.is_visible("Only the team's leader can save a new start.")

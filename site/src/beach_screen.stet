@@ -35,6 +35,11 @@ view BeachScreen() at "/beach" in Shell {
       <Field label="Meters apart" type="number" value={edit @draft.spacing} required/>
     </div>
     <LandmarkFields landmarks={edit @draft.landmarks}/>
+    if @saved is not none {
+      <p class="alert warning">
+        "A change applies to every night that hasn't ended, and removes their approvals."
+      </p>
+    }
     <footer><button class="primary">"Save the beach"</button></footer>
   </form>
 }

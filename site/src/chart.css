@@ -26,7 +26,7 @@ figcaption { display: flex; flex-wrap: wrap; gap: .25rem 1.1rem; margin-top: 2.2
 
 /* On a phone, a smaller chart stays in view while a walk is being changed below it. */
 @media screen and (max-width: 60rem) and (min-height: 36rem) {
-  :global(.board:has(.preview, > form)) .chart { position: sticky; top: 0; z-index: 2; padding-bottom: 1.9rem }
+  :global(.board:has(.preview, > form)) .chart { position: sticky; top: 3.3rem; z-index: 2; padding-bottom: 1.9rem }
   :global(.board:has(.preview, > form)) .chart-area { height: 11rem }
   :global(.board:has(.preview, > form)) figcaption { display: none }
 }

@@ -22,7 +22,7 @@ pub view Chart(picture: Picture, long_gaps: [Gap]) {
         role="img"
         aria-label="The walks, by marker and time"
         on.pointermove={@spot = spot_under(picture, event)}
-        on.click={@spot = spot_under(picture, event)}
+        on.pointerup={@spot = spot_under(picture, event)}
         on.pointerleave={if not event.touch { @spot = none }}
       />
       for landmark in picture.beach.landmarks {

@@ -53,6 +53,17 @@ view RoleBadges(person: Person) {
 view PersonMenu(person: Person) {
   live verb = if person.role is :waiting and not person.is_disabled { "Let in" } else { "Change" }
 
+  fn set_disabled(is_disabled: Bool) {
+    await Server.people.set_disabled(person.id, is_disabled)
+    if is_disabled and person.role.rank >= Role.leader.rank {
+      toasts.show(
+        "Any walks of theirs still count as cover, until you remove them.",
+        kind: :warning,
+        duration: 15s,
+      )
+    }
+  }
+
   <menus.Menu class="small" aria-label="{@verb} {person.email}">
     view label() { {@verb} <Icon name={icons.chevron_down}/> }
     for role in roles_to_give key role {
@@ -64,7 +75,7 @@ view PersonMenu(person: Person) {
       </menus.RadioItem>
     }
     <hr/>
-    <menus.MenuItem on.click={await Server.people.set_disabled(person.id, not person.is_disabled)}>
+    <menus.MenuItem on.click={await set_disabled(not person.is_disabled)}>
       if person.is_disabled { "Enable the account" } else { "Disable the account" }
     </menus.MenuItem>
     if person.is_invited {
@@ -77,7 +88,7 @@ view PersonMenu(person: Person) {
 
 view InvitationForm() {
   <form
-    class="card"
+    class="card settings"
     on.submit={
       await Server.people.invite(form)
       form.reset()

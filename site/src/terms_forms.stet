@@ -14,7 +14,7 @@ fn typical_terms() -> Terms {
 }
 
 pub view OpenNightsDialog(first: Date, count: Int, suggested: Terms?, on.close) {
-  var draft = Draft.of(suggested else typical_terms())
+  var draft = Draft<Terms>.blank().preset((edit terms) => terms.set(suggested else typical_terms()))
 
   <dialog.Dialog aria-label="Nights to open" on.close={on.close()}>
     <form

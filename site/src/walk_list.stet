@@ -33,11 +33,11 @@ view WalkCard(plan: Plan, planned: PlannedWalk, color: Int, edit trial: Preview?
     <div class="row no-print">
       <button
         class="small"
-        aria-label="Try a start for {@walk.team}"
+        aria-label="Preview start for {@walk.team}"
         aria-pressed={@shift is not none}
         on.click={@trial = if @shift is none { Preview { of: planned } } else { none }}
       >
-        <Icon name={icons.move_horizontal}/>"Try a start"
+        <Icon name={icons.move_horizontal}/>"Preview start"
       </button>
       <a
         class="button small"

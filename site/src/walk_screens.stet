@@ -99,6 +99,7 @@ view WalkEditor(plan: Plan, id: Text?, initial: Walk) {
         if id is some(walk_id) {
           await Server.walks.change(plan.date, walk_id, form)
         } else {
+          // allow(unchecked-edit): a new walk replaces nothing.
           _ = await Server.walks.add(plan.date, form)
         }
 

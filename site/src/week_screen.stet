@@ -84,8 +84,11 @@ view WeekOfNights(week: Week, beach_name: Str, may_open: Bool) {
 }
 
 fn first_to_open(week: Week) -> Date {
-  free = week.days.first_where(day => day.plan is none and day.date >= week.tonight)
-  free?.date else max(week.first.plus_days(7) else week.first, week.tonight)
+  for day in week.days {
+    if day.plan is none and day.date >= week.tonight { return day.date }
+  }
+
+  max(week.first.plus_days(7) else week.first, week.tonight)
 }
 
 view WeekLinks(week: Week) {
