@@ -57,13 +57,14 @@ test "saving the best start moves the walk once, even if the reply is lost" {
   })
 }
 
-test "anyone may preview another's walk, but isn't offered a way to save it" {
+test "anyone may preview another's walk, but can't save or approve what they're shown" {
   play(() => {
     (coordinator, _) = (open_season(), leading("ana", north_walk()))
     tab = coordinator.open_tab(first_night)
     tab.click("Preview start for North")
     tab.click("Start earlier")
     expect tab.texts(css(".preview output")) == ["22:55 5 min earlier"]
+    expect tab.is_disabled("Approve") and tab.count(css(".unsaved")) == 1
     expect tab.is_visible("Only the team's leader can save a new start.")
       and not tab.is_visible("Save this start")
   })

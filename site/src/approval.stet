@@ -20,12 +20,14 @@ pub view StatusBadge(plan: Plan) {
 }
 
 // If a leader changes the plan while this is on the screen, the next press is stopped and says so.
-pub view ApprovalButton(plan: Plan, measured: Coverage) {
+// Nor can they approve during a preview, when the chart isn't showing the plan.
+pub view ApprovalButton(plan: Plan, measured: Coverage, is_previewing: Bool) {
   live decision = calls.deciding_on(plan)
 
   if plan.approval is none {
     <button
       class="primary"
+      disabled={is_previewing}
       on.click={if await accepts_gaps(measured) { await Server.approvals.approve(@decision.seen) }}
     >
       <Icon name={icons.check}/>"Approve"

@@ -7,6 +7,7 @@
 .marker-tick { left: 0; right: 0; border-top: 1px solid var(--sky-grid) }
 .marker-tick span { right: calc(100% + .55rem); translate: 0 -50% }
 .axis-title { left: -2.1rem; bottom: calc(100% + .5rem) }
+.unsaved { right: 0; bottom: calc(100% + .6rem); font-weight: 600; letter-spacing: .06em; text-transform: uppercase }
 .landmark { left: 0; right: 0; border-top: 1px dashed color-mix(in srgb, var(--sky-text) 45%, transparent) }
 .landmark span { right: .25rem; translate: 0 -50%; padding: 0 .35rem; border-radius: .25rem; background: color-mix(in srgb, var(--sky) 80%, transparent) }
 .team-label { padding: 0 .45rem; border-radius: 1rem; background: var(--team); color: #0d1733; font-weight: 600 }

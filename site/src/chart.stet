@@ -25,6 +25,9 @@ pub view Chart(picture: Picture, long_gaps: [Gap]) {
         on.pointerup={@spot = spot_under(picture, event)}
         on.pointerleave={if not event.touch { @spot = none }}
       />
+      if picture.lines.any(line => line.stroke is :proposed) {
+        <span class="unsaved">"Preview, not saved"</span>
+      }
       for landmark in picture.beach.landmarks {
         <span class="landmark" style.bottom="{up(picture, landmark.marker)}%">
           <span>{landmark.name}</span>

@@ -12,7 +12,13 @@ import ../../src/nights { Plan }
 import ./approval { ApprovalButton, StatusBadge }
 import ./terms_forms { TermsDialog }
 
-pub view NightHeader(plan: Plan, measured: Coverage, neighbors: Neighbors, may_coordinate: Bool) {
+pub view NightHeader(
+  plan: Plan,
+  measured: Coverage,
+  neighbors: Neighbors,
+  may_coordinate: Bool,
+  is_previewing: Bool,
+) {
   <header>
     <hgroup>
       <h1>{locale.date(plan.date, :full)}</h1>
@@ -29,7 +35,9 @@ pub view NightHeader(plan: Plan, measured: Coverage, neighbors: Neighbors, may_c
       <NightLinks earlier={neighbors.earlier} later={neighbors.later}/>
       if may_coordinate and not plan.has_ended {
         <SettingsMenu plan={plan}/>
-        if not plan.walks.is_empty() { <ApprovalButton plan={plan} measured={measured}/> }
+        if not plan.walks.is_empty() {
+          <ApprovalButton plan={plan} measured={measured} is_previewing={is_previewing}/>
+        }
       }
     </div>
   </header>

@@ -33,6 +33,7 @@ view NightScreen(date: Date) at "/nights/{date}" in Shell {
     measured={@saved}
     neighbors={@neighbors}
     may_coordinate={@me.may_coordinate}
+    is_previewing={@previewed is not none}
   />
   <div class="board">
     <div class="stack">
