@@ -83,6 +83,7 @@ fn set_up_users(name: Str) -> Customer {
   ((leader, _), signed_out, coordinator) = (invited(name), joined("old-{name}"), as_coordinator())
   expect signed_out.post("/_calls/sign_out", "").status() == 204
   (leaver, leaver_id) = invited("left-{name}")
+  (newcomer, (volunteer, _)) = (joined("new-{name}"), invited("helper-{name}", :volunteer))
 
   // The test fills a night with walks as it tries things, so each leader starts on their own.
   day = if name == access_test.names[0] { 10 } else { 20 }
@@ -99,11 +100,8 @@ fn set_up_users(name: Str) -> Customer {
     ],
     refused: [
       (signed_out, "/_calls/account/me"),
-      (joined("new-{name}"), not_for_newcomers),
-      (
-        invited("helper-{name}", :volunteer).0,
-        "/_calls/walks/* except /_calls/walks/nights_without",
-      ),
+      (newcomer, not_for_newcomers),
+      (volunteer, "/_calls/walks/* except /_calls/walks/nights_without"),
     ],
     leavers: [(leaver, coordinator.new_call(Server.people.set_disabled(leaver_id, true)))],
   }

@@ -111,6 +111,7 @@ export mutation set_terms(
 }
 
 export mutation cancel(_: Staff, edit db: State, edit tx: Tx, date: Date) {
+  if not db.nights.has(date) { return }
   _ = access.night_to_change(db, tx, date)
   if db.walks.count_under(date) > 0 {
     fail calls.invalid("Remove this night's walks before you cancel it.")
