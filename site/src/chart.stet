@@ -77,15 +77,17 @@ fn ticks(low: Int, high: Int, steps: [Int]) -> List<Int> {
   List.filled_by(high / step - first + 1, i => (first + i) * step)
 }
 
-// Teams often set out from the same place, so a name goes halfway along the first leg that shows.
+// A name goes on the first leg that shows. Teams often set out together, so each color's goes a
+// different way along it.
 view TeamLabel(picture: Picture, line: Line) {
   hours = picture.terms.hours()
-  midpoints = line.legs.map(leg => {
-    marker = (leg.from + leg.to) / 2
+  tenths = [5, 3, 7, 2, 8, 4][line.color - 1]
+  places = line.legs.map(leg => {
+    marker = leg.from + (leg.to - leg.from) * tenths / 10
     Spot { marker, minute: leg.minute_at(marker) }
   })
 
-  at = midpoints.first_where(spot => hours.from <= spot.minute <= hours.to) else return
+  at = places.first_where(spot => hours.from <= spot.minute <= hours.to) else return
 
   <span
     class="team-label team-{line.color}"
