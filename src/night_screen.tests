@@ -6,10 +6,13 @@
 //   3  23:20, 00:00, 00:10 to 00:20
 //   2  23:10
 //   1  23:00
+import calls { Edit }
 import test_tabs { BrowserTab, css }
 import server/scenarios { becomes_true, wait }
+import ../share/beach { Beach, Landmark }
 import ./main { play }
 import ./nights { open_season }
+import ./survey { short_beach }
 import ./walks { leading, north_walk, south_walk }
 
 with scenarios, test_tabs
@@ -133,5 +136,18 @@ test "a night that's over has nothing to change" {
     tab = coordinator.open_tab(first_night)
     expect tab.is_visible("This night is over")
     for button in ["Approve", "Settings", "More for North"] { expect not tab.is_visible(button) }
+  })
+}
+
+test "a landmark is shown at its marker, on the chart and in the table" {
+  play(() => {
+    coordinator = open_season()
+    named = Beach { ..short_beach, landmarks: [Landmark { id: 1, marker: 4, name: "River" }] }
+    _ = coordinator.send(Server.survey.describe(Edit.of(short_beach, named)))
+
+    tab = coordinator.open_tab(first_night)
+    expect tab.bounding_box(css(".landmark")).y
+      == tab.bounding_box(css(".marker-tick", text: "4")).y
+    expect tab.texts(css("tbody tr"))[3] == "4 River 2 h 1 h 23:00–01:00"
   })
 }

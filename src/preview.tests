@@ -49,6 +49,7 @@ test "saving the best start moves the walk once, even if the reply is lost" {
     // That leaves markers 1 and 3 ten minutes over each.
     tab.click("Best start: 23:50")
     expect figures(tab)[4] == "20 min"
+    expect tab.attribute(css(".bars .chosen[x='50']"), "height") == "10"
     tab.set_network(each(:ok, :lost_reply(1)))
     tab.click("Save this start")
     wait(45s)
