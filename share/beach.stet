@@ -28,7 +28,6 @@ pub Beach is Json
 
 pub fn Beach.has(self, marker: Int) -> Bool { @first_marker <= marker <= @last_marker }
 pub fn Beach.marker_count(self) -> Int { @last_marker - @first_marker + 1 }
-pub fn Beach.meters(self) -> Int { (@last_marker - @first_marker) * @spacing }
 
 pub fn Beach.landmark_at(self, marker: Int) -> Text? {
   @landmarks.first_where(landmark => landmark.marker == marker)?.name

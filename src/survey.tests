@@ -26,7 +26,7 @@ test "a coordinator describes the beach, and is told of a landmark that's off it
     tab.type("Marker of landmark 1", "2")
     tab.click("Save the beach")
     saved = coordinator.send(Server.survey.current()) else never
-    expect saved.meters() == 2_000 and saved.landmark_at(2) == "Station"
+    expect (Beach { ..saved, landmarks: [] }) == short_beach and saved.landmark_at(2) == "Station"
   })
 }
 

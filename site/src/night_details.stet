@@ -23,7 +23,7 @@ pub view NightDetails(picture: Picture, entries: [Entry]) {
   >
     view label(detail) { {detail.title} }
   </tabs.Tabs>
-  <tabs.Panel id="details">
+  <tabs.Panel id="details" class="stack">
     match @shown {
       :gaps => <MarkerTable picture={picture}/>
       :changes => <History entries={entries}/>
