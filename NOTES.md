@@ -37,6 +37,8 @@ A plan shows when the beach is unwatched, which is just what an egg poacher want
 - A team is on the beach from its start until the end of its last rest.
 - A walk may begin before the night or run past it, but passes outside the night's hours don't count. A walk is refused if it misses those hours altogether, or runs past noon.
 - A team has one walk a night, so two walks on a night can't share a team's name.
+- Disabling or demoting a leader leaves their walks in place, until a coordinator removes them.
+- A night shows its latest 100 changes. Canceling it erases them.
 - Saving something as it already was is no change, and keeps the approval.
 - A night with no walks can't be approved, and one with walks can't be canceled.
 - A change to the beach applies to every night that hasn't ended. It's refused if a walk on one of them would be left off the beach.
