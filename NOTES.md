@@ -3,6 +3,7 @@
 ## Open questions
 - **May the coordinator touch a leader's walk?** The brief only says that leaders change their own. Here the coordinator can't edit one, but can take it off a night. Otherwise a leader who is ill, or has left, would go on counting as cover.
 - **May a night with long gaps be approved?** Here it may, after a warning, since a few teams can't always cover a long beach.
+- **What if new hours or a new spacing don't suit a walk that's already planned?** Here the change is refused, and names the team and the night, as it is for a shorter beach. Its leader can move the walk, or a coordinator can remove it. So to end a night early, a coordinator first removes any walk that would start too late. The alternatives are to drop such walks unasked, or to keep them with a warning.
 - **Does a resting team watch its marker?** Here it does, for the whole rest, and it watches no other.
 - **Are the markers evenly spaced?** Here they are, and they're numbered without a break.
 
@@ -29,19 +30,21 @@ A plan shows when the beach is unwatched, which is just what an egg poacher want
 9. A preview changes nothing until the walk's leader saves it.
 10. Every walk belongs to an open night, and stays between that night's first and last markers.
 11. A night that has ended never changes.
+12. No change leaves a walk missing its night's hours altogether, or running past noon, whether it's a change to the walk, the hours or the markers' spacing.
 
 ## Other rules
 - Times are Costa Rica's, whatever the device says. A night is named for its evening, and a time before noon means the next morning.
 - Each pass is rounded to the nearest minute, from the whole distance walked so far, so rounding doesn't add up.
 - A gap that's exactly as long as the limit is within it.
 - A team is on the beach from its start until the end of its last rest.
-- A walk may begin before the night or run past it, but passes outside the night's hours don't count. A walk is refused if it misses those hours altogether, or runs past noon.
+- A walk may begin before the night or run past it, but passes outside the night's hours don't count. One that ends just as the night starts, or starts just as it ends, misses it.
+- A walk that an earlier release left outside its night's hours, or past noon, stays until it's changed or removed. It holds up only a change to those hours or to the spacing.
 - A team has one walk a night, so two walks on a night can't share a team's name.
 - Disabling or demoting a leader leaves their walks in place, until a coordinator removes them.
 - A night shows its latest 100 changes. Canceling it erases them.
 - Saving something as it already was is no change, and keeps the approval.
 - A night with no walks can't be approved, and one with walks can't be canceled.
-- A change to the beach applies to every night that hasn't ended. It's refused if a walk on one of them would be left off the beach.
+- A change to the beach applies to every night that hasn't ended. It's refused if a walk on one of them would be left off the beach, or would break rule 12.
 - Opening a run of nights leaves alone any that are open already. Copying a walk to several nights does all of them or none.
 - The best start is the one, within two hours either way in steps of five minutes, that leaves the least time over the limit, added up over all markers. Of equals, it's the smallest move, and then the earlier.
 - A beach has up to 400 markers and 12 landmarks, a night up to 12 walks, and a walk up to 40 stops. Up to 31 nights are opened at once, no more than a year ahead.

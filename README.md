@@ -22,7 +22,7 @@ Proved for every input, in share/coverage.stet and share/shifts.stet:
 - Given the teams' passes, each long gap that's found is over the limit, has no pass inside it, and runs from a pass or the night's start to a pass or the night's end. Every unvisited stretch that's over the limit, at any marker, lies in one of them. Working out the passes from a walk is only tested, by hand and against a model that walks a minute at a time.
 - The suggested start has the lowest score of those that were tried. Scoring them is only tested.
 
-That each walk stays on its night's beach is checked on every write. Walks and history are private rows, and the compiler checks that only one function, and that check, can open them.
+That each walk stays on its night's beach, meets its hours and is over by noon is checked on every write. Walks and history are private rows, and the compiler checks that only one function, and those checks, can open them.
 
 The rest is only tested: that outsiders learn nothing of a plan, that an approval is of the plan that was shown, that allowed changes are accepted, what happens in races, lost replies and crashes, and all that the page shows.
 

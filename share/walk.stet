@@ -99,14 +99,12 @@ pub fn Walk.shifted(self, minutes: Int) -> Walk? {
   Walk { ..self, start: clock.time_at(start) }
 }
 
-// Why this walk's times can't be saved for a night with these hours, if they can't.
-pub fn Walk.timing_problem(self, spacing: Spacing, night: Span) -> Text? {
+pub type TimingProblem = misses_night | runs_past_noon
+
+// Why this walk's times don't suit a night with these hours, if they don't.
+pub fn Walk.timing_problem(self, spacing: Spacing, night: Span) -> TimingProblem? {
   hours = @hours(spacing)
-  if hours.to <= night.from or hours.from >= night.to {
-    "This walk ({hours.label()}) misses the night's hours ({night.label()})."
-  } else if hours.to > clock.minutes_a_day {
-    "This walk would run past noon. Check its pace and its rests."
-  } else {
-    none
-  }
+  if hours.to <= night.from or hours.from >= night.to { return :misses_night }
+  if hours.to > clock.minutes_a_day { return :runs_past_noon }
+  none
 }

@@ -45,3 +45,18 @@ test "a shift moves every pass by just that much" (stops: List<Stop>, pace: Pace
 
 expect walk_of("Baula", "12:30", 1, [(5, 0)]).shifted(-35) is none
 expect walk_of("Baula", "11:30", 1, [(5, 0)]).shifted(30) is none
+
+// The night runs from 23:00 to 01:00, and the walk takes 40 minutes and then rests twice.
+fn timing_of(start: Str, rest: Int) -> TimingProblem? {
+  walk_of("Baula", start, 1, [(5, rest), (5, rest)])
+    .timing_problem(500, Span { from: 660, to: 780 })
+}
+
+test timing_of {
+  "22:20", 0   => :misses_night
+  "22:21", 0   => none
+  "00:59", 0   => none
+  "01:00", 0   => :misses_night
+  "00:00", 340 => none
+  "00:01", 340 => :runs_past_noon
+}

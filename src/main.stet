@@ -17,8 +17,12 @@ import ./people
 import ./routes
 import ./state { database }
 
-// Apart from the invariants, nothing can look inside a private row without an access.Viewer.
-claim never uses private_rows.read_as except [access.unseal, state.State.invariants]
+// Apart from the store's checks, nothing can look inside a private row without an access.Viewer.
+claim never uses private_rows.read_as except [
+  access.unseal,
+  state.State.rules,
+  state.State.invariants,
+]
 
 fn main() {
   system.private_file_modes()  // so that this machine's other users can't read what it saves

@@ -103,8 +103,10 @@ export mutation set_terms(
   terms = change.over(night.terms)
   check_terms(terms, date, tx.now)
   if terms != night.terms {
+    changed = Night { ..night, terms, approval: none }
+    check_walks_still_fit(db, tx, date, night, changed)
     db.note_change(edit tx, date, :set_terms(terms))
-    db.nights.put(date, Night { ..night, terms, approval: none })
+    db.nights.put(date, changed)
   }
 
   terms
@@ -127,4 +129,23 @@ fn check_terms(terms: Terms, date: Date, now: Moment) {
   }
 
   if terms.have_ended(date, now) { fail calls.invalid("That night would be over already.") }
+}
+
+// Refuses a change to a night's hours or beach that one of its walks wouldn't fit.
+pub fn check_walks_still_fit(db: State, tx: Tx, date: Date, was: Night, now: Night) {
+  for owned in access.walks(db, access.editor(tx), date) {
+    problem = misfit(owned.walk, was, now) else continue
+    fail calls.invalid(
+      "{owned.walk.team} {problem} on {clock.date_label(date)}. That walk has to change first."
+    )
+  }
+}
+
+fn misfit(walk: Walk, was: Night, now: Night) -> Text? {
+  if not walk.stays_on(now.beach) { return "walks beyond those markers" }
+  if state.have_same_timing(was, now) { return none }
+  match try walk.timing_problem(now.beach.spacing, now.terms.hours()) {
+    :misses_night => "would miss the night's hours"
+    :runs_past_noon => "would walk past noon"
+  }
 }

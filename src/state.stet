@@ -125,6 +125,26 @@ pub State is saved_state.Stored {
     ) and walks.all_changes(before.walks, (key, _, _) => not before.has_ended(key.0, tx.now))
     kept_past = tx.keeps_rule("a night that has ended never changes", past_is_fixed)
     proved require kept_past
+
+    // This isn't an invariant, since an earlier release may have left a walk that breaks it, and
+    // the server then wouldn't start.
+    saved_walks_are_timely = walks.all_changes(before.walks, (key, _, now) => {
+      stored = now else return true
+      is_timely(stored.read(private_rows.read_as(stored.owner)), nights.get(key.0))
+    })
+
+    kept_walks_are_timely = nights.all_changes(before.nights, (date, was, now) => {
+      have_same_timing(was, now)
+        or walks.all()
+          .under(date)
+          .values()
+          .all(stored => is_timely(stored.read(private_rows.read_as(stored.owner)), now))
+    })
+
+    tx.guard_rule(
+      "a walk meets its night's hours, and is over by noon",
+      saved_walks_are_timely and kept_walks_are_timely,
+    )
   }
 
   fn invariants(before: State, after: State, edit checks: saved_state.Checks) {
@@ -149,6 +169,17 @@ pub State is saved_state.Stored {
 
 fn have_same_settings(a: Night?, b: Night?) -> Bool {
   a?.terms == b?.terms and a?.beach == b?.beach
+}
+
+// Nothing else about a night bears on whether a walk's times suit it.
+pub fn have_same_timing(a: Night?, b: Night?) -> Bool {
+  a?.terms.hours() == b?.terms.hours() and a?.beach.spacing == b?.beach.spacing
+}
+
+// A walk that has no night is left to `fits`.
+fn is_timely(walk: read Walk?, night: Night?) -> Bool {
+  open = night else return true
+  walk is some(planned) and planned.timing_problem(open.beach.spacing, open.terms.hours()) is none
 }
 
 fn fits(walk: read Walk?, night: Night?) -> Bool {

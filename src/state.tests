@@ -1,7 +1,8 @@
 // These tests break each rule on purpose. The mutations never do, so nothing else would notice if a
 // rule were weakened or removed.
-import ../share/clock { march }
-import ./nights { short_night }
+import ../share/clock { at, march }
+import ../share/walk { walk_of }
+import ./nights { check_walks_still_fit, short_night }
 import ./survey { short_beach }
 import ./walks { north_walk, south_walk }
 
@@ -25,6 +26,12 @@ fn sample_state() -> State {
   sample.nights.insert(march(5), approved_by("marta"))
   for day in [1, 2, 5] {
     sample.walks.insert((march(day), "first"), Private("ana", north_walk()))
+  }
+
+  for (day, start) in [(6, "22:30"), (7, "02:00")] {
+    sample.nights.insert(march(day), plain_night())
+    walk = Walk { ..north_walk(), start: at(start) }
+    sample.walks.insert((march(day), "first"), Private("ana", walk))
   }
 
   sample
@@ -97,6 +104,37 @@ test "walks and their beach" {
   expect broken_rule("marta", db => db.nights.remove(march(2))) == rule
   expect broken_rule("ana", db => put_walk(edit db, 9, "first", "ana")) == rule
   expect broken_rule("ana", db => db.walks.put((march(2), "first"), astray)) == rule
+}
+
+test "walks and their night's hours" {
+  rule = "a walk meets its night's hours, and is over by noon"
+  for (starts, expected) in [("23:59", none), ("00:00", some(rule))] {
+    later = Night { ..plain_night(), terms: Terms { ..short_night(), starts: at(starts) } }
+    expect broken_rule("marta", db => db.nights.put(march(2), later)) == expected
+  }
+
+  for wrong in [
+    walk_of("Late", "01:00", 1, [(5, 0)]),
+    walk_of("Long", "23:00", 1, [(5, 600), (1, 600)]),
+  ] {
+    expect broken_rule("ana", db => db.walks.put((march(2), "first"), Private("ana", wrong)))
+      == rule
+  }
+
+  // Closer markers would have Ana's early walk over before the night begins.
+  closer = Night { ..plain_night(), beach: Beach { ..short_beach, spacing: 50 } }
+  expect broken_rule("marta", db => db.nights.put(march(2), closer)) is none
+  expect broken_rule("marta", db => db.nights.put(march(6), closer)) == rule
+}
+
+test "a walk that an earlier release left outside the hours doesn't hold up other changes" {
+  looser = Night { ..plain_night(), terms: Terms { ..short_night(), limit: 600 } }
+  expect broken_rule("marta", db => db.nights.put(march(7), looser)) is none
+  expect broken_rule("ana", db => put_walk(edit db, 7, each("first", "second"), "ana")) is none
+  expect broken_rule("marta", db => db.walks.remove((march(7), "first"))) is none
+
+  tx = saved_state.fake_tx("marta", clock.moment(march(2), 0), Role.coordinator.rank)
+  expect check_walks_still_fit(sample_state(), tx, march(7), plain_night(), looser) succeeds
 }
 
 test "who approves" {

@@ -3,8 +3,8 @@ import calls { Edit }
 import time { Date }
 import server/backend { Staff, Tx, User }
 import ../share/beach { Beach, max_landmarks, max_markers }
-import ../share/clock
 import ./access
+import ./nights
 import ./state { Night, State }
 
 // This is none until a coordinator has described the beach.
@@ -31,17 +31,10 @@ export mutation describe(_: Staff, edit db: State, edit tx: Tx, change: Edit<Bea
 fn move_night(edit db: State, edit tx: Tx, date: Date, described: Beach) {
   night = db.nights.get(date) else return
   if night.terms.have_ended(date, tx.now) or night.beach == described { return }
-  check_walks_stay_on(db, tx, date, described)
+  moved = Night { ..night, beach: described, approval: none }
+  nights.check_walks_still_fit(db, tx, date, night, moved)
   db.note_change(edit tx, date, :changed_beach)
-  db.nights.put(date, Night { ..night, beach: described, approval: none })
-}
-
-fn check_walks_stay_on(db: State, tx: Tx, date: Date, described: Beach) {
-  for owned in access.walks(db, access.editor(tx), date) {
-    if owned.walk.stays_on(described) { continue }
-    problem = "{owned.walk.team} walks beyond those markers on {clock.date_label(date)}."
-    fail calls.invalid("{problem} That walk has to change first.")
-  }
+  db.nights.put(date, moved)
 }
 
 fn check_markers(described: Beach) {

@@ -115,11 +115,18 @@ fn kind_of_change(saved: Walk, walk: Walk) -> Deed {
 
 fn check_walk(db: State, tx: Tx, date: Date, night: Night, id: Str, walk: Walk) {
   check_route(walk, night.beach)
-  if walk.timing_problem(night.beach.spacing, night.terms.hours()) is some(problem) {
-    fail calls.invalid(problem)
-  }
-
+  check_times(walk, night)
   check_team_is_free(db, tx, date, id, walk.team)
+}
+
+fn check_times(walk: Walk, night: Night) {
+  (spacing, hours) = (night.beach.spacing, night.terms.hours())
+  problem = walk.timing_problem(spacing, hours) else return
+  fail calls.invalid(match problem {
+    :misses_night =>
+      "This walk ({walk.hours(spacing).label()}) misses the night's hours ({hours.label()})."
+    :runs_past_noon => "This walk would run past noon. Check its pace and its rests."
+  })
 }
 
 fn check_route(walk: Walk, beach: Beach) {

@@ -1,10 +1,11 @@
 import tasks
 import server/scenarios { TestClient, anonymous, kill, start, wait }
 import ../share/clock { at, march }
+import ../share/terms { Terms }
 import ../share/walk { walk_of }
 import ./account { joined }
 import ./main { play }
-import ./nights { open_season, plan_for }
+import ./nights { open_season, plan_for, short_night }
 import ./people { invited }
 import ./survey { short_beach }
 
@@ -139,6 +140,63 @@ test "the beach can't lose a marker that a coming walk goes to" {
     shorter = Beach { ..short_beach, last_marker: 4 }
     expect coordinator.send(Server.survey.describe(Edit.of(short_beach, shorter))) fails e
       and e.message == "North walks beyond those markers on March 1. That walk has to change first."
+  })
+}
+
+test "a night's hours can't change so that one of its walks misses them" {
+  play(() => {
+    (coordinator, _, _) =
+      (open_season(), leading("ana", north_walk()), leading("beto", south_walk()))
+    for (team, terms) in [
+      ("South", Terms { ..short_night(), ends: at("23:30") }),
+      ("South", Terms { ..short_night(), ends: at("23:50") }),
+      ("North", Terms { ..short_night(), starts: at("00:00") }),
+    ] {
+      setting = Server.nights.set_terms(march(1), Edit.of(short_night(), terms))
+      reason = "{team} would miss the night's hours on March 1. That walk has to change first."
+      expect coordinator.send(setting) fails e and e.message == reason
+    }
+
+    // A minute in common is enough.
+    brief = Terms { ..short_night(), ends: at("23:51") }
+    _ = coordinator.send(Server.nights.set_terms(march(1), Edit.of(short_night(), brief)))
+    expect plan_for(coordinator, 1).terms == brief
+  })
+}
+
+test "the spacing can't change so that a coming walk runs past noon, or misses its night" {
+  play(() => {
+    coordinator = open_season()
+    crawl = Walk { ..walk_of("Slow", "20:30", 1, [(5, 0), (1, 0)]), pace: 0.5 }
+    _ = coordinator.send(Server.walks.add(march(2), crawl))
+    for (spacing, problem) in [(1_000, "walk past noon"), (50, "miss the night's hours")] {
+      describing = Server.survey.describe(Edit.of(short_beach, Beach { ..short_beach, spacing }))
+      expect coordinator.send(describing) fails e
+        and e.message == "Slow would {problem} on March 2. That walk has to change first."
+      expect plan_for(coordinator, 1).beach == short_beach
+    }
+
+    wait(48h)
+    wider = Beach { ..short_beach, spacing: 1_000 }
+    _ = coordinator.send(Server.survey.describe(Edit.of(short_beach, wider)))
+    expect [2, 3].map(day => plan_for(coordinator, day).beach.spacing) == [500, 1_000]
+  })
+}
+
+test "if a late walk races an earlier end to its night, just one of them is saved" {
+  play(() => {
+    coordinator = open_season()
+    early = Terms { ..short_night(), ends: at("23:30") }
+    _ = simulate(only: [], () => tasks.map_index(2, i => {
+      if i == 0 {
+        coordinator.post_call(Server.nights.set_terms(march(1), Edit.of(short_night(), early)))
+      } else {
+        coordinator.post_call(Server.walks.add(march(1), south_walk()))
+      }
+    }))
+
+    plan = plan_for(coordinator, 1)
+    expect plan.walks.is_empty() == (plan.terms == early)
   })
 }
 
