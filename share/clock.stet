@@ -10,6 +10,13 @@ const behind_utc = 6h
 
 pub fn minute_of(time_of_day: TimeOfDay) -> Int {
   claim 0 <= result < minutes_a_day
+  spec hours_past_noon = if time_of_day.hour >= 12 {
+    time_of_day.hour - 12
+  } else {
+    time_of_day.hour + 12
+  }
+
+  claim result == hours_past_noon * 60 + time_of_day.minute
 
   (time_of_day.hour * 60 + time_of_day.minute + noon) % minutes_a_day
 }

@@ -22,6 +22,57 @@ pub fn Walk.stays_on(self, beach: Beach) -> Bool {
   beach.has(@start_marker) and @stops.all(stop => beach.has(stop.marker))
 }
 
+// ## What a walk means
+// The claims define a pass from the walk alone, and share no code with the legs below. `stop` is
+// the position of the stop that the team is heading for.
+
+spec fn Walk.marker_before(self, stop: Int) -> Int {
+  if stop == 0 { @start_marker } else { @stops[stop - 1].marker }
+}
+
+spec fn Walk.goes_by(self, stop: Int, marker: Int) -> Bool {
+  (from, to) = (@marker_before(stop), @stops[stop].marker)
+  from <= marker <= to or to <= marker <= from
+}
+
+spec fn Walk.meters_before(self, stop: Int, spacing: Int) -> Int {
+  range_list(0, stop).sum(i => (@stops[i].marker - @marker_before(i)).abs() * spacing)
+}
+
+spec fn Walk.rests_before(self, stop: Int) -> Int { @stops[..stop].sum(earlier => earlier.rest) }
+
+// This is the nearest minute, and a half rounds up. A pace's unit is 100 meters an hour.
+spec fn minutes_to_walk(meters: Int, pace: Pace) -> Int {
+  claim (2 * result - 1) * 50 * pace.units <= 60 * meters < (2 * result + 1) * 50 * pace.units
+
+  (60 * meters + 50 * pace.units).floor_div(100 * pace.units)
+}
+
+spec fn Walk.reaches(self, stop: Int, marker: Int, spacing: Int) -> Int {
+  meters = @meters_before(stop, spacing) + (marker - @marker_before(stop)).abs() * spacing
+  clock.minute_of(@start) + @rests_before(stop) + minutes_to_walk(meters, @pace)
+}
+
+// On its way to that stop, the team is at `marker` for just the time of `pass`.
+pub spec fn Walk.passes(self, stop: Int, marker: Int, spacing: Int, pass: Span) -> Bool {
+  @goes_by(stop, marker)
+    and pass.from == @reaches(stop, marker, spacing)
+    and pass.to == pass.from + if marker == @stops[stop].marker { @stops[stop].rest } else { 0 }
+}
+
+// The end of the last rest.
+spec fn Walk.ends(self, spacing: Int) -> Int {
+  last = @stops.last() else return clock.minute_of(@start)
+  @reaches(@stops.size - 1, last.marker, spacing) + last.rest
+}
+
+// The team is on the beach for some of the night, and is off it by noon.
+pub spec fn Walk.suits(self, spacing: Int, night: Span) -> Bool {
+  clock.minute_of(@start) < night.to and night.from < @ends(spacing) <= 24 * 60
+}
+
+// ## Working it out
+
 // The way from one stop to the next, and the rest that's taken there.
 pub data Leg {
   from: Marker,
@@ -33,10 +84,29 @@ pub data Leg {
   meters_before: Int,
 }
 
+pub spec fn Leg.leads_to(self, stop: Int, walk: Walk, spacing: Int) -> Bool {
+  @from == walk.marker_before(stop)
+    and @to == walk.stops[stop].marker
+    and @rest == walk.stops[stop].rest
+    and @spacing == spacing
+    and @pace == walk.pace
+    and @start_plus_rests == clock.minute_of(walk.start) + walk.rests_before(stop)
+    and @meters_before == walk.meters_before(stop, spacing)
+    and @meters_before >= 0
+}
+
 pub fn Walk.legs(self, spacing: Spacing) -> List<Leg> {
+  claim result.size == @stops.size
+  claim every stop in 0..@stops.size { result[stop].leads_to(stop, self, spacing) }
+
   var legs = List<Leg>()
   var from = @start_marker, start_plus_rests = clock.minute_of(@start), meters_before = 0
-  for stop in @stops {
+  for done, stop in @stops {
+    invariant legs.size == done and every i in 0..done { legs[i].leads_to(i, self, spacing) }
+    invariant from == @marker_before(done)
+    invariant start_plus_rests == clock.minute_of(@start) + @rests_before(done)
+    invariant meters_before == @meters_before(done, spacing) and meters_before >= 0
+
     leg = Leg {
       from,
       to: stop.marker,
@@ -70,6 +140,16 @@ pub fn Leg.moves_on(self) -> Int { @arrives() + @rest }
 
 // When the team is at this marker, if the leg goes by it. That's an instant, unless it rests there.
 pub fn Leg.visit(self, marker: Marker) -> Span? {
+  claim every walk: Walk {
+    every stop in 0..walk.stops.size {
+      if @leads_to(stop, walk, @spacing) {
+        every pass: Span {
+          (result == pass) == walk.passes(stop, marker, @spacing, pass)
+        }
+      }
+    }
+  }
+
   if marker < min(@from, @to) or marker > max(@from, @to) { return none }
   minute = @minute_at(marker)
   Span { from: minute, to: if marker == @to { minute + @rest } else { minute } }
@@ -77,6 +157,8 @@ pub fn Leg.visit(self, marker: Marker) -> Span? {
 
 // When the team is on the beach.
 pub fn Walk.hours(self, spacing: Spacing) -> Span {
+  claim result.from == clock.minute_of(@start) and result.to == @ends(spacing)
+
   from = clock.minute_of(@start)
   Span { from, to: @legs(spacing).last()?.moves_on() else from }
 }
@@ -94,6 +176,12 @@ pub fn Walk.summary(self, spacing: Spacing) -> Text {
 // The same walk, starting this much later. It's none if the start would cross noon, since that
 // would read as the other end of the night.
 pub fn Walk.shifted(self, minutes: Int) -> Walk? {
+  spec minute = clock.minute_of(@start) + minutes
+  claim (result is not none) == (0 <= minute < 24 * 60)
+  claim if result is some(moved) {
+    clock.minute_of(moved.start) == minute and moved == (Walk { ..self, start: moved.start })
+  }
+
   start = try clock.minute_of(@start).checked_add(minutes)
   if start < 0 or start >= clock.minutes_a_day { return none }
   Walk { ..self, start: clock.time_at(start) }
@@ -103,6 +191,8 @@ pub type TimingProblem = misses_night | runs_past_noon
 
 // Why this walk's times don't suit a night with these hours, if they don't.
 pub fn Walk.timing_problem(self, spacing: Spacing, night: Span) -> TimingProblem? {
+  claim (result is none) == @suits(spacing, night)
+
   hours = @hours(spacing)
   if hours.to <= night.from or hours.from >= night.to { return :misses_night }
   if hours.to > clock.minutes_a_day { return :runs_past_noon }
