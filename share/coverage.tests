@@ -1,18 +1,19 @@
+import ./beach { Beach }
 import ./clock { at }
 import ./walk { Walk, walk_of }
 
 const five_markers = Beach { name: "Playa Baula", first_marker: 1, last_marker: 5, spacing: 500 }
 
 fn two_hours(limit: Int) -> Terms { Terms { starts: at("23:00"), ends: at("01:00"), limit } }
-fn legs_of(walks: [Walk]) -> List<Leg> { walks.flat_map(planned => planned.legs(500)) }
+fn patrols_of(walks: [Walk]) -> Patrols { Patrols(five_markers, copy walks) }
 
 fn gap_labels(marker: Marker, walks: [Walk]) -> List<Text> {
-  gaps_at(marker, legs_of(walks), two_hours(60).hours()).map(span => span.label())
+  gaps_at(marker, patrols_of(walks), two_hours(60).hours()).map(span => span.label())
 }
 
 test "with no walks, each marker has one gap, of the whole night" {
   expect gap_labels(3, []) == ["23:00–01:00"]
-  measured = measure(five_markers, two_hours(45), [])
+  measured = measure(patrols_of([]), two_hours(45))
   expect measured.markers_over == 5 and measured.minutes_over == 5 * 75
 }
 
@@ -35,10 +36,10 @@ test "passes outside the night's hours don't count" {
 }
 
 test "a gap that's exactly as long as the limit is within it" {
-  legs = legs_of([walk_of("North", "23:40", 1, [(5, 0)])])
-  expect measure(five_markers, two_hours(80), legs).markers_over == 0
+  patrols = patrols_of([walk_of("North", "23:40", 1, [(5, 0)])])
+  expect measure(patrols, two_hours(80)).markers_over == 0
 
-  measured = measure(five_markers, two_hours(79), legs)
+  measured = measure(patrols, two_hours(79))
   expect measured.long_gaps.map(gap => "{gap.marker}: {gap.span.label()}")
     == ["1: 23:40–01:00", "5: 23:00–00:20"]
   expect measured.minutes_over == 2 and measured.longest?.marker == 1
@@ -90,5 +91,5 @@ test "the long gaps are those that a watcher at each marker would count" (
     }
   }
 
-  expect long_gaps(five_markers, two_hours(limit), legs_of(walks)) == expected
+  expect long_gaps(patrols_of(walks), two_hours(limit)) == expected
 }

@@ -82,7 +82,7 @@ fn ticks(low: Int, high: Int, steps: [Int]) -> List<Int> {
 view TeamLabel(picture: Picture, line: Line) {
   hours = picture.terms.hours()
   tenths = [5, 3, 7, 2, 8, 4][line.color - 1]
-  places = line.legs.map(leg => {
+  places = line.walk.legs(picture.beach.spacing).map(leg => {
     marker = leg.from + (leg.to - leg.from) * tenths / 10
     Spot { marker, minute: leg.minute_at(marker) }
   })
@@ -95,7 +95,7 @@ view TeamLabel(picture: Picture, line: Line) {
     style.bottom="{up(picture, at.marker)}%"
     style.translate="{-across(picture, at.minute)}% 50%"
   >
-    {line.team}
+    {line.walk.team}
   </span>
 }
 
@@ -118,7 +118,7 @@ fn spot_under(picture: Picture, pointer: PointerEvent) -> Spot {
 }
 
 fn gap_at(picture: Picture, spot: Spot) -> Gap? {
-  gaps = coverage.gaps_at(spot.marker, picture.legs(), picture.terms.hours())
+  gaps = coverage.gaps_at(spot.marker, picture.patrols(), picture.terms.hours())
   span = try gaps.first_where(gap => gap.from <= spot.minute < gap.to)
   Gap { marker: spot.marker, span }
 }

@@ -4,7 +4,7 @@ import extra/data_table
 import ../../share/beach { Marker }
 import ../../share/clock
 import ../../share/coverage
-import ../../share/walk { Leg }
+import ../../share/patrols { Patrols }
 import ./plot { Picture }
 
 data MarkerRow { marker: Int, landmark: Text, longest: Int, over: Int, long_gaps: Text }
@@ -21,8 +21,8 @@ const columns = [
 
 pub view MarkerTable(picture: Picture) {
   var query = data_table.Query { page_size: 10 }
-  live legs = picture.legs()
-  live rows = picture.beach.markers().map(marker => row_for(picture, @legs, marker))
+  live patrols = picture.patrols()
+  live rows = picture.beach.markers().map(marker => row_for(picture, @patrols, marker))
   live table = data_table.table(
     @rows,
     row => "{row.marker}",
@@ -49,12 +49,12 @@ pub view MarkerTable(picture: Picture) {
   <data_table.Footer table={@table}/>
 }
 
-fn row_for(picture: Picture, legs: [Leg], marker: Marker) -> MarkerRow {
-  long_gaps = coverage.long_gaps_at(marker, legs, picture.terms)
+fn row_for(picture: Picture, patrols: Patrols, marker: Marker) -> MarkerRow {
+  long_gaps = coverage.long_gaps_at(marker, patrols, picture.terms)
   MarkerRow {
     marker,
     landmark: picture.beach.landmark_at(marker) else "",
-    longest: coverage.longest_at(marker, legs, picture.terms.hours())?.span.minutes() else 0,
+    longest: coverage.longest_at(marker, patrols, picture.terms.hours())?.span.minutes() else 0,
     over: long_gaps.sum(gap => gap.minutes() - picture.terms.limit),
     long_gaps: long_gaps.map(gap => gap.label()).join(", "),
   }

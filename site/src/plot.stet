@@ -1,6 +1,7 @@
 // The drawing inside a chart. Its units are the night's own: x is a minute, and y is a marker.
 import ../../share/beach { Beach }
 import ../../share/coverage { Gap }
+import ../../share/patrols { Patrols }
 import ../../share/terms { Terms }
 import ../../share/walk { Leg, Walk }
 import ../../src/nights { Plan }
@@ -8,7 +9,7 @@ import ../../src/nights { Plan }
 // A `proposed` line is a walk that isn't saved yet, and a `replaced` one is what it would replace.
 pub type Stroke = saved | proposed | replaced
 
-pub data Line { team: Text, color: Int, legs: List<Leg>, stroke: Stroke = :saved }
+pub data Line { walk: Walk, color: Int, stroke: Stroke = :saved }
 
 pub data Picture { beach: Beach, terms: Terms, lines: List<Line> }
 
@@ -16,11 +17,8 @@ pub data Picture { beach: Beach, terms: Terms, lines: List<Line> }
 pub fn color_at(position: Int) -> Int { position % 6 + 1 }
 
 pub fn picture_of(plan: Plan) -> Picture {
-  lines = List.filled_by(plan.walks.size, i => {
-    walk = plan.walks[i].walk
-    Line { team: walk.team, color: color_at(i), legs: walk.legs(plan.beach.spacing) }
-  })
-
+  lines =
+    List.filled_by(plan.walks.size, i => Line { walk: plan.walks[i].walk, color: color_at(i) })
   Picture { beach: plan.beach, terms: plan.terms, lines }
 }
 
@@ -29,22 +27,17 @@ pub fn picture_with(plan: Plan, id: Text?, walk: Walk) -> Picture {
   var picture = picture_of(plan)
   position = plan.walks.find_where(planned => planned.id == id)
   if position is some(i) { picture.lines[i].stroke = :replaced }
-  picture.lines.push(Line {
-    team: walk.team,
-    color: color_at(position else plan.walks.size),
-    legs: walk.legs(plan.beach.spacing),
-    stroke: :proposed,
-  })
-
+  color = color_at(position else plan.walks.size)
+  picture.lines.push(Line { walk, color, stroke: :proposed })
   picture
 }
 
-// The legs that count as cover.
-pub fn Picture.legs(self) -> List<Leg> {
-  @lines.filter(line => line.stroke != :replaced).flat_map(line => line.legs)
+// The walks that count as cover.
+pub fn Picture.patrols(self) -> Patrols {
+  Patrols(@beach, @lines.filter(line => line.stroke != :replaced).map(line => line.walk))
 }
 
-pub fn Picture.measure(self) -> coverage.Coverage { coverage.measure(@beach, @terms, @legs()) }
+pub fn Picture.measure(self) -> coverage.Coverage { coverage.measure(@patrols(), @terms) }
 
 pub view Plot(picture: Picture, long_gaps: [Gap], outlined: Gap? = none, ...svg) {
   live hours = picture.terms.hours()
@@ -68,7 +61,8 @@ pub view Plot(picture: Picture, long_gaps: [Gap], outlined: Gap? = none, ...svg)
         />
       }
       for i, line in picture.lines key i {
-        <path class="walk team-{line.color} {line.stroke.name}" d={path_of(line.legs)}/>
+        legs = line.walk.legs(picture.beach.spacing)
+        <path class="walk team-{line.color} {line.stroke.name}" d={path_of(legs)}/>
       }
       if outlined is some(gap) {
         <Band class="outlined" marker={gap.marker} from={gap.span.from} to={gap.span.to}/>

@@ -20,9 +20,7 @@ pub fn picture_during(preview: Preview?, plan: Plan) -> Picture? {
 }
 
 pub view PreviewPanel(plan: Plan, planned: PlannedWalk, minutes: Int, on.shift: Int, on.close) {
-  live others = plan.walks
-    .filter(other => other.id != planned.id)
-    .flat_map(other => other.walk.legs(plan.beach.spacing))
+  live others = plan.walks.filter(other => other.id != planned.id).map(other => other.walk)
   live possible = shifts.possible(plan.beach, plan.terms, planned.walk, @others)
   live start = clock.minute_of(planned.walk.start)
 
