@@ -35,6 +35,8 @@ pub fn Beach.landmark_at(self, marker: Int) -> Text? {
 
 pub fn Beach.markers(self) -> List<Marker> {
   claim every marker: Marker { result.has(marker) == @has(marker) }
+  claim result.size == max(@marker_count(), 0)
+  claim every i in 0..result.size { result[i] == @first_marker + i }
 
   var markers = List<Marker>()
   for marker in @first_marker..=@last_marker { markers.push(marker) }

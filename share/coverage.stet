@@ -1,5 +1,5 @@
 // Where and when the beach goes unvisited.
-import ./beach { Marker }
+import ./beach { Beach, Marker }
 import ./clock { Span }
 import ./patrols { Patrols }
 import ./terms { Terms }
@@ -93,15 +93,67 @@ pub fn long_gaps_at(marker: Marker, patrols: Patrols, terms: Terms) -> List<Span
   gaps_at(marker, patrols, terms.hours()).filter(gap => gap.minutes() > terms.limit)
 }
 
-// The whole beach's gaps that are over the limit, in order of marker and then of time.
-pub fn long_gaps(patrols: Patrols, terms: Terms) -> List<Gap> {
-  claim every gap: Gap {
-    result.has(gap)
+// They're in order of marker and then of time, so none is listed twice.
+spec fn are_in_beach_order(gaps: [Gap]) -> Bool {
+  every later in 0..gaps.size {
+    every earlier in 0..later {
+      (a, b) = (gaps[earlier], gaps[later])
+      a.marker < b.marker or (a.marker == b.marker and a.span.to <= b.span.from)
+    }
+  }
+}
+
+// These are all of the beach's gaps that are over the limit, once each, and nothing else.
+pub spec fn are_long_gaps(gaps: [Gap], patrols: Patrols, terms: Terms) -> Bool {
+  are_in_beach_order(gaps) and every gap: Gap {
+    gaps.has(gap)
       == (patrols.beach.has(gap.marker) and is_long_gap(gap.span, gap.marker, patrols, terms))
   }
+}
 
-  patrols.beach.markers()
-    .flat_map(marker => long_gaps_at(marker, patrols, terms).map(span => Gap { marker, span }))
+// A turtle could stay on the beach for longer than the limit, and meet nobody.
+spec fn goes_unseen(stay: Gap, patrols: Patrols, terms: Terms) -> Bool {
+  patrols.beach.has(stay.marker)
+    and contains(terms.hours(), stay.span)
+    and stay.span.to - stay.span.from > terms.limit
+    and is_unvisited(stay.span, stay.marker, patrols)
+}
+
+spec fn is_shaded(stay: Gap, gaps: [Gap]) -> Bool {
+  any gap in gaps { gap.marker == stay.marker and contains(gap.span, stay.span) }
+}
+
+pub fn long_gaps(patrols: Patrols, terms: Terms) -> List<Gap> {
+  claim are_long_gaps(result, patrols, terms)
+  claim every stay: Gap {
+    if goes_unseen(stay, patrols, terms) { is_shaded(stay, result) }
+  }
+
+  var gaps = List<Gap>()
+  for marker in patrols.beach.first_marker..patrols.beach.last_marker + 1 {
+    invariant are_in_beach_order(gaps)
+    invariant every gap in gaps {
+      patrols.beach.has(gap.marker)
+        and gap.marker < marker
+        and is_long_gap(gap.span, gap.marker, patrols, terms)
+    }
+
+    invariant every gap: Gap {
+      if patrols.beach.has(gap.marker)
+          and gap.marker < marker
+          and is_long_gap(gap.span, gap.marker, patrols, terms) {
+        gaps.has(gap)
+      }
+    }
+
+    invariant every stay: Gap {
+      if stay.marker < marker and goes_unseen(stay, patrols, terms) { is_shaded(stay, gaps) }
+    }
+
+    gaps.append(long_gaps_at(marker, patrols, terms).map(span => Gap { marker, span }))
+  }
+
+  gaps
 }
 
 // What a night's walks add up to.
@@ -115,23 +167,94 @@ pub data Coverage {
 pub fn Coverage.longest_minutes(self) -> Int { @longest?.span.minutes() else 0 }
 
 pub fn measure(patrols: Patrols, terms: Terms) -> Coverage {
+  claim are_long_gaps(result.long_gaps, patrols, terms)
+  claim is_longest(result.longest, patrols, terms.hours())
+  claim result.markers_over == markers_with(result.long_gaps, patrols.beach)
+  claim result.minutes_over == time_over(result.long_gaps, terms.limit)
+
+  // Wherever a turtle could go unseen, the chart is shaded, and no figure says that all is well.
+  claim every stay: Gap {
+    if goes_unseen(stay, patrols, terms) { is_shaded(stay, result.long_gaps) }
+  }
+
+  claim every gap in result.long_gaps {
+    result.markers_over > 0
+      and result.minutes_over > 0
+      and result.longest_minutes() >= gap.span.to - gap.span.from
+  }
+
   over = long_gaps(patrols, terms)
   Coverage {
-    longest: patrols.beach.markers()
-      .filter_map(marker => longest_at(marker, patrols, terms.hours()))
-      .max_by(gap => gap.span.minutes()),
-    markers_over: Set.of(over.map(gap => gap.marker)).size,
+    longest: longest_gap(patrols, terms.hours()),
+    markers_over: count_markers(over, patrols.beach),
     minutes_over: minutes_over(over, terms),
     long_gaps: over,
   }
 }
 
+spec fn markers_with(gaps: [Gap], beach: Beach) -> Int {
+  range_list(beach.first_marker, beach.last_marker + 1)
+    .count(marker => gaps.any(gap => gap.marker == marker))
+}
+
+fn count_markers(gaps: [Gap], beach: Beach) -> Int {
+  claim result == markers_with(gaps, beach)
+  claim every gap in gaps {
+    if beach.has(gap.marker) { result > 0 }
+  }
+
+  with_gaps = Set.of(gaps.map(gap => gap.marker))
+  beach.markers().count(marker => with_gaps.has(marker))
+}
+
+pub spec fn time_over(gaps: [Gap], limit: Int) -> Int {
+  gaps.sum(gap => gap.span.to - gap.span.from - limit)
+}
+
 // The time by which these gaps are over the limit, added up.
 pub fn minutes_over(gaps: [Gap], terms: Terms) -> Int {
+  claim result == time_over(gaps, terms.limit)
+  claim if every gap in gaps { gap.span.to - gap.span.from > terms.limit } { result >= gaps.size }
+
   gaps.sum(gap => gap.span.minutes() - terms.limit)
 }
 
+// It's a gap, and no gap is longer. It's none only if the beach has no gaps at all.
+spec fn is_longest(found: Gap?, patrols: Patrols, night: Span) -> Bool {
+  is_real = if found is some(longest) {
+    patrols.beach.has(longest.marker) and is_gap(longest.span, longest.marker, patrols, night)
+  } else {
+    true
+  }
+
+  is_real and every gap: Gap {
+    if patrols.beach.has(gap.marker) and is_gap(gap.span, gap.marker, patrols, night) {
+      found is some(longest) and is_no_longer(gap.span, longest.span)
+    }
+  }
+}
+
+fn longest_gap(patrols: Patrols, night: Span) -> Gap? {
+  claim is_longest(result, patrols, night)
+
+  patrols.beach.markers()
+    .filter_map(marker => longest_at(marker, patrols, night))
+    .max_by(gap => gap.span.minutes())
+}
+
+spec fn is_no_longer(a: Span, b: Span) -> Bool { a.to - a.from <= b.to - b.from }
+
 // Of gaps that are equally long, this gives the first.
 pub fn longest_at(marker: Marker, patrols: Patrols, night: Span) -> Gap? {
+  claim if result is some(longest) {
+    longest.marker == marker and is_gap(longest.span, marker, patrols, night)
+  }
+
+  claim every gap: Span {
+    if is_gap(gap, marker, patrols, night) {
+      result is some(longest) and is_no_longer(gap, longest.span)
+    }
+  }
+
   gaps_at(marker, patrols, night).max_by(span => span.minutes()).map(span => Gap { marker, span })
 }

@@ -1,4 +1,3 @@
-import ./beach { Beach }
 import ./clock { at }
 import ./walk { Walk, walk_of }
 
@@ -45,6 +44,18 @@ test "a gap that's exactly as long as the limit is within it" {
   expect measured.minutes_over == 2 and measured.longest?.marker == 1
 }
 
+test "the longest gap is reported even if it's within the limit, and is none if there's no gap" {
+  guards = [1, 2, 3, 4].map(marker => walk_of("Guard", "23:00", marker, [(marker, 120)]))
+  for (start, longest) in [
+    ("23:00", none),
+    ("23:01", some(Gap { marker: 5, span: Span { from: 660, to: 661 } })),
+  ] {
+    walks = guards + [walk_of("Last", start, 5, [(5, 120)])]
+    expect measure(patrols_of(walks), two_hours(60))
+      == Coverage { long_gaps: [], longest, markers_over: 0, minutes_over: 0 }
+  }
+}
+
 // ## Against a model that moves each team a minute at a time
 
 type Sketch { start: u8, start_marker: u8, stops: List<(u8, u8)> }
@@ -72,24 +83,35 @@ fn footprints(planned: Walk) -> List<(Int, Int)> {
   prints
 }
 
-test "the long gaps are those that a watcher at each marker would count" (
+test "the long gaps and the figures are those that a watcher at each marker would count" (
   sketches: List<Sketch>,
   limit_seed: u8,
 ) {
   (walks, limit) = (sketches.map(sketched), 1 + Int(limit_seed % 60))
   prints = Set.of(walks.flat_map(footprints))
-  var expected = List<Gap>()
+  var expected = Coverage { long_gaps: [], longest: none, markers_over: 0, minutes_over: 0 }
+  var longest_wait = 0
   for marker in 1..=5 {
     var last_seen = 660
     for minute in 660..=780 {
+      if minute - last_seen > limit { expected.minutes_over += 1 }
       if minute < 780 and not prints.has((marker, minute)) { continue }
-      if minute - last_seen > limit {
-        expected.push(Gap { marker, span: Span { from: last_seen, to: minute } })
+      gap = Gap { marker, span: Span { from: last_seen, to: minute } }
+      if minute - last_seen > limit { expected.long_gaps.push(gap) }
+      if minute - last_seen > longest_wait {
+        longest_wait = minute - last_seen
+        expected.longest = gap
       }
 
       last_seen = minute
     }
+
+    if expected.long_gaps.last()?.marker == marker { expected.markers_over += 1 }
   }
 
-  expect long_gaps(patrols_of(walks), two_hours(limit)) == expected
+  measured = measure(patrols_of(walks), two_hours(limit))
+
+  // Footprints a minute apart may be a rest or a gap, and the watcher can't tell which.
+  if longest_wait == 1 and measured.longest_minutes() <= 1 { expected.longest = measured.longest }
+  expect measured == expected
 }
