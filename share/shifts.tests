@@ -19,6 +19,17 @@ test "a start is moved no further than it needs to be" {
   expect best(shifts_from("23:45", 90))?.minutes == 0
 }
 
+test "of two equally good moves of the same size, the earlier wins" {
+  // Both teams rest at marker 3 from 23:50 to 00:10, so a move either way shortens one long gap.
+  guard = walk_of("Baula", "23:50", 3, [(3, 20)])
+  night = Terms { starts: at("23:00"), ends: at("01:00"), limit: 40 }
+  offered = possible(five_markers, night, guard, [Walk { ..guard, team: "Lora" }])
+  expect offered.has(Shift { minutes: 10, minutes_over: 4 * 80 + 10 })
+  for listed in [offered, offered.reversed()] {
+    expect best(listed) == Shift { minutes: -10, minutes_over: 4 * 80 + 10 }
+  }
+}
+
 test "a start that would miss the night isn't offered" {
   offered = shifts_from("23:00", 60)
   expect offered.first()?.minutes == -35 and offered.last()?.minutes == 115
