@@ -3,16 +3,21 @@
 import calls { CallError }
 import icons { Icon }
 import site
+import ../../src/walks
 import ./layout { Layout }
 import ./account_screen
 import ./beach_screen
 import ./night_screen
 import ./people_screen
+import ./preview
 import ./reset_screens
 import ./sign_in { SignInForm }
 import ./timetable_screen
 import ./walk_screens
 import ./week_screen
+
+// A preview changes nothing by itself. Only its Save button and the editor can change a walk.
+claim never uses walks.change except [preview.SaveStart, walk_screens.WalkEditor]
 
 const config = site.Config {}
 

@@ -16,7 +16,16 @@ pub data Picture { beach: Beach, terms: Terms, lines: List<Line> }
 // style.css has a `team-N` class for each of these.
 pub fn color_at(position: Int) -> Int { position % 6 + 1 }
 
+spec fn Picture.counts(self, walk: Walk) -> Bool {
+  any line in @lines { line.walk == walk and line.stroke is (:saved | :proposed) }
+}
+
 pub fn picture_of(plan: Plan) -> Picture {
+  claim result.beach == plan.beach and result.terms == plan.terms
+  claim every walk: Walk {
+    result.counts(walk) == any planned in plan.walks { planned.walk == walk }
+  }
+
   lines =
     List.filled_by(plan.walks.size, i => Line { walk: plan.walks[i].walk, color: color_at(i) })
   Picture { beach: plan.beach, terms: plan.terms, lines }
@@ -24,6 +33,16 @@ pub fn picture_of(plan: Plan) -> Picture {
 
 // The plan as it would be with `walk` in place of the one that has this id, or else added.
 pub fn picture_with(plan: Plan, id: Text?, walk: Walk) -> Picture {
+  claim result.beach == plan.beach and result.terms == plan.terms
+  spec replaced = plan.walks.find_where(planned => planned.id == id)
+  claim result.counts(walk)
+  claim every i in 0..plan.walks.size { replaced == i or result.counts(plan.walks[i].walk) }
+  claim every other: Walk {
+    if result.counts(other) {
+      other == walk or any i in 0..plan.walks.size { replaced != i and plan.walks[i].walk == other }
+    }
+  }
+
   var picture = picture_of(plan)
   position = plan.walks.find_where(planned => planned.id == id)
   if position is some(i) { picture.lines[i].stroke = :replaced }
@@ -34,6 +53,9 @@ pub fn picture_with(plan: Plan, id: Text?, walk: Walk) -> Picture {
 
 // The walks that count as cover.
 pub fn Picture.patrols(self) -> Patrols {
+  claim result.beach == @beach
+  claim every walk: Walk { result.walks.has(walk) == @counts(walk) }
+
   Patrols(@beach, @lines.filter(line => line.stroke != :replaced).map(line => line.walk))
 }
 
