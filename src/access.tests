@@ -11,6 +11,7 @@ import ./nights { Plan, open_season, plan_for, short_night }
 import ./people { invited }
 import ./survey { short_beach }
 import ./walks { north_walk }
+import ./reset
 
 // This finds each export by itself, and fails if one lets a leader change another's walk, or lets
 // a role do more than it should. The plans are meant to be read by the whole project.
@@ -37,11 +38,21 @@ test "someone who hasn't been let in can't tell that anything is planned" with s
   set_time_limit(5m)
   two_worlds.run(play, worlds => {
     (coordinator, newcomer) = (as_coordinator(), joined("mal"))
-    _ = worlds.secretly(owner: coordinator, outsiders: [newcomer, anonymous()], () => {
-      open_season().post_call(Server.walks.add(march(1), north_walk()))
+
+    // Someone who is sent back to wait still has the session that they had as a leader.
+    (former, former_id) = invited("ana")
+    coordinator.send(Server.people.set_role(former_id, :waiting))
+    _ = worlds.secretly(owner: coordinator, outsiders: [newcomer, former, anonymous()], () => {
+      added = open_season().post_call(Server.walks.add(march(1), north_walk()))
+      approve_day(coordinator, 1)
+      added
     })
 
-    expect probe(newcomer).all(status => status == 403)
+    for outsider in [newcomer, former] { expect probe(outsider).all(status => status == 403) }
+    for outsider in [newcomer, former, anonymous()] {
+      expect outsider.send(Server.reset.set_password("a-guess", "a-password")) fails e
+        and e.kind is :invalid
+    }
   })
 }
 
