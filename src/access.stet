@@ -76,12 +76,37 @@ pub fn latest_events(db: State, viewer: Viewer, date: Date, count: Size) -> List
 
 pub data OwnedWalk { id: Text, leader_id: Text, walk: Walk }
 
+pub spec fn holds(stored: Private<Walk>, walk: Walk) -> Bool {
+  stored == Private(stored.owner, walk)
+}
+
 // In the order that they were added.
 pub fn walks(db: State, viewer: Viewer, date: Date) -> List<OwnedWalk> {
-  db.walks.all().under(date).map(row => OwnedWalk {
-    id: row.key().1,
-    leader_id: row.value().owner,
-    walk: unseal(viewer, row.value()),
+  claim if succeeds {
+    every owned in result {
+      db.walks.row((date, owned.id)) is some(stored) and holds(stored, owned.walk)
+    }
+  }
+
+  claim if succeeds {
+    every id: Text {
+      if db.walks.row((date, id)) is not none {
+        any owned in result { owned.id == id }
+      }
+    }
+  }
+
+  rows = db.walks.all().under(date).to_list()
+  prove every row in rows { row.0.0 == date }
+  prove every row in rows {
+    db.walks.row(row.0) is some(stored) and identical(stored, row.1)
+  }
+
+  prove every row in rows { holds(row.1, unseal(viewer, row.1)) }
+  rows.map(((key, stored)) => OwnedWalk {
+    id: key.1,
+    leader_id: stored.owner,
+    walk: unseal(viewer, stored),
   })
 }
 

@@ -1,5 +1,6 @@
 // A coordinator's approval of a night. Any change to the plan removes it (`State.rules`).
 import calls { Seen }
+import time { Date }
 import server/backend { Staff, Tx }
 import ./access
 import ./nights { Plan }
@@ -7,6 +8,15 @@ import ./state { Approval, Night, State }
 
 // allow(mass-assignment): `seen` is only compared.
 export mutation approve(_: Staff, edit db: State, edit tx: Tx, seen: Seen<Plan>) {
+  // What's approved is just the plan that the coordinator saw, and no other night is touched.
+  claim if succeeds {
+    seen.value.is_saved_in(db) and db.nights.row(seen.value.date)?.approval is not none
+  }
+
+  claim every other: Date {
+    other == seen.value.date or db.nights.row(other) == (old db).nights.row(other)
+  }
+
   (date, night) = (seen.value.date, night_as_seen(db, tx, seen))
   if db.walks.count_under(date) == 0 { fail calls.invalid("There are no walks to approve yet.") }
   if night.approval is not none { return }

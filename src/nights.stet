@@ -38,7 +38,28 @@ pub data Plan {
   has_ended: Bool,
 }
 
+// It has its night's beach, hours and limit, and all of its walks and no others, as they're saved.
+pub spec fn Plan.is_saved_in(self, db: State) -> Bool {
+  has_no_others = every planned in @walks {
+    db.walks.row((@date, planned.id)) is some(stored) and access.holds(stored, planned.walk)
+  }
+
+  has_all = every id: Text {
+    if db.walks.row((@date, id)) is not none {
+      any planned in @walks { planned.id == id }
+    }
+  }
+
+  db.nights.row(@date) is some(night)
+    and night.beach == @beach
+    and night.terms == @terms
+    and has_all
+    and has_no_others
+}
+
 pub fn plan_of(db: State, viewer: Viewer, date: Date, now: Moment) -> Plan? {
+  claim if succeeds and result is some(plan) { plan.date == date and plan.is_saved_in(db) }
+
   night = try access.night(db, viewer, date)
   has_ended = night.terms.have_ended(date, now)
   var walks = access.walks(db, viewer, date).map(owned => PlannedWalk {
@@ -61,6 +82,8 @@ pub fn plan_of(db: State, viewer: Viewer, date: Date, now: Moment) -> Plan? {
 }
 
 export query plan(user: User, db: State, now: Now, date: Date) -> Plan {
+  claim if succeeds { result.date == date and result.is_saved_in(db) }
+
   plan_of(db, access.viewer(user), date, now) else fail access.no_such_night()
 }
 
