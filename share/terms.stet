@@ -18,5 +18,11 @@ pub fn Terms.hours(self) -> Span {
 }
 
 pub fn Terms.have_ended(self, night: Date, now: Moment) -> Bool {
+  // An end before noon is the next morning's, and Costa Rica is six hours behind UTC.
+  spec hour_in_utc = @ends.hour + 6 + if @ends.hour < 12 { 24 } else { 0 }
+  claim result
+    == (now.micros() - night.start_of_day().micros()
+      >= (hour_in_utc * 60 + @ends.minute) * 60_000_000)
+
   now >= clock.moment(night, @hours().to)
 }
