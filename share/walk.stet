@@ -68,6 +68,8 @@ spec fn Walk.ends(self, spacing: Int) -> Int {
 
 // The team is on the beach for some of the night, and is off it by noon.
 pub spec fn Walk.suits(self, spacing: Int, night: Span) -> Bool {
+  opaque
+
   clock.minute_of(@start) < night.to and night.from < @ends(spacing) <= 24 * 60
 }
 

@@ -107,6 +107,9 @@ export mutation open(
   dates = first.through(last).filter(date => not db.nights.has(date))
   for date in dates {
     invariant db.only_reopens_nights_of(old db, tx.now)
+    invariant every day: Date {
+      (old db).nights.row(day) is none or db.nights.row(day) == (old db).nights.row(day)
+    }
 
     db.nights.insert(date, Night { beach, terms })
   }
@@ -156,7 +159,15 @@ fn check_terms(terms: Terms, date: Date, now: Moment) {
 
 // Refuses a change to a night's hours or beach that one of its walks wouldn't fit.
 pub fn check_walks_still_fit(db: State, tx: Tx, date: Date, was: Night, now: Night) {
-  for owned in access.walks(db, access.editor(tx), date) {
+  claim if succeeds and not state.have_same_timing(was, now) {
+    every id: Text { db.walk_suits((date, id), now) }
+  }
+
+  planned = access.walks(db, access.editor(tx), date)
+  for done, owned in planned {
+    invariant state.have_same_timing(was, now)
+      or every i in 0..done { db.walk_suits((date, planned[i].id), now) }
+
     problem = misfit(owned.walk, was, now) else continue
     fail calls.invalid(
       "{owned.walk.team} {problem} on {clock.date_label(date)}. That walk has to change first."

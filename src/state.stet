@@ -133,18 +133,16 @@ pub State is saved_state.Stored {
       is_timely(stored.read(private_rows.read_as(stored.owner)), nights.get(key.0))
     })
 
+    // A night that's just been opened has no earlier walks, by the invariant below.
     kept_walks_are_timely = nights.all_changes(before.nights, (date, was, now) => {
-      have_same_timing(was, now)
-        or walks.all()
-          .under(date)
-          .values()
-          .all(stored => is_timely(stored.read(private_rows.read_as(stored.owner)), now))
+      was is none or have_same_timing(was, now) or after.has_timely_walks(date)
     })
 
-    tx.guard_rule(
+    kept_times = tx.keeps_rule(
       "a walk meets its night's hours, and is over by noon",
       saved_walks_are_timely and kept_walks_are_timely,
     )
+    proved require kept_times
   }
 
   fn invariants(before: State, after: State, edit checks: saved_state.Checks) {
@@ -182,6 +180,25 @@ fn is_timely(walk: read Walk?, night: Night?) -> Bool {
   walk is some(planned) and planned.timing_problem(open.beach.spacing, open.terms.hours()) is none
 }
 
+fn State.has_timely_walks(self, date: Date) -> Bool {
+  claim if succeeds {
+    if @nights.row(date) is some(night) {
+      if every id: Text { @walk_suits((date, id), night) } { result }
+    } else {
+      result
+    }
+  }
+
+  night = @nights.get(date)
+  rows = @walks.all().under(date).to_list()
+  prove every row in rows { row.0.0 == date }
+  prove every row in rows {
+    @walks.row((date, row.0.1)) is some(stored) and identical(stored, row.1)
+  }
+
+  rows.all(((_, stored)) => is_timely(stored.read(private_rows.read_as(stored.owner)), night))
+}
+
 fn fits(walk: read Walk?, night: Night?) -> Bool {
   walk is some(planned) and night is some(open) and planned.stays_on(open.beach)
 }
@@ -203,4 +220,11 @@ pub spec fn State.only_reopens_nights_of(self, before: State, now: Moment) -> Bo
     @nights.row(date) == before.nights.row(date)
       or (not before.has_ended(date, now) and @nights.row(date)?.approval is none)
   }
+}
+
+// If there's a walk under this key, its times suit `night`.
+pub spec fn State.walk_suits(self, key: (Date, Text), night: Night) -> Bool {
+  stored = @walks.row(key) else return true
+  stored.read(private_rows.read_as(stored.owner)) is some(walk)
+    and walk.suits(night.beach.spacing, night.terms.hours())
 }

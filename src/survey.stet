@@ -20,6 +20,11 @@ export mutation describe(_: Staff, edit db: State, edit tx: Tx, change: Edit<Bea
   db.beach = described
   for date in db.nights.all().keys() {
     invariant db.only_reopens_nights_of(old db, tx.now)
+    invariant every key: (Date, Text) {
+      if db.nights.row(key.0) is some(night) {
+        state.have_same_timing((old db).nights.row(key.0), night) or db.walk_suits(key, night)
+      }
+    }
 
     move_night(edit db, edit tx, date, described)
   }

@@ -86,6 +86,7 @@ export mutation copy_to(
           and db.walks.row(key)?.owner == tx.user_id
           and db.nights.row(key.0) is some(night)
           and night.approval is none
+          and db.walk_suits(key, night)
           and not night.terms.have_ended(key.0, tx.now))
     }
 
