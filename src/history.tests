@@ -51,3 +51,19 @@ test "a night that's canceled and opened again starts with no history" {
     expect coordinator.send(Server.history.recent(march(1))).is_empty()
   })
 }
+
+test "a night shows just its latest 100 changes" {
+  set_time_limit(2m)
+  play(() => {
+    coordinator = open_season()
+    var terms = short_night()
+    for limit in 1..=101 {
+      change = Edit.of(terms, Terms { ..terms, limit })
+      terms = coordinator.send(Server.nights.set_terms(march(1), change))
+    }
+
+    entries = coordinator.send(Server.history.recent(march(1)))
+    expect entries.size == 100
+    expect entries[0].what.ends_with("of 1 h 41 min") and entries[99].what.ends_with("of 2 min")
+  })
+}

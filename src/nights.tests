@@ -58,6 +58,30 @@ test "a night needs a beach, hours that run forward, and a date within the comin
   })
 }
 
+test "the last night of a run may be a year ahead, and no more" {
+  play(() => {
+    (coordinator, first) = (open_season(), march(1).plus_days(364) else never)
+    expect coordinator.send(Server.nights.open(first, 3, short_night())) fails e
+      and e.message == "Nights can be opened up to a year ahead."
+    expect coordinator.send(Server.nights.open(first, 2, short_night())) == 2
+  })
+}
+
+test "a night that's under way can't be given backward hours, or an end that has passed" {
+  play(() => {
+    coordinator = open_season()
+    wait(21h)
+    for (ends, reason) in [
+      ("22:00", "A night has to end after it starts, and before noon."),
+      ("23:59", "That night would be over already."),
+    ] {
+      change = Edit.of(short_night(), Terms { ..short_night(), ends: at(ends) })
+      expect coordinator.send(Server.nights.set_terms(march(1), change)) fails e
+        and e.message == reason
+    }
+  })
+}
+
 test "a leader can't open, change or cancel a night" {
   play(() => {
     (_, (ana, _)) = (open_season(), invited("ana"))

@@ -67,12 +67,17 @@ test "a night's settings" {
     expect broken_rule("marta", db => db.nights.put(march(day), night)) is none
     expect broken_rule("ana", db => db.nights.put(march(day), night)) == rule
   }
+
+  expect broken_rule("marta", db => db.nights.remove(march(3))) is none
+  expect broken_rule("ana", db => db.nights.remove(march(3))) == rule
 }
 
 test "the past" {
   rule = "a night that has ended never changes"
   looser = Night { ..plain_night(), terms: Terms { ..short_night(), limit: 600 } }
   expect broken_rule("marta", db => db.nights.put(march(1), looser)) == rule
+  expect broken_rule("marta", db => db.walks.remove((march(1), "first"))) == rule
+  expect broken_rule("marta", db => db.nights.remove(march(1))) == rule
   expect broken_rule("ana", db => put_walk(edit db, 1, each("first", "second"), "ana")) == rule
 }
 

@@ -80,6 +80,31 @@ test "volunteers, newcomers, visitors and former leaders can't plan" {
   })
 }
 
+test "a disabled leader's walk stays until a coordinator removes it" {
+  play(() => {
+    (coordinator, (ana, ana_id)) = (open_season(), invited("ana"))
+    id = ana.send(Server.walks.add(march(1), north_walk()))
+    coordinator.send(Server.people.set_disabled(ana_id, true))
+    removing = Server.walks.remove(march(1), id, Seen.of(north_walk()))
+    expect plan_for(ana, 1) fails e and e.kind is :signed_out
+    expect ana.send(removing) fails e and e.kind is :signed_out
+    expect teams_on(coordinator, 1) == ["North"]
+
+    coordinator.send(removing)
+    expect teams_on(coordinator, 1).is_empty()
+  })
+}
+
+test "a walk can't be renamed for a team that has one already" {
+  play(() => {
+    (_, _, (beto, id)) =
+      (open_season(), leading("ana", north_walk()), leading("beto", south_walk()))
+    renaming = Edit.of(south_walk(), Walk { ..south_walk(), team: "NORTH" })
+    expect beto.send(Server.walks.change(march(1), id, renaming)) fails e
+      and e.message == "North already has a walk that night."
+  })
+}
+
 test "a walk that can't be right is refused, with the reason" {
   play(() => {
     (_, (ana, _)) = (open_season(), leading("ana", north_walk()))
@@ -240,5 +265,25 @@ test "a walk is copied to all the chosen nights or to none, and only by its lead
       and e.message == "Nothing was copied. March 3: North already has a walk that night."
     expect teams_on(ana, 2).is_empty()
     expect ana.send(Server.walks.nights_without("North")).map(night => night.date) == [march(2)]
+  })
+}
+
+test "a walk isn't copied to a night twice, or to one that's closed or has other hours" {
+  play(() => {
+    (coordinator, (ana, id)) = (open_season(), leading("ana", north_walk()))
+    _ = coordinator.send(Server.nights.open(march(4), 1, Terms {
+      ..short_night(),
+      starts: at("00:30"),
+    }))
+
+    for (day, reason) in [
+      (2, "North already has a walk that night."),
+      (4, "This walk (23:00–00:00) misses the night's hours (00:30–01:00)."),
+      (5, "That night isn't open."),
+    ] {
+      copying = Server.walks.copy_to(march(1), id, Seen.of(north_walk()), [march(2), march(day)])
+      expect ana.send(copying) fails e and e.message == "Nothing was copied. March {day}: {reason}"
+      expect teams_on(ana, 2).is_empty()
+    }
   })
 }
