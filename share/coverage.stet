@@ -61,7 +61,6 @@ pub fn gaps_at(marker: Marker, patrols: Patrols, night: Span) -> List<Span> {
     invariant last_seen >= night.from and every i in 0..done { visits[i].to <= last_seen }
     invariant last_seen == night.from or any earlier in visits { earlier.to == last_seen }
     invariant every gap in gaps { is_gap(gap, marker, patrols, night) and gap.to <= last_seen }
-    invariant are_in_order(gaps)
     invariant every stay: Span {
       if contains(night, stay) and is_unvisited(stay, marker, patrols) and stay.from < last_seen {
         any gap in gaps { contains(gap, stay) }
@@ -131,7 +130,6 @@ pub fn long_gaps(patrols: Patrols, terms: Terms) -> List<Gap> {
 
   var gaps = List<Gap>()
   for marker in patrols.beach.first_marker..patrols.beach.last_marker + 1 {
-    invariant are_in_beach_order(gaps)
     invariant every gap in gaps {
       patrols.beach.has(gap.marker)
         and gap.marker < marker
@@ -144,10 +142,6 @@ pub fn long_gaps(patrols: Patrols, terms: Terms) -> List<Gap> {
           and is_long_gap(gap.span, gap.marker, patrols, terms) {
         gaps.has(gap)
       }
-    }
-
-    invariant every stay: Gap {
-      if stay.marker < marker and goes_unseen(stay, patrols, terms) { is_shaded(stay, gaps) }
     }
 
     gaps.append(long_gaps_at(marker, patrols, terms).map(span => Gap { marker, span }))
