@@ -177,8 +177,12 @@ pub fn check_walks_still_fit(db: State, tx: Tx, date: Date, was: Night, now: Nig
 
 fn misfit(walk: Walk, was: Night, now: Night) -> Text? {
   if not walk.stays_on(now.beach) { return "walks beyond those markers" }
-  if state.have_same_timing(was, now) { return none }
-  match try walk.timing_problem(now.beach.spacing, now.terms.hours()) {
+
+  // A walk that an earlier release left outside the hours mustn't hold up a new limit or landmark.
+  // This doesn't call `state.have_same_timing`, or one slip would change the rule along with it.
+  (spacing, hours) = (now.beach.spacing, now.terms.hours())
+  if spacing == was.beach.spacing and hours == was.terms.hours() { return none }
+  match try walk.timing_problem(spacing, hours) {
     :misses_night => "would miss the night's hours"
     :runs_past_noon => "would walk past noon"
   }

@@ -183,7 +183,7 @@ fn is_timely(walk: read Walk?, night: Night?) -> Bool {
 fn State.has_timely_walks(self, date: Date) -> Bool {
   claim if succeeds {
     if @nights.row(date) is some(night) {
-      if every id: Text { @walk_suits((date, id), night) } { result }
+      result == every id: Text { @walk_suits((date, id), night) }
     } else {
       result
     }
