@@ -287,3 +287,13 @@ test "a walk isn't copied to a night twice, or to one that's closed or has other
     }
   })
 }
+
+test "free nights aren't looked up for a name that no team could have" {
+  play(() => {
+    (_, (vera, _)) = (open_season(), invited("vera", :volunteer))
+    for (letters, status) in [(30, 200), (31, 400), (30_000, 400)] {
+      reply = vera.post("/_calls/walks/nights_without", "\{\"team\":\"{"É".repeat(letters)}\"}")
+      expect reply.status() == status
+    }
+  })
+}
