@@ -4,7 +4,7 @@ import time { Date }
 import unicode
 import server/backend { Now, Tx, User }
 import server/private_rows { Private }
-import ../share/beach { Beach }
+import ../share/beach { Beach, Name }
 import ../share/clock
 import ../share/walk { Walk, max_stops }
 import ./access { OwnedWalk, Viewer }
@@ -146,13 +146,13 @@ fn check_route(walk: Walk, beach: Beach) {
 }
 
 // One team can't be in two places, so a second walk would show cover that isn't there.
-fn check_team_is_free(db: State, tx: Tx, date: Date, id: Str, team: Str) {
+fn check_team_is_free(db: State, tx: Tx, date: Date, id: Str, team: Name) {
   if walk_of_team(db, access.editor(tx), date, team) is some(other) and other.id != id {
     fail calls.invalid("{other.walk.team} already has a walk that night.", field: "team")
   }
 }
 
-fn walk_of_team(db: State, viewer: Viewer, date: Date, team: Str) -> OwnedWalk? {
+fn walk_of_team(db: State, viewer: Viewer, date: Date, team: Name) -> OwnedWalk? {
   access.walks(db, viewer, date)
     .first_where(other => unicode.name_key(other.walk.team) == unicode.name_key(team))
 }
