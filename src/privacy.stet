@@ -7,6 +7,7 @@ import calls { CallError, Edit, Seen }
 import error
 import time { Date }
 import server/backend { Now, Tx, User }
+import ../share/beach { Name }
 import ../share/walk { Walk }
 import ./account
 import ./calendar
@@ -26,7 +27,7 @@ pub type Query =
   | week(from: Date?)
   | neighbors(date: Date)
   | history(date: Date)
-  | nights_without(team: Text)
+  | nights_without(team: Name)
 
 fn ask(user: User, db: State, now: Now, query: Query) {
   match query {

@@ -47,7 +47,7 @@ export mutation remove(edit db: State, edit tx: Tx, date: Date, id: Text, seen: 
 pub data FreeNight { key date: Date, is_approved: Bool }
 
 // The nights that a walk of this team's could be copied to.
-export query nights_without(user: User, db: State, now: Now, team: Text) -> List<FreeNight> {
+export query nights_without(user: User, db: State, now: Now, team: Name) -> List<FreeNight> {
   viewer = access.viewer(user)
   access.open_dates(db, viewer).filter_map(date => {
     night = try access.night(db, viewer, date)
