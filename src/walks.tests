@@ -297,3 +297,12 @@ test "free nights aren't looked up for a name that no team could have" {
     }
   })
 }
+
+test "an extra space doesn't give a team a second walk" {
+  play(() => {
+    (_, (ana, _)) = (open_season(), leading("ana", Walk { ..north_walk(), team: "Las Baulas" }))
+    again = Walk { ..south_walk(), team: "Las  Baulas" }
+    expect ana.send(Server.walks.add(march(1), again)) fails e
+      and e.message == "Las Baulas already has a walk that night."
+  })
+}
