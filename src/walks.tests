@@ -1,4 +1,5 @@
 import tasks
+import server/saved_state
 import server/scenarios { TestClient, anonymous, kill, start, wait }
 import ../share/clock { at, march }
 import ../share/terms { Terms }
@@ -305,4 +306,45 @@ test "an extra space doesn't give a team a second walk" {
     expect ana.send(Server.walks.add(march(1), again)) fails e
       and e.message == "Las Baulas already has a walk that night."
   })
+}
+
+// ## Names that read the same
+
+const spaces: [Str] = [" ", "  ", "\t", "\n", "\u{a0}", "\u{2009}", " \u{200b} "]
+const unseen: [Str] = ["", "\u{ad}", "\u{200b}", "\u{200e}", "\u{2060}", "\u{feff}"]
+
+// Writes `name` in another way that a reader would take for the same, apart from its case.
+fn respelled(name: Str, choices: [u8; 8]) -> Text {
+  var spelling = "", i = 0
+  for letter in name.chars {
+    choice = Int(choices[i])
+    hidden = unseen[choice % unseen.size]
+    spelling.add(hidden)
+    spelling.add(match letter {
+      ' ' => spaces[choice % spaces.size]
+      'í' if choice % 5 < 3 => "i{hidden}\u{301}"
+      else => if choice < 128 { "{letter}" } else { unicode.upper("{letter}") }
+    })
+
+    i += 1
+  }
+
+  spelling
+}
+
+test "a team is found by every name that reads as its own, and by no other" (
+  saved_as: [u8; 8],
+  asked_as: [u8; 8],
+) {
+  names: [Str] = ["Río Sur", "RíoSur", "Rio Sur", "Río Su", "Río S ur"]
+  viewer = access.editor(saved_state.fake_tx("ana", Moment.epoch(), 2))
+  for saved in names {
+    var db = State {}
+    walk = Walk { ..north_walk(), team: respelled(saved, saved_as) }
+    db.walks.insert((march(1), "first"), Private("ana", walk))
+    for asked in names {
+      found = walk_of_team(db, viewer, march(1), respelled(asked, asked_as))
+      expect (found is not none) == (asked == saved)
+    }
+  }
 }
