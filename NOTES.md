@@ -39,7 +39,7 @@ A plan shows when the beach is unwatched, which is just what an egg poacher want
 - A team is on the beach from its start until the end of its last rest.
 - A walk may begin before the night or run past it, but passes outside the night's hours don't count. One that ends just as the night starts, or starts just as it ends, misses it.
 - A walk that an earlier release left outside its night's hours, or past noon, stays until it's changed or removed. It holds up only a change to those hours or to the spacing.
-- A team has one walk a night, so two walks on a night can't share a team's name.
+- A team has one walk a night, so two walks on a night can't share a team's name. Names that differ only in case, the kind or number of spaces, or invisible characters are the same.
 - Disabling or demoting a leader leaves their walks in place, until a coordinator removes them.
 - A night shows its latest 100 changes. Canceling it erases them.
 - Saving something as it already was is no change, and keeps the approval.

@@ -153,6 +153,16 @@ fn check_team_is_free(db: State, tx: Tx, date: Date, id: Str, team: Name) {
 }
 
 fn walk_of_team(db: State, viewer: Viewer, date: Date, team: Name) -> OwnedWalk? {
-  access.walks(db, viewer, date)
-    .first_where(other => unicode.name_key(other.walk.team) == unicode.name_key(team))
+  wanted = team_key(team)
+  access.walks(db, viewer, date).first_where(other => team_key(other.walk.team) == wanted)
+}
+
+// Names that read the same have the same key, whatever their spacing or invisible characters.
+fn team_key(team: Name) -> Text {
+  var visible = ""
+  for letter in team.chars {
+    if not unicode.is_default_ignorable(letter) { visible.push_char(letter) }
+  }
+
+  unicode.name_key(unicode.words(visible).join(" "))
 }
