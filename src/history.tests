@@ -1,5 +1,6 @@
 import calls { Edit, Seen }
 import test_tabs { css }
+import server/saved_state
 import server/scenarios { wait }
 import ../share/clock { at, march }
 import ../share/terms { Terms }
@@ -66,4 +67,11 @@ test "a night shows just its latest 100 changes" {
     expect entries.size == 100
     expect entries[0].what.ends_with("of 1 h 41 min") and entries[99].what.ends_with("of 2 min")
   })
+}
+
+test "a night keeps no more changes than it shows, and its neighbors keep theirs" {
+  var db = State {}, tx = saved_state.fake_tx("ana", Moment.epoch(), 2)
+  for day in [1, 3] { db.note_change(edit tx, march(day), :added("North")) }
+  for _ in 0..150 { db.note_change(edit tx, march(2), :changed("North")) }
+  expect [1, 2, 3].map(day => db.events.count_under(march(day))) == [1, 100, 1]
 }
