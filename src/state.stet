@@ -32,6 +32,8 @@ pub type Deed =
 // `was_approved` is about the night as it was just before.
 pub data Event { at: Moment, deed: Deed, was_approved: Bool }
 
+pub const max_events = 100  // for each night
+
 pub type State {
   // By user id. Show these to others, and not email addresses.
   pub names: store.Table<Text, UserName> = store.Table(),
@@ -67,7 +69,7 @@ pub State is saved_state.Stored {
   // This runs after every change, whichever mutation, job or sign-up made it. If a rule is broken,
   // nothing is saved.
   fn rules(before: State, after: State, edit tx: saved_state.Tx) {
-    State { names, beach, nights, walks, events: _ } = after
+    State { names, beach, nights, walks, events } = after
     is_coordinator = tx.role >= Role.coordinator.rank
 
     only_own_name = names.all_changes(before.names, (member_id, _, _) => member_id == tx.user_id)
@@ -143,6 +145,13 @@ pub State is saved_state.Stored {
       saved_walks_are_timely and kept_walks_are_timely,
     )
     proved require kept_times
+
+    // An earlier release may have left more, so this is only about a night that gets another.
+    history_is_short = events.all_changes(before.events, (key, _, now) => {
+      now is none or events.count_under(key.0) <= max_events
+    })
+
+    tx.guard_rule("a night keeps only its latest changes", history_is_short)
   }
 
   fn invariants(before: State, after: State, edit checks: saved_state.Checks) {
