@@ -41,7 +41,7 @@ A plan shows when the beach is unwatched, which is just what an egg poacher want
 - A walk that an earlier release left outside its night's hours, or past noon, stays until it's changed or removed. It holds up only a change to those hours or to the spacing.
 - A team has one walk a night, so two walks on a night can't share a team's name. Names that differ only in case, the kind or number of spaces, or invisible characters are the same.
 - Disabling or demoting a leader leaves their walks in place, until a coordinator removes them.
-- A night shows its latest 100 changes. Canceling it erases them.
+- A night keeps only its latest 100 changes. Canceling it erases them.
 - Saving something as it already was is no change, and keeps the approval.
 - A night with no walks can't be approved, and one with walks can't be canceled.
 - A change to the beach applies to every night that hasn't ended. It's refused if a walk on one of them would be left off the beach, or would break rule 12.

@@ -4,20 +4,19 @@ import server/backend { User }
 import ../share/clock
 import ./access
 import ./account
-import ./state { Deed, State }
-
-const max_shown = 100
+import ./state { Deed, State, max_events }
 
 pub data Entry { at: Moment, who: Text, what: Text, ended_approval: Bool }
 
 // The newest first.
 export query recent(user: User, db: State, date: Date) -> List<Entry> {
-  access.latest_events(db, access.viewer(user), date, max_shown).map(((author_id, event)) => Entry {
-    at: event.at,
-    who: account.name_of(db, author_id),
-    what: describe(event.deed),
-    ended_approval: event.was_approved,
-  })
+  access.latest_events(db, access.viewer(user), date, max_events)
+    .map(((author_id, event)) => Entry {
+      at: event.at,
+      who: account.name_of(db, author_id),
+      what: describe(event.deed),
+      ended_approval: event.was_approved,
+    })
 }
 
 fn describe(deed: Deed) -> Text {

@@ -9,6 +9,7 @@ import ./approvals { approve_day }
 import ./main { play }
 import ./night_screen { first_night }
 import ./nights { open_season, short_night }
+import ./state { put_events }
 import ./walks { leading, north_walk }
 
 with scenarios
@@ -74,4 +75,11 @@ test "a night keeps no more changes than it shows, and its neighbors keep theirs
   for day in [1, 3] { db.note_change(edit tx, march(day), :added("North")) }
   for _ in 0..150 { db.note_change(edit tx, march(2), :changed("North")) }
   expect [1, 2, 3].map(day => db.events.count_under(march(day))) == [1, 100, 1]
+}
+
+test "a longer history that an earlier release left is cut down at the night's next change" {
+  var db = State {}, tx = saved_state.fake_tx("ana", Moment.epoch(), 2)
+  put_events(edit db, 1, 150, "ana")
+  db.note_change(edit tx, march(1), :added("South"))
+  expect db.events.count_under(march(1)) == 100
 }

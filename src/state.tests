@@ -160,7 +160,7 @@ test "changes to an approved night" {
   expect broken_rule("marta", db => db.nights.put(march(5), longer)) == rule
 }
 
-fn put_events(edit db: State, day: Int, count: Int, author_id: Str) {
+pub fn put_events(edit db: State, day: Int, count: Int, author_id: Str) {
   event = Event { at: clock.moment(march(2), 0), deed: :changed("North"), was_approved: false }
   for i in 0..count {
     db.events.put((march(day), "{i}"), Private(author_id, event))
