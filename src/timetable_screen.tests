@@ -1,14 +1,15 @@
-import calls { Edit }
-import test_tabs { css }
-import server/scenarios
+import calls { Edit, Seen }
+import test_tabs { BrowserTab, css }
+import server/scenarios { wait }
 import ../share/beach { Beach, Landmark }
+import ../share/clock { march }
 import ../share/walk { walk_of }
 import ./main { play }
 import ./night_screen { first_night }
 import ./nights { open_season }
 import ./people { invited }
 import ./survey { short_beach }
-import ./walks { leading }
+import ./walks { leading, north_walk }
 
 test "a volunteer reads a team's timetable, in red light too" with scenarios, test_tabs {
   play(() => {
@@ -30,5 +31,25 @@ test "a volunteer reads a team's timetable, in red light too" with scenarios, te
 
     tab.click("Red light")
     expect tab.texts(css(".red-light li")) == steps
+  })
+}
+
+// A scene can't read the screen's pixels, so this goes by the class that colors them.
+fn shows_in_red(tab: BrowserTab, text: Str) -> Bool {
+  tab.texts(css(".red-light")).any(shown => shown.contains(text))
+}
+
+test "the light stays red if the walk is removed" with scenarios, test_tabs {
+  play(() => {
+    (coordinator, (ana, id)) = (open_season(), leading("ana", north_walk()))
+    tab = ana.open_tab("{first_night}/walks/{id}")
+    tab.click("Red light")
+    expect shows_in_red(tab, "Turn around")
+
+    coordinator.send(Server.walks.remove(march(1), id, Seen.of(north_walk())))
+    wait(15s)
+    expect shows_in_red(tab, "That walk has been removed.")
+    tab.click("Leave red light")
+    expect tab.is_visible("That walk has been removed.") and tab.count(css(".red-light")) == 0
   })
 }
