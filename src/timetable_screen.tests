@@ -1,6 +1,6 @@
 import calls { Edit, Seen }
 import test_tabs { BrowserTab, css }
-import server/scenarios { wait }
+import server/scenarios { kill, start, wait }
 import ../share/beach { Beach, Landmark }
 import ../share/clock { march }
 import ../share/walk { walk_of }
@@ -9,7 +9,7 @@ import ./night_screen { first_night }
 import ./nights { open_season }
 import ./people { invited }
 import ./survey { short_beach }
-import ./walks { leading, north_walk }
+import ./walks { leading, north_walk, south_walk }
 
 test "a volunteer reads a team's timetable, in red light too" with scenarios, test_tabs {
   play(() => {
@@ -51,5 +51,46 @@ test "the light stays red if the walk is removed" with scenarios, test_tabs {
     expect shows_in_red(tab, "That walk has been removed.")
     tab.click("Leave red light")
     expect tab.is_visible("That walk has been removed.") and tab.count(css(".red-light")) == 0
+  })
+}
+
+table Mishap     | then_shown: Str {
+  no_signal      | "It will keep trying."
+  tab_reloaded   | "Turn around"
+  server_restart | "Turn around"
+  walk_changed   | "23:50"
+  night_canceled | "That night isn't open."
+  sent_to_wait   | "A coordinator hasn't let you in yet."
+  session_ended  | "Your session has ended."
+}
+
+test "whatever happens to a phone in red light, what it shows next is red"
+    with scenarios, test_tabs {
+  play(() => {
+    (coordinator, (ana, id)) = (open_season(), leading("ana", north_walk()))
+    (vera, vera_id) = invited("vera", :volunteer)
+    tab = vera.open_tab("{first_night}/walks/{id}")
+    tab.click("Red light")
+
+    mishap = Mishap.all[each(0..Mishap.all.size)]
+    match mishap {
+      :no_signal => tab.set_network(:offline)
+      :tab_reloaded => tab.reload()
+      :server_restart => {
+        kill()
+        start([])
+      }
+      :walk_changed =>
+        _ = ana.send(Server.walks.change(march(1), id, Edit.of(north_walk(), south_walk())))
+      :night_canceled => {
+        coordinator.send(Server.walks.remove(march(1), id, Seen.of(north_walk())))
+        coordinator.send(Server.nights.cancel(march(1)))
+      }
+      :sent_to_wait => coordinator.send(Server.people.set_role(vera_id, :waiting))
+      :session_ended => coordinator.send(Server.people.set_disabled(vera_id, true))
+    }
+
+    wait(1m)
+    expect shows_in_red(tab, mishap.then_shown)
   })
 }
