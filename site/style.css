@@ -58,6 +58,22 @@
   .plot .walk { stroke: color-mix(in srgb, var(--team) 55%, black) }
 }
 
+/* Red light leaves no other color anywhere, even in Stet's own notices and dialogs. */
+:root:has(.red-light),
+:root:has(.red-light) *,
+:root:has(.red-light) ::before,
+:root:has(.red-light) ::after,
+:root:has(.red-light) dialog::backdrop {
+  color-scheme: dark !important;
+  background: #000 !important;
+  color: #f00 !important;
+  caret-color: #f00 !important;
+  border-color: #900 !important;
+  outline-color: #900 !important;
+  box-shadow: none !important;
+  scrollbar-color: #600 #000;
+}
+
 /* Forms */
 .settings { max-width: 44rem }
 .fields { display: grid; grid-template-columns: repeat(auto-fit, minmax(8.5rem, 1fr)); gap: 1rem; align-items: start }

@@ -30,7 +30,7 @@ test "a volunteer reads a team's timetable, in red light too" with scenarios, te
     ]
 
     tab.click("Red light")
-    expect tab.texts(css(".red-light li")) == steps
+    expect tab.texts(css(".red-light dialog li")) == steps
   })
 }
 

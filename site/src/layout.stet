@@ -6,18 +6,21 @@ import widgets/dialog
 import widgets/toasts
 import widgets/tooltips
 import ../../src/account
+import ./red_light
 import ./sign_in { SignInAgain }
 
 // Goes around every screen.
 pub view Layout(children: view()) {
   <title>"Night Beach Patrols"</title>
-  if Server.session_ended { <SignInAgain/> }
+  <div class.red-light={red_light.is_on}>
+    if Server.session_ended { <SignInAgain/> }
 
-  // An invisible screen keeps its typing and its scroll position.
-  <div class.signed-out={Server.session_ended}>children()</div>
-  <dialog.ConfirmDialog/>
-  <toasts.ToastList/>
-  <tooltips.Tooltips/>
+    // An invisible screen keeps its typing and its scroll position.
+    <div class.signed-out={Server.session_ended}>children()</div>
+    <dialog.ConfirmDialog/>
+    <toasts.ToastList/>
+    <tooltips.Tooltips/>
+  </div>
 
   // The last title wins, and the screen's may be private.
   if Server.session_ended { <title>"Sign in again"</title> }

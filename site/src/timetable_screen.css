@@ -6,23 +6,7 @@
 .steps div::before { content: ""; position: absolute; left: -7px; top: .4rem; border: 6px solid var(--primary-text); border-radius: 50% }
 .steps p { margin: 0; color: var(--muted-foreground) }
 
-.red-light {
-  --primary-text: #f00;
-  --muted-foreground: #e00;
-  --border: #600;
-  width: 100vw;
-  max-width: none;
-  height: 100dvh;
-  max-height: none;
-  margin: 0;
-  border: 0;
-  border-radius: 0;
-  outline: 0;
-  background: #000;
-  color: #f00;
-  scrollbar-color: #600 #000;
-}
-.red-light::backdrop { background: #000 }
-.red-light h2 { margin: 0; color: inherit }
-.red-light button { border: 1px solid #900; outline-color: #900; background: #000; color: inherit; box-shadow: none }
-.red-light .steps { margin-top: 1.5rem }
+.whole-screen { width: 100vw; max-width: none; height: 100dvh; max-height: none; margin: 0; border: 0; border-radius: 0; outline: 0 }
+.whole-screen h2 { margin: 0 }
+.whole-screen button { border: 1px solid }
+.whole-screen .steps { margin-top: 1.5rem }

@@ -1,6 +1,7 @@
 // One walk, step by step, to print or to read on the beach.
 import icons { Icon }
 import locale
+import router
 import time { Date }
 import widgets/dialog
 import ../../share/beach { Beach }
@@ -9,21 +10,40 @@ import ../../share/walk { Leg, Walk }
 import ../../src/nights { Plan, PlannedWalk }
 import ./approval { StatusBadge }
 import ./layout { Shell }
+import ./red_light
 import ./walk_screens { DeadEnd }
 
 view TimetableScreen(date: Date, id: Text) at "/nights/{date}/walks/{id}" in Shell {
   live plan = await Server.nights.plan(date)
+  live found = @plan.walks.first_where(planned => planned.id == id)
 
-  if @plan.walks.first_where(planned => planned.id == id) is some(planned) {
+  fn leave_red_light() { router.replace("/nights/{date}/walks/{id}") }
+
+  if @found is some(planned) {
     <Timetable plan={@plan} planned={planned}/>
   } else {
     <DeadEnd date={date} reason="That walk has been removed."/>
   }
+
+  // This covers the links, since they lead to white screens.
+  if red_light.is_on {
+    <dialog.Dialog
+      class="whole-screen"
+      aria-label="Timetable in red light"
+      on.close={leave_red_light()}
+    >
+      <div class="row">
+        <h2>
+          if @found is some(planned) { {planned.walk.team} } else { "That walk has been removed." }
+        </h2>
+        <button class="end" on.click={leave_red_light()}>"Leave red light"</button>
+      </div>
+      if @found is some(planned) { <Steps walk={planned.walk} beach={@plan.beach}/> }
+    </dialog.Dialog>
+  }
 }
 
 view Timetable(plan: Plan, planned: PlannedWalk) {
-  var is_red = false
-
   <title>"{planned.walk.team}, {clock.date_label(plan.date)}"</title>
   <header>
     <hgroup>
@@ -36,23 +56,12 @@ view Timetable(plan: Plan, planned: PlannedWalk) {
     </hgroup>
     <div class="row no-print">
       <button on.click={Window.print()}><Icon name={icons.printer}/>"Print"</button>
-      <button class="primary" on.click={@is_red = true}>
+      <button class="primary" on.click={router.replace("?light=red")}>
         <Icon name={icons.flashlight}/>"Red light"
       </button>
     </div>
   </header>
   <Steps walk={planned.walk} beach={plan.beach}/>
-
-  // White light turns a nesting turtle back to the sea, so teams only use red.
-  if @is_red {
-    <dialog.Dialog class="red-light" aria-label="Timetable in red light" on.close={@is_red = false}>
-      <div class="row">
-        <h2>{planned.walk.team}</h2>
-        <button class="end" on.click={@is_red = false}>"Leave red light"</button>
-      </div>
-      <Steps walk={planned.walk} beach={plan.beach}/>
-    </dialog.Dialog>
-  }
 }
 
 view Steps(walk: Walk, beach: Beach) {
