@@ -1,7 +1,7 @@
 // Planning a walk through the page.
 import calls { Edit, Seen }
-import test_tabs { css }
-import server/scenarios { becomes_true, wait }
+import test_tabs { BrowserTab, css }
+import server/scenarios { TestClient, becomes_true, wait }
 import ../share/clock { at, march }
 import ../share/walk { Walk }
 import ./approvals { approve_day, is_approved }
@@ -128,5 +128,37 @@ test "a leader copies last night's walk to the coming nights, which removes thei
     tab.click("Copy")
     expect teams_on(ana, 2) == ["North"] and teams_on(ana, 3) == ["North", "South"]
     expect not is_approved(ana, 3)
+  })
+}
+
+// Opens the editor for a new walk or a saved one, and adds a third stop without saving.
+fn half_planned(leader: TestClient, editor: Str) -> BrowserTab {
+  tab = leader.open_tab(editor)
+  tab.type("Team", "Baula")
+  tab.click("Add a turn or a rest")
+  tab.type("Marker of stop 3", "4")
+  wait(5s)
+  tab
+}
+
+test "a half-planned walk outlasts a reload, or a look at another screen" {
+  play(() => {
+    (_, (ana, id)) = (open_season(), leading("ana", north_walk()))
+    tab = half_planned(
+      ana,
+      "{first_night}/{if each(true, false) { "new-walk" } else { "walks/{id}/edit" }}",
+    )
+    if each(true, false) {
+      tab.reload()
+    } else {
+      tab.click("Night Beach Patrols")
+      tab.back()
+    }
+
+    expect tab.value("Team") == "Baula" and tab.value("Marker of stop 3") == "4"
+    expect tab.texts(css(".team-label")).has("Baula")
+    tab.click("Save the walk")
+    saved = copy plan_for(ana, 1).walks[0].walk
+    expect saved.team == "Baula" and saved.stops[2].marker == 4
   })
 }
