@@ -4,6 +4,7 @@ import test_tabs { BrowserTab, css }
 import server/scenarios { TestClient, becomes_true, wait }
 import ../share/clock { at, march }
 import ../share/walk { Walk }
+import ./account { sign_in_by_form }
 import ./approvals { approve_day, is_approved }
 import ./main { play }
 import ./night_screen { figures, first_night }
@@ -160,5 +161,20 @@ test "a half-planned walk outlasts a reload, or a look at another screen" {
     tab.click("Save the walk")
     saved = copy plan_for(ana, 1).walks[0].walk
     expect saved.team == "Baula" and saved.stops[2].marker == 4
+  })
+}
+
+test "a half-planned walk is forgotten once it's saved or canceled, or its leader signs out" {
+  play(() => {
+    (_, (ana, _), editor) = (open_season(), invited("ana"), "{first_night}/new-walk")
+    tab = half_planned(ana, editor)
+    expect not tab.stored_keys(:unsent).is_empty()
+
+    button = each("Save the walk", "Cancel", "Sign out")
+    tab.click(button)
+    if button == "Sign out" { sign_in_by_form(tab, "ana", "a-password") }
+    tab.visit(editor)
+    expect tab.value("Team") == "ana's team" and tab.count(css(".arrival")) == 2
+    expect tab.stored_keys(:unsent).is_empty()
   })
 }

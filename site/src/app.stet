@@ -19,7 +19,8 @@ import ./week_screen
 // A preview changes nothing by itself. Only its Save button and the editor can change a walk.
 claim never uses walks.change except [preview.SaveStart, walk_screens.WalkEditor]
 
-const config = site.Config {}
+// A draft is part of a plan, so it mustn't stay behind on a station's shared computer.
+const config = site.Config { erase_unsent_at_sign_out: true }
 
 // This takes a screen's place if there's no such address, or if a query that the screen awaits is
 // refused.

@@ -1,5 +1,6 @@
 // Where a leader plans a walk or changes one. The chart follows what they type.
 import calls
+import drafts
 import editing { Draft }
 import locale
 import router
@@ -106,6 +107,7 @@ view WalkEditor(plan: Plan, id: Text?, initial: Walk) {
         router.push("/nights/{plan.date}")
       }
     >
+      <drafts.Autosave name="walk"/>
       <div class="fields">
         <Field label="Team" value={edit @draft.team} required/>
         <Field label="Start time" type="time" value={edit @draft.start} required/>
@@ -115,7 +117,7 @@ view WalkEditor(plan: Plan, id: Text?, initial: Walk) {
       <StopFields stops={edit @draft.stops} walk={@typed} beach={plan.beach}/>
       <Outlook plan={plan} walk={@typed}/>
       <footer>
-        <button type="button" on.click={router.push("/nights/{plan.date}")}>"Cancel"</button>
+        <button type="button" on.click={form.reset(); router.push("/nights/{plan.date}")}>"Cancel"</button>
         <button class="primary">"Save the walk"</button>
       </footer>
     </form>
