@@ -58,3 +58,23 @@ test "only a coordinator describes the beach" {
     expect joined("ana").send(describing) fails e and e.kind is :forbidden
   })
 }
+
+test "a half-described beach outlasts a reload" with test_tabs {
+  play(() => {
+    coordinator = as_coordinator()
+    tab = coordinator.open_tab("/beach")
+    tab.type("Name of the beach", "Playa Baula")
+    tab.click("Add a landmark")
+    tab.type("Marker of landmark 1", "2")
+    tab.type("Name of landmark 1", "Station")
+    scenarios.wait(5s)
+    tab.reload()
+    expect tab.value("Name of the beach") == "Playa Baula"
+
+    tab.type("First marker", "1")
+    tab.type("Last marker", "5")
+    tab.type("Meters apart", "500")
+    tab.click("Save the beach")
+    expect coordinator.send(Server.survey.current())?.landmark_at(2) == "Station"
+  })
+}
