@@ -48,6 +48,6 @@ A plan shows when the beach is unwatched, which is just what an egg poacher want
 - Opening a run of nights leaves alone any that are open already. Copying a walk to several nights does all of them or none.
 - The best start is the one, within two hours either way in steps of five minutes, that leaves the least time over the limit, added up over all markers. Of equals, it's the smallest move, and then the earlier.
 - Of gaps that are equally long, the one that's named as the longest is at the lowest marker, and then the earliest.
-- A walk that's being planned or changed is kept on that device until it's saved or canceled, or its leader signs out or their session expires.
+- Unsaved work on a walk or the beach is kept on that device until it's saved or discarded, or its author signs out or their session expires.
 - Red light stays on until it's left, through a reload, a lost signal or a change to the plan. Nothing is kept for use offline, so a reload with no signal shows the browser's own error page.
 - A beach has up to 400 markers and 12 landmarks, a night up to 12 walks, and a walk up to 40 stops. Up to 31 nights are opened at once, no more than a year ahead.

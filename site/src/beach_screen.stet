@@ -1,4 +1,5 @@
 // Where a coordinator describes the beach.
+import drafts
 import editing { Draft }
 import icons { Icon }
 import router
@@ -28,6 +29,7 @@ view BeachScreen() at "/beach" in Shell {
       router.push("/")
     }
   >
+    <drafts.Autosave name="beach"/>
     <Field label="Name of the beach" value={edit @draft.name} required/>
     <div class="fields">
       <Field label="First marker" type="number" value={edit @draft.first_marker} required/>
