@@ -151,3 +151,15 @@ test "a landmark is shown at its marker, on the chart and in the table" {
     expect tab.texts(css("tbody tr"))[3] == "4 River 2 h 1 h 23:00–01:00"
   })
 }
+
+test "the arrow keys read out a gap that's within the limit, as pointing does" {
+  play(() => {
+    (coordinator, _, _) =
+      (open_season(), leading("ana", north_walk()), leading("beto", south_walk()))
+    tab = coordinator.open_tab(first_night)
+    tab.focus(css(".chart-area"))
+    for key in ["up", "up", "up", "right"] { tab.press(key) }
+    expect tab.is_visible("Marker 4: unvisited 23:30–23:50 (20 min)")
+    expect has_band(tab, "outlined", 4, 690, 710)
+  })
+}
