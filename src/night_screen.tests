@@ -10,8 +10,12 @@ import calls { Edit }
 import test_tabs { BrowserTab, css }
 import server/scenarios { becomes_true, wait }
 import ../share/beach { Beach, Landmark }
+import ../share/clock { march }
+import ../share/coverage
+import ../share/patrols { Patrols }
+import ../share/walk { walk_of }
 import ./main { play }
-import ./nights { open_season }
+import ./nights { open_season, short_night }
 import ./survey { short_beach }
 import ./walks { leading, north_walk, south_walk }
 
@@ -161,5 +165,40 @@ test "the arrow keys read out a gap that's within the limit, as pointing does" {
     for key in ["up", "up", "up", "right"] { tab.press(key) }
     expect tab.is_visible("Marker 4: unvisited 23:30–23:50 (20 min)")
     expect has_band(tab, "outlined", 4, 690, 710)
+  })
+}
+
+fn readouts(tab: BrowserTab, key: Str) -> List<Text> {
+  var heard = tab.texts(css(".readout"))
+  for _ in 0..8 {
+    tab.press(key)
+    text = copy tab.texts(css(".readout"))[0]
+    if heard.last() != text { heard.push(text) }
+  }
+
+  heard
+}
+
+test "the arrow keys reach every gap at every marker, in order, and stop at the chart's edges" {
+  play(() => {
+    (coordinator, _) = (open_season(), leading("ana", north_walk()))
+
+    // It rests over the night's start, in the middle, over its end, or for all of it.
+    (start, rest) = each(("22:50", 20), ("23:50", 10), ("00:50", 20), ("22:50", 140))
+    resting = walk_of("Resting", start, 3, [(3, rest), (5, 0)])
+    _ = coordinator.send(Server.walks.add(march(1), resting))
+    patrols = Patrols(short_beach, [north_walk(), resting])
+
+    tab = coordinator.open_tab(first_night)
+    tab.press_in(css(".chart-area"), "down")
+    for marker in [1, 2, 3, 4, 5, 5] {
+      gaps = coverage.gaps_at(marker, patrols, short_night().hours())
+      forward = readouts(tab, "right")
+      expect forward.filter(text => text.contains("unvisited")) == gaps.map(
+        gap => "Marker {marker}: unvisited {gap.label()} ({clock.length(gap.minutes())})"
+      )
+      expect readouts(tab, "left") == forward.reversed()
+      tab.press("up")
+    }
   })
 }
