@@ -12,7 +12,18 @@ pub view Chart(picture: Picture, long_gaps: [Gap]) {
   live pointed_gap = if @spot is some(at) { gap_at(picture, at) } else { none }
 
   <figure class="chart">
-    <div class="chart-area">
+    <div
+      class="chart-area"
+      tabindex="0"
+      role="group"
+      aria-label="Chart. The arrow keys read its gaps."
+      on.keydown={
+        if event.alt or event.ctrl or event.meta { return }
+        @spot = spot_after(event.key, @spot, picture) else return
+        event.prevent_default()
+      }
+      on.blur={@spot = none}
+    >
       <TimeAxis picture={picture}/>
       <MarkerAxis picture={picture}/>
       <Plot
@@ -40,11 +51,11 @@ pub view Chart(picture: Picture, long_gaps: [Gap]) {
     <figcaption>
       <span class="key gap-key">"Gap longer than {clock.length(picture.terms.limit)}"</span>
       <span class="key overdue-key">"Its time over the limit"</span>
-      <span class="readout">
+      <span class="readout" aria-live="polite">
         if @spot is some(at) {
           {describe(at, @pointed_gap)}
         } else {
-          "Point at the chart to read any gap."
+          "Point or use the arrow keys to read any gap."
         }
       </span>
     </figcaption>
@@ -115,6 +126,23 @@ fn spot_under(picture: Picture, pointer: PointerEvent) -> Spot {
   elapsed = (pointer.x / pointer.width * F64(hours.minutes())).floor()
     .to_int_clamped(0, hours.minutes() - 1)
   Spot { marker: picture.beach.last_marker - row, minute: hours.from + elapsed }
+}
+
+// Up and down go to the next marker, and left and right to its next gap or rest. Any other key gives
+// none.
+fn spot_after(key: Str, spot: Spot?, picture: Picture) -> Spot? {
+  (beach, hours) = (picture.beach, picture.terms.hours())
+  at = spot else Spot { marker: beach.first_marker, minute: hours.from }
+  gaps = coverage.gaps_at(at.marker, picture.patrols(), hours)
+  starts = ([hours.from] + gaps.flat_map(gap => [gap.from, gap.to])).filter(start => start < hours.to)
+  current = starts.last_where(start => start <= at.minute) else hours.from
+  match key {
+    "ArrowUp" => Spot { ..at, marker: (at.marker + 1).clamp(beach.first_marker, beach.last_marker) }
+    "ArrowDown" => Spot { ..at, marker: (at.marker - 1).clamp(beach.first_marker, beach.last_marker) }
+    "ArrowRight" => Spot { ..at, minute: starts.first_where(start => start > current) else current }
+    "ArrowLeft" => Spot { ..at, minute: starts.last_where(start => start < current) else current }
+    else => none
+  }
 }
 
 fn gap_at(picture: Picture, spot: Spot) -> Gap? {
