@@ -53,15 +53,15 @@ view RoleBadges(person: Person) {
 view PersonMenu(person: Person) {
   live verb = if person.role is :waiting and not person.is_disabled { "Let in" } else { "Change" }
 
+  fn set_role(role: Role) {
+    stops_leading = leads(person.role) and not leads(role)
+    await Server.people.set_role(person.id, role)
+    if stops_leading { warn_of_walks() }
+  }
+
   fn set_disabled(is_disabled: Bool) {
     await Server.people.set_disabled(person.id, is_disabled)
-    if is_disabled and person.role.rank >= Role.leader.rank {
-      toasts.show(
-        "Any walks of theirs still count as cover, until you remove them.",
-        kind: :warning,
-        duration: 15s,
-      )
-    }
+    if is_disabled and leads(person.role) { warn_of_walks() }
   }
 
   <menus.Menu class="small" aria-label="{@verb} {person.email}">
@@ -69,7 +69,7 @@ view PersonMenu(person: Person) {
     for role in roles_to_give key role {
       <menus.RadioItem
         checked={role == person.role}
-        on.click={await Server.people.set_role(person.id, role)}
+        on.click={await set_role(role)}
       >
         {role.title}
       </menus.RadioItem>
@@ -84,6 +84,16 @@ view PersonMenu(person: Person) {
       </menus.MenuItem>
     }
   </menus.Menu>
+}
+
+fn leads(role: Role) -> Bool { role.rank >= Role.leader.rank }
+
+fn warn_of_walks() {
+  toasts.show(
+    "Any walks of theirs still count as cover, until you remove them.",
+    kind: :warning,
+    duration: 15s,
+  )
 }
 
 view InvitationForm() {
