@@ -1,7 +1,9 @@
 // Previewing an earlier or a later start. night_screen.tests works out the night as it's saved.
+import calls { Edit }
 import test_tabs { css }
 import server/scenarios { wait }
-import ../share/clock { at }
+import ../share/clock { at, march }
+import ../share/walk { Walk }
 import ./approvals { approve_day, is_approved }
 import ./main { play }
 import ./night_screen { figures, first_night, has_band }
@@ -68,5 +70,24 @@ test "anyone may preview another's walk, but can't save or approve what they're 
     expect tab.is_disabled("Approve") and tab.count(css(".unsaved")) == 1
     expect tab.is_visible("Only the team's leader can save a new start.")
       and not tab.is_visible("Save this start")
+  })
+}
+
+test "a preview ends for good when its walk changes, but not when another does" {
+  play(() => {
+    (coordinator, (ana, id)) = (open_season(), leading("ana", north_walk()))
+    tab = coordinator.open_tab(first_night)
+    tab.click("Preview start for North")
+    tab.click("Start later")
+    _ = ana.send(Server.walks.add(march(1), south_walk()))
+    wait(15s)
+    expect tab.count(css(".unsaved")) == 1
+
+    slower = Walk { ..north_walk(), pace: 2.0 }
+    for change in [Edit.of(north_walk(), slower), Edit.of(slower, north_walk())] {
+      _ = ana.send(Server.walks.change(march(1), id, change))
+      wait(15s)
+      expect tab.count(css(".preview, .unsaved")) == 0 and tab.is_enabled("Approve")
+    }
   })
 }
