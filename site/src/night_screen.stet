@@ -27,6 +27,13 @@ view NightScreen(date: Date) at "/nights/{date}" in Shell {
   live picture = @previewed else @saved_picture
   live measured = @previewed?.measure() else @saved
 
+  // Otherwise a preview that's over would return if its walk were changed back.
+  task end_preview {
+    restart on @plan
+
+    if @trial is some(trial) and not @plan.walks.has(trial.of) { @trial = none }
+  }
+
   <title>{locale.date(date, :full)}</title>
   <NightHeader
     plan={@plan}
