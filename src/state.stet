@@ -220,10 +220,13 @@ fn State.has_ended(self, date: Date, now: Moment) -> Bool {
 pub fn State.note_change(edit self, edit tx: saved_state.Tx, date: Date, take deed: Deed) {
   event = Event { at: tx.now, deed, was_approved: @nights.get(date)?.approval is not none }
   @events.insert((date, tx.new_id()), Private(tx.user_id, event))
-  excess = max(@events.count_under(date) - max_events, 0)
-  for oldest in @events.all().under(date).limit(excess).keys() { @events.remove(oldest) }
-
+  forget_oldest(edit @events, date)
   _ = @nights.update(date, night => { night.approval = none })
+}
+
+fn forget_oldest(edit events: store.Table<(Date, Text), Private<Event>>, date: Date) {
+  excess = max(events.count_under(date) - max_events, 0)
+  for oldest in events.all().under(date).limit(excess).keys() { events.remove(oldest) }
 }
 
 // Each night that differs from `before` hadn't ended, and is now unapproved.

@@ -121,6 +121,8 @@ fn check_walk(db: State, tx: Tx, date: Date, night: Night, id: Str, walk: Walk) 
 }
 
 fn check_times(walk: Walk, night: Night) {
+  claim succeeds == walk.suits(night.beach.spacing, night.terms.hours())
+
   (spacing, hours) = (night.beach.spacing, night.terms.hours())
   problem = walk.timing_problem(spacing, hours) else return
   fail calls.invalid(match problem {
