@@ -128,17 +128,21 @@ fn spot_under(picture: Picture, pointer: PointerEvent) -> Spot {
   Spot { marker: picture.beach.last_marker - row, minute: hours.from + elapsed }
 }
 
-// Up and down go to the next marker, and left and right to its next gap or rest. Any other key gives
-// none.
+// Up and down go to the next marker, and left and right to its next gap or rest. Any other key
+// gives none.
 fn spot_after(key: Str, spot: Spot?, picture: Picture) -> Spot? {
   (beach, hours) = (picture.beach, picture.terms.hours())
   at = spot else Spot { marker: beach.first_marker, minute: hours.from }
   gaps = coverage.gaps_at(at.marker, picture.patrols(), hours)
-  starts = ([hours.from] + gaps.flat_map(gap => [gap.from, gap.to])).filter(start => start < hours.to)
+  starts =
+    ([hours.from] + gaps.flat_map(gap => [gap.from, gap.to])).filter(start => start < hours.to)
   current = starts.last_where(start => start <= at.minute) else hours.from
   match key {
     "ArrowUp" => Spot { ..at, marker: (at.marker + 1).clamp(beach.first_marker, beach.last_marker) }
-    "ArrowDown" => Spot { ..at, marker: (at.marker - 1).clamp(beach.first_marker, beach.last_marker) }
+    "ArrowDown" => Spot {
+      ..at,
+      marker: (at.marker - 1).clamp(beach.first_marker, beach.last_marker),
+    }
     "ArrowRight" => Spot { ..at, minute: starts.first_where(start => start > current) else current }
     "ArrowLeft" => Spot { ..at, minute: starts.last_where(start => start < current) else current }
     else => none

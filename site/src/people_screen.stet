@@ -67,10 +67,7 @@ view PersonMenu(person: Person) {
   <menus.Menu class="small" aria-label="{@verb} {person.email}">
     view label() { {@verb} <Icon name={icons.chevron_down}/> }
     for role in roles_to_give key role {
-      <menus.RadioItem
-        checked={role == person.role}
-        on.click={await set_role(role)}
-      >
+      <menus.RadioItem checked={role == person.role} on.click={await set_role(role)}>
         {role.title}
       </menus.RadioItem>
     }

@@ -117,7 +117,15 @@ view WalkEditor(plan: Plan, id: Text?, initial: Walk) {
       <StopFields stops={edit @draft.stops} walk={@typed} beach={plan.beach}/>
       <Outlook plan={plan} walk={@typed}/>
       <footer>
-        <button type="button" on.click={form.reset(); router.push("/nights/{plan.date}")}>"Cancel"</button>
+        <button
+          type="button"
+          on.click={
+            form.reset()
+            router.push("/nights/{plan.date}")
+          }
+        >
+          "Cancel"
+        </button>
         <button class="primary">"Save the walk"</button>
       </footer>
     </form>
