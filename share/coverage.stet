@@ -160,11 +160,15 @@ pub data Coverage {
 
 pub fn Coverage.longest_minutes(self) -> Int { @longest?.span.minutes() else 0 }
 
+pub spec fn Coverage.is_of(self, patrols: Patrols, terms: Terms) -> Bool {
+  are_long_gaps(@long_gaps, patrols, terms)
+    and is_longest(@longest, patrols, terms.hours())
+    and @markers_over == markers_with(@long_gaps, patrols.beach)
+    and @minutes_over == time_over(@long_gaps, terms.limit)
+}
+
 pub fn measure(patrols: Patrols, terms: Terms) -> Coverage {
-  claim are_long_gaps(result.long_gaps, patrols, terms)
-  claim is_longest(result.longest, patrols, terms.hours())
-  claim result.markers_over == markers_with(result.long_gaps, patrols.beach)
-  claim result.minutes_over == time_over(result.long_gaps, terms.limit)
+  claim result.is_of(patrols, terms)
 
   // Wherever a turtle could go unseen, the chart is shaded, and no figure says that all is well.
   claim every stay: Gap {

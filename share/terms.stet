@@ -14,6 +14,8 @@ pub data Terms {
 pub Terms is Json
 
 pub fn Terms.hours(self) -> Span {
+  claim result.from == clock.minute_of(@starts) and result.to == clock.minute_of(@ends)
+
   Span { from: clock.minute_of(@starts), to: clock.minute_of(@ends) }
 }
 

@@ -15,6 +15,16 @@ pub data Week { first: Date, tonight: Date, days: List<Day>, latest_terms: Terms
 
 // Seven nights, which begin with tonight unless `from` is given.
 export query week(user: User, db: State, now: Now, from: Date?) -> Week {
+  claim if succeeds {
+    every day in result.days {
+      if day.plan is some(plan) {
+        plan.shows(day.date, db)
+      } else {
+        db.nights.row(day.date) is none
+      }
+    }
+  }
+
   viewer = access.viewer(user)
   tonight = date_of_tonight(db, viewer, now)
   first = from else tonight

@@ -57,8 +57,17 @@ pub spec fn Plan.is_saved_in(self, db: State) -> Bool {
     and has_no_others
 }
 
+// It's that night's plan, and says that it's approved only when it is.
+pub spec fn Plan.shows(self, date: Date, db: State) -> Bool {
+  @date == date
+    and @is_saved_in(db)
+    and (@approval is none) == (db.nights.row(date)?.approval is none)
+}
+
 pub fn plan_of(db: State, viewer: Viewer, date: Date, now: Moment) -> Plan? {
-  claim if succeeds and result is some(plan) { plan.date == date and plan.is_saved_in(db) }
+  claim if succeeds {
+    if result is some(plan) { plan.shows(date, db) } else { db.nights.row(date) is none }
+  }
 
   night = try access.night(db, viewer, date)
   has_ended = night.terms.have_ended(date, now)
@@ -82,7 +91,7 @@ pub fn plan_of(db: State, viewer: Viewer, date: Date, now: Moment) -> Plan? {
 }
 
 export query plan(user: User, db: State, now: Now, date: Date) -> Plan {
-  claim if succeeds { result.date == date and result.is_saved_in(db) }
+  claim if succeeds { result.shows(date, db) }
 
   plan_of(db, access.viewer(user), date, now) else fail access.no_such_night()
 }

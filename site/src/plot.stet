@@ -59,7 +59,15 @@ pub fn Picture.patrols(self) -> Patrols {
   Patrols(@beach, @lines.filter(line => line.stroke != :replaced).map(line => line.walk))
 }
 
-pub fn Picture.measure(self) -> coverage.Coverage { coverage.measure(@patrols(), @terms) }
+pub fn Picture.measure(self) -> coverage.Coverage {
+  claim any patrols: Patrols {
+    patrols.beach == @beach
+      and (every walk: Walk { patrols.walks.has(walk) == @counts(walk) })
+      and result.is_of(patrols, @terms)
+  }
+
+  coverage.measure(@patrols(), @terms)
+}
 
 pub view Plot(picture: Picture, long_gaps: [Gap], outlined: Gap? = none, ...svg) {
   live hours = picture.terms.hours()

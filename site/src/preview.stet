@@ -19,8 +19,16 @@ pub fn picture_during(preview: Preview?, plan: Plan) -> Picture? {
   plot.picture_with(plan, trial.of.id, try trial.of.walk.shifted(trial.minutes))
 }
 
+fn walks_besides(plan: Plan, id: Str) -> List<Walk> {
+  claim every walk: Walk {
+    result.has(walk) == any other in plan.walks { other.id != id and other.walk == walk }
+  }
+
+  plan.walks.filter(other => other.id != id).map(other => other.walk)
+}
+
 pub view PreviewPanel(plan: Plan, planned: PlannedWalk, minutes: Int, on.shift: Int, on.close) {
-  live others = plan.walks.filter(other => other.id != planned.id).map(other => other.walk)
+  live others = walks_besides(plan, planned.id)
   live possible = shifts.possible(plan.beach, plan.terms, planned.walk, @others)
   live start = clock.minute_of(planned.walk.start)
 
