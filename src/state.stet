@@ -88,10 +88,18 @@ pub State is saved_state.Stored {
     )
     proved require kept_settings
 
+    is_plan_untouched = nights.all_changes(before.nights, (_, _, _) => false)
+      and walks.all_changes(before.walks, (_, _, _) => false)
+    kept_to_leaders = tx.keeps_rule(
+      "only a leader or a coordinator can change a plan",
+      tx.role >= Role.leader.rank or is_plan_untouched,
+    )
+    proved require kept_to_leaders
+
     only_own_walks = walks.all_changes(before.walks, (_, was, now) => {
       was_theirs = was is none or was?.owner == tx.user_id
       if now is some(saved) {
-        was_theirs and saved.owner == tx.user_id and tx.role >= Role.leader.rank
+        was_theirs and saved.owner == tx.user_id
       } else {
         was_theirs or is_coordinator
       }
@@ -123,7 +131,7 @@ pub State is saved_state.Stored {
 
     past_is_fixed = nights.all_changes(
       before.nights,
-      (date, _, _) => not before.has_ended(date, tx.now),
+      (date, _, _) => not before.has_ended(date, tx.now) and not after.has_ended(date, tx.now),
     ) and walks.all_changes(before.walks, (key, _, _) => not before.has_ended(key.0, tx.now))
     kept_past = tx.keeps_rule("a night that has ended never changes", past_is_fixed)
     proved require kept_past
@@ -145,6 +153,12 @@ pub State is saved_state.Stored {
       saved_walks_are_timely and kept_walks_are_timely,
     )
     proved require kept_times
+
+    history_is_honest = events.all_changes(before.events, (_, was, now) => {
+      now is none or (was is none and now?.owner == tx.user_id)
+    })
+
+    tx.guard_rule("history is written once, in its author's name", history_is_honest)
 
     // An earlier release may have left more, so this is only about a night that gets another.
     history_is_short = events.all_changes(before.events, (key, _, now) => {
@@ -229,11 +243,13 @@ fn forget_oldest(edit events: store.Table<(Date, Text), Private<Event>>, date: D
   for oldest in events.all().under(date).limit(excess).keys() { events.remove(oldest) }
 }
 
-// Each night that differs from `before` hadn't ended, and is now unapproved.
+// Each night that differs from `before` hadn't ended, still hasn't, and is now unapproved.
 pub spec fn State.only_reopens_nights_of(self, before: State, now: Moment) -> Bool {
   every date: Date {
     @nights.row(date) == before.nights.row(date)
-      or (not before.has_ended(date, now) and @nights.row(date)?.approval is none)
+      or (not before.has_ended(date, now)
+        and not @has_ended(date, now)
+        and @nights.row(date)?.approval is none)
   }
 }
 

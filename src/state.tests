@@ -28,12 +28,14 @@ fn sample_state() -> State {
     sample.walks.insert((march(day), "first"), Private("ana", north_walk()))
   }
 
+  sample.walks.insert((march(5), "from when she led"), Private("vera", south_walk()))
   for (day, start) in [(6, "22:30"), (7, "02:00")] {
     sample.nights.insert(march(day), plain_night())
     walk = Walk { ..north_walk(), start: at(start) }
     sample.walks.insert((march(day), "first"), Private("ana", walk))
   }
 
+  put_events(edit sample, 2, 1, "ana")
   sample
 }
 
@@ -79,17 +81,27 @@ test "the past" {
   expect broken_rule("marta", db => db.walks.remove((march(1), "first"))) == rule
   expect broken_rule("marta", db => db.nights.remove(march(1))) == rule
   expect broken_rule("ana", db => put_walk(edit db, 1, each("first", "second"), "ana")) == rule
+
+  last_month = march(1).plus_days(-1) else never
+  expect broken_rule("marta", db => db.nights.put(last_month, plain_night())) == rule
 }
 
 fn put_walk(edit db: State, day: Int, id: Str, leader_id: Str) {
   db.walks.put((march(day), id), Private(leader_id, south_walk()))
 }
 
+test "who may touch a plan at all" {
+  rule = "only a leader or a coordinator can change a plan"
+  expect broken_rule("vera", db => put_walk(edit db, 2, "second", "vera")) == rule
+  expect broken_rule("vera", db => db.walks.remove((march(5), "from when she led"))) == rule
+  expect broken_rule("vera", db => db.nights.put(march(5), plain_night())) == rule
+  expect broken_rule("ana", db => db.nights.put(march(5), plain_night())) is none
+}
+
 test "whose walk it is" {
   rule = "leaders change only their own walks"
   expect broken_rule("ana", db => put_walk(edit db, 2, "first", "ana")) is none
   expect broken_rule("beto", db => put_walk(edit db, 2, "second", "beto")) is none
-  expect broken_rule("vera", db => put_walk(edit db, 2, "second", "vera")) == rule
   expect broken_rule("ana", db => put_walk(edit db, 2, "first", "beto")) == rule
   for other in ["beto", "marta"] {
     expect broken_rule(other, db => put_walk(edit db, 2, "second", "ana")) == rule
@@ -171,4 +183,10 @@ test "the length of a night's history" {
   expect broken_rule("ana", db => put_events(edit db, 3, 100, "ana")) is none
   expect broken_rule("ana", db => put_events(edit db, 3, 101, "ana"))
     == "a night keeps only its latest changes"
+}
+
+test "who writes history" {
+  rule = "history is written once, in its author's name"
+  expect broken_rule(each("beto", "marta"), db => put_events(edit db, 3, 1, "ana")) == rule
+  expect broken_rule("beto", db => put_events(edit db, 2, 1, "beto")) == rule
 }
