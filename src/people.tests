@@ -1,3 +1,4 @@
+import tasks
 import test_tabs { css, open_tab }
 import server/scenarios { TestClient, anonymous, becomes_true, checkpoint }
 import ./account { as_coordinator, join_by_form, mailed_code, signed_in }
@@ -92,5 +93,17 @@ test "however a leader loses their walks, the coordinator is told that those sti
     office.click(choice)
     expect office.is_visible("Any walks of theirs still count as cover, until you remove them.")
       == is_warned
+  })
+}
+
+test "if two coordinators demote each other at once, one of them is left" with scenarios {
+  play(() => {
+    ((ann, ann_id), first) = (invited("ann", :coordinator), as_coordinator())
+    rivals = [(ann, id_of(first, "admin")), (first, ann_id)]
+    _ = simulate(only: [], () => tasks.map_index(2, i => {
+      rivals[i].0.post_call(Server.people.set_role(rivals[i].1, :leader))
+    }))
+
+    expect rivals.count(rival => rival.0.send(Server.account.me()).may_coordinate) == 1
   })
 }
