@@ -1,7 +1,14 @@
 # Notes
 
 ## Open questions
-- **May the coordinator touch a leader's walk?** The brief only says that leaders change their own. Here the coordinator can't edit one, but can take it off a night. Otherwise a leader who is ill, or has left, would go on counting as cover.
+The first four let a night look better covered than it is, so please answer them before a release.
+
+- **Should a walk count once its leader has been disabled or made a volunteer?** Here it does, and its nights stay approved, until a coordinator removes it. They're warned once, and no night shows it. The alternatives are to mark such walks, or to remove them along with the approvals.
+- **Should the sand between two markers count?** The brief measures only markers. So if one team turns at marker 3 and another at marker 4, nobody walks between them, and nothing is shaded. The alternative is to measure each stretch too.
+- **May one leader have two teams out at once?** Here they may, under two names, and both count. The alternative is to refuse a leader's walks that overlap in time.
+- **Is the nearest minute close enough?** Here a gap that's less than a minute over the limit may be rounded to within it, and isn't shaded. The alternative is to count in seconds.
+- **May a walk change once it has begun?** Here it may until the night ends, and that also moves the passes that are already past. The alternative is to fix a walk when it starts.
+- **May the coordinator touch a leader's walk?** The brief only says that leaders change their own. Here the coordinator can't edit one, but can take it off a night. That's looser than the brief's words, but otherwise a leader who is ill, or has left, would go on counting as cover.
 - **May a night with long gaps be approved?** Here it may, after a warning, since a few teams can't always cover a long beach.
 - **What if new hours or a new spacing don't suit a walk that's already planned?** Here the change is refused, and names the team and the night, as it is for a shorter beach. Its leader can move the walk, or a coordinator can remove it. So to end a night early, a coordinator first removes any walk that would start too late. The alternatives are to drop such walks unasked, or to keep them with a warning.
 - **Does a resting team watch its marker?** Here it does, for the whole rest, and it watches no other.
@@ -22,15 +29,16 @@ A plan shows when the beach is unwatched, which is just what an egg poacher want
 1. Nobody sees the beach or a plan until a coordinator has let them in.
 2. A marker's gaps run between passes by any team. The first begins at the night's start, and the last runs to its end.
 3. Every gap that's longer than the night's limit is shaded, and no other is.
-4. Only a leader or a coordinator plans a walk, and only in their own name.
+4. Only a leader or a coordinator changes a plan in any way, and they plan walks only in their own name.
 5. Nobody changes someone else's walk. Only its leader or a coordinator removes it.
 6. Any change to a night's walks, hours, limit or beach removes its approval.
 7. Only a coordinator describes the beach, opens or cancels a night, sets its hours and limit, or approves it.
 8. A coordinator approves only the plan that they were looking at.
 9. A preview changes nothing until the walk's leader saves it.
 10. Every walk belongs to an open night, and stays between that night's first and last markers.
-11. A night that has ended never changes.
+11. A night that has ended never changes, and none is opened or set to end in the past.
 12. No change leaves a walk missing its night's hours altogether, or running past noon, whether it's a change to the walk, the hours or the markers' spacing.
+13. A night's history is written in the name of whoever made the change, and is never rewritten.
 
 ## Other rules
 - Times are Costa Rica's, whatever the device says. A night is named for its evening, and a time before noon means the next morning.
@@ -40,9 +48,8 @@ A plan shows when the beach is unwatched, which is just what an egg poacher want
 - A walk may begin before the night or run past it, but passes outside the night's hours don't count. One that ends just as the night starts, or starts just as it ends, misses it.
 - A walk that an earlier release left outside its night's hours, or past noon, stays until it's changed or removed. It holds up only a change to those hours or to the spacing.
 - A team has one walk a night, so two walks on a night can't share a team's name. Names that differ only in case, the kind or number of spaces, or invisible characters are the same.
-- Disabling or demoting a leader leaves their walks in place, until a coordinator removes them.
 - A night keeps only its latest 100 changes. Canceling it erases them.
-- Saving something as it already was is no change, and keeps the approval.
+- Saving something as it already was is no change, and keeps the approval. Removing a stop or a landmark and adding the same again does count as a change.
 - A night with no walks can't be approved, and one with walks can't be canceled.
 - A change to the beach applies to every night that hasn't ended. It's refused if a walk on one of them would be left off the beach, or would break rule 12.
 - Opening a run of nights leaves alone any that are open already. Copying a walk to several nights does all of them or none.

@@ -21,28 +21,28 @@ The proofs are about calls that don't panic. They trust Stet's store and sign-in
 That covers only the exports that the file lists, and says nothing of how long a reply takes. Visitors, joining, signing in, passwords and any export that's added later are only tested, by a test that finds each route and compares its replies with and without a plan. The compiler checks that only two mutations set a member's role, and that only one function and the store's own checks open a saved walk or history row.
 
 **How a plan may change** (src/state.stet). It's proved, for every mutation, that:
-- Only a leader or a coordinator saves a walk, and only their own. Only its leader or a coordinator removes one.
+- Only a leader or a coordinator changes a night or a walk in any way. They save only their own walks, and only its leader or a coordinator removes one.
 - Any change to a night's walks, hours, limit or beach leaves it unapproved.
 - Only a coordinator describes the beach, or opens, sets, cancels or approves a night.
-- The plan of a night that has ended, by Costa Rica's time, never changes.
+- The plan of a night that has ended, by Costa Rica's time, never changes. No night is opened or set to end in the past.
 - Whenever a walk is saved, or its night's hours or spacing change, it meets those hours and is over by noon. That says nothing of a walk that an earlier release left otherwise, until one of those happens.
 
-That each walk has an open night, and stays on its beach, is checked at run time on every write. That allowed changes are accepted is only tested.
+That each walk has an open night, and stays on its beach, is checked at run time on every write. So is that a night's history is in its authors' names, isn't rewritten and doesn't grow past 100 rows. That allowed changes are accepted is only tested.
 
-**What's shown and approved** (src/nights.stet and src/approvals.stet). It's proved that:
-- A night's plan is sent with its saved beach, hours and limit, and with all of its walks and no others.
-- Approve succeeds only if the plan that came with it has just those, and it approves no other night. That the page sends back the plan that it showed is only tested.
+**What's shown and approved** (src/nights.stet, calendar.stet and approvals.stet). It's proved that:
+- A night's plan is sent, alone or in a week, with its saved beach, hours and limit, and with all of its walks and no others. It says that it's approved just when it is.
+- Approve succeeds only if the plan that came with it has just those, and it approves no other night. That the page sends back the plan that it showed is only tested, and nothing would stop a coordinator's export that's added later from approving without that check.
 
 **The gaps** (share/walk.stet, patrols.stet, coverage.stet and shifts.stet). It's proved, for any walks, that:
 - A team passes each marker between one stop and the next. It does so at its start, plus its earlier rests, plus the whole distance so far at its pace, to the nearest minute. It stays only at a stop, for that stop's rest. Every team's passes count, and nothing else does.
 - A marker's gaps are just the stretches of the night with no pass inside, that run from a pass or the night's start to a pass or its end.
-- Each gap that's over the limit is listed once, and no other is. Wherever a turtle could stay unseen for longer than the limit, it's inside one of them.
+- Each gap that's over the limit is listed once, and no other is. Whenever a turtle could stay unseen at a marker for longer than the limit, going by those whole minutes, it's inside one of them. That says nothing of the sand between two markers.
 - The longest gap is a real one, and none is longer. The markers over the limit are those that have a listed gap, and the time over it is what those gaps exceed it by, added up.
 - The starts that are tried are all those within two hours, in steps of five minutes, whose times could be saved. Each is scored by the time over the limit that it would leave. The best has the lowest score, then the smallest move, and then is the earlier.
 
-**The page** (site/src/plot.stet). It's proved that a chart counts every walk of its plan, and that a preview or an edit counts the new walk in place of the old. The compiler checks that only the editor and a preview's Save button can change a walk. Passing a chart's walks on to be measured, and picking the other teams' walks for the best start, are only tested.
+**The page** (site/src/plot.stet and preview.stet). It's proved that a chart counts every walk of its plan, that a preview or an edit counts the new walk in place of the old, and that its gaps and figures are those of just the walks that it counts. So is which walks are the other teams', for the best start. The compiler checks that only the editor and a preview's Save button can change a walk. That each screen passes these the right plan, and draws their answers, is only tested.
 
-The rest is only tested: all that the page draws and words, which of two equally long gaps is named, the limits on sizes, team names, the history, and what happens in races, lost replies and crashes. The passes, gaps and figures are also tested, by hand and against a model that walks a minute at a time, in case a claim defines them wrongly.
+The rest is only tested: all that the page draws and words, which of two equally long gaps is named, the limits on sizes, team names, what the history says, keeping unsaved work, and what happens in races, lost replies and crashes. The tests check that red light stays on, but not its colors, so look at a screenshot after changing those. The passes, gaps and figures are also tested, by hand and against a model that walks a minute at a time, in case a claim defines them wrongly.
 
 ## Finding your way
 - share/ has the beach, walks and gaps as plain values, which both sides use. Start at walk.stet, patrols.stet and coverage.stet.
