@@ -60,10 +60,13 @@
 
 /* Red light leaves no other color anywhere, even in Stet's own notices and dialogs. */
 :root:has(.red-light),
-:root:has(.red-light) *,
-:root:has(.red-light) ::before,
-:root:has(.red-light) ::after,
-:root:has(.red-light) dialog::backdrop {
+body:has(.red-light),
+.red-light *,
+.red-light ::before,
+.red-light ::after,
+.red-light dialog::backdrop,
+.red-light ~ *,
+.red-light ~ * * {
   color-scheme: dark !important;
   background: #000 !important;
   color: #f00 !important;
