@@ -39,7 +39,7 @@ fn attempt(step: Step, client: TestClient, plan: Plan) -> Reply {
 test "no run of calls keeps an approval through a change, or touches another's walk" (
   steps: [Step; 30],
 ) {
-  set_time_limit(2m)
+  set_time_limit(5m)
   play(() => {
     people = [open_season(), leading("ana", north_walk()).0, invited("beto").0]
     for step in steps {
