@@ -26,8 +26,11 @@ claim never uses private_rows.read_as except [
   state.State.invariants,
 ]
 
-// Only these two mutations can let someone in, and both take `Staff`.
-claim never uses members.set_role except [people.set_role, people.Invitation.save]
+// Nothing else can let someone in, or stop them leading. These two take `Staff`, and claim what
+// becomes of that person's walks.
+claim never uses members.set_role except [people.set_role]
+claim never uses members.disable except [people.set_disabled]
+claim never uses members.remove_account except [members.withdraw_invitation]
 
 fn main() {
   system.private_file_modes()  // so that this machine's other users can't read what it saves

@@ -259,3 +259,26 @@ pub spec fn State.walk_suits(self, key: (Date, Text), night: Night) -> Bool {
   stored.read(private_rows.read_as(stored.owner)) is some(walk)
     and walk.suits(night.beach.spacing, night.terms.hours())
 }
+
+// There's a walk of theirs under this key, on a night that hasn't ended.
+pub spec fn State.counts_on(self, leader_id: Str, key: (Date, Text), now: Moment) -> Bool {
+  @walks.row(key)?.owner == leader_id and not @has_ended(key.0, now)
+}
+
+// The plans are as they were `before`, except that each walk that counted on this leader has gone,
+// and so has its night's approval.
+pub spec fn State.is_without(self, leader_id: Str, before: State, now: Moment) -> Bool {
+  has_other_walks = every key: (Date, Text) {
+    @walks.row(key)
+      == if before.counts_on(leader_id, key, now) { none } else { before.walks.row(key) }
+  }
+
+  has_other_walks and every date: Date {
+    if before.nights.row(date) is some(night)
+        and any id: Text { before.counts_on(leader_id, (date, id), now) } {
+      @nights.row(date) == (Night { ..night, approval: none })
+    } else {
+      @nights.row(date) == before.nights.row(date)
+    }
+  }
+}
