@@ -110,6 +110,21 @@ pub fn walks(db: State, viewer: Viewer, date: Date) -> List<OwnedWalk> {
   })
 }
 
+// The keys of this leader's walks on the nights that haven't ended.
+pub fn coming_walks(db: State, _viewer: Viewer, leader_id: Str, now: Moment) -> List<(Date, Text)> {
+  claim if succeeds {
+    every key: (Date, Text) { result.has(key) == db.counts_on(leader_id, key, now) }
+  }
+
+  claim if succeeds {
+    every i in 0..result.size { not result[..i].has(result[i]) }
+  }
+
+  db.walks.all()
+    .keys()
+    .filter(key => not db.has_ended(key.0, now) and db.walks.get(key)?.owner == leader_id)
+}
+
 pub type WalkAction = change | remove
 
 // The page's buttons come from this too, so it offers only what the server would allow.

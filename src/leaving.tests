@@ -1,10 +1,17 @@
 // What becomes of the walks of someone who is disabled or demoted.
-import server/scenarios { wait }
+import calls { Seen }
+import tasks
+import server/scenarios { TestClient, wait }
+import ../share/clock { march }
+import ../share/walk { walk_of }
 import ./approvals { approve_day, is_approved }
 import ./evenings { norte, open_evenings, plan_on, sur }
 import ./main { play }
+import ./nights { plan_for }
 import ./people { invited }
 import ./walks { teams_on }
+import ./history
+import ./account
 
 with scenarios
 
@@ -20,5 +27,78 @@ test "a night that's under way loses a leaver's walk, and its approval" {
     )
 
     expect teams_on(beto, 1) == ["Sur"] and not is_approved(beto, 1)
+  })
+}
+
+fn history_of(client: TestClient, day: Int) -> List<Text> {
+  client.send(Server.history.recent(march(day))).map(entry => "{entry.who} {entry.what}")
+}
+
+test "each of their walks goes into its night's history, and no other night or walk is touched" {
+  play(() => {
+    (coordinator, (ana, ana_id)) = (open_evenings(), invited("ana"))
+    plan_on(ana, norte(), [1, 2])
+    plan_on(ana, sur(), [2])
+    plan_on(coordinator, walk_of("Tarde", "21:00", 5, [(0, 0)]), [2, 3])
+    for day in 1..=3 { approve_day(coordinator, day) }
+    wait(19h)  // March 1 has just ended.
+    untouched = [1, 3].map(day => (plan_for(coordinator, day), history_of(coordinator, day)))
+
+    (leaving, returning) = each(
+      (Server.people.set_disabled(ana_id, true), Server.people.set_disabled(ana_id, false)),
+      (Server.people.set_role(ana_id, :volunteer), Server.people.set_role(ana_id, :leader)),
+      (Server.people.set_role(ana_id, :waiting), Server.people.set_role(ana_id, :coordinator)),
+    )
+
+    for call in [leaving, returning] {
+      coordinator.send(call)
+      expect teams_on(coordinator, 2) == ["Tarde"] and not is_approved(coordinator, 2)
+      expect history_of(coordinator, 2)[..3] == [
+        "Coordinator removed the walk for Sur",
+        "Coordinator removed the walk for Norte",
+        "Coordinator approved the night",
+      ]
+      expect [1, 3].map(day => (plan_for(coordinator, day), history_of(coordinator, day)))
+        == untouched
+    }
+  })
+}
+
+test "a coordinator who is refused for leaving keeps their walks" {
+  play(() => {
+    (_, (ana, ana_id)) = (open_evenings(), invited("ana", :coordinator))
+    plan_on(ana, norte(), [1])
+    expect ana.send(
+      each(Server.people.set_disabled(ana_id, true), Server.people.set_role(ana_id, :volunteer))
+    ) fails e and e.kind is :forbidden
+    expect teams_on(ana, 1) == ["Norte"]
+  })
+}
+
+test "a walk or an approval that races its leader's leaving doesn't outlast it" {
+  play(() => {
+    (coordinator, (ana, ana_id)) = (open_evenings(), invited("ana"))
+    plan_on(ana, norte(), [1])
+    seen = Seen.of(plan_for(coordinator, 1))
+    leaving =
+      each(Server.people.set_disabled(ana_id, true), Server.people.set_role(ana_id, :volunteer))
+    replies = simulate(only: [], () => tasks.map_index(3, i => match i {
+      0 => coordinator.post_call(leaving)
+      1 => ana.post_call(Server.walks.add(march(2), norte()))
+      else => coordinator.post_call(Server.approvals.approve(seen))
+    }))
+
+    expect replies[0].status() == 200 and not is_approved(coordinator, 1)
+    expect teams_on(coordinator, 1).is_empty() and teams_on(coordinator, 2).is_empty()
+  })
+}
+
+test "a crash never leaves someone demoted and a walk of theirs standing" {
+  play(() => {
+    (coordinator, (ana, ana_id)) = (open_evenings(), invited("ana"))
+    plan_on(ana, norte(), [1, 2])
+    _ = simulate(() => coordinator.post_call(Server.people.set_role(ana_id, :volunteer)))
+    leads = ana.send(Server.account.me()).may_lead
+    for day in 1..=2 { expect teams_on(ana, day).is_empty() == not leads }
   })
 }

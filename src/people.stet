@@ -8,12 +8,14 @@ import time { Date }
 import server/backend { After, Staff, Tx }
 import server/members
 import server/password_reset
+import ./access
 import ./account
 import ./account { UserName }
 import ./account_mail
 import ../share/roles
 import ../share/roles { Role }
 import ./state { database, State }
+import ./walks
 
 // If the role went to whoever joined first, a stranger could take over a new server. If none
 // can sign in, a new ADMIN_EMAIL adds another, who can then disable the old ones.
@@ -83,9 +85,10 @@ export mutation set_role(staff: Staff, edit db: State, edit tx: Tx, id: Text, ro
   claim if role is (:leader | :coordinator) { identical(db, old db) }
 
   members.set_role(edit tx, id, role.rank, members.as_staff(staff), database)
+  if not access.may_lead(role.rank) { walks.remove_coming(edit db, edit tx, id) }
 }
 
-// For someone who has left. They're signed out and can't sign in, and their rows stay.
+// For someone who has left. They're signed out and can't sign in, and their past walks stay.
 export mutation set_disabled(
   staff: Staff,
   edit db: State,
@@ -101,6 +104,7 @@ export mutation set_disabled(
 
   if is_disabled {
     members.disable(edit tx, id, members.as_staff(staff), database)
+    walks.remove_coming(edit db, edit tx, id)
   } else {
     members.enable(edit tx, id, members.as_staff(staff), database)
   }

@@ -226,7 +226,7 @@ fn fits(walk: read Walk?, night: Night?) -> Bool {
   walk is some(planned) and night is some(open) and planned.stays_on(open.beach)
 }
 
-fn State.has_ended(self, date: Date, now: Moment) -> Bool {
+pub fn State.has_ended(self, date: Date, now: Moment) -> Bool {
   @nights.get(date) is some(night) and night.terms.have_ended(date, now)
 }
 

@@ -6,6 +6,7 @@ import server/backend { Now, Tx, User }
 import server/private_rows { Private }
 import ../share/beach { Beach, Name }
 import ../share/clock
+import ../share/roles { Role }
 import ../share/walk { Walk, max_stops }
 import ./access { OwnedWalk, Viewer }
 import ./state { Deed, Night, State }
@@ -42,6 +43,31 @@ export mutation remove(edit db: State, edit tx: Tx, date: Date, id: Text, seen: 
   seen.check_unchanged(saved)
   db.walks.remove((date, id))
   db.note_change(edit tx, date, :removed(saved.team))
+}
+
+// For someone who can no longer lead. Even a walk that has begun goes, since nobody will finish it.
+pub fn remove_coming(edit db: State, edit tx: Tx, leader_id: Str) {
+  claim if succeeds { db.is_without(leader_id, old db, tx.now) }
+  claim if (old tx).role >= Role.coordinator.rank { succeeds }
+
+  keys = access.coming_walks(db, access.editor(tx), leader_id, tx.now)
+  for done, key in keys {
+    invariant every other: (Date, Text) {
+      db.walks.row(other) == if keys[..done].has(other) { none } else { (old db).walks.row(other) }
+    }
+
+    invariant every day: Date {
+      if (old db).nights.row(day) is some(night) and any i in 0..done { keys[i].0 == day } {
+        db.nights.row(day) == (Night { ..night, approval: none })
+      } else {
+        db.nights.row(day) == (old db).nights.row(day)
+      }
+    }
+
+    walk = access.walk_to(:remove, db, tx, key.0, key.1)
+    db.walks.remove(key)
+    db.note_change(edit tx, key.0, :removed(walk.team))
+  }
 }
 
 pub data FreeNight { key date: Date, is_approved: Bool }

@@ -74,26 +74,38 @@ test "volunteers, newcomers, visitors and former leaders can't plan" {
 
     id = ana.send(adding)
     coordinator.send(Server.people.set_role(ana_id, :volunteer))
-    expect not plan_for(ana, 1).walks[0].may_change
     expect ana.send(Server.walks.add(march(2), north_walk())) fails e and e.kind is :forbidden
     expect ana.send(Server.walks.remove(march(1), id, Seen.of(north_walk()))) fails e
       and e.kind is :forbidden
   })
 }
 
-test "a disabled leader's walk stays until a coordinator removes it" {
+test "a disabled leader can't see or change a plan" {
   play(() => {
     (coordinator, (ana, ana_id)) = (open_season(), invited("ana"))
     id = ana.send(Server.walks.add(march(1), north_walk()))
     coordinator.send(Server.people.set_disabled(ana_id, true))
-    removing = Server.walks.remove(march(1), id, Seen.of(north_walk()))
     expect plan_for(ana, 1) fails e and e.kind is :signed_out
-    expect ana.send(removing) fails e and e.kind is :signed_out
-    expect teams_on(coordinator, 1) == ["North"]
-
-    coordinator.send(removing)
-    expect teams_on(coordinator, 1).is_empty()
+    expect ana.send(Server.walks.remove(march(1), id, Seen.of(north_walk()))) fails e
+      and e.kind is :signed_out
   })
+}
+
+test "a walk whose leader an earlier release demoted stays, and only a coordinator can remove it" {
+  var db = State {}
+  db.nights.insert(march(1), Night { beach: short_beach, terms: short_night() })
+  db.walks.insert((march(1), "first"), Private("ana", north_walk()))
+  now = clock.moment(march(1), 0)
+  var as_ana = saved_state.fake_tx("ana", now, Role.volunteer.rank)
+  offered = copy (nights.plan_of(db, access.editor(as_ana), march(1), now) else never).walks[0]
+  expect not offered.may_change and not offered.may_remove
+  expect remove(edit db, edit as_ana, march(1), "first", Seen.of(north_walk())) fails _
+
+  var as_marta = saved_state.fake_tx("marta", now, Role.coordinator.rank)
+  remove_coming(edit db, edit as_marta, "beto")
+  expect db.walks.size() == 1
+  remove(edit db, edit as_marta, march(1), "first", Seen.of(north_walk()))
+  expect db.walks.size() == 0
 }
 
 test "a walk can't be renamed for a team that has one already" {
