@@ -48,7 +48,7 @@ A plan shows when the beach is unwatched, which is just what an egg poacher want
 - A walk may begin before the night or run past it, but passes outside the night's hours don't count. One that ends just as the night starts, or starts just as it ends, misses it.
 - A walk that an earlier release left outside its night's hours, or past noon, stays until it's changed or removed. It holds up only a change to those hours or to the spacing.
 - A team has one walk a night, so two walks on a night can't share a team's name. Names that differ only in case, the kind or number of spaces, or invisible characters are the same.
-- Disabling someone, or giving them a role below patrol leader, removes their walks from every night that hasn't ended, even a walk that has begun. That happens in the same step and in that coordinator's name, and their walks never cause it to be refused. Enabling or promoting them brings nothing back.
+- Disabling someone, or giving them a role below patrol leader, removes their walks from every night that hasn't ended, even a walk that has begun. That happens in the same step and in that coordinator's name, and their walks never cause it to be refused. If there are any, the page first says how many, and lets the coordinator cancel. Enabling or promoting them brings nothing back.
 - The walks of someone whom an earlier release disabled or demoted stay, as an exception to rule 14, until a coordinator removes them, or disables or demotes that person again.
 - A night keeps only its latest 100 changes. Canceling it erases them.
 - Saving something as it already was is no change, and keeps the approval. Removing a stop or a landmark and adding the same again does count as a change.

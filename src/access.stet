@@ -2,7 +2,7 @@
 // test the user themselves. An export that takes `Staff` is for coordinators alone.
 import calls { CallError }
 import time { Date }
-import server/backend { Tx, User }
+import server/backend { Staff, Tx, User }
 import server/private_rows { Private }
 import ../share/beach { Beach }
 import ../share/roles { Role }
@@ -13,6 +13,8 @@ import ./state { Event, Night, State }
 pub check Viewer { pub readonly id: Text, pub readonly rank: Int }
 
 pub fn viewer(user: User) -> Viewer { admit(user.id, user.role) }
+
+pub fn coordinator(staff: Staff) -> Viewer { admit(staff.id, staff.role) }
 
 // Whoever is making this change.
 pub fn editor(tx: Tx) -> Viewer { admit(tx.user_id, tx.role) }

@@ -100,6 +100,7 @@ fn set_up_users(name: Str) -> Customer {
   day = if name == access_test.names[0] { 10 } else { 20 }
   plan_some_nights(coordinator, leader, name, day)
   _ = leaver.send(Server.walks.add(march(day), Walk { ..north_walk(), team: "left-{name}" }))
+  _ = coordinator.send(Server.people.count_coming_walks(leaver_id))
   Customer {
     people: [leader],
     staff: [copy coordinator],

@@ -1,12 +1,14 @@
 // What becomes of the walks of someone who is disabled or demoted.
 import calls { Seen }
 import tasks
+import test_tabs { BrowserTab, css }
 import server/scenarios { TestClient, wait }
 import ../share/clock { march }
 import ../share/walk { walk_of }
 import ./approvals { approve_day, is_approved }
 import ./evenings { norte, open_evenings, plan_on, sur }
 import ./main { play }
+import ./night_screen { figures }
 import ./nights { plan_for }
 import ./people { invited }
 import ./walks { teams_on }
@@ -100,5 +102,83 @@ test "a crash never leaves someone demoted and a walk of theirs standing" {
     _ = simulate(() => coordinator.post_call(Server.people.set_role(ana_id, :volunteer)))
     leads = ana.send(Server.account.me()).may_lead
     for day in 1..=2 { expect teams_on(ana, day).is_empty() == not leads }
+  })
+}
+
+// ## Through the page
+
+fn choose(office: BrowserTab, choice: Str) {
+  office.click("Change ana@example.com")
+  office.click(css("[role^=menuitem]", text: choice))
+}
+
+fn is_told(office: BrowserTab, walks: Str) -> Bool {
+  office.is_visible("{walks} will go for good. A night that loses a walk loses its approval too.")
+}
+
+test "a coordinator is told how many walks will go, cancels, and then accepts" with test_tabs {
+  play(() => {
+    (coordinator, (ana, _), (beto, _)) = (open_evenings(), invited("ana"), invited("beto"))
+    plan_on(ana, norte(), [1, 2])
+    plan_on(beto, sur(), [1, 2, 3])
+    for day in 1..=3 { approve_day(coordinator, day) }
+    wait(42h)  // It's 21:00 on March 2.
+    before = [1, 2, 3].map(day => plan_for(coordinator, day))
+
+    office = coordinator.open_tab("/people")
+    choose(office, "Disable the account")
+    expect is_told(office, "1 walk")
+    office.click("Cancel")
+    expect [1, 2, 3].map(day => plan_for(coordinator, day)) == before
+    expect ana.send(Server.account.me()).may_lead
+
+    choose(office, "Disable the account")
+    office.click("Remove 1 walk")
+    expect office.is_visible("Disabled")
+    choose(office, "Enable the account")
+    expect not office.is_visible("Disabled")
+    expect plan_for(coordinator, 1) == before[0] and plan_for(coordinator, 3) == before[2]
+
+    office.visit("/nights/2027-03-02")
+    expect office.texts(css(".walk-card h3")) == ["Sur"] and office.is_visible("Needs approval")
+    expect figures(office)[2] == "6 of 11"
+    office.click("Recent changes")
+    expect office.texts(css(".history div > span, .history .badge"))[..2]
+      == ["Coordinator removed the walk for Norte", "Approval removed"]
+  })
+}
+
+test "a coordinator's walks stay while they may lead, and go once they may not" with test_tabs {
+  play(() => {
+    (coordinator, (ana, _)) = (open_evenings(), invited("ana", :coordinator))
+    office = coordinator.open_tab("/people")
+    plan_on(ana, norte(), [1, 2, 3])
+    choose(office, "Patrol leader")
+    expect office.count(css("dialog[open]")) == 0
+    expect ana.send(Server.account.me()).role is :leader
+    for day in 1..=3 { expect teams_on(ana, day) == ["Norte"] }
+
+    choose(office, "Volunteer")
+    office.click("Cancel")
+    expect ana.send(Server.account.me()).role is :leader
+
+    choose(office, "Volunteer")
+    expect office.is_visible("Make ana a volunteer?") and is_told(office, "3 walks")
+    office.click("Remove 3 walks")
+    for day in 1..=3 { expect teams_on(ana, day).is_empty() }
+  })
+}
+
+test "nothing is asked about someone whose last night ended while the list was open"
+    with test_tabs {
+  play(() => {
+    (coordinator, (ana, _)) = (open_evenings(), invited("ana"))
+    plan_on(ana, norte(), [1])
+    wait(18h + 58m)
+    office = coordinator.open_tab("/people")
+    wait(2m)
+    (choice, badge) = each(("Volunteer", "Volunteer"), ("Disable the account", "Disabled"))
+    choose(office, choice)
+    expect office.texts(css("tbody .badge")).has(badge) and teams_on(coordinator, 1) == ["Norte"]
   })
 }

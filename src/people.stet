@@ -5,7 +5,7 @@
 // read what's private to them. People choose their own passwords, by a link that's mailed to them.
 import fields
 import time { Date }
-import server/backend { After, Staff, Tx }
+import server/backend { After, Now, Staff, Tx }
 import server/members
 import server/password_reset
 import ./access
@@ -75,6 +75,11 @@ Invitation is backend.Change {
 export mutation withdraw(staff: Staff, edit db: State, edit tx: Tx, id: Text) {
   members.withdraw_invitation(edit tx, id, members.as_staff(staff), database)
   db.names.remove(id)
+}
+
+// How many walks would go if this person were disabled or demoted now.
+export query count_coming_walks(staff: Staff, db: State, now: Now, id: Text) -> Int {
+  access.coming_walks(db, access.coordinator(staff), id, now).size
 }
 
 export mutation set_role(staff: Staff, edit db: State, edit tx: Tx, id: Text, role: Role) {

@@ -77,25 +77,6 @@ test "a coordinator can disable another, even the first, but not themselves" wit
   })
 }
 
-test "however a leader loses their walks, the coordinator is told that those still count"
-    with scenarios, test_tabs {
-  play(() => {
-    _ = invited("ann", each(Role.leader, Role.coordinator))
-    office = as_coordinator().open_tab("/people")
-    office.click("Change ann@example.com")
-    (choice, is_warned) = each(
-      (test_tabs.role(:menuitemradio, "Volunteer"), true),
-      (test_tabs.role(:menuitemradio, "Patrol leader"), false),
-      (test_tabs.role(:menuitemradio, "Coordinator"), false),
-      (test_tabs.role(:menuitem, "Disable the account"), true),
-    )
-
-    office.click(choice)
-    expect office.is_visible("Any walks of theirs still count as cover, until you remove them.")
-      == is_warned
-  })
-}
-
 test "if two coordinators demote each other at once, one of them is left" with scenarios {
   play(() => {
     ((ann, ann_id), first) = (invited("ann", :coordinator), as_coordinator())

@@ -2,6 +2,7 @@
 // page.
 import icons { Icon }
 import extra/data_table
+import widgets/dialog
 import widgets/menus
 import widgets/toasts
 import ../../src/people { Person }
@@ -54,14 +55,16 @@ view PersonMenu(person: Person) {
   live verb = if person.role is :waiting and not person.is_disabled { "Let in" } else { "Change" }
 
   fn set_role(role: Role) {
-    stops_leading = leads(person.role) and not leads(role)
-    await Server.people.set_role(person.id, role)
-    if stops_leading { warn_of_walks() }
+    question = "Make {person.name} a {role.title.lower_ascii()}?"
+    if leads(role) or await accepts_losing_walks(person, question) {
+      await Server.people.set_role(person.id, role)
+    }
   }
 
   fn set_disabled(is_disabled: Bool) {
-    await Server.people.set_disabled(person.id, is_disabled)
-    if is_disabled and leads(person.role) { warn_of_walks() }
+    if not is_disabled or await accepts_losing_walks(person, "Disable {person.name}?") {
+      await Server.people.set_disabled(person.id, is_disabled)
+    }
   }
 
   <menus.Menu class="small" aria-label="{@verb} {person.email}">
@@ -85,11 +88,16 @@ view PersonMenu(person: Person) {
 
 fn leads(role: Role) -> Bool { role.rank >= Role.leader.rank }
 
-fn warn_of_walks() {
-  toasts.show(
-    "Any walks of theirs still count as cover, until you remove them.",
-    kind: :warning,
-    duration: 15s,
+// The walks are counted at the press, since a night may have ended while the list was open.
+fn accepts_losing_walks(person: Person, question: Str) -> Bool {
+  count = await Server.people.count_coming_walks(person.id)
+  if count == 0 { return true }
+  walks = count.with_noun("walk", "walks")
+  await dialog.confirm(
+    question,
+    detail: "{walks} will go for good. A night that loses a walk loses its approval too.",
+    accept: "Remove {walks}",
+    is_destructive: true,
   )
 }
 
