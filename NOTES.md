@@ -1,9 +1,8 @@
 # Notes
 
 ## Open questions
-The first three let a night look better covered than it is, so please answer them before a release.
+The first two let a night look better covered than it is, so please answer them before a release.
 
-- **Should the sand between two markers count?** The brief measures only markers. So if one team turns at marker 3 and another at marker 4, nobody walks between them, and nothing is shaded. The alternative is to measure each stretch too.
 - **May one leader have two teams out at once?** Here they may, under two names, and both count. The alternative is to refuse a leader's walks that overlap in time.
 - **Is the nearest minute close enough?** Here a gap that's less than a minute over the limit may be rounded to within it, and isn't shaded. The alternative is to count in seconds.
 - **May a walk change once it has begun?** Here it may until the night ends, and that also moves the passes that are already past. The alternative is to fix a walk when it starts.
@@ -39,6 +38,7 @@ A plan shows when the beach is unwatched, which is just what an egg poacher want
 12. No change leaves a walk missing its night's hours altogether, or running past noon, whether it's a change to the walk, the hours or the markers' spacing.
 13. A night's history is written in the name of whoever made the change, and is never rewritten.
 14. Once someone is disabled or demoted below patrol leader, no walk of theirs counts on a night that hasn't ended.
+15. Every stretch that nobody walks, on a night with walks, is named, and no other is.
 
 ## Other rules
 - Times are Costa Rica's, whatever the device says. A night is named for its evening, and a time before noon means the next morning.
@@ -47,6 +47,8 @@ A plan shows when the beach is unwatched, which is just what an egg poacher want
 - A team is on the beach from its start until the end of its last rest.
 - A walk may begin before the night or run past it, but passes outside the night's hours don't count. One that ends just as the night starts, or starts just as it ends, misses it.
 - A walk that an earlier release left outside its night's hours, or past noon, stays until it's changed or removed. It holds up only a change to those hours or to the spacing.
+- The sand between two neighboring markers is walked if some team goes from one to the other, both leaving and arriving within the night's hours, ends included. A night with walks has a warning for each unbroken run of unwalked sand, lowest first.
+- Everyone who sees a night sees its warnings, below the figures, and they follow a preview or an edit. Approve repeats them and asks first. They don't affect the shading, the figures or the best start.
 - A team has one walk a night, so two walks on a night can't share a team's name. Names that differ only in case, the kind or number of spaces, or invisible characters are the same.
 - Disabling someone, or giving them a role below patrol leader, removes their walks from every night that hasn't ended, even a walk that has begun. That happens in the same step and in that coordinator's name, and their walks never cause it to be refused. If there are any, the page first says how many, and lets the coordinator cancel. Enabling or promoting them brings nothing back.
 - The walks of someone whom an earlier release disabled or demoted stay, as an exception to rule 14, until a coordinator removes them, or disables or demotes that person again.

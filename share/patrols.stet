@@ -46,3 +46,18 @@ pub fn Patrols.visits_to(self, marker: Marker) -> List<Span> {
 
   @legs.filter_map(leg => leg.visit(marker))
 }
+
+// During the night, some team goes between this marker and the next higher one.
+pub spec fn Patrols.cross(self, marker: Int, night: Span) -> Bool {
+  opaque
+
+  any walk in @walks {
+    any stop in 0..walk.stops.size { walk.crosses(stop, marker, @beach.spacing, night) }
+  }
+}
+
+pub fn Patrols.walk_sand_above(self, marker: Marker, night: Span) -> Bool {
+  claim result == @cross(marker, night)
+
+  @legs.any(leg => leg.walks_sand_above(marker, night))
+}

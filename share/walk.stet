@@ -60,6 +60,15 @@ pub spec fn Walk.passes(self, stop: Int, marker: Int, spacing: Int, pass: Span) 
     and pass.to == pass.from + if marker == @stops[stop].marker { @stops[stop].rest } else { 0 }
 }
 
+// On its way to that stop, the team goes between `marker` and the next higher one, in either
+// direction. It both leaves and arrives within the night's hours.
+pub spec fn Walk.crosses(self, stop: Int, marker: Int, spacing: Int, night: Span) -> Bool {
+  @goes_by(stop, marker)
+    and @goes_by(stop, marker + 1)
+    and night.from <= @reaches(stop, marker, spacing) <= night.to
+    and night.from <= @reaches(stop, marker + 1, spacing) <= night.to
+}
+
 // The end of the last rest.
 spec fn Walk.ends(self, spacing: Int) -> Int {
   last = @stops.last() else return clock.minute_of(@start)
@@ -155,6 +164,19 @@ pub fn Leg.visit(self, marker: Marker) -> Span? {
   if marker < min(@from, @to) or marker > max(@from, @to) { return none }
   minute = @minute_at(marker)
   Span { from: minute, to: if marker == @to { minute + @rest } else { minute } }
+}
+
+// Whether the leg covers the sand between this marker and the next higher one during the night.
+pub fn Leg.walks_sand_above(self, marker: Marker, night: Span) -> Bool {
+  claim every walk: Walk {
+    every stop in 0..walk.stops.size {
+      if @leads_to(stop, walk, @spacing) { result == walk.crosses(stop, marker, @spacing, night) }
+    }
+  }
+
+  min(@from, @to) <= marker < max(@from, @to)
+    and night.from <= @minute_at(marker) <= night.to
+    and night.from <= @minute_at(marker + 1) <= night.to
 }
 
 // When the team is on the beach.

@@ -1,9 +1,10 @@
 // The warnings of what the shading can't show, in the season of evenings.tests.
 import test_tabs { BrowserTab, css }
-import server/scenarios
+import server/scenarios { becomes_true }
 import ../share/clock
 import ../share/clock { march }
 import ../share/walk { Walk, walk_of }
+import ./approvals { is_approved }
 import ./evenings { norte, open_evenings, sur }
 import ./main { play }
 import ./night_screen { figures, first_night }
@@ -14,6 +15,7 @@ import ./walks { leading }
 with scenarios, test_tabs
 
 fn warnings(tab: BrowserTab) -> List<Text> { tab.texts(css(".warnings li")) }
+fn question(tab: BrowserTab) -> Text { tab.texts(css("dialog[open] p")).join(" ") }
 
 // ## Sand that nobody walks
 
@@ -23,6 +25,71 @@ test "the sand between two teams' turns is named, though nothing is shaded" {
     tab = coordinator.open_tab(first_night)
     expect figures(tab)[0] == "1 h 10 min" and tab.count(css("rect.gap")) == 0
     expect warnings(tab) == ["Nobody walks between markers 5 and 6."]
+  })
+}
+
+test "Approve repeats a warning and asks first, even with no long gap" {
+  play(() => {
+    (coordinator, _, _) = (open_evenings(), leading("ana", norte()), leading("beto", sur()))
+    tab = coordinator.open_tab(first_night)
+    tab.click("Approve")
+    expect question(tab) == "Nobody walks between markers 5 and 6."
+    tab.click("Cancel")
+    expect not is_approved(coordinator, 1)
+
+    tab.click("Approve")
+    tab.click("Approve anyway")
+    expect is_approved(coordinator, 1) and warnings(tab).size == 1
+  })
+}
+
+test "a warning goes from the editor as the walk is typed, and from the night once it's saved" {
+  play(() => {
+    (_, _, (beto, _)) = (open_evenings(), leading("ana", norte()), leading("beto", sur()))
+    (editor, onlooker) =
+      (beto.open_tab(first_night), invited("vera", :volunteer).0.open_tab(first_night))
+    editor.click("Edit Sur")
+    expect warnings(editor) == ["Nobody walks between markers 5 and 6."]
+    editor.type("Marker of stop 1", "5")
+    expect warnings(editor).is_empty()
+    expect warnings(onlooker) == ["Nobody walks between markers 5 and 6."]
+
+    editor.click("Save the walk")
+    expect editor.address() == first_night and warnings(editor).is_empty()
+    expect becomes_true(15s, () => warnings(onlooker).is_empty())
+  })
+}
+
+test "sand is walked only within the night's hours, ends included, and a preview is followed" {
+  play(() => {
+    (coordinator, _, _) =
+      (open_evenings(), leading("ana", norte(start: "21:54")), leading("beto", sur(start: "19:56")))
+    tab = coordinator.open_tab(first_night)
+    saved: List<Text> = [
+      "Nobody walks between markers 3 and 6.",
+      "Nobody walks between markers 8 and 10.",
+    ]
+    expect warnings(tab) == saved
+    tab.click("Approve")
+    expect question(tab)
+      == "11 markers would be over the limit, and the longest gap is 2 h. {saved.join(" ")}"
+    tab.click("Cancel")
+
+    tab.click("Preview start for Norte")
+    tab.click("Start earlier")
+    expect warnings(tab) == ["Nobody walks between markers 5 and 6.", saved[1]]
+    tab.click("Preview start for Norte")
+    expect warnings(tab) == saved
+  })
+}
+
+test "a night with no walks has no warning, until its first is being planned" {
+  play(() => {
+    tab = open_evenings().open_tab(first_night)
+    expect tab.count(css(".warnings")) == 0
+    tab.click("Plan a walk")
+    tab.type("Marker of stop 1", "9")
+    expect warnings(tab) == ["Nobody walks between markers 9 and 10."]
   })
 }
 

@@ -6,6 +6,8 @@ import ../../share/clock
 import ../../share/coverage { Coverage }
 import ../../src/approvals
 import ../../src/nights { Plan }
+import ./plot
+import ./warnings
 
 pub view StatusBadge(plan: Plan) {
   if plan.approval is not none {
@@ -28,7 +30,7 @@ pub view ApprovalButton(plan: Plan, measured: Coverage, is_previewing: Bool) {
     <button
       class="primary"
       disabled={is_previewing}
-      on.click={if await accepts_gaps(measured) { await Server.approvals.approve(@decision.seen) }}
+      on.click={if await accepts_flaws(plan, measured) { await Server.approvals.approve(@decision.seen) }}
     >
       <Icon name={icons.check}/>"Approve"
     </button>
@@ -37,13 +39,19 @@ pub view ApprovalButton(plan: Plan, measured: Coverage, is_previewing: Bool) {
   }
 }
 
-fn accepts_gaps(measured: Coverage) -> Bool {
-  if measured.long_gaps.is_empty() { return true }
-  markers = measured.markers_over.with_noun("marker", "markers")
-  longest = clock.length(measured.longest_minutes())
+fn accepts_flaws(plan: Plan, measured: Coverage) -> Bool {
+  var flaws = warnings.about(plot.picture_of(plan))
+  has_gaps = not measured.long_gaps.is_empty()
+  if has_gaps {
+    markers = measured.markers_over.with_noun("marker", "markers")
+    longest = clock.length(measured.longest_minutes())
+    flaws.insert(0, "{markers} would be over the limit, and the longest gap is {longest}.")
+  }
+
+  if flaws.is_empty() { return true }
   await dialog.confirm(
-    "Approve a night with gaps?",
-    detail: "{markers} would be over the limit, and the longest gap is {longest}.",
+    if has_gaps { "Approve a night with gaps?" } else { "Approve a night with warnings?" },
+    detail: flaws.join(" "),
     accept: "Approve anyway",
   )
 }

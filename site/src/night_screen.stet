@@ -14,6 +14,7 @@ import ./night_header { NightHeader }
 import ./plot
 import ./preview { Preview }
 import ./walk_list { WalkList }
+import ./warnings { Warnings }
 
 view NightScreen(date: Date) at "/nights/{date}" in Shell {
   live plan = await Server.nights.plan(date)
@@ -45,6 +46,7 @@ view NightScreen(date: Date) at "/nights/{date}" in Shell {
   <div class="board">
     <div class="stack">
       <Figures picture={@picture} measured={@measured} saved={@previewed.map(_ => @saved)}/>
+      <Warnings picture={@picture}/>
       <Chart picture={@picture} long_gaps={@measured.long_gaps}/>
     </div>
     <aside class="stack" aria-label="Walks">

@@ -16,7 +16,7 @@ pub data Picture { beach: Beach, terms: Terms, lines: List<Line> }
 // style.css has a `team-N` class for each of these.
 pub fn color_at(position: Int) -> Int { position % 6 + 1 }
 
-spec fn Picture.counts(self, walk: Walk) -> Bool {
+pub spec fn Picture.counts(self, walk: Walk) -> Bool {
   any line in @lines { line.walk == walk and line.stroke is (:saved | :proposed) }
 }
 

@@ -15,6 +15,7 @@ import ./figures { Figures }
 import ./layout { Field, Shell }
 import ./plot
 import ./stop_fields { StopFields }
+import ./warnings { Warnings }
 
 view NewWalkScreen(date: Date) at "/nights/{date}/new-walk" in Shell {
   live plan = await Server.nights.plan(date)
@@ -90,6 +91,7 @@ view WalkEditor(plan: Plan, id: Text?, initial: Walk) {
   <div class="board">
     <div class="stack">
       <Figures picture={@picture} measured={@measured} saved={@saved}/>
+      <Warnings picture={@picture}/>
       <Chart picture={@picture} long_gaps={@measured.long_gaps}/>
     </div>
     <form
