@@ -7,6 +7,7 @@ import ../share/clock { at, march }
 import ../share/terms { Terms }
 import ../share/walk { Walk, walk_of }
 import ./account { as_coordinator }
+import ./people { invited }
 import ./survey
 import ./nights
 import ./walks
@@ -19,6 +20,13 @@ pub fn open_evenings() -> TestClient {
   _ = coordinator.send(Server.survey.describe(Edit.of(none, beach)))
   _ = coordinator.send(Server.nights.open(march(1), 3, terms))
   coordinator
+}
+
+// Returns a leader whom the others know by `name`.
+pub fn known_as(name: Str, login: Str) -> TestClient {
+  (leader, _) = invited(login)
+  _ = leader.send(Server.account.rename(Edit.of(login, name)))
+  leader
 }
 
 pub fn norte(start: Str = "20:50") -> Walk { walk_of("Norte", start, 0, [(5, 0)]) }

@@ -5,7 +5,7 @@ import ../share/clock
 import ../share/clock { march }
 import ../share/walk { Walk, walk_of }
 import ./approvals { is_approved }
-import ./evenings { norte, open_evenings, sur }
+import ./evenings { known_as, norte, open_evenings, plan_on, sur }
 import ./main { play }
 import ./night_screen { figures, first_night }
 import ./nights { plan_for }
@@ -90,6 +90,24 @@ test "a night with no walks has no warning, until its first is being planned" {
     tab.click("Plan a walk")
     tab.type("Marker of stop 1", "9")
     expect warnings(tab) == ["Nobody walks between markers 9 and 10."]
+  })
+}
+
+// ## A leader in two places
+
+fn tarde(start: Str) -> Walk { walk_of("Tarde", start, 5, [(0, 0)]) }
+
+test "a leader's walks that overlap are named, and one that starts as another ends isn't" {
+  play(() => {
+    (coordinator, ana) = (open_evenings(), known_as("Ana", "ana"))
+    (start, teams) = each(("21:00", "Norte, Sur"), ("20:59", "Norte, Sur, Tarde"))
+    for walk in [tarde(start), sur(to: 5), norte()] { plan_on(ana, walk, [1]) }
+    tab = coordinator.open_tab(first_night)
+    expect warnings(tab) == ["Ana has teams out at the same time: {teams}."]
+    expect tab.count(css("rect.gap")) == 0
+
+    tab.click("Approve")
+    expect question(tab) == warnings(tab)[0] and not is_approved(coordinator, 1)
   })
 }
 
