@@ -8,7 +8,7 @@ import ./approvals { is_approved }
 import ./evenings { known_as, norte, open_evenings, plan_on, sur }
 import ./main { play }
 import ./night_screen { figures, first_night }
-import ./nights { plan_for }
+import ./nights { Plan, plan_for }
 import ./people { invited }
 import ./walks { leading }
 
@@ -153,27 +153,60 @@ fn expected_sand(walks: [Walk]) -> List<Text> {
   expected
 }
 
-test "a night and its preview name just the sand that has no footprints" (
-  sketches: [Sketch; 2],
+fn minutes_out(walk: Walk) -> (Int, Int) {
+  var marker: Int = walk.start_marker, minutes = 0
+  for stop in walk.stops {
+    minutes += 2 * (stop.marker - marker).abs() + stop.rest
+    marker = stop.marker
+  }
+
+  (clock.minute_of(walk.start), clock.minute_of(walk.start) + minutes)
+}
+
+// There are two accounts, which are both named Ana, and the plan was sent to one of them.
+fn expected_warnings(plan: Plan) -> List<Text> {
+  clashing = plan.walks.filter(one => plan.walks.any(other => {
+    (a, b) = (minutes_out(one.walk), minutes_out(other.walk))
+    one.id != other.id and one.is_mine == other.is_mine and not (a.1 <= b.0 or b.1 <= a.0)
+  }))
+
+  var expected = expected_sand(plan.walks.map(planned => planned.walk))
+  first = clashing.first() else return expected
+  for is_mine in [first.is_mine, not first.is_mine] {
+    teams = clashing.filter(it => it.is_mine == is_mine).map(it => Text(it.walk.team)).join(", ")
+    if teams != "" {
+      expected.push("Ana has teams out at the same time: {teams}.")
+    }
+  }
+
+  expected
+}
+
+test "a night and its previews name just the untrodden sand, and each account's overlaps" (
+  sketches: [(Sketch, Bool); 5],
+  count: u8,
   steps: u8,
 ) {
   set_time_limit(5m)
   play(() => {
-    (coordinator, (ana, _)) = (open_evenings(), invited("ana"))
-    for i, leader in [coordinator, ana] {
+    (_, ana, namesake) = (open_evenings(), known_as("Ana", "ana"), known_as("Ana", "ana2"))
+    for i in reverse 0..5 - Int(count % 4) {
       // One that misses the night is refused.
-      _ = leader.post_call(Server.walks.add(march(1), sketched("Team {i}", sketches[i])))
+      (sketch, is_anas) = sketches[i]
+      leader = if is_anas { ana } else { namesake }
+      _ = leader.post_call(Server.walks.add(march(1), sketched("Team {i}", sketch)))
     }
 
-    var walks = plan_for(ana, 1).walks.map(planned => planned.walk)
-    tab = ana.open_tab(first_night)
-    expect warnings(tab) == expected_sand(walks)
-    if walks.is_empty() { return }
+    (plan, tab) = (plan_for(ana, 1), ana.open_tab(first_night))
+    expect warnings(tab) == expected_warnings(plan)
 
     minutes = 5 * (Int(steps % 9) - 4)
-    tab.click("Preview start for {walks[0].team}")
-    tab.type("Move the start", "{minutes}")
-    walks[0] = walks[0].shifted(minutes) else never
-    expect warnings(tab) == expected_sand(walks)
+    for i, planned in plan.walks {
+      tab.click("Preview start for {planned.walk.team}")
+      tab.type("Move the start", "{minutes}")
+      var previewed = copy plan
+      previewed.walks[i].walk = planned.walk.shifted(minutes) else never
+      expect warnings(tab) == expected_warnings(previewed)
+    }
   })
 }
