@@ -1,9 +1,8 @@
 # Notes
 
 ## Open questions
-The first two let a night look better covered than it is, so please answer them before a release.
+The first lets a night look better covered than it is, so please answer it before a release.
 
-- **May one leader have two teams out at once?** Here they may, under two names, and both count. The alternative is to refuse a leader's walks that overlap in time.
 - **Is the nearest minute close enough?** Here a gap that's less than a minute over the limit may be rounded to within it, and isn't shaded. The alternative is to count in seconds.
 - **May a walk change once it has begun?** Here it may until the night ends, and that also moves the passes that are already past. The alternative is to fix a walk when it starts.
 - **May the coordinator touch a leader's walk?** The brief only says that leaders change their own. Here the coordinator can't edit one, but can take it off a night. That's looser than the brief's words, but otherwise a leader who is ill, or has left, would go on counting as cover.
@@ -48,6 +47,7 @@ A plan shows when the beach is unwatched, which is just what an egg poacher want
 - A walk may begin before the night or run past it, but passes outside the night's hours don't count. One that ends just as the night starts, or starts just as it ends, misses it.
 - A walk that an earlier release left outside its night's hours, or past noon, stays until it's changed or removed. It holds up only a change to those hours or to the spacing.
 - The sand between two neighboring markers is walked if some team goes from one to the other, both leaving and arriving within the night's hours, ends included. A night with walks has a warning for each unbroken run of unwalked sand, lowest first.
+- A leader may have teams out at the same time, and they all count. The night then has one warning for that account, which names each of its walks that overlaps another, in the list's order. A walk that starts just as another ends doesn't overlap it, and an overlap outside the night's hours is still one. These warnings follow those of the sand, in the order of the first walk that each names.
 - Everyone who sees a night sees its warnings, below the figures, and they follow a preview or an edit. Approve repeats them and asks first. They don't affect the shading, the figures or the best start.
 - A team has one walk a night, so two walks on a night can't share a team's name. Names that differ only in case, the kind or number of spaces, or invisible characters are the same.
 - Disabling someone, or giving them a role below patrol leader, removes their walks from every night that hasn't ended, even a walk that has begun. That happens in the same step and in that coordinator's name, and their walks never cause it to be refused. If there are any, the page first says how many, and lets the coordinator cancel. Enabling or promoting them brings nothing back.

@@ -60,3 +60,6 @@ pub data Span { from: Int, to: Int }
 
 pub fn Span.minutes(self) -> Int { @to - @from }
 pub fn Span.label(self) -> Text { "{label(@from)}–{label(@to)}" }
+
+// One that starts just as the other ends doesn't overlap it.
+pub fn Span.overlaps(self, other: Span) -> Bool { @from < other.to and other.from < @to }

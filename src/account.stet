@@ -10,11 +10,12 @@ pub type UserName = state.UserName
 
 pub fn name_of(db: State, user_id: Str) -> UserName { db.names.get(user_id) else "Someone" }
 
-pub data Me { name: UserName, role: Role, may_lead: Bool, may_coordinate: Bool }
+pub data Me { id: Text, name: UserName, role: Role, may_lead: Bool, may_coordinate: Bool }
 
 // This is all that someone may see while they wait to be let in.
 export query me(user: User, db: State) -> Me {
   Me {
+    id: user.id,
     name: name_of(db, user.id),
     role: roles.with_rank(user.role),
     may_lead: access.may_lead(user.role),

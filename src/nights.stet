@@ -17,6 +17,7 @@ const max_days_ahead = 366
 
 pub data PlannedWalk {
   key id: Text,
+  leader_id: Text,
   leader: Text,
   walk: Walk,
   is_mine: Bool,
@@ -73,6 +74,7 @@ pub fn plan_of(db: State, viewer: Viewer, date: Date, now: Moment) -> Plan? {
   has_ended = night.terms.have_ended(date, now)
   var walks = access.walks(db, viewer, date).map(owned => PlannedWalk {
     id: owned.id,
+    leader_id: owned.leader_id,
     leader: account.name_of(db, owned.leader_id),
     walk: owned.walk,
     is_mine: owned.leader_id == viewer.id,

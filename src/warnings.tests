@@ -1,6 +1,6 @@
 // The warnings of what the shading can't show, in the season of evenings.tests.
 import test_tabs { BrowserTab, css }
-import server/scenarios { becomes_true }
+import server/scenarios { becomes_true, wait }
 import ../share/clock
 import ../share/clock { march }
 import ../share/walk { Walk, walk_of }
@@ -108,6 +108,73 @@ test "a leader's walks that overlap are named, and one that starts as another en
 
     tab.click("Approve")
     expect question(tab) == warnings(tab)[0] and not is_approved(coordinator, 1)
+  })
+}
+
+test "two accounts with one name aren't one leader, and Approve asks nothing" {
+  play(() => {
+    coordinator = open_evenings()
+    plan_on(known_as("Ana", "ana"), norte(), [1])
+    plan_on(known_as("Ana", "ana2"), sur(to: 5), [1])
+    tab = coordinator.open_tab(first_night)
+    expect warnings(tab).is_empty()
+    tab.click("Approve")
+    expect is_approved(coordinator, 1)
+  })
+}
+
+test "each leader is warned of once, after the sand, and a last rest is time out too" {
+  play(() => {
+    (coordinator, ana, beto) = (open_evenings(), known_as("Ana", "ana"), known_as("Beto", "beto"))
+    for (leader, team, start, rest) in [
+      (ana, "Delta", "20:00", 10),
+      (ana, "Costa", "20:19", 0),
+      (ana, "Faro", "20:30", 0),
+      (ana, "Baula", "21:00", 0),
+      (ana, "estero", "21:05", 0),
+      (beto, "Alba", "20:30", 0),
+      (beto, "Guardia", "20:30", 0),
+    ] {
+      plan_on(leader, walk_of(team, start, 0, [(5, rest)]), [1])
+    }
+
+    expect warnings(coordinator.open_tab(first_night)) == [
+      "Nobody walks between markers 5 and 10.",
+      "Beto has teams out at the same time: Alba, Guardia.",
+      "Ana has teams out at the same time: Baula, Costa, Delta, estero.",
+    ]
+  })
+}
+
+test "the editor warns of a new or a changed walk, by the name that's been typed" {
+  play(() => {
+    (_, ana) = (open_evenings(), known_as("Ana", "ana"))
+    plan_on(known_as("Ana", "ana2"), sur(to: 5), [1])
+    plan_on(ana, norte(), [1])
+    tab = ana.open_tab("{first_night}/new-walk")
+    tab.type("Team", "Baula")
+    expect warnings(tab).is_empty()  // It's out from 20:00 to 20:50.
+    tab.type("Start time", "20:01")
+    expect warnings(tab) == ["Ana has teams out at the same time: Baula, Norte."]
+
+    tab.click("Save the walk")
+    tab.click("Edit Baula")
+    tab.type("Team", "Playa")
+    expect warnings(tab) == ["Ana has teams out at the same time: Norte, Playa."]
+    tab.type("Start time", "21:00")
+    expect warnings(tab).is_empty()
+  })
+}
+
+test "a new walk doesn't overlap itself while a weak signal keeps the editor up" {
+  play(() => {
+    (_, ana) = (open_evenings(), known_as("Ana", "ana"))
+    tab = ana.open_tab("{first_night}/new-walk")
+    tab.set_network(:late_reply(2s))
+    tab.click("Save the walk")
+    tab.set_network(:offline)
+    wait(3s)
+    expect tab.is_visible("Save the walk") and warnings(tab).is_empty()
   })
 }
 

@@ -30,7 +30,9 @@ pub view ApprovalButton(plan: Plan, measured: Coverage, is_previewing: Bool) {
     <button
       class="primary"
       disabled={is_previewing}
-      on.click={if await accepts_flaws(plan, measured) { await Server.approvals.approve(@decision.seen) }}
+      on.click={
+        if await accepts_flaws(plan, measured) { await Server.approvals.approve(@decision.seen) }
+      }
     >
       <Icon name={icons.check}/>"Approve"
     </button>

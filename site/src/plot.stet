@@ -4,12 +4,19 @@ import ../../share/coverage { Gap }
 import ../../share/patrols { Patrols }
 import ../../share/terms { Terms }
 import ../../share/walk { Leg, Walk }
-import ../../src/nights { Plan }
+import ../../src/nights { Plan, PlannedWalk }
 
 // A `proposed` line is a walk that isn't saved yet, and a `replaced` one is what it would replace.
 pub type Stroke = saved | proposed | replaced
 
-pub data Line { walk: Walk, color: Int, stroke: Stroke = :saved }
+// Two accounts may have the same name.
+pub data Leader { id: Text, name: Text }
+
+pub fn leader_of(planned: PlannedWalk) -> Leader {
+  Leader { id: planned.leader_id, name: planned.leader }
+}
+
+pub data Line { walk: Walk, leader: Leader, color: Int, stroke: Stroke = :saved }
 
 pub data Picture { beach: Beach, terms: Terms, lines: List<Line> }
 
@@ -26,13 +33,17 @@ pub fn picture_of(plan: Plan) -> Picture {
     result.counts(walk) == any planned in plan.walks { planned.walk == walk }
   }
 
-  lines =
-    List.filled_by(plan.walks.size, i => Line { walk: plan.walks[i].walk, color: color_at(i) })
+  lines = List.filled_by(plan.walks.size, i => Line {
+    walk: plan.walks[i].walk,
+    leader: leader_of(plan.walks[i]),
+    color: color_at(i),
+  })
+
   Picture { beach: plan.beach, terms: plan.terms, lines }
 }
 
 // The plan as it would be with `walk` in place of the one that has this id, or else added.
-pub fn picture_with(plan: Plan, id: Text?, walk: Walk) -> Picture {
+pub fn picture_with(plan: Plan, id: Text?, walk: Walk, leader: Leader) -> Picture {
   claim result.beach == plan.beach and result.terms == plan.terms
   spec replaced = plan.walks.find_where(planned => planned.id == id)
   claim result.counts(walk)
@@ -47,7 +58,7 @@ pub fn picture_with(plan: Plan, id: Text?, walk: Walk) -> Picture {
   position = plan.walks.find_where(planned => planned.id == id)
   if position is some(i) { picture.lines[i].stroke = :replaced }
   color = color_at(position else plan.walks.size)
-  picture.lines.push(Line { walk, color, stroke: :proposed })
+  picture.lines.push(Line { walk, leader, color, stroke: :proposed })
   picture
 }
 

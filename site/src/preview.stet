@@ -16,7 +16,8 @@ pub data Preview { of: PlannedWalk, minutes: Int = 0 }
 pub fn picture_during(preview: Preview?, plan: Plan) -> Picture? {
   trial = try preview
   if trial.minutes == 0 or not plan.walks.has(trial.of) { return none }
-  plot.picture_with(plan, trial.of.id, try trial.of.walk.shifted(trial.minutes))
+  moved = try trial.of.walk.shifted(trial.minutes)
+  plot.picture_with(plan, trial.of.id, moved, plot.leader_of(trial.of))
 }
 
 fn walks_besides(plan: Plan, id: Str) -> List<Walk> {

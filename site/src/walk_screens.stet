@@ -13,7 +13,7 @@ import ../../src/walks
 import ./chart { Chart }
 import ./figures { Figures }
 import ./layout { Field, Shell }
-import ./plot
+import ./plot { Leader }
 import ./stop_fields { StopFields }
 import ./warnings { Warnings }
 
@@ -26,7 +26,12 @@ view NewWalkScreen(date: Date) at "/nights/{date}/new-walk" in Shell {
   } else if not @me.may_lead {
     <DeadEnd date={date} reason="Only patrol leaders plan walks."/>
   } else {
-    <WalkEditor plan={@plan} id={none} initial={out_and_back(@plan, @me.name)}/>
+    <WalkEditor
+      plan={@plan}
+      id={none}
+      leader={Leader { id: @me.id, name: @me.name }}
+      initial={out_and_back(@plan, @me.name)}
+    />
   }
 }
 
@@ -35,7 +40,12 @@ view EditWalkScreen(date: Date, id: Text) at "/nights/{date}/walks/{id}/edit" in
 
   match @plan.walks.first_where(planned => planned.id == id) {
     none => <DeadEnd date={date} reason="That walk has been removed."/>
-    some(planned) if planned.may_change => <WalkEditor plan={@plan} id={id} initial={planned.walk}/>
+    some(planned) if planned.may_change => <WalkEditor
+      plan={@plan}
+      id={id}
+      leader={plot.leader_of(planned)}
+      initial={planned.walk}
+    />
     some(_) if @plan.has_ended => <DeadEnd date={date} reason="That night is over."/>
     some(_) => <DeadEnd date={date} reason="Only its own leader can change a walk."/>
   }
@@ -61,7 +71,7 @@ fn out_and_back(plan: Plan, leader: Str) -> Walk {
 }
 
 // `id` is none for a walk that's being added.
-view WalkEditor(plan: Plan, id: Text?, initial: Walk) {
+view WalkEditor(plan: Plan, id: Text?, leader: Leader, initial: Walk) {
   var draft = Draft.of(initial)
   var drawn = initial
   live typed = if @draft.value() is some(walk) and walk.stays_on(plan.beach) {
@@ -70,7 +80,9 @@ view WalkEditor(plan: Plan, id: Text?, initial: Walk) {
     none
   }
 
-  live picture = plot.picture_with(plan, id, @drawn)
+  // Once a new walk is saved, the plan has it too, and this screen may stay up for a while.
+  live saved_copy = plan.walks.first_where(planned => planned.is_mine and planned.walk == @drawn)
+  live picture = plot.picture_with(plan, id else @saved_copy?.id, @drawn, leader)
   live measured = @picture.measure()
   live saved = plot.picture_of(plan).measure()
   live heading = if id is none { "Plan a walk" } else { "Change your walk" }
