@@ -5,6 +5,8 @@ import ../share/clock { at, march }
 import ../share/terms { Terms }
 import ../share/walk { walk_of }
 import ./account { joined }
+import ./approvals { approve_day, is_approved }
+import ./evenings { norte, open_evenings, sur }
 import ./main { play }
 import ./nights { open_season, plan_for, short_night }
 import ./people { invited }
@@ -359,4 +361,23 @@ test "a team is found by every name that reads as its own, and by no other" (
       expect (found is not none) == (asked == saved)
     }
   }
+}
+
+// ## Names that can't be seen
+
+const blank_refusal = "Enter a name of up to 30 characters."
+
+test "a team's name that can't be seen is refused, and the night keeps its approval" {
+  play(() => {
+    (coordinator, (ana, id)) = (open_evenings(), leading("ana", norte()))
+    approve_day(coordinator, 1)
+    walk = Walk { ..sur(), team: each("\u{ad}", "\u{3164}", "\u{200e} \u{fe0f}") }
+    expect ana.send(Server.walks.add(march(1), walk)) fails e and e.message == blank_refusal
+    expect ana.send(Server.walks.change(march(1), id, Edit.of(norte(), walk))) fails e
+      and e.message == blank_refusal
+    expect is_approved(ana, 1)
+
+    _ = ana.send(Server.walks.add(march(1), Walk { ..sur(), team: "Sur\u{ad}" }))
+    expect teams_on(ana, 1) == ["Norte", "Sur\u{ad}"]
+  })
 }
