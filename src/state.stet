@@ -154,6 +154,14 @@ pub State is saved_state.Stored {
     )
     proved require kept_times
 
+    // An earlier release may have saved an invisible name too.
+    teams_are_visible = walks.all_changes(before.walks, (_, _, now) => {
+      stored = now else return true
+      stored.read(private_rows.read_as(stored.owner))?.has_visible_team() == true
+    })
+
+    tx.guard_rule("a team's name can be seen", teams_are_visible)
+
     history_is_honest = events.all_changes(before.events, (_, was, now) => {
       now is none or (was is none and now?.owner == tx.user_id)
     })

@@ -154,6 +154,14 @@ test "a walk that an earlier release left outside the hours doesn't hold up othe
   expect check_walks_still_fit(sample_state(), tx, march(7), plain_night(), looser) succeeds
 }
 
+test "a team's name" {
+  for (team, expected) in [("\u{ad}", some("a team's name can be seen")), ("N\u{ad}", none)] {
+    named = Private("ana", Walk { ..north_walk(), team })
+    expect broken_rule("ana", db => db.walks.put((march(2), each("first", "second")), named))
+      == expected
+  }
+}
+
 test "who approves" {
   rule = "only a coordinator can approve a night"
   expect broken_rule("marta", db => db.nights.put(march(2), approved_by("marta"))) is none

@@ -381,3 +381,14 @@ test "a team's name that can't be seen is refused, and the night keeps its appro
     expect teams_on(ana, 1) == ["Norte", "Sur\u{ad}"]
   })
 }
+
+test "a name can be seen just when comparing names leaves something of it" {
+  set_time_limit(2m)
+
+  // These have every space and every invisible character.
+  (from, to) = each((0, 0x3200), (0xfe00, 0x10000), (0x1bc00, 0x1d200), (0xe0000, 0xe1100))
+  for code in from..to {
+    team = Name.of("\u{ad} {Char(code)}") else never
+    expect (Walk { ..sur(), team }).has_visible_team() == (team_key(team) != "")
+  }
+}
