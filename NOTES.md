@@ -50,6 +50,7 @@ A plan shows when the beach is unwatched, which is just what an egg poacher want
 - A leader may have teams out at the same time, and they all count. The night then has one warning for that account, which names each of its walks that overlaps another, in the list's order. A walk that starts just as another ends doesn't overlap it, and an overlap outside the night's hours is still one. These warnings follow those of the sand, in the order of the first walk that each names.
 - Everyone who sees a night sees its warnings, below the figures, and they follow a preview or an edit. Approve repeats them and asks first. They don't affect the shading, the figures or the best start.
 - A team has one walk a night, so two walks on a night can't share a team's name. Names that differ only in case, the kind or number of spaces, or invisible characters are the same.
+- A team's name that has only spaces and those invisible characters is refused, as a blank one is. One that an earlier release saved stays, but its walk can't be copied or changed without being renamed.
 - Disabling someone, or giving them a role below patrol leader, removes their walks from every night that hasn't ended, even a walk that has begun. That happens in the same step and in that coordinator's name, and their walks never cause it to be refused. If there are any, the page first says how many, and lets the coordinator cancel. Enabling or promoting them brings nothing back.
 - The walks of someone whom an earlier release disabled or demoted stay, as an exception to rule 14, until a coordinator removes them, or disables or demotes that person again.
 - A night keeps only its latest 100 changes. Canceling it erases them.

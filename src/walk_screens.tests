@@ -70,6 +70,16 @@ test "a mistake is explained, and what was typed stays" {
   })
 }
 
+test "an invisible name is refused at its field, as a blank one is" {
+  play(() => {
+    tab = open_season().open_tab("{first_night}/new-walk")
+    tab.type("Team", each(" ", "\u{ad}"))
+    tab.click("Save the walk")
+    expect tab.is_visible("Enter a name of up to 30 characters.")
+    expect tab.attribute("Team", "aria-invalid") == "true"
+  })
+}
+
 test "a walk is saved once, whatever the network does" {
   play(() => {
     (_, (ana, _)) = (open_season(), invited("ana"))

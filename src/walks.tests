@@ -392,3 +392,19 @@ test "a name can be seen just when comparing names leaves something of it" {
     expect (Walk { ..sur(), team }).has_visible_team() == (team_key(team) != "")
   }
 }
+
+test "an invisible name that an earlier release saved can be removed or renamed, but not copied" {
+  var db = State {}, tx = saved_state.fake_tx("ana", clock.moment(march(1), 0), Role.leader.rank)
+  nameless = Walk { ..north_walk(), team: "\u{ad}" }
+  for day in 1..=2 {
+    db.nights.insert(march(day), Night { beach: short_beach, terms: short_night() })
+  }
+
+  db.walks.insert((march(1), "first"), Private("ana", nameless))
+  expect copy_to(edit db, edit tx, march(1), "first", Seen.of(nameless), [march(2)]) fails _
+  if each(true, false) {
+    remove(edit db, edit tx, march(1), "first", Seen.of(nameless))
+  } else {
+    _ = change(edit db, edit tx, march(1), "first", Edit.of(nameless, north_walk()))
+  }
+}
