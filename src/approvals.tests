@@ -6,6 +6,7 @@ import ../share/beach { Beach }
 import ../share/clock { at, march }
 import ../share/terms { Terms }
 import ../share/walk { Walk }
+import ./evenings { norte, open_evenings, sur }
 import ./main { play }
 import ./night_screen { figures, first_night }
 import ./nights { open_season, plan_for, short_night }
@@ -94,6 +95,19 @@ test "a night isn't approved if it's empty, has changed unseen or is over" {
 
     wait(22h)
     expect approve_day(coordinator, 1) fails e and e.message.contains("That night is over")
+  })
+}
+
+test "nothing that a coordinator sends from what they saw approves a walk that has moved since" {
+  play(() => {
+    (coordinator, (ana, id), _) = (open_evenings(), leading("ana", norte()), leading("beto", sur()))
+    seen = Seen.of(plan_for(coordinator, 1))
+    _ = ana.send(Server.walks.change(march(1), id, Edit.of(norte(), norte(start: "21:30"))))
+    for call in [Server.approvals.approve(seen), Server.approvals.withdraw(seen)] {
+      expect coordinator.send(call) fails e and e.code == "changed_elsewhere"
+    }
+
+    expect not is_approved(coordinator, 1)
   })
 }
 
