@@ -17,6 +17,11 @@ EXPORTS = [
   approval = state.Approval { coordinator_id: tx.user_id, at: tx.now }
   db.nights.put(date, Night { ..night, approval })
 """, "private"),
+    ("asks for an Approval", "date: Date", """
+  night = access.night_to_change(db, tx, date)
+  db.note_change(edit tx, date, :approved)
+  db.nights.put(date, Night { ..night, approval: state.Approval.given_in(tx) })
+""", "never uses"),
     ("makes up what was seen", "date: Date", """
   plan = nights.plan_of(db, access.editor(tx), date, tx.now) else fail access.no_such_night()
   approve(staff, edit db, edit tx, Seen.of(plan))
@@ -26,7 +31,7 @@ EXPORTS = [
   approval = db.nights.get(like)?.approval else return
   if approval.coordinator_id != tx.user_id { return }
   db.nights.put(date, Night { ..night, approval })
-""", "kept_approver"),
+""", "kept_fresh"),
     ("approves another night along with the one that was seen", "seen: Seen<Plan>, date: Date", """
   approve(staff, edit db, edit tx, seen)
   night = access.night_to_change(db, tx, date)

@@ -21,10 +21,7 @@ export mutation approve(_: Staff, edit db: State, edit tx: Tx, seen: Seen<Plan>)
   if db.walks.count_under(date) == 0 { fail calls.invalid("There are no walks to approve yet.") }
   if night.approval is not none { return }
   db.note_change(edit tx, date, :approved)
-  db.nights.put(date, Night {
-    ..night,
-    approval: Approval { coordinator_id: tx.user_id, at: tx.now },
-  })
+  db.nights.put(date, Night { ..night, approval: Approval.given_in(tx) })
 }
 
 // allow(mass-assignment): `seen` is only compared.

@@ -1,6 +1,7 @@
 // Starts the server, which embeds the built page. Its settings are HOST, PORT, HOSTS, DATA,
 // STET_BEHIND_PROXY, ADMIN_EMAIL, ADMIN_PASSWORD and those in mail_settings.stet.
 
+import calls
 import cores
 import settings
 import system
@@ -14,6 +15,7 @@ import server/members
 import server/private_rows
 import server/saved_state
 import ./access
+import ./approvals
 import ./people
 import ./privacy
 import ./routes
@@ -31,6 +33,11 @@ claim never uses private_rows.read_as except [
 claim never uses members.set_role except [people.set_role]
 claim never uses members.disable except [people.set_disabled]
 claim never uses members.remove_account except [members.withdraw_invitation]
+
+// Only `approve` makes an approval. It needs the plan that the coordinator saw, which has to come
+// from their page, since the server can't make that up.
+claim never uses state.Approval.given_in except [approvals.approve]
+claim never uses calls.Seen.of
 
 fn main() {
   system.private_file_modes()  // so that this machine's other users can't read what it saves

@@ -14,7 +14,14 @@ import ../share/walk { Walk }
 pub type UserName = Text
   where not it.is_blank() and it.char_count() <= 100, "Enter a name of up to 100 characters."
 
-pub data Approval { coordinator_id: Text, at: Moment }
+// Other modules can't build one, and main.stet lets only `approvals.approve` ask for one.
+pub type Approval { pub readonly coordinator_id: Text, pub readonly at: Moment }
+
+pub Approval is store.Row
+
+pub fn Approval.given_in(tx: saved_state.Tx) -> Approval {
+  Approval { coordinator_id: tx.user_id, at: tx.now }
+}
 
 // Each night has its own copy of the beach, so that moving the markers doesn't rewrite the past.
 pub data Night { beach: Beach, terms: Terms, approval: Approval? = none }
@@ -117,6 +124,22 @@ pub State is saved_state.Stored {
     )
     kept_approver = tx.keeps_rule("only a coordinator can approve a night", approved_by_coordinator)
     proved require kept_approver
+
+    // So an approval can't be copied, either from an earlier change or to a second night.
+    is_fresh = nights.all_new_values(
+      before.nights,
+      night => night.approval,
+      approval => approval is none or approval?.at == tx.now,
+    )
+    kept_fresh = tx.keeps_rule("an approval is given anew", is_fresh)
+    proved require kept_fresh
+
+    is_single = nights.all_changes(before.nights, (date, _, now) => {
+      now?.approval is none or nights.all_changes(before.nights, (other, _, _) => other == date)
+    })
+
+    kept_single = tx.keeps_rule("approving a night changes no other", is_single)
+    proved require kept_single
 
     changes_unapprove = walks.all_changes(
       before.walks,

@@ -16,7 +16,7 @@ table role_of(user_id: Str) -> Role {
 fn plain_night() -> Night { Night { beach: short_beach, terms: short_night() } }
 
 fn approved_by(coordinator_id: Str) -> Night {
-  Night { ..plain_night(), approval: Approval { coordinator_id, at: Moment.epoch() } }
+  Night { ..plain_night(), approval: Approval { coordinator_id, at: clock.moment(march(2), 0) } }
 }
 
 // It's noon on March 2, so the first of these nights is over.
@@ -168,6 +168,18 @@ test "who approves" {
   expect broken_rule("marta", db => db.nights.put(march(2), approved_by("ana"))) == rule
   expect broken_rule("ana", db => db.nights.put(march(2), approved_by(each("ana", "marta"))))
     == rule
+}
+
+test "copying an approval" {
+  earlier = Night {
+    ..plain_night(),
+    approval: Approval { coordinator_id: "marta", at: Moment.epoch() },
+  }
+
+  expect broken_rule("marta", db => db.nights.put(march(2), earlier)) == "an approval is given anew"
+  expect broken_rule("marta", db => {
+    for day in [2, 6] { db.nights.put(march(day), approved_by("marta")) }
+  }) == "approving a night changes no other"
 }
 
 test "changes to an approved night" {
