@@ -29,7 +29,7 @@
 .board h2 { margin: 0 }
 .board > form { gap: .75rem }
 .figures { grid-template-columns: repeat(3, minmax(0, 1fr)); gap: 1rem }
-.warnings { display: grid; gap: .15rem; margin: 0; list-style: none; overflow-wrap: anywhere }
+.warnings { display: flex; flex-wrap: wrap; gap: .15rem 1.5rem; margin: 0; list-style: none; overflow-wrap: anywhere }
 
 .walk-card { display: grid; gap: .4rem; padding: .8rem 1rem; border-inline-start: .35rem solid var(--team) }
 .walk-card > *, .walk-card h3 { margin: 0; overflow-wrap: anywhere }
