@@ -1,7 +1,9 @@
-"""Plans and approves the largest night there can be on the built server, and then restarts it."""
+"""Plans and approves the largest night there can be on the built server, and then restarts it.
+Then its leader fills the coming year with that night, and is disabled."""
 import contextlib
 import json
 import os
+import re
 import socket
 import subprocess
 import sys
@@ -11,7 +13,9 @@ from datetime import date, timedelta
 from urllib import request
 
 LOGIN = {"email": "marta@example.com", "password": "a long test password"}
-NIGHT = str(date.today() + timedelta(days=2))
+LEADER = {**LOGIN, "email": "ana@example.com"}
+YEAR = [str(date.today() + timedelta(days=days)) for days in range(2, 364)]
+NIGHT = YEAR[0]
 
 with socket.create_server(("127.0.0.1", 0)) as probe:
     PORT = probe.getsockname()[1]
@@ -36,8 +40,9 @@ def wait_until_serving():
 
 
 @contextlib.contextmanager
-def server(**settings):
-    process = subprocess.Popen([sys.argv[1]], env={**os.environ, "PORT": str(PORT), **settings})
+def server(log=None, **settings):
+    env = {**os.environ, "PORT": str(PORT), **settings}
+    process = subprocess.Popen([sys.argv[1]], env=env, stdout=log, stderr=log)
     try:
         wait_until_serving()
         yield
@@ -46,27 +51,57 @@ def server(**settings):
         process.wait()
 
 
+def invite_leader(log):
+    call("people/invite", name="Ana", email=LEADER["email"], role="leader")
+    for _ in range(300):
+        with open(log.name) as printed:
+            if link := re.search(r"/reset#([\w.-]+)", printed.read()):
+                return call("reset/set_password", code=link[1], password=LEADER["password"])
+        time.sleep(0.1)
+    sys.exit("No invitation was printed.")
+
+
 def plan_largest_night():
     beach = {"name": "Larga", "first_marker": 1, "last_marker": 400, "spacing": 5, "landmarks": []}
     call("survey/describe", change={"was": None, "now": beach})
-    call("nights/open", first=NIGHT, count=31, terms={"starts": "12:00", "ends": "11:59", "limit": 9})
+    terms = {"starts": "12:00", "ends": "11:59", "limit": 9}
+    for i in range(0, len(YEAR), 31):
+        call("nights/open", first=YEAR[i], count=len(YEAR[i:i + 31]), terms=terms)
+    call("account/sign_in", **LEADER)
     stops = [{"id": i, "marker": 1 if i % 2 else 400, "rest": 5} for i in range(40)]
     for i in range(12):
         walk = {"team": f"Team {i}", "start": "13:00", "start_marker": 1, "pace": 6, "stops": stops}
         call("walks/add", date=NIGHT, walk=walk)
 
 
-with tempfile.TemporaryDirectory() as data:
+def fill_year_and_leave(plan):
+    call("account/sign_in", **LEADER)
+    for planned in plan["walks"]:
+        call("walks/copy_to", date=NIGHT, id=planned["id"], seen=planned["walk"], targets=YEAR[1:])
+    leader_id = call("account/me")["id"]
+    call("account/sign_in", **LOGIN)
+    assert call("people/count_coming_walks", id=leader_id) == 12 * len(YEAR)
+    call("people/set_disabled", id=leader_id, is_disabled=True)
+    for night in YEAR:
+        left = call("nights/plan", date=night)
+        assert not left["walks"] and "approval" not in left
+
+
+with tempfile.TemporaryDirectory() as data, tempfile.NamedTemporaryFile() as log:
     # It has to start with no coordinator, no mail and no data.
     with server(DATA=data):
         pass
 
-    with server(DATA=data, ADMIN_EMAIL=LOGIN["email"], ADMIN_PASSWORD=LOGIN["password"]):
+    admin = {"ADMIN_EMAIL": LOGIN["email"], "ADMIN_PASSWORD": LOGIN["password"]}
+    with server(log, DATA=data, SMTP="log", **admin):
         call("account/sign_in", **LOGIN)
+        invite_leader(log)
         plan_largest_night()
+        call("account/sign_in", **LOGIN)
         call("approvals/approve", seen=call("nights/plan", date=NIGHT))
         approved = call("nights/plan", date=NIGHT)
         assert len(approved["walks"]) == 12 and approved["approval"]["by"] == "Coordinator"
 
     with server(DATA=data):
         assert call("nights/plan", date=NIGHT) == approved
+        fill_year_and_leave(approved)
