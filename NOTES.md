@@ -1,15 +1,8 @@
 # Notes
 
 ## Open questions
-The first lets a night look better covered than it is, so please answer it before a release.
-
-- **Is the nearest minute close enough?** Here a gap that's less than a minute over the limit may be rounded to within it, and isn't shaded. The alternative is to count in seconds.
-- **May a walk change once it has begun?** Here it may until the night ends, and that also moves the passes that are already past. The alternative is to fix a walk when it starts.
-- **May the coordinator touch a leader's walk?** The brief only says that leaders change their own. Here the coordinator can't edit one, but can take it off a night. That's looser than the brief's words, but otherwise a leader who is ill, or has left, would go on counting as cover.
-- **May a night with long gaps be approved?** Here it may, after a warning, since a few teams can't always cover a long beach.
-- **What if new hours or a new spacing don't suit a walk that's already planned?** Here the change is refused, and names the team and the night, as it is for a shorter beach. Its leader can move the walk, or a coordinator can remove it. So to end a night early, a coordinator first removes any walk that would start too late. The alternatives are to drop such walks unasked, or to keep them with a warning.
-- **Does a resting team watch its marker?** Here it does, for the whole rest, and it watches no other.
-- **Are the markers evenly spaced?** Here they are, and they're numbered without a break.
+- **Should the week's cards show a night's warnings?** Here only the night's own screen, the editor and Approve do. So a card can say "all within the limit" of a night that has unwalked sand.
+- **Should other names have to be visible?** Here only a team's does. A person, the beach or a landmark can still have a name that's just an invisible character.
 
 ## Who may do what
 A plan shows when the beach is unwatched, which is just what an egg poacher wants to know. So an account alone shows nothing.
@@ -30,7 +23,7 @@ A plan shows when the beach is unwatched, which is just what an egg poacher want
 5. Nobody changes someone else's walk. Only its leader or a coordinator removes it.
 6. Any change to a night's walks, hours, limit or beach removes its approval.
 7. Only a coordinator describes the beach, opens or cancels a night, sets its hours and limit, or approves it.
-8. A coordinator approves only the plan that they were looking at.
+8. A coordinator approves only the plan that they were looking at, by any route.
 9. A preview changes nothing until the walk's leader saves it.
 10. Every walk belongs to an open night, and stays between that night's first and last markers.
 11. A night that has ended never changes, and none is opened or set to end in the past.
@@ -41,9 +34,12 @@ A plan shows when the beach is unwatched, which is just what an egg poacher want
 
 ## Other rules
 - Times are Costa Rica's, whatever the device says. A night is named for its evening, and a time before noon means the next morning.
-- Each pass is rounded to the nearest minute, from the whole distance walked so far, so rounding doesn't add up.
+- The markers are evenly spaced, and numbered without a break.
+- Each pass is rounded to the nearest minute, from the whole distance walked so far, so rounding doesn't add up. A gap that's less than a minute over the limit may be rounded to within it, and then isn't shaded.
 - A gap that's exactly as long as the limit is within it.
-- A team is on the beach from its start until the end of its last rest.
+- A team is on the beach from its start until the end of its last rest. While it rests it watches that marker, and no other.
+- A walk may change until its night ends, even once it has begun, and that also moves the passes that are already past.
+- A coordinator may remove a leader's walk, but never edit it.
 - A walk may begin before the night or run past it, but passes outside the night's hours don't count. One that ends just as the night starts, or starts just as it ends, misses it.
 - A walk that an earlier release left outside its night's hours, or past noon, stays until it's changed or removed. It holds up only a change to those hours or to the spacing.
 - The sand between two neighboring markers is walked if some team goes from one to the other, both leaving and arriving within the night's hours, ends included. A night with walks has a warning for each unbroken run of unwalked sand, lowest first.
@@ -55,8 +51,10 @@ A plan shows when the beach is unwatched, which is just what an egg poacher want
 - The walks of someone whom an earlier release disabled or demoted stay, as an exception to rule 14, until a coordinator removes them, or disables or demotes that person again.
 - A night keeps only its latest 100 changes. Canceling it erases them.
 - Saving something as it already was is no change, and keeps the approval. Removing a stop or a landmark and adding the same again does count as a change.
+- A night with long gaps may be approved, after a warning.
 - A night with no walks can't be approved, and one with walks can't be canceled.
 - A change to the beach applies to every night that hasn't ended. It's refused if a walk on one of them would be left off the beach, or would break rule 12.
+- New hours or a new spacing that don't suit a planned walk are refused, naming the team and the night. So to end a night early, a coordinator first removes any walk that would start too late.
 - Opening a run of nights leaves alone any that are open already. Copying a walk to several nights does all of them or none.
 - The best start is the one, within two hours either way in steps of five minutes, that leaves the least time over the limit, added up over all markers. Of equals, it's the smallest move, and then the earlier.
 - Of gaps that are equally long, the one that's named as the longest is at the lowest marker, and then the earliest.

@@ -1,14 +1,16 @@
 # Night Beach Patrols
 
-A patrol plan for a turtle beach. Leaders plan their teams' walks, and a chart of distance against time shades every gap in which a turtle could come ashore, nest and leave unseen. A leader can preview an earlier or later start, copy a walk to other nights, and take its timetable onto the beach in red light. The coordinator sets each night's hours and limit, and approves it. NOTES.md has the rules and the open questions.
+A patrol plan for a turtle beach. Leaders plan their teams' walks, and a chart of distance against time shades every gap in which a turtle could come ashore, nest and leave unseen. It also warns of sand that nobody walks, and of a leader who has two teams out at once. A leader can preview an earlier or later start, copy a walk to other nights, and take its timetable onto the beach in red light. The coordinator sets each night's hours and limit, and approves it. NOTES.md has the rules and the open questions.
+
+The limit applies only at the markers. The sand between them is checked for being walked, and not for how often.
 
 ## Starting it
 
     ADMIN_EMAIL=you@example.com ADMIN_PASSWORD='a long password' stet run --watch
 
-Sign in at http://127.0.0.1:8081 with those, describe the beach and open some nights. Then invite people, or let in those who have created an account. Until mail is set up, their links and codes are printed. A coordinator can demote or disable any other.
+Sign in at http://127.0.0.1:8081 with those, describe the beach and open some nights. Then invite people, or let in those who have created an account. Until mail is set up, their links and codes are printed. A coordinator can demote or disable any other. Someone who can no longer lead loses their coming walks.
 
-To check it, run `stet prove --thorough` and `stet test --thorough --scripts`. The tests need Node 22.15 or later, Python 3 and Chromium.
+To check it, run `stet prove --thorough` and `stet test --thorough --scripts`. The tests need Node 22.15 or later, Python 3 and Chromium. After changing how a night is approved, run slow/blind_approvals.py too.
 
 ## What's proved, and what's tested
 
@@ -18,7 +20,7 @@ The proofs are about calls that don't panic. They trust Stet's store and sign-in
 - Someone who hasn't been let in is refused every query about the beach or a night, and every change to a walk, in the same words whatever is saved. Seeing and changing their own name depends on nothing else that's saved.
 - Someone who has been let in gets an answer to each of those queries, unless they ask for the plan of a night that isn't open.
 
-That covers only the exports that the file lists, and says nothing of how long a reply takes. Visitors, joining, signing in, passwords and any export that's added later are only tested, by a test that finds each route and compares its replies with and without a plan. The compiler checks that only two mutations set a member's role, and that only one function and the store's own checks open a saved walk or history row.
+That covers only the exports that the file lists, and says nothing of how long a reply takes. Visitors, joining, signing in, passwords and any export that's added later are only tested, by a test that finds each route and compares its replies with and without a plan. The compiler checks that only one function sets a member's role, and that only one function and the store's own checks open a saved walk or history row.
 
 **How a plan may change** (src/state.stet). It's proved, for every mutation, that:
 - Only a leader or a coordinator changes a night or a walk in any way. They save only their own walks, and only its leader or a coordinator removes one.
@@ -27,22 +29,32 @@ That covers only the exports that the file lists, and says nothing of how long a
 - The plan of a night that has ended, by Costa Rica's time, never changes. No night is opened or set to end in the past.
 - Whenever a walk is saved, or its night's hours or spacing change, it meets those hours and is over by noon. That says nothing of a walk that an earlier release left otherwise, until one of those happens.
 
-That each walk has an open night, and stays on its beach, is checked at run time on every write. So is that a night's history is in its authors' names, isn't rewritten and doesn't grow past 100 rows. That allowed changes are accepted is only tested.
+That each walk has an open night and stays on its beach, and that a team's name can be seen when it's saved, is checked at run time on every write. So is that a night's history is in its authors' names, isn't rewritten and doesn't grow past 100 rows. That allowed changes are accepted is only tested.
+
+**Someone who leaves** (src/people.stet and walks.stet). It's proved that:
+- Disabling someone, or giving them a role below patrol leader, removes all of their walks from the nights that haven't ended, and those nights' approvals. No other walk or night changes.
+- Removing those walks is never refused. Enabling someone, or giving them a role that leads, changes no plan.
+
+The compiler checks that nothing else disables or demotes anyone, or removes an account other than an unused invitation. None of that covers the walks of someone whom an earlier release disabled or demoted. The history of the removal, and the count that the page shows first, are only tested.
 
 **What's shown and approved** (src/nights.stet, calendar.stet and approvals.stet). It's proved that:
 - A night's plan is sent, alone or in a week, with its saved beach, hours and limit, and with all of its walks and no others. It says that it's approved just when it is.
-- Approve succeeds only if the plan that came with it has just those, and it approves no other night. That the page sends back the plan that it showed is only tested, and nothing would stop a coordinator's export that's added later from approving without that check.
+- Approve succeeds only if the plan that came with it has just those, and it approves no other night.
+- No mutation reuses an earlier approval, and one that approves a night changes no other.
 
-**The gaps** (share/walk.stet, patrols.stet, coverage.stet and shifts.stet). It's proved, for any walks, that:
+The compiler checks that only state.stet can build an approval, that only Approve asks it for one, and that the server never calls `Seen.of` to make up the plan that was seen. slow/blind_approvals.py adds five exports that try to get around those, and checks that each is refused. That the page sends back the plan that it showed is only tested.
+
+**The gaps** (share/walk.stet, patrols.stet, coverage.stet, sand.stet and shifts.stet). It's proved, for any walks, that:
 - A team passes each marker between one stop and the next. It does so at its start, plus its earlier rests, plus the whole distance so far at its pace, to the nearest minute. It stays only at a stop, for that stop's rest. Every team's passes count, and nothing else does.
 - A marker's gaps are just the stretches of the night with no pass inside, that run from a pass or the night's start to a pass or its end.
-- Each gap that's over the limit is listed once, and no other is. Whenever a turtle could stay unseen at a marker for longer than the limit, going by those whole minutes, it's inside one of them. That says nothing of the sand between two markers.
+- Each gap that's over the limit is listed once, and no other is. Whenever a turtle could stay unseen at a marker for longer than the limit, going by those whole minutes, it's inside one of them.
+- The runs of unwalked sand have all the sand between neighboring markers that no team crosses within the night's hours, and no other. Each is a whole run, and the lowest comes first.
 - The longest gap is a real one, and none is longer. The markers over the limit are those that have a listed gap, and the time over it is what those gaps exceed it by, added up.
 - The starts that are tried are all those within two hours, in steps of five minutes, whose times could be saved. Each is scored by the time over the limit that it would leave. The best has the lowest score, then the smallest move, and then is the earlier.
 
-**The page** (site/src/plot.stet and preview.stet). It's proved that a chart counts every walk of its plan, that a preview or an edit counts the new walk in place of the old, and that its gaps and figures are those of just the walks that it counts. So is which walks are the other teams', for the best start. The compiler checks that only the editor and a preview's Save button can change a walk. That each screen passes these the right plan, and draws their answers, is only tested.
+**The page** (site/src/plot.stet, preview.stet and warnings.stet). It's proved that a chart counts every walk of its plan, that a preview or an edit counts the new walk in place of the old, and that its gaps, figures and unwalked sand are those of just the walks that it counts. So is which walks are the other teams', for the best start. The compiler checks that only the editor and a preview's Save button can change a walk. That each screen passes these the right plan, and draws their answers, is only tested.
 
-The rest is only tested: all that the page draws and words, which of two equally long gaps is named, the limits on sizes, team names, what the history says, keeping unsaved work, and what happens in races, lost replies and crashes. The tests check that red light stays on, but not its colors, so look at a screenshot after changing those. The passes, gaps and figures are also tested, by hand and against a model that walks a minute at a time, in case a claim defines them wrongly.
+The rest is only tested: all that the page draws and words, which of a leader's walks overlap, which of two equally long gaps is named, the limits on sizes, team names, what the history says, keeping unsaved work, and what happens in races, lost replies and crashes. The tests check that red light stays on, but not its colors, so look at a screenshot after changing those. The passes, gaps, figures and unwalked sand are also tested, by hand and against models that follow each team step by step, in case a claim defines them wrongly.
 
 ## Finding your way
 - share/ has the beach, walks and gaps as plain values, which both sides use. Start at walk.stet, patrols.stet and coverage.stet.
