@@ -40,7 +40,7 @@ The compiler checks that nothing else disables or demotes anyone, or removes an 
 **What's shown and approved** (src/nights.stet, calendar.stet and approvals.stet). It's proved that:
 - A night's plan is sent, alone or in a week, with its saved beach, hours and limit, and with all of its walks and no others. It says that it's approved just when it is.
 - Approve succeeds only if the plan that came with it has just those, and it approves no other night.
-- No mutation reuses an earlier approval, and one that approves a night changes no other.
+- A night's new approval bears the time of that change, so an older one can't be copied to it. A change that approves one night changes no other.
 
 The compiler checks that only state.stet can build an approval, that only Approve asks it for one, and that the server never calls `Seen.of` to make up the plan that was seen. slow/blind_approvals.py adds five exports that try to get around those, and checks that each is refused. That the page sends back the plan that it showed is only tested.
 

@@ -29,6 +29,8 @@ pub fn unwalked(patrols: Patrols, night: Span) -> List<Stretch> {
   var runs = List<Stretch>()
   for marker in first..last {
     invariant are_apart_within(runs, first, marker)
+
+    // Below this marker, the runs have just the sand that nobody walks.
     invariant every lower in first..marker {
       (any run in runs { run.from <= lower < run.to }) == not patrols.cross(lower, night)
     }
