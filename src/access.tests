@@ -17,7 +17,7 @@ import ./reset
 // a role do more than it should. The plans are meant to be read by the whole project.
 test "each route keeps users apart" with scenarios {
   set_time_limit(5m)
-  access_test.run(play, set_up_users, [
+  access_test.run(play_on_beach, set_up_users, [
     :shared("/_calls/account/join"),
     :shared("/_calls/reset/*"),
     :shared("/_calls/calendar/*"),
@@ -89,6 +89,14 @@ fn probe(outsider: TestClient) -> List<Int> {
   replies.map(reply => reply.status())
 }
 
+// The two leaders share a beach, which can be described for the first time only once.
+fn play_on_beach(scene: fn()) {
+  play(() => {
+    _ = as_coordinator().send(Server.survey.describe(Edit.of(none, short_beach)))
+    scene()
+  })
+}
+
 // This is called for each of two leaders, on one server.
 fn set_up_users(name: Str) -> Customer {
   ((leader, _), signed_out, coordinator) = (invited(name), joined("old-{name}"), as_coordinator())
@@ -122,8 +130,7 @@ fn set_up_users(name: Str) -> Customer {
 // Shows the test a call that works for each export.
 fn plan_some_nights(coordinator: TestClient, leader: TestClient, name: Str, day: Int) {
   (date, terms, walk) = (march(day), short_night(), Walk { ..north_walk(), team: name })
-  beach = coordinator.send(Server.survey.current())
-  _ = coordinator.send(Server.survey.describe(Edit.of(beach, short_beach)))
+  _ = coordinator.send(Server.survey.describe(Edit.of(short_beach, short_beach)))
   _ = coordinator.send(Server.nights.open(date, 4, terms))
   _ = coordinator.send(Server.nights.set_terms(date, Edit.of(terms, terms)))
   coordinator.send(Server.nights.cancel(march(day + 3)))
