@@ -1,5 +1,6 @@
 // The beach: a straight line of numbered, evenly spaced markers.
 import json { Json }
+import ./names
 
 // A form shows the message that follows each `where`.
 pub type Marker = Int where 0 <= it <= 9_999, "Enter a marker from 0 to 9999."
@@ -28,6 +29,10 @@ pub Beach is Json
 
 pub fn Beach.has(self, marker: Int) -> Bool { @first_marker <= marker <= @last_marker }
 pub fn Beach.marker_count(self) -> Int { @last_marker - @first_marker + 1 }
+
+pub fn Beach.has_visible_names(self) -> Bool {
+  names.is_visible(@name) and @landmarks.all(landmark => names.is_visible(landmark.name))
+}
 
 pub fn Beach.landmark_at(self, marker: Int) -> Text? {
   @landmarks.first_where(landmark => landmark.marker == marker)?.name

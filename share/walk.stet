@@ -1,7 +1,6 @@
 // A team's walk, and the time at which it reaches each marker.
 import json { Json }
 import time { TimeOfDay }
-import unicode
 import ./beach { Beach, Marker, Name, Spacing }
 import ./clock { Span }
 
@@ -18,15 +17,6 @@ pub Stop is Json
 pub data Walk { team: Name, start: TimeOfDay, start_marker: Marker, pace: Pace, stops: List<Stop> }
 
 pub Walk is Json
-
-// A `Name` isn't blank, but it may still have only spaces and invisible characters.
-pub fn Walk.has_visible_team(self) -> Bool {
-  for letter in @team.chars {
-    if not letter.is_space() and not unicode.is_default_ignorable(letter) { return true }
-  }
-
-  false
-}
 
 pub fn Walk.stays_on(self, beach: Beach) -> Bool {
   beach.has(@start_marker) and @stops.all(stop => beach.has(stop.marker))

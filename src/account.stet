@@ -3,6 +3,7 @@ import calls { Edit }
 import server/backend { Password, Session, Tx, User }
 import ./access
 import ./account_mail
+import ./naming
 import ../share/roles { Role }
 import ./state { database, State }
 
@@ -24,7 +25,9 @@ export query me(user: User, db: State) -> Me {
 }
 
 export mutation rename(edit db: State, edit tx: Tx, change: Edit<UserName>) -> UserName {
-  name = change.over(name_of(db, tx.user_id))
+  saved = name_of(db, tx.user_id)
+  name = change.over(saved)
+  if name != saved { naming.check_person(name) }
   db.names.put(tx.user_id, name)
   name
 }
@@ -42,6 +45,7 @@ export mutation join(
 ) by anyone {
   safe to repeat
 
+  naming.check_person(name, field: "name")
   account_mail.check_can_send()
   backend.sign_up_with_code(edit session, email, password, code, database, (draft, user) => {
     draft.state.names.insert(user.id, name)

@@ -12,6 +12,7 @@ import ./access
 import ./account
 import ./account { UserName }
 import ./account_mail
+import ./naming
 import ../share/roles
 import ../share/roles { Role }
 import ./state { database, State }
@@ -57,6 +58,7 @@ export query list(staff: Staff) -> List<Person> {
 // Checking the mail settings needs a port, which a transaction can't use. So this returns `After`,
 // and Invitation's `save` is the transaction.
 export mutation invite(_: Staff, name: UserName, email: Text, role: Role) -> After<Invitation, ()> {
+  naming.check_person(name, field: "name")
   account_mail.check_can_send()
   After(Invitation { name, email, role })
 }

@@ -6,6 +6,7 @@ import server/private_rows { Private }
 import server/saved_state
 import server/store
 import ../share/beach { Beach }
+import ../share/names { is_visible }
 import ../share/roles { Role }
 import ../share/terms { Terms }
 import ../share/walk { Walk }
@@ -180,10 +181,16 @@ pub State is saved_state.Stored {
     // An earlier release may have saved an invisible name too.
     teams_are_visible = walks.all_changes(before.walks, (_, _, now) => {
       stored = now else return true
-      stored.read(private_rows.read_as(stored.owner))?.has_visible_team() == true
+      stored.read(private_rows.read_as(stored.owner)) is some(walk) and is_visible(walk.team)
     })
 
     tx.guard_rule("a team's name can be seen", teams_are_visible)
+
+    people_are_visible = names.all_new_values(before.names, name => name, name => is_visible(name))
+    tx.guard_rule("a person's name can be seen", people_are_visible)
+
+    places_are_visible = beach == before.beach or beach?.has_visible_names() != false
+    tx.guard_rule("the beach's names can be seen", places_are_visible)
 
     history_is_honest = events.all_changes(before.events, (_, was, now) => {
       now is none or (was is none and now?.owner == tx.user_id)

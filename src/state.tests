@@ -1,5 +1,6 @@
 // These tests break each rule on purpose. The mutations never do, so nothing else would notice if a
 // rule were weakened or removed.
+import ../share/beach { Landmark }
 import ../share/clock { at, march }
 import ../share/walk { walk_of }
 import ./nights { check_walks_still_fit, short_night }
@@ -159,6 +160,16 @@ test "a team's name" {
     named = Private("ana", Walk { ..north_walk(), team })
     expect broken_rule("ana", db => db.walks.put((march(2), each("first", "second")), named))
       == expected
+  }
+}
+
+test "a person's name, and the beach's" {
+  expect broken_rule("ana", db => db.names.put("ana", "\u{ad}")) == "a person's name can be seen"
+  for beach in [
+    Beach { ..short_beach, name: "\u{ad}" },
+    Beach { ..short_beach, landmarks: [Landmark { id: 1, marker: 2, name: "\u{ad}" }] },
+  ] {
+    expect broken_rule("marta", db => { db.beach = beach }) == "the beach's names can be seen"
   }
 }
 

@@ -4,6 +4,7 @@ import time { Date }
 import server/backend { Staff, Tx, User }
 import ../share/beach { Beach, max_landmarks, max_markers }
 import ./access
+import ./naming
 import ./nights
 import ./state { Night, State }
 
@@ -15,6 +16,7 @@ export query current(user: User, db: State) -> Beach? {
 // allow(mass-assignment): a coordinator sets every field of the beach.
 export mutation describe(_: Staff, edit db: State, edit tx: Tx, change: Edit<Beach?>) -> Beach? {
   described = change.over(db.beach) else fail calls.invalid("Describe the beach first.")
+  if described != db.beach { check_names(described) }
   check_markers(described)
   check_landmarks(described)
   db.beach = described
@@ -40,6 +42,13 @@ fn move_night(edit db: State, edit tx: Tx, date: Date, described: Beach) {
   nights.check_walks_still_fit(db, tx, date, night, moved)
   db.note_change(edit tx, date, :changed_beach)
   db.nights.put(date, moved)
+}
+
+fn check_names(described: Beach) {
+  naming.check(described.name, field: "name")
+  for i, landmark in described.landmarks {
+    naming.check(landmark.name, field: "landmarks[{i}].name")
+  }
 }
 
 fn check_markers(described: Beach) {

@@ -9,6 +9,7 @@ import ../share/clock
 import ../share/roles { Role }
 import ../share/walk { Walk, max_stops }
 import ./access { OwnedWalk, Viewer }
+import ./naming
 import ./state { Deed, Night, State }
 
 const max_walks = 12
@@ -141,17 +142,10 @@ fn kind_of_change(saved: Walk, walk: Walk) -> Deed {
 }
 
 fn check_walk(db: State, tx: Tx, date: Date, night: Night, id: Str, walk: Walk) {
-  check_team_is_named(walk)
+  naming.check(walk.team, field: "team")
   check_route(walk, night.beach)
   check_times(walk, night)
   check_team_is_free(db, tx, date, id, walk.team)
-}
-
-// These are the words in which `Name` refuses a blank one.
-fn check_team_is_named(walk: Walk) {
-  if not walk.has_visible_team() {
-    fail calls.invalid("Enter a name of up to 30 characters.", field: "team")
-  }
 }
 
 fn check_times(walk: Walk, night: Night) {

@@ -2,6 +2,7 @@ import tasks
 import server/saved_state
 import server/scenarios { TestClient, anonymous, kill, start, wait }
 import ../share/clock { at, march }
+import ../share/names { is_visible }
 import ../share/terms { Terms }
 import ../share/walk { walk_of }
 import ./account { joined }
@@ -389,7 +390,7 @@ test "a name can be seen just when comparing names leaves something of it" {
   (from, to) = each((0, 0x3200), (0xfe00, 0x10000), (0x1bc00, 0x1d200), (0xe0000, 0xe1100))
   for code in from..to {
     team = Name.of("\u{ad} {Char(code)}") else never
-    expect (Walk { ..sur(), team }).has_visible_team() == (team_key(team) != "")
+    expect is_visible(team) == (team_key(team) != "")
   }
 }
 
