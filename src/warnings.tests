@@ -178,6 +178,21 @@ test "a new walk doesn't overlap itself while a weak signal keeps the editor up"
   })
 }
 
+// ## On the week's cards
+
+test "a week's card says how many warnings its night has, if any" {
+  play(() => {
+    (coordinator, ana) = (open_evenings(), known_as("Ana", "ana"))
+    plan_on(ana, norte(), [1, 2, 3])
+    plan_on(ana, sur(), [1])
+    plan_on(coordinator, sur(), [2])
+    plan_on(coordinator, sur(to: 5), [3])
+    tab = invited("vera", :volunteer).0.open_tab("/")
+    expect tab.texts(css(".night .row"))
+      == ["Needs approval 2 warnings", "Needs approval 1 warning", "Needs approval"]
+  })
+}
+
 // ## Against a model that follows each team a marker at a time
 
 type Sketch { start: u8, start_marker: u8, stops: [(u8, u8); 3] }

@@ -11,6 +11,7 @@ import ./approval { StatusBadge }
 import ./layout { Shell }
 import ./plot { Plot }
 import ./terms_forms { OpenNightsDialog }
+import ./warnings
 
 data Run { first: Date, count: Int }
 
@@ -113,6 +114,7 @@ view WeekLinks(week: Week) {
 view NightCard(plan: Plan, name: Str) {
   live picture = plot.picture_of(plan)
   live measured = @picture.measure()
+  live warning_count = warnings.about(@picture).size
 
   <a class="night" href="/nights/{plan.date}">
     <div class="thumbnail" class.unplanned={plan.walks.is_empty()}>
@@ -134,6 +136,9 @@ view NightCard(plan: Plan, name: Str) {
       </p>
       <div class="row">
         <StatusBadge plan={plan}/>
+        if @warning_count > 0 {
+          <span class="badge danger">{@warning_count.with_noun("warning", "warnings")}</span>
+        }
         for planned in plan.walks if planned.is_mine {
           <span class="badge primary">
             "You: {clock.label(clock.minute_of(planned.walk.start))}"
