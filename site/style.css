@@ -53,6 +53,16 @@
   .figures dt + dd { grid-area: 1 / 2 / span 2; font-size: 1.35rem }
 }
 
+/* On a phone, the table's five columns share the screen's width, and their words wrap. */
+@media screen and (max-width: 48rem) {
+  .marker-table table { min-width: 0; font-size: .75rem }
+  .marker-table :is(col, th, td) { width: auto !important; min-width: 0 !important; padding-inline: .25rem; white-space: normal }
+  .marker-table td:nth-child(2) { overflow-wrap: anywhere }
+  .marker-table th, .marker-table th * { font-size: .7rem; white-space: normal }
+  .marker-table th { vertical-align: top }
+  .marker-table th button { flex-direction: column; align-items: end; text-align: end; gap: 0; height: auto; margin: 0; padding: 0 }
+}
+
 @media print {
   .no-print { display: none }
   :root { --sky: #fff; --sky-text: #222; --sky-grid: #0002; --unvisited: #fbdcdc; --overdue: #ee9c9c }

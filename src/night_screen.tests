@@ -9,7 +9,7 @@
 import calls { Edit }
 import test_tabs { BrowserTab, css }
 import server/scenarios { becomes_true, wait }
-import ../share/beach { Beach, Landmark }
+import ../share/beach { Beach, Landmark, Name }
 import ../share/clock { march }
 import ../share/coverage
 import ../share/patrols { Patrols }
@@ -200,5 +200,22 @@ test "the arrow keys reach every gap at every marker, in order, and stop at the 
       expect readouts(tab, "left") == forward.reversed()
       tab.press("up")
     }
+  })
+}
+
+test "the table's columns fit on a phone's screen" {
+  play(() => {
+    (coordinator, _, _) =
+      (open_season(), leading("ana", north_walk()), leading("beto", south_walk()))
+    name: Name = each("Boca del río", "Wwwwwwwwwwwwwwwwwwwwwwwwwwwwww")
+    named = Beach { ..short_beach, landmarks: [Landmark { id: 1, marker: 2, name }] }
+    _ = coordinator.send(Server.survey.describe(Edit.of(short_beach, named)))
+
+    (tab, width) = (coordinator.open_tab(first_night), each(320, 390))
+    tab.resize(width, 800)
+    cells = tab.bounding_boxes(css("th, td"))
+    expect cells.size == 6 * 5
+    expect cells.all(cell => cell.x >= 0.0 and cell.x + cell.width <= F64(width))
+    expect not tab.overflows_horizontally(css("table"))
   })
 }

@@ -32,7 +32,7 @@ pub view MarkerTable(picture: Picture) {
     on.query: @query = value,
   )
 
-  <data_table.Table table={@table} label="Gaps at each marker" cards={false}>
+  <data_table.Table table={@table} label="Gaps at each marker" cards={false} class="marker-table">
     view cell(row, field) {
       match field {
         "marker" => "{row.marker}"
