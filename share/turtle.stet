@@ -1,0 +1,56 @@
+// A turtle that a team stays with, and what that does to the rest of its walk.
+import json { Json }
+import ./beach { Marker, Spacing }
+import ./clock { Span }
+import ./walk { Leg, Stop, Walk }
+
+pub type Stay = Int where 1 <= it <= 240, "Enter a stay from 1 to 240 minutes."
+
+// The team arrived at `marker` at `minute`, counting earlier turtles, and stayed for `minutes`.
+// `pass` is that pass's number, which tells apart two that begin in the same minute.
+pub data Turtle { marker: Marker, pass: Int, minute: Int, minutes: Stay }
+
+pub Turtle is Json
+
+pub fn Turtle.span(self) -> Span { Span { from: @minute, to: @minute + @minutes } }
+
+// An unbroken stay at a marker, which is an instant unless the team rests there. A marker's passes
+// are numbered from 1, and `stop` is the position of the stop that the team was heading for.
+pub data Pass { key number: Int, stop: Size, span: Span }
+
+pub fn passes_at(marker: Marker, walk: Walk, spacing: Spacing) -> List<Pass> {
+  var passes = List<Pass>()
+  for stop, leg in walk.legs(spacing) {
+    span = leg.visit(marker) else continue
+    if stop > 0 and leg.from == marker {
+      passes[passes.size - 1].span.to = span.to
+    } else {
+      passes.push(Pass { number: passes.size + 1, stop, span })
+    }
+  }
+
+  passes
+}
+
+// The walk as it goes with these turtles, which are in the order that they were met. Each becomes
+// a stop, so whatever measures a walk counts them. It's none if the team would miss one.
+pub fn held_up(take walk: Walk, turtles: [Turtle], spacing: Spacing) -> Walk? {
+  latest = turtles.last() else return walk
+  meeting(latest, try held_up(walk, turtles[..turtles.size - 1], spacing), spacing)
+}
+
+// It's none if the team doesn't arrive at her marker at her time.
+fn meeting(turtle: Turtle, take walk: Walk, spacing: Spacing) -> Walk? {
+  pass = try passes_at(turtle.marker, walk, spacing)
+    .filter(pass => pass.span.from == turtle.minute)
+    .min_by(pass => (pass.number - turtle.pass).abs())
+  walk.stops.insert(pass.stop, Stop { id: 0, marker: turtle.marker, rest: turtle.minutes })
+  walk
+}
+
+// The first turtle whose marker the team wouldn't arrive at, at her time.
+pub fn first_missed(walk: Walk, turtles: [Turtle], spacing: Spacing) -> Turtle? {
+  var held = walk
+  for turtle in turtles { held = meeting(turtle, held, spacing) else return turtle }
+  none
+}
