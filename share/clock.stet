@@ -29,6 +29,11 @@ pub fn moment(night: Date, minute: Int) -> Moment {
   night.start_of_day() + behind_utc + 1m * (noon + minute)
 }
 
+// The whole minute of this night that `now` is in.
+pub fn minute_in(night: Date, now: Moment) -> Int {
+  (now - moment(night, 0)).ms().floor_div(60_000)
+}
+
 pub fn local_date(now: Moment) -> Date { time.date(now - behind_utc) }
 pub fn local_time(now: Moment) -> TimeOfDay { time.time_of_day(now - behind_utc) }
 

@@ -16,3 +16,11 @@ test "the small hours belong to the evening before, in Costa Rica's time" {
   evening = moment(march(1), minute_of(at("20:00")))
   expect local_date(evening) == march(1) and local_time(evening) == at("20:00")
 }
+
+test "a moment is in the minute that it began in, before noon too" {
+  for minute in [-1, 0, 491, 1_500] {
+    for seconds in [0s, 59s] {
+      expect minute_in(march(1), moment(march(1), minute) + seconds) == minute
+    }
+  }
+}

@@ -6,6 +6,9 @@ import ./walk { Leg, Stop, Walk }
 
 pub type Stay = Int where 1 <= it <= 240, "Enter a stay from 1 to 240 minutes."
 
+pub const max_turtles = 100  // for each night
+pub const max_minutes_ahead = 30
+
 // The team arrived at `marker` at `minute`, counting earlier turtles, and stayed for `minutes`.
 // `pass` is that pass's number, which tells apart two that begin in the same minute.
 pub data Turtle { marker: Marker, pass: Int, minute: Int, minutes: Stay }
@@ -53,4 +56,20 @@ pub fn first_missed(walk: Walk, turtles: [Turtle], spacing: Spacing) -> Turtle? 
   var held = walk
   for turtle in turtles { held = meeting(turtle, held, spacing) else return turtle }
   none
+}
+
+pub type PassProblem = not_begun | too_far_ahead | not_after_latest
+
+// Why a turtle can't be reported at the pass that begins at `minute`, if she can't. A team stays
+// at least a minute with each, so the passes that are later in the walk are those that begin later.
+pub fn problem_with(minute: Int, walk: Walk, earlier: [Turtle], now: Int) -> PassProblem? {
+  if now < clock.minute_of(walk.start) { return :not_begun }
+  if earlier.last() is some(latest) and minute <= latest.minute { return :not_after_latest }
+  if minute > now + max_minutes_ahead { return :too_far_ahead }
+  none
+}
+
+// The team arrives at each of its turtles at her time, and is still off the beach by noon.
+pub fn can_meet(walk: Walk, turtles: [Turtle], spacing: Spacing) -> Bool {
+  held_up(walk, turtles, spacing) is some(held) and held.hours(spacing).to <= clock.minutes_a_day
 }

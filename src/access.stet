@@ -6,8 +6,9 @@ import server/backend { Staff, Tx, User }
 import server/private_rows { Private }
 import ../share/beach { Beach }
 import ../share/roles { Role }
+import ../share/turtle { Turtle }
 import ../share/walk { Walk }
-import ./state { Event, Night, State }
+import ./state { Event, Night, Sightings, State }
 
 // Someone who has been let in. Only this module can make one, so a query can't skip the check.
 pub check Viewer { pub readonly id: Text, pub readonly rank: Int }
@@ -127,7 +128,7 @@ pub fn coming_walks(db: State, _viewer: Viewer, leader_id: Str, now: Moment) -> 
     .filter(key => not db.has_ended(key.0, now) and db.walks.get(key)?.owner == leader_id)
 }
 
-pub type WalkAction = change | remove
+pub type WalkAction = change | remove | report
 
 // The page's buttons come from this too, so it offers only what the server would allow.
 pub fn may(viewer: Viewer, action: WalkAction, leader_id: Str) -> Bool {
@@ -143,8 +144,20 @@ pub fn walk_to(action: WalkAction, db: State, tx: Tx, date: Date, id: Str) -> Wa
     fail calls.forbidden(match action {
       :change => "Only its own leader can change a walk."
       :remove => "Only its own leader or a coordinator can remove a walk."
+      :report => "Only a team's own leader can report or correct its turtles."
     })
   }
 
   unseal(caller, stored)
+}
+
+// ## Turtles
+
+// With the id of each one's walk, which may have been removed.
+pub fn sightings(db: State, viewer: Viewer, date: Date) -> List<(Text, Sightings)> {
+  db.sightings.all().under(date).to_list().map(((key, stored)) => (key.1, unseal(viewer, stored)))
+}
+
+pub fn turtles_of(db: State, viewer: Viewer, date: Date, id: Str) -> List<Turtle> {
+  unseal(viewer, db.sightings.get((date, id)) else return []).turtles
 }

@@ -2,7 +2,9 @@ import calls { Edit, Seen }
 import server/access_test { Customer }
 import server/scenarios { TestClient, anonymous }
 import server/two_worlds
-import ../share/clock { march }
+import ../share/clock { at, march }
+import ../share/terms { Terms }
+import ../share/turtle { turtle_at }
 import ../share/walk { Walk }
 import ./account { as_coordinator, joined }
 import ./approvals { approve_day }
@@ -12,6 +14,7 @@ import ./people { invited }
 import ./survey { short_beach }
 import ./walks { north_walk }
 import ./reset
+import ./turtles
 
 // This finds each export by itself, and fails if one lets a leader change another's walk, or lets
 // a role do more than it should. The plans are meant to be read by the whole project.
@@ -85,6 +88,7 @@ fn probe(outsider: TestClient) -> List<Int> {
     outsider.post_call(Server.walks.change(date, "any", Edit.of(walk, walk))),
     outsider.post_call(Server.walks.copy_to(date, "any", Seen.of(walk), [march(2)])),
     outsider.post_call(Server.walks.remove(date, "any", Seen.of(walk))),
+    outsider.post_call(Server.turtles.report(date, "any", turtle_at(2, "23:10", 5))),
   ]
   replies.map(reply => reply.status())
 }
@@ -107,6 +111,7 @@ fn set_up_users(name: Str) -> Customer {
   // The test fills a night with walks as it tries things, so each leader starts on their own.
   day = if name == access_test.names[0] { 10 } else { 20 }
   plan_some_nights(coordinator, leader, name, day)
+  meet_some_turtles(coordinator, leader, name)
   _ = leaver.send(Server.walks.add(march(day), Walk { ..north_walk(), team: "left-{name}" }))
   _ = coordinator.send(Server.people.count_coming_walks(leaver_id))
   Customer {
@@ -121,7 +126,7 @@ fn set_up_users(name: Str) -> Customer {
     refused: [
       (signed_out, "/_calls/account/me"),
       (newcomer, not_for_newcomers),
-      (volunteer, "/_calls/walks/* except /_calls/walks/nights_without"),
+      (volunteer, "/_calls/turtles/* /_calls/walks/* except /_calls/walks/nights_without"),
     ],
     leavers: [(leaver, coordinator.new_call(Server.people.set_disabled(leaver_id, true)))],
   }
@@ -142,6 +147,14 @@ fn plan_some_nights(coordinator: TestClient, leader: TestClient, name: Str, day:
   leader.send(Server.walks.copy_to(date, id, Seen.of(walk), [march(day + 1), march(day + 2)]))
   approve_day(coordinator, day)
   coordinator.send(Server.approvals.withdraw(Seen.of(plan_for(coordinator, day))))
+}
+
+// A scene starts at 03:00, when the night before March 1 can still be under way.
+fn meet_some_turtles(coordinator: TestClient, leader: TestClient, name: Str) {
+  date = march(1).plus_days(-1) else never
+  _ = coordinator.send(Server.nights.open(date, 1, Terms { ..short_night(), ends: at("11:00") }))
+  id = leader.send(Server.walks.add(date, Walk { ..north_walk(), team: name }))
+  leader.send(Server.turtles.report(date, id, turtle_at(2, "23:10", 5)))
 }
 
 // What a role may use comes after `except`, so that a route that's added later is refused too.

@@ -4,7 +4,7 @@ import calls { Edit }
 import server/scenarios { TestClient }
 import ../share/beach { Beach }
 import ../share/clock { at, march }
-import ../share/terms { Terms }
+import ../share/terms { Limit, Terms }
 import ../share/walk { Walk, walk_of }
 import ./account { as_coordinator }
 import ./people { invited }
@@ -13,10 +13,10 @@ import ./nights
 import ./walks
 
 // Returns the coordinator.
-pub fn open_evenings() -> TestClient {
+pub fn open_evenings(limit: Limit = 90) -> TestClient {
   coordinator = as_coordinator()
   beach = Beach { name: "Playa Baula", first_marker: 0, last_marker: 10, spacing: 100 }
-  terms = Terms { starts: at("20:00"), ends: at("22:00"), limit: 90 }
+  terms = Terms { starts: at("20:00"), ends: at("22:00"), limit }
   _ = coordinator.send(Server.survey.describe(Edit.of(none, beach)))
   _ = coordinator.send(Server.nights.open(march(1), 3, terms))
   coordinator

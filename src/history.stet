@@ -2,6 +2,7 @@
 import time { Date }
 import server/backend { User }
 import ../share/clock
+import ../share/turtle { Turtle }
 import ./access
 import ./account
 import ./state { Deed, State, max_events }
@@ -31,5 +32,9 @@ fn describe(deed: Deed) -> Text {
     :changed_beach => "changed the beach"
     :approved => "approved the night"
     :withdrew => "withdrew the approval"
+    :reported_turtle(team, turtle) =>
+      "reported a turtle for {team} {place_of(turtle)}, for {turtle.minutes} min"
   }
 }
+
+fn place_of(turtle: Turtle) -> Text { "at marker {turtle.marker} at {clock.label(turtle.minute)}" }

@@ -6,10 +6,12 @@ import server/backend { Now, Staff, Tx, User }
 import ../share/beach { Beach }
 import ../share/clock
 import ../share/terms { Terms }
+import ../share/turtle { Turtle }
 import ../share/walk { Walk }
 import ./access { Viewer }
 import ./account
 import ./state { Night, State }
+import ./turtles { ListedTurtle }
 
 pub type NightCount = Int where 1 <= it <= 31, "Open from 1 to 31 nights at a time."
 
@@ -20,6 +22,7 @@ pub data PlannedWalk {
   leader_id: Text,
   leader: Text,
   walk: Walk,
+  turtles: List<Turtle> = [],
   is_mine: Bool,
   may_copy: Bool,
   may_change: Bool,
@@ -35,6 +38,7 @@ pub data Plan {
   beach: Beach,
   terms: Terms,
   walks: List<PlannedWalk>,
+  turtles: List<ListedTurtle> = [],  // with those whose walks have been removed
   approval: Approved?,
   has_ended: Bool,
 }
@@ -77,6 +81,7 @@ pub fn plan_of(db: State, viewer: Viewer, date: Date, now: Moment) -> Plan? {
     leader_id: owned.leader_id,
     leader: account.name_of(db, owned.leader_id),
     walk: owned.walk,
+    turtles: access.turtles_of(db, viewer, date, owned.id),
     is_mine: owned.leader_id == viewer.id,
     may_copy: access.may(viewer, :change, owned.leader_id),
     may_change: not has_ended and access.may(viewer, :change, owned.leader_id),
@@ -89,7 +94,15 @@ pub fn plan_of(db: State, viewer: Viewer, date: Date, now: Moment) -> Plan? {
     at: given.at,
   })
 
-  Plan { date, beach: night.beach, terms: night.terms, walks, approval, has_ended }
+  Plan {
+    date,
+    beach: night.beach,
+    terms: night.terms,
+    walks,
+    turtles: turtles.listed(db, viewer, date),
+    approval,
+    has_ended,
+  }
 }
 
 export query plan(user: User, db: State, now: Now, date: Date) -> Plan {

@@ -8,6 +8,7 @@ import error
 import time { Date }
 import server/backend { Now, Tx, User }
 import ../share/beach { Name }
+import ../share/turtle { Turtle }
 import ../share/walk { Walk }
 import ./account
 import ./calendar
@@ -15,6 +16,7 @@ import ./history
 import ./nights
 import ./state { State, UserName }
 import ./survey
+import ./turtles
 import ./walks
 
 // Every account has this rank until it's given another. It isn't taken from roles.stet, or a
@@ -60,6 +62,7 @@ pub type Mutation =
   | change(date: Date, id: Text, edited: Edit<Walk>)
   | remove(date: Date, id: Text, seen: Seen<Walk>)
   | copy_to(date: Date, id: Text, seen: Seen<Walk>, targets: List<Date>)
+  | report(date: Date, id: Text, turtle: Turtle)
 
 fn attempt(edit db: State, edit tx: Tx, mutation: Mutation) {
   match mutation {
@@ -67,6 +70,7 @@ fn attempt(edit db: State, edit tx: Tx, mutation: Mutation) {
     :change(date, id, edited) => _ = walks.change(edit db, edit tx, date, id, edited)
     :remove(date, id, seen) => walks.remove(edit db, edit tx, date, id, seen)
     :copy_to(date, id, seen, targets) => walks.copy_to(edit db, edit tx, date, id, seen, targets)
+    :report(date, id, turtle) => turtles.report(edit db, edit tx, date, id, turtle)
   }
 }
 

@@ -11,6 +11,7 @@ import ./people
 import ./reset
 import ./state { database }
 import ./survey
+import ./turtles
 import ./walks
 
 pub fn config() -> http.Config {
@@ -29,6 +30,7 @@ pub fn add(edit router: backend.Router) {
   people.add_routes(edit router)
   reset.add_routes(edit router)
   survey.add_routes(edit router)
+  turtles.add_routes(edit router)
   walks.add_routes(edit router)
   backend.add_sign_out(edit router, database)
   router.background(() => account_mail.send_codes(database))

@@ -5,10 +5,11 @@ import server/members
 import server/private_rows { Private }
 import server/saved_state
 import server/store
-import ../share/beach { Beach }
+import ../share/beach { Beach, Name }
 import ../share/names { is_visible }
 import ../share/roles { Role }
 import ../share/terms { Terms }
+import ../share/turtle { Turtle, can_meet, max_turtles }
 import ../share/walk { Walk }
 
 // A form shows the message that follows each `where`.
@@ -27,6 +28,10 @@ pub fn Approval.given_in(tx: saved_state.Tx) -> Approval {
 // Each night has its own copy of the beach, so that moving the markers doesn't rewrite the past.
 pub data Night { beach: Beach, terms: Terms, approval: Approval? = none }
 
+// One walk's turtles, in the order that they were met. They outlast the walk, so they have its
+// name.
+pub data Sightings { team: Name, turtles: List<Turtle> }
+
 pub type Deed =
   | added(team: Text)
   | changed(team: Text)
@@ -36,8 +41,9 @@ pub type Deed =
   | changed_beach
   | approved
   | withdrew
+  | reported_turtle(team: Text, turtle: Turtle)
 
-// `was_approved` is about the night as it was just before.
+// `was_approved` is set if the deed ended an approval, which news of a turtle never does.
 pub data Event { at: Moment, deed: Deed, was_approved: Bool }
 
 pub const max_events = 100  // for each night
@@ -50,6 +56,9 @@ pub type State {
 
   // By night and id. A walk's owner is its leader.
   pub walks: store.Table<(Date, Text), Private<Walk>> = store.Table(),
+
+  // Under the same key as their walk, and with the same owner.
+  pub sightings: store.Table<(Date, Text), Private<Sightings>> = store.Table(),
 
   // By night and id. An event's owner is whoever caused it.
   pub events: store.Table<(Date, Text), Private<Event>> = store.Table(),
@@ -77,7 +86,7 @@ pub State is saved_state.Stored {
   // This runs after every change, whichever mutation, job or sign-up made it. If a rule is broken,
   // nothing is saved.
   fn rules(before: State, after: State, edit tx: saved_state.Tx) {
-    State { names, beach, nights, walks, events } = after
+    State { names, beach, nights, walks, sightings, events } = after
     is_coordinator = tx.role >= Role.coordinator.rank
 
     only_own_name = names.all_changes(before.names, (member_id, _, _) => member_id == tx.user_id)
@@ -178,6 +187,36 @@ pub State is saved_state.Stored {
     )
     proved require kept_times
 
+    places_are_kept = sightings.all_changes(before.sightings, (_, was, now) => {
+      keeps_places(turtles_in(was), turtles_in(now))
+    })
+
+    kept_places = tx.keeps_rule("a turtle keeps her marker and time", places_are_kept)
+    proved require kept_places
+
+    // So no change to a plan can take a turtle with it, either.
+    same_turtles = sightings.all_changes(before.sightings, (_, was, now) => {
+      turtles_in(was) == turtles_in(now)
+    })
+
+    kept_as_news =
+      tx.keeps_rule("a turtle changes no walk or approval", same_turtles or is_plan_untouched)
+    proved require kept_as_news
+
+    only_own_turtles = sightings.all_changes(before.sightings, (key, was, now) => {
+      is_theirs = before.walks.get(key)?.owner == tx.user_id and tx.role >= Role.leader.rank
+      is_theirs or (is_coordinator and turtles_in(now).size < turtles_in(was).size)
+    })
+
+    kept_own_turtles = tx.keeps_rule("leaders report only their own turtles", only_own_turtles)
+    proved require kept_own_turtles
+
+    past_turtles_are_fixed =
+      sightings.all_changes(before.sightings, (key, _, _) => not before.has_ended(key.0, tx.now))
+    kept_past_turtles =
+      tx.keeps_rule("an ended night's turtles never change", past_turtles_are_fixed)
+    proved require kept_past_turtles
+
     // An earlier release may have saved an invisible name too.
     teams_are_visible = walks.all_changes(before.walks, (_, _, now) => {
       stored = now else return true
@@ -207,7 +246,7 @@ pub State is saved_state.Stored {
   }
 
   fn invariants(before: State, after: State, edit checks: saved_state.Checks) {
-    State { nights, walks, .. } = after
+    State { nights, walks, sightings, .. } = after
 
     // This can be broken by saving a walk, or by changing or canceling its night.
     saved_walks_fit = walks.all_changes(before.walks, (key, _, now) => {
@@ -223,7 +262,51 @@ pub State is saved_state.Stored {
     })
 
     checks.guard_rule("a walk stays on its night's beach", saved_walks_fit and kept_walks_fit)
+
+    turtles_fit = sightings.all_changes(before.sightings, (key, _, _) => after.turtles_fit(key))
+      and walks.all_changes(before.walks, (key, _, _) => after.turtles_fit(key))
+      and nights.all_changes(before.nights, (date, _, _) => {
+        sightings.all().under(date).keys().all(key => after.turtles_fit(key))
+      })
+
+    checks.guard_rule("a turtle fits her night's beach, and her team's walk", turtles_fit)
+
+    turtles_are_few = sightings.all_changes(before.sightings, (key, _, _) => {
+      sightings.all().under(key.0).values().sum(row => turtles_in(row).size) <= max_turtles
+    })
+
+    checks.guard_rule("a night has no more turtles than it takes", turtles_are_few)
   }
+}
+
+fn turtles_in(row: Private<Sightings>?) -> List<Turtle> {
+  stored = row else return []
+  stored.read(private_rows.read_as(stored.owner))?.turtles else []
+}
+
+// Either one turtle has been withdrawn and the rest are untouched, or none has moved.
+fn keeps_places(was: [Turtle], now: [Turtle]) -> Bool {
+  if now.size < was.size {
+    return now.size == was.size - 1 and any gone in 0..was.size {
+      every i in 0..now.size {
+        now[i] == was[if i < gone { i } else { i + 1 }]
+      }
+    }
+  }
+
+  every i in 0..was.size { now[i] == (Turtle { ..was[i], minutes: now[i].minutes }) }
+}
+
+fn State.turtles_fit(self, key: (Date, Text)) -> Bool {
+  turtles = turtles_in(@sightings.get(key) else return true)
+  night = @nights.get(key.0) else return false
+  if turtles.is_empty() or turtles.any(turtle => not night.beach.has(turtle.marker)) {
+    return false
+  }
+
+  stored = @walks.get(key) else return true
+  stored.read(private_rows.read_as(stored.owner)) is some(walk)
+    and can_meet(walk, turtles, night.beach.spacing)
 }
 
 fn have_same_settings(a: Night?, b: Night?) -> Bool {
@@ -271,12 +354,22 @@ pub fn State.has_ended(self, date: Date, now: Moment) -> Bool {
 // Adds this to the night's history, and removes any approval that the night had.
 pub fn State.note_change(edit self, edit tx: saved_state.Tx, date: Date, take deed: Deed) {
   event = Event { at: tx.now, deed, was_approved: @nights.get(date)?.approval is not none }
-  @events.insert((date, tx.new_id()), Private(tx.user_id, event))
-  forget_oldest(edit @events, date)
+  record(edit @events, edit tx, date, event)
   _ = @nights.update(date, night => { night.approval = none })
 }
 
-fn forget_oldest(edit events: store.Table<(Date, Text), Private<Event>>, date: Date) {
+// Adds this to the night's history, and leaves its approval.
+pub fn State.note_news(edit self, edit tx: saved_state.Tx, date: Date, take deed: Deed) {
+  record(edit @events, edit tx, date, Event { at: tx.now, deed, was_approved: false })
+}
+
+fn record(
+  edit events: store.Table<(Date, Text), Private<Event>>,
+  edit tx: saved_state.Tx,
+  date: Date,
+  take event: Event,
+) {
+  events.insert((date, tx.new_id()), Private(tx.user_id, event))
   excess = max(events.count_under(date) - max_events, 0)
   for oldest in events.all().under(date).limit(excess).keys() { events.remove(oldest) }
 }

@@ -2,6 +2,7 @@
 // rule were weakened or removed.
 import ../share/beach { Landmark }
 import ../share/clock { at, march }
+import ../share/turtle { turtle_at }
 import ../share/walk { walk_of }
 import ./nights { check_walks_still_fit, short_night }
 import ./survey { short_beach }
@@ -35,6 +36,11 @@ fn sample_state() -> State {
     walk = Walk { ..north_walk(), start: at(start) }
     sample.walks.insert((march(day), "first"), Private("ana", walk))
   }
+
+  // On March 8, Ana's team has met two turtles, and so has one whose walk was removed.
+  sample.nights.insert(march(8), approved_by("marta"))
+  sample.walks.insert((march(8), "first"), Private("ana", north_walk()))
+  for id in ["first", "removed"] { put_turtles(edit sample, 8, id, two_turtles()) }
 
   put_events(edit sample, 2, 1, "ana")
   sample
@@ -220,4 +226,96 @@ test "who writes history" {
   rule = "history is written once, in its author's name"
   expect broken_rule(each("beto", "marta"), db => put_events(edit db, 3, 1, "ana")) == rule
   expect broken_rule("beto", db => put_events(edit db, 2, 1, "beto")) == rule
+}
+
+// ## Turtles
+
+fn two_turtles() -> List<Turtle> { [turtle_at(2, "23:10", 5), turtle_at(3, "23:25", 5)] }
+
+fn put_turtles(edit db: State, day: Int, id: Str, take turtles: List<Turtle>) {
+  db.sightings.put((march(day), id), Private("ana", Sightings { team: "North", turtles }))
+}
+
+test "a turtle's marker and time" {
+  [first, second] = two_turtles() else never
+  for turtles in [
+    List.filled(1, first),
+    [first, Turtle { ..second, minutes: 9 }],
+    [first, second, turtle_at(4, "23:40", 5)],
+  ] {
+    expect broken_rule("ana", db => put_turtles(edit db, 8, "first", turtles)) is none
+  }
+
+  rule = "a turtle keeps her marker and time"
+  expect broken_rule("marta", db => db.sightings.remove((march(8), "removed"))) == rule
+  for moved in [Turtle { ..second, marker: 4 }, Turtle { ..second, minute: 700 }] {
+    expect broken_rule("ana", db => put_turtles(edit db, 8, "first", [first, moved])) == rule
+    expect broken_rule("marta", db => put_turtles(edit db, 8, "removed", [moved])) == rule
+  }
+}
+
+test "a turtle along with a change of plan" {
+  removes_walk = each(true, false)
+  expect broken_rule("ana", db => {
+    put_turtles(edit db, 8, "first", [two_turtles()[0]])
+    db.nights.put(march(8), plain_night())
+    if removes_walk { db.walks.remove((march(8), "first")) }
+  }) == "a turtle changes no walk or approval"
+}
+
+test "whose turtle it is" {
+  rule = "leaders report only their own turtles"
+  [first, second] = two_turtles() else never
+  for other in ["beto", "marta", "vera"] {
+    expect broken_rule(other, db => put_turtles(edit db, 2, "first", [first])) == rule
+    expect broken_rule(other, db => put_turtles(edit db, 5, "from when she led", [first])) == rule
+    expect broken_rule(other, db => put_turtles(edit db, 8, "first", [
+      first,
+      Turtle { ..second, minutes: 9 },
+    ])) == rule
+  }
+
+  expect broken_rule("beto", db => put_turtles(edit db, 8, "first", [first])) == rule
+  expect broken_rule("ana", db => put_turtles(edit db, 8, "removed", [first])) == rule
+  expect broken_rule("marta", db => put_turtles(edit db, 8, each("first", "removed"), [first]))
+    is none
+}
+
+test "an ended night's turtles" {
+  expect broken_rule("ana", db => put_turtles(edit db, 1, "first", two_turtles()))
+    == "an ended night's turtles never change"
+}
+
+test "turtles and their walk and beach" {
+  rule = "a turtle fits her night's beach, and her team's walk"
+  expect broken_rule("ana", db => put_turtles(edit db, 2, "first", [turtle_at(2, "23:11", 5)]))
+    == rule
+  for walk in [south_walk(), walk_of("Until noon", "23:00", 1, [(5, 600), (5, 140)])] {
+    expect broken_rule("ana", db => {
+      db.nights.put(march(8), plain_night())
+      db.walks.put((march(8), "first"), Private("ana", walk))
+    }) == rule
+  }
+
+  closer = Night { ..plain_night(), beach: Beach { ..short_beach, spacing: 400 } }
+  expect broken_rule("marta", db => db.nights.put(march(8), closer)) == rule
+
+  shorter = Night { ..plain_night(), beach: Beach { ..short_beach, first_marker: 3 } }
+  is_canceled = each(true, false)
+  expect broken_rule("marta", db => {
+    db.walks.remove((march(8), "first"))
+    if is_canceled { db.nights.remove(march(8)) } else { db.nights.put(march(8), shorter) }
+  }) == rule
+}
+
+test "how many turtles a night has" {
+  var before = sample_state()
+  put_turtles(edit before, 2, "removed", List.filled(99, two_turtles()[0]))
+  for (count, expected) in [(1, none), (2, some("a night has no more turtles than it takes"))] {
+    var after = copy before
+    var tx = saved_state.fake_tx("ana", clock.moment(march(2), 0), Role.leader.rank)
+    put_turtles(edit after, 2, "first", two_turtles()[..count])
+    saved_state.run_rules(before, after, edit tx)
+    expect tx.broken_rule.map(rule => Text(rule.text())) == expected
+  }
 }
