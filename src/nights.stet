@@ -169,6 +169,10 @@ export mutation cancel(_: Staff, edit db: State, edit tx: Tx, date: Date) {
     fail calls.invalid("Remove this night's walks before you cancel it.")
   }
 
+  if db.sightings.count_under(date) > 0 {
+    fail calls.invalid("A night with turtles can't be canceled.")
+  }
+
   db.nights.remove(date)
   for key in db.events.all().under(date).keys() { db.events.remove(key) }
 }

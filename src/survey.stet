@@ -7,6 +7,7 @@ import ./access
 import ./naming
 import ./nights
 import ./state { Night, State }
+import ./turtles
 
 // This is none until a coordinator has described the beach.
 export query current(user: User, db: State) -> Beach? {
@@ -39,6 +40,7 @@ fn move_night(edit db: State, edit tx: Tx, date: Date, described: Beach) {
   night = db.nights.get(date) else return
   if night.terms.have_ended(date, tx.now) or night.beach == described { return }
   moved = Night { ..night, beach: described, approval: none }
+  turtles.check_beach_keeps(db, tx, date, described)
   nights.check_walks_still_fit(db, tx, date, night, moved)
   db.note_change(edit tx, date, :changed_beach)
   db.nights.put(date, moved)

@@ -3,9 +3,9 @@ import calls
 import time { Date }
 import server/backend { Tx }
 import server/private_rows { Private }
-import ../share/beach { Name, Spacing }
+import ../share/beach { Beach, Name, Spacing }
 import ../share/turtle {
-  Turtle, can_meet, held_up, max_minutes_ahead, max_turtles, passes_at, problem_with,
+  Turtle, can_meet, first_missed, held_up, max_minutes_ahead, max_turtles, passes_at, problem_with,
 }
 import ../share/clock
 import ../share/walk { Walk }
@@ -62,4 +62,42 @@ fn check_slip(walk: Walk, turtles: [Turtle], spacing: Spacing) {
   if not can_meet(walk, turtles, spacing) {
     fail calls.invalid("That would keep {walk.team} on the beach past noon.")
   }
+}
+
+// ## Later changes to the plan
+
+// Refuses a beach that would move one of the night's turtles, or keep a team out past noon.
+pub fn check_beach_keeps(db: State, tx: Tx, date: Date, beach: Beach) {
+  caller = access.editor(tx)
+  for (_, met) in access.sightings(db, caller, date) {
+    astray = met.turtles.first_where(turtle => not beach.has(turtle.marker)) else continue
+    fail calls.invalid(
+      "The turtle that {met.team} met {time_of(astray, date)} would be off the beach."
+    )
+  }
+
+  for owned in access.walks(db, caller, date) {
+    check_walk_keeps(db, tx, date, owned.id, owned.walk, beach.spacing)
+  }
+}
+
+// The same for `walk`, in place of the one that has this id.
+pub fn check_walk_keeps(db: State, tx: Tx, date: Date, id: Str, walk: Walk, spacing: Spacing) {
+  turtles = access.turtles_of(db, access.editor(tx), date, id)
+  if turtles.is_empty() or can_meet(walk, turtles, spacing) { return }
+  fail calls.invalid(match first_missed(walk, turtles, spacing) {
+    some(missed) => "{walk.team} would no longer arrive at marker {missed.marker} {time_of(missed, date)}, where it met a turtle."
+    none => "With its turtles, {walk.team} would walk past noon on {clock.date_label(date)}."
+  })
+}
+
+fn time_of(turtle: Turtle, date: Date) -> Text {
+  "at {clock.label(turtle.minute)} on {clock.date_label(date)}"
+}
+
+// For a team that has been renamed.
+pub fn rename(edit db: State, tx: Tx, date: Date, id: Str, team: Name) {
+  turtles = access.turtles_of(db, access.editor(tx), date, id)
+  if turtles.is_empty() { return }
+  db.sightings.put((date, id), Private(tx.user_id, Sightings { team, turtles }))
 }

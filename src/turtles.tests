@@ -12,7 +12,9 @@ import ./history
 import ./main { play }
 import ./nights { plan_for }
 import ./people { invited }
+import ./survey
 import ./walks
+import ../share/terms { Terms }
 
 with scenarios
 
@@ -169,5 +171,130 @@ test "Approve is refused to a coordinator who last saw the night before a turtle
       and e.code == "changed_elsewhere"
     expect not is_approved(evening.ana, 1)
     approve_day(evening.coordinator, 1)
+  })
+}
+
+// ## Later changes to the plan
+
+fn Evening.change_to(self, walk: Walk) {
+  saved = copy plan_for(@ana, 1).walks[0].walk
+  _ = @ana.send(Server.walks.change(march(1), @id, Edit.of(saved, walk)))
+}
+
+fn Evening.resurvey(self, change: fn(edit Beach)) {
+  saved = copy plan_for(@coordinator, 1).beach
+  var beach = copy saved
+  change(edit beach)
+  _ = @coordinator.send(Server.survey.describe(Edit.of(saved, beach)))
+}
+
+fn turning_at(marker: Int) -> Walk {
+  walk_of("Norte", "20:00", 0, [(marker, 10), (0, 10), (10, 10), (0, 0)])
+}
+
+const misses_her =
+  "Norte would no longer arrive at marker 4 at 20:08 on March 1, where it met a turtle."
+
+const strands_her = "The turtle that Norte met at 20:08 on March 1 would be off the beach."
+
+test "a change that would move a turtle is refused, and any other removes the approval" {
+  play(() => {
+    evening = evening_at("20:10")
+    evening.report(first_turtle())
+    for wrong in [
+      Walk { ..long_norte(), start: at("20:05") },
+      Walk { ..long_norte(), start: at("23:00") },
+      Walk { ..long_norte(), pace: 2.0 },
+      turning_at(3),
+
+      // It's there at her time, but arrived earlier.
+      walk_of("Norte", "19:59", 0, [(4, 5), (10, 0)]),
+    ] {
+      expect evening.change_to(wrong) fails e and e.message == misses_her
+    }
+
+    expect evening.resurvey(beach => { beach.spacing = 200 }) fails e and e.message == misses_her
+    expect evening.resurvey(beach => { beach.last_marker = 3 }) fails e and e.message == strands_her
+    expect is_approved(evening.ana, 1)
+
+    if each(true, false) {
+      evening.change_to(turning_at(6))
+    } else {
+      evening.resurvey(beach => { beach.spacing = 101 })
+    }
+
+    expect not is_approved(evening.ana, 1) and turtles_on(evening.ana) == ["20:08 4 Norte 60"]
+  })
+}
+
+test "a walk has to suit the night both with its turtles and without" {
+  play(() => {
+    evening = evening_at("20:10", walk: all_night())
+    evening.report(first_turtle())
+    past_noon = "With its turtles, Norte would walk past noon on March 1."
+    expect evening.change_to(walk_of("Norte", "20:00", 0, [(10, 600), (0, 261)])) fails e
+      and e.message == past_noon
+    expect evening.resurvey(beach => { beach.spacing = 103 }) fails e and e.message == past_noon
+
+    // This walk ends at 20:20 as it's planned, and at 21:20 with her.
+    evening.change_to(walk_of("Norte", "20:00", 0, [(10, 0)]))
+    terms = plan_for(evening.ana, 1).terms
+    later = Edit.of(terms, Terms { ..terms, starts: at("20:30") })
+    expect evening.coordinator.send(Server.nights.set_terms(march(1), later)) fails e
+      and e.message.starts_with("Norte would miss the night's hours")
+  })
+}
+
+test "a copy of a walk has no turtles" {
+  play(() => {
+    evening = evening_at("20:10")
+    evening.report(first_turtle())
+    evening.ana.send(Server.walks.copy_to(march(1), evening.id, Seen.of(long_norte()), [march(2)]))
+    copied = plan_for(evening.ana, 2)
+    expect copied.turtles.is_empty() and copied.walks[0].turtles.is_empty()
+    expect copied.walks[0].walk.hours(100).label() == "20:00–21:50"
+  })
+}
+
+test "a turtle outlasts her walk, under its last name, and holds up the night's canceling" {
+  play(() => {
+    evening = evening_at("20:10")
+    evening.report(first_turtle())
+    renamed = Walk { ..long_norte(), team: "Baula" }
+    evening.change_to(renamed)
+    evening.coordinator.send(
+      each(
+        Server.walks.remove(march(1), evening.id, Seen.of(renamed)),
+        Server.people.set_disabled(evening.ana_id, true),
+        Server.people.set_role(evening.ana_id, :volunteer),
+      )
+    )
+
+    expect evening.coordinator.send(Server.nights.cancel(march(1))) fails e
+      and e.message == "A night with turtles can't be canceled."
+    expect evening.resurvey(beach => { beach.first_marker = 5 }) fails e
+      and e.message == strands_her.replace("Norte", "Baula")
+    evening.resurvey(beach => { beach.spacing = 200 })
+
+    _ = evening.coordinator.send(Server.walks.add(march(1), renamed))
+    expect plan_for(evening.coordinator, 1).walks.map(it => it.turtles.size) == [0]
+    expect turtles_on(evening.coordinator) == ["20:08 4 Baula 60"]
+  })
+}
+
+test "if a turtle races another at her pass, or a change that would move her, just one is saved" {
+  play(() => {
+    (evening, is_change) = (evening_at("20:10"), each(true, false))
+    later = Edit.of(long_norte(), Walk { ..long_norte(), start: at("20:05") })
+    replies = simulate(only: [], () => tasks.map_index(2, i => {
+      if i == 0 and is_change {
+        evening.ana.post_call(Server.walks.change(march(1), evening.id, later))
+      } else {
+        evening.ana.post_call(Server.turtles.report(march(1), evening.id, first_turtle()))
+      }
+    }))
+
+    expect replies.map(reply => reply.status()).sorted() == [200, 400]
+    expect turtles_on(evening.ana).size == if is_approved(evening.ana, 1) { 1 } else { 0 }
   })
 }

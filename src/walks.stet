@@ -11,6 +11,7 @@ import ../share/walk { Walk, max_stops }
 import ./access { OwnedWalk, Viewer }
 import ./naming
 import ./state { Deed, Night, State }
+import ./turtles
 
 const max_walks = 12
 
@@ -33,6 +34,7 @@ export mutation change(
   if walk == saved { return walk }
   check_walk(db, tx, date, night, id, walk)
   db.walks.put((date, id), Private(tx.user_id, walk))
+  if walk.team != saved.team { turtles.rename(edit db, tx, date, id, walk.team) }
   db.note_change(edit tx, date, kind_of_change(saved, walk))
   walk
 }
@@ -144,6 +146,7 @@ fn kind_of_change(saved: Walk, walk: Walk) -> Deed {
 fn check_walk(db: State, tx: Tx, date: Date, night: Night, id: Str, walk: Walk) {
   naming.check(walk.team, field: "team")
   check_route(walk, night.beach)
+  turtles.check_walk_keeps(db, tx, date, id, walk, night.beach.spacing)
   check_times(walk, night)
   check_team_is_free(db, tx, date, id, walk.team)
 }

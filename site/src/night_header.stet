@@ -71,7 +71,7 @@ view SettingsMenu(plan: Plan) {
     view label() { <Icon name={icons.settings_2}/> "Settings" }
     <menus.MenuItem on.click={@is_setting_terms = true}>"Hours and limit"</menus.MenuItem>
     <menus.MenuItem
-      disabled={not plan.walks.is_empty()}
+      disabled={not plan.walks.is_empty() or not plan.turtles.is_empty()}
       on.click={
         if await dialog.confirm(
           "Cancel this night?",
