@@ -161,3 +161,25 @@ pub fn sightings(db: State, viewer: Viewer, date: Date) -> List<(Text, Sightings
 pub fn turtles_of(db: State, viewer: Viewer, date: Date, id: Str) -> List<Turtle> {
   unseal(viewer, db.sightings.get((date, id)) else return []).turtles
 }
+
+// It's none once the walk has been removed.
+pub fn leader_of(db: State, _viewer: Viewer, date: Date, id: Str) -> Text? {
+  db.walks.get((date, id))?.owner
+}
+
+pub fn may_withdraw(viewer: Viewer, leader_id: Text?) -> Bool {
+  may(viewer, :remove, leader_id else return may_coordinate(viewer.rank))
+}
+
+pub fn check_may_withdraw(db: State, tx: Tx, date: Date, id: Str) {
+  caller = editor(tx)
+  leader_id = leader_of(db, caller, date, id)
+  if may_withdraw(caller, leader_id) { return }
+  fail calls.forbidden(
+    if leader_id is none {
+      "That walk has been removed, so only a coordinator can withdraw its turtles."
+    } else {
+      "Only a team's own leader or a coordinator can withdraw its turtles."
+    }
+  )
+}

@@ -79,6 +79,7 @@ test "only a coordinator can tell what a member's email address is" with scenari
 fn probe(outsider: TestClient) -> List<Int> {
   (date, walk, terms) = (march(1), north_walk(), short_night())
   guess = Plan { date, beach: short_beach, terms, walks: [], approval: none, has_ended: false }
+  turtle = turtle_at(2, "23:10", 5)
   replies = [
     outsider.post_call(Server.nights.open(date, 1, terms)),
     outsider.post_call(Server.nights.set_terms(date, Edit.of(terms, terms))),
@@ -88,7 +89,9 @@ fn probe(outsider: TestClient) -> List<Int> {
     outsider.post_call(Server.walks.change(date, "any", Edit.of(walk, walk))),
     outsider.post_call(Server.walks.copy_to(date, "any", Seen.of(walk), [march(2)])),
     outsider.post_call(Server.walks.remove(date, "any", Seen.of(walk))),
-    outsider.post_call(Server.turtles.report(date, "any", turtle_at(2, "23:10", 5))),
+    outsider.post_call(Server.turtles.report(date, "any", turtle)),
+    outsider.post_call(Server.turtles.correct(date, "any", Seen.of(turtle), 9)),
+    outsider.post_call(Server.turtles.withdraw(date, "any", Seen.of(turtle))),
   ]
   replies.map(reply => reply.status())
 }
@@ -154,7 +157,10 @@ fn meet_some_turtles(coordinator: TestClient, leader: TestClient, name: Str) {
   date = march(1).plus_days(-1) else never
   _ = coordinator.send(Server.nights.open(date, 1, Terms { ..short_night(), ends: at("11:00") }))
   id = leader.send(Server.walks.add(date, Walk { ..north_walk(), team: name }))
-  leader.send(Server.turtles.report(date, id, turtle_at(2, "23:10", 5)))
+  (first, second) = (turtle_at(2, "23:10", 5), turtle_at(3, "23:25", 5))
+  for turtle in [first, second] { leader.send(Server.turtles.report(date, id, turtle)) }
+  leader.send(Server.turtles.withdraw(date, id, Seen.of(second)))
+  leader.send(Server.turtles.correct(date, id, Seen.of(first), first.minutes))
 }
 
 // What a role may use comes after `except`, so that a route that's added later is refused too.

@@ -34,6 +34,9 @@ fn describe(deed: Deed) -> Text {
     :withdrew => "withdrew the approval"
     :reported_turtle(team, turtle) =>
       "reported a turtle for {team} {place_of(turtle)}, for {turtle.minutes} min"
+    :corrected_turtle(team, turtle, was) =>
+      "corrected the turtle for {team} {place_of(turtle)} from {was} to {turtle.minutes} min"
+    :withdrew_turtle(team, turtle) => "withdrew the turtle for {team} {place_of(turtle)}"
   }
 }
 

@@ -99,7 +99,7 @@ pub fn plan_of(db: State, viewer: Viewer, date: Date, now: Moment) -> Plan? {
     beach: night.beach,
     terms: night.terms,
     walks,
-    turtles: turtles.listed(db, viewer, date),
+    turtles: turtles.listed(db, viewer, date, has_ended),
     approval,
     has_ended,
   }

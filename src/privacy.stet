@@ -8,7 +8,7 @@ import error
 import time { Date }
 import server/backend { Now, Tx, User }
 import ../share/beach { Name }
-import ../share/turtle { Turtle }
+import ../share/turtle { Stay, Turtle }
 import ../share/walk { Walk }
 import ./account
 import ./calendar
@@ -63,6 +63,8 @@ pub type Mutation =
   | remove(date: Date, id: Text, seen: Seen<Walk>)
   | copy_to(date: Date, id: Text, seen: Seen<Walk>, targets: List<Date>)
   | report(date: Date, id: Text, turtle: Turtle)
+  | correct(date: Date, id: Text, seen: Seen<Turtle>, minutes: Stay)
+  | withdraw(date: Date, id: Text, seen: Seen<Turtle>)
 
 fn attempt(edit db: State, edit tx: Tx, mutation: Mutation) {
   match mutation {
@@ -71,6 +73,8 @@ fn attempt(edit db: State, edit tx: Tx, mutation: Mutation) {
     :remove(date, id, seen) => walks.remove(edit db, edit tx, date, id, seen)
     :copy_to(date, id, seen, targets) => walks.copy_to(edit db, edit tx, date, id, seen, targets)
     :report(date, id, turtle) => turtles.report(edit db, edit tx, date, id, turtle)
+    :correct(date, id, seen, minutes) => turtles.correct(edit db, edit tx, date, id, seen, minutes)
+    :withdraw(date, id, seen) => turtles.withdraw(edit db, edit tx, date, id, seen)
   }
 }
 

@@ -42,6 +42,8 @@ pub type Deed =
   | approved
   | withdrew
   | reported_turtle(team: Text, turtle: Turtle)
+  | corrected_turtle(team: Text, turtle: Turtle, was: Int)
+  | withdrew_turtle(team: Text, turtle: Turtle)
 
 // `was_approved` is set if the deed ended an approval, which news of a turtle never does.
 pub data Event { at: Moment, deed: Deed, was_approved: Bool }

@@ -1,28 +1,44 @@
 // The turtles that teams stay with. They're news, and not a change of plan, so approvals stay.
-import calls
+import calls { Seen }
 import time { Date }
 import server/backend { Tx }
 import server/private_rows { Private }
 import ../share/beach { Beach, Name, Spacing }
 import ../share/turtle {
-  Turtle, can_meet, first_missed, held_up, max_minutes_ahead, max_turtles, passes_at, problem_with,
+  Stay, Turtle, can_meet, first_missed, held_up, max_minutes_ahead, max_turtles, passes_at,
+  problem_with,
 }
 import ../share/clock
 import ../share/walk { Walk }
 import ./access { Viewer }
 import ./state { Sightings, State }
 
-pub data ListedTurtle { walk_id: Text, team: Name, turtle: Turtle }
+pub data ListedTurtle {
+  walk_id: Text,
+  team: Name,
+  turtle: Turtle,
+  may_correct: Bool,
+  may_withdraw: Bool,
+}
 
 // By time, and then marker.
-pub fn listed(db: State, viewer: Viewer, date: Date) -> List<ListedTurtle> {
-  access.sightings(db, viewer, date)
-    .flat_map(((walk_id, met)) => met.turtles.map(turtle => ListedTurtle {
-      walk_id,
-      team: met.team,
-      turtle,
-    }))
-    .sorted_by(it => (it.turtle.minute, it.turtle.marker))
+pub fn listed(db: State, viewer: Viewer, date: Date, has_ended: Bool) -> List<ListedTurtle> {
+  found = access.sightings(db, viewer, date).flat_map(((walk_id, met)) => {
+    leader_id = access.leader_of(db, viewer, date, walk_id)
+    is_theirs = leader_id is some(id) and access.may(viewer, :report, id)
+    met.turtles.map(turtle => {
+      is_open = not has_ended and (leader_id is none or met.turtles.last() == turtle)
+      ListedTurtle {
+        walk_id,
+        team: met.team,
+        turtle,
+        may_correct: is_open and is_theirs,
+        may_withdraw: is_open and access.may_withdraw(viewer, leader_id),
+      }
+    })
+  })
+
+  found.sorted_by(it => (it.turtle.minute, it.turtle.marker))
 }
 
 // allow(mass-assignment): a leader gives all of a Turtle, which is checked against their walk.
@@ -40,6 +56,59 @@ export mutation report(edit db: State, edit tx: Tx, date: Date, id: Text, turtle
   check_slip(walk, turtles, spacing)
   db.sightings.put((date, id), Private(tx.user_id, Sightings { team: walk.team, turtles }))
   db.note_news(edit tx, date, :reported_turtle(walk.team, turtle))
+}
+
+// allow(mass-assignment): `seen` is only compared.
+export mutation correct(
+  edit db: State,
+  edit tx: Tx,
+  date: Date,
+  id: Text,
+  seen: Seen<Turtle>,
+  minutes: Stay,
+) {
+  spacing = access.night_to_change(db, tx, date).beach.spacing
+  walk = access.walk_to(:report, db, tx, date, id)
+  var turtles = access.turtles_of(db, access.editor(tx), date, id)
+  position = position_of(seen, turtles)
+  check_is_latest(position, turtles)
+  if minutes == seen.value.minutes { return }
+  turtles[position].minutes = minutes
+  check_slip(walk, turtles, spacing)
+  db.sightings.put((date, id), Private(tx.user_id, Sightings { team: walk.team, turtles }))
+  db.note_news(edit tx, date, :corrected_turtle(walk.team, turtles[position], seen.value.minutes))
+}
+
+// allow(mass-assignment): `seen` is only compared.
+export mutation withdraw(edit db: State, edit tx: Tx, date: Date, id: Text, seen: Seen<Turtle>) {
+  _ = access.night_to_change(db, tx, date)
+  access.check_may_withdraw(db, tx, date, id)
+  stored = db.sightings.get((date, id)) else fail no_such_turtle()
+  var met = access.unseal(access.editor(tx), stored)
+  position = position_of(seen, met.turtles)
+  if db.walks.has((date, id)) { check_is_latest(position, met.turtles) }
+  db.note_news(edit tx, date, :withdrew_turtle(met.team, met.turtles.remove(position)))
+  if met.turtles.is_empty() {
+    db.sightings.remove((date, id))
+  } else {
+    db.sightings.put((date, id), Private(stored.owner, met))
+  }
+}
+
+fn no_such_turtle() -> calls.CallError { calls.not_found("That turtle has been withdrawn.") }
+
+// No two of a walk's turtles have the same time.
+fn position_of(seen: Seen<Turtle>, turtles: [Turtle]) -> Size {
+  position = turtles.find_where(it => it.minute == seen.value.minute) else fail no_such_turtle()
+  seen.check_unchanged(turtles[position])
+  position
+}
+
+// A later turtle's time counts this one's minutes.
+fn check_is_latest(position: Size, turtles: [Turtle]) {
+  if position != turtles.size - 1 {
+    fail calls.invalid("Only a walk's latest turtle can be corrected or withdrawn.")
+  }
 }
 
 fn check_pass(turtle: Turtle, walk: Walk, earlier: [Turtle], spacing: Spacing, now: Int) {

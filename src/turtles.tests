@@ -1,5 +1,5 @@
 // Turtles on the server, in the season of evenings.tests with a limit of an hour.
-import calls { CallError, Edit, Seen }
+import calls { ExportCall, CallError, Edit, Seen }
 import tasks
 import server/scenarios { TestClient, kill, start, wait }
 import ../share/clock { at, march }
@@ -161,7 +161,7 @@ test "only its leader reports a walk's turtle" {
   })
 }
 
-test "Approve is refused to a coordinator who last saw the night before a turtle" {
+test "Approve is refused to a coordinator who last saw the night before its turtles changed" {
   play(() => {
     evening = evening_at("20:10")
     _ = invited("beto").0.send(Server.walks.add(march(1), walk_of("Sur", "21:30", 10, [(0, 0)])))
@@ -169,8 +169,131 @@ test "Approve is refused to a coordinator who last saw the night before a turtle
     evening.report(first_turtle())
     expect evening.coordinator.send(Server.approvals.approve(seen)) fails e
       and e.code == "changed_elsewhere"
+
+    seen_with_her = Seen.of(plan_for(evening.coordinator, 1))
+    evening.ana.send(
+      each(evening.correcting(first_turtle(), 20), evening.withdrawing(first_turtle()))
+    )
+    expect evening.coordinator.send(Server.approvals.approve(seen_with_her)) fails e
+      and e.code == "changed_elsewhere"
     expect not is_approved(evening.ana, 1)
     approve_day(evening.coordinator, 1)
+  })
+}
+
+// ## Correcting
+
+fn Evening.correcting(self, turtle: Turtle, minutes: Stay) -> ExportCall<()> {
+  Server.turtles.correct(march(1), @id, Seen.of(turtle), minutes)
+}
+
+fn Evening.withdrawing(self, turtle: Turtle) -> ExportCall<()> {
+  Server.turtles.withdraw(march(1), @id, Seen.of(turtle))
+}
+
+// Whether they're offered Correct and Withdraw, for each turtle.
+fn offers_to(client: TestClient) -> List<(Bool, Bool)> {
+  plan_for(client, 1).turtles.map(it => (it.may_correct, it.may_withdraw))
+}
+
+test "only a walk's latest turtle is corrected or withdrawn, and only as she was seen" {
+  play(() => {
+    evening = evening_at("20:55")
+    (ana, before) = (evening.ana, plan_for(evening.ana, 1))
+    (first, second) = (turtle_at(10, "20:20", 15), turtle_at(7, "20:51", 10, pass: 2))
+    for turtle in [first, second] { evening.report(turtle) }
+    expect offers_to(ana) == [(false, false), (true, true)]
+    for call in [evening.correcting(first, 20), evening.withdrawing(first)] {
+      expect ana.send(call) fails e
+        and e.message == "Only a walk's latest turtle can be corrected or withdrawn."
+    }
+
+    ana.send(evening.correcting(second, 30))
+    for call in [evening.correcting(second, 20), evening.withdrawing(second)] {
+      expect ana.send(call) fails e and e.code == "changed_elsewhere"
+    }
+
+    for turtle in [Turtle { ..second, minutes: 30 }, first] {
+      ana.send(evening.withdrawing(turtle))
+      expect ana.send(evening.withdrawing(turtle)) fails e
+        and e.message == "That turtle has been withdrawn."
+    }
+
+    expect plan_for(ana, 1) == before
+  })
+}
+
+test "a correction that changes nothing, or is out of range or past noon, leaves no trace" {
+  play(() => {
+    evening = evening_at("20:10", walk: all_night())
+    evening.report(first_turtle())
+    entries = evening.ana.send(Server.history.recent(march(1)))
+    evening.ana.send(evening.correcting(first_turtle(), 60))
+    expect evening.ana.send(evening.correcting(first_turtle(), 61)) fails e
+      and e.message == "That would keep Norte on the beach past noon."
+    expect [0, 1, 240, 241].map(minutes => Stay.of(minutes) is none) == [true, false, false, true]
+    expect evening.ana.send(Server.history.recent(march(1))) == entries
+  })
+}
+
+test "only its leader corrects a walk's turtle, and only they or a coordinator withdraw her" {
+  play(() => {
+    evening = evening_at("20:10")
+    evening.report(first_turtle())
+    (correcting, withdrawing) =
+      (evening.correcting(first_turtle(), 20), evening.withdrawing(first_turtle()))
+    for other in [invited("beto").0, invited("vera", :volunteer).0] {
+      expect offers_to(other) == [(false, false)]
+      for call in [correcting, withdrawing] {
+        expect other.send(call) fails e and e.kind is :forbidden
+      }
+    }
+
+    expect turtles_on(joined("mal")) fails e and e.code == "waiting"
+    expect offers_to(evening.coordinator) == [(false, true)]
+    expect evening.coordinator.send(correcting) fails e and e.kind is :forbidden
+    evening.coordinator.send(withdrawing)
+    expect turtles_on(evening.ana).is_empty() and is_approved(evening.ana, 1)
+  })
+}
+
+test "once the night has ended, its turtles are fixed" {
+  play(() => {
+    evening = evening_at("20:10")
+    evening.report(first_turtle())
+    wait_until(each("22:00", "22:01"))
+    for client in [evening.ana, evening.coordinator] {
+      expect offers_to(client) == [(false, false)]
+      for call in [
+        Server.turtles.report(march(1), evening.id, turtle_at(10, "21:20", 5)),
+        evening.correcting(first_turtle(), 20),
+        evening.withdrawing(first_turtle()),
+      ] {
+        expect client.send(call) fails e and e.message.starts_with("That night is over")
+      }
+    }
+
+    expect turtles_on(evening.ana) == ["20:08 4 Norte 60"]
+  })
+}
+
+test "once their walk has gone, only a coordinator withdraws turtles, and in any order" {
+  play(() => {
+    evening = evening_at("20:55")
+    (first, second) = (turtle_at(10, "20:20", 15), turtle_at(7, "20:51", 10, pass: 2))
+    for turtle in [first, second] { evening.report(turtle) }
+    evening.ana.send(Server.walks.remove(march(1), evening.id, Seen.of(long_norte())))
+    expect offers_to(evening.ana) == [(false, false), (false, false)]
+    expect offers_to(evening.coordinator) == [(false, true), (false, true)]
+    expect evening.ana.send(evening.withdrawing(second)) fails e and e.kind is :forbidden
+    expect evening.ana.send(evening.correcting(second, 5)) fails e and e.kind is :not_found
+
+    for turtle in [first, second] {
+      expect evening.coordinator.send(Server.nights.cancel(march(1))) fails e and e.kind is :invalid
+      evening.coordinator.send(evening.withdrawing(turtle))
+    }
+
+    evening.coordinator.send(Server.nights.cancel(march(1)))
   })
 }
 
