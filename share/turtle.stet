@@ -38,6 +38,8 @@ pub fn passes_at(marker: Marker, walk: Walk, spacing: Spacing) -> List<Pass> {
 // The walk as it goes with these turtles, which are in the order that they were met. Each becomes
 // a stop, so whatever measures a walk counts them. It's none if the team would miss one.
 pub fn held_up(take walk: Walk, turtles: [Turtle], spacing: Spacing) -> Walk? {
+  claim terminates
+
   latest = turtles.last() else return walk
   meeting(latest, try held_up(walk, turtles[..turtles.size - 1], spacing), spacing)
 }
@@ -56,6 +58,24 @@ pub fn first_missed(walk: Walk, turtles: [Turtle], spacing: Spacing) -> Turtle? 
   var held = walk
   for turtle in turtles { held = meeting(turtle, held, spacing) else return turtle }
   none
+}
+
+// Whether this leg of a held-up walk ends with a turtle, and not with a planned stop.
+pub fn ends_with_turtle(leg: Leg, turtles: [Turtle]) -> Bool {
+  leg.rest > 0 and turtles.any(turtle => turtle.marker == leg.to and turtle.minute == leg.arrives())
+}
+
+// When the team arrives at each of its planned stops. It's none if it would miss a turtle.
+pub fn arrivals(walk: Walk, turtles: [Turtle], spacing: Spacing) -> List<Int>? {
+  legs = (try held_up(walk, turtles, spacing)).legs(spacing)
+  var minutes = List<Int>()
+  for i, leg in legs {
+    if ends_with_turtle(leg, turtles) { continue }
+    has_turtle = i > 0 and leg.from == leg.to and ends_with_turtle(legs[i - 1], turtles)
+    minutes.push(if has_turtle { legs[i - 1].arrives() } else { leg.arrives() })
+  }
+
+  minutes
 }
 
 pub type PassProblem = not_begun | too_far_ahead | not_after_latest

@@ -26,6 +26,8 @@ test "a turtle's minutes come on top of a rest, and the next one's time counts t
   expect labels(10, long_norte(), turtles) == "20:20–20:45 21:45–21:55"
   expect labels(7, long_norte(), turtles) == "20:14–20:14 20:51–21:01 21:39–21:39 22:01–22:01"
   expect first_missed(long_norte(), turtles, 100) is none
+  expect arrivals(long_norte(), turtles, 100)?.map(clock.label).join(" ")
+    == "20:20 21:15 21:45 22:15"
 }
 
 test "a team that's late, or is already there, misses a turtle" {
@@ -95,6 +97,7 @@ test "each turtle holds her team for just her minutes, and delays all that's aft
 
   held = held_up(walk, turtles, spacing) else never
   expect trail(held, spacing) == expected
+  expect held.legs(spacing).count(leg => ends_with_turtle(leg, turtles)) == turtles.size
   for marker in 0..5 {
     expect passes_at(marker, held, spacing).map(pass => pass.span)
       == expected.filter(stay => stay.0 == marker).map(stay => stay.1)

@@ -20,6 +20,7 @@
 .plot .outlined { fill: #ffffff59 }
 .plot .walk { fill: none; stroke: var(--team); stroke-width: 2.5; stroke-linejoin: round; stroke-linecap: round; vector-effect: non-scaling-stroke }
 .plot .proposed { stroke-width: 4 }
+.plot .planned { stroke-width: 1.5; opacity: .4 }
 .plot .replaced { stroke-width: 1.5; stroke-dasharray: 3 6; opacity: .7 }
 
 /* A night's chart, which stays in view beside its walks. */

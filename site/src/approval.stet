@@ -11,7 +11,10 @@ import ./warnings
 
 pub view StatusBadge(plan: Plan) {
   if plan.approval is not none {
-    <span class="badge success"><Icon name={icons.check}/>"Approved"</span>
+    <span class="badge success">
+      <Icon name={icons.check}/>
+      if plan.turtles.is_empty() { "Approved" } else { "Approved as planned" }
+    </span>
   } else if plan.walks.is_empty() {
     <span class="badge">"No walks"</span>
   } else if plan.has_ended {

@@ -11,11 +11,13 @@
 .landmark { left: 0; right: 0; border-top: 1px dashed color-mix(in srgb, var(--sky-text) 45%, transparent) }
 .landmark span { right: .25rem; translate: 0 -50%; padding: 0 .35rem; border-radius: .25rem; background: color-mix(in srgb, var(--sky) 80%, transparent) }
 .team-label { padding: 0 .45rem; border-radius: 1rem; background: var(--team); color: #0d1733; font-weight: 600 }
+.turtle-mark { display: grid; padding: .2rem; border: 1px solid #0d1733; border-radius: 50%; background: #fdf6dc; color: #0d1733; font-size: .95rem; translate: -50% 50% }
 
 figcaption { display: flex; flex-wrap: wrap; gap: .25rem 1.1rem; margin-top: 2.2rem; color: inherit; font-size: inherit }
 .key::before { content: ""; display: inline-block; width: .8rem; height: .8rem; margin-right: .4rem; border-radius: .2rem; vertical-align: -.1rem }
 .gap-key::before { background: var(--unvisited) }
 .overdue-key::before { background: var(--overdue) }
+.planned-key::before { height: 2px; background: var(--sky-text); opacity: .5; vertical-align: .2rem }
 .readout { flex: 1 0 min(100%, 20rem); text-align: right }
 
 @media (max-width: 40rem) {

@@ -1,8 +1,10 @@
 // The chart of distance against time, with its axes, its labels and its key. Its words are HTML
 // that's placed over the plot, so that they stay the same size on any screen.
+import icons { Icon }
 import ../../share/beach { Marker }
 import ../../share/clock
 import ../../share/coverage { Gap }
+import ../../share/turtle { Turtle }
 import ./plot { Line, Picture, Plot }
 
 data Spot { marker: Marker, minute: Int }
@@ -47,10 +49,14 @@ pub view Chart(picture: Picture, long_gaps: [Gap]) {
       for i, line in picture.lines key i {
         if line.stroke != :replaced { <TeamLabel picture={picture} line={line}/> }
       }
+      for i, turtle in picture.turtles key i { <TurtleMark picture={picture} turtle={turtle}/> }
     </div>
     <figcaption>
       <span class="key gap-key">"Gap longer than {clock.length(picture.terms.limit)}"</span>
       <span class="key overdue-key">"Its time over the limit"</span>
+      if picture.lines.any(line => line.is_held_up()) {
+        <span class="key planned-key">"Planned, before the turtles"</span>
+      }
       <span class="readout" aria-live="polite">
         if @spot is some(at) {
           {describe(at, @pointed_gap)}
@@ -107,6 +113,21 @@ view TeamLabel(picture: Picture, line: Line) {
     style.translate="{-across(picture, at.minute)}% 50%"
   >
     {line.walk.team}
+  </span>
+}
+
+// One that was met outside the night's hours goes at the chart's edge.
+view TurtleMark(picture: Picture, turtle: Turtle) {
+  hours = picture.terms.hours()
+
+  <span
+    class="turtle-mark"
+    role="img"
+    aria-label="Turtle at marker {turtle.marker} at {clock.label(turtle.minute)}"
+    style.left="{across(picture, turtle.minute.clamp(hours.from, hours.to))}%"
+    style.bottom="{up(picture, turtle.marker)}%"
+  >
+    <Icon name={icons.turtle}/>
   </span>
 }
 

@@ -3,6 +3,7 @@ import ../../share/beach { Beach }
 import ../../share/coverage { Gap }
 import ../../share/patrols { Patrols }
 import ../../share/terms { Terms }
+import ../../share/turtle { Turtle, held_up }
 import ../../share/walk { Leg, Walk }
 import ../../src/nights { Plan, PlannedWalk }
 
@@ -16,9 +17,21 @@ pub fn leader_of(planned: PlannedWalk) -> Leader {
   Leader { id: planned.leader_id, name: planned.leader }
 }
 
-pub data Line { walk: Walk, leader: Leader, color: Int, stroke: Stroke = :saved }
+// `walk` counts the team's turtles, and `planned` doesn't.
+pub data Line { walk: Walk, planned: Walk, leader: Leader, color: Int, stroke: Stroke = :saved }
 
-pub data Picture { beach: Beach, terms: Terms, lines: List<Line> }
+pub data Picture { beach: Beach, terms: Terms, lines: List<Line>, turtles: List<Turtle> }
+
+// The walk as it goes, with its turtles.
+pub fn walked(planned: PlannedWalk, beach: Beach) -> Walk {
+  claim result == held_up(planned.walk, planned.turtles, beach.spacing)
+
+  held_up(planned.walk, planned.turtles, beach.spacing) else panic("a saved walk meets its turtles")
+}
+
+pub fn turtles_of(plan: Plan, id: Text?) -> List<Turtle> {
+  plan.walks.first_where(planned => planned.id == id)?.turtles else []
+}
 
 // style.css has a `team-N` class for each of these.
 pub fn color_at(position: Int) -> Int { position % 6 + 1 }
@@ -30,37 +43,43 @@ pub spec fn Picture.counts(self, walk: Walk) -> Bool {
 pub fn picture_of(plan: Plan) -> Picture {
   claim result.beach == plan.beach and result.terms == plan.terms
   claim every walk: Walk {
-    result.counts(walk) == any planned in plan.walks { planned.walk == walk }
+    result.counts(walk) == any planned in plan.walks { walked(planned, plan.beach) == walk }
   }
 
   lines = List.filled_by(plan.walks.size, i => Line {
-    walk: plan.walks[i].walk,
+    walk: walked(plan.walks[i], plan.beach),
+    planned: plan.walks[i].walk,
     leader: leader_of(plan.walks[i]),
     color: color_at(i),
   })
 
-  Picture { beach: plan.beach, terms: plan.terms, lines }
+  Picture { beach: plan.beach, terms: plan.terms, lines, turtles: plan.turtles.map(it => it.turtle) }
 }
 
-// The plan as it would be with `walk` in place of the one that has this id, or else added.
-pub fn picture_with(plan: Plan, id: Text?, walk: Walk, leader: Leader) -> Picture {
-  claim result.beach == plan.beach and result.terms == plan.terms
+// The plan as it would be with `walk` in place of the one that has this id, or else added. It's
+// none if `walk` would miss one of that one's turtles.
+pub fn picture_with(plan: Plan, id: Text?, walk: Walk, leader: Leader) -> Picture? {
   spec replaced = plan.walks.find_where(planned => planned.id == id)
-  claim result.counts(walk)
-  claim every i in 0..plan.walks.size { replaced == i or result.counts(plan.walks[i].walk) }
-  claim every other: Walk {
-    if result.counts(other) {
-      other == walk or any i in 0..plan.walks.size { replaced != i and plan.walks[i].walk == other }
+  spec proposed = held_up(walk, turtles_of(plan, id), plan.beach.spacing)
+  claim (result is none) == (proposed is none)
+  claim if result is some(shown) {
+    shown.beach == plan.beach and shown.terms == plan.terms and every other: Walk {
+      shown.counts(other) == (other == proposed or any i in 0..plan.walks.size {
+        replaced != i and walked(plan.walks[i], plan.beach) == other
+      })
     }
   }
 
+  held = try held_up(walk, turtles_of(plan, id), plan.beach.spacing)
   var picture = picture_of(plan)
   position = plan.walks.find_where(planned => planned.id == id)
   if position is some(i) { picture.lines[i].stroke = :replaced }
   color = color_at(position else plan.walks.size)
-  picture.lines.push(Line { walk, leader, color, stroke: :proposed })
+  picture.lines.push(Line { walk: held, planned: walk, leader, color, stroke: :proposed })
   picture
 }
+
+pub fn Line.is_held_up(self) -> Bool { @stroke != :replaced and @walk != @planned }
 
 // The walks that count as cover.
 pub fn Picture.patrols(self) -> Patrols {
@@ -100,6 +119,11 @@ pub view Plot(picture: Picture, long_gaps: [Gap], outlined: Gap? = none, ...svg)
           from={gap.span.from + picture.terms.limit}
           to={gap.span.to}
         />
+      }
+      for i, line in picture.lines key i {
+        if line.is_held_up() {
+          <path class="walk team-{line.color} planned" d={path_of(line.planned.legs(picture.beach.spacing))}/>
+        }
       }
       for i, line in picture.lines key i {
         legs = line.walk.legs(picture.beach.spacing)

@@ -22,10 +22,10 @@ pub fn picture_during(preview: Preview?, plan: Plan) -> Picture? {
 
 fn walks_besides(plan: Plan, id: Str) -> List<Walk> {
   claim every walk: Walk {
-    result.has(walk) == any other in plan.walks { other.id != id and other.walk == walk }
+    result.has(walk) == any other in plan.walks { other.id != id and plot.walked(other, plan.beach) == walk }
   }
 
-  plan.walks.filter(other => other.id != id).map(other => other.walk)
+  plan.walks.filter(other => other.id != id).map(other => plot.walked(other, plan.beach))
 }
 
 pub view PreviewPanel(plan: Plan, planned: PlannedWalk, minutes: Int, on.shift: Int, on.close) {

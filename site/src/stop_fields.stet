@@ -4,17 +4,18 @@ import icons { Icon }
 import extra/sortable { Sortable }
 import ../../share/beach { Beach, Marker }
 import ../../share/clock
+import ../../share/turtle { Turtle }
 import ../../share/walk { Stop, Walk, max_stops }
 
 data Row { id: Int, position: Int, arrival: Text }
 
 // `walk` is what the whole form adds up to, or none while a field doesn't fit.
-pub view StopFields(edit stops: Draft<List<Stop>>, walk: Walk?, beach: Beach) {
-  live legs = walk?.legs(beach.spacing) else []
+pub view StopFields(edit stops: Draft<List<Stop>>, walk: Walk?, turtles: [Turtle], beach: Beach) {
+  live arrivals = if walk is some(whole) { turtle.arrivals(whole, turtles, beach.spacing) } else { none }
   live rows = List.filled_by(@stops.size, position => Row {
     id: id_of(@stops[position]),
     position,
-    arrival: @legs.get(position).map(leg => clock.label(leg.arrives())) else "–",
+    arrival: @arrivals?.get(position).map(minute => clock.label(minute)) else "–",
   })
 
   fn add_stop() {

@@ -29,16 +29,18 @@ view WalkCard(plan: Plan, planned: PlannedWalk, color: Int, edit trial: Preview?
         if planned.is_mine { "Your team" } else { {planned.leader} }
       </span>
     </div>
-    <p>{@walk.summary(plan.beach.spacing)}</p>
+    <p>{plot.walked(planned, plan.beach).summary(plan.beach.spacing)}</p>
     <div class="row no-print">
-      <button
-        class="small"
-        aria-label="Preview start for {@walk.team}"
-        aria-pressed={@shift is not none}
-        on.click={@trial = if @shift is none { Preview { of: planned } } else { none }}
-      >
-        <Icon name={icons.move_horizontal}/>"Preview start"
-      </button>
+      if planned.turtles.is_empty() {
+        <button
+          class="small"
+          aria-label="Preview start for {@walk.team}"
+          aria-pressed={@shift is not none}
+          on.click={@trial = if @shift is none { Preview { of: planned } } else { none }}
+        >
+          <Icon name={icons.move_horizontal}/>"Preview start"
+        </button>
+      }
       <a
         class="button small"
         href="/nights/{plan.date}/walks/{planned.id}"

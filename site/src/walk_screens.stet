@@ -6,6 +6,8 @@ import locale
 import router
 import time { Date }
 import ../../share/beach { Name }
+import ../../share/clock
+import ../../share/turtle { Turtle, first_missed, held_up }
 import ../../share/walk { Stop, Walk }
 import ../../src/account
 import ../../src/nights { Plan }
@@ -82,7 +84,8 @@ view WalkEditor(plan: Plan, id: Text?, leader: Leader, initial: Walk) {
 
   // Once a new walk is saved, the plan has it too, and this screen may stay up for a while.
   live saved_copy = plan.walks.first_where(planned => planned.is_mine and planned.walk == @drawn)
-  live picture = plot.picture_with(plan, id else @saved_copy?.id, @drawn, leader)
+  live turtles = plot.turtles_of(plan, id)
+  live picture = plot.picture_with(plan, id else @saved_copy?.id, @drawn, leader) else plot.picture_of(plan)
   live measured = @picture.measure()
   live saved = plot.picture_of(plan).measure()
   live heading = if id is none { "Plan a walk" } else { "Change your walk" }
@@ -128,8 +131,8 @@ view WalkEditor(plan: Plan, id: Text?, leader: Leader, initial: Walk) {
         <Field label="From marker" type="number" value={edit @draft.start_marker} required/>
         <Field label="Pace in km/h" type="number" step="0.1" value={edit @draft.pace} required/>
       </div>
-      <StopFields stops={edit @draft.stops} walk={@typed} beach={plan.beach}/>
-      <Outlook plan={plan} walk={@typed}/>
+      <StopFields stops={edit @draft.stops} walk={@typed} turtles={@turtles} beach={plan.beach}/>
+      <Outlook plan={plan} walk={@typed} turtles={@turtles}/>
       <footer>
         <button
           type="button"
@@ -147,8 +150,12 @@ view WalkEditor(plan: Plan, id: Text?, leader: Leader, initial: Walk) {
 }
 
 // What a leader should know before they save.
-view Outlook(plan: Plan, walk: Walk?) {
-  if walk is some(whole) {
+view Outlook(plan: Plan, walk: Walk?, turtles: [Turtle]) {
+  if walk is some(typed) and first_missed(typed, turtles, plan.beach.spacing) is some(missed) {
+    <output class="alert danger">
+      "This would miss the turtle at marker {missed.marker} at {clock.label(missed.minute)}, so it can't be saved. The chart shows the walk as it is."
+    </output>
+  } else if walk is some(typed) and held_up(typed, turtles, plan.beach.spacing) is some(whole) {
     (hours, night) = (whole.hours(plan.beach.spacing), plan.terms.hours())
     <output>{whole.summary(plan.beach.spacing)}</output>
     if hours.from < night.from or hours.to > night.to {

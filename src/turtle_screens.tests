@@ -1,0 +1,118 @@
+// What the page shows of turtles, in the evening of turtles.tests. The figures are the ticket's.
+import test_tabs { BrowserTab, css }
+import server/scenarios { becomes_true, wait }
+import ../share/clock { march }
+import ../share/turtle { turtle_at }
+import ../share/walk { walk_of }
+import ./approvals { is_approved }
+import ./main { play }
+import ./night_screen { figures, first_night, has_band }
+import ./people { invited }
+import ./turtles { evening_at, first_turtle }
+import ./walks { leading }
+
+with scenarios, test_tabs
+
+// The longest gap, the markers over the limit and the time over it.
+pub fn totals(tab: BrowserTab) -> Text { tab.texts(css(".figures dt + dd")).join(", ") }
+
+fn warnings(tab: BrowserTab) -> List<Text> { tab.texts(css(".warnings li")) }
+
+const planned_line = "M480,0 L500,10 H510 L530,0 H540 L560,10 H570 L590,0"
+
+test "an open page comes to count a turtle, marks her, and keeps the planned line" {
+  play(() => {
+    evening = evening_at("20:10")
+    tab = invited("vera", :volunteer).0.open_tab(first_night)
+    expect totals(tab) == "50 min, 0 of 11, 0 min" and tab.is_visible("Approved")
+    expect tab.count(css("path.planned, .turtle-mark")) == 0
+
+    evening.report(first_turtle())
+    expect becomes_true(15s, () => tab.is_visible("Approved as planned"))
+    expect totals(tab) == "1 h 50 min, 10 of 11, 4 h 26 min"
+    expect figures(tab)[1] == "Marker 0, 20:00–21:50" and has_band(tab, "gap", 10, 480, 560)
+    expect tab.texts(css("tbody tr"))[0] == "0 1 h 50 min 50 min 20:00–21:50"
+    expect tab.texts(css(".walk-card p")) == ["20:00–22:50 · 4.0 km at 3.0 km/h"]
+    expect tab.attribute(css("path.saved"), "d")
+      == "M480,0 L488,4 H548 L560,10 H570 L590,0 H600 L620,10 H630 L650,0"
+    expect tab.attribute(css("path.planned"), "d") == planned_line
+    expect tab.name_of(css(".turtle-mark")) == "Turtle at marker 4 at 20:08"
+
+    tab.visit("/")
+    expect tab.texts(css(".night p"))[0] == "1 team · gaps up to 1 h 50 min"
+    expect tab.texts(css(".night .row"))[0] == "Approved as planned"
+  })
+}
+
+test "a turtle is marked at her marker and time, or at the edge if that's outside the night" {
+  play(() => {
+    evening = evening_at("20:30", walk: walk_of("Norte", "19:50", 0, [(10, 0)]))
+    for turtle in [turtle_at(2, "19:54", 24), turtle_at(8, "20:30", 5)] { evening.report(turtle) }
+    tab = evening.ana.open_tab(first_night)
+    marks = tab.bounding_boxes(css(".turtle-mark"))
+    for i, (time, marker) in [("20:00", "2"), ("20:30", "8")] {
+      (x, y) = (marks[i].x + marks[i].width / 2.0, marks[i].y + marks[i].height / 2.0)
+      expect (tab.bounding_box(css(".time-tick", text: time)).x - x).abs() < 3.0
+      expect (tab.bounding_box(css(".marker-tick", text: marker)).y - y).abs() < 3.0
+    }
+  })
+}
+
+test "the best start counts another team's turtle, and her own team's walk has no preview" {
+  play(() => {
+    evening = evening_at("20:10")
+    (beto, _) = leading("beto", walk_of("Sur", "21:30", 10, [(0, 0)]))
+    (tab, anas) = (beto.open_tab(first_night), evening.ana.open_tab(first_night))
+    tab.click("Preview start for Sur")
+    expect tab.is_visible("Best start: 21:30")
+    anas.click("Preview start for Norte")
+    anas.click("Start later")
+
+    evening.report(first_turtle())
+    wait(15s)
+    tab.click("Best start: 20:40")
+    expect tab.count(css("rect.gap")) == 0 and tab.count(css(".turtle-mark")) == 1
+    expect anas.count(css(".preview, .unsaved")) == 0
+    expect not anas.is_visible("Preview start for Norte")
+  })
+}
+
+test "the editor counts a turtle, and says when a change would miss her" {
+  play(() => {
+    evening = evening_at("20:10")
+    evening.report(first_turtle())
+    tab = evening.ana.open_tab(first_night)
+    tab.click("Edit Norte")
+    expect tab.texts(css(".arrival")) == ["21:20", "21:50", "22:20", "22:50"]
+
+    tab.type("Marker of stop 1", "3")
+    expect tab.has_text(css("form output"), "This would miss the turtle at marker 4 at 20:08")
+    expect totals(tab) == "1 h 50 min, 10 of 11, 4 h 26 min" and tab.count(css(".unsaved")) == 0
+    tab.click("Save the walk")
+    expect tab.has_text(css(".form-error"), "Norte would no longer arrive at marker 4 at 20:08")
+    expect is_approved(evening.ana, 1)
+
+    tab.type("Marker of stop 1", "6")
+    expect tab.texts(css("form output")) == ["20:00–22:34 · 3.2 km at 3.0 km/h"]
+    expect warnings(tab) == ["Nobody walks between markers 8 and 10."]
+    tab.click("Save the walk")
+    expect tab.is_visible("Needs approval")
+    expect tab.texts(css(".walk-card p")) == ["20:00–22:34 · 3.2 km at 3.0 km/h"]
+    expect warnings(tab) == ["Nobody walks between markers 8 and 10."]
+  })
+}
+
+test "a turtle can put a leader's teams out at the same time, and Approve counts her" {
+  play(() => {
+    evening = evening_at("20:10")
+    _ = evening.ana.send(Server.walks.add(march(1), walk_of("Tarde", "21:50", 0, [(1, 0)])))
+    tab = evening.coordinator.open_tab(first_night)
+    expect warnings(tab).is_empty()
+    evening.report(first_turtle())
+    tab.reload()
+    tab.click("Approve")
+    expect tab.texts(css("dialog[open] p")) == [
+      "10 markers would be over the limit, and the longest gap is 1 h 50 min. ana has teams out at the same time: Norte, Tarde.",
+    ]
+  })
+}
