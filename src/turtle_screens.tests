@@ -1,4 +1,5 @@
 // What the page shows of turtles, in the evening of turtles.tests. The figures are the ticket's.
+import calls { Seen }
 import test_tabs { BrowserTab, css }
 import server/scenarios { becomes_true, wait }
 import ../share/clock { march }
@@ -114,5 +115,86 @@ test "a turtle can put a leader's teams out at the same time, and Approve counts
     expect tab.texts(css("dialog[open] p")) == [
       "10 markers would be over the limit, and the longest gap is 1 h 50 min. ana has teams out at the same time: Norte, Tarde.",
     ]
+  })
+}
+
+pub fn listed(tab: BrowserTab) -> List<Text> { tab.texts(css(".turtles li > :first-child")) }
+
+test "As planned shows the night without its turtles, but Approve still counts them" {
+  play(() => {
+    evening = evening_at("20:10")
+    tab = evening.coordinator.open_tab(first_night)
+    planned_rows = tab.texts(css("tbody tr"))
+    expect not tab.is_visible("As planned")
+    evening.report(turtle_at(4, "20:08", 110))
+    wait(15s)
+    expect warnings(tab) == ["Nobody walks between markers 5 and 10."]
+    with_her = totals(tab)
+
+    tab.click("As planned")
+    expect totals(tab) == "50 min, 0 of 11, 0 min" and warnings(tab).is_empty()
+    expect tab.count(css("rect.gap, path.planned, .turtle-mark")) == 0
+    expect tab.attribute(css("path.saved"), "d") == planned_line
+    expect tab.texts(css("tbody tr")) == planned_rows
+    expect listed(tab) == ["20:08 · Marker 4 Norte · 110 min"]
+
+    tab.click("Withdraw approval")
+    expect tab.has_text(css("body"), "changed")  // She came while the page was open.
+    tab.click("Withdraw approval")
+    tab.click("Approve")
+    expect tab.has_text(css("dialog[open]"), "the longest gap is 2 h. Nobody walks between")
+    tab.click("Cancel")
+    tab.click("As planned")
+    expect totals(tab) == with_her
+  })
+}
+
+test "a switch that was left on doesn't hide a turtle that comes after the last has gone" {
+  play(() => {
+    evening = evening_at("20:10")
+    evening.report(first_turtle())
+    tab = evening.coordinator.open_tab(first_night)
+    tab.click("As planned")
+    evening.ana.send(Server.turtles.withdraw(march(1), evening.id, Seen.of(first_turtle())))
+    expect becomes_true(15s, () => not tab.is_visible("As planned"))
+    evening.report(first_turtle())
+    expect becomes_true(15s, () => totals(tab) == "1 h 50 min, 10 of 11, 4 h 26 min")
+  })
+}
+
+test "a timetable has each turtle, before any rest, and all that follows slips" {
+  play(() => {
+    evening = evening_at("20:55")
+    evening.report(turtle_at(10, "20:20", 15))
+    evening.report(turtle_at(7, "20:51", 10, pass: 2))
+    tab = invited("vera", :volunteer).0.open_tab(first_night)
+    expect totals(tab) == "1 h 15 min, 4 of 11, 36 min"
+    expect listed(tab) == ["20:20 · Marker 10 Norte · 15 min", "20:51 · Marker 7 Norte · 10 min"]
+
+    tab.click("Timetable for Norte")
+    expect tab.has_text(css("hgroup"), "20:00–22:15") and tab.is_visible("Approved as planned")
+    expect tab.texts(css(".steps li")) == [
+      "20:00 Marker 0 Start",
+      "20:20 Marker 10 Turtle until 20:35, then stay here",
+      "20:35 Marker 10 Rest until 20:45, then turn around",
+      "20:51 Marker 7 Turtle until 21:01, then walk on",
+      "21:15 Marker 0 Rest until 21:25, then turn around",
+      "21:45 Marker 10 Rest until 21:55, then turn around",
+      "22:15 Marker 0 Finish",
+    ]
+  })
+}
+
+test "a leaver's turtle stays listed and marked, and is no cover" {
+  play(() => {
+    evening = evening_at("20:30")
+    evening.report(first_turtle())
+    evening.coordinator.send(Server.people.set_disabled(evening.ana_id, true))
+    tab = evening.coordinator.open_tab(first_night)
+    expect totals(tab) == "2 h, 11 of 11, 11 h" and has_band(tab, "gap", 4, 480, 600)
+    expect listed(tab) == ["20:08 · Marker 4 Norte · 60 min"]
+    expect tab.count(css(".turtle-mark")) == 1 and tab.count(css("path.walk")) == 0
+    tab.click("Settings")
+    expect tab.is_disabled("Cancel the night")
   })
 }

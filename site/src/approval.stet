@@ -3,7 +3,6 @@ import calls
 import icons { Icon }
 import widgets/dialog
 import ../../share/clock
-import ../../share/coverage { Coverage }
 import ../../src/approvals
 import ../../src/nights { Plan }
 import ./plot
@@ -26,7 +25,7 @@ pub view StatusBadge(plan: Plan) {
 
 // If a leader changes the plan while this is on the screen, the next press is stopped and says so.
 // Nor can they approve during a preview, when the chart isn't showing the plan.
-pub view ApprovalButton(plan: Plan, measured: Coverage, is_previewing: Bool) {
+pub view ApprovalButton(plan: Plan, is_previewing: Bool) {
   live decision = calls.deciding_on(plan)
 
   if plan.approval is none {
@@ -34,7 +33,7 @@ pub view ApprovalButton(plan: Plan, measured: Coverage, is_previewing: Bool) {
       class="primary"
       disabled={is_previewing}
       on.click={
-        if await accepts_flaws(plan, measured) { await Server.approvals.approve(@decision.seen) }
+        if await accepts_flaws(plan) { await Server.approvals.approve(@decision.seen) }
       }
     >
       <Icon name={icons.check}/>"Approve"
@@ -44,8 +43,11 @@ pub view ApprovalButton(plan: Plan, measured: Coverage, is_previewing: Bool) {
   }
 }
 
-fn accepts_flaws(plan: Plan, measured: Coverage) -> Bool {
-  var flaws = warnings.about(plot.picture_of(plan))
+// This counts the turtles, even if the chart is showing the night as planned.
+fn accepts_flaws(plan: Plan) -> Bool {
+  picture = plot.picture_of(plan)
+  measured = picture.measure()
+  var flaws = warnings.about(picture)
   has_gaps = not measured.long_gaps.is_empty()
   if has_gaps {
     markers = measured.markers_over.with_noun("marker", "markers")

@@ -6,7 +6,6 @@ import time { Date }
 import widgets/dialog
 import widgets/menus
 import ../../share/clock
-import ../../share/coverage { Coverage }
 import ../../src/calendar { Neighbors }
 import ../../src/nights { Plan }
 import ./approval { ApprovalButton, StatusBadge }
@@ -14,7 +13,6 @@ import ./terms_forms { TermsDialog }
 
 pub view NightHeader(
   plan: Plan,
-  measured: Coverage,
   neighbors: Neighbors,
   may_coordinate: Bool,
   is_previewing: Bool,
@@ -36,7 +34,7 @@ pub view NightHeader(
       if may_coordinate and not plan.has_ended {
         <SettingsMenu plan={plan}/>
         if not plan.walks.is_empty() {
-          <ApprovalButton plan={plan} measured={measured} is_previewing={is_previewing}/>
+          <ApprovalButton plan={plan} is_previewing={is_previewing}/>
         }
       }
     </div>

@@ -13,6 +13,7 @@ import ./night_details { NightDetails }
 import ./night_header { NightHeader }
 import ./plot
 import ./preview { Preview }
+import ./turtle_list { TurtleList }
 import ./walk_list { WalkList }
 import ./warnings { Warnings }
 
@@ -22,11 +23,20 @@ view NightScreen(date: Date) at "/nights/{date}" in Shell {
   live entries = await Server.history.recent(date)
   live me = await Server.account.me()
   var trial: Preview? = none
-  live saved_picture = plot.picture_of(@plan)
+  var is_as_planned = false
+  live shown = if @is_as_planned { plot.without_turtles(@plan) } else { @plan }
+  live saved_picture = plot.picture_of(@shown)
   live saved = @saved_picture.measure()
-  live previewed = preview.picture_during(@trial, @plan)
+  live previewed = preview.picture_during(@trial, @shown)
   live picture = @previewed else @saved_picture
   live measured = @previewed?.measure() else @saved
+
+  // The switch goes with the last turtle, and mustn't be left on to hide the next.
+  task reset_switch {
+    run while @plan.turtles.is_empty()
+
+    @is_as_planned = false
+  }
 
   // Otherwise a preview that's over would return if its walk were changed back.
   task end_preview {
@@ -38,7 +48,6 @@ view NightScreen(date: Date) at "/nights/{date}" in Shell {
   <title>{locale.date(date, :full)}</title>
   <NightHeader
     plan={@plan}
-    measured={@saved}
     neighbors={@neighbors}
     may_coordinate={@me.may_coordinate}
     is_previewing={@previewed is not none}
@@ -47,6 +56,9 @@ view NightScreen(date: Date) at "/nights/{date}" in Shell {
     <div class="stack">
       <Figures picture={@picture} measured={@measured} saved={@previewed.map(_ => @saved)}/>
       <Warnings picture={@picture}/>
+      if not @plan.turtles.is_empty() {
+        <label><input type="checkbox" role="switch" checked={edit @is_as_planned}/>"As planned"</label>
+      }
       <Chart picture={@picture} long_gaps={@measured.long_gaps}/>
     </div>
     <aside class="stack" aria-label="Walks">
@@ -63,6 +75,7 @@ view NightScreen(date: Date) at "/nights/{date}" in Shell {
         }
       </div>
       <WalkList plan={@plan} trial={edit @trial}/>
+      <TurtleList turtles={@plan.turtles}/>
     </aside>
   </div>
   <NightDetails picture={@picture} entries={@entries}/>

@@ -40,6 +40,10 @@ pub spec fn Picture.counts(self, walk: Walk) -> Bool {
   any line in @lines { line.walk == walk and line.stroke is (:saved | :proposed) }
 }
 
+pub fn without_turtles(plan: Plan) -> Plan {
+  Plan { ..plan, walks: plan.walks.map(it => PlannedWalk { ..it, turtles: [] }), turtles: [] }
+}
+
 pub fn picture_of(plan: Plan) -> Picture {
   claim result.beach == plan.beach and result.terms == plan.terms
   claim every walk: Walk {

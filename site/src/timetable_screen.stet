@@ -6,10 +6,12 @@ import time { Date }
 import widgets/dialog
 import ../../share/beach { Beach }
 import ../../share/clock
-import ../../share/walk { Leg, Walk }
+import ../../share/turtle { Turtle, ends_with_turtle }
+import ../../share/walk { Leg }
 import ../../src/nights { Plan, PlannedWalk }
 import ./approval { StatusBadge }
 import ./layout { Shell }
+import ./plot
 import ./red_light
 import ./walk_screens { DeadEnd }
 
@@ -38,7 +40,7 @@ view TimetableScreen(date: Date, id: Text) at "/nights/{date}/walks/{id}" in She
         </h2>
         <button class="end" on.click={leave_red_light()}>"Leave red light"</button>
       </div>
-      if @found is some(planned) { <Steps walk={planned.walk} beach={@plan.beach}/> }
+      if @found is some(planned) { <Steps planned={planned} beach={@plan.beach}/> }
     </dialog.Dialog>
   }
 }
@@ -52,7 +54,7 @@ view Timetable(plan: Plan, planned: PlannedWalk) {
         <a href="/nights/{plan.date}">{locale.date(plan.date, :full)}</a>
         <StatusBadge plan={plan}/>
       </p>
-      <p>"Led by {planned.leader} · {planned.walk.summary(plan.beach.spacing)}"</p>
+      <p>"Led by {planned.leader} · {plot.walked(planned, plan.beach).summary(plan.beach.spacing)}"</p>
     </hgroup>
     <div class="row no-print">
       <button on.click={Window.print()}><Icon name={icons.printer}/>"Print"</button>
@@ -61,17 +63,17 @@ view Timetable(plan: Plan, planned: PlannedWalk) {
       </button>
     </div>
   </header>
-  <Steps walk={planned.walk} beach={plan.beach}/>
+  <Steps planned={planned} beach={plan.beach}/>
 }
 
-view Steps(walk: Walk, beach: Beach) {
-  live legs = walk.legs(beach.spacing)
+view Steps(planned: PlannedWalk, beach: Beach) {
+  live legs = plot.walked(planned, beach).legs(beach.spacing)
 
   <ol class="steps">
     <Step
       beach={beach}
-      minute={clock.minute_of(walk.start)}
-      marker={walk.start_marker}
+      minute={clock.minute_of(planned.walk.start)}
+      marker={planned.walk.start_marker}
       instruction="Start"
     />
     for i, leg in @legs key i {
@@ -79,7 +81,7 @@ view Steps(walk: Walk, beach: Beach) {
         beach={beach}
         minute={leg.arrives()}
         marker={leg.to}
-        instruction={instruction_after(@legs, i)}
+        instruction={instruction_after(@legs, i, planned.turtles)}
       />
     }
   </ol>
@@ -97,7 +99,7 @@ view Step(beach: Beach, minute: Int, marker: Int, instruction: Str) {
   </li>
 }
 
-fn instruction_after(legs: [Leg], i: Int) -> Text {
+fn instruction_after(legs: [Leg], i: Int, turtles: [Turtle]) -> Text {
   // A leg that only rests has no direction, so look past those.
   came = legs[..=i].last_where(leg => leg.from != leg.to).map(leg => leg.to > leg.from)
   goes = legs[i + 1..].first_where(leg => leg.from != leg.to).map(leg => leg.to > leg.from)
@@ -112,5 +114,6 @@ fn instruction_after(legs: [Leg], i: Int) -> Text {
   }
 
   if legs[i].rest == 0 { return next }
-  "Rest until {clock.label(legs[i].moves_on())}, then {next.lower_ascii()}"
+  reason = if ends_with_turtle(legs[i], turtles) { "Turtle" } else { "Rest" }
+  "{reason} until {clock.label(legs[i].moves_on())}, then {next.lower_ascii()}"
 }
