@@ -4,8 +4,9 @@ import ./beach { Marker, Spacing }
 import ./clock { Span }
 import ./walk { Leg, Stop, Walk }
 
-pub type Stay = Int where 1 <= it <= 240, "Enter a stay from 1 to 240 minutes."
+pub type Stay = Int where 1 <= it <= max_stay, "Enter a stay from 1 to 240 minutes."
 
+pub const max_stay = 240
 pub const max_turtles = 100  // for each night
 pub const max_minutes_ahead = 30
 
@@ -41,6 +42,8 @@ pub fn held_up(take walk: Walk, turtles: [Turtle], spacing: Spacing) -> Walk? {
   claim terminates
 
   latest = turtles.last() else return walk
+
+  // allow(deep-input): a night has at most `max_turtles`.
   meeting(latest, try held_up(walk, turtles[..turtles.size - 1], spacing), spacing)
 }
 
@@ -87,6 +90,23 @@ pub fn problem_with(minute: Int, walk: Walk, earlier: [Turtle], now: Int) -> Pas
   if earlier.last() is some(latest) and minute <= latest.minute { return :not_after_latest }
   if minute > now + max_minutes_ahead { return :too_far_ahead }
   none
+}
+
+// It's 0 while the team is there.
+pub fn Pass.minutes_from(self, now: Int) -> Int { max(max(@span.from - now, now - @span.to), 0) }
+
+// The passes at which a turtle can be reported, the nearest to now first, and the earlier of two.
+// `held` is the walk as it goes with the `earlier` turtles.
+pub fn offered(
+  marker: Marker,
+  held: Walk,
+  earlier: [Turtle],
+  spacing: Spacing,
+  now: Int,
+) -> List<Pass> {
+  passes_at(marker, held, spacing)
+    .filter(pass => problem_with(pass.span.from, held, earlier, now) is none)
+    .sorted_by(pass => pass.minutes_from(now))
 }
 
 // The team arrives at each of its turtles at her time, and is still off the beach by noon.

@@ -51,6 +51,26 @@ test "a changed walk keeps a turtle if it arrives at her time, by whichever pass
   expect labels(4, walk, [turtle_at(4, "20:08", 60)]) == "19:52–19:52 20:08–21:08"
 }
 
+fn offered_at(time: Str, marker: Marker, turtles: [Turtle] = []) -> Text {
+  held = held_up(long_norte(), turtles, 100) else never
+  offered(marker, held, turtles, 100, clock.minute_of(at(time)))
+    .map(pass => clock.label(pass.span.from))
+    .join(" ")
+}
+
+test offered_at {
+  "19:59", 0  => ""
+  "20:00", 0  => "20:00"
+  "20:11", 4  => "20:08"
+  "20:12", 4  => "20:08 20:42"
+  "20:25", 4  => "20:08 20:42"
+  "20:26", 4  => "20:42 20:08"
+  "20:55", 10 => "20:20 21:20"
+  "20:56", 10 => "21:20 20:20"
+}
+
+expect offered_at("21:20", 4, [turtle_at(4, "20:08", 60)]) == "21:42"
+
 // ## Against a model that follows the team a marker at a time
 
 // Each marker that the team comes to, in order, with when it arrives and leaves.

@@ -89,6 +89,13 @@ body:has(.red-light),
   scrollbar-color: #600 #000;
 }
 
+/* Nor does a tap, a selection or a radio button. With one background, buttons need their borders. */
+.red-light * { -webkit-tap-highlight-color: transparent }
+.red-light ::selection { background: #600; color: #f00 }
+.red-light dialog dialog, .red-light dialog button { border: 1px solid }
+.red-light input[type=radio] { appearance: none; width: 1.25rem; height: 1.25rem; border: 2px solid; border-radius: 50% }
+.red-light input[type=radio]:checked { background: radial-gradient(#f00 45%, #000 50%) !important }
+
 /* Forms */
 .settings { max-width: 44rem }
 .fields { display: grid; grid-template-columns: repeat(auto-fit, minmax(8.5rem, 1fr)); gap: 1rem; align-items: start }

@@ -55,3 +55,9 @@ export query neighbors(user: User, db: State, date: Date) -> Neighbors {
     later: dates.first_where(other => other > date),
   }
 }
+
+// A phone's clock may be wrong, so the page goes by this.
+export query current_time(user: User, now: Now) -> Moment {
+  _ = access.viewer(user)
+  now
+}

@@ -32,9 +32,7 @@ pub view ApprovalButton(plan: Plan, is_previewing: Bool) {
     <button
       class="primary"
       disabled={is_previewing}
-      on.click={
-        if await accepts_flaws(plan) { await Server.approvals.approve(@decision.seen) }
-      }
+      on.click={if await accepts_flaws(plan) { await Server.approvals.approve(@decision.seen) }}
     >
       <Icon name={icons.check}/>"Approve"
     </button>

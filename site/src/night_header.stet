@@ -11,12 +11,7 @@ import ../../src/nights { Plan }
 import ./approval { ApprovalButton, StatusBadge }
 import ./terms_forms { TermsDialog }
 
-pub view NightHeader(
-  plan: Plan,
-  neighbors: Neighbors,
-  may_coordinate: Bool,
-  is_previewing: Bool,
-) {
+pub view NightHeader(plan: Plan, neighbors: Neighbors, may_coordinate: Bool, is_previewing: Bool) {
   <header>
     <hgroup>
       <h1>{locale.date(plan.date, :full)}</h1>

@@ -57,7 +57,9 @@ view NightScreen(date: Date) at "/nights/{date}" in Shell {
       <Figures picture={@picture} measured={@measured} saved={@previewed.map(_ => @saved)}/>
       <Warnings picture={@picture}/>
       if not @plan.turtles.is_empty() {
-        <label><input type="checkbox" role="switch" checked={edit @is_as_planned}/>"As planned"</label>
+        <label>
+          <input type="checkbox" role="switch" checked={edit @is_as_planned}/>"As planned"
+        </label>
       }
       <Chart picture={@picture} long_gaps={@measured.long_gaps}/>
     </div>

@@ -57,7 +57,12 @@ pub fn picture_of(plan: Plan) -> Picture {
     color: color_at(i),
   })
 
-  Picture { beach: plan.beach, terms: plan.terms, lines, turtles: plan.turtles.map(it => it.turtle) }
+  Picture {
+    beach: plan.beach,
+    terms: plan.terms,
+    lines,
+    turtles: plan.turtles.map(it => it.turtle),
+  }
 }
 
 // The plan as it would be with `walk` in place of the one that has this id, or else added. It's
@@ -68,9 +73,10 @@ pub fn picture_with(plan: Plan, id: Text?, walk: Walk, leader: Leader) -> Pictur
   claim (result is none) == (proposed is none)
   claim if result is some(shown) {
     shown.beach == plan.beach and shown.terms == plan.terms and every other: Walk {
-      shown.counts(other) == (other == proposed or any i in 0..plan.walks.size {
-        replaced != i and walked(plan.walks[i], plan.beach) == other
-      })
+      shown.counts(other)
+        == (other == proposed or any i in 0..plan.walks.size {
+          replaced != i and walked(plan.walks[i], plan.beach) == other
+        })
     }
   }
 
@@ -126,7 +132,10 @@ pub view Plot(picture: Picture, long_gaps: [Gap], outlined: Gap? = none, ...svg)
       }
       for i, line in picture.lines key i {
         if line.is_held_up() {
-          <path class="walk team-{line.color} planned" d={path_of(line.planned.legs(picture.beach.spacing))}/>
+          <path
+            class="walk team-{line.color} planned"
+            d={path_of(line.planned.legs(picture.beach.spacing))}
+          />
         }
       }
       for i, line in picture.lines key i {

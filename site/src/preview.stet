@@ -22,7 +22,8 @@ pub fn picture_during(preview: Preview?, plan: Plan) -> Picture? {
 
 fn walks_besides(plan: Plan, id: Str) -> List<Walk> {
   claim every walk: Walk {
-    result.has(walk) == any other in plan.walks { other.id != id and plot.walked(other, plan.beach) == walk }
+    result.has(walk)
+      == any other in plan.walks { other.id != id and plot.walked(other, plan.beach) == walk }
   }
 
   plan.walks.filter(other => other.id != id).map(other => plot.walked(other, plan.beach))

@@ -11,7 +11,12 @@ data Row { id: Int, position: Int, arrival: Text }
 
 // `walk` is what the whole form adds up to, or none while a field doesn't fit.
 pub view StopFields(edit stops: Draft<List<Stop>>, walk: Walk?, turtles: [Turtle], beach: Beach) {
-  live arrivals = if walk is some(whole) { turtle.arrivals(whole, turtles, beach.spacing) } else { none }
+  live arrivals = if walk is some(whole) {
+    turtle.arrivals(whole, turtles, beach.spacing)
+  } else {
+    none
+  }
+
   live rows = List.filled_by(@stops.size, position => Row {
     id: id_of(@stops[position]),
     position,

@@ -8,5 +8,6 @@
 
 .whole-screen { width: 100vw; max-width: none; height: 100dvh; max-height: none; margin: 0; border: 0; border-radius: 0; outline: 0 }
 .whole-screen h2 { margin: 0 }
-.whole-screen button { border: 1px solid }
 .whole-screen .steps { margin-top: 1.5rem }
+.whole-screen .team-turtles { margin-top: 1rem }
+.team-turtles:empty { display: none }

@@ -13,6 +13,7 @@ import ./approval { StatusBadge }
 import ./layout { Shell }
 import ./plot
 import ./red_light
+import ./turtle_forms { ReportButton }
 import ./walk_screens { DeadEnd }
 
 view TimetableScreen(date: Date, id: Text) at "/nights/{date}/walks/{id}" in Shell {
@@ -40,7 +41,10 @@ view TimetableScreen(date: Date, id: Text) at "/nights/{date}/walks/{id}" in She
         </h2>
         <button class="end" on.click={leave_red_light()}>"Leave red light"</button>
       </div>
-      if @found is some(planned) { <Steps planned={planned} beach={@plan.beach}/> }
+      if @found is some(planned) {
+        <TeamTurtles plan={@plan} planned={planned}/>
+        <Steps planned={planned} beach={@plan.beach}/>
+      }
     </dialog.Dialog>
   }
 }
@@ -54,7 +58,9 @@ view Timetable(plan: Plan, planned: PlannedWalk) {
         <a href="/nights/{plan.date}">{locale.date(plan.date, :full)}</a>
         <StatusBadge plan={plan}/>
       </p>
-      <p>"Led by {planned.leader} · {plot.walked(planned, plan.beach).summary(plan.beach.spacing)}"</p>
+      <p>
+        "Led by {planned.leader} · {plot.walked(planned, plan.beach).summary(plan.beach.spacing)}"
+      </p>
     </hgroup>
     <div class="row no-print">
       <button on.click={Window.print()}><Icon name={icons.printer}/>"Print"</button>
@@ -63,7 +69,16 @@ view Timetable(plan: Plan, planned: PlannedWalk) {
       </button>
     </div>
   </header>
+  if not red_light.is_on { <TeamTurtles plan={plan} planned={planned}/> }
   <Steps planned={planned} beach={plan.beach}/>
+}
+
+view TeamTurtles(plan: Plan, planned: PlannedWalk) {
+  if planned.may_change {
+    <div class="row no-print team-turtles">
+      <ReportButton key={planned.id} plan={plan} planned={planned}/>
+    </div>
+  }
 }
 
 view Steps(planned: PlannedWalk, beach: Beach) {

@@ -6,7 +6,9 @@ pub view TurtleList(turtles: [ListedTurtle]) {
   if not turtles.is_empty() {
     <h2>"Turtles"</h2>
     <ol class="list turtles" aria-label="Turtles">
-      for listed in turtles key "{listed.walk_id} {listed.turtle.minute}" { <TurtleRow listed={listed}/> }
+      for listed in turtles key "{listed.walk_id} {listed.turtle.minute}" {
+        <TurtleRow listed={listed}/>
+      }
     </ol>
   }
 }

@@ -8,6 +8,7 @@ import ../../src/walks
 import ./copy_dialog { CopyDialog }
 import ./plot
 import ./preview { Preview, PreviewPanel }
+import ./turtle_forms { ReportButton }
 
 pub view WalkList(plan: Plan, edit trial: Preview?) {
   if plan.walks.is_empty() {
@@ -59,6 +60,9 @@ view WalkCard(plan: Plan, planned: PlannedWalk, color: Int, edit trial: Preview?
       }
       if planned.may_copy or planned.may_remove { <WalkMenu plan={plan} planned={planned}/> }
     </div>
+    if planned.may_change {
+      <ReportButton key={planned.id} plan={plan} planned={planned}/>
+    }
     if @shift is some(minutes) {
       <PreviewPanel
         plan={plan}

@@ -85,7 +85,8 @@ view WalkEditor(plan: Plan, id: Text?, leader: Leader, initial: Walk) {
   // Once a new walk is saved, the plan has it too, and this screen may stay up for a while.
   live saved_copy = plan.walks.first_where(planned => planned.is_mine and planned.walk == @drawn)
   live turtles = plot.turtles_of(plan, id)
-  live picture = plot.picture_with(plan, id else @saved_copy?.id, @drawn, leader) else plot.picture_of(plan)
+  live picture =
+    plot.picture_with(plan, id else @saved_copy?.id, @drawn, leader) else plot.picture_of(plan)
   live measured = @picture.measure()
   live saved = plot.picture_of(plan).measure()
   live heading = if id is none { "Plan a walk" } else { "Change your walk" }

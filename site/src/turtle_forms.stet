@@ -1,0 +1,167 @@
+// Reporting a turtle. It may be done in red light, where a phone's own picker or keyboard would be
+// white, so there's no select, and each number has buttons.
+import icons { Icon }
+import tab
+import widgets/dialog
+import ../../share/beach { Marker }
+import ../../share/clock
+import ../../share/turtle { Pass, Stay, Turtle, max_minutes_ahead, max_stay, offered }
+import ../../src/calendar
+import ../../src/nights { Plan, PlannedWalk }
+import ../../src/turtles
+import ./plot
+
+// This is for the walk's leader, and shows from the walk's start until the night's end.
+pub view ReportButton(plan: Plan, planned: PlannedWalk) {
+  live time = beach_time()
+  live now = clock.minute_in(plan.date, @time.now)
+  var is_reporting = false
+
+  if clock.minute_of(planned.walk.start) <= @now < plan.terms.hours().to {
+    <button
+      class="report no-print"
+      aria-label="Report a turtle for {planned.walk.team}"
+      on.click={@is_reporting = true}
+    >
+      <Icon name={icons.turtle}/>"Report a turtle"
+    </button>
+  }
+  if @is_reporting {
+    <ReportDialog plan={plan} planned={planned} now={@now} on.close={@is_reporting = false}/>
+  }
+}
+
+// The server's time, to the minute. It starts afresh when a phone wakes, since timers sleep too.
+helper beach_time() {
+  pub var now = Clock.now()
+  var ahead = 0s
+
+  // With no signal, the device's clock is the best there is. The server checks a report anyway.
+  task set_clock {
+    run while tab.visible
+
+    told = await Server.calendar.current_time() catch _ { return }
+    @ahead = told - Clock.now()
+  }
+
+  task tick {
+    run while tab.visible
+    restart on @ahead
+
+    loop {
+      @now = Clock.now() + @ahead
+      await sleep(1m - Duration.from_ms(@now.ms() % 60_000))
+    }
+  }
+}
+
+view ReportDialog(plan: Plan, planned: PlannedWalk, now: Int, on.close) {
+  var typed_marker: Int? = likely_marker(plan, planned, now)
+  var typed_minutes: Int? = 60
+  var ticked: Pass? = none
+  live held = plot.walked(planned, plan.beach)
+  live passes = if @typed_marker is some(number) and Marker.of(number) is some(marker) {
+    offered(marker, @held, planned.turtles, plan.beach.spacing, now)
+  } else {
+    []
+  }
+
+  live chosen = @passes.first_where(pass => pass == @ticked) else @passes.first()
+
+  fn report(marker: Marker, minutes: Stay) {
+    pass = @chosen else return
+    turtle = Turtle { marker, pass: pass.number, minute: pass.span.from, minutes }
+    await Server.turtles.report(plan.date, planned.id, turtle)
+    await on.close()
+  }
+
+  <dialog.Dialog aria-label="Report a turtle" on.close={on.close()}>
+    // allow(unchecked-edit): a new turtle replaces nothing.
+    <form data-never-store="" on.submit={await report(form)}>
+      <h2 tabindex="-1" autofocus>"A turtle for {planned.walk.team}"</h2>
+      <NumberField
+        label="Marker"
+        name="marker"
+        number={edit @typed_marker}
+        low={plan.beach.first_marker}
+        high={plan.beach.last_marker}
+        step={1}
+      />
+      <fieldset class="passes">
+        <legend>"Which pass"</legend>
+        for pass in @passes {
+          <label>
+            <input type="radio" name="pass" checked={pass == @chosen} on.change={@ticked = pass}/>
+            {describe(pass)}
+          </label>
+        }
+        if @passes.is_empty() {
+          <p class="muted">
+            "No pass at this marker is after the team's last turtle and at most {max_minutes_ahead} minutes ahead."
+          </p>
+        }
+      </fieldset>
+      <StayField minutes={edit @typed_minutes}/>
+      <footer>
+        <button type="button" on.click={on.close()}>"Cancel"</button>
+        <button class="primary" disabled={@chosen is none}>"Report"</button>
+      </footer>
+    </form>
+  </dialog.Dialog>
+}
+
+// Where the team should be about now, so that the real marker is a few presses away.
+fn likely_marker(plan: Plan, planned: PlannedWalk, now: Int) -> Int? {
+  held = plot.walked(planned, plan.beach)
+  nearest = plan.beach.markers().filter_map(marker => {
+    passes = offered(marker, held, planned.turtles, plan.beach.spacing, now)
+    (marker, (try passes.first()).minutes_from(now))
+  })
+
+  nearest.min_by(((_, minutes)) => minutes)?.0
+}
+
+fn describe(pass: Pass) -> Text {
+  times = if pass.span.minutes() == 0 { clock.label(pass.span.from) } else { pass.span.label() }
+  "{times} (pass {pass.number})"
+}
+
+view StayField(edit minutes: Int?) {
+  <NumberField
+    label="Minutes with her"
+    name="minutes"
+    number={edit @minutes}
+    low={1}
+    high={max_stay}
+    step={5}
+  />
+}
+
+// The buttons go to the next multiple of `step`.
+view NumberField(label: Str, edit number: Int?, low: Int, high: Int, step: Int, ...input) {
+  live current = (@number else low).clamp(low, high)
+
+  <div class="number-field">
+    <div>
+      <label>
+        {label} <input inputmode="numeric" autocomplete="off" value={edit @number} required .../>
+      </label>
+    </div>
+    <button
+      type="button"
+      class="icon"
+      aria-label="{label}: down"
+      on.click={@number = max((@current - 1) / step * step, low)}
+    >
+      <Icon name={icons.minus}/>
+    </button>
+    <button
+      type="button"
+      class="icon"
+      aria-label="{label}: up"
+      on.click={@number = min((@current / step + 1) * step, high)}
+    >
+      <Icon name={icons.plus}/>
+    </button>
+  </div>
+}
