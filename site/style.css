@@ -33,7 +33,7 @@
 .warnings { display: flex; flex-wrap: wrap; gap: .15rem 1.5rem; margin: 0; list-style: none; overflow-wrap: anywhere }
 
 .walk-card { display: grid; gap: .4rem; padding: .8rem 1rem; border-inline-start: .35rem solid var(--team) }
-.walk-card > *, .walk-card h3 { margin: 0; overflow-wrap: anywhere }
+.walk-card > :not(dialog), .walk-card h3 { margin: 0; overflow-wrap: anywhere }
 .walk-card h3 { font-size: 1.15rem }
 .walk-card .row { --gap: .4rem }
 .walk-card > :first-child { align-items: baseline }

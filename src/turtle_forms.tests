@@ -1,11 +1,13 @@
-// Reporting a turtle from the page, in the evening of turtles.tests.
+// Reporting, correcting and withdrawing a turtle from the page, in the evening of turtles.tests.
+import calls { Seen }
 import test_tabs { BrowserTab, css }
 import server/scenarios { becomes_true, wait }
+import ../share/clock { march }
 import ./main { play }
 import ./night_screen { first_night }
 import ./people { invited }
-import ./turtle_screens { totals }
-import ./turtles { evening_at, turtles_on, wait_until }
+import ./turtle_screens { listed, totals }
+import ./turtles { evening_at, first_turtle, turtles_on, wait_until }
 
 with scenarios, test_tabs
 
@@ -105,5 +107,87 @@ test "with no signal nothing is reported, and the form can be sent again" {
     tab.set_network(:ok)
     tab.click("Report")
     expect becomes_true(15s, () => turtles_on(evening.ana) == ["20:08 4 Norte 60"])
+  })
+}
+
+// ## Correcting and withdrawing
+
+const correct = "Correct the turtle for Norte at 20:08"
+const withdraw = "Withdraw the turtle for Norte at 20:08"
+
+fn correct_to(tab: BrowserTab, minutes: Int) {
+  tab.click(correct)
+  tab.type("Minutes with her", "{minutes}")
+  tab.click("Save")
+}
+
+test "a leader corrects a turtle and withdraws her, and the history has it all" {
+  play(() => {
+    evening = evening_at("20:10")
+    evening.report(first_turtle())
+    tab = evening.ana.open_tab(first_night)
+    correct_to(tab, 20)
+    expect totals(tab) == "1 h 10 min, 3 of 11, 18 min"
+    correct_to(tab, 110)
+    expect tab.texts(css(".warnings li")) == ["Nobody walks between markers 5 and 10."]
+    expect evening.coordinator.open_tab("/").texts(css(".night .row"))[0]
+      == "Approved as planned 1 warning"
+
+    for minutes in [0, 241] {
+      correct_to(tab, minutes)
+      expect tab.is_visible("Enter a stay from 1 to 240 minutes.")
+      tab.click("Cancel")
+    }
+
+    tab.click(withdraw)
+    tab.click("Withdraw her")
+    expect tab.count(css("rect.gap")) == 0 and tab.is_visible("Approved") and listed(tab).is_empty()
+    tab.click("Recent changes")
+    expect tab.texts(css(".history div > span, .history .badge"))[..5] == [
+      "ana withdrew the turtle for Norte at marker 4 at 20:08",
+      "ana corrected the turtle for Norte at marker 4 at 20:08 from 20 to 110 min",
+      "ana corrected the turtle for Norte at marker 4 at 20:08 from 60 to 20 min",
+      "ana reported a turtle for Norte at marker 4 at 20:08, for 60 min",
+      "Coordinator approved the night",
+    ]
+  })
+}
+
+test "both can be done in red light" {
+  play(() => {
+    evening = evening_at("20:10")
+    evening.report(first_turtle())
+    tab = evening.ana.open_tab("{first_night}/walks/{evening.id}?light=red")
+    correct_to(tab, 20)
+    expect tab.has_text(css(".red-light dialog .steps"), "Turtle until 20:28")
+    tab.click(withdraw)
+    tab.click("Withdraw her")
+    expect turtles_on(evening.ana).is_empty() and tab.count(css(".red-light dialog .steps")) == 1
+  })
+}
+
+test "a coordinator is offered only Withdraw, and a volunteer neither" {
+  play(() => {
+    evening = evening_at("20:10")
+    evening.report(first_turtle())
+    expect invited("vera", :volunteer).0.open_tab(first_night).count(css(".turtles button")) == 0
+    tab = evening.coordinator.open_tab(first_night)
+    expect tab.texts(css(".turtles button")) == ["Withdraw"]
+    tab.click(withdraw)
+    tab.click("Withdraw her")
+    expect turtles_on(evening.ana).is_empty()
+  })
+}
+
+test "a correction doesn't quietly undo one that was made elsewhere while it was being typed" {
+  play(() => {
+    evening = evening_at("20:10")
+    evening.report(first_turtle())
+    tab = evening.ana.open_tab(first_night)
+    tab.click(correct)
+    evening.ana.send(Server.turtles.correct(march(1), evening.id, Seen.of(first_turtle()), 90))
+    wait(15s)
+    tab.click("Save")
+    expect turtles_on(evening.ana) == ["20:08 4 Norte 90"] and tab.has_text(css("body"), "changed")
   })
 }

@@ -55,12 +55,12 @@ view NightScreen(date: Date) at "/nights/{date}" in Shell {
   <div class="board">
     <div class="stack">
       <Figures picture={@picture} measured={@measured} saved={@previewed.map(_ => @saved)}/>
-      <Warnings picture={@picture}/>
       if not @plan.turtles.is_empty() {
         <label>
           <input type="checkbox" role="switch" checked={edit @is_as_planned}/>"As planned"
         </label>
       }
+      <Warnings picture={@picture}/>
       <Chart picture={@picture} long_gaps={@measured.long_gaps}/>
     </div>
     <aside class="stack" aria-label="Walks">
@@ -77,7 +77,7 @@ view NightScreen(date: Date) at "/nights/{date}" in Shell {
         }
       </div>
       <WalkList plan={@plan} trial={edit @trial}/>
-      <TurtleList turtles={@plan.turtles}/>
+      <TurtleList heading="Turtles" date={date} turtles={@plan.turtles}/>
     </aside>
   </div>
   <NightDetails picture={@picture} entries={@entries}/>

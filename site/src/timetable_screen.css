@@ -10,4 +10,6 @@
 .whole-screen h2 { margin: 0 }
 .whole-screen .steps { margin-top: 1.5rem }
 .whole-screen .team-turtles { margin-top: 1rem }
+.team-turtles { --gap: .5rem; max-width: 26rem }
+.team-turtles :global(h2) { margin: .5rem 0 0; font-size: 1.1rem }
 .team-turtles:empty { display: none }

@@ -14,6 +14,7 @@ import ./layout { Shell }
 import ./plot
 import ./red_light
 import ./turtle_forms { ReportButton }
+import ./turtle_list { TurtleList }
 import ./walk_screens { DeadEnd }
 
 view TimetableScreen(date: Date, id: Text) at "/nights/{date}/walks/{id}" in Shell {
@@ -73,12 +74,16 @@ view Timetable(plan: Plan, planned: PlannedWalk) {
   <Steps planned={planned} beach={plan.beach}/>
 }
 
+// The steps have each turtle, so this lists only the one that may still be changed.
 view TeamTurtles(plan: Plan, planned: PlannedWalk) {
-  if planned.may_change {
-    <div class="row no-print team-turtles">
+  live latest = plan.turtles.filter(it => it.walk_id == planned.id and it.may_withdraw)
+
+  <div class="stack no-print team-turtles">
+    if planned.may_change {
       <ReportButton key={planned.id} plan={plan} planned={planned}/>
-    </div>
-  }
+    }
+    <TurtleList heading="Latest turtle" date={plan.date} turtles={@latest}/>
+  </div>
 }
 
 view Steps(planned: PlannedWalk, beach: Beach) {

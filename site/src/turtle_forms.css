@@ -3,3 +3,4 @@
 .number-field input { width: 100%; height: 2.75rem }
 .passes { max-height: 30dvh; overflow-y: auto }
 h2 { outline: 0 }
+form :global(small) { white-space: normal }

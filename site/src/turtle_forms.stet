@@ -1,5 +1,5 @@
-// Reporting a turtle. It may be done in red light, where a phone's own picker or keyboard would be
-// white, so there's no select, and each number has buttons.
+// Reporting and correcting a turtle. That may be done in red light, where a phone's own picker or
+// keyboard would be white, so there's no select, and each number has buttons.
 import icons { Icon }
 import tab
 import widgets/dialog
@@ -124,6 +124,27 @@ fn likely_marker(plan: Plan, planned: PlannedWalk, now: Int) -> Int? {
 fn describe(pass: Pass) -> Text {
   times = if pass.span.minutes() == 0 { clock.label(pass.span.from) } else { pass.span.label() }
   "{times} (pass {pass.number})"
+}
+
+pub view CorrectionDialog(name: Str, saved: Stay, on.save: Stay, on.close) {
+  var typed_minutes: Int? = saved
+
+  fn save(minutes: Stay) {
+    await on.save(minutes)
+    await on.close()
+  }
+
+  <dialog.Dialog aria-label="Correct a turtle" on.close={on.close()}>
+    // allow(unchecked-edit): the turtle's row sends what was seen along with this.
+    <form data-never-store="" on.submit={await save(form)}>
+      <h2 tabindex="-1" autofocus>"Correct {name}"</h2>
+      <StayField minutes={edit @typed_minutes}/>
+      <footer>
+        <button type="button" on.click={on.close()}>"Cancel"</button>
+        <button class="primary">"Save"</button>
+      </footer>
+    </form>
+  </dialog.Dialog>
 }
 
 view StayField(edit minutes: Int?) {
