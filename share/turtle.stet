@@ -23,6 +23,18 @@ pub fn Turtle.span(self) -> Span { Span { from: @minute, to: @minute + @minutes 
 pub data Pass { key number: Int, stop: Size, span: Span }
 
 pub fn passes_at(marker: Marker, walk: Walk, spacing: Spacing) -> List<Pass> {
+  claim every pass in result {
+    pass.stop < walk.stops.size and walk.arrives(pass.stop, marker, spacing, pass.span.from)
+  }
+
+  claim every stop in 0..walk.stops.size {
+    every minute: Int {
+      if walk.arrives(stop, marker, spacing, minute) {
+        any pass in result { pass.span.from == minute }
+      }
+    }
+  }
+
   var passes = List<Pass>()
   for stop, leg in walk.legs(spacing) {
     span = leg.visit(marker) else continue
@@ -40,6 +52,13 @@ pub fn passes_at(marker: Marker, walk: Walk, spacing: Spacing) -> List<Pass> {
 // a stop, so whatever measures a walk counts them. It's none if the team would miss one.
 pub fn held_up(take walk: Walk, turtles: [Turtle], spacing: Spacing) -> Walk? {
   claim terminates
+  claim if turtles.is_empty() { result == old walk }
+
+  // The team sets out as planned, and finishes later by just its turtles' minutes.
+  claim if result is some(held) {
+    held.start == (old walk).start
+      and held.ends(spacing) == (old walk).ends(spacing) + turtles.sum(turtle => turtle.minutes)
+  }
 
   latest = turtles.last() else return walk
 
@@ -47,13 +66,48 @@ pub fn held_up(take walk: Walk, turtles: [Turtle], spacing: Spacing) -> Walk? {
   meeting(latest, try held_up(walk, turtles[..turtles.size - 1], spacing), spacing)
 }
 
+spec fn meets(walk: Walk, turtle: Turtle, spacing: Int) -> Bool {
+  any stop in 0..walk.stops.size { walk.arrives(stop, turtle.marker, spacing, turtle.minute) }
+}
+
+// The team arrives at her marker at her time and stays for her minutes. Nothing before that moves,
+// and all that's after it slips by as much.
+spec fn is_delayed_by(turtle: Turtle, held: Walk, before: Walk, spacing: Int) -> Bool {
+  any stop in 0..before.stops.size {
+    before.arrives(stop, turtle.marker, spacing, turtle.minute)
+      and held.pauses(
+        before,
+        stop,
+        Stop { id: 0, marker: turtle.marker, rest: turtle.minutes },
+        spacing,
+      )
+  }
+}
+
+// That's so of each turtle, given the walk as it went with those before her.
+pub proof fn each_turtle_delays(walk: Walk, turtles: [Turtle], spacing: Spacing) {
+  claim if turtles.last() is some(latest) and held_up(walk, turtles, spacing) returns outcome {
+    match (held_up(walk, turtles[..turtles.size - 1], spacing), outcome) {
+      (some(before), some(held)) => is_delayed_by(latest, held, before, spacing)
+      (some(before), none) => not meets(before, latest, spacing)
+      (none, held) => held is none
+    }
+  }
+}
+
 // It's none if the team doesn't arrive at her marker at her time.
 fn meeting(turtle: Turtle, take walk: Walk, spacing: Spacing) -> Walk? {
+  claim if result is some(held) {
+    is_delayed_by(turtle, held, old walk, spacing)
+      and held.ends(spacing) == (old walk).ends(spacing) + turtle.minutes
+  } else {
+    not meets(old walk, turtle, spacing)
+  }
+
   pass = try passes_at(turtle.marker, walk, spacing)
     .filter(pass => pass.span.from == turtle.minute)
     .min_by(pass => (pass.number - turtle.pass).abs())
-  walk.stops.insert(pass.stop, Stop { id: 0, marker: turtle.marker, rest: turtle.minutes })
-  walk
+  walk.with_pause(pass.stop, Stop { id: 0, marker: turtle.marker, rest: turtle.minutes })
 }
 
 // The first turtle whose marker the team wouldn't arrive at, at her time.

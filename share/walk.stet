@@ -69,8 +69,34 @@ pub spec fn Walk.crosses(self, stop: Int, marker: Int, spacing: Int, night: Span
     and night.from <= @reaches(stop, marker + 1, spacing) <= night.to
 }
 
+// On its way to that stop, the team gets to `marker` at this minute, and wasn't there already.
+pub spec fn Walk.arrives(self, stop: Int, marker: Int, spacing: Int, minute: Int) -> Bool {
+  @goes_by(stop, marker)
+    and (stop == 0 or marker != @marker_before(stop))
+    and @reaches(stop, marker, spacing) == minute
+}
+
+// This is the walk `before`, with `pause` on the way to that stop. The team reaches each marker up
+// to there when it did, and each one after that later by just the pause.
+pub spec fn Walk.pauses(self, before: Walk, stop: Int, pause: Stop, spacing: Int) -> Bool {
+  has_same_route = self == (Walk { ..before, stops: @stops })
+    and @stops == before.stops[..stop] + [pause] + before.stops[stop..]
+  has_same_route and every i in 0..@stops.size {
+    every marker: Int {
+      if @goes_by(i, marker) {
+        @reaches(i, marker, spacing)
+          == if i <= stop {
+            before.reaches(i, marker, spacing)
+          } else {
+            before.reaches(i - 1, marker, spacing) + pause.rest
+          }
+      }
+    }
+  }
+}
+
 // The end of the last rest.
-spec fn Walk.ends(self, spacing: Int) -> Int {
+pub spec fn Walk.ends(self, spacing: Int) -> Int {
   last = @stops.last() else return clock.minute_of(@start)
   @reaches(@stops.size - 1, last.marker, spacing) + last.rest
 }
@@ -209,6 +235,58 @@ pub fn Walk.shifted(self, minutes: Int) -> Walk? {
   start = try clock.minute_of(@start).checked_add(minutes)
   if start < 0 or start >= clock.minutes_a_day { return none }
   Walk { ..self, start: clock.time_at(start) }
+}
+
+// The same walk, with a pause at a marker that's on the way to that stop.
+pub fn Walk.with_pause(take self, stop: Size, pause: Stop) -> Walk {
+  proved require stop < @stops.size and @goes_by(stop, pause.marker)
+  claim every spacing: Spacing {
+    result.pauses(old self, stop, pause, spacing)
+      and result.ends(spacing) == (old self).ends(spacing) + pause.rest
+  }
+
+  spec before = self
+  @stops.insert(stop, pause)
+  prove every spacing: Spacing {
+    every i in 0..@stops.size { @has_come_as_far(i, before, stop, spacing) }
+  } by {
+    pause_adds_no_distance(self, before, stop, pause, i, spacing)
+  }
+
+  self
+}
+
+// At the start of leg `i`, a team that pauses on the way to `stop` has walked and rested as much
+// as it had `before`, apart from the pause.
+spec fn Walk.has_come_as_far(self, i: Int, before: Walk, stop: Int, spacing: Int) -> Bool {
+  (meters, rests) = (@meters_before(i, spacing), @rests_before(i))
+  if i <= stop {
+    return meters == before.meters_before(i, spacing) and rests == before.rests_before(i)
+  }
+
+  // The pause cuts its leg in two.
+  first_part = (@marker_before(i) - before.marker_before(i - 1)).abs() * spacing
+  meters == before.meters_before(i - 1, spacing) + first_part
+    and rests == before.rests_before(i - 1) + @stops[stop].rest
+}
+
+proof fn pause_adds_no_distance(
+  walk: Walk,
+  before: Walk,
+  stop: Int,
+  pause: Stop,
+  i: Int,
+  spacing: Spacing,
+) {
+  require 0 <= stop < before.stops.size and before.goes_by(stop, pause.marker)
+  require walk.start_marker == before.start_marker
+  require walk.stops == before.stops[..stop] + [pause] + before.stops[stop..]
+  require 0 <= i < walk.stops.size
+  claim walk.has_come_as_far(i, before, stop, spacing)
+
+  if i > 0 {
+    pause_adds_no_distance(walk, before, stop, pause, i - 1, spacing)
+  }
 }
 
 pub type TimingProblem = misses_night | runs_past_noon
