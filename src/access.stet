@@ -155,10 +155,30 @@ pub fn walk_to(action: WalkAction, db: State, tx: Tx, date: Date, id: Str) -> Wa
 
 // With the id of each one's walk, which may have been removed.
 pub fn sightings(db: State, viewer: Viewer, date: Date) -> List<(Text, Sightings)> {
-  db.sightings.all().under(date).to_list().map(((key, stored)) => (key.1, unseal(viewer, stored)))
+  claim if succeeds {
+    every found in result { found.1.turtles == db.turtles_of((date, found.0)) }
+  }
+
+  claim if succeeds {
+    every id: Text {
+      if db.sightings.row((date, id)) is not none {
+        any found in result { found.0 == id }
+      }
+    }
+  }
+
+  rows = db.sightings.all().under(date).to_list()
+  prove every row in rows { row.0.0 == date }
+  prove every row in rows {
+    db.sightings.row(row.0) is some(stored) and identical(stored, row.1)
+  }
+
+  rows.map(((key, stored)) => (key.1, unseal(viewer, stored)))
 }
 
 pub fn turtles_of(db: State, viewer: Viewer, date: Date, id: Str) -> List<Turtle> {
+  claim if succeeds { result == db.turtles_of((date, id)) }
+
   unseal(viewer, db.sightings.get((date, id)) else return []).turtles
 }
 

@@ -11,7 +11,7 @@ import ../share/walk { Walk }
 import ./access { Viewer }
 import ./account
 import ./state { Night, State }
-import ./turtles { ListedTurtle }
+import ./turtles { ListedTurtle, are_listed }
 
 pub type NightCount = Int where 1 <= it <= 31, "Open from 1 to 31 nights at a time."
 
@@ -43,10 +43,13 @@ pub data Plan {
   has_ended: Bool,
 }
 
-// It has its night's beach, hours and limit, and all of its walks and no others, as they're saved.
+// It has its night's beach, hours and limit, and all of its walks and turtles and no others, as
+// they're saved.
 pub spec fn Plan.is_saved_in(self, db: State) -> Bool {
   has_no_others = every planned in @walks {
-    db.walks.row((@date, planned.id)) is some(stored) and access.holds(stored, planned.walk)
+    db.walks.row((@date, planned.id)) is some(stored)
+      and access.holds(stored, planned.walk)
+      and planned.turtles == db.turtles_of((@date, planned.id))
   }
 
   has_all = every id: Text {
@@ -60,6 +63,7 @@ pub spec fn Plan.is_saved_in(self, db: State) -> Bool {
     and night.terms == @terms
     and has_all
     and has_no_others
+    and are_listed(@turtles, db, @date)
 }
 
 // It's that night's plan, and says that it's approved only when it is.

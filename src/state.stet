@@ -393,6 +393,19 @@ pub spec fn State.walk_suits(self, key: (Date, Text), night: Night) -> Bool {
     and walk.suits(night.beach.spacing, night.terms.hours())
 }
 
+// The turtles that are saved under this walk's key.
+pub spec fn State.turtles_of(self, key: (Date, Text)) -> List<Turtle> {
+  stored = @sightings.row(key) else return []
+  stored.read(private_rows.read_as(stored.owner))?.turtles else []
+}
+
+// No plan or approval differs from `before`, and nor does any other walk's turtle.
+pub spec fn State.differs_only_in_turtles_of(self, key: (Date, Text), before: State) -> Bool {
+  identical(@nights, before.nights)
+    and identical(@walks, before.walks)
+    and @sightings.differs_only_at(before.sightings, key)
+}
+
 // There's a walk of theirs under this key, on a night that hasn't ended.
 pub spec fn State.counts_on(self, leader_id: Str, key: (Date, Text), now: Moment) -> Bool {
   @walks.row(key)?.owner == leader_id and not @has_ended(key.0, now)

@@ -21,8 +21,20 @@ pub data ListedTurtle {
   may_withdraw: Bool,
 }
 
+// It has all of that night's turtles, and no others.
+pub spec fn are_listed(list: [ListedTurtle], db: State, date: Date) -> Bool {
+  has_no_others = every it in list { db.turtles_of((date, it.walk_id)).has(it.turtle) }
+  has_no_others and every id: Text {
+    every turtle in db.turtles_of((date, id)) {
+      any it in list { it.walk_id == id and it.turtle == turtle }
+    }
+  }
+}
+
 // By time, and then marker.
 pub fn listed(db: State, viewer: Viewer, date: Date, has_ended: Bool) -> List<ListedTurtle> {
+  claim if succeeds { are_listed(result, db, date) }
+
   found = access.sightings(db, viewer, date).flat_map(((walk_id, met)) => {
     leader_id = access.leader_of(db, viewer, date, walk_id)
     is_theirs = leader_id is some(id) and access.may(viewer, :report, id)
@@ -43,6 +55,13 @@ pub fn listed(db: State, viewer: Viewer, date: Date, has_ended: Bool) -> List<Li
 
 // allow(mass-assignment): a leader gives all of a Turtle, which is checked against their walk.
 export mutation report(edit db: State, edit tx: Tx, date: Date, id: Text, turtle: Turtle) {
+  spec earlier = (old db).turtles_of((date, id))
+  claim db.differs_only_in_turtles_of((date, id), old db)
+  claim if succeeds {
+    db.turtles_of((date, id)) == earlier + [turtle]
+      and (earlier.is_empty() or earlier[earlier.size - 1].minute < turtle.minute)
+  }
+
   spacing = access.night_to_change(db, tx, date).beach.spacing
   walk = access.walk_to(:report, db, tx, date, id)
   caller = access.editor(tx)
@@ -67,6 +86,13 @@ export mutation correct(
   seen: Seen<Turtle>,
   minutes: Stay,
 ) {
+  spec was = (old db).turtles_of((date, id))
+  claim db.differs_only_in_turtles_of((date, id), old db)
+  claim if succeeds {
+    was.last() == seen.value
+      and db.turtles_of((date, id)) == was[..was.size - 1] + [Turtle { ..seen.value, minutes }]
+  }
+
   spacing = access.night_to_change(db, tx, date).beach.spacing
   walk = access.walk_to(:report, db, tx, date, id)
   var turtles = access.turtles_of(db, access.editor(tx), date, id)
@@ -81,6 +107,16 @@ export mutation correct(
 
 // allow(mass-assignment): `seen` is only compared.
 export mutation withdraw(edit db: State, edit tx: Tx, date: Date, id: Text, seen: Seen<Turtle>) {
+  spec was = (old db).turtles_of((date, id))
+  claim db.differs_only_in_turtles_of((date, id), old db)
+  claim if succeeds {
+    any i in 0..was.size {
+      was[i] == seen.value
+        and db.turtles_of((date, id)) == was[..i] + was[i + 1..]
+        and (i == was.size - 1 or db.walks.row((date, id)) is none)
+    }
+  }
+
   _ = access.night_to_change(db, tx, date)
   access.check_may_withdraw(db, tx, date, id)
   stored = db.sightings.get((date, id)) else fail no_such_turtle()
@@ -152,6 +188,9 @@ pub fn check_beach_keeps(db: State, tx: Tx, date: Date, beach: Beach) {
 
 // The same for `walk`, in place of the one that has this id.
 pub fn check_walk_keeps(db: State, tx: Tx, date: Date, id: Str, walk: Walk, spacing: Spacing) {
+  spec met = db.turtles_of((date, id))
+  claim if succeeds { met.is_empty() or can_meet(walk, met, spacing) }
+
   turtles = access.turtles_of(db, access.editor(tx), date, id)
   if turtles.is_empty() or can_meet(walk, turtles, spacing) { return }
   fail calls.invalid(match first_missed(walk, turtles, spacing) {
@@ -166,7 +205,10 @@ fn time_of(turtle: Turtle, date: Date) -> Text {
 
 // For a team that has been renamed.
 pub fn rename(edit db: State, tx: Tx, date: Date, id: Str, team: Name) {
-  turtles = access.turtles_of(db, access.editor(tx), date, id)
-  if turtles.is_empty() { return }
-  db.sightings.put((date, id), Private(tx.user_id, Sightings { team, turtles }))
+  claim db.differs_only_in_turtles_of((date, id), old db)
+  claim identical(db.turtles_of((date, id)), (old db).turtles_of((date, id)))
+
+  stored = db.sightings.get((date, id)) else return
+  met = access.unseal(access.editor(tx), stored)
+  db.sightings.put((date, id), Private(stored.owner, Sightings { ..met, team }))
 }
