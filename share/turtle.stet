@@ -16,8 +16,6 @@ pub data Turtle { marker: Marker, pass: Int, minute: Int, minutes: Stay }
 
 pub Turtle is Json
 
-pub fn Turtle.span(self) -> Span { Span { from: @minute, to: @minute + @minutes } }
-
 // An unbroken stay at a marker, which is an instant unless the team rests there. A marker's passes
 // are numbered from 1, and `stop` is the position of the stop that the team was heading for.
 pub data Pass { key number: Int, stop: Size, span: Span }
