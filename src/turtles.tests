@@ -1,16 +1,16 @@
 // Turtles on the server, in the season of evenings.tests with a limit of an hour.
 import calls { ExportCall, CallError, Edit, Seen }
 import tasks
-import server/scenarios { TestClient, kill, start, wait }
+import server/scenarios { Reply, TestClient, kill, start, wait }
 import ../share/clock { at, march }
-import ../share/turtle { long_norte, turtle_at }
+import ../share/turtle { Pass, long_norte, turtle_at }
 import ../share/walk { walk_of }
 import ./account { joined }
 import ./approvals { approve_day, is_approved }
 import ./evenings { open_evenings }
 import ./history
 import ./main { play }
-import ./nights { plan_for }
+import ./nights { Plan, plan_for }
 import ./people { invited }
 import ./survey
 import ./walks
@@ -419,5 +419,77 @@ test "if a turtle races another at her pass, or a change that would move her, ju
 
     expect replies.map(reply => reply.status()).sorted() == [200, 400]
     expect turtles_on(evening.ana).size == if is_approved(evening.ana, 1) { 1 } else { 0 }
+  })
+}
+
+// ## Any run of calls
+
+type Action = report | report_another | correct | withdraw | change | remove | resurvey
+type Step { is_anas: Bool, action: Action, number: u8 }
+
+fn Evening.attempt(self, step: Step, plan: Plan) -> Reply {
+  client = if step.is_anas or step.action is :report { @ana } else { @coordinator }
+  (number, spacing) = (Int(step.number), plan.beach.spacing)
+  saved = plan.walks.first()?.walk else long_norte()
+  held = held_up(saved, plan.walks.first()?.turtles else [], spacing) else never
+  passes = passes_at(number % 11, held, spacing)
+  pass = passes.get(number / 11 % 2) else Pass { number: 1, stop: 0, span: held.hours(spacing) }
+  met = Turtle {
+    marker: number % 11,
+    pass: pass.number,
+    minute: pass.span.from,
+    minutes: 1 + number % 9,
+  }
+
+  target = plan.turtles.get(plan.turtles.size - 1 - number % 2)?.turtle else met
+  beach = Beach { ..plan.beach, last_marker: 6 + number % 6, spacing: 98 + number / 6 % 5 }
+  match step.action {
+    :report | :report_another => client.post_call(Server.turtles.report(march(1), @id, met))
+    :correct => client.post_call(@correcting(target, 1 + number % 240))
+    :withdraw => client.post_call(@withdrawing(target))
+    :change =>
+      client.post_call(Server.walks.change(march(1), @id, Edit.of(saved, turning_at(number % 11))))
+    :remove => client.post_call(
+      Server.walks.remove(march(1), if number % 4 == 0 { @id } else { "gone" }, Seen.of(saved))
+    )
+    :resurvey => client.post_call(Server.survey.describe(Edit.of(plan.beach, beach)))
+  }
+}
+
+fn places(plan: Plan) -> List<(Int, Int)> {
+  plan.turtles.map(it => (it.turtle.marker, it.turtle.minute))
+}
+
+test "no run of calls moves a turtle, or has a turtle change a walk or an approval" (
+  steps: [Step; 30],
+) {
+  set_time_limit(5m)
+  play(() => {
+    evening = evening_at("21:30")
+    for step in steps {
+      before = plan_for(evening.ana, 1)
+      status = evening.attempt(step, before).status()
+      after = plan_for(evening.ana, 1)
+
+      // A 500 would mean that only the store's own rules had stopped the call.
+      expect status == 200 or (400 <= status < 500 and after == before)
+      lost = places(before).count(place => not places(after).has(place))
+      expect lost == if step.action is :withdraw and status == 200 { 1 } else { 0 }
+      if step.action is (:change | :remove | :resurvey) {
+        expect places(after) == places(before)
+      } else {
+        expect after.approval == before.approval
+        expect after.walks.map(it => it.walk) == before.walks.map(it => it.walk)
+      }
+
+      // The team is at each turtle's marker from her time, for at least her minutes.
+      planned = after.walks.first() else continue
+      held = held_up(planned.walk, planned.turtles, after.beach.spacing) else never
+      for it in after.turtles {
+        expect passes_at(it.turtle.marker, held, after.beach.spacing).any(pass => {
+          pass.span.from == it.turtle.minute and pass.span.minutes() >= it.turtle.minutes
+        })
+      }
+    }
   })
 }
