@@ -1,5 +1,6 @@
 """Plans and approves the largest night there can be on the built server, and then restarts it.
-Then its leader fills the coming year with that night, and is disabled."""
+Then its leader fills the coming year with that night, and is disabled. Before that, they
+report as many turtles as tonight takes."""
 import contextlib
 import json
 import os
@@ -9,8 +10,8 @@ import subprocess
 import sys
 import tempfile
 import time
-from datetime import date, timedelta
-from urllib import request
+from datetime import date, datetime, timedelta, timezone
+from urllib import error, request
 
 LOGIN = {"email": "marta@example.com", "password": "a long test password"}
 LEADER = {**LOGIN, "email": "ana@example.com"}
@@ -74,13 +75,53 @@ def plan_largest_night():
         call("walks/add", date=NIGHT, walk=walk)
 
 
+def is_refused(export, **arguments):
+    try:
+        call(export, **arguments)
+    except error.HTTPError as refusal:
+        return refusal.code == 400
+    return False
+
+
+def date_of_tonight():
+    """A night may run from noon to 11:59 in Costa Rica. This waits if it's about to end."""
+    while True:
+        since_noon = datetime.now(timezone.utc) - timedelta(hours=6 + 12)
+        if (since_noon + timedelta(minutes=2)).date() == since_noon.date():
+            return str(since_noon.date())
+        time.sleep(1)
+
+
+def report_most_turtles(plan):
+    tonight = date_of_tonight()
+    call("nights/open", first=tonight, count=1, terms=plan["terms"])
+    call("account/sign_in", **LEADER)
+    walks = [{**planned["walk"], "start": "12:00"} for planned in plan["walks"]]
+    ids = [call("walks/add", date=tonight, walk=walk) for walk in walks]
+    for i in range(101):
+        # A team reaches the next marker three seconds after it leaves a turtle.
+        turtle = {"marker": 1 + i // 12, "pass": 1, "minute": i // 12, "minutes": 1}
+        report = {"date": tonight, "id": ids[i % 12], "turtle": turtle}
+        assert is_refused("turtles/report", **report) == (i == 100)
+
+    latest = {"date": tonight, "id": ids[0], "seen": turtle}
+    for minutes in [0, 241, 240]:
+        assert is_refused("turtles/correct", **latest, minutes=minutes) == (minutes != 240)
+    call("account/sign_in", **LOGIN)
+    call("approvals/approve", seen=call("nights/plan", date=tonight))
+    call("turtles/withdraw", **{**latest, "seen": {**turtle, "minutes": 240}})
+    reported = call("nights/plan", date=tonight)
+    assert len(reported["turtles"]) == 99 and "approval" in reported
+    return reported
+
+
 def fill_year_and_leave(plan):
     call("account/sign_in", **LEADER)
     for planned in plan["walks"]:
         call("walks/copy_to", date=NIGHT, id=planned["id"], seen=planned["walk"], targets=YEAR[1:])
     leader_id = call("account/me")["id"]
     call("account/sign_in", **LOGIN)
-    assert call("people/count_coming_walks", id=leader_id) == 12 * len(YEAR)
+    assert call("people/count_coming_walks", id=leader_id) == 12 * (len(YEAR) + 1)
     call("people/set_disabled", id=leader_id, is_disabled=True)
     for night in YEAR:
         left = call("nights/plan", date=night)
@@ -101,7 +142,11 @@ with tempfile.TemporaryDirectory() as data, tempfile.NamedTemporaryFile() as log
         call("approvals/approve", seen=call("nights/plan", date=NIGHT))
         approved = call("nights/plan", date=NIGHT)
         assert len(approved["walks"]) == 12 and approved["approval"]["by"] == "Coordinator"
+        tonight = report_most_turtles(approved)
 
     with server(DATA=data):
         assert call("nights/plan", date=NIGHT) == approved
+        assert call("nights/plan", date=tonight["date"]) == tonight
         fill_year_and_leave(approved)
+        left = call("nights/plan", date=tonight["date"])
+        assert not left["walks"] and len(left["turtles"]) == 99
