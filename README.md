@@ -1,8 +1,10 @@
 # Night Beach Patrols
 
-A patrol plan for a turtle beach. Leaders plan their teams' walks, and a chart of distance against time shades every gap in which a turtle could come ashore, nest and leave unseen. It also warns of sand that nobody walks, and of a leader who has two teams out at once. A leader can preview an earlier or later start, copy a walk to other nights, and take its timetable onto the beach in red light. The coordinator sets each night's hours and limit, and approves it. NOTES.md has the rules and the open questions.
+A patrol plan for a turtle beach. Leaders plan their teams' walks, and a chart of distance against time shades every gap in which a turtle could come ashore, nest and leave unseen. It also warns of sand that nobody walks, and of a leader who has two teams out at once. A leader can preview an earlier or later start, copy a walk to other nights, and take its timetable onto the beach in red light. When a team stays with a turtle, its leader reports her, and everyone sees the gaps that she leaves. The coordinator sets each night's hours and limit, and approves it. NOTES.md has the rules and the open questions.
 
 The limit applies only at the markers. The sand between them is checked for being walked, and not for how often.
+
+Reporting a turtle needs a signal: nothing is queued to send later. Once a night has ended its turtles are fixed, like the rest of it, so one that wasn't reported or corrected by then never can be.
 
 ## Starting it
 
@@ -17,10 +19,10 @@ To check it, run `stet prove --thorough` and `stet test --thorough --scripts`. T
 The proofs are about calls that don't panic. They trust Stet's store and sign-in, which says who is calling, and keeps all but coordinators from an export that takes `Staff`.
 
 **Who sees a plan** (src/privacy.stet). It's proved that:
-- Someone who hasn't been let in is refused every query about the beach or a night, and every change to a walk, in the same words whatever is saved. Seeing and changing their own name depends on nothing else that's saved.
+- Someone who hasn't been let in is refused every query about the beach or a night, and every change to a walk or a turtle, in the same words whatever is saved. Seeing and changing their own name depends on nothing else that's saved.
 - Someone who has been let in gets an answer to each of those queries, unless they ask for the plan of a night that isn't open.
 
-That covers only the exports that the file lists, and says nothing of how long a reply takes. Visitors, joining, signing in, passwords and any export that's added later are only tested, by a test that finds each route and compares its replies with and without a plan. The compiler checks that only one function sets a member's role, and that only one function and the store's own checks open a saved walk or history row.
+That covers only the exports that the file lists, and says nothing of how long a reply takes. Visitors, joining, signing in, passwords and any export that's added later are only tested, by a test that finds each route and compares its replies with and without a plan. The compiler checks that only one function sets a member's role, and that only one function and the store's own checks open a saved walk, turtle or history row.
 
 **How a plan may change** (src/state.stet). It's proved, for every mutation, that:
 - Only a leader or a coordinator changes a night or a walk in any way. They save only their own walks, and only its leader or a coordinator removes one.
@@ -29,7 +31,18 @@ That covers only the exports that the file lists, and says nothing of how long a
 - The plan of a night that has ended, by Costa Rica's time, never changes. No night is opened or set to end in the past.
 - Whenever a walk is saved, or its night's hours or spacing change, it meets those hours and is over by noon. That says nothing of a walk that an earlier release left otherwise, until one of those happens.
 
-That each walk has an open night and stays on its beach, and that a team's name can be seen when it's saved, is checked at run time on every write. So is that a night's history is in its authors' names, isn't rewritten and doesn't grow past 100 rows. That allowed changes are accepted is only tested.
+That each walk has an open night and stays on its beach, and that a team's, a person's, the beach's or a landmark's name can be seen when it's saved, is checked at run time on every write. So is that a night's history is in its authors' names, isn't rewritten and doesn't grow past 100 rows. That allowed changes are accepted is only tested.
+
+**Turtles** (src/state.stet, src/turtles.stet and share/turtle.stet). It's proved, for every mutation, that:
+- No turtle's marker or time changes. A walk loses at most one turtle at a time, and never in a change that touches a walk or a night.
+- A change that adds, corrects or withdraws a turtle changes no walk and no approval.
+- Only a walk's leader adds or corrects its turtles, and only they or a coordinator take one away. Once the walk has gone, only a coordinator does. None changes after her night has ended.
+
+It's also proved that:
+- A report adds just that turtle, with a later time than the walk's last. A correction changes just the latest one's minutes. A withdrawal takes just the one that was seen, who has to be the latest unless her walk has gone. None of them touches another walk's turtles.
+- Each turtle, given the walk as it went with those before her, holds her team where it arrives at her marker at her time. The route stays the same, every marker up to there is reached when it was, and every one after that is later by just her minutes. A walk is found to miss her only if it has no such arrival. Which of two arrivals in one minute she goes with is only tested.
+
+That each turtle is on her night's beach, that her team still arrives at her marker at her time and finishes by noon, and that a night has at most 100, is checked at run time on every write. When a report is allowed, which passes are offered, the list's order, and that allowed reports are accepted are only tested. That the page goes by the server's clock when the device's is wrong is neither proved nor tested.
 
 **Someone who leaves** (src/people.stet and walks.stet). It's proved that:
 - Disabling someone, or giving them a role below patrol leader, removes all of their walks from the nights that haven't ended, and those nights' approvals. No other walk or night changes.
@@ -38,7 +51,7 @@ That each walk has an open night and stays on its beach, and that a team's name 
 The compiler checks that nothing else disables or demotes anyone, or removes an account other than an unused invitation. None of that covers the walks of someone whom an earlier release disabled or demoted. The history of the removal, and the count that the page shows first, are only tested.
 
 **What's shown and approved** (src/nights.stet, calendar.stet and approvals.stet). It's proved that:
-- A night's plan is sent, alone or in a week, with its saved beach, hours and limit, and with all of its walks and no others. It says that it's approved just when it is.
+- A night's plan is sent, alone or in a week, with its saved beach, hours and limit, and with all of its walks and turtles and no others. It says that it's approved just when it is.
 - Approve succeeds only if the plan that came with it has just those, and it approves no other night.
 - A night's new approval bears the time of that change, so an older one can't be copied to it. A change that approves one night changes no other.
 
@@ -52,19 +65,19 @@ The compiler checks that only state.stet can build an approval, that only Approv
 - The longest gap is a real one, and none is longer. The markers over the limit are those that have a listed gap, and the time over it is what those gaps exceed it by, added up.
 - The starts that are tried are all those within two hours, in steps of five minutes, whose times could be saved. Each is scored by the time over the limit that it would leave. The best has the lowest score, then the smallest move, and then is the earlier.
 
-**The page** (site/src/plot.stet, preview.stet and warnings.stet). It's proved that a chart counts every walk of its plan, that a preview or an edit counts the new walk in place of the old, and that its gaps, figures and unwalked sand are those of just the walks that it counts. So is which walks are the other teams', for the best start. The compiler checks that only the editor and a preview's Save button can change a walk. That each screen passes these the right plan, and draws their answers, is only tested.
+**The page** (site/src/plot.stet, preview.stet and warnings.stet). It's proved that a chart counts every walk of its plan, each with its own turtles and no other team's, that a preview or an edit counts the new walk in place of the old, with the old one's turtles, and that its gaps, figures and unwalked sand are those of just the walks that it counts. So is which walks are the other teams', for the best start, again with their turtles. The compiler checks that only the editor and a preview's Save button can change a walk. That each screen passes these the right plan, with or without its turtles, and draws their answers, is only tested.
 
-The rest is only tested: all that the page draws and words, which of a leader's walks overlap, which of two equally long gaps is named, the limits on sizes, team names, what the history says, keeping unsaved work, and what happens in races, lost replies and crashes. The tests check that red light stays on, but not its colors, so look at a screenshot after changing those. The passes, gaps, figures and unwalked sand are also tested, by hand and against models that follow each team step by step, in case a claim defines them wrongly.
+The rest is only tested: all that the page draws and words, which of a leader's walks overlap, which of two equally long gaps is named, the limits on sizes, team names, what the history says, keeping unsaved work, and what happens in races, lost replies and crashes. The tests check that red light stays on, but not its colors, so look at a screenshot after changing those. The passes, turtles' delays, gaps, figures and unwalked sand are also tested, by hand and against models that follow each team step by step, in case a claim defines them wrongly.
 
 ## Finding your way
-- share/ has the beach, walks and gaps as plain values, which both sides use. Start at walk.stet, patrols.stet and coverage.stet.
+- share/ has the beach, walks, turtles and gaps as plain values, which both sides use. Start at walk.stet, turtle.stet, patrols.stet and coverage.stet.
 - src/ is the server. state.stet has the data and its rules, and access.stet says who may do what. The page's tests are here too, since they run against the server.
 - site/ is the page, which starts in site/src/app.stet.
 
-The page uses Stet's look, data table, sortable list, dialogs, menus, tabs, toasts, tooltips and icons. Stet has no chart, so that's SVG. It doesn't use `zoomable`, which would carry the chart's axes out of view; `panes`, since the screens scroll, and stack on a phone; or `combobox`, since a marker is just a number and the nights to copy to are quicker to tick than to type.
+The page uses Stet's look, data table, sortable list, dialogs, menus, tabs, toasts, tooltips and icons. Stet has no chart, so that's SVG. It doesn't use `zoomable`, which would carry the chart's axes out of view; `panes`, since the screens scroll, and stack on a phone; or `combobox`, since a marker is just a number and the nights to copy to are quicker to tick than to type. A turtle's pass is chosen by radio buttons, and her numbers have plus and minus buttons, since a phone's own picker and keyboard aren't red. The turtles are a plain list and not a data table, since they have one order and sit in a narrow column.
 
 ## Putting it online
-Stet's pages are experimental.
+Stet's pages are experimental. A release from before turtles refuses data that has them, so take a backup before you upgrade.
 
 For a hosting service, run `stet release --verify --target x86_64-linux-gnu` and then `stet deploy docker`, which adds a Dockerfile and out/backup. Ship everything in out/, and give it these settings. `stet doc DEPLOY BACKUPS` has the rest.
 - HOST=0.0.0.0 serves other machines, and PORT is 8080 by default. HOSTS lists the names that people call it by, separated by commas, such as notes.example.com or a router's nas.lan or nas.fritz.box. The server refuses any other, apart from an address or a local name such as localhost.
