@@ -30,6 +30,9 @@ pub fn walked(planned: PlannedWalk, beach: Beach) -> Walk {
 }
 
 pub fn turtles_of(plan: Plan, id: Text?) -> List<Turtle> {
+  spec position = plan.walks.find_where(planned => planned.id == id)
+  claim if position is some(i) { result == plan.walks[i].turtles } else { result.is_empty() }
+
   plan.walks.first_where(planned => planned.id == id)?.turtles else []
 }
 
