@@ -1,7 +1,7 @@
 # Notes
 
 ## Open questions
-- **How near to now is a pass at which the team rests?** Here that's measured to the whole stay, and not just to the arrival. So a team that's still resting at a marker is offered that stay first.
+- **How does "From now" count a gap that's under way?** None of the ticket's cases shows. Cutting it at now would break rules 2 and 3: a marker that's left from 22:30 to 00:00, with a limit of 80 minutes, would look safe from 22:40 on. So until it ends, a gap keeps its real start, its length and its shading. Only its time over the limit leaves out the minutes that have passed, so at 23:55 that gap is 1 h 30 min long and adds 5 min, and not 10.
 
 ## Who may do what
 A plan shows when the beach is unwatched, which is just what an egg poacher wants to know. So an account alone shows nothing.
@@ -17,7 +17,7 @@ A plan shows when the beach is unwatched, which is just what an egg poacher want
 ## Rules that must always hold
 1. Nobody sees the beach, a plan or a turtle until a coordinator has let them in.
 2. A marker's gaps run between passes by any team. The first begins at the night's start, and the last runs to its end.
-3. Every gap that's longer than the night's limit is shaded, and no other is.
+3. Every gap that's longer than the night's limit is shaded, and no other is. "From now" leaves one out only once it has ended.
 4. Only a leader or a coordinator changes a plan in any way, and they plan walks only in their own name.
 5. Nobody changes someone else's walk. Only its leader or a coordinator removes it.
 6. Any change to a night's walks, hours, limit or beach removes its approval.
@@ -34,9 +34,12 @@ A plan shows when the beach is unwatched, which is just what an egg poacher want
 17. A turtle delays all that her team does after her by just her minutes, and moves nothing earlier, and no other team.
 18. Reporting, correcting or withdrawing a turtle never changes a planned walk or an approval.
 19. Only a walk's leader reports or corrects its turtles. Only they or a coordinator withdraw one.
+20. "From now" changes nothing that's saved, and nobody else's page. With it off, the chart, figures and table are the whole night's.
+21. Until a night has ended, its best start is never one that has passed.
 
 ## Other rules
 - Times are Costa Rica's, whatever the device says. A night is named for its evening, and a time before noon means the next morning.
+- Now is the whole minute on the server's clock, and an open page follows it without a reload.
 - The markers are evenly spaced, and numbered without a break.
 - Each pass is rounded to the nearest minute, from the whole distance walked so far, so rounding doesn't add up. A gap that's less than a minute over the limit may be rounded to within it, and then isn't shaded.
 - A gap that's exactly as long as the limit is within it.
@@ -59,7 +62,8 @@ A plan shows when the beach is unwatched, which is just what an egg poacher want
 - A change to the beach applies to every night that hasn't ended. It's refused if a walk on one of them would be left off the beach, or would break rule 12, or if it would move a turtle.
 - New hours or a new spacing that don't suit a planned walk are refused, naming the team and the night. So to end a night early, a coordinator first removes any walk that would start too late.
 - Opening a run of nights leaves alone any that are open already. Copying a walk to several nights does all of them or none.
-- The best start is the one, within two hours either way in steps of five minutes, that leaves the least time over the limit, added up over all markers. Of equals, it's the smallest move, and then the earlier.
+- The best start is the one, within two hours either way in steps of five minutes, that leaves the least time over the limit, added up over all markers. Of equals, it's the smallest move, and then the earlier. The scores are the whole night's, with "From now" on or off.
+- Until a night has ended, the best start is chosen only from those that are now or later, and if there's none, none is offered. A start that has passed can still be previewed and saved.
 - Of gaps that are equally long, the one that's named as the longest is at the lowest marker, and then the earliest.
 - Unsaved work on a walk or the beach is kept on that device until it's saved or discarded, or its author signs out or their session expires.
 - Red light stays on until it's left, through a reload, a lost signal or a change to the plan. Nothing is kept for use offline, so a reload with no signal shows the browser's own error page.
@@ -68,7 +72,7 @@ A plan shows when the beach is unwatched, which is just what an egg poacher want
 ## Turtles
 - A leader reports a turtle from their walk's start until its night ends, on the walk's card or its timetable, in red light too. They give the marker, the pass and how long the team stays, from 1 to 240 minutes, with 60 offered.
 - An unbroken stay at a marker is one pass. A team that leaves and is back within the same minute has made two.
-- The pass has to come later in the walk than its last turtle's, and begin at most 30 minutes ahead of now. It may be outside the night's hours. The nearest to now is offered first, and the earlier of two. Now is the whole minute on the server's clock, whatever the device says.
+- The pass has to come later in the walk than its last turtle's, and begin at most 30 minutes ahead of now. It may be outside the night's hours. The nearest to now is offered first, and the earlier of two. That's measured to the whole stay, and not just to the arrival.
 - A turtle's time is the team's arrival, counting earlier turtles. The team watches that marker for her minutes, and then takes any rest. A slip past noon is refused.
 - Only a walk's latest turtle can be corrected or withdrawn, and only her minutes can be corrected.
 - Each report, correction or withdrawal goes in the history. While a night has turtles, its approval reads "Approved as planned".
@@ -78,3 +82,10 @@ A plan shows when the beach is unwatched, which is just what an egg poacher want
 - A change to a walk or the beach is refused, naming the team and the turtle's time, if the team would no longer arrive at a turtle's marker at her time, or she'd be off the beach. The editor says so as it's typed, and meanwhile draws the saved plan. If the changed walk arrives there twice in that minute, she goes with the pass whose number is nearest to the one reported.
 - A walk with turtles offers no preview of another start, and a copy of it has none of them.
 - Removing a walk, by any route, leaves its turtles in the list and on the chart, and they're no cover. Only a coordinator can then withdraw them, in any order. A new walk for that team doesn't take them over.
+
+## From now
+- From a night's start until it ends, everyone who sees it has a "From now" switch, which is off at first. Outside those hours there's no switch, and the whole night shows. If new hours take the switch away, it comes back off.
+- While it's on, the chart runs from now to the night's end, across its whole width. The chart, figures and table leave out each gap that has ended, even one that ends just now, and count only the time over the limit that's still to come.
+- A turtle is then marked until her minutes are up, at the chart's edge once her time has passed. She stays in the list.
+- It works together with "As planned". In a preview, the figures are compared with the rest of the night as it's saved.
+- It doesn't affect the warnings, editor, timetables, week's cards, best start or Approve's question.
