@@ -1,5 +1,6 @@
 // What an earlier or a later start would do to a night.
 import ./beach { Beach }
+import ./clock
 import ./coverage { Gap }
 import ./patrols { Patrols }
 import ./terms { Terms }
@@ -76,4 +77,27 @@ pub fn best(shifts: [Shift]) -> Shift? {
   }
 
   shifts.min_by(shift => (shift.minutes_over, shift.minutes.abs(), shift.minutes))
+}
+
+// The shift to offer as the best start, at the minute `now`. Until the night has ended, it's the
+// best of those that the team could still follow.
+pub fn advised(shifts: [Shift], walk: Walk, terms: Terms, now: Int) -> Shift? {
+  claim (result is none) == not any shift in shifts { is_open(shift, walk, terms, now) }
+  claim if result is some(chosen) {
+    shifts.has(chosen) and is_open(chosen, walk, terms, now) and every other in shifts {
+      if is_open(other, walk, terms, now) { is_no_worse(chosen, other) }
+    }
+  }
+
+  // No team is told to set out at a time that has passed.
+  claim if now < terms.hours().to and result is some(chosen) {
+    if walk.shifted(chosen.minutes) is some(moved) { clock.minute_of(moved.start) >= now }
+  }
+
+  if now >= terms.hours().to { return best(shifts) }
+  best(shifts.filter(shift => clock.minute_of(walk.start) + shift.minutes >= now))
+}
+
+spec fn is_open(shift: Shift, walk: Walk, terms: Terms, now: Int) -> Bool {
+  now >= clock.minute_of(terms.ends) or shift.minutes >= now - clock.minute_of(walk.start)
 }

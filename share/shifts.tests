@@ -34,3 +34,23 @@ test "a start that would miss the night isn't offered" {
   offered = shifts_from("23:00", 60)
   expect offered.first()?.minutes == -35 and offered.last()?.minutes == 115
 }
+
+test "until the night ends, the advice is the best start that hasn't passed, if there is one" {
+  night = Terms { starts: at("23:00"), ends: at("01:00"), limit: 80 }
+  walk = walk_of("Baula", "00:15", 1, [(5, 0)])
+  offered = possible(five_markers, night, walk, [])
+  for (now, start) in [
+    ("23:40", some("23:40")),
+    ("23:41", some("23:45")),
+    ("00:55", some("00:55")),
+    ("00:56", none),
+    ("00:59", none),
+    ("01:00", some("23:40")),
+  ] {
+    chosen = advised(offered, walk, night, clock.minute_of(at(now)))
+    expect chosen.map(shift => clock.label(735 + shift.minutes)) == start
+  }
+
+  // A day's minutes either way are another day, and not the same time again.
+  for now in [-700, 2_200] { expect advised(offered, walk, night, now)?.minutes == -35 }
+}

@@ -2,6 +2,7 @@
 import icons { Icon }
 import locale
 import time { Date }
+import ../../share/clock
 import ../../src/account
 import ../../src/calendar
 import ../../src/history
@@ -13,6 +14,7 @@ import ./night_details { NightDetails }
 import ./night_header { NightHeader }
 import ./plot
 import ./preview { Preview }
+import ./server_clock { beach_time }
 import ./turtle_list { TurtleList }
 import ./walk_list { WalkList }
 import ./warnings { Warnings }
@@ -22,6 +24,8 @@ view NightScreen(date: Date) at "/nights/{date}" in Shell {
   live neighbors = await Server.calendar.neighbors(date)
   live entries = await Server.history.recent(date)
   live me = await Server.account.me()
+  live time = beach_time()
+  live now = clock.minute_in(date, @time.now)
   var trial: Preview? = none
   var is_as_planned = false
   live shown = if @is_as_planned { plot.without_turtles(@plan) } else { @plan }
@@ -76,7 +80,7 @@ view NightScreen(date: Date) at "/nights/{date}" in Shell {
           </a>
         }
       </div>
-      <WalkList plan={@plan} trial={edit @trial}/>
+      <WalkList plan={@plan} now={@now} trial={edit @trial}/>
       <TurtleList heading="Turtles" date={date} turtles={@plan.turtles}/>
     </aside>
   </div>

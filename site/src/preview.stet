@@ -29,7 +29,7 @@ fn walks_besides(plan: Plan, id: Str) -> List<Walk> {
   plan.walks.filter(other => other.id != id).map(other => plot.walked(other, plan.beach))
 }
 
-pub view PreviewPanel(plan: Plan, planned: PlannedWalk, minutes: Int, on.shift: Int, on.close) {
+pub view PreviewPanel(plan: Plan, planned: PlannedWalk, minutes: Int, now: Int, on.shift: Int, on.close) {
   live others = walks_besides(plan, planned.id)
   live possible = shifts.possible(plan.beach, plan.terms, planned.walk, @others)
   live start = clock.minute_of(planned.walk.start)
@@ -67,7 +67,7 @@ pub view PreviewPanel(plan: Plan, planned: PlannedWalk, minutes: Int, on.shift: 
       autofocus
     />
     <small class="muted">"The lower the bar, the less time over the limit."</small>
-    if shifts.best(@possible) is some(best) {
+    if shifts.advised(@possible, planned.walk, plan.terms, now) is some(best) {
       <button class="small" disabled={best.minutes == minutes} on.click={on.shift(best.minutes)}>
         <Icon name={icons.sparkles}/>"Best start: {clock.label(@start + best.minutes)}"
       </button>

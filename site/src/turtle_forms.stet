@@ -1,15 +1,14 @@
 // Reporting and correcting a turtle. That may be done in red light, where a phone's own picker or
 // keyboard would be white, so there's no select, and each number has buttons.
 import icons { Icon }
-import tab
 import widgets/dialog
 import ../../share/beach { Marker }
 import ../../share/clock
 import ../../share/turtle { Pass, Stay, Turtle, max_minutes_ahead, max_stay, offered }
-import ../../src/calendar
 import ../../src/nights { Plan, PlannedWalk }
 import ../../src/turtles
 import ./plot
+import ./server_clock { beach_time }
 
 // This is for the walk's leader, and shows from the walk's start until the night's end.
 pub view ReportButton(plan: Plan, planned: PlannedWalk) {
@@ -28,30 +27,6 @@ pub view ReportButton(plan: Plan, planned: PlannedWalk) {
   }
   if @is_reporting {
     <ReportDialog plan={plan} planned={planned} now={@now} on.close={@is_reporting = false}/>
-  }
-}
-
-// The server's time, to the minute. It starts afresh when a phone wakes, since timers sleep too.
-helper beach_time() {
-  pub var now = Clock.now()
-  var ahead = 0s
-
-  // With no signal, the device's clock is the best there is. The server checks a report anyway.
-  task set_clock {
-    run while tab.visible
-
-    told = await Server.calendar.current_time() catch _ { return }
-    @ahead = told - Clock.now()
-  }
-
-  task tick {
-    run while tab.visible
-    restart on @ahead
-
-    loop {
-      @now = Clock.now() + @ahead
-      await sleep(1m - Duration.from_ms(@now.ms() % 60_000))
-    }
   }
 }
 

@@ -10,16 +10,16 @@ import ./plot
 import ./preview { Preview, PreviewPanel }
 import ./turtle_forms { ReportButton }
 
-pub view WalkList(plan: Plan, edit trial: Preview?) {
+pub view WalkList(plan: Plan, now: Int, edit trial: Preview?) {
   if plan.walks.is_empty() {
     <p class="empty">"Nobody has planned a walk for this night."</p>
   }
   for i, planned in plan.walks {
-    <WalkCard plan={plan} planned={planned} color={plot.color_at(i)} trial={edit @trial}/>
+    <WalkCard plan={plan} planned={planned} color={plot.color_at(i)} now={now} trial={edit @trial}/>
   }
 }
 
-view WalkCard(plan: Plan, planned: PlannedWalk, color: Int, edit trial: Preview?) {
+view WalkCard(plan: Plan, planned: PlannedWalk, color: Int, now: Int, edit trial: Preview?) {
   live walk = planned.walk
   live shift = if @trial?.of == planned { @trial?.minutes } else { none }
 
@@ -68,6 +68,7 @@ view WalkCard(plan: Plan, planned: PlannedWalk, color: Int, edit trial: Preview?
         plan={plan}
         planned={planned}
         minutes={minutes}
+        now={now}
         on.shift={@trial = Preview { of: planned, minutes: value }}
         on.close={@trial = none}
       />
