@@ -89,3 +89,17 @@ test "once the night has ended, the best start is chosen from them all again" {
     expect advice(tab) == ["Best start: 21:00"]
   })
 }
+
+// No test can set a device's clock, so this looks for the server's answer.
+test "a page that couldn't get the server's time asks again" {
+  play(() => {
+    tab = night_at("22:10").coordinator.open_tab("/")
+    tab.set_network(:lost_request(1_000), only: "current_time")
+    tab.visit(first_night)
+    wait_until("22:12")
+    expect not tab.received_text().contains("2027-03-02T04:1")
+    tab.set_network(:ok)
+    wait(1m)
+    expect tab.received_text().contains("2027-03-02T04:1")
+  })
+}

@@ -7,12 +7,19 @@ pub helper beach_time() {
   pub var now = Clock.now()
   var ahead = 0s
 
-  // With no signal, the device's clock is the best there is. The server checks a report anyway.
+  // Until there's a signal, the device's clock is the best there is.
   task set_clock {
     run while tab.visible
 
-    told = await Server.calendar.current_time() catch _ { return }
-    @ahead = told - Clock.now()
+    loop {
+      told = await Server.calendar.current_time() catch _ {
+        await sleep(15s)
+        continue
+      }
+
+      @ahead = told - Clock.now()
+      return
+    }
   }
 
   task tick {
