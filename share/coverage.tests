@@ -56,6 +56,22 @@ test "the longest gap is reported even if it's within the limit, and is none if 
   }
 }
 
+test "a gap that's under way is kept whole, and adds only the time over the limit that's left" {
+  // Only marker 1, until 00:20, and marker 5, from 23:40, are left for over 75 minutes.
+  walks = [walk_of("North", "00:20", 1, [(1, 0)]), walk_of("South", "23:20", 3, [(5, 0)])]
+  guards = [2, 3, 4].map(marker => walk_of("Guard", "23:00", marker, [(marker, 120)]))
+  for (now, gaps, minutes_over) in [
+    ("00:15", "23:00–00:20, 23:40–01:00", 10),
+    ("00:19", "23:00–00:20, 23:40–01:00", 6),
+    ("00:20", "23:40–01:00", 5),
+    ("00:59", "23:40–01:00", 1),
+  ] {
+    measured = measure(patrols_of(walks + guards), two_hours(75), since: clock.minute_of(at(now)))
+    expect measured.long_gaps.map(gap => gap.span.label()).join(", ") == gaps
+    expect measured.minutes_over == minutes_over and measured.longest_minutes() == 80
+  }
+}
+
 // ## Against a model that moves each team a minute at a time
 
 type Sketch { start: u8, start_marker: u8, stops: List<(u8, u8)> }
@@ -86,19 +102,27 @@ fn footprints(planned: Walk) -> List<(Int, Int)> {
 test "the long gaps and the figures are those that a watcher at each marker would count" (
   sketches: List<Sketch>,
   limit_seed: u8,
+  since_seed: u8,
 ) {
   (walks, limit) = (sketches.map(sketched), 1 + Int(limit_seed % 60))
+  for since in [all_night, 660, 660 + Int(since_seed % 120)] {
+    compare_with_watchers(walks, limit, since)
+  }
+}
+
+// The watchers are there all night, but only write down what they see after the minute `since`.
+fn compare_with_watchers(walks: [Walk], limit: Int, since: Int) {
   prints = Set.of(walks.flat_map(footprints))
   var expected = Coverage { long_gaps: [], longest: none, markers_over: 0, minutes_over: 0 }
   var longest_wait = 0
   for marker in 1..=5 {
     var last_seen = 660
     for minute in 660..=780 {
-      if minute - last_seen > limit { expected.minutes_over += 1 }
+      if minute > since and minute - last_seen > limit { expected.minutes_over += 1 }
       if minute < 780 and not prints.has((marker, minute)) { continue }
       gap = Gap { marker, span: Span { from: last_seen, to: minute } }
-      if minute - last_seen > limit { expected.long_gaps.push(gap) }
-      if minute - last_seen > longest_wait {
+      if minute > since and minute - last_seen > limit { expected.long_gaps.push(gap) }
+      if minute > since and minute - last_seen > longest_wait {
         longest_wait = minute - last_seen
         expected.longest = gap
       }
@@ -109,7 +133,7 @@ test "the long gaps and the figures are those that a watcher at each marker woul
     if expected.long_gaps.last()?.marker == marker { expected.markers_over += 1 }
   }
 
-  measured = measure(patrols_of(walks), two_hours(limit))
+  measured = measure(patrols_of(walks), two_hours(limit), since: since)
 
   // Footprints a minute apart may be a rest or a gap, and the watcher can't tell which.
   if longest_wait == 1 and measured.longest_minutes() <= 1 { expected.longest = measured.longest }

@@ -1,7 +1,7 @@
 // What an earlier or a later start would do to a night.
 import ./beach { Beach }
 import ./clock
-import ./coverage { Gap }
+import ./coverage { Gap, all_night }
 import ./patrols { Patrols }
 import ./terms { Terms }
 import ./walk { Walk }
@@ -51,8 +51,8 @@ spec fn is_time_over(minutes: Int, walks: [Walk], beach: Beach, terms: Terms) ->
 
   any patrols: Patrols {
     patrols.beach == beach and patrols.walks == walks and any gaps: List<Gap> {
-      coverage.are_long_gaps(gaps, patrols, terms)
-        and minutes == coverage.time_over(gaps, terms.limit)
+      coverage.are_long_gaps(gaps, patrols, terms, all_night)
+        and minutes == coverage.time_over(gaps, terms.limit, all_night)
     }
   }
 }
@@ -60,7 +60,8 @@ spec fn is_time_over(minutes: Int, walks: [Walk], beach: Beach, terms: Terms) ->
 fn score(walks: [Walk], beach: Beach, terms: Terms) -> Int {
   claim is_time_over(result, walks, beach, terms)
 
-  coverage.minutes_over(coverage.long_gaps(Patrols(beach, copy walks), terms), terms)
+  gaps = coverage.long_gaps(Patrols(beach, copy walks), terms, all_night)
+  coverage.minutes_over(gaps, terms, all_night)
 }
 
 spec fn is_no_worse(a: Shift, b: Shift) -> Bool {

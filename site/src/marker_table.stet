@@ -50,11 +50,11 @@ pub view MarkerTable(picture: Picture) {
 }
 
 fn row_for(picture: Picture, patrols: Patrols, marker: Marker) -> MarkerRow {
-  long_gaps = coverage.long_gaps_at(marker, patrols, picture.terms)
+  long_gaps = coverage.long_gaps_at(marker, patrols, picture.terms, coverage.all_night)
   MarkerRow {
     marker,
     landmark: picture.beach.landmark_at(marker) else "",
-    longest: coverage.longest_at(marker, patrols, picture.terms.hours())?.span.minutes() else 0,
+    longest: coverage.longest_at(marker, patrols, picture.terms.hours(), coverage.all_night)?.span.minutes() else 0,
     over: long_gaps.sum(gap => gap.minutes() - picture.terms.limit),
     long_gaps: long_gaps.map(gap => gap.label()).join(", "),
   }

@@ -106,7 +106,7 @@ pub fn Picture.measure(self) -> coverage.Coverage {
   claim any patrols: Patrols {
     patrols.beach == @beach
       and (every walk: Walk { patrols.walks.has(walk) == @counts(walk) })
-      and result.is_of(patrols, @terms)
+      and result.is_of(patrols, @terms, coverage.all_night)
   }
 
   coverage.measure(@patrols(), @terms)
