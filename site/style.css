@@ -30,6 +30,7 @@
 .board h2 { margin: 0 }
 .board > form { gap: .75rem }
 .figures { grid-template-columns: repeat(3, minmax(0, 1fr)); gap: 1rem }
+.switches { column-gap: 1.5rem }
 .warnings { display: flex; flex-wrap: wrap; gap: .15rem 1.5rem; margin: 0; list-style: none; overflow-wrap: anywhere }
 
 .walk-card { display: grid; gap: .4rem; padding: .8rem 1rem; border-inline-start: .35rem solid var(--team) }

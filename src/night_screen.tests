@@ -27,7 +27,7 @@ pub fn figures(tab: BrowserTab) -> List<Text> { tab.texts(css(".figures dd")) }
 
 // Whether the chart has a band of this class. Minute 660 is 23:00.
 pub fn has_band(tab: BrowserTab, class: Str, marker: Int, from: Int, to: Int) -> Bool {
-  tab.count(css("rect.{class}[y='{marker - 1}.5'][x='{from}'][width='{to - from}']")) == 1
+  tab.count(css("rect.{class}[y='{F64(marker) - 0.5}'][x='{from}'][width='{to - from}']")) == 1
 }
 
 test "the chart draws each walk, and shades just the gaps that are over the limit" {

@@ -6,13 +6,16 @@ import test_tabs { BrowserTab, css }
 import server/scenarios { TestClient, wait }
 import ../share/clock { at, march }
 import ../share/terms { Terms }
+import ../share/turtle { turtle_at }
 import ../share/walk { walk_of }
-import ./approvals { approve_day }
+import ./approvals { approve_day, is_approved }
 import ./evenings { open_evenings, sur }
+import ./history
 import ./main { play }
-import ./night_screen { first_night }
+import ./night_screen { figures, first_night, has_band }
 import ./nights { plan_for }
 import ./people { invited }
+import ./turtle_screens { listed, totals }
 import ./turtles { Evening, wait_until }
 import ./walks { leading }
 
@@ -58,6 +61,8 @@ test "an open page's best start moves on as starts pass, and one that has passed
     expect advice(tab) == ["Best start: 21:05"]
     wait_until("22:10")
     expect advice(tab) == ["Best start: 22:30"]
+    tab.click("From now")
+    expect advice(tab) == ["Best start: 22:30"]
 
     tab.type("Move the start", "-90")
     expect tab.texts(css(".preview output")) == ["21:00 1 h 30 min earlier"]
@@ -101,5 +106,176 @@ test "a page that couldn't get the server's time asks again" {
     tab.set_network(:ok)
     wait(1m)
     expect tab.received_text().contains("2027-03-02T04:1")
+  })
+}
+
+// ## From now
+
+const whole_night = "2 h 10 min, 11 of 11, 7 h 50 min"
+const last_gaps = "1 h 30 min, 5 of 11, 30 min"
+
+fn from_now(client: TestClient) -> BrowserTab {
+  tab = client.open_tab(first_night)
+  tab.click("From now")
+  tab
+}
+
+// Whether the plot's whole width is from this time to the night's end, which is minute 720.
+fn runs_from(tab: BrowserTab, time: Str) -> Bool {
+  minute = clock.minute_of(at(time))
+  tab.attribute(css("svg.plot"), "viewBox") == "{minute} -10.5 {720 - minute} 11"
+}
+
+fn rows(tab: BrowserTab) -> List<Text> { tab.texts(css("tbody tr")) }
+
+test "From now leaves out the gaps that have ended, and follows the clock" {
+  play(() => {
+    _ = night_at("22:10")
+    tab = from_now(invited("vera", :volunteer).0)
+    expect runs_from(tab, "22:10") and totals(tab) == last_gaps
+    expect figures(tab)[1] == "Marker 0, 22:30–00:00" and tab.count(css("rect.gap")) == 5
+    for marker in 0..=4 { expect has_band(tab, "gap", marker, 630 + 2 * marker, 720) }
+    expect rows(tab)[4..6] == ["4 1 h 22 min 2 min 22:38–00:00", "5 1 h 20 min None"]
+
+    // The sand was walked, though some of it is now out of sight.
+    wait_until("22:20")
+    expect runs_from(tab, "22:20") and totals(tab) == last_gaps
+    wait_until("22:55")
+    expect tab.count(css(".warnings")) == 0
+  })
+}
+
+test "a gap that's under way stays shaded, and keeps its start, until it ends" {
+  play(() => {
+    tab = from_now(night_at("22:09").ana)
+    expect totals(tab) == "2 h 10 min, 6 of 11, 31 min" and has_band(tab, "gap", 10, 609, 610)
+    expect rows(tab)[0] == "10 2 h 10 min 1 min 20:00–22:10"
+
+    wait_until("23:00")
+    expect totals(tab) == last_gaps and figures(tab)[1] == "Marker 0, 22:30–00:00"
+    expect has_band(tab, "gap", 0, 660, 720) and has_band(tab, "overdue", 0, 710, 720)
+
+    wait_until("23:55")
+    expect totals(tab) == "1 h 30 min, 5 of 11, 21 min" and has_band(tab, "overdue", 0, 715, 720)
+    expect rows(tab)[0] == "0 1 h 30 min 5 min 22:30–00:00"
+  })
+}
+
+test "the switch changes nothing that's saved and no other page, and turning it off undoes it" {
+  play(() => {
+    evening = night_at("22:10")
+    (vera, anas) = (invited("vera", :volunteer).0, evening.ana.open_tab(first_night))
+    (plan, entries) = (plan_for(vera, 1), vera.send(Server.history.recent(march(1))))
+    tab = vera.open_tab(first_night)
+    before = tab.screen()
+    tab.click("From now")
+    wait(15s)
+    for other in [anas, vera.open_tab(first_night)] {
+      expect totals(other) == whole_night and not other.is_checked("From now")
+    }
+
+    expect vera.open_tab("/").texts(css(".night p"))[0] == "1 team · gaps up to 2 h 10 min"
+    expect plan_for(vera, 1) == plan and is_approved(vera, 1)
+    expect vera.send(Server.history.recent(march(1))) == entries
+
+    expect totals(tab) == last_gaps
+    tab.click("From now")
+    expect totals(tab) == whole_night and runs_from(tab, "20:00") and tab.screen() == before
+
+    tab.click("From now")
+    tab.reload()
+    expect totals(tab) == whole_night and not tab.is_checked("From now")
+  })
+}
+
+test "the switch comes at the night's start, when it changes no figure" {
+  play(() => {
+    tab = night_at("19:59").ana.open_tab(first_night)
+    wait(58s)
+    expect not tab.is_visible("From now")
+    wait_until("20:00")
+    before = (figures(tab), rows(tab))
+    tab.click("From now")
+    expect (figures(tab), rows(tab)) == before and totals(tab) == whole_night
+    tab.click("Next night")
+    expect not tab.is_visible("From now")
+  })
+}
+
+test "the switch goes when the night ends, even while a phone sleeps, and the whole night shows" {
+  play(() => {
+    tab = from_now(night_at("23:59").ana)
+    expect runs_from(tab, "23:59") and totals(tab) == "1 h 30 min, 5 of 11, 5 min"
+    is_asleep = each(false, true)
+    if is_asleep { tab.hide() }
+    wait_until("00:00")
+    if is_asleep { tab.show() }
+    expect not tab.is_visible("From now") and totals(tab) == whole_night and runs_from(tab, "20:00")
+  })
+}
+
+test "a switch that new hours took away comes back off" {
+  play(() => {
+    evening = night_at("20:05")
+    tab = from_now(evening.ana)
+    set_hours(evening.coordinator, "20:10", "00:00")
+    wait(15s)
+    expect not tab.is_visible("From now") and runs_from(tab, "20:10")
+    wait_until("20:11")
+    expect not tab.is_checked("From now") and runs_from(tab, "20:10")
+  })
+}
+
+test "a turtle is marked until her minutes are up, and As planned works too" {
+  play(() => {
+    evening = night_at("22:15")
+    evening.report(turtle_at(8, "22:14", 20, pass: 2))
+    tab = from_now(evening.ana)
+    expect figures(tab)[..2] == ["1 h 10 min", "Marker 0, 22:50–00:00"]
+    expect tab.count(css("rect.gap")) == 0
+    expect tab.attribute(css(".turtle-mark"), "style")?.contains("left: 0%") == true
+
+    tab.click("As planned")
+    expect totals(tab) == last_gaps and tab.count(css(".turtle-mark")) == 0
+    tab.click("As planned")
+    wait_until("22:33")
+    expect tab.count(css(".turtle-mark")) == 1
+    wait_until("22:34")
+    expect tab.count(css(".turtle-mark")) == 0
+      and listed(tab) == ["22:14 · Marker 8 Norte · 20 min"]
+    tab.click("From now")
+    expect tab.count(css(".turtle-mark")) == 1
+  })
+}
+
+test "a preview shows the rest of the night, and is compared with the rest as it's saved" {
+  play(() => {
+    _ = night_at("22:10")
+    tab = with_sur()
+    tab.click("From now")
+    expect figures(tab)[..2] == ["1 h 20 min", "Marker 5, 22:40–00:00"]
+    expect tab.count(css("rect.gap")) == 0
+
+    tab.click("Preview start for Sur")
+    tab.type("Move the start", "30")
+    expect figures(tab)
+      == ["1 h", "Down from 1 h 20 min", "0 of 11", "No change", "0 min", "No change"]
+    expect rows(tab)[0] == "10 1 h None" and tab.count(css("rect.gap")) == 0
+    expect runs_from(tab, "22:10")
+  })
+}
+
+test "the editor and Approve's question are about the whole night, with the switch on" {
+  play(() => {
+    evening = night_at("22:10")
+    tab = from_now(evening.coordinator)
+    tab.click("Withdraw approval")
+    tab.click("Approve")
+    expect tab.texts(css("dialog[open] p"))
+      == ["11 markers would be over the limit, and the longest gap is 2 h 10 min."]
+
+    anas = from_now(evening.ana)
+    anas.click("Edit Norte")
+    expect totals(anas) == whole_night and runs_from(anas, "20:00")
   })
 }

@@ -69,7 +69,7 @@ pub view Chart(picture: Picture, long_gaps: [Gap]) {
 }
 
 view TimeAxis(picture: Picture) {
-  live hours = picture.terms.hours()
+  live hours = picture.shown_hours()
 
   for minute in ticks(@hours.from, @hours.to, [15, 30, 60, 120, 180]) {
     <span class="time-tick" style.left="{across(picture, minute)}%">
@@ -97,7 +97,7 @@ fn ticks(low: Int, high: Int, steps: [Int]) -> List<Int> {
 // A name goes on the first leg that shows. Teams often set out together, so each color's goes a
 // different way along it.
 view TeamLabel(picture: Picture, line: Line) {
-  hours = picture.terms.hours()
+  hours = picture.shown_hours()
   tenths = [5, 3, 7, 2, 8, 4][line.color - 1]
   places = line.walk.legs(picture.beach.spacing).map(leg => {
     marker = leg.from + (leg.to - leg.from) * tenths / 10
@@ -116,9 +116,9 @@ view TeamLabel(picture: Picture, line: Line) {
   </span>
 }
 
-// One that was met outside the night's hours goes at the chart's edge.
+// One that was met outside the hours that show goes at the chart's edge.
 view TurtleMark(picture: Picture, turtle: Turtle) {
-  hours = picture.terms.hours()
+  hours = picture.shown_hours()
 
   <span
     class="turtle-mark"
@@ -133,7 +133,7 @@ view TurtleMark(picture: Picture, turtle: Turtle) {
 
 // These two give a place in the plot, as a percentage of its width or its height.
 fn across(picture: Picture, minute: Int) -> F64 {
-  hours = picture.terms.hours()
+  hours = picture.shown_hours()
   F64(minute - hours.from) * 100.0 / F64(hours.minutes())
 }
 
@@ -142,7 +142,7 @@ fn up(picture: Picture, marker: Int) -> F64 {
 }
 
 fn spot_under(picture: Picture, pointer: PointerEvent) -> Spot {
-  (hours, rows) = (picture.terms.hours(), picture.beach.marker_count())
+  (hours, rows) = (picture.shown_hours(), picture.beach.marker_count())
   row = (pointer.y / pointer.height * F64(rows)).floor().to_int_clamped(0, rows - 1)
   elapsed = (pointer.x / pointer.width * F64(hours.minutes())).floor()
     .to_int_clamped(0, hours.minutes() - 1)
@@ -152,7 +152,7 @@ fn spot_under(picture: Picture, pointer: PointerEvent) -> Spot {
 // Up and down go to the next marker, and left and right to its next gap or rest. Any other key
 // gives none.
 fn spot_after(key: Str, spot: Spot?, picture: Picture) -> Spot? {
-  (beach, hours) = (picture.beach, picture.terms.hours())
+  (beach, hours) = (picture.beach, picture.shown_hours())
   at = spot else Spot { marker: beach.first_marker, minute: hours.from }
   gaps = coverage.gaps_at(at.marker, picture.patrols(), hours)
   starts =

@@ -50,12 +50,13 @@ pub view MarkerTable(picture: Picture) {
 }
 
 fn row_for(picture: Picture, patrols: Patrols, marker: Marker) -> MarkerRow {
-  long_gaps = coverage.long_gaps_at(marker, patrols, picture.terms, coverage.all_night)
+  long_gaps = coverage.long_gaps_at(marker, patrols, picture.terms, picture.since())
+  longest = coverage.longest_at(marker, patrols, picture.terms.hours(), picture.since())
   MarkerRow {
     marker,
     landmark: picture.beach.landmark_at(marker) else "",
-    longest: coverage.longest_at(marker, patrols, picture.terms.hours(), coverage.all_night)?.span.minutes() else 0,
-    over: long_gaps.sum(gap => gap.minutes() - picture.terms.limit),
+    longest: longest?.span.minutes() else 0,
+    over: long_gaps.sum(gap => coverage.overdue(gap, picture.terms, picture.since()).minutes()),
     long_gaps: long_gaps.map(gap => gap.label()).join(", "),
   }
 }

@@ -28,18 +28,28 @@ view NightScreen(date: Date) at "/nights/{date}" in Shell {
   live now = clock.minute_in(date, @time.now)
   var trial: Preview? = none
   var is_as_planned = false
+  var is_from_now = false
+  live is_under_way = @plan.terms.hours().from <= @now < @plan.terms.hours().to
+  live shown_from = if @is_from_now and @is_under_way { some(@now) } else { none }
   live shown = if @is_as_planned { plot.without_turtles(@plan) } else { @plan }
-  live saved_picture = plot.picture_of(@shown)
+  live saved_picture = plot.picture_of(@shown).starting_at(@shown_from)
   live saved = @saved_picture.measure()
-  live previewed = preview.picture_during(@trial, @shown)
+  live previewed = preview.picture_during(@trial, @shown)?.starting_at(@shown_from)
   live picture = @previewed else @saved_picture
   live measured = @previewed?.measure() else @saved
 
   // The switch goes with the last turtle, and mustn't be left on to hide the next.
-  task reset_switch {
+  task reset_as_planned {
     run while @plan.turtles.is_empty()
 
     @is_as_planned = false
+  }
+
+  // New hours can take this switch away, and it's off when it comes back.
+  task reset_from_now {
+    run while not @is_under_way
+
+    @is_from_now = false
   }
 
   // Otherwise a preview that's over would return if its walk were changed back.
@@ -59,10 +69,20 @@ view NightScreen(date: Date) at "/nights/{date}" in Shell {
   <div class="board">
     <div class="stack">
       <Figures picture={@picture} measured={@measured} saved={@previewed.map(_ => @saved)}/>
-      if not @plan.turtles.is_empty() {
-        <label>
-          <input type="checkbox" role="switch" checked={edit @is_as_planned}/>"As planned"
-        </label>
+      if @is_under_way or not @plan.turtles.is_empty() {
+        <div class="row switches">
+          if @is_under_way {
+            <label>
+              <input type="checkbox" role="switch" checked={edit @is_from_now} data-never-store=""/>
+              "From now"
+            </label>
+          }
+          if not @plan.turtles.is_empty() {
+            <label>
+              <input type="checkbox" role="switch" checked={edit @is_as_planned}/>"As planned"
+            </label>
+          }
+        </div>
       }
       <Warnings picture={@picture}/>
       <Chart picture={@picture} long_gaps={@measured.long_gaps}/>

@@ -1,5 +1,6 @@
 // The drawing inside a chart. Its units are the night's own: x is a minute, and y is a marker.
 import ../../share/beach { Beach }
+import ../../share/clock { Span }
 import ../../share/coverage { Gap }
 import ../../share/patrols { Patrols }
 import ../../share/terms { Terms }
@@ -20,7 +21,35 @@ pub fn leader_of(planned: PlannedWalk) -> Leader {
 // `walk` counts the team's turtles, and `planned` doesn't.
 pub data Line { walk: Walk, planned: Walk, leader: Leader, color: Int, stroke: Stroke = :saved }
 
-pub data Picture { beach: Beach, terms: Terms, lines: List<Line>, turtles: List<Turtle> }
+pub data Picture {
+  beach: Beach,
+  terms: Terms,
+  lines: List<Line>,
+  turtles: List<Turtle>,
+  now: Int? = none,  // If it's set, the picture shows just the rest of the night.
+}
+
+// The part of the night that's drawn. The gaps and the warnings still go by the night's own hours.
+pub fn Picture.shown_hours(self) -> Span {
+  Span { from: @now else @terms.hours().from, to: @terms.hours().to }
+}
+
+pub fn Picture.since(self) -> Int { @now else coverage.all_night }
+
+// The picture without what's over by `now`, if that's given.
+pub fn Picture.starting_at(self, now: Int?) -> Picture {
+  claim if now is none { result == self } else { result.now == now }
+  claim result.beach == @beach and result.terms == @terms and result.lines == @lines
+  claim if now is some(minute) {
+    every turtle: Turtle {
+      result.turtles.has(turtle)
+        == (@turtles.has(turtle) and minute - turtle.minute < turtle.minutes)
+    }
+  }
+
+  minute = now else return self
+  Picture { ..self, now, turtles: @turtles.filter(it => it.minute + it.minutes > minute) }
+}
 
 // The walk as it goes, with its turtles.
 pub fn walked(planned: PlannedWalk, beach: Beach) -> Walk {
@@ -48,7 +77,7 @@ pub fn without_turtles(plan: Plan) -> Plan {
 }
 
 pub fn picture_of(plan: Plan) -> Picture {
-  claim result.beach == plan.beach and result.terms == plan.terms
+  claim result.beach == plan.beach and result.terms == plan.terms and result.now is none
   claim every walk: Walk {
     result.counts(walk) == any planned in plan.walks { walked(planned, plan.beach) == walk }
   }
@@ -75,12 +104,15 @@ pub fn picture_with(plan: Plan, id: Text?, walk: Walk, leader: Leader) -> Pictur
   spec proposed = held_up(walk, turtles_of(plan, id), plan.beach.spacing)
   claim (result is none) == (proposed is none)
   claim if result is some(shown) {
-    shown.beach == plan.beach and shown.terms == plan.terms and every other: Walk {
-      shown.counts(other)
-        == (other == proposed or any i in 0..plan.walks.size {
-          replaced != i and walked(plan.walks[i], plan.beach) == other
-        })
-    }
+    shown.beach == plan.beach
+      and shown.terms == plan.terms
+      and shown.now is none
+      and every other: Walk {
+        shown.counts(other)
+          == (other == proposed or any i in 0..plan.walks.size {
+            replaced != i and walked(plan.walks[i], plan.beach) == other
+          })
+      }
   }
 
   held = try held_up(walk, turtles_of(plan, id), plan.beach.spacing)
@@ -106,14 +138,14 @@ pub fn Picture.measure(self) -> coverage.Coverage {
   claim any patrols: Patrols {
     patrols.beach == @beach
       and (every walk: Walk { patrols.walks.has(walk) == @counts(walk) })
-      and result.is_of(patrols, @terms, coverage.all_night)
+      and result.is_of(patrols, @terms, @now else coverage.all_night)
   }
 
-  coverage.measure(@patrols(), @terms)
+  coverage.measure(@patrols(), @terms, since: @since())
 }
 
 pub view Plot(picture: Picture, long_gaps: [Gap], outlined: Gap? = none, ...svg) {
-  live hours = picture.terms.hours()
+  live hours = picture.shown_hours()
   live top = -F64(picture.beach.last_marker) - 0.5
 
   <svg
@@ -125,13 +157,14 @@ pub view Plot(picture: Picture, long_gaps: [Gap], outlined: Gap? = none, ...svg)
     // This puts the higher markers at the top.
     <g transform="scale(1 -1)">
       for i, gap in long_gaps key i {
-        <Band class="gap" marker={gap.marker} from={gap.span.from} to={gap.span.to}/>
+        overdue = coverage.overdue(gap.span, picture.terms, picture.since())
         <Band
-          class="overdue"
+          class="gap"
           marker={gap.marker}
-          from={gap.span.from + picture.terms.limit}
+          from={max(gap.span.from, @hours.from)}
           to={gap.span.to}
         />
+        <Band class="overdue" marker={gap.marker} from={overdue.from} to={overdue.to}/>
       }
       for i, line in picture.lines key i {
         if line.is_held_up() {
@@ -146,7 +179,12 @@ pub view Plot(picture: Picture, long_gaps: [Gap], outlined: Gap? = none, ...svg)
         <path class="walk team-{line.color} {line.stroke.name}" d={path_of(legs)}/>
       }
       if outlined is some(gap) {
-        <Band class="outlined" marker={gap.marker} from={gap.span.from} to={gap.span.to}/>
+        <Band
+          class="outlined"
+          marker={gap.marker}
+          from={max(gap.span.from, @hours.from)}
+          to={gap.span.to}
+        />
       }
     </g>
   </svg>

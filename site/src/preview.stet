@@ -29,7 +29,14 @@ fn walks_besides(plan: Plan, id: Str) -> List<Walk> {
   plan.walks.filter(other => other.id != id).map(other => plot.walked(other, plan.beach))
 }
 
-pub view PreviewPanel(plan: Plan, planned: PlannedWalk, minutes: Int, now: Int, on.shift: Int, on.close) {
+pub view PreviewPanel(
+  plan: Plan,
+  planned: PlannedWalk,
+  minutes: Int,
+  now: Int,
+  on.shift: Int,
+  on.close,
+) {
   live others = walks_besides(plan, planned.id)
   live possible = shifts.possible(plan.beach, plan.terms, planned.walk, @others)
   live start = clock.minute_of(planned.walk.start)
