@@ -279,3 +279,47 @@ test "the editor and Approve's question are about the whole night, with the swit
     expect totals(anas) == whole_night and runs_from(anas, "20:00")
   })
 }
+
+// ## Reading the chart
+
+test "the time axis begins with now, however little is left" {
+  play(() => {
+    tab = from_now(night_at("22:10").ana)
+    expect tab.texts(css(".time-tick"))
+      == ["22:10", "22:30", "22:45", "23:00", "23:15", "23:30", "23:45", "00:00"]
+    wait_until("23:58")
+    expect tab.texts(css(".time-tick")) == ["23:58", "23:59", "00:00"]
+  })
+}
+
+test "a team is named for as long as it's out, whether it's walking or resting" {
+  play(() => {
+    _ = night_at("22:49")
+    (beto, _) = leading("beto", walk_of("Sur", "22:00", 10, [(8, 50)]))
+    tab = from_now(beto)
+    expect tab.texts(css(".team-label")) == ["Norte", "Sur"]
+    wait_until("22:53")
+    expect tab.texts(css(".team-label")) == ["Sur"]
+    wait_until("22:54")
+    expect tab.count(css(".team-label")) == 0
+  })
+}
+
+test "pointing and the arrow keys read whole gaps, and none that has ended" {
+  play(() => {
+    tab = from_now(night_at("22:29").ana)
+    tab.press_in(css(".chart-area"), "left")
+    expect tab.is_visible("Marker 0: unvisited 21:50–22:30 (40 min)")
+    expect has_band(tab, "outlined", 0, 629, 630)
+    wait_until("22:30")
+    expect tab.is_visible("Marker 0: unvisited 22:30–00:00 (1 h 30 min)")
+
+    // A tenth of the way across is 22:39.
+    area = tab.bounding_box(css(".chart-area"))
+    tab.point_at(css(".chart-area"), area.width * 0.1, area.height * 0.04)
+    expect tab.is_visible("Marker 10: unvisited 22:10–22:50 (40 min)")
+    outline = tab.bounding_box(css("rect.outlined"))
+    expect (outline.x - area.x).abs() < 3.0
+    expect (outline.width - area.width * 20.0 / 90.0).abs() < 3.0
+  })
+}

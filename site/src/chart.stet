@@ -5,13 +5,17 @@ import ../../share/beach { Marker }
 import ../../share/clock
 import ../../share/coverage { Gap }
 import ../../share/turtle { Turtle }
+import ../../share/walk { Leg }
 import ./plot { Line, Picture, Plot }
 
 data Spot { marker: Marker, minute: Int }
 
 pub view Chart(picture: Picture, long_gaps: [Gap]) {
   var spot: Spot? = none
-  live pointed_gap = if @spot is some(at) { gap_at(picture, at) } else { none }
+
+  // A spot that the clock has overtaken goes along with the chart's edge.
+  live shown_spot = @spot.map(at => Spot { ..at, minute: max(at.minute, picture.since()) })
+  live pointed_gap = if @shown_spot is some(at) { gap_at(picture, at) } else { none }
 
   <figure class="chart">
     <div
@@ -21,7 +25,7 @@ pub view Chart(picture: Picture, long_gaps: [Gap]) {
       aria-label="Chart. The arrow keys read its gaps."
       on.keydown={
         if event.alt or event.ctrl or event.meta { return }
-        @spot = spot_after(event.key, @spot, picture) else return
+        @spot = spot_after(event.key, @shown_spot, picture) else return
         event.prevent_default()
       }
       on.blur={@spot = none}
@@ -58,7 +62,7 @@ pub view Chart(picture: Picture, long_gaps: [Gap]) {
         <span class="key planned-key">"Planned, before the turtles"</span>
       }
       <span class="readout" aria-live="polite">
-        if @spot is some(at) {
+        if @shown_spot is some(at) {
           {describe(at, @pointed_gap)}
         } else {
           "Point or use the arrow keys to read any gap."
@@ -69,13 +73,19 @@ pub view Chart(picture: Picture, long_gaps: [Gap]) {
 }
 
 view TimeAxis(picture: Picture) {
-  live hours = picture.shown_hours()
-
-  for minute in ticks(@hours.from, @hours.to, [15, 30, 60, 120, 180]) {
+  for minute in time_ticks(picture) {
     <span class="time-tick" style.left="{across(picture, minute)}%">
       <span>{clock.label(minute)}</span>
     </span>
   }
+}
+
+// The rest of a night may be only minutes long. Its first label is now, which no other may crowd.
+fn time_ticks(picture: Picture) -> List<Int> {
+  hours = picture.shown_hours()
+  steps: List<Int> = [15, 30, 60, 120, 180]
+  now = picture.now else return ticks(hours.from, hours.to, steps)
+  [now] + ticks(now, hours.to, [1, 5] + steps).filter(minute => across(picture, minute) >= 10.0)
 }
 
 view MarkerAxis(picture: Picture) {
@@ -99,12 +109,14 @@ fn ticks(low: Int, high: Int, steps: [Int]) -> List<Int> {
 view TeamLabel(picture: Picture, line: Line) {
   hours = picture.shown_hours()
   tenths = [5, 3, 7, 2, 8, 4][line.color - 1]
-  places = line.walk.legs(picture.beach.spacing).map(leg => {
+  legs = line.walk.legs(picture.beach.spacing)
+  places = legs.map(leg => {
     marker = leg.from + (leg.to - leg.from) * tenths / 10
     Spot { marker, minute: leg.minute_at(marker) }
   })
 
-  at = places.first_where(spot => hours.from <= spot.minute <= hours.to) else return
+  on_a_leg = places.first_where(spot => hours.from <= spot.minute <= hours.to)
+  at = on_a_leg else spot_now(legs, picture) else return
 
   <span
     class="team-label team-{line.color}"
@@ -114,6 +126,15 @@ view TeamLabel(picture: Picture, line: Line) {
   >
     {line.walk.team}
   </span>
+}
+
+// Where a team that's still out has got to, for when its name's usual places have all passed.
+fn spot_now(legs: [Leg], picture: Picture) -> Spot? {
+  now = try picture.now
+  leg = try legs.first_where(leg => leg.sets_out() <= now < leg.moves_on())
+  if now >= leg.arrives() { return Spot { marker: leg.to, minute: now } }
+  walked = (leg.to - leg.from) * (now - leg.sets_out()) / (leg.arrives() - leg.sets_out())
+  Spot { marker: leg.from + walked, minute: now }
 }
 
 // One that was met outside the hours that show goes at the chart's edge.
