@@ -233,7 +233,9 @@ test "a turtle is marked until her minutes are up, and As planned works too" {
     tab = from_now(evening.ana)
     expect figures(tab)[..2] == ["1 h 10 min", "Marker 0, 22:50–00:00"]
     expect tab.count(css("rect.gap")) == 0
-    expect tab.attribute(css(".turtle-mark"), "style")?.contains("left: 0%") == true
+    mark = tab.bounding_box(css(".turtle-mark"))
+    expect (mark.x + mark.width / 2.0 - tab.bounding_box(css(".chart-area")).x).abs() < 1.0
+    expect not mark.overlaps(tab.bounding_box(css(".marker-tick span", text: "8")))
 
     tab.click("As planned")
     expect totals(tab) == last_gaps and tab.count(css(".turtle-mark")) == 0

@@ -6,6 +6,8 @@
 .time-tick span { top: calc(100% + .4rem); translate: -50% }
 .marker-tick { left: 0; right: 0; border-top: 1px solid var(--sky-grid) }
 .marker-tick span { right: calc(100% + .55rem); translate: 0 -50% }
+/* A turtle at the chart's edge mustn't hide her marker's number. */
+.from-now .marker-tick span { right: calc(100% + .85rem) }
 .axis-title { left: -2.1rem; bottom: calc(100% + .5rem) }
 .unsaved { right: 0; bottom: calc(100% + .6rem); font-weight: 600; letter-spacing: .06em; text-transform: uppercase }
 .landmark { left: 0; right: 0; border-top: 1px dashed color-mix(in srgb, var(--sky-text) 45%, transparent) }

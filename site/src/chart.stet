@@ -17,7 +17,7 @@ pub view Chart(picture: Picture, long_gaps: [Gap]) {
   live shown_spot = @spot.map(at => Spot { ..at, minute: max(at.minute, picture.since()) })
   live pointed_gap = if @shown_spot is some(at) { gap_at(picture, at) } else { none }
 
-  <figure class="chart">
+  <figure class="chart" class.from-now={picture.now is not none}>
     <div
       class="chart-area"
       tabindex="0"
