@@ -1,8 +1,10 @@
 # Night Beach Patrols
 
-A patrol plan for a turtle beach. Leaders plan their teams' walks, and a chart of distance against time shades every gap in which a turtle could come ashore, nest and leave unseen. It also warns of sand that nobody walks, and of a leader who has two teams out at once. A leader can preview an earlier or later start, copy a walk to other nights, and take its timetable onto the beach in red light. When a team stays with a turtle, its leader reports her, and everyone sees the gaps that she leaves. The coordinator sets each night's hours and limit, and approves it. NOTES.md has the rules and the open questions.
+A patrol plan for a turtle beach. Leaders plan their teams' walks, and a chart of distance against time shades every gap in which a turtle could come ashore, nest and leave unseen. It also warns of sand that nobody walks, and of a leader who has two teams out at once. A leader can preview an earlier or later start, copy a walk to other nights, and take its timetable onto the beach in red light. When a team stays with a turtle, its leader reports her, and everyone sees the gaps that she leaves. During a night, "From now" shows just what's left of it. The coordinator sets each night's hours and limit, and approves it. NOTES.md has the rules and the open questions.
 
 The limit applies only at the markers. The sand between them is checked for being walked, and not for how often.
+
+With "From now" on, a gap that's under way keeps its real start and length, so it stays shaded until it ends. The page goes by the device's clock only until the server has told it the time.
 
 Reporting a turtle needs a signal: nothing is queued to send later. Once a night has ended its turtles are fixed, like the rest of it, so one that wasn't reported or corrected by then never can be.
 
@@ -42,7 +44,7 @@ It's also proved that:
 - A report adds just that turtle, with a later time than the walk's last. A correction changes just the latest one's minutes. A withdrawal takes just the one that was seen, who has to be the latest unless her walk has gone. None of them touches another walk's turtles.
 - Each turtle, given the walk as it went with those before her, holds her team where it arrives at her marker at her time. The route stays the same, every marker up to there is reached when it was, and every one after that is later by just her minutes. A walk is found to miss her only if it has no such arrival. Which of two arrivals in one minute she goes with is only tested.
 
-That each turtle is on her night's beach, that her team still arrives at her marker at her time and finishes by noon, and that a night has at most 100, is checked at run time on every write. When a report is allowed, which passes are offered, the list's order, and that allowed reports are accepted are only tested. That the page goes by the server's clock when the device's is wrong is neither proved nor tested.
+That each turtle is on her night's beach, that her team still arrives at her marker at her time and finishes by noon, and that a night has at most 100, is checked at run time on every write. When a report is allowed, which passes are offered, the list's order, and that allowed reports are accepted are only tested.
 
 **Someone who leaves** (src/people.stet and walks.stet). It's proved that:
 - Disabling someone, or giving them a role below patrol leader, removes all of their walks from the nights that haven't ended, and those nights' approvals. No other walk or night changes.
@@ -63,9 +65,10 @@ The compiler checks that only state.stet can build an approval, that only Approv
 - Each gap that's over the limit is listed once, and no other is. Whenever a turtle could stay unseen at a marker for longer than the limit, going by those whole minutes, it's inside one of them.
 - The runs of unwalked sand have all the sand between neighboring markers that no team crosses within the night's hours, and no other. Each is a whole run, and the lowest comes first.
 - The longest gap is a real one, and none is longer. The markers over the limit are those that have a listed gap, and the time over it is what those gaps exceed it by, added up.
-- The starts that are tried are all those within two hours, in steps of five minutes, whose times could be saved. Each is scored by the time over the limit that it would leave. The best has the lowest score, then the smallest move, and then is the earlier.
+- From a given minute on, those are the same gaps, whole, without the ones that have ended by then. Each adds only its time over the limit that's still to come. A turtle that could stay unseen for longer than the limit, and leave after that minute, is inside a listed gap even if she came before it.
+- The starts that are tried are all those within two hours, in steps of five minutes, whose times could be saved. Each is scored by the time over the limit that it would leave in the whole night. The best has the lowest score, then the smallest move, and then is the earlier. Given the minute that it is, and until the night has ended, it's chosen from just those that haven't passed, and is none only if they all have.
 
-**The page** (site/src/plot.stet, preview.stet and warnings.stet). It's proved that a chart counts every walk of its plan, each with its own turtles and no other team's, that a preview or an edit counts the new walk in place of the old, with the old one's turtles, and that its gaps, figures and unwalked sand are those of just the walks that it counts. So is which walks are the other teams', for the best start, again with their turtles. The compiler checks that only the editor and a preview's Save button can change a walk. That each screen passes these the right plan, with or without its turtles, and draws their answers, is only tested.
+**The page** (site/src/plot.stet, preview.stet and warnings.stet). It's proved that a chart counts every walk of its plan, each with its own turtles and no other team's, that a preview or an edit counts the new walk in place of the old, with the old one's turtles, and that its gaps, figures and unwalked sand are those of just the walks that it counts. So is which walks are the other teams', for the best start, again with their turtles. So is that a chart has the whole night unless it's given a minute to start at, and that it then keeps its walks, hours and limit, measures from that minute, and keeps just the turtles whose minutes aren't up. The compiler checks that only the editor and a preview's Save button can change a walk. That each screen passes these the right plan, with or without its turtles, and the right minute, and draws their answers, is only tested. So is when "From now" is offered, and that it changes nothing that's saved and no other page. No test can set a device's clock, so that the page goes by the server's when they differ has only been tried by hand.
 
 The rest is only tested: all that the page draws and words, which of a leader's walks overlap, which of two equally long gaps is named, the limits on sizes, team names, what the history says, keeping unsaved work, and what happens in races, lost replies and crashes. The tests check that red light stays on, but not its colors, so look at a screenshot after changing those. The passes, turtles' delays, gaps, figures and unwalked sand are also tested, by hand and against models that follow each team step by step, in case a claim defines them wrongly.
 
