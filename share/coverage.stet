@@ -12,6 +12,8 @@ pub data Gap { marker: Marker, span: Span }
 // As `since`, this leaves nothing out. It's noon, and no night starts earlier.
 pub const all_night = 0
 
+claim every terms: Terms { all_night <= terms.hours().from }
+
 spec fn contains(outer: Span, inner: Span) -> Bool {
   outer.from <= inner.from < inner.to <= outer.to
 }
