@@ -37,12 +37,13 @@ That each walk has an open night and stays on its beach, and that a team's, a pe
 
 **Turtles** (src/state.stet, src/turtles.stet and share/turtle.stet). It's proved, for every mutation, that:
 - No turtle's marker or time changes. A walk loses at most one turtle at a time, and never in a change that touches a walk or a night.
-- A change that adds, corrects or withdraws a turtle changes no walk and no approval.
+- A change that adds, corrects or withdraws a turtle changes no planned walk and no approval.
 - Only a walk's leader adds or corrects its turtles, and only they or a coordinator take one away. Once the walk has gone, only a coordinator does. None changes after her night has ended.
 
 It's also proved that:
-- A report adds just that turtle, with a later time than the walk's last. A correction changes just the latest one's minutes. A withdrawal takes just the one that was seen, who has to be the latest unless her walk has gone. None of them touches another walk's turtles.
-- Each turtle, given the walk as it went with those before her, holds her team where it arrives at her marker at her time. The route stays the same, every marker up to there is reached when it was, and every one after that is later by just her minutes. A walk is found to miss her only if it has no such arrival. Which of two arrivals in one minute she goes with is only tested.
+- A report adds just that turtle, later than the walk's last one. A correction changes just the latest turtle's minutes. A withdrawal removes just the turtle that was chosen, who has to be the latest unless her walk has gone. None of these touches another walk's turtles.
+- A turtle holds her team at her marker from her time, counting any earlier turtles. The route stays the same, nothing before her moves, and everything after her is later by just her minutes.
+- A walk is said to miss a turtle only if it doesn't arrive at her marker at her time. If it arrives twice in that minute, which arrival she goes with is only tested.
 
 That each turtle is on her night's beach, that her team still arrives at her marker at her time and finishes by noon, and that a night has at most 100, is checked at run time on every write. When a report is allowed, which passes are offered, the list's order, and that allowed reports are accepted are only tested.
 
@@ -55,20 +56,32 @@ The compiler checks that nothing else disables or demotes anyone, or removes an 
 **What's shown and approved** (src/nights.stet, calendar.stet and approvals.stet). It's proved that:
 - A night's plan is sent, alone or in a week, with its saved beach, hours and limit, and with all of its walks and turtles and no others. It says that it's approved just when it is.
 - Approve succeeds only if the plan that came with it has just those, and it approves no other night.
-- A night's new approval bears the time of that change, so an older one can't be copied to it. A change that approves one night changes no other.
+- An old approval can't be reused, and approving one night changes no other.
 
-The compiler checks that only state.stet can build an approval, that only Approve asks it for one, and that the server never calls `Seen.of` to make up the plan that was seen. slow/blind_approvals.py adds five exports that try to get around those, and checks that each is refused. That the page sends back the plan that it showed is only tested.
+The compiler checks that only state.stet can build an approval, that only Approve asks it for one, and that the server never calls `Seen.of` to make up the plan that was seen. slow/blind_approvals.py adds five exports that try to get around those, and checks that each is refused. That the page sends back the plan that it showed is only tested. So are which nights a week has, and who is named as a walk's leader or a night's approver.
 
 **The gaps** (share/walk.stet, patrols.stet, coverage.stet, sand.stet and shifts.stet). It's proved, for any walks, that:
 - A team passes each marker between one stop and the next. It does so at its start, plus its earlier rests, plus the whole distance so far at its pace, to the nearest minute. It stays only at a stop, for that stop's rest. Every team's passes count, and nothing else does.
 - A marker's gaps are just the stretches of the night with no pass inside, that run from a pass or the night's start to a pass or its end.
-- Each gap that's over the limit is listed once, and no other is. Whenever a turtle could stay unseen at a marker for longer than the limit, going by those whole minutes, it's inside one of them.
-- The runs of unwalked sand have all the sand between neighboring markers that no team crosses within the night's hours, and no other. Each is a whole run, and the lowest comes first.
+- Each gap that's over the limit is listed once, and no other is. If a turtle could stay unseen at a marker for longer than the limit, within the night's hours and going by those whole minutes, her stay is inside a listed gap.
+- The sand that's called unwalked is just the sand between neighboring markers that no team crosses within the night's hours. It's given in whole runs, lowest first.
 - The longest gap is a real one, and none is longer. The markers over the limit are those that have a listed gap, and the time over it is what those gaps exceed it by, added up.
-- From a given minute on, those are the same gaps, whole, without the ones that have ended by then. Each adds only its time over the limit that's still to come. A turtle that could stay unseen for longer than the limit, and leave after that minute, is inside a listed gap even if she came before it.
-- The starts that are tried are all those within two hours, in steps of five minutes, whose times could be saved. Each is scored by the time over the limit that it would leave in the whole night. The best has the lowest score, then the smallest move, and then is the earlier. Given the minute that it is, and until the night has ended, it's chosen from just those that haven't passed, and is none only if they all have.
+- "From now" leaves out just the gaps that have ended. One that's under way keeps its real start, and adds only its time over the limit that's still to come.
+- The starts that are tried are all those within two hours, in steps of five minutes, whose times could be saved. Each is scored by the time over the limit that it would leave in the whole night.
+- The best start has the lowest score. Of equals, it's the smallest move, and then the earlier. Until the night has ended, it's chosen from the starts that haven't passed, and there's none only if they all have.
 
-**The page** (site/src/plot.stet, preview.stet and warnings.stet). It's proved that a chart counts every walk of its plan, each with its own turtles and no other team's, that a preview or an edit counts the new walk in place of the old, with the old one's turtles, and that its gaps, figures and unwalked sand are those of just the walks that it counts. So is which walks are the other teams', for the best start, again with their turtles. So is that a chart has the whole night unless it's given a minute to start at, and that it then keeps its walks, hours and limit, measures from that minute, and keeps just the turtles whose minutes aren't up. The compiler checks that only the editor and a preview's Save button can change a walk. That each screen passes these the right plan, with or without its turtles, and the right minute, and draws their answers, is only tested. So is when "From now" is offered, and that it changes nothing that's saved and no other page. No test can set a device's clock, so that the page goes by the server's when they differ has only been tried by hand.
+**The page** (site/src/plot.stet, preview.stet and warnings.stet). It's proved that:
+- A chart counts every walk of its plan, each held up by its own turtles and no other team's.
+- A preview or an edit counts the new walk in place of the old one, with the old one's turtles.
+- A chart's gaps, figures and unwalked sand come from just the walks that it counts.
+- The walks that are set beside a team's, to find its best start, are just the other teams', with their turtles.
+- "From now" keeps a chart's walks, hours and limit, measures from now, and drops just the turtles whose minutes are up. Without it, the whole night is measured.
+
+The compiler checks that only the editor and a preview's Save button can edit a saved walk.
+
+It's only tested that each screen starts from the right plan, that a preview or an edit tries the walk that was asked for, and that "As planned" leaves out the turtles. So are which turtles a chart marks in the first place, the table's rows, when "From now" is offered, and that it changes nothing that's saved and no other page.
+
+**What time it is isn't proved.** "From now" and the best start are right only if the page's "now" is. No test can set a device's clock, so following the server's when the two differ has only been tried by hand. It goes wrong if the device's clock is changed while the page is in view, and a start that has passed can then be advised (REVIEWS.md).
 
 The rest is only tested: all that the page draws and words, which of a leader's walks overlap, which of two equally long gaps is named, the limits on sizes, team names, what the history says, keeping unsaved work, and what happens in races, lost replies and crashes. The tests check that red light stays on, but not its colors, so look at a screenshot after changing those. The passes, turtles' delays, gaps, figures and unwalked sand are also tested, by hand and against models that follow each team step by step, in case a claim defines them wrongly.
 
