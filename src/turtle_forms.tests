@@ -3,6 +3,7 @@ import calls { Seen }
 import test_tabs { BrowserTab, css }
 import server/scenarios { becomes_true, wait }
 import ../share/clock { march }
+import ../share/walk { Walk, walk_of }
 import ./main { play }
 import ./night_screen { first_night }
 import ./people { invited }
@@ -107,6 +108,51 @@ test "with no signal nothing is reported, and the form can be sent again" {
     tab.set_network(:ok)
     tab.click("Report")
     expect becomes_true(15s, () => turtles_on(evening.ana) == ["20:08 4 Norte 60"])
+  })
+}
+
+// ## The ticked pass
+
+fn there_and_back() -> Walk { walk_of("Norte", "20:00", 0, [(10, 10), (0, 0)]) }
+
+fn ticked(tab: BrowserTab) -> List<Text> { passes(tab).filter(pass => tab.is_checked(pass)) }
+
+test "another marker ticks its nearest pass, and the turtle is saved at the one that's ticked" {
+  set_time_limit(2m)
+  play(() => {
+    evening = evening_at("20:29", walk: there_and_back())
+    tab = evening.ana.open_tab(first_night)
+    tab.click(report)
+    expect tab.value("Marker") == "10" and ticked(tab) == ["20:20–20:30 (pass 1)"]
+    tab.click("20:20–20:30 (pass 1)")
+    tab.click("Marker: down")
+    expect ticked(tab) == ["20:32 (pass 2)"]
+
+    if each(true, false) {
+      tab.click("20:18 (pass 1)")
+      tab.click("Report")
+      expect turtles_on(evening.ana) == ["20:18 9 Norte 60"]
+      expect totals(tab) == "1 h 50 min, 10 of 11, 5 h 26 min"
+    } else {
+      tab.click("Report")
+      expect turtles_on(evening.ana) == ["20:32 9 Norte 60"] and totals(tab).ends_with("5 h 36 min")
+    }
+  })
+}
+
+test "the clock doesn't move the tick, whether or not it was tapped" {
+  set_time_limit(2m)
+  play(() => {
+    evening = evening_at("20:25", walk: there_and_back())
+    tab = evening.ana.open_tab(first_night)
+    tab.click(report)
+    tab.type("Marker", "4")
+    expect ticked(tab) == ["20:08 (pass 1)"]
+    if each(true, false) { tab.click("20:08 (pass 1)") }
+    wait_until("20:26")
+    expect passes(tab) == ["20:42 (pass 2)", "20:08 (pass 1)"] and ticked(tab) == ["20:08 (pass 1)"]
+    tab.click("Report")
+    expect turtles_on(evening.ana) == ["20:08 4 Norte 60"] and totals(tab).ends_with("4 h 26 min")
   })
 }
 
