@@ -1,14 +1,17 @@
 // Reporting, correcting and withdrawing a turtle from the page, in the evening of turtles.tests.
-import calls { Seen }
+import calls { Edit, Seen }
 import test_tabs { BrowserTab, css }
 import server/scenarios { becomes_true, wait }
+import ../share/clock
 import ../share/clock { march }
 import ../share/walk { Walk, walk_of }
 import ./main { play }
 import ./night_screen { first_night }
+import ./nights { plan_for }
 import ./people { invited }
 import ./turtle_screens { listed, totals }
-import ./turtles { evening_at, first_turtle, turtles_on, wait_until }
+import ./turtles { Evening, evening_at, first_turtle, turtles_on, wait_until }
+import ./walks
 
 with scenarios, test_tabs
 
@@ -153,6 +156,62 @@ test "the clock doesn't move the tick, whether or not it was tapped" {
     expect passes(tab) == ["20:42 (pass 2)", "20:08 (pass 1)"] and ticked(tab) == ["20:08 (pass 1)"]
     tab.click("Report")
     expect turtles_on(evening.ana) == ["20:08 4 Norte 60"] and totals(tab).ends_with("4 h 26 min")
+  })
+}
+
+type FormStep = tap(u8) | step_marker(u8) | minutes_pass(u8) | replanned_elsewhere(u8)
+
+// Takes the step, and returns the arrival that the tick should stay with, if it should stay.
+fn take_step(step: FormStep, tab: BrowserTab, evening: Evening) -> Text? {
+  (marker, listed) = (tab.value("Marker"), passes(tab))
+  var chosen = ticked(tab).first()
+  match step {
+    :tap(n) => if listed.get(Int(n) % max(listed.size, 1)) is some(pass) {
+      tab.click(pass)
+      chosen = pass
+    }
+    // The team turns at marker 3, so marker 4 has no pass.
+    :step_marker(n) => tab.click(
+      if marker == "0" or (marker != "4" and n % 2 == 1) { "Marker: up" } else { "Marker: down" }
+    )
+    :minutes_pass(n) => wait(1m * (1 + Int(n) % 3))
+    :replanned_elsewhere(n) => {
+      saved = copy plan_for(evening.ana, 1).walks[0].walk
+      change = Edit.of(saved, to_and_fro(rest: Int(n) % 3 * 4))
+      _ = evening.ana.send(Server.walks.change(march(1), evening.id, change))
+      wait(15s)
+    }
+  }
+
+  if tab.value("Marker") == marker { chosen.map(pass => Text(pass[..5])) } else { none }
+}
+
+// Its passes are a few minutes apart, so the nearest keeps changing.
+fn to_and_fro(rest: Int = 0) -> Walk {
+  walk_of("Norte", "20:00", 0, [(3, rest), (0, 0), (3, 2), (0, 0), (3, 0), (0, 0), (3, 0)])
+}
+
+test "whatever happens while the form is open, one pass is ticked, and she's saved at that one" (
+  steps: [FormStep; 30],
+) {
+  set_time_limit(5m)
+  play(() => {
+    evening = evening_at("20:05", walk: to_and_fro())
+    tab = evening.ana.open_tab("{first_night}/walks/{evening.id}")
+    tab.click(report)
+    for step in steps {
+      arrival = take_step(step, tab, evening)
+      kept = passes(tab).first_where(pass => pass[..5] == arrival)
+
+      // The nearest is listed first.
+      expect ticked(tab) == if (kept else passes(tab).first()) is some(pass) { [pass] } else { [] }
+    }
+
+    (marker, shown) = (tab.value("Marker"), ticked(tab).first() else return)
+    tab.click("Report")
+    saved = copy plan_for(evening.ana, 1).turtles[0].turtle
+    expect "{saved.marker}" == marker and shown.starts_with(clock.label(saved.minute))
+    expect shown.ends_with("(pass {saved.pass})")
   })
 }
 
