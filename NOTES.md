@@ -36,6 +36,7 @@ A plan shows when the beach is unwatched, which is just what an egg poacher want
 19. Only a walk's leader reports or corrects its turtles. Only they or a coordinator withdraw one.
 20. "From now" changes nothing that's saved, and nobody else's page. With it off, the chart, figures and table are the whole night's.
 21. Until a night has ended, its best start is never one that has passed.
+22. A turtle is saved just as her form showed her.
 
 ## Other rules
 - Times are Costa Rica's, whatever the device says. A night is named for its evening, and a time before noon means the next morning.
@@ -73,6 +74,7 @@ A plan shows when the beach is unwatched, which is just what an egg poacher want
 - A leader reports a turtle from their walk's start until its night ends, on the walk's card or its timetable, in red light too. They give the marker, the pass and how long the team stays, from 1 to 240 minutes, with 60 offered.
 - An unbroken stay at a marker is one pass. A team that leaves and is back within the same minute has made two.
 - The pass has to come later in the walk than its last turtle's, and begin at most 30 minutes ahead of now. It may be outside the night's hours. The nearest to now is offered first, and the earlier of two. That's measured to the whole stay, and not just to the arrival.
+- Just one pass is ticked. Opening the form or changing the marker ticks the nearest, and the clock never moves the tick. The nearest is ticked again only if there was none, or no pass on offer begins at the ticked one's time any more.
 - A turtle's time is the team's arrival, counting earlier turtles. The team watches that marker for her minutes, and then takes any rest. A slip past noon is refused.
 - Only a walk's latest turtle can be corrected or withdrawn, and only her minutes can be corrected.
 - Each report, correction or withdrawal goes in the history. While a night has turtles, its approval reads "Approved as planned".

@@ -4,6 +4,7 @@ import test_tabs { BrowserTab, css }
 import server/scenarios { becomes_true, wait }
 import ../share/clock
 import ../share/clock { march }
+import ../share/turtle { turtle_at }
 import ../share/walk { Walk, walk_of }
 import ./main { play }
 import ./night_screen { first_night }
@@ -80,8 +81,9 @@ test "the passes on offer follow the clock, and one that's been ticked stays tic
     tab.hide()
     wait_until("20:26")
     tab.show()
-    expect passes(tab) == [second, first] and tab.is_checked(second)
+    expect passes(tab) == [second, first] and ticked(tab) == [first]
 
+    tab.click(second)
     tab.click(first)
     wait_until("20:27")
     expect tab.is_checked(first) and not tab.is_checked(second)
@@ -156,6 +158,41 @@ test "the clock doesn't move the tick, whether or not it was tapped" {
     expect passes(tab) == ["20:42 (pass 2)", "20:08 (pass 1)"] and ticked(tab) == ["20:08 (pass 1)"]
     tab.click("Report")
     expect turtles_on(evening.ana) == ["20:08 4 Norte 60"] and totals(tab).ends_with("4 h 26 min")
+  })
+}
+
+test "a tick stays with its arrival if it's renumbered, and goes to the nearest if that has gone" {
+  play(() => {
+    evening = evening_at("21:20")
+    evening.report(first_turtle())
+    tab = evening.ana.open_tab(first_night)
+    tab.click(report)
+    tab.type("Marker", "4")
+    expect ticked(tab) == ["21:42 (pass 2)"]
+    evening.coordinator.send(Server.turtles.withdraw(march(1), evening.id, Seen.of(first_turtle())))
+    wait(15s)
+    expect passes(tab)[0] == "21:08 (pass 3)" and ticked(tab) == ["21:42 (pass 4)"]
+
+    tab.click("20:08 (pass 1)")
+    evening.report(turtle_at(5, "20:10", 5))
+    wait(15s)
+    expect ticked(tab) == ["21:13 (pass 3)"]
+  })
+}
+
+test "a marker that's passed in the same minute doesn't take over the tick, and keys work" {
+  play(() => {
+    evening = evening_at("20:20", walk: Walk { ..there_and_back(), pace: 8.0 })
+    tab = evening.ana.open_tab(first_night)
+    tab.click(report)
+    tab.type("Marker", "3")
+    tab.click("Marker: down")
+    tab.click("20:02 (pass 1)")
+    tab.click("Marker: up")
+    expect ticked(tab) == ["20:23 (pass 2)"]
+    tab.press_in("20:23 (pass 2)", "down")
+    tab.press("enter")
+    expect turtles_on(evening.ana) == ["20:02 3 Norte 60"]
   })
 }
 

@@ -41,7 +41,20 @@ view ReportDialog(plan: Plan, planned: PlannedWalk, now: Int, on.close) {
     []
   }
 
-  live chosen = @passes.first_where(pass => pass == @ticked) else @passes.first()
+  live chosen = still_offered(@ticked, @passes) else @passes.first()
+
+  task tick_nearest {
+    restart on @typed_marker
+
+    @ticked = @passes.first()
+  }
+
+  // The nearest pass changes with the clock, and the tick mustn't.
+  task hold_tick {
+    restart on @chosen
+
+    @ticked = @chosen
+  }
 
   fn report(marker: Marker, minutes: Stay) {
     pass = @chosen else return
@@ -66,7 +79,16 @@ view ReportDialog(plan: Plan, planned: PlannedWalk, now: Int, on.close) {
         <legend>"Which pass"</legend>
         for pass in @passes {
           <label>
-            <input type="radio" name="pass" checked={pass == @chosen} on.change={@ticked = pass}/>
+            // A form's own named fields stop following `checked` once they're touched, so
+            // `form=""` keeps these out of it. The name still makes them one group.
+            <input
+              type="radio"
+              name="pass"
+              form=""
+              checked={pass == @chosen}
+              on.change={@ticked = pass}
+              on.keydown.enter={form.submit()}
+            />
             {describe(pass)}
           </label>
         }
@@ -83,6 +105,14 @@ view ReportDialog(plan: Plan, planned: PlannedWalk, now: Int, on.close) {
       </footer>
     </form>
   </dialog.Dialog>
+}
+
+// A pass is known by its arrival, as a turtle's is, since a change to the plan can renumber it.
+fn still_offered(ticked: Pass?, passes: [Pass]) -> Pass? {
+  wanted = try ticked
+  passes
+    .filter(pass => pass.span.from == wanted.span.from)
+    .min_by(pass => (pass.number - wanted.number).abs())
 }
 
 // Where the team should be about now, so that the real marker is a few presses away.
