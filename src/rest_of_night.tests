@@ -3,7 +3,7 @@
 // at marker 10 at 22:10, at marker 0 at 22:30, and at marker 10 again at 22:50.
 import calls { Edit }
 import test_tabs { BrowserTab, css }
-import server/scenarios { TestClient, wait }
+import server/scenarios { TestClient, move_clock, wait }
 import ../share/clock { at, march }
 import ../share/terms { Terms }
 import ../share/turtle { turtle_at }
@@ -279,6 +279,46 @@ test "the editor and Approve's question are about the whole night, with the swit
     anas = from_now(evening.ana)
     anas.click("Edit Norte")
     expect totals(anas) == whole_night and runs_from(anas, "20:00")
+  })
+}
+
+// ## The device's clock
+//
+// `move_clock` sets the device's clock and the server's together. So to set just the device's, a
+// test keeps the server from telling the time meanwhile.
+
+test "a device's clock is put right with the page in view, and now stays the server's" {
+  set_time_limit(2m)
+  play(() => {
+    evening = night_at("22:10")
+    _ = with_sur()
+    (tab, error) = (evening.ana.open_tab("/"), each(1h, -2h))
+
+    // The clock is wrong by the time that the server's answer arrives.
+    tab.set_network(:late_reply(1s), only: "current_time")
+    tab.visit(first_night)
+    move_clock(error)
+    wait(1.5s)
+    tab.click("From now")
+    tab.click("Preview start for Sur")
+
+    move_clock(-error)
+    wait_until("22:11")
+    wait(2s)
+    expect tab.is_checked("From now") and runs_from(tab, "22:11")
+    expect totals(tab) == "1 h 20 min, 0 of 11, 0 min" and advice(tab) == ["Best start: 22:30"]
+    expect tab.is_visible("Report a turtle for Norte")
+  })
+}
+
+test "with no signal, setting the clock doesn't take Report a turtle out of red light" {
+  play(() => {
+    evening = night_at("22:10")
+    tab = evening.ana.open_tab("{first_night}/walks/{evening.id}")
+    tab.set_network(:offline)
+    move_clock(each(2h, -1h))
+    tab.click("Red light")
+    expect tab.count(css(".red-light dialog .report")) == 1
   })
 }
 
