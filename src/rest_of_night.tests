@@ -2,6 +2,7 @@
 // open from 20:00 to 00:00, with a limit of 80 minutes. Norte starts from marker 0 at 21:50, and is
 // at marker 10 at 22:10, at marker 0 at 22:30, and at marker 10 again at 22:50.
 import calls { Edit }
+import test_server
 import test_tabs { BrowserTab, css }
 import server/scenarios { TestClient, move_clock, wait }
 import ../share/clock { at, march }
@@ -319,6 +320,46 @@ test "with no signal, setting the clock doesn't take Report a turtle out of red 
     move_clock(each(2h, -1h))
     tab.click("Red light")
     expect tab.count(css(".red-light dialog .report")) == 1
+  })
+}
+
+// The night would end on the server too if the clock were set further ahead.
+type ClockError = Int where -720 <= it <= 80
+type DeviceStep = set_clock(ClockError) | minute_passes | hidden_for_a_minute | another_screen
+
+test "whatever is done to a device's clock, a page that was told the time keeps it" (
+  steps: [DeviceStep; 12],
+) {
+  set_time_limit(5m)
+  play(() => {
+    tab = from_now(night_at("22:10").ana)
+    tab.set_network(:lost_request(test_server.every_time), only: "current_time", optional: true)
+    var error = 0, now = clock.minute_of(at("22:10"))
+    for step in steps {
+      match step {
+        :set_clock(minutes) => {
+          move_clock(1m * (minutes - error))
+          error = minutes
+        }
+        :minute_passes => {
+          wait(1m)
+          now += 1
+        }
+        :hidden_for_a_minute => {
+          tab.hide()
+          wait(1m)
+          tab.show()
+          now += 1
+        }
+        :another_screen => {
+          tab.click("Timetable for Norte")
+          tab.back()
+          tab.click("From now")
+        }
+      }
+
+      expect runs_from(tab, clock.label(now)) and tab.is_visible("Report a turtle for Norte")
+    }
   })
 }
 
