@@ -37,6 +37,7 @@ A plan shows when the beach is unwatched, which is just what an egg poacher want
 20. "From now" changes nothing that's saved, and nobody else's page. With it off, the chart, figures and table are the whole night's.
 21. Until a night has ended, its best start is never one that has passed.
 22. A turtle is saved just as her form showed her.
+23. Once the server has told a page the time, setting the device's clock doesn't change what that page takes for now.
 
 ## Other rules
 - Times are Costa Rica's, whatever the device says. A night is named for its evening, and a time before noon means the next morning.

@@ -4,7 +4,9 @@ A patrol plan for a turtle beach. Leaders plan their teams' walks, and a chart o
 
 The limit applies only at the markers. The sand between them is checked for being walked, and not for how often.
 
-With "From now" on, a gap that's under way keeps its real start and length, so it stays shaded until it ends. The page goes by the device's clock only until the server has told it the time.
+With "From now" on, a gap that's under way keeps its real start and length, so it stays shaded until it ends.
+
+A page goes by the device's clock only until the server has told it the time. After that it counts the time for itself, so setting that clock changes nothing, with or without a signal. But on many devices that count stops during sleep, and a page can't tell a sleep from a clock that was set. So **after waking with no signal, its now may be behind by as long as the device slept.** It doesn't warn of that, and puts itself right within about 20 seconds of the signal's return.
 
 Reporting a turtle needs a signal: nothing is queued to send later. Once a night has ended its turtles are fixed, like the rest of it, so one that wasn't reported or corrected by then never can be.
 
@@ -81,7 +83,7 @@ The compiler checks that only the editor and a preview's Save button can edit a 
 
 It's only tested that each screen starts from the right plan, that a preview or an edit tries the walk that was asked for, and that "As planned" leaves out the turtles. So are which turtles a chart marks in the first place, the table's rows, when "From now" is offered, and that it changes nothing that's saved and no other page.
 
-**What time it is isn't proved.** "From now" and the best start are right only if the page's "now" is. No test can set a device's clock, so following the server's when the two differ has only been tried by hand. It goes wrong if the device's clock is changed while the page is in view, and a start that has passed can then be advised (REVIEWS.md).
+**What time it is isn't proved.** "From now" and the best start are right only if the page's "now" is. That it follows the server's clock, whatever the device's is set to, and catches up after a sleep, is only tested, on simulated clocks.
 
 The rest is only tested: all that the page draws and words, which of a leader's walks overlap, which of two equally long gaps is named, the limits on sizes, team names, what the history says, keeping unsaved work, and what happens in races, lost replies and crashes. The tests check that red light stays on, but not its colors, so look at a screenshot after changing those. The passes, turtles' delays, gaps, figures and unwalked sand are also tested, by hand and against models that follow each team step by step, in case a claim defines them wrongly.
 

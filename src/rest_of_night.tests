@@ -96,7 +96,6 @@ test "once the night has ended, the best start is chosen from them all again" {
   })
 }
 
-// No test can set a device's clock, so this looks for the server's answer.
 test "a page that couldn't get the server's time asks again" {
   play(() => {
     tab = night_at("22:10").coordinator.open_tab("/")
@@ -323,6 +322,25 @@ test "with no signal, setting the clock doesn't take Report a turtle out of red 
   })
 }
 
+// To a page, a sleep is a move of every clock but the steady one.
+test "a device that has slept catches up as soon as the server can tell it the time" {
+  play(() => {
+    tab = from_now(night_at("22:10").ana)
+    (is_hidden, has_signal) = (each(true, false), each(true, false))
+    if is_hidden { tab.hide() }
+    if not has_signal { tab.set_network(:offline) }
+    move_clock(30m)
+    if is_hidden { tab.show() } else { wait(16s) }
+    if not has_signal {
+      expect runs_from(tab, "22:10")
+      tab.set_network(:ok)
+      wait(20s)
+    }
+
+    expect runs_from(tab, "22:40")
+  })
+}
+
 // The night would end on the server too if the clock were set further ahead.
 type ClockError = Int where -720 <= it <= 80
 type DeviceStep = set_clock(ClockError) | minute_passes | hidden_for_a_minute | another_screen
@@ -354,7 +372,6 @@ test "whatever is done to a device's clock, a page that was told the time keeps 
         :another_screen => {
           tab.click("Timetable for Norte")
           tab.back()
-          tab.click("From now")
         }
       }
 
