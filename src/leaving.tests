@@ -1,7 +1,7 @@
 // What becomes of the walks of someone who is disabled or demoted.
 import calls { Seen }
 import tasks
-import test_tabs { BrowserTab, css }
+import test_tabs { BrowserTab, css, role }
 import server/scenarios { TestClient, wait }
 import ../share/clock { march }
 import ../share/walk { walk_of }
@@ -180,5 +180,80 @@ test "nothing is asked about someone whose last night ended while the list was o
     (choice, badge) = each(("Volunteer", "Volunteer"), ("Disable the account", "Disabled"))
     choose(office, choice)
     expect office.texts(css("tbody .badge")).has(badge) and teams_on(coordinator, 1) == ["Norte"]
+  })
+}
+
+// ## Walks that come or go while the question is up
+
+table Leaving | choice: Str           | badge: Str {
+  disabled    | "Disable the account" | "Disabled"
+  demoted     | "Volunteer"           | "Volunteer"
+}
+
+fn has_left(office: BrowserTab, how: Leaving) -> Bool {
+  office.texts(css("tbody .badge")).has(how.badge)
+}
+
+fn count_walks(client: TestClient) -> Int { [1, 2, 3].sum(day => teams_on(client, day).size) }
+
+fn is_told_again(office: BrowserTab, walks: Str) -> Bool {
+  office.is_visible(
+    "Walks were added, so nothing has changed yet. {walks} will go for good, and any walks added meanwhile will go too. A night that loses a walk loses its approval too."
+  )
+}
+
+test "if more walks would go than they were told of, a coordinator is asked once more"
+    with test_tabs {
+  play(() => {
+    (coordinator, (ana, _), how) = (open_evenings(), invited("ana"), Leaving.all[each(0, 1)])
+    id = ana.send(Server.walks.add(march(1), norte()))
+    office = coordinator.open_tab("/people")
+    choose(office, how.choice)
+    expect is_told(office, "1 walk")
+    ana.send(Server.walks.copy_to(march(1), id, Seen.of(norte()), [march(2), march(3)]))
+    approve_day(coordinator, 1)
+    wait(15s)
+    office.click("Remove 1 walk")
+    expect count_walks(coordinator) == 3 and is_told_again(office, "3 walks")
+
+    if each(true, false) {
+      office.click("Cancel")
+      expect ana.send(Server.account.me()).role is :leader and not has_left(office, how)
+      expect count_walks(ana) == 3 and is_approved(ana, 1)
+    } else {
+      plan_on(ana, sur(), [1])
+      wait(15s)
+      office.click("Remove 3 walks")
+      expect has_left(office, how) and count_walks(coordinator) == 0
+    }
+
+    expect office.count(css("dialog[open]")) == 0 and office.texts(role(:alert)).join("") == ""
+  })
+}
+
+test "a walk that's added just after none were counted is asked about" with test_tabs {
+  play(() => {
+    (coordinator, (ana, _), how) = (open_evenings(), invited("ana"), Leaving.all[each(0, 1)])
+    office = coordinator.open_tab("/people")
+    office.set_network(:late_request(1s))
+    choose(office, how.choice)
+    plan_on(ana, norte(), [1])
+    wait(5s)
+    expect count_walks(coordinator) == 1 and not has_left(office, how)
+    expect is_told_again(office, "1 walk")
+  })
+}
+
+test "if fewer walks would go, there's no second question" with test_tabs {
+  play(() => {
+    (coordinator, (ana, _)) = (open_evenings(), invited("ana"))
+    id = ana.send(Server.walks.add(march(1), norte()))
+    plan_on(ana, norte(), [2, 3])
+    office = coordinator.open_tab("/people")
+    choose(office, "Disable the account")
+    ana.send(Server.walks.remove(march(1), id, Seen.of(norte())))
+    office.click("Remove 3 walks")
+    expect has_left(office, :disabled) and count_walks(coordinator) == 0
+    expect office.count(css("dialog[open]")) == 0
   })
 }
