@@ -17,6 +17,7 @@ import ../share/roles
 import ../share/roles { Role }
 import ./state { database, State }
 import ./walks
+import ./walks { Agreed }
 
 // If the role went to whoever joined first, a stranger could take over a new server. If none
 // can sign in, a new ADMIN_EMAIL adds another, who can then disable the old ones.
@@ -84,11 +85,19 @@ export query count_coming_walks(staff: Staff, db: State, now: Now, id: Text) -> 
   access.coming_walks(db, access.coordinator(staff), id, now).size
 }
 
-export mutation set_role(staff: Staff, edit db: State, edit tx: Tx, id: Text, role: Role) {
+export mutation set_role(
+  staff: Staff,
+  edit db: State,
+  edit tx: Tx,
+  id: Text,
+  role: Role,
+  agreed: Agreed = :up_to(0),
+) {
   claim if succeeds and role is (:waiting | :volunteer) {
     db.is_without(id, old db, tx.now) and no_night_counts_on(id, db, tx.now)
   }
 
+  claim if succeeds and agreed is :up_to(count) { db.walks.size() >= (old db).walks.size() - count }
   claim if role is (:leader | :coordinator) { identical(db, old db) }
 
   members.set_role(edit tx, id, role.rank, members.as_staff(staff), database)
@@ -102,11 +111,13 @@ export mutation set_disabled(
   edit tx: Tx,
   id: Text,
   is_disabled: Bool,
+  agreed: Agreed = :up_to(0),
 ) {
   claim if succeeds and is_disabled {
     db.is_without(id, old db, tx.now) and no_night_counts_on(id, db, tx.now)
   }
 
+  claim if succeeds and agreed is :up_to(count) { db.walks.size() >= (old db).walks.size() - count }
   claim if not is_disabled { identical(db, old db) }
 
   if is_disabled {

@@ -48,6 +48,9 @@ export mutation remove(edit db: State, edit tx: Tx, date: Date, id: Text, seen: 
   db.note_change(edit tx, date, :removed(saved.team))
 }
 
+// How many of someone's walks a coordinator has agreed to remove.
+pub type Agreed = up_to(Size) | however_many
+
 // For someone who can no longer lead. Even a walk that has begun goes, since nobody will finish it.
 pub fn remove_coming(edit db: State, edit tx: Tx, leader_id: Str) {
   claim if succeeds { db.is_without(leader_id, old db, tx.now) }
