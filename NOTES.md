@@ -38,6 +38,7 @@ A plan shows when the beach is unwatched, which is just what an egg poacher want
 21. Until a night has ended, its best start is never one that has passed.
 22. A turtle is saved just as her form showed her.
 23. Once the server has told a page the time, setting the device's clock doesn't change what that page takes for now.
+24. Disabling or demoting someone removes no more walks than the coordinator agreed to.
 
 ## Other rules
 - Times are Costa Rica's, whatever the device says. A night is named for its evening, and a time before noon means the next morning.
@@ -55,7 +56,8 @@ A plan shows when the beach is unwatched, which is just what an egg poacher want
 - Everyone who sees a night sees its warnings, below the figures, and they follow a preview or an edit. A week's card says how many there are, if any. Approve repeats them and asks first. They don't affect the shading, the figures or the best start.
 - A team has one walk a night, so two walks on a night can't share a team's name. Names that differ only in case, the kind or number of spaces, or invisible characters are the same.
 - A team's, a person's, the beach's or a landmark's name that has only spaces and those invisible characters is refused, as a blank one is. One that an earlier release saved stays, but its walk can't be copied or changed, nor its beach changed, without a new name.
-- Disabling someone, or giving them a role below patrol leader, removes their walks from every night that hasn't ended, even a walk that has begun. That happens in the same step and in that coordinator's name, and their walks never cause it to be refused. If there are any, the page first says how many, and lets the coordinator cancel. Enabling or promoting them brings nothing back.
+- Disabling someone, or giving them a role below patrol leader, removes their walks from every night that hasn't ended, even a walk that has begun. That happens in the same step and in that coordinator's name. If there are any, the page first says how many, and lets the coordinator cancel. Enabling or promoting them brings nothing back.
+- If more walks would go than the coordinator was told of, even if that was none, nothing changes and they're asked again, with the new number. That question also covers any walks that are added meanwhile, so accepting it always works. A page from an earlier release names no number, so it can't remove any until it's reloaded.
 - The walks of someone whom an earlier release disabled or demoted stay, as an exception to rule 14, until a coordinator removes them, or disables or demotes that person again.
 - A night keeps only its latest 100 changes. Canceling it erases them.
 - Saving something as it already was is no change, and keeps the approval. Removing a stop or a landmark and adding the same again does count as a change.

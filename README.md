@@ -51,9 +51,10 @@ That each turtle is on her night's beach, that her team still arrives at her mar
 
 **Someone who leaves** (src/people.stet and walks.stet). It's proved that:
 - Disabling someone, or giving them a role below patrol leader, removes all of their walks from the nights that haven't ended, and those nights' approvals. No other walk or night changes.
-- Removing those walks is never refused. Enabling someone, or giving them a role that leads, changes no plan.
+- No more walks go than the number that came with the call. Removing them is refused only if there are more than that, and never if the call agrees to however many.
+- Enabling someone, or giving them a role that leads, changes no plan.
 
-The compiler checks that nothing else disables or demotes anyone, or removes an account other than an unused invitation. None of that covers the walks of someone whom an earlier release disabled or demoted. The history of the removal, and the count that the page shows first, are only tested.
+The compiler checks that nothing else disables or demotes anyone, or removes an account other than an unused invitation. None of that covers the walks of someone whom an earlier release disabled or demoted. The history of the removal is only tested. So are the page's two questions, that it sends the number that it showed, and that it agrees to however many only after the second.
 
 **What's shown and approved** (src/nights.stet, calendar.stet and approvals.stet). It's proved that:
 - A night's plan is sent, alone or in a week, with its saved beach, hours and limit, and with all of its walks and turtles and no others. It says that it's approved just when it is.

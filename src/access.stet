@@ -123,6 +123,8 @@ pub fn coming_walks(db: State, _viewer: Viewer, leader_id: Str, now: Moment) -> 
     every i in 0..result.size { not result[..i].has(result[i]) }
   }
 
+  claim if succeeds { result.size == db.count_coming(leader_id, now) }
+
   db.walks.all()
     .keys()
     .filter(key => not db.has_ended(key.0, now) and db.walks.get(key)?.owner == leader_id)

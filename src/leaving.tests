@@ -25,7 +25,10 @@ test "a night that's under way loses a leaver's walk, and its approval" {
     approve_day(coordinator, 1)
     wait(17h + 55m)  // Norte set out five minutes ago.
     coordinator.send(
-      each(Server.people.set_disabled(ana_id, true), Server.people.set_role(ana_id, :volunteer))
+      each(
+        Server.people.set_disabled(ana_id, true, agreed: :however_many),
+        Server.people.set_role(ana_id, :volunteer, agreed: :however_many),
+      )
     )
 
     expect teams_on(beto, 1) == ["Sur"] and not is_approved(beto, 1)
@@ -47,9 +50,18 @@ test "each of their walks goes into its night's history, and no other night or w
     untouched = [1, 3].map(day => (plan_for(coordinator, day), history_of(coordinator, day)))
 
     (leaving, returning) = each(
-      (Server.people.set_disabled(ana_id, true), Server.people.set_disabled(ana_id, false)),
-      (Server.people.set_role(ana_id, :volunteer), Server.people.set_role(ana_id, :leader)),
-      (Server.people.set_role(ana_id, :waiting), Server.people.set_role(ana_id, :coordinator)),
+      (
+        Server.people.set_disabled(ana_id, true, agreed: :however_many),
+        Server.people.set_disabled(ana_id, false),
+      ),
+      (
+        Server.people.set_role(ana_id, :volunteer, agreed: :however_many),
+        Server.people.set_role(ana_id, :leader),
+      ),
+      (
+        Server.people.set_role(ana_id, :waiting, agreed: :however_many),
+        Server.people.set_role(ana_id, :coordinator),
+      ),
     )
 
     for call in [leaving, returning] {
@@ -71,7 +83,10 @@ test "a coordinator who is refused for leaving keeps their walks" {
     (_, (ana, ana_id)) = (open_evenings(), invited("ana", :coordinator))
     plan_on(ana, norte(), [1])
     expect ana.send(
-      each(Server.people.set_disabled(ana_id, true), Server.people.set_role(ana_id, :volunteer))
+      each(
+        Server.people.set_disabled(ana_id, true, agreed: :however_many),
+        Server.people.set_role(ana_id, :volunteer, agreed: :however_many),
+      )
     ) fails e and e.kind is :forbidden
     expect teams_on(ana, 1) == ["Norte"]
   })
@@ -82,8 +97,10 @@ test "a walk or an approval that races its leader's leaving doesn't outlast it" 
     (coordinator, (ana, ana_id)) = (open_evenings(), invited("ana"))
     plan_on(ana, norte(), [1])
     seen = Seen.of(plan_for(coordinator, 1))
-    leaving =
-      each(Server.people.set_disabled(ana_id, true), Server.people.set_role(ana_id, :volunteer))
+    leaving = each(
+      Server.people.set_disabled(ana_id, true, agreed: :however_many),
+      Server.people.set_role(ana_id, :volunteer, agreed: :however_many),
+    )
     replies = simulate(only: [], () => tasks.map_index(3, i => match i {
       0 => coordinator.post_call(leaving)
       1 => ana.post_call(Server.walks.add(march(2), norte()))
@@ -95,11 +112,38 @@ test "a walk or an approval that races its leader's leaving doesn't outlast it" 
   })
 }
 
+test "a call that names no number removes no walk, and a refusal leaves them signed in" {
+  play(() => {
+    (coordinator, (ana, ana_id)) = (open_evenings(), invited("ana"))
+    plan_on(ana, norte(), [1])
+    expect coordinator.send(
+      each(Server.people.set_disabled(ana_id, true), Server.people.set_role(ana_id, :volunteer))
+    ) fails e and e.code == "more_walks"
+    expect ana.send(Server.account.me()).may_lead and teams_on(ana, 1) == ["Norte"]
+  })
+}
+
+test "if a new walk races an agreement to remove one, just one of them is saved" {
+  play(() => {
+    (coordinator, (ana, ana_id)) = (open_evenings(), invited("ana"))
+    plan_on(ana, norte(), [1])
+    replies = simulate(only: [], () => tasks.map_index(2, i => match i {
+      0 => coordinator.post_call(Server.people.set_role(ana_id, :volunteer, agreed: :up_to(1)))
+      else => ana.post_call(Server.walks.add(march(2), norte()))
+    }))
+
+    outcome = (replies[0].status(), replies[1].status(), count_walks(ana))
+    expect outcome == (200, 403, 0) or outcome == (400, 200, 2)
+  })
+}
+
 test "a crash never leaves someone demoted and a walk of theirs standing" {
   play(() => {
     (coordinator, (ana, ana_id)) = (open_evenings(), invited("ana"))
     plan_on(ana, norte(), [1, 2])
-    _ = simulate(() => coordinator.post_call(Server.people.set_role(ana_id, :volunteer)))
+    _ = simulate(
+      () => coordinator.post_call(Server.people.set_role(ana_id, :volunteer, agreed: :however_many))
+    )
     leads = ana.send(Server.account.me()).may_lead
     for day in 1..=2 { expect teams_on(ana, day).is_empty() == not leads }
   })

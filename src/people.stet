@@ -81,7 +81,7 @@ export mutation withdraw(staff: Staff, edit db: State, edit tx: Tx, id: Text) {
 }
 
 // How many walks would go if this person were disabled or demoted now.
-export query count_coming_walks(staff: Staff, db: State, now: Now, id: Text) -> Int {
+export query count_coming_walks(staff: Staff, db: State, now: Now, id: Text) -> Size {
   access.coming_walks(db, access.coordinator(staff), id, now).size
 }
 
@@ -101,7 +101,7 @@ export mutation set_role(
   claim if role is (:leader | :coordinator) { identical(db, old db) }
 
   members.set_role(edit tx, id, role.rank, members.as_staff(staff), database)
-  if not access.may_lead(role.rank) { walks.remove_coming(edit db, edit tx, id) }
+  if not access.may_lead(role.rank) { walks.remove_coming(edit db, edit tx, id, agreed) }
 }
 
 // For someone who has left. They're signed out and can't sign in, and their past walks stay.
@@ -122,7 +122,7 @@ export mutation set_disabled(
 
   if is_disabled {
     members.disable(edit tx, id, members.as_staff(staff), database)
-    walks.remove_coming(edit db, edit tx, id)
+    walks.remove_coming(edit db, edit tx, id, agreed)
   } else {
     members.enable(edit tx, id, members.as_staff(staff), database)
   }

@@ -411,6 +411,10 @@ pub spec fn State.counts_on(self, leader_id: Str, key: (Date, Text), now: Moment
   @walks.row(key)?.owner == leader_id and not @has_ended(key.0, now)
 }
 
+pub spec fn State.count_coming(self, leader_id: Str, now: Moment) -> Int {
+  @walks.all().keys().count(key => @counts_on(leader_id, key, now))
+}
+
 // The plans are as they were `before`, except that each walk that counted on this leader has gone,
 // and so has its night's approval.
 pub spec fn State.is_without(self, leader_id: Str, before: State, now: Moment) -> Bool {

@@ -189,7 +189,7 @@ test "a leaver's turtle stays listed and marked, and is no cover" {
   play(() => {
     evening = evening_at("20:30")
     evening.report(first_turtle())
-    evening.coordinator.send(Server.people.set_disabled(evening.ana_id, true))
+    evening.coordinator.send(Server.people.set_disabled(evening.ana_id, true, agreed: :up_to(1)))
     tab = evening.coordinator.open_tab(first_night)
     expect totals(tab) == "2 h, 11 of 11, 11 h" and has_band(tab, "gap", 4, 480, 600)
     expect listed(tab) == ["20:08 · Marker 4 Norte · 60 min"]

@@ -388,8 +388,8 @@ test "a turtle outlasts her walk, under its last name, and holds up the night's 
     evening.coordinator.send(
       each(
         Server.walks.remove(march(1), evening.id, Seen.of(renamed)),
-        Server.people.set_disabled(evening.ana_id, true),
-        Server.people.set_role(evening.ana_id, :volunteer),
+        Server.people.set_disabled(evening.ana_id, true, agreed: :up_to(1)),
+        Server.people.set_role(evening.ana_id, :volunteer, agreed: :up_to(1)),
       )
     )
 

@@ -52,12 +52,24 @@ export mutation remove(edit db: State, edit tx: Tx, date: Date, id: Text, seen: 
 pub type Agreed = up_to(Size) | however_many
 
 // For someone who can no longer lead. Even a walk that has begun goes, since nobody will finish it.
-pub fn remove_coming(edit db: State, edit tx: Tx, leader_id: Str) {
+pub fn remove_coming(edit db: State, edit tx: Tx, leader_id: Str, agreed: Agreed) {
   claim if succeeds { db.is_without(leader_id, old db, tx.now) }
-  claim if (old tx).role >= Role.coordinator.rank { succeeds }
+  claim if succeeds and agreed is :up_to(count) { db.walks.size() >= (old db).walks.size() - count }
+  claim if (old tx).role >= Role.coordinator.rank {
+    succeeds == match agreed {
+      :up_to(count) => (old db).count_coming(leader_id, tx.now) <= count
+      :however_many => true
+    }
+  }
 
   keys = access.coming_walks(db, access.editor(tx), leader_id, tx.now)
+  if agreed is :up_to(count) and keys.size > count {
+    fail calls.invalid("More walks would go than you agreed to, so nothing has changed.")
+      .with_code("more_walks")
+  }
+
   for done, key in keys {
+    invariant db.walks.size() == (old db).walks.size() - done
     invariant every other: (Date, Text) {
       db.walks.row(other) == if keys[..done].has(other) { none } else { (old db).walks.row(other) }
     }

@@ -76,7 +76,7 @@ test "volunteers, newcomers, visitors and former leaders can't plan" {
     expect joined("mal").send(adding) fails e and e.kind is :forbidden
 
     id = ana.send(adding)
-    coordinator.send(Server.people.set_role(ana_id, :volunteer))
+    coordinator.send(Server.people.set_role(ana_id, :volunteer, agreed: :up_to(1)))
     expect ana.send(Server.walks.add(march(2), north_walk())) fails e and e.kind is :forbidden
     expect ana.send(Server.walks.remove(march(1), id, Seen.of(north_walk()))) fails e
       and e.kind is :forbidden
@@ -87,7 +87,7 @@ test "a disabled leader can't see or change a plan" {
   play(() => {
     (coordinator, (ana, ana_id)) = (open_season(), invited("ana"))
     id = ana.send(Server.walks.add(march(1), north_walk()))
-    coordinator.send(Server.people.set_disabled(ana_id, true))
+    coordinator.send(Server.people.set_disabled(ana_id, true, agreed: :up_to(1)))
     expect plan_for(ana, 1) fails e and e.kind is :signed_out
     expect ana.send(Server.walks.remove(march(1), id, Seen.of(north_walk()))) fails e
       and e.kind is :signed_out
@@ -105,7 +105,7 @@ test "a walk whose leader an earlier release demoted stays, and only a coordinat
   expect remove(edit db, edit as_ana, march(1), "first", Seen.of(north_walk())) fails _
 
   var as_marta = saved_state.fake_tx("marta", now, Role.coordinator.rank)
-  remove_coming(edit db, edit as_marta, "beto")
+  remove_coming(edit db, edit as_marta, "beto", :up_to(0))
   expect db.walks.size() == 1
   remove(edit db, edit as_marta, march(1), "first", Seen.of(north_walk()))
   expect db.walks.size() == 0

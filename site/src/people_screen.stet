@@ -1,11 +1,13 @@
 // The coordinators' list of accounts. For anyone else the query is refused, and they get the error
 // page.
+import calls { CallError }
 import icons { Icon }
 import extra/data_table
 import widgets/dialog
 import widgets/menus
 import widgets/toasts
 import ../../src/people { Person }
+import ../../src/walks { Agreed }
 import ../../share/roles { Role }
 import ./layout { Field, Shell }
 
@@ -55,15 +57,22 @@ view PersonMenu(person: Person) {
   live verb = if person.role is :waiting and not person.is_disabled { "Let in" } else { "Change" }
 
   fn set_role(role: Role) {
-    question = "Make {person.name} a {role.title.lower_ascii()}?"
-    if leads(role) or await accepts_losing_walks(person, question) {
+    if leads(role) {
       await Server.people.set_role(person.id, role)
+    } else {
+      await once_agreed(person, "Make {person.name} a {role.title.lower_ascii()}?", agreed => {
+        await Server.people.set_role(person.id, role, agreed: agreed)
+      })
     }
   }
 
   fn set_disabled(is_disabled: Bool) {
-    if not is_disabled or await accepts_losing_walks(person, "Disable {person.name}?") {
-      await Server.people.set_disabled(person.id, is_disabled)
+    if is_disabled {
+      await once_agreed(person, "Disable {person.name}?", agreed => {
+        await Server.people.set_disabled(person.id, true, agreed: agreed)
+      })
+    } else {
+      await Server.people.set_disabled(person.id, false)
     }
   }
 
@@ -88,14 +97,31 @@ view PersonMenu(person: Person) {
 
 fn leads(role: Role) -> Bool { role.rank >= Role.leader.rank }
 
-// The walks are counted at the press, since a night may have ended while the list was open.
-fn accepts_losing_walks(person: Person, question: Str) -> Bool {
+// Makes a change that removes someone's walks, once the coordinator has agreed to that. The walks
+// are counted at the press, since a night may have ended while the list was open.
+fn once_agreed(person: Person, question: Str, change: fn(Agreed) fails CallError) {
   count = await Server.people.count_coming_walks(person.id)
-  if count == 0 { return true }
+  if count > 0 and not await accepts_losing(count, question) { return }
+  await change(:up_to(count)) catch refusal {
+    if refusal.code != "more_walks" { fail refusal }
+
+    // This answer has no limit, or a leader could put off their leaving by adding walks.
+    recount = await Server.people.count_coming_walks(person.id)
+    if await accepts_losing(recount, question, is_again: true) { await change(:however_many) }
+  }
+}
+
+fn accepts_losing(count: Int, question: Str, is_again: Bool = false) -> Bool {
   walks = count.with_noun("walk", "walks")
+  loss = if is_again {
+    "Walks were added, so nothing has changed yet. {walks} will go for good, and any walks added meanwhile will go too."
+  } else {
+    "{walks} will go for good."
+  }
+
   await dialog.confirm(
     question,
-    detail: "{walks} will go for good. A night that loses a walk loses its approval too.",
+    detail: "{loss} A night that loses a walk loses its approval too.",
     accept: "Remove {walks}",
     is_destructive: true,
   )

@@ -121,8 +121,11 @@ def fill_year_and_leave(plan):
         call("walks/copy_to", date=NIGHT, id=planned["id"], seen=planned["walk"], targets=YEAR[1:])
     leader_id = call("account/me")["id"]
     call("account/sign_in", **LOGIN)
-    assert call("people/count_coming_walks", id=leader_id) == 12 * (len(YEAR) + 1)
-    call("people/set_disabled", id=leader_id, is_disabled=True)
+    count = call("people/count_coming_walks", id=leader_id)
+    assert count == 12 * (len(YEAR) + 1)
+    leaving = {"id": leader_id, "is_disabled": True}
+    assert is_refused("people/set_disabled", **leaving, agreed={"up_to": count - 1})
+    call("people/set_disabled", **leaving, agreed={"up_to": count})
     for night in YEAR:
         left = call("nights/plan", date=night)
         assert not left["walks"] and "approval" not in left
