@@ -2,14 +2,18 @@
 import calls { Edit, Seen }
 import test_tabs { BrowserTab, css }
 import server/scenarios { TestClient, becomes_true, wait }
+import ../share/beach { Beach, Marker }
 import ../share/clock { at, march }
+import ../share/terms { Terms }
 import ../share/walk { Walk }
 import ./account { sign_in_by_form }
 import ./approvals { approve_day, is_approved }
+import ./evenings { open_evenings }
 import ./main { play }
 import ./night_screen { figures, first_night }
 import ./nights { open_season, plan_for }
 import ./people { invited }
+import ./survey
 import ./walks { leading, north_walk, south_walk, teams_on }
 
 with scenarios, test_tabs
@@ -186,5 +190,88 @@ test "a half-planned walk is forgotten once it's saved or canceled, or its leade
     tab.visit(editor)
     expect tab.value("Team") == "ana's team" and tab.count(css(".arrival")) == 2
     expect tab.stored_keys(:unsent).is_empty()
+  })
+}
+
+// ## A night or a beach that changes under a new walk
+
+fn move_start(coordinator: TestClient, starts: Str) {
+  saved = plan_for(coordinator, 1).terms
+  change = Edit.of(saved, Terms { ..saved, starts: at(starts) })
+  _ = coordinator.send(Server.nights.set_terms(march(1), change))
+  wait(15s)
+}
+
+fn move_markers(coordinator: TestClient, first_marker: Marker, last_marker: Marker) {
+  saved = plan_for(coordinator, 1).beach
+  moved = Beach { ..saved, first_marker, last_marker }
+  _ = coordinator.send(Server.survey.describe(Edit.of(saved, moved)))
+  wait(15s)
+}
+
+// What's in the form's fields: the team, start, first marker and pace, and each stop and its rest.
+fn entries(tab: BrowserTab) -> Text {
+  var labels: List<Text> = ["Team", "Start time", "From marker", "Pace in km/h"]
+  for stop in 1..=tab.count(css(".arrival")) {
+    labels.extend(["Marker of stop {stop}", "Rest at stop {stop}"])
+  }
+
+  labels.map(label => tab.value(label)).join(" ")
+}
+
+fn begin_norte(leader: TestClient) -> BrowserTab {
+  tab = leader.open_tab(first_night)
+  tab.click("Plan a walk")
+  tab.type("Team", "Norte")
+  tab.type("Rest at stop 1", "15")
+  wait(5s)
+  tab
+}
+
+const norte_entries = "Norte 20:00 0 3.0 10 15 0 0"
+
+type Meanwhile = stays | looks_elsewhere | reloads | closes_the_tab
+
+test "a half-planned walk stays as it was when the night starts earlier and the beach grows" {
+  play(() => {
+    (coordinator, (ana, _)) = (open_evenings(), invited("ana"))
+    var tab = begin_norte(ana)
+    meanwhile = Meanwhile.all[each(0..Meanwhile.all.size)]
+    if meanwhile is :looks_elsewhere { tab.click("Night Beach Patrols") }
+    if meanwhile is :closes_the_tab { tab.close() }
+    move_start(coordinator, "19:00")
+    move_markers(coordinator, 0, 20)
+    match meanwhile {
+      :stays => {}
+      :looks_elsewhere => tab.back()
+      :reloads => tab.reload()
+      :closes_the_tab => tab = ana.open_tab("{first_night}/new-walk")
+    }
+
+    expect entries(tab) == norte_entries
+    tab.click("Save the walk")
+    expect tab.is_visible("20:00–20:55 · 2.0 km at 3.0 km/h") and teams_on(ana, 1) == ["Norte"]
+    tab.click("Plan a walk")
+    expect entries(tab) == "ana's team 19:00 0 3.0 20 10 0 0"
+  })
+}
+
+test "a half-planned walk that no longer suits the night or the beach is refused, and kept" {
+  play(() => {
+    (coordinator, (ana, _)) = (open_evenings(), invited("ana"))
+    tab = begin_norte(ana)
+    move_start(coordinator, "21:00")
+    move_markers(coordinator, 0, 8)
+    if each(false, true) { tab.reload() }
+    tab.click("Save the walk")
+    expect tab.is_visible("The markers run from 0 to 8.") and entries(tab) == norte_entries
+
+    move_markers(coordinator, 0, 10)
+    tab.click("Save the walk")
+    expect tab.is_visible("This walk (20:00–20:55) misses the night's hours (21:00–22:00).")
+    expect entries(tab) == norte_entries and teams_on(ana, 1).is_empty()
+    tab.type("Start time", "21:00")
+    tab.click("Save the walk")
+    expect tab.is_visible("21:00–21:55 · 2.0 km at 3.0 km/h") and teams_on(ana, 1) == ["Norte"]
   })
 }
