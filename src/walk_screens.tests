@@ -3,6 +3,7 @@ import calls { Edit, Seen }
 import test_tabs { BrowserTab, css }
 import server/scenarios { TestClient, becomes_true, wait }
 import ../share/beach { Beach, Marker }
+import ../share/clock
 import ../share/clock { at, march }
 import ../share/terms { Terms }
 import ../share/walk { Walk }
@@ -273,5 +274,61 @@ test "a half-planned walk that no longer suits the night or the beach is refused
     tab.type("Start time", "21:00")
     tab.click("Save the walk")
     expect tab.is_visible("21:00–21:55 · 2.0 km at 3.0 km/h") and teams_on(ana, 1) == ["Norte"]
+  })
+}
+
+type PlanningStep =
+  | night_moves(u8)
+  | beach_moves(u8)
+  | types(u8)
+  | adds_a_stop
+  | removes_a_stop
+  | comes_back
+  | reloads
+
+fn entries_of(walk: Walk) -> Text {
+  start = clock.label(clock.minute_of(walk.start))
+  stops = walk.stops.map(stop => "{stop.marker} {stop.rest}").join(" ")
+  "{walk.team} {start} {walk.start_marker} {walk.pace} {stops}"
+}
+
+test "only its leader changes a new walk, and it's saved as it's shown or not at all" (
+  steps: [PlanningStep; 12],
+) {
+  set_time_limit(5m)
+  play(() => {
+    (coordinator, (ana, _)) = (open_evenings(), invited("ana"))
+    tab = begin_norte(ana)
+    for step in steps {
+      before = entries(tab)
+      match step {
+        :night_moves(n) => move_start(coordinator, "{18 + n % 4}:00")
+        :beach_moves(n) => move_markers(coordinator, n % 2, 8 + n % 7)
+        :types(n) => {
+          tab.type(["From marker", "Marker of stop 1", "Rest at stop 1"][n % 3], "{n % 11}")
+          continue
+        }
+        :adds_a_stop => {
+          tab.click("Add a turn or a rest")
+          continue
+        }
+        :removes_a_stop => {
+          if tab.count(css(".arrival")) > 1 { tab.click("Remove stop 1") }
+          continue
+        }
+        :comes_back => {
+          tab.click("Night Beach Patrols")
+          tab.back()
+        }
+        :reloads => tab.reload()
+      }
+
+      expect entries(tab) == before
+    }
+
+    shown = entries(tab)
+    tab.click("Save the walk")
+    saved = plan_for(ana, 1).walks.first().map(planned => entries_of(planned.walk))
+    expect (saved else entries(tab)) == shown
   })
 }
