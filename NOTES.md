@@ -36,7 +36,7 @@ A plan shows when the beach is unwatched, which is just what an egg poacher want
 19. Only a walk's leader reports or corrects its turtles. Only they or a coordinator withdraw one.
 20. "From now" changes nothing that's saved, and nobody else's page. With it off, the chart, figures and table are the whole night's.
 21. Until a night has ended, its best start is never one that has passed.
-22. A turtle is saved just as her form showed her.
+22. A turtle or a new walk is saved just as its form showed it.
 23. Once the server has told a page the time, setting the device's clock doesn't change what that page takes for now.
 24. Disabling or demoting someone removes no more walks than the coordinator agreed to.
 
@@ -69,6 +69,8 @@ A plan shows when the beach is unwatched, which is just what an egg poacher want
 - The best start is the one, within two hours either way in steps of five minutes, that leaves the least time over the limit, added up over all markers. Of equals, it's the smallest move, and then the earlier. The scores are the whole night's, with "From now" on or off.
 - Until a night has ended, the best start is chosen only from those that are now or later, and if there's none, none is offered. A start that has passed can still be previewed and saved.
 - Of gaps that are equally long, the one that's named as the longest is at the lowest marker, and then the earliest.
+- "Plan a walk" takes its first values from the night and the beach as it opens. From then on only its leader changes them, in an open form or in unsaved work that's put back. If they no longer suit, saving is refused and the form keeps them. Discarding that work gives fresh values.
+- A new walk that's half planned in another tab can be continued in this one, unless a new walk's first values have changed since. It's then only listed, until that tab is closed. One that an earlier release kept has only what was changed, so the rest comes from the night and the beach as it's put back.
 - Unsaved work on a walk or the beach is kept on that device until it's saved or discarded, or its author signs out or their session expires.
 - Red light stays on until it's left, through a reload, a lost signal or a change to the plan. Nothing is kept for use offline, so a reload with no signal shows the browser's own error page.
 - A beach has up to 400 markers and 12 landmarks, a night up to 12 walks and 100 turtles, and a walk up to 40 stops. Up to 31 nights are opened at once, no more than a year ahead.

@@ -131,7 +131,12 @@ fn set_up_users(name: Str) -> Customer {
       (newcomer, not_for_newcomers),
       (volunteer, "/_calls/turtles/* /_calls/walks/* except /_calls/walks/nights_without"),
     ],
-    leavers: [(leaver, coordinator.new_call(Server.people.set_disabled(leaver_id, true, agreed: :however_many)))],
+    leavers: [
+      (
+        leaver,
+        coordinator.new_call(Server.people.set_disabled(leaver_id, true, agreed: :however_many)),
+      ),
+    ],
   }
 }
 

@@ -277,6 +277,66 @@ test "a half-planned walk that no longer suits the night or the beach is refused
   })
 }
 
+test "a new walk's first values are those of when it opened, even with nothing typed" {
+  play(() => {
+    (coordinator, (ana, _)) = (open_evenings(), invited("ana"))
+    tab = ana.open_tab("{first_night}/new-walk")
+    move_start(coordinator, "19:00")
+    move_markers(coordinator, 2, 20)
+    _ = ana.send(Server.account.rename(Edit.of("ana", "Anita")))
+    wait(15s)
+    expect entries(tab) == "ana's team 20:00 0 3.0 10 10 0 0"
+    tab.click("Night Beach Patrols")
+    tab.back()
+    expect entries(tab) == "Anita's team 19:00 2 3.0 20 10 2 0"
+  })
+}
+
+test "discarding work that was put back starts afresh, but undoing its last edit doesn't" {
+  play(() => {
+    (coordinator, (ana, _)) = (open_evenings(), invited("ana"))
+    tab = ana.open_tab("{first_night}/new-walk")
+    tab.click("Add a turn or a rest")
+    move_start(coordinator, "19:00")
+    tab.reload()
+    (button, start) = each(("Discard", "19:00"), ("Remove stop 3", "20:00"))
+    tab.click(button)
+    wait(1s)
+    expect entries(tab) == "ana's team {start} 0 3.0 10 10 0 0"
+  })
+}
+
+test "two tabs each keep their own half-planned walk, begun before and after a change" {
+  play(() => {
+    (coordinator, (ana, _)) = (open_evenings(), invited("ana"))
+    first = begin_norte(ana)
+    move_start(coordinator, "19:00")
+    second = ana.open_tab("{first_night}/new-walk")
+    second.type("Team", "Sur")
+    wait(5s)
+    for tab in [first, second] { tab.reload() }
+    expect entries(first) == norte_entries and entries(second) == "Sur 19:00 0 3.0 10 10 0 0"
+  })
+}
+
+// What the last release stored for a new walk whose team had been typed.
+const earlier_draft = `{"id":"earlier","place":"/nights/2027-03-01/new-walk#walk",`
+  + `"path":"/nights/2027-03-01/new-walk","key":"2027,3,1[]","presets":[],`
+  + `"changes":[[["team"],"{\"kind\":\"text\",\"isOptional\":false,\"names\":[],\"parts\":[],`
+  + `\"rowKey\":null,\"hasPassword\":false}",[0,"ana's team","ana's team",null,false,[]],`
+  + `[0,"Norte","Norte",null,false,[]]]],"fields":{"team":[{"label":"Team","text":"Norte"}]},`
+  + `"changedAt":1803891600331}`
+
+test "a half-planned walk that an earlier release kept is put back" {
+  play(() => {
+    (_, (ana, _)) = (open_evenings(), invited("ana"))
+    tab = ana.open_tab(first_night)
+    tab.store(:unsent, "stet-draft/earlier", earlier_draft)
+    tab.visit("{first_night}/new-walk")
+    expect entries(tab) == "Norte 20:00 0 3.0 10 10 0 0"
+  })
+}
+
 type PlanningStep =
   | night_moves(u8)
   | beach_moves(u8)

@@ -2,6 +2,7 @@
 import calls
 import drafts
 import editing { Draft }
+import json
 import locale
 import router
 import time { Date }
@@ -28,12 +29,7 @@ view NewWalkScreen(date: Date) at "/nights/{date}/new-walk" in Shell {
   } else if not @me.may_lead {
     <DeadEnd date={date} reason="Only patrol leaders plan walks."/>
   } else {
-    <WalkEditor
-      plan={@plan}
-      id={none}
-      leader={Leader { id: @me.id, name: @me.name }}
-      initial={out_and_back(@plan, @me.name)}
-    />
+    <NewWalkEditor key={date} plan={@plan} leader={Leader { id: @me.id, name: @me.name }}/>
   }
 }
 
@@ -47,6 +43,7 @@ view EditWalkScreen(date: Date, id: Text) at "/nights/{date}/walks/{id}/edit" in
       id={id}
       leader={plot.leader_of(planned)}
       initial={planned.walk}
+      draft_name="walk"
     />
     some(_) if @plan.has_ended => <DeadEnd date={date} reason="That night is over."/>
     some(_) => <DeadEnd date={date} reason="Only its own leader can change a walk."/>
@@ -57,6 +54,42 @@ pub view DeadEnd(date: Date, reason: Str) {
   <h1>{reason}</h1>
   <a href="/nights/{date}">"Back to the night"</a>
 }
+
+// A new walk keeps the values that it began from, whatever becomes of the night or the beach. An
+// unsaved draft holds only what was changed in those, so its name has the rest.
+view NewWalkEditor(plan: Plan, leader: Leader) {
+  var offered = out_and_back(plan, leader.name)
+  var resumed = unsaved_names(plan.date).first()
+  live name = @resumed else "walk {json.encode(@offered)}"
+
+  // That a draft is another tab's is only known once its form has appeared.
+  task leave_to_other_tab {
+    run while drafts.exists(@name) and not unsaved_names(plan.date).has(@name)
+    restart on @name
+
+    if @resumed is not none { @resumed = unsaved_names(plan.date).first() }
+  }
+
+  <WalkEditor
+    key={@name}
+    plan={plan}
+    id={none}
+    leader={leader}
+    initial={began_from(@name) else @offered}
+    draft_name={@name}
+    on.discard={@resumed = none}
+  />
+}
+
+// The names of this night's unsaved new walks, apart from those that another tab is using.
+fn unsaved_names(date: Date) -> List<Text> {
+  drafts.all
+    .filter(draft => draft.status is not (:elsewhere | :sending_elsewhere))
+    .filter_map(draft => Text(try draft.place.strip_prefix("/nights/{date}/new-walk#")))
+}
+
+// It's none for a draft from an earlier release, whose name is just "walk".
+fn began_from(name: Str) -> Walk? { json.try_decode<Walk>(try name.strip_prefix("walk ")) }
 
 // Something for a new walk to begin from.
 fn out_and_back(plan: Plan, leader: Str) -> Walk {
@@ -73,9 +106,10 @@ fn out_and_back(plan: Plan, leader: Str) -> Walk {
 }
 
 // `id` is none for a walk that's being added.
-view WalkEditor(plan: Plan, id: Text?, leader: Leader, initial: Walk) {
+view WalkEditor(plan: Plan, id: Text?, leader: Leader, initial: Walk, draft_name: Str, on.discard) {
   var draft = Draft.of(initial)
   var drawn = initial
+  var has_pressed_notice = false
   live typed = if @draft.value() is some(walk) and walk.stays_on(plan.beach) {
     some(walk)
   } else {
@@ -96,6 +130,13 @@ view WalkEditor(plan: Plan, id: Text?, leader: Leader, initial: Walk) {
     restart on @typed
 
     if @typed is some(walk) { @drawn = walk }
+  }
+
+  // Autosave's Discard has no event, and a draft also goes when its last edit is undone by hand.
+  task notice_discard {
+    run while @has_pressed_notice and not drafts.exists(draft_name)
+
+    on.discard()
   }
 
   <title>{@heading}</title>
@@ -125,7 +166,9 @@ view WalkEditor(plan: Plan, id: Text?, leader: Leader, initial: Walk) {
         router.push("/nights/{plan.date}")
       }
     >
-      <drafts.Autosave name="walk"/>
+      <div role="presentation" style.display="contents" on.click={@has_pressed_notice = true}>
+        <drafts.Autosave name={draft_name}/>
+      </div>
       <div class="fields">
         <Field label="Team" value={edit @draft.team} required/>
         <Field label="Start time" type="time" value={edit @draft.start} required/>
