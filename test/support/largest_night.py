@@ -1,55 +1,18 @@
 """Plans and approves the largest night there can be on the built server, and then restarts it.
 Then its leader fills the coming year with that night, and is disabled. Before that, they
 report as many turtles as tonight takes."""
-import contextlib
-import json
-import os
 import re
-import socket
-import subprocess
 import sys
 import tempfile
 import time
-from datetime import date, datetime, timedelta, timezone
-from urllib import error, request
+from datetime import date, timedelta
+from urllib import error
 
-LOGIN = {"email": "marta@example.com", "password": "a long test password"}
+from built_server import ADMIN, LOGIN, call, date_of_tonight, server
+
 LEADER = {**LOGIN, "email": "ana@example.com"}
 YEAR = [str(date.today() + timedelta(days=days)) for days in range(2, 364)]
 NIGHT = YEAR[0]
-
-with socket.create_server(("127.0.0.1", 0)) as probe:
-    PORT = probe.getsockname()[1]
-
-SITE = f"http://127.0.0.1:{PORT}"
-browser = request.build_opener(request.ProxyHandler({}), request.HTTPCookieProcessor())
-
-
-def call(export, **arguments):
-    headers = {"content-type": "application/json", "origin": SITE}
-    sent = request.Request(f"{SITE}/_calls/{export}", json.dumps(arguments).encode(), headers)
-    with browser.open(sent, timeout=30) as reply:
-        return json.loads(reply.read() or "null")
-
-
-def wait_until_serving():
-    for _ in range(300):
-        with contextlib.suppress(OSError):
-            return browser.open(f"{SITE}/healthz", timeout=5).close()
-        time.sleep(0.1)
-    sys.exit("The server didn't start.")
-
-
-@contextlib.contextmanager
-def server(log=None, **settings):
-    env = {**os.environ, "PORT": str(PORT), **settings}
-    process = subprocess.Popen([sys.argv[1]], env=env, stdout=log, stderr=log)
-    try:
-        wait_until_serving()
-        yield
-    finally:
-        process.kill()
-        process.wait()
 
 
 def invite_leader(log):
@@ -81,15 +44,6 @@ def is_refused(export, **arguments):
     except error.HTTPError as refusal:
         return refusal.code == 400
     return False
-
-
-def date_of_tonight():
-    """A night may run from noon to 11:59 in Costa Rica. This waits if it's about to end."""
-    while True:
-        since_noon = datetime.now(timezone.utc) - timedelta(hours=6 + 12)
-        if (since_noon + timedelta(minutes=2)).date() == since_noon.date():
-            return str(since_noon.date())
-        time.sleep(1)
 
 
 def report_most_turtles(plan):
@@ -136,8 +90,7 @@ with tempfile.TemporaryDirectory() as data, tempfile.NamedTemporaryFile() as log
     with server(DATA=data):
         pass
 
-    admin = {"ADMIN_EMAIL": LOGIN["email"], "ADMIN_PASSWORD": LOGIN["password"]}
-    with server(log, DATA=data, SMTP="log", **admin):
+    with server(log, DATA=data, SMTP="log", **ADMIN):
         call("account/sign_in", **LOGIN)
         invite_leader(log)
         plan_largest_night()
