@@ -7,6 +7,7 @@ import subprocess
 import sys
 import time
 from datetime import datetime, timedelta, timezone
+from http.cookiejar import CookieJar
 from urllib import request
 
 LOGIN = {"email": "marta@example.com", "password": "a long test password"}
@@ -16,7 +17,8 @@ with socket.create_server(("127.0.0.1", 0)) as probe:
     PORT = probe.getsockname()[1]
 
 SITE = f"http://127.0.0.1:{PORT}"
-browser = request.build_opener(request.ProxyHandler({}), request.HTTPCookieProcessor())
+cookies = CookieJar()
+browser = request.build_opener(request.ProxyHandler({}), request.HTTPCookieProcessor(cookies))
 
 
 def call(export, **arguments):
