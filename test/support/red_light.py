@@ -7,6 +7,9 @@ from pathlib import Path
 from built_server import ADMIN, LOGIN, SITE, call, cookies, date_of_tonight, server
 from chromium import open_tab, pixels
 
+# A plain emoji, a flag, a keycap, a skin tone, a joined one, and a symbol that asks for color.
+EMOJI = "⚪🇨🇷1️⃣👍🏻🧑‍🔬☀️"
+
 faults = []
 
 
@@ -44,6 +47,7 @@ def open_timetable(tab, tonight, team):
     tab.send("Page.navigate", url=f"{SITE}/nights/{tonight}/walks/{walk_id}?light=red")
     tab.until("document.querySelector('dialog:modal')")
     tab.wait_for(team)
+    return {"date": tonight, "id": walk_id, "seen": walk}
 
 
 def check_names(tab, tonight):
@@ -61,11 +65,59 @@ def check_names(tab, tonight):
         faults.append("white light: the turtle isn't green")
 
 
+def check_selected_too(tab, name):
+    check_red(tab, name)
+    tab.run("document.execCommand('selectAll')")
+    check_red(tab, f"{name}, selected")
+    tab.run("getSelection().collapseToEnd()")
+
+
+def type_emoji(tab, field):
+    tab.run(f"document.querySelector('dialog [name={field}]').focus()")
+    tab.send("Input.insertText", text=EMOJI)
+
+
+def set_signal(tab, has_signal):
+    speeds = {"latency": 0, "downloadThroughput": -1, "uploadThroughput": -1}
+    tab.send("Network.emulateNetworkConditions", offline=not has_signal, **speeds)
+
+
+def check_all_that_can_show(tab, tonight):
+    planned = open_timetable(tab, tonight, f"Sur {EMOJI}")
+    check_selected_too(tab, "every kind of emoji")
+    tab.click("Report a turtle")
+    tab.click("Report")
+    tab.click("Withdraw")
+    tab.wait_for("Withdraw her")
+    check_selected_too(tab, "question")
+    tab.click("Cancel")
+
+    tab.click("Correct")
+    type_emoji(tab, "minutes")
+    tab.click("Save")
+    tab.wait_for("Enter a whole number.")
+    check_selected_too(tab, "mistake")
+
+    # The form goes with its walk, and a notice quotes what was typed in it.
+    call("walks/remove", **planned)
+    tab.wait_for("That walk has been removed.")
+    tab.wait_for(EMOJI)
+    check_selected_too(tab, "notice")
+
+    tab.send("Network.clearBrowserCookies")
+    set_signal(tab, False)
+    set_signal(tab, True)
+    tab.wait_for("Your session has ended.")
+    type_emoji(tab, "email")
+    check_selected_too(tab, "signing in again")
+
+
 with tempfile.TemporaryDirectory() as data, server(DATA=data, **ADMIN), open_tab() as tab:
     call("account/sign_in", **LOGIN)
     for cookie in cookies:
         tab.send("Network.setCookie", url=SITE, name=cookie.name, value=cookie.value)
     tonight = plan_tonight()
     check_names(tab, tonight)
+    check_all_that_can_show(tab, tonight)
 
 assert not faults, "\n".join(faults)
