@@ -39,6 +39,7 @@ A plan shows when the beach is unwatched, which is just what an egg poacher want
 22. A turtle or a new walk is saved just as its form showed it.
 23. Once the server has told a page the time, setting the device's clock doesn't change what that page takes for now.
 24. Disabling or demoting someone removes no more walks than the coordinator agreed to.
+25. Nothing that anyone types shows in red light in any color but red.
 
 ## Other rules
 - Times are Costa Rica's, whatever the device says. A night is named for its evening, and a time before noon means the next morning.
@@ -72,6 +73,7 @@ A plan shows when the beach is unwatched, which is just what an egg poacher want
 - "Plan a walk" takes its first values from the night and the beach as it opens. From then on only its leader changes them, in an open form or in unsaved work that's put back. If they no longer suit, saving is refused and the form keeps them. Discarding that work gives fresh values.
 - A new walk that's half planned in another tab can be continued in this one, unless a new walk's first values have changed since. It's then only listed, until that tab is closed. One that an earlier release kept has only what was changed, so the rest comes from the night and the beach as it's put back.
 - Unsaved work on a walk or the beach is kept on that device until it's saved or discarded, or its author signs out or their session expires.
+- In red light an emoji is a plain red shape. It has its own colors everywhere else.
 - Red light stays on until it's left, through a reload, a lost signal or a change to the plan. Nothing is kept for use offline, so a reload with no signal shows the browser's own error page.
 - A beach has up to 400 markers and 12 landmarks, a night up to 12 walks and 100 turtles, and a walk up to 40 stops. Up to 31 nights are opened at once, no more than a year ahead.
 

@@ -16,7 +16,7 @@ Reporting a turtle needs a signal: nothing is queued to send later. Once a night
 
 Sign in at http://127.0.0.1:8081 with those, describe the beach and open some nights. Then invite people, or let in those who have created an account. Until mail is set up, their links and codes are printed. A coordinator can demote or disable any other. Someone who can no longer lead loses their coming walks.
 
-To check it, run `stet prove --thorough` and `stet test --thorough --scripts`. The tests need Node 22.15 or later, Python 3 and Chromium. After changing how a night is approved, run slow/blind_approvals.py too.
+To check it, run `stet prove --thorough` and `stet test --thorough --scripts`. The tests need Node 22.15 or later, Python 3, Chromium and a color font for emoji. After changing how a night is approved, run slow/blind_approvals.py too.
 
 ## What's proved, and what's tested
 
@@ -86,7 +86,7 @@ It's only tested that each screen starts from the right plan, that a preview or 
 
 **What time it is isn't proved.** "From now" and the best start are right only if the page's "now" is. That it follows the server's clock, whatever the device's is set to, and catches up after a sleep, is only tested, on simulated clocks.
 
-The rest is only tested: all that the page draws and words, which of a leader's walks overlap, which of two equally long gaps is named, the limits on sizes, team names, what the history says, keeping unsaved work, and what happens in races, lost replies and crashes. The tests check that red light stays on, but not its colors, so look at a screenshot after changing those. The passes, turtles' delays, gaps, figures and unwalked sand are also tested, by hand and against models that follow each team step by step, in case a claim defines them wrongly.
+The rest is only tested: all that the page draws and words, which of a leader's walks overlap, which of two equally long gaps is named, the limits on sizes, team names, what the history says, keeping unsaved work, and what happens in races, lost replies and crashes. test/red_light.sh reads red light's pixels in Chromium, with emoji in the names and fields. No other browser has been tried, and a phone's own keyboard, menus and bars keep their colors. The passes, turtles' delays, gaps, figures and unwalked sand are also tested, by hand and against models that follow each team step by step, in case a claim defines them wrongly.
 
 ## Finding your way
 - share/ has the beach, walks, turtles and gaps as plain values, which both sides use. Start at walk.stet, turtle.stet, patrols.stet and coverage.stet.

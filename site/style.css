@@ -90,9 +90,17 @@ body:has(.red-light),
   scrollbar-color: #600 #000;
 }
 
+/* An emoji ignores `color`. So all text is left clear, and only its red shadow shows. */
+@media screen {
+  .red-light *, .red-light ~ *, .red-light ~ * * {
+    -webkit-text-fill-color: transparent !important;
+    text-shadow: 0 0 #f00 !important;
+  }
+}
+
 /* Nor does a tap, a selection or a radio button. With one background, buttons need their borders. */
 .red-light * { -webkit-tap-highlight-color: transparent }
-.red-light ::selection { background: #600; color: #f00 }
+.red-light ::selection, .red-light ~ * ::selection { background: #600; color: transparent; text-shadow: 0 0 #f00 }
 .red-light dialog dialog, .red-light dialog button { border: 1px solid }
 .red-light input[type=radio] { appearance: none; width: 1.25rem; height: 1.25rem; border: 2px solid; border-radius: 50% }
 .red-light input[type=radio]:checked { background: radial-gradient(#f00 45%, #000 50%) !important }

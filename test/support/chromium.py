@@ -3,6 +3,7 @@ import base64
 import contextlib
 import json
 import os
+import select
 import shutil
 import struct
 import subprocess
@@ -29,6 +30,8 @@ class Tab:
         self.commands.write(json.dumps(command).encode() + b"\0")
         while True:
             while b"\0" not in self.unread:
+                if not select.select([self.replies], [], [], 60)[0]:
+                    sys.exit(f"Chromium didn't answer {method}.")
                 self.unread += self.replies.read(1 << 16) or sys.exit("Chromium has stopped.")
             message, self.unread = self.unread.split(b"\0", 1)
             reply = json.loads(message)

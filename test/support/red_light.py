@@ -58,11 +58,12 @@ def check_names(tab, tonight):
     check_red(tab, "report")
     tab.click("Cancel")
 
-    # The rest of the screen is blue and gray. Without a font for emoji, this would show nothing.
+    # Nothing else below the page's header is green. This also shows that there's a font for emoji.
     tab.click("Leave red light")
     tab.until("!document.querySelector('.red-light')")
-    if not any(green > max(red, blue) + 40 for red, green, blue in look(tab, "white light")):
-        faults.append("white light: the turtle isn't green")
+    below_header = look(tab, "white light")[390 * 60:]
+    if not any(green > red + 10 and green > blue + 60 for red, green, blue in below_header):
+        faults.append("white light: no emoji is green")
 
 
 def check_selected_too(tab, name):
