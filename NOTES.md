@@ -1,7 +1,7 @@
 # Notes
 
 ## Open questions
-- **How does "From now" count a gap that's under way?** None of the ticket's cases shows. Cutting it at now would break rules 2 and 3: a marker that's left from 22:30 to 00:00, with a limit of 80 minutes, would look safe from 22:40 on. So until it ends, a gap keeps its real start, its length and its shading. Only its time over the limit leaves out the minutes that have passed, so at 23:55 that gap is 1 h 30 min long and adds 5 min, and not 10.
+- **What should a page take for now when it wakes with no signal?** It can't tell a sleep from a clock that was set, so rule 23 wins: it ignores the device's clock, and may be behind by as long as it slept until the signal returns. Trusting that clock across a sleep would usually be right, but would break the rule for anyone who sets it with no signal.
 
 ## Who may do what
 A plan shows when the beach is unwatched, which is just what an egg poacher wants to know. So an account alone shows nothing.
@@ -95,6 +95,7 @@ A plan shows when the beach is unwatched, which is just what an egg poacher want
 ## From now
 - From a night's start until it ends, everyone who sees it has a "From now" switch, which is off at first. Outside those hours there's no switch, and the whole night shows. If new hours take the switch away, it comes back off.
 - While it's on, the chart runs from now to the night's end, across its whole width. The chart, figures and table leave out each gap that has ended, even one that ends just now, and count only the time over the limit that's still to come.
+- Until it ends, a gap that's under way keeps its real start, its length and its shading.
 - A turtle is then marked until her minutes are up, at the chart's edge once her time has passed. She stays in the list.
 - It works together with "As planned". In a preview, the figures are compared with the rest of the night as it's saved.
 - It doesn't affect the warnings, editor, timetables, week's cards, best start or Approve's question.

@@ -47,7 +47,7 @@ It's also proved that:
 - A turtle holds her team at her marker from her time, counting any earlier turtles. The route stays the same, nothing before her moves, and everything after her is later by just her minutes.
 - A walk is said to miss a turtle only if it doesn't arrive at her marker at her time. If it arrives twice in that minute, which arrival she goes with is only tested.
 
-That each turtle is on her night's beach, that her team still arrives at her marker at her time and finishes by noon, and that a night has at most 100, is checked at run time on every write. When a report is allowed, which passes are offered, the list's order, and that allowed reports are accepted are only tested.
+That each turtle is on her night's beach, that her team still arrives at her marker at her time and finishes by noon, and that a night has at most 100, is checked at run time on every write. When a report is allowed, which passes are offered, that one is ticked and is the one saved, the list's order, and that allowed reports are accepted are only tested.
 
 **Someone who leaves** (src/people.stet and walks.stet). It's proved that:
 - Disabling someone, or giving them a role below patrol leader, removes all of their walks from the nights that haven't ended, and those nights' approvals. No other walk or night changes.
@@ -86,7 +86,7 @@ It's only tested that each screen starts from the right plan, that a preview or 
 
 **What time it is isn't proved.** "From now" and the best start are right only if the page's "now" is. That it follows the server's clock, whatever the device's is set to, and catches up after a sleep, is only tested, on simulated clocks.
 
-The rest is only tested: all that the page draws and words, which of a leader's walks overlap, which of two equally long gaps is named, the limits on sizes, team names, what the history says, keeping unsaved work, and what happens in races, lost replies and crashes. test/red_light.sh reads red light's pixels in Chromium, with emoji in the names and fields. No other browser has been tried, and a phone's own keyboard, menus and bars keep their colors. The passes, turtles' delays, gaps, figures and unwalked sand are also tested, by hand and against models that follow each team step by step, in case a claim defines them wrongly.
+The rest is only tested: all that the page draws and words, which of a leader's walks overlap, which of two equally long gaps is named, the limits on sizes, team names, what the history says, keeping unsaved work, that only its leader changes a half-planned walk, and what happens in races, lost replies and crashes. test/red_light.sh reads red light's pixels in Chromium, with emoji in the names and fields. No other browser has been tried, and a phone's own keyboard, menus and bars keep their colors. The passes, turtles' delays, gaps, figures and unwalked sand are also tested, by hand and against models that follow each team step by step, in case a claim defines them wrongly.
 
 ## Finding your way
 - share/ has the beach, walks, turtles and gaps as plain values, which both sides use. Start at walk.stet, turtle.stet, patrols.stet and coverage.stet.

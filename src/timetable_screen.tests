@@ -35,6 +35,7 @@ test "a volunteer reads a team's timetable, in red light too" with scenarios, te
 }
 
 // A scene can't read the screen's pixels, so this goes by the class that colors them.
+// test/red_light.sh reads the pixels.
 fn shows_in_red(tab: BrowserTab, text: Str) -> Bool {
   tab.texts(css(".red-light")).any(shown => shown.contains(text))
 }
