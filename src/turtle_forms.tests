@@ -214,9 +214,10 @@ fn take_step(step: FormStep, tab: BrowserTab, evening: Evening) -> Text? {
     :minutes_pass(n) => wait(1m * (1 + Int(n) % 3))
     :replanned_elsewhere(n) => {
       saved = copy plan_for(evening.ana, 1).walks[0].walk
-      change = Edit.of(saved, to_and_fro(rest: Int(n) % 3 * 4))
-      _ = evening.ana.send(Server.walks.change(march(1), evening.id, change))
-      wait(15s)
+      walk = to_and_fro(rest: Int(n) % 3 * 4)
+      _ = evening.ana.send(Server.walks.change(march(1), evening.id, Edit.of(saved, walk)))
+      wait(1s)  // Thirty of these stay within the minute, so the clock moves only in its own step.
+      expect tab.has_text(css("hgroup"), walk.summary(100))
     }
   }
 
