@@ -109,7 +109,8 @@ fn set_up_users(name: Str) -> Customer {
   ((leader, _), signed_out, coordinator) = (invited(name), joined("old-{name}"), as_coordinator())
   expect signed_out.post("/_calls/sign_out", "").status() == 204
   (leaver, leaver_id) = invited("left-{name}")
-  (newcomer, (volunteer, _)) = (joined("new-{name}"), invited("helper-{name}", :volunteer))
+  (newcomer, (volunteer, volunteer_id)) =
+    (joined("new-{name}"), invited("helper-{name}", :volunteer))
 
   // The test fills a night with walks as it tries things, so each leader starts on their own.
   day = if name == access_test.names[0] { 10 } else { 20 }
@@ -117,6 +118,7 @@ fn set_up_users(name: Str) -> Customer {
   meet_some_turtles(coordinator, leader, name)
   _ = leaver.send(Server.walks.add(march(day), Walk { ..north_walk(), team: "left-{name}" }))
   _ = coordinator.send(Server.people.count_coming_walks(leaver_id))
+  coordinator.send(Server.people.set_role(volunteer_id, :volunteer, agreed: :however_many))
   Customer {
     people: [leader],
     staff: [copy coordinator],
