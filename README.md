@@ -1,14 +1,16 @@
 # Night Beach Patrols
 
-A patrol plan for a turtle beach. Leaders plan their teams' walks, and a chart of distance against time shades every gap in which a turtle could come ashore, nest and leave unseen. It also warns of sand that nobody walks, and of a leader who has two teams out at once. A leader can preview an earlier or later start, copy a walk to other nights, and take its timetable onto the beach in red light. When a team stays with a turtle, its leader reports her, and everyone sees the gaps that she leaves. During a night, "From now" shows just what's left of it. The coordinator sets each night's hours and limit, and approves it. NOTES.md has the rules and the open questions.
+A patrol plan for a turtle beach. Leaders plan their teams' walks, and a chart of distance against time shades every gap in which a turtle could come ashore, nest and leave unseen. It also warns of sand that nobody walks, and of a leader who has two teams out at once. A leader can preview an earlier or later start, copy a walk to other nights, and take its timetable onto the beach in red light. When a team stays with a turtle, its leader reports her, and everyone sees the gaps that she leaves. During a night, "From now" shows just what's left of it. The coordinator sets each night's hours and limit, and approves it. A night with long gaps or warnings can be approved too, after a question that repeats them. NOTES.md has the detailed rules.
 
-The limit applies only at the markers. The sand between them is checked for being walked, and not for how often.
+A plan shows when the beach is unwatched, which is just what an egg poacher wants to know. So an account alone shows nothing, and a coordinator gives each person a role.
 
-With "From now" on, a gap that's under way keeps its real start and length, so it stays shaded until it ends.
-
-A page goes by the device's clock only until the server has told it the time. After that it counts the time for itself, so setting that clock changes nothing, with or without a signal. But on many devices that count stops during sleep, and a page can't tell a sleep from a clock that was set. So **after waking with no signal, its now may be behind by as long as the device slept.** It doesn't warn of that, and puts itself right within about 20 seconds of the signal's return.
-
-Reporting a turtle needs a signal: nothing is queued to send later. Once a night has ended its turtles are fixed, like the rest of it, so one that wasn't reported or corrected by then never can be.
+| Who | May |
+|-|-|
+| A visitor | Sign in, or create an account |
+| Someone waiting to be let in | See and change their own name and password |
+| A volunteer | Also see the beach, every night and its turtles, and preview another start for any walk that has none |
+| A patrol leader | Also plan walks, and change, copy or remove their own, and report, correct or withdraw their own teams' turtles |
+| A coordinator | Also describe the beach, open and cancel nights, set their hours and limit, approve them, remove any walk, withdraw any team's turtle, and invite people, let them in, or demote or disable anyone else |
 
 ## Starting it
 
@@ -86,7 +88,19 @@ It's only tested that each screen starts from the right plan, that a preview or 
 
 **What time it is isn't proved.** "From now" and the best start are right only if the page's "now" is. That it follows the server's clock, whatever the device's is set to, and catches up after a sleep, is only tested, on simulated clocks.
 
-The rest is only tested: all that the page draws and words, which of a leader's walks overlap, which of two equally long gaps is named, the limits on sizes, team names, what the history says, keeping unsaved work, that only its leader changes a half-planned walk, and what happens in races, lost replies and crashes. test/red_light.sh reads red light's pixels in Chromium, with emoji in the names and fields. No other browser has been tried, and a phone's own keyboard, menus and bars keep their colors. The passes, turtles' delays, gaps, figures and unwalked sand are also tested, by hand and against models that follow each team step by step, in case a claim defines them wrongly.
+The rest is only tested: all that the page draws and words, which of a leader's walks overlap, which of two equally long gaps is named, the limits on sizes, team names, what the history says, keeping unsaved work, that only its leader changes a half-planned walk, and what happens in races, lost replies and crashes. test/red_light.sh reads red light's pixels in Chromium, with emoji in the names and fields. The passes, turtles' delays, gaps, figures and unwalked sand are also tested, by hand and against models that follow each team step by step, in case a claim defines them wrongly.
+
+## Known limits
+- **One fault is known.** After a night's hours change, a chosen spot on the chart that's now outside them reads "a team is here". A chosen spot on a marker that the beach has lost keeps its reading.
+- **The limit applies only at the markers.** The sand between them is checked for being walked, and not for how often.
+- **Passes are rounded to the nearest minute.** A gap that's less than a minute over the limit may be rounded to within it, and then isn't shaded.
+- **A walk can be changed until its night ends, even once it has begun.** Unless that would move a turtle, it also moves the passes that are already past. A start that has passed can be previewed and saved too.
+- **After a device wakes with no signal, its page's time may be behind by as long as it slept.** A page goes by the device's clock only until the server has told it the time, and then counts for itself. On many devices that count stops during sleep, and a page can't tell a sleep from a clock that was set. It doesn't warn of that, and puts itself right within about 20 seconds of the signal's return.
+- **Reporting a turtle needs a signal.** Nothing is queued to send later, and a turtle that wasn't reported or corrected by the night's end never can be.
+- **Red light can't color everything.** A reload with no signal shows the browser's own error page, since nothing is kept for use offline. A phone's own keyboard, menus and bars keep their colors, and no browser but Chromium has been tried.
+- **Anyone can take another's name,** and the history then shows that name for their changes, even the earlier ones.
+- **A night's history keeps only its latest 100 changes.**
+- **Data from an earlier release may break today's rules.** For instance, the walks of someone whom it disabled still count as cover. NOTES.md lists these exceptions.
 
 ## Finding your way
 - share/ has the beach, walks, turtles and gaps as plain values, which both sides use. Start at walk.stet, turtle.stet, patrols.stet and coverage.stet.
