@@ -1,5 +1,4 @@
-pub fn at(text: Str) -> TimeOfDay { TimeOfDay.parse(text) else panic("not a time") }
-pub fn march(day: Int) -> Date { Date.of(2027, 3, day) else panic("not in March") }
+import ./samples { at, march }
 
 expect minute_of(at("12:00")) == 0 and minute_of(at("11:59")) == 1_439
 expect minute_of(at("23:59")) + 1 == minute_of(at("00:00"))

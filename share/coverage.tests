@@ -1,18 +1,15 @@
-import ./clock { at }
-import ./walk { Walk, walk_of }
+import ./samples { at, short_beach, short_night, walk_of }
+import ./walk { Walk }
 
-const five_markers = Beach { name: "Playa Baula", first_marker: 1, last_marker: 5, spacing: 500 }
-
-fn two_hours(limit: Int) -> Terms { Terms { starts: at("23:00"), ends: at("01:00"), limit } }
-fn patrols_of(walks: [Walk]) -> Patrols { Patrols(five_markers, copy walks) }
+fn patrols_of(walks: [Walk]) -> Patrols { Patrols(short_beach, copy walks) }
 
 fn gap_labels(marker: Marker, walks: [Walk]) -> List<Text> {
-  gaps_at(marker, patrols_of(walks), two_hours(60).hours()).map(span => span.label())
+  gaps_at(marker, patrols_of(walks), short_night().hours()).map(span => span.label())
 }
 
 test "with no walks, each marker has one gap, of the whole night" {
   expect gap_labels(3, []) == ["23:00–01:00"]
-  measured = measure(patrols_of([]), two_hours(45))
+  measured = measure(patrols_of([]), short_night(limit: 45))
   expect measured.markers_over == 5 and measured.minutes_over == 5 * 75
 }
 
@@ -36,9 +33,9 @@ test "passes outside the night's hours don't count" {
 
 test "a gap that's exactly as long as the limit is within it" {
   patrols = patrols_of([walk_of("North", "23:40", 1, [(5, 0)])])
-  expect measure(patrols, two_hours(80)).markers_over == 0
+  expect measure(patrols, short_night(limit: 80)).markers_over == 0
 
-  measured = measure(patrols, two_hours(79))
+  measured = measure(patrols, short_night(limit: 79))
   expect measured.long_gaps.map(gap => "{gap.marker}: {gap.span.label()}")
     == ["1: 23:40–01:00", "5: 23:00–00:20"]
   expect measured.minutes_over == 2 and measured.longest?.marker == 1
@@ -51,7 +48,7 @@ test "the longest gap is reported even if it's within the limit, and is none if 
     ("23:01", some(Gap { marker: 5, span: Span { from: 660, to: 661 } })),
   ] {
     walks = guards + [walk_of("Last", start, 5, [(5, 120)])]
-    expect measure(patrols_of(walks), two_hours(60))
+    expect measure(patrols_of(walks), short_night())
       == Coverage { long_gaps: [], longest, markers_over: 0, minutes_over: 0 }
   }
 }
@@ -66,7 +63,8 @@ test "a gap that's under way is kept whole, and adds only the time over the limi
     ("00:20", "23:40–01:00", 5),
     ("00:59", "23:40–01:00", 1),
   ] {
-    measured = measure(patrols_of(walks + guards), two_hours(75), since: clock.minute_of(at(now)))
+    measured =
+      measure(patrols_of(walks + guards), short_night(limit: 75), since: clock.minute_of(at(now)))
     expect measured.long_gaps.map(gap => gap.span.label()).join(", ") == gaps
     expect measured.minutes_over == minutes_over and measured.longest_minutes() == 80
   }
@@ -133,7 +131,7 @@ fn compare_with_watchers(walks: [Walk], limit: Int, since: Int) {
     if expected.long_gaps.last()?.marker == marker { expected.markers_over += 1 }
   }
 
-  measured = measure(patrols_of(walks), two_hours(limit), since: since)
+  measured = measure(patrols_of(walks), short_night(limit: limit), since: since)
 
   // Footprints a minute apart may be a rest or a gap, and the watcher can't tell which.
   if longest_wait == 1 and measured.longest_minutes() <= 1 { expected.longest = measured.longest }

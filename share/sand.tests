@@ -1,10 +1,8 @@
-import ./beach { Beach }
-import ./walk { Walk, walk_of }
+import ./samples { short_beach, short_night, walk_of }
+import ./walk { Walk }
 
-// The night runs from 23:00 to 01:00, and each marker is ten minutes from the next.
 fn unwalked_by(walks: [Walk]) -> List<(Int, Int)> {
-  beach = Beach { name: "Playa Baula", first_marker: 1, last_marker: 5, spacing: 500 }
-  unwalked(Patrols(beach, copy walks), Span { from: 660, to: 780 }).map(run => (run.from, run.to))
+  unwalked(Patrols(short_beach, copy walks), short_night().hours()).map(run => (run.from, run.to))
 }
 
 test "a team that only rests walks no sand, and doesn't break a run" {

@@ -1,12 +1,8 @@
-import ./clock { at }
-import ./walk { walk_of }
-
-const five_markers = Beach { name: "Playa Baula", first_marker: 1, last_marker: 5, spacing: 500 }
+import ./samples { at, short_beach, short_night, walk_of }
 
 // The shifts of a lone team that takes 40 minutes to walk the beach once, on a night of two hours.
 fn shifts_from(start: Str, limit: Int) -> List<Shift> {
-  night = Terms { starts: at("23:00"), ends: at("01:00"), limit }
-  possible(five_markers, night, walk_of("Baula", start, 1, [(5, 0)]), [])
+  possible(short_beach, short_night(limit: limit), walk_of("Baula", start, 1, [(5, 0)]), [])
 }
 
 test "the best start puts a lone walk in the middle of the night" {
@@ -22,8 +18,8 @@ test "a start is moved no further than it needs to be" {
 test "of two equally good moves of the same size, the earlier wins" {
   // Both teams rest at marker 3 from 23:50 to 00:10, so a move either way shortens one long gap.
   guard = walk_of("Baula", "23:50", 3, [(3, 20)])
-  night = Terms { starts: at("23:00"), ends: at("01:00"), limit: 40 }
-  offered = possible(five_markers, night, guard, [Walk { ..guard, team: "Lora" }])
+  night = short_night(limit: 40)
+  offered = possible(short_beach, night, guard, [Walk { ..guard, team: "Lora" }])
   expect offered.has(Shift { minutes: 10, minutes_over: 4 * 80 + 10 })
   for listed in [offered, offered.reversed()] {
     expect best(listed) == Shift { minutes: -10, minutes_over: 4 * 80 + 10 }
@@ -36,9 +32,9 @@ test "a start that would miss the night isn't offered" {
 }
 
 test "until the night ends, the advice is the best start that hasn't passed, if there is one" {
-  night = Terms { starts: at("23:00"), ends: at("01:00"), limit: 80 }
+  night = short_night(limit: 80)
   walk = walk_of("Baula", "00:15", 1, [(5, 0)])
-  offered = possible(five_markers, night, walk, [])
+  offered = possible(short_beach, night, walk, [])
   for (now, start) in [
     ("23:40", some("23:40")),
     ("23:41", some("23:45")),

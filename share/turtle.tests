@@ -1,14 +1,5 @@
-import ./clock { at }
-import ./walk { Pace, walk_of }
-
-// On markers that are 100 meters apart, it passes marker 4 at 20:08, 20:42, 21:08 and 21:42.
-pub fn long_norte() -> Walk {
-  walk_of("Norte", "20:00", 0, [(10, 10), (0, 10), (10, 10), (0, 0)])
-}
-
-pub fn turtle_at(marker: Marker, time: Str, minutes: Stay, pass: Int = 1) -> Turtle {
-  Turtle { marker, pass, minute: clock.minute_of(at(time)), minutes }
-}
+import ./samples { at, long_norte, turtle_at, walk_of }
+import ./walk { Pace }
 
 fn labels(marker: Marker, walk: Walk, turtles: [Turtle] = [], spacing: Spacing = 100) -> Text {
   held = held_up(walk, turtles, spacing) else return "missed"

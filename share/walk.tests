@@ -1,15 +1,4 @@
-import ./clock { at }
-
-// A walk at 3 km/h, with a marker and a rest for each stop.
-pub fn walk_of(team: Name, start: Str, start_marker: Marker, stops: [(Int, Int)]) -> Walk {
-  Walk {
-    team,
-    start: at(start),
-    start_marker,
-    pace: 3.0,
-    stops: List.filled_by(stops.size, id => Stop { id, marker: stops[id].0, rest: stops[id].1 }),
-  }
-}
+import ./samples { at, walk_of }
 
 fn visits(walk: Walk, spacing: Spacing, marker: Marker) -> List<Text> {
   walk.legs(spacing).filter_map(leg => leg.visit(marker)).map(visit => visit.label())

@@ -2,19 +2,18 @@ import calls { Edit, Seen }
 import server/access_test { Customer }
 import server/scenarios { TestClient, anonymous }
 import server/two_worlds
-import ../share/clock { at, march }
+import ../share/samples { at, march, north_walk, short_beach, short_night, turtle_at }
 import ../share/terms { Terms }
-import ../share/turtle { turtle_at }
 import ../share/walk { Walk }
 import ./account { as_coordinator, joined }
 import ./approvals { approve_day }
 import ./main { play }
-import ./nights { Plan, open_season, plan_for, short_night }
+import ./nights { Plan, open_season, plan_for }
 import ./people { invited }
-import ./survey { short_beach }
-import ./walks { north_walk }
 import ./reset
+import ./survey
 import ./turtles
+import ./walks
 
 // This finds each export by itself, and fails if one lets a leader change another's walk, or lets
 // a role do more than it should. The plans are meant to be read by the whole project.

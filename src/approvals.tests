@@ -3,15 +3,15 @@ import tasks
 import test_tabs { css }
 import server/scenarios { TestClient, becomes_true, kill, start, wait }
 import ../share/beach { Beach }
-import ../share/clock { at, march }
+import ../share/samples { at, march, norte, north_walk, short_beach, short_night, south_walk, sur }
 import ../share/terms { Terms }
 import ../share/walk { Walk }
-import ./evenings { norte, open_evenings, sur }
+import ./evenings { open_evenings }
 import ./main { play }
 import ./night_screen { figures, first_night }
-import ./nights { open_season, plan_for, short_night }
-import ./survey { short_beach }
-import ./walks { leading, north_walk, south_walk }
+import ./nights { open_season, plan_for }
+import ./survey
+import ./walks { leading }
 
 with scenarios
 

@@ -1,12 +1,12 @@
 import test_tabs { css }
 import server/scenarios { wait }
-import ../share/clock { at, march }
+import ../share/samples { at, march, north_walk, short_night, south_walk }
 import ./account { as_coordinator }
 import ./approvals { approve_day }
 import ./main { play }
-import ./nights { open_season, plan_for, short_night }
+import ./nights { open_season, plan_for }
 import ./people { invited }
-import ./walks { leading, north_walk, south_walk }
+import ./walks { leading }
 
 with scenarios
 

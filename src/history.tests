@@ -2,15 +2,15 @@ import calls { Edit, Seen }
 import test_tabs { css }
 import server/saved_state
 import server/scenarios { wait }
-import ../share/clock { at, march }
+import ../share/samples { at, march, north_walk, short_night }
 import ../share/terms { Terms }
 import ../share/walk { Walk }
 import ./approvals { approve_day }
 import ./main { play }
 import ./night_screen { first_night }
-import ./nights { open_season, short_night }
+import ./nights { open_season }
 import ./state { put_events }
-import ./walks { leading, north_walk }
+import ./walks { leading }
 
 with scenarios
 

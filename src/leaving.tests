@@ -3,17 +3,16 @@ import calls { Seen }
 import tasks
 import test_tabs { BrowserTab, css, role }
 import server/scenarios { TestClient, wait }
-import ../share/clock { march }
-import ../share/walk { walk_of }
+import ../share/samples { march, norte, sur, walk_of }
+import ./account
 import ./approvals { approve_day, is_approved }
-import ./evenings { norte, open_evenings, plan_on, sur }
+import ./evenings { open_evenings, plan_on }
+import ./history
 import ./main { play }
 import ./night_screen { figures }
 import ./nights { plan_for }
 import ./people { invited }
 import ./walks { teams_on }
-import ./history
-import ./account
 
 with scenarios
 

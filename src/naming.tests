@@ -5,12 +5,13 @@ import server/saved_state
 import server/scenarios { anonymous }
 import ../share/beach { Beach, Landmark }
 import ../share/roles { Role }
+import ../share/samples { short_beach }
 import ./account { as_coordinator }
 import ./main { play }
 import ./nights { open_season }
 import ./people
 import ./state { State }
-import ./survey { short_beach }
+import ./survey
 
 const for_a_person = "Enter a name of up to 100 characters."
 

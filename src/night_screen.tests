@@ -10,14 +10,14 @@ import calls { Edit }
 import test_tabs { BrowserTab, css }
 import server/scenarios { becomes_true, wait }
 import ../share/beach { Beach, Landmark, Name }
-import ../share/clock { march }
+import ../share/clock
 import ../share/coverage
 import ../share/patrols { Patrols }
-import ../share/walk { walk_of }
+import ../share/samples { march, north_walk, short_beach, short_night, south_walk, walk_of }
 import ./main { play }
-import ./nights { open_season, short_night }
-import ./survey { short_beach }
-import ./walks { leading, north_walk, south_walk }
+import ./nights { open_season }
+import ./survey
+import ./walks { leading }
 
 with scenarios, test_tabs
 

@@ -1,13 +1,11 @@
 import server/scenarios { TestClient, wait }
-import ../share/clock { at, march }
+import ../share/samples { at, march, short_beach, short_night }
 import ./account { as_coordinator }
 import ./main { play }
 import ./people { invited }
-import ./survey { short_beach }
+import ./survey
 
 with scenarios
-
-pub fn short_night() -> Terms { Terms { starts: at("23:00"), ends: at("01:00"), limit: 60 } }
 
 // Opens the first three nights of March on the short beach, and returns the coordinator. A scene
 // starts at 03:00 on March 1, Costa Rica's time.

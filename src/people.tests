@@ -1,11 +1,11 @@
 import tasks
 import test_tabs { css, open_tab }
 import server/scenarios { TestClient, anonymous, becomes_true, checkpoint }
+import ../share/roles { Role }
 import ./account { as_coordinator, join_by_form, mailed_code, signed_in }
 import ./main { play }
 import ./people
 import ./reset
-import ../share/roles { Role }
 
 // Returns someone whom the coordinator has invited, and their account's id.
 pub fn invited(name: Str, role: Role = :leader) -> (TestClient, Text) {

@@ -2,13 +2,13 @@
 import calls { Edit }
 import test_tabs { css }
 import server/scenarios { wait }
-import ../share/clock { at, march }
+import ../share/samples { at, march, north_walk, south_walk }
 import ../share/walk { Walk }
 import ./approvals { approve_day, is_approved }
 import ./main { play }
 import ./night_screen { figures, first_night, has_band }
 import ./nights { open_season, plan_for }
-import ./walks { leading, north_walk, south_walk }
+import ./walks { leading }
 
 with scenarios, test_tabs
 

@@ -5,12 +5,11 @@ import calls { Edit }
 import test_server
 import test_tabs { BrowserTab, css }
 import server/scenarios { TestClient, move_clock, wait }
-import ../share/clock { at, march }
+import ../share/clock
+import ../share/samples { at, march, sur, turtle_at, walk_of }
 import ../share/terms { Terms }
-import ../share/turtle { turtle_at }
-import ../share/walk { walk_of }
 import ./approvals { approve_day, is_approved }
-import ./evenings { open_evenings, sur }
+import ./evenings { open_evenings }
 import ./history
 import ./main { play }
 import ./night_screen { figures, first_night, has_band }

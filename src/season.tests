@@ -4,15 +4,14 @@ import tasks
 import server/scenarios { Reply, TestClient }
 import ../share/beach { Beach }
 import ../share/clock
-import ../share/clock { march }
+import ../share/samples { march, north_walk, short_beach, walk_of }
 import ../share/terms { Terms }
-import ../share/walk { Walk, walk_of }
+import ./approvals
 import ./main { play }
 import ./nights { Plan, open_season, plan_for }
 import ./people { invited }
-import ./survey { short_beach }
-import ./walks { leading, north_walk }
-import ./approvals
+import ./survey
+import ./walks { leading }
 
 with scenarios
 

@@ -1,12 +1,11 @@
 // These tests break each rule on purpose. The mutations never do, so nothing else would notice if a
 // rule were weakened or removed.
 import ../share/beach { Landmark }
-import ../share/clock { at, march }
-import ../share/turtle { turtle_at }
-import ../share/walk { walk_of }
-import ./nights { check_walks_still_fit, short_night }
-import ./survey { short_beach }
-import ./walks { north_walk, south_walk }
+import ../share/clock
+import ../share/samples {
+  at, march, north_walk, short_beach, short_night, south_walk, turtle_at, walk_of,
+}
+import ./nights { check_walks_still_fit }
 
 // Marta is the coordinator, Ana and Beto are leaders, and Vera is a volunteer.
 table role_of(user_id: Str) -> Role {

@@ -1,13 +1,11 @@
 import test_tabs
 import server/scenarios
 import ../share/beach { Landmark }
+import ../share/samples { short_beach }
 import ./account { as_coordinator, joined }
 import ./main { play }
 
 with scenarios
-
-// At 3 km/h, each of its markers is ten minutes from the next.
-pub const short_beach = Beach { name: "Playa Baula", first_marker: 1, last_marker: 5, spacing: 500 }
 
 test "a coordinator describes the beach, and is told of a landmark that's off it" with test_tabs {
   play(() => {

@@ -2,14 +2,13 @@ import calls { Edit, Seen }
 import test_tabs { BrowserTab, css }
 import server/scenarios { kill, start, wait }
 import ../share/beach { Beach, Landmark }
-import ../share/clock { march }
-import ../share/walk { walk_of }
+import ../share/samples { march, north_walk, short_beach, south_walk, walk_of }
 import ./main { play }
 import ./night_screen { first_night }
 import ./nights { open_season }
 import ./people { invited }
-import ./survey { short_beach }
-import ./walks { leading, north_walk, south_walk }
+import ./survey
+import ./walks { leading }
 
 test "a volunteer reads a team's timetable, in red light too" with scenarios, test_tabs {
   play(() => {

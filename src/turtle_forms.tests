@@ -3,15 +3,14 @@ import calls { Edit, Seen }
 import test_tabs { BrowserTab, css }
 import server/scenarios { becomes_true, wait }
 import ../share/clock
-import ../share/clock { march }
-import ../share/turtle { turtle_at }
-import ../share/walk { Walk, walk_of }
+import ../share/samples { first_turtle, march, there_and_back, turtle_at, walk_of }
+import ../share/walk { Walk }
 import ./main { play }
 import ./night_screen { first_night }
 import ./nights { plan_for }
 import ./people { invited }
 import ./turtle_screens { listed, totals }
-import ./turtles { Evening, evening_at, first_turtle, turtles_on, wait_until }
+import ./turtles { Evening, evening_at, turtles_on, wait_until }
 import ./walks
 
 with scenarios, test_tabs
@@ -117,8 +116,6 @@ test "with no signal nothing is reported, and the form can be sent again" {
 }
 
 // ## The ticked pass
-
-fn there_and_back() -> Walk { walk_of("Norte", "20:00", 0, [(10, 10), (0, 0)]) }
 
 fn ticked(tab: BrowserTab) -> List<Text> { passes(tab).filter(pass => tab.is_checked(pass)) }
 

@@ -2,14 +2,12 @@
 import calls { Seen }
 import test_tabs { BrowserTab, css }
 import server/scenarios { becomes_true, wait }
-import ../share/clock { march }
-import ../share/turtle { turtle_at }
-import ../share/walk { walk_of }
+import ../share/samples { first_turtle, march, turtle_at, walk_of }
 import ./approvals { is_approved }
 import ./main { play }
 import ./night_screen { figures, first_night, has_band }
 import ./people { invited }
-import ./turtles { evening_at, first_turtle }
+import ./turtles { evening_at }
 import ./walks { leading }
 
 with scenarios, test_tabs

@@ -2,9 +2,9 @@
 import calls { ExportCall, CallError, Edit, Seen }
 import tasks
 import server/scenarios { Reply, TestClient, kill, start, wait }
-import ../share/clock { at, march }
-import ../share/turtle { Pass, long_norte, turtle_at }
-import ../share/walk { walk_of }
+import ../share/samples { at, first_turtle, long_norte, march, turtle_at, walk_of }
+import ../share/terms { Terms }
+import ../share/turtle { Pass }
 import ./account { joined }
 import ./approvals { approve_day, is_approved }
 import ./evenings { open_evenings }
@@ -14,7 +14,6 @@ import ./nights { Plan, plan_for }
 import ./people { invited }
 import ./survey
 import ./walks
-import ../share/terms { Terms }
 
 with scenarios
 
@@ -33,8 +32,6 @@ pub fn evening_at(time: Str, walk: Walk = long_norte()) -> Evening {
 pub fn wait_until(time: Str) {
   wait(clock.moment(march(1), clock.minute_of(at(time))) + 1s - Clock.now())
 }
-
-pub fn first_turtle() -> Turtle { turtle_at(4, "20:08", 60) }
 
 pub fn Evening.report(self, turtle: Turtle) {
   @ana.send(Server.turtles.report(march(1), @id, turtle))

@@ -4,7 +4,7 @@ import test_tabs { BrowserTab, css }
 import server/scenarios { TestClient, becomes_true, wait }
 import ../share/beach { Beach, Marker }
 import ../share/clock
-import ../share/clock { at, march }
+import ../share/samples { at, march, north_walk, south_walk }
 import ../share/terms { Terms }
 import ../share/walk { Walk }
 import ./account { sign_in_by_form }
@@ -15,7 +15,7 @@ import ./night_screen { figures, first_night }
 import ./nights { open_season, plan_for }
 import ./people { invited }
 import ./survey
-import ./walks { leading, north_walk, south_walk, teams_on }
+import ./walks { leading, teams_on }
 
 with scenarios, test_tabs
 

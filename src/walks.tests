@@ -1,25 +1,20 @@
 import tasks
 import server/saved_state
 import server/scenarios { TestClient, anonymous, kill, start, wait }
-import ../share/clock { at, march }
 import ../share/names { is_visible }
+import ../share/samples {
+  at, march, norte, north_walk, short_beach, short_night, south_walk, sur, walk_of,
+}
 import ../share/terms { Terms }
-import ../share/walk { walk_of }
 import ./account { joined }
 import ./approvals { approve_day, is_approved }
-import ./evenings { norte, open_evenings, sur }
+import ./evenings { open_evenings }
 import ./main { play }
-import ./nights { open_season, plan_for, short_night }
+import ./nights { open_season, plan_for }
 import ./people { invited }
-import ./survey { short_beach }
+import ./survey
 
 with scenarios
-
-// It passes markers 1 to 5 from 23:00 to 23:40, and is back at marker 3 at midnight.
-pub fn north_walk() -> Walk { walk_of("North", "23:00", 1, [(5, 0), (3, 0)]) }
-
-// It passes markers 5 to 3 from 23:50 to 00:10, and rests there until 00:20.
-pub fn south_walk() -> Walk { walk_of("South", "23:50", 5, [(3, 10)]) }
 
 // Invites a leader, who plans this walk for March 1. Returns them and the walk's id.
 pub fn leading(name: Str, walk: Walk) -> (TestClient, Text) {

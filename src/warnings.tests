@@ -2,10 +2,10 @@
 import test_tabs { BrowserTab, css }
 import server/scenarios { becomes_true, wait }
 import ../share/clock
-import ../share/clock { march }
-import ../share/walk { Walk, walk_of }
+import ../share/samples { march, norte, sur, walk_of }
+import ../share/walk { Walk }
 import ./approvals { is_approved }
-import ./evenings { known_as, norte, open_evenings, plan_on, sur }
+import ./evenings { known_as, open_evenings, plan_on }
 import ./main { play }
 import ./night_screen { figures, first_night }
 import ./nights { Plan, plan_for }
