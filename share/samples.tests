@@ -1,4 +1,5 @@
 // The two sample seasons that the tests use, which are easy to work out by hand.
+// src/helpers/seasons.tests opens them on a server.
 import time { Date, TimeOfDay }
 import ./beach { Beach, Marker, Name }
 import ./clock

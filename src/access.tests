@@ -5,11 +5,13 @@ import server/two_worlds
 import ../share/samples { at, march, north_walk, short_beach, short_night, turtle_at }
 import ../share/terms { Terms }
 import ../share/walk { Walk }
-import ./account { as_coordinator, joined }
-import ./approvals { approve_day }
+import ./approvals
+import ./helpers/plans { approve_day, plan_for }
+import ./helpers/seasons { open_season }
+import ./helpers/users { as_coordinator, invited, joined }
 import ./main { play }
-import ./nights { Plan, open_season, plan_for }
-import ./people { invited }
+import ./nights { Plan }
+import ./people
 import ./reset
 import ./survey
 import ./turtles

@@ -1,27 +1,19 @@
 import calls { Edit }
 import tasks
 import test_tabs { css }
-import server/scenarios { TestClient, becomes_true, kill, start, wait }
+import server/scenarios { becomes_true, kill, start, wait }
 import ../share/beach { Beach }
 import ../share/samples { at, march, norte, north_walk, short_beach, short_night, south_walk, sur }
 import ../share/terms { Terms }
 import ../share/walk { Walk }
-import ./evenings { open_evenings }
+import ./helpers/plans { approve_day, is_approved, leading, plan_for }
+import ./helpers/seasons { open_evenings, open_season }
 import ./main { play }
 import ./night_screen { figures, first_night }
-import ./nights { open_season, plan_for }
 import ./survey
-import ./walks { leading }
+import ./walks
 
 with scenarios
-
-pub fn approve_day(coordinator: TestClient, day: Int) {
-  coordinator.send(Server.approvals.approve(Seen.of(plan_for(coordinator, day))))
-}
-
-pub fn is_approved(client: TestClient, day: Int) -> Bool {
-  plan_for(client, day).approval is not none
-}
 
 type Tweak = add | change | remove | hours | limit | beach | withdraw
 

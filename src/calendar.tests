@@ -1,12 +1,11 @@
 import test_tabs { css }
 import server/scenarios { wait }
 import ../share/samples { at, march, north_walk, short_night, south_walk }
-import ./account { as_coordinator }
-import ./approvals { approve_day }
+import ./helpers/plans { approve_day, leading, plan_for }
+import ./helpers/seasons { open_season }
+import ./helpers/users { as_coordinator, invited }
 import ./main { play }
-import ./nights { open_season, plan_for }
-import ./people { invited }
-import ./walks { leading }
+import ./walks
 
 with scenarios
 

@@ -5,12 +5,13 @@ import server/scenarios { wait }
 import ../share/samples { at, march, north_walk, short_night }
 import ../share/terms { Terms }
 import ../share/walk { Walk }
-import ./approvals { approve_day }
+import ./helpers/plans { approve_day, leading }
+import ./helpers/seasons { open_season }
 import ./main { play }
 import ./night_screen { first_night }
-import ./nights { open_season }
+import ./nights
 import ./state { put_events }
-import ./walks { leading }
+import ./walks
 
 with scenarios
 

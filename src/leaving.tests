@@ -5,14 +5,15 @@ import test_tabs { BrowserTab, css, role }
 import server/scenarios { TestClient, wait }
 import ../share/samples { march, norte, sur, walk_of }
 import ./account
-import ./approvals { approve_day, is_approved }
-import ./evenings { open_evenings, plan_on }
+import ./approvals
+import ./helpers/plans { approve_day, is_approved, plan_for, plan_on, teams_on }
+import ./helpers/seasons { open_evenings }
+import ./helpers/users { invited }
 import ./history
 import ./main { play }
 import ./night_screen { figures }
-import ./nights { plan_for }
-import ./people { invited }
-import ./walks { teams_on }
+import ./people
+import ./walks
 
 with scenarios
 

@@ -6,9 +6,10 @@ import server/scenarios { anonymous }
 import ../share/beach { Beach, Landmark }
 import ../share/roles { Role }
 import ../share/samples { short_beach }
-import ./account { as_coordinator }
+import ./account
+import ./helpers/seasons { open_season }
+import ./helpers/users { as_coordinator }
 import ./main { play }
-import ./nights { open_season }
 import ./people
 import ./state { State }
 import ./survey

@@ -14,10 +14,11 @@ import ../share/clock
 import ../share/coverage
 import ../share/patrols { Patrols }
 import ../share/samples { march, north_walk, short_beach, short_night, south_walk, walk_of }
+import ./helpers/plans { leading }
+import ./helpers/seasons { open_season }
 import ./main { play }
-import ./nights { open_season }
 import ./survey
-import ./walks { leading }
+import ./walks
 
 with scenarios, test_tabs
 

@@ -1,24 +1,12 @@
-import server/scenarios { TestClient, wait }
+import server/scenarios { wait }
 import ../share/samples { at, march, short_beach, short_night }
-import ./account { as_coordinator }
+import ./helpers/plans { plan_for }
+import ./helpers/seasons { open_season }
+import ./helpers/users { as_coordinator, invited }
 import ./main { play }
-import ./people { invited }
 import ./survey
 
 with scenarios
-
-// Opens the first three nights of March on the short beach, and returns the coordinator. A scene
-// starts at 03:00 on March 1, Costa Rica's time.
-pub fn open_season() -> TestClient {
-  coordinator = as_coordinator()
-  _ = coordinator.send(Server.survey.describe(Edit.of(none, short_beach)))
-  _ = coordinator.send(Server.nights.open(march(1), 3, short_night()))
-  coordinator
-}
-
-pub fn plan_for(client: TestClient, day: Int) -> Plan {
-  client.send(Server.nights.plan(march(day)))
-}
 
 test "opening a run of nights leaves those that are open as they are" {
   play(() => {

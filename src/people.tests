@@ -1,24 +1,10 @@
 import tasks
 import test_tabs { css, open_tab }
-import server/scenarios { TestClient, anonymous, becomes_true, checkpoint }
-import ../share/roles { Role }
-import ./account { as_coordinator, join_by_form, mailed_code, signed_in }
+import server/scenarios { anonymous, becomes_true, checkpoint }
+import ./helpers/users { as_coordinator, id_of, invited, join_by_form, mailed_code, signed_in }
 import ./main { play }
 import ./people
 import ./reset
-
-// Returns someone whom the coordinator has invited, and their account's id.
-pub fn invited(name: Str, role: Role = :leader) -> (TestClient, Text) {
-  (admin, since) = (as_coordinator(), checkpoint())
-  admin.send(Server.people.invite(name, "{name}@example.com", role))
-  anonymous().send(Server.reset.set_password(mailed_code(name, since), "a-password"))
-  (signed_in(name), id_of(admin, name))
-}
-
-fn id_of(staff: TestClient, name: Str) -> Text {
-  everyone = staff.send(Server.people.list())
-  copy (everyone.first_where(it => it.email == "{name}@example.com") else panic("not listed")).id
-}
 
 test "a newcomer waits until a coordinator lets them in" with scenarios, test_tabs {
   play(() => {

@@ -4,11 +4,11 @@ import test_tabs { css }
 import server/scenarios { wait }
 import ../share/samples { at, march, north_walk, south_walk }
 import ../share/walk { Walk }
-import ./approvals { approve_day, is_approved }
+import ./helpers/plans { approve_day, is_approved, leading, plan_for }
+import ./helpers/seasons { open_season }
 import ./main { play }
 import ./night_screen { figures, first_night, has_band }
-import ./nights { open_season, plan_for }
-import ./walks { leading }
+import ./walks
 
 with scenarios, test_tabs
 

@@ -1,42 +1,19 @@
-// A night that's under way. The beach has markers 0 to 10, which are two minutes apart. March 1 is
-// open from 20:00 to 00:00, with a limit of 80 minutes. Norte starts from marker 0 at 21:50, and is
-// at marker 10 at 22:10, at marker 0 at 22:30, and at marker 10 again at 22:50.
-import calls { Edit }
+// A night that's under way, which is the one that `long_evening_at` describes.
+import calls
 import test_server
 import test_tabs { BrowserTab, css }
 import server/scenarios { TestClient, move_clock, wait }
 import ../share/clock
 import ../share/samples { at, march, sur, turtle_at, walk_of }
-import ../share/terms { Terms }
-import ./approvals { approve_day, is_approved }
-import ./evenings { open_evenings }
+import ./helpers/plans { is_approved, leading, plan_for, set_hours }
+import ./helpers/seasons { long_evening_at, wait_until }
+import ./helpers/users { invited }
 import ./history
 import ./main { play }
 import ./night_screen { figures, first_night, has_band }
-import ./nights { plan_for }
-import ./people { invited }
 import ./turtle_screens { listed, totals }
-import ./turtles { Evening, wait_until }
-import ./walks { leading }
 
 with scenarios, test_tabs
-
-fn set_hours(coordinator: TestClient, starts: Str, ends: Str) {
-  saved = plan_for(coordinator, 1).terms
-  change = Edit.of(saved, Terms { ..saved, starts: at(starts), ends: at(ends) })
-  _ = coordinator.send(Server.nights.set_terms(march(1), change))
-}
-
-fn night_at(time: Str) -> Evening {
-  (coordinator, (ana, ana_id)) = (open_evenings(limit: 80), invited("ana"))
-  set_hours(coordinator, "20:00", "00:00")
-  id = ana.send(
-    Server.walks.add(march(1), walk_of("Norte", "21:50", 0, [(10, 0), (0, 0), (10, 0)]))
-  )
-  approve_day(coordinator, 1)
-  wait_until(time)
-  Evening { coordinator, ana, ana_id, id }
-}
 
 // Beto plans Sur, from marker 10 at 22:30 to marker 0. Returns his page.
 fn with_sur() -> BrowserTab { leading("beto", sur("22:30", to: 0)).0.open_tab(first_night) }
@@ -50,7 +27,7 @@ fn advice(tab: BrowserTab) -> List<Text> {
 test "an open page's best start moves on as starts pass, and one that has passed can be saved" {
   set_time_limit(120s)
   play(() => {
-    evening = night_at("19:00")
+    evening = long_evening_at("19:00")
     tab = with_sur()
     tab.click("Preview start for Sur")
     expect advice(tab) == ["Best start: 21:00"]
@@ -73,7 +50,7 @@ test "an open page's best start moves on as starts pass, and one that has passed
 
 test "no best start is offered once they've all passed" {
   play(() => {
-    tab = night_at("23:50").ana.open_tab(first_night)
+    tab = long_evening_at("23:50").ana.open_tab(first_night)
     tab.click("Preview start for Norte")
     expect advice(tab) == ["Best start: 23:50"]
     wait_until("23:51")
@@ -83,7 +60,7 @@ test "no best start is offered once they've all passed" {
 
 test "once the night has ended, the best start is chosen from them all again" {
   play(() => {
-    _ = night_at("23:59")
+    _ = long_evening_at("23:59")
     tab = with_sur()
     tab.click("Preview start for Sur")
     expect advice(tab).is_empty()
@@ -97,7 +74,7 @@ test "once the night has ended, the best start is chosen from them all again" {
 
 test "a page that couldn't get the server's time asks again" {
   play(() => {
-    tab = night_at("22:10").coordinator.open_tab("/")
+    tab = long_evening_at("22:10").coordinator.open_tab("/")
     tab.set_network(:lost_request(1_000), only: "current_time")
     tab.visit(first_night)
     wait_until("22:12")
@@ -129,7 +106,7 @@ fn rows(tab: BrowserTab) -> List<Text> { tab.texts(css("tbody tr")) }
 
 test "From now leaves out the gaps that have ended, and follows the clock" {
   play(() => {
-    _ = night_at("22:10")
+    _ = long_evening_at("22:10")
     tab = from_now(invited("vera", :volunteer).0)
     expect runs_from(tab, "22:10") and totals(tab) == last_gaps
     expect figures(tab)[1] == "Marker 0, 22:30–00:00" and tab.count(css("rect.gap")) == 5
@@ -146,7 +123,7 @@ test "From now leaves out the gaps that have ended, and follows the clock" {
 
 test "a gap that's under way stays shaded, and keeps its start, until it ends" {
   play(() => {
-    tab = from_now(night_at("22:09").ana)
+    tab = from_now(long_evening_at("22:09").ana)
     expect totals(tab) == "2 h 10 min, 6 of 11, 31 min" and has_band(tab, "gap", 10, 609, 610)
     expect rows(tab)[0] == "10 2 h 10 min 1 min 20:00–22:10"
 
@@ -162,7 +139,7 @@ test "a gap that's under way stays shaded, and keeps its start, until it ends" {
 
 test "the switch changes nothing that's saved and no other page, and turning it off undoes it" {
   play(() => {
-    evening = night_at("22:10")
+    evening = long_evening_at("22:10")
     (vera, anas) = (invited("vera", :volunteer).0, evening.ana.open_tab(first_night))
     (plan, entries) = (plan_for(vera, 1), vera.send(Server.history.recent(march(1))))
     tab = vera.open_tab(first_night)
@@ -189,7 +166,7 @@ test "the switch changes nothing that's saved and no other page, and turning it 
 
 test "the switch comes at the night's start, when it changes no figure" {
   play(() => {
-    tab = night_at("19:59").ana.open_tab(first_night)
+    tab = long_evening_at("19:59").ana.open_tab(first_night)
     wait(58s)
     expect not tab.is_visible("From now")
     wait_until("20:00")
@@ -203,7 +180,7 @@ test "the switch comes at the night's start, when it changes no figure" {
 
 test "the switch goes when the night ends, even while a phone sleeps, and the whole night shows" {
   play(() => {
-    tab = from_now(night_at("23:59").ana)
+    tab = from_now(long_evening_at("23:59").ana)
     expect runs_from(tab, "23:59") and totals(tab) == "1 h 30 min, 5 of 11, 5 min"
     is_asleep = each(false, true)
     if is_asleep { tab.hide() }
@@ -215,10 +192,9 @@ test "the switch goes when the night ends, even while a phone sleeps, and the wh
 
 test "a switch that new hours took away comes back off" {
   play(() => {
-    evening = night_at("20:05")
+    evening = long_evening_at("20:05")
     tab = from_now(evening.ana)
     set_hours(evening.coordinator, "20:10", "00:00")
-    wait(15s)
     expect not tab.is_visible("From now") and runs_from(tab, "20:10")
     wait_until("20:11")
     expect not tab.is_checked("From now") and runs_from(tab, "20:10")
@@ -227,7 +203,7 @@ test "a switch that new hours took away comes back off" {
 
 test "a turtle is marked until her minutes are up, and As planned works too" {
   play(() => {
-    evening = night_at("22:15")
+    evening = long_evening_at("22:15")
     evening.report(turtle_at(8, "22:14", 20, pass: 2))
     tab = from_now(evening.ana)
     expect figures(tab)[..2] == ["1 h 10 min", "Marker 0, 22:50–00:00"]
@@ -251,7 +227,7 @@ test "a turtle is marked until her minutes are up, and As planned works too" {
 
 test "a preview shows the rest of the night, and is compared with the rest as it's saved" {
   play(() => {
-    _ = night_at("22:10")
+    _ = long_evening_at("22:10")
     tab = with_sur()
     tab.click("From now")
     expect figures(tab)[..2] == ["1 h 20 min", "Marker 5, 22:40–00:00"]
@@ -268,7 +244,7 @@ test "a preview shows the rest of the night, and is compared with the rest as it
 
 test "the editor and Approve's question are about the whole night, with the switch on" {
   play(() => {
-    evening = night_at("22:10")
+    evening = long_evening_at("22:10")
     tab = from_now(evening.coordinator)
     tab.click("Withdraw approval")
     tab.click("Approve")
@@ -289,7 +265,7 @@ test "the editor and Approve's question are about the whole night, with the swit
 test "a device's clock is put right with the page in view, and now stays the server's" {
   set_time_limit(2m)
   play(() => {
-    evening = night_at("22:10")
+    evening = long_evening_at("22:10")
     _ = with_sur()
     (tab, error) = (evening.ana.open_tab("/"), each(1h, -2h))
 
@@ -312,7 +288,7 @@ test "a device's clock is put right with the page in view, and now stays the ser
 
 test "with no signal, setting the clock doesn't take Report a turtle out of red light" {
   play(() => {
-    evening = night_at("22:10")
+    evening = long_evening_at("22:10")
     tab = evening.ana.open_tab("{first_night}/walks/{evening.id}")
     tab.set_network(:offline)
     move_clock(each(2h, -1h))
@@ -324,7 +300,7 @@ test "with no signal, setting the clock doesn't take Report a turtle out of red 
 // To a page, a sleep is a move of every clock but the steady one.
 test "a device that has slept catches up as soon as the server can tell it the time" {
   play(() => {
-    tab = from_now(night_at("22:10").ana)
+    tab = from_now(long_evening_at("22:10").ana)
     (is_hidden, has_signal) = (each(true, false), each(true, false))
     if is_hidden { tab.hide() }
     if not has_signal { tab.set_network(:offline) }
@@ -349,7 +325,7 @@ test "whatever is done to a device's clock, a page that was told the time keeps 
 ) {
   set_time_limit(5m)
   play(() => {
-    tab = from_now(night_at("22:10").ana)
+    tab = from_now(long_evening_at("22:10").ana)
     tab.set_network(:lost_request(test_server.every_time), only: "current_time", optional: true)
     var error = 0, now = clock.minute_of(at("22:10"))
     for step in steps {
@@ -383,7 +359,7 @@ test "whatever is done to a device's clock, a page that was told the time keeps 
 
 test "the time axis begins with now, however little is left" {
   play(() => {
-    tab = from_now(night_at("22:10").ana)
+    tab = from_now(long_evening_at("22:10").ana)
     expect tab.texts(css(".time-tick"))
       == ["22:10", "22:30", "22:45", "23:00", "23:15", "23:30", "23:45", "00:00"]
     wait_until("23:58")
@@ -393,7 +369,7 @@ test "the time axis begins with now, however little is left" {
 
 test "a team is named for as long as it's out, whether it's walking or resting" {
   play(() => {
-    _ = night_at("22:49")
+    _ = long_evening_at("22:49")
     (beto, _) = leading("beto", walk_of("Sur", "22:00", 10, [(8, 50)]))
     tab = from_now(beto)
     expect tab.texts(css(".team-label")) == ["Norte", "Sur"]
@@ -406,7 +382,7 @@ test "a team is named for as long as it's out, whether it's walking or resting" 
 
 test "pointing and the arrow keys read whole gaps, and none that has ended" {
   play(() => {
-    tab = from_now(night_at("22:29").ana)
+    tab = from_now(long_evening_at("22:29").ana)
     tab.press_in(css(".chart-area"), "left")
     expect tab.is_visible("Marker 0: unvisited 21:50–22:30 (40 min)")
     expect has_band(tab, "outlined", 0, 629, 630)

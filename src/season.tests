@@ -7,11 +7,13 @@ import ../share/clock
 import ../share/samples { march, north_walk, short_beach, walk_of }
 import ../share/terms { Terms }
 import ./approvals
+import ./helpers/plans { leading, plan_for }
+import ./helpers/seasons { open_season }
+import ./helpers/users { invited }
 import ./main { play }
-import ./nights { Plan, open_season, plan_for }
-import ./people { invited }
+import ./nights { Plan }
 import ./survey
-import ./walks { leading }
+import ./walks
 
 with scenarios
 

@@ -2,7 +2,7 @@ import test_tabs
 import server/scenarios
 import ../share/beach { Landmark }
 import ../share/samples { short_beach }
-import ./account { as_coordinator, joined }
+import ./helpers/users { as_coordinator, joined }
 import ./main { play }
 
 with scenarios

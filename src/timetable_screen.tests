@@ -3,12 +3,15 @@ import test_tabs { BrowserTab, css }
 import server/scenarios { kill, start, wait }
 import ../share/beach { Beach, Landmark }
 import ../share/samples { march, north_walk, short_beach, south_walk, walk_of }
+import ./helpers/plans { leading }
+import ./helpers/seasons { open_season }
+import ./helpers/users { invited }
 import ./main { play }
 import ./night_screen { first_night }
-import ./nights { open_season }
-import ./people { invited }
+import ./nights
+import ./people
 import ./survey
-import ./walks { leading }
+import ./walks
 
 test "a volunteer reads a team's timetable, in red light too" with scenarios, test_tabs {
   play(() => {

@@ -1,16 +1,17 @@
-// Reporting, correcting and withdrawing a turtle from the page, in the evening of turtles.tests.
+// Reporting, correcting and withdrawing a turtle from the page, in the season of evenings.
 import calls { Edit, Seen }
 import test_tabs { BrowserTab, css }
 import server/scenarios { becomes_true, wait }
 import ../share/clock
 import ../share/samples { first_turtle, march, there_and_back, turtle_at, walk_of }
 import ../share/walk { Walk }
+import ./helpers/plans { plan_for, turtles_on }
+import ./helpers/seasons { Evening, evening_at, wait_until }
+import ./helpers/users { invited }
 import ./main { play }
 import ./night_screen { first_night }
-import ./nights { plan_for }
-import ./people { invited }
 import ./turtle_screens { listed, totals }
-import ./turtles { Evening, evening_at, turtles_on, wait_until }
+import ./turtles
 import ./walks
 
 with scenarios, test_tabs

@@ -1,14 +1,16 @@
-// What the page shows of turtles, in the evening of turtles.tests. The figures are the ticket's.
+// What the page shows of turtles, in the season of evenings, with a limit of an hour.
 import calls { Seen }
 import test_tabs { BrowserTab, css }
 import server/scenarios { becomes_true, wait }
 import ../share/samples { first_turtle, march, turtle_at, walk_of }
-import ./approvals { is_approved }
+import ./helpers/plans { is_approved, leading }
+import ./helpers/seasons { evening_at }
+import ./helpers/users { invited }
 import ./main { play }
 import ./night_screen { figures, first_night, has_band }
-import ./people { invited }
-import ./turtles { evening_at }
-import ./walks { leading }
+import ./people
+import ./turtles
+import ./walks
 
 with scenarios, test_tabs
 

@@ -1,47 +1,22 @@
-// Turtles on the server, in the season of evenings.tests with a limit of an hour.
-import calls { ExportCall, CallError, Edit, Seen }
+// Turtles on the server, in the season of evenings, with a limit of an hour.
+import calls { ExportCall, Edit, Seen }
 import tasks
 import server/scenarios { Reply, TestClient, kill, start, wait }
 import ../share/samples { at, first_turtle, long_norte, march, turtle_at, walk_of }
 import ../share/terms { Terms }
 import ../share/turtle { Pass }
-import ./account { joined }
-import ./approvals { approve_day, is_approved }
-import ./evenings { open_evenings }
+import ./approvals
+import ./helpers/plans { approve_day, is_approved, plan_for, resurvey, turtles_on }
+import ./helpers/seasons { Evening, evening_at, wait_until }
+import ./helpers/users { invited, joined }
 import ./history
 import ./main { play }
-import ./nights { Plan, plan_for }
-import ./people { invited }
+import ./nights { Plan }
+import ./people
 import ./survey
 import ./walks
 
 with scenarios
-
-// `id` is that of Ana's walk.
-pub data Evening { coordinator: TestClient, ana: TestClient, ana_id: Text, id: Text }
-
-// Ana's Norte is planned for March 1, and approved.
-pub fn evening_at(time: Str, walk: Walk = long_norte()) -> Evening {
-  (coordinator, (ana, ana_id)) = (open_evenings(limit: 60), invited("ana"))
-  id = ana.send(Server.walks.add(march(1), walk))
-  approve_day(coordinator, 1)
-  wait_until(time)
-  Evening { coordinator, ana, ana_id, id }
-}
-
-pub fn wait_until(time: Str) {
-  wait(clock.moment(march(1), clock.minute_of(at(time))) + 1s - Clock.now())
-}
-
-pub fn Evening.report(self, turtle: Turtle) {
-  @ana.send(Server.turtles.report(march(1), @id, turtle))
-}
-
-pub fn turtles_on(client: TestClient, day: Int = 1) -> List<Text> {
-  plan_for(client, day).turtles.map(it => {
-    "{clock.label(it.turtle.minute)} {it.turtle.marker} {it.team} {it.turtle.minutes}"
-  })
-}
 
 // ## Reporting
 
@@ -301,13 +276,6 @@ fn Evening.change_to(self, walk: Walk) {
   _ = @ana.send(Server.walks.change(march(1), @id, Edit.of(saved, walk)))
 }
 
-fn Evening.resurvey(self, change: fn(edit Beach)) {
-  saved = copy plan_for(@coordinator, 1).beach
-  var beach = copy saved
-  change(edit beach)
-  _ = @coordinator.send(Server.survey.describe(Edit.of(saved, beach)))
-}
-
 fn turning_at(marker: Int) -> Walk {
   walk_of("Norte", "20:00", 0, [(marker, 10), (0, 10), (10, 10), (0, 0)])
 }
@@ -333,14 +301,16 @@ test "a change that would move a turtle is refused, and any other removes the ap
       expect evening.change_to(wrong) fails e and e.message == misses_her
     }
 
-    expect evening.resurvey(beach => { beach.spacing = 200 }) fails e and e.message == misses_her
-    expect evening.resurvey(beach => { beach.last_marker = 3 }) fails e and e.message == strands_her
+    expect resurvey(evening.coordinator, beach => { beach.spacing = 200 }) fails e
+      and e.message == misses_her
+    expect resurvey(evening.coordinator, beach => { beach.last_marker = 3 }) fails e
+      and e.message == strands_her
     expect is_approved(evening.ana, 1)
 
     if each(true, false) {
       evening.change_to(turning_at(6))
     } else {
-      evening.resurvey(beach => { beach.spacing = 101 })
+      resurvey(evening.coordinator, beach => { beach.spacing = 101 })
     }
 
     expect not is_approved(evening.ana, 1) and turtles_on(evening.ana) == ["20:08 4 Norte 60"]
@@ -354,7 +324,8 @@ test "a walk has to suit the night both with its turtles and without" {
     past_noon = "With its turtles, Norte would walk past noon on March 1."
     expect evening.change_to(walk_of("Norte", "20:00", 0, [(10, 600), (0, 261)])) fails e
       and e.message == past_noon
-    expect evening.resurvey(beach => { beach.spacing = 103 }) fails e and e.message == past_noon
+    expect resurvey(evening.coordinator, beach => { beach.spacing = 103 }) fails e
+      and e.message == past_noon
 
     // This walk ends at 20:20 as it's planned, and at 21:20 with her.
     evening.change_to(walk_of("Norte", "20:00", 0, [(10, 0)]))
@@ -392,9 +363,9 @@ test "a turtle outlasts her walk, under its last name, and holds up the night's 
 
     expect evening.coordinator.send(Server.nights.cancel(march(1))) fails e
       and e.message == "A night with turtles can't be canceled."
-    expect evening.resurvey(beach => { beach.first_marker = 5 }) fails e
+    expect resurvey(evening.coordinator, beach => { beach.first_marker = 5 }) fails e
       and e.message == strands_her.replace("Norte", "Baula")
-    evening.resurvey(beach => { beach.spacing = 200 })
+    resurvey(evening.coordinator, beach => { beach.spacing = 200 })
 
     _ = evening.coordinator.send(Server.walks.add(march(1), renamed))
     expect plan_for(evening.coordinator, 1).walks.map(it => it.turtles.size) == [0]

@@ -2,20 +2,18 @@
 import calls { Edit, Seen }
 import test_tabs { BrowserTab, css }
 import server/scenarios { TestClient, becomes_true, wait }
-import ../share/beach { Beach, Marker }
 import ../share/clock
 import ../share/samples { at, march, north_walk, south_walk }
-import ../share/terms { Terms }
 import ../share/walk { Walk }
-import ./account { sign_in_by_form }
-import ./approvals { approve_day, is_approved }
-import ./evenings { open_evenings }
+import ./account
+import ./helpers/plans {
+  approve_day, is_approved, leading, plan_for, resurvey, set_hours, teams_on,
+}
+import ./helpers/seasons { open_evenings, open_season }
+import ./helpers/users { invited, sign_in_by_form }
 import ./main { play }
 import ./night_screen { figures, first_night }
-import ./nights { open_season, plan_for }
-import ./people { invited }
-import ./survey
-import ./walks { leading, teams_on }
+import ./walks
 
 with scenarios, test_tabs
 
@@ -196,20 +194,6 @@ test "a half-planned walk is forgotten once it's saved or canceled, or its leade
 
 // ## A night or a beach that changes under a new walk
 
-fn move_start(coordinator: TestClient, starts: Str) {
-  saved = plan_for(coordinator, 1).terms
-  change = Edit.of(saved, Terms { ..saved, starts: at(starts) })
-  _ = coordinator.send(Server.nights.set_terms(march(1), change))
-  wait(15s)
-}
-
-fn move_markers(coordinator: TestClient, first_marker: Marker, last_marker: Marker) {
-  saved = plan_for(coordinator, 1).beach
-  moved = Beach { ..saved, first_marker, last_marker }
-  _ = coordinator.send(Server.survey.describe(Edit.of(saved, moved)))
-  wait(15s)
-}
-
 // What's in the form's fields: the team, start, first marker and pace, and each stop and its rest.
 fn entries(tab: BrowserTab) -> Text {
   var labels: List<Text> = ["Team", "Start time", "From marker", "Pace in km/h"]
@@ -240,8 +224,8 @@ test "a half-planned walk stays as it was when the night starts earlier and the 
     meanwhile = Meanwhile.all[each(0..Meanwhile.all.size)]
     if meanwhile is :looks_elsewhere { tab.click("Night Beach Patrols") }
     if meanwhile is :closes_the_tab { tab.close() }
-    move_start(coordinator, "19:00")
-    move_markers(coordinator, 0, 20)
+    set_hours(coordinator, "19:00", "22:00")
+    resurvey(coordinator, beach => { beach.last_marker = 20 })
     match meanwhile {
       :stays => {}
       :looks_elsewhere => tab.back()
@@ -261,13 +245,13 @@ test "a half-planned walk that no longer suits the night or the beach is refused
   play(() => {
     (coordinator, (ana, _)) = (open_evenings(), invited("ana"))
     tab = begin_norte(ana)
-    move_start(coordinator, "21:00")
-    move_markers(coordinator, 0, 8)
+    set_hours(coordinator, "21:00", "22:00")
+    resurvey(coordinator, beach => { beach.last_marker = 8 })
     if each(false, true) { tab.reload() }
     tab.click("Save the walk")
     expect tab.is_visible("The markers run from 0 to 8.") and entries(tab) == norte_entries
 
-    move_markers(coordinator, 0, 10)
+    resurvey(coordinator, beach => { beach.last_marker = 10 })
     tab.click("Save the walk")
     expect tab.is_visible("This walk (20:00–20:55) misses the night's hours (21:00–22:00).")
     expect entries(tab) == norte_entries and teams_on(ana, 1).is_empty()
@@ -281,8 +265,12 @@ test "a new walk's first values are those of when it opened, even with nothing t
   play(() => {
     (coordinator, (ana, _)) = (open_evenings(), invited("ana"))
     tab = ana.open_tab("{first_night}/new-walk")
-    move_start(coordinator, "19:00")
-    move_markers(coordinator, 2, 20)
+    set_hours(coordinator, "19:00", "22:00")
+    resurvey(coordinator, beach => {
+      beach.first_marker = 2
+      beach.last_marker = 20
+    })
+
     _ = ana.send(Server.account.rename(Edit.of("ana", "Anita")))
     wait(15s)
     expect entries(tab) == "ana's team 20:00 0 3.0 10 10 0 0"
@@ -297,7 +285,7 @@ test "discarding work that was put back starts afresh, but undoing its last edit
     (coordinator, (ana, _)) = (open_evenings(), invited("ana"))
     tab = ana.open_tab("{first_night}/new-walk")
     tab.click("Add a turn or a rest")
-    move_start(coordinator, "19:00")
+    set_hours(coordinator, "19:00", "22:00")
     tab.reload()
     (button, start) = each(("Discard", "19:00"), ("Remove stop 3", "20:00"))
     tab.click(button)
@@ -310,7 +298,7 @@ test "two tabs each keep their own half-planned walk, begun before and after a c
   play(() => {
     (coordinator, (ana, _)) = (open_evenings(), invited("ana"))
     first = begin_norte(ana)
-    move_start(coordinator, "19:00")
+    set_hours(coordinator, "19:00", "22:00")
     second = ana.open_tab("{first_night}/new-walk")
     second.type("Team", "Sur")
     wait(5s)
@@ -362,8 +350,11 @@ test "only its leader changes a new walk, and it's saved as it's shown or not at
     for step in steps {
       before = entries(tab)
       match step {
-        :night_moves(n) => move_start(coordinator, "{18 + n % 4}:00")
-        :beach_moves(n) => move_markers(coordinator, n % 2, 8 + n % 7)
+        :night_moves(n) => set_hours(coordinator, "{18 + n % 4}:00", "22:00")
+        :beach_moves(n) => resurvey(coordinator, beach => {
+          beach.first_marker = n % 2
+          beach.last_marker = 8 + n % 7
+        })
         :types(n) => {
           tab.type(["From marker", "Marker of stop 1", "Rest at stop 1"][n % 3], "{n % 11}")
           continue

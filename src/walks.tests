@@ -1,31 +1,20 @@
 import tasks
 import server/saved_state
-import server/scenarios { TestClient, anonymous, kill, start, wait }
+import server/scenarios { anonymous, kill, start, wait }
 import ../share/names { is_visible }
 import ../share/samples {
   at, march, norte, north_walk, short_beach, short_night, south_walk, sur, walk_of,
 }
 import ../share/terms { Terms }
-import ./account { joined }
-import ./approvals { approve_day, is_approved }
-import ./evenings { open_evenings }
+import ./helpers/plans { approve_day, is_approved, leading, plan_for, teams_on }
+import ./helpers/seasons { open_evenings, open_season }
+import ./helpers/users { invited, joined }
 import ./main { play }
-import ./nights { open_season, plan_for }
-import ./people { invited }
+import ./nights
+import ./people
 import ./survey
 
 with scenarios
-
-// Invites a leader, who plans this walk for March 1. Returns them and the walk's id.
-pub fn leading(name: Str, walk: Walk) -> (TestClient, Text) {
-  (leader, _) = invited(name)
-  id = leader.send(Server.walks.add(march(1), walk))
-  (leader, id)
-}
-
-pub fn teams_on(client: TestClient, day: Int) -> List<Text> {
-  plan_for(client, day).walks.map(planned => Text(planned.walk.team))
-}
 
 test "a leader plans a walk, changes it and removes it" {
   play(() => {

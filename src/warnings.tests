@@ -1,16 +1,16 @@
-// The warnings of what the shading can't show, in the season of evenings.tests.
+// The warnings of what the shading can't show, in the season of evenings.
 import test_tabs { BrowserTab, css }
 import server/scenarios { becomes_true, wait }
 import ../share/clock
 import ../share/samples { march, norte, sur, walk_of }
 import ../share/walk { Walk }
-import ./approvals { is_approved }
-import ./evenings { known_as, open_evenings, plan_on }
+import ./helpers/plans { is_approved, leading, plan_for, plan_on }
+import ./helpers/seasons { open_evenings }
+import ./helpers/users { invited, known_as }
 import ./main { play }
 import ./night_screen { figures, first_night }
-import ./nights { Plan, plan_for }
-import ./people { invited }
-import ./walks { leading }
+import ./nights { Plan }
+import ./walks
 
 with scenarios, test_tabs
 
