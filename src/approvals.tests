@@ -7,9 +7,9 @@ import ../share/samples { at, march, norte, north_walk, short_beach, short_night
 import ../share/terms { Terms }
 import ../share/walk { Walk }
 import ./helpers/plans { approve_day, is_approved, leading, plan_for }
+import ./helpers/screens { figures, first_night }
 import ./helpers/seasons { open_evenings, open_season }
 import ./main { play }
-import ./night_screen { figures, first_night }
 import ./survey
 import ./walks
 

@@ -6,9 +6,9 @@ import ../share/samples { at, march, north_walk, short_night }
 import ../share/terms { Terms }
 import ../share/walk { Walk }
 import ./helpers/plans { approve_day, leading }
+import ./helpers/screens { first_night }
 import ./helpers/seasons { open_season }
 import ./main { play }
-import ./night_screen { first_night }
 import ./nights
 import ./state { put_events }
 import ./walks

@@ -7,11 +7,11 @@ import ../share/samples { march, norte, sur, walk_of }
 import ./account
 import ./approvals
 import ./helpers/plans { approve_day, is_approved, plan_for, plan_on, teams_on }
+import ./helpers/screens { figures }
 import ./helpers/seasons { open_evenings }
 import ./helpers/users { invited }
 import ./history
 import ./main { play }
-import ./night_screen { figures }
 import ./people
 import ./walks
 

@@ -15,21 +15,13 @@ import ../share/coverage
 import ../share/patrols { Patrols }
 import ../share/samples { march, north_walk, short_beach, short_night, south_walk, walk_of }
 import ./helpers/plans { leading }
+import ./helpers/screens { figures, first_night, has_band, marker_rows }
 import ./helpers/seasons { open_season }
 import ./main { play }
 import ./survey
 import ./walks
 
 with scenarios, test_tabs
-
-pub const first_night = "/nights/2027-03-01"
-
-pub fn figures(tab: BrowserTab) -> List<Text> { tab.texts(css(".figures dd")) }
-
-// Whether the chart has a band of this class. Minute 660 is 23:00.
-pub fn has_band(tab: BrowserTab, class: Str, marker: Int, from: Int, to: Int) -> Bool {
-  tab.count(css("rect.{class}[y='{F64(marker) - 0.5}'][x='{from}'][width='{to - from}']")) == 1
-}
 
 test "the chart draws each walk, and shades just the gaps that are over the limit" {
   play(() => {
@@ -153,7 +145,7 @@ test "a landmark is shown at its marker, on the chart and in the table" {
     tab = coordinator.open_tab(first_night)
     expect tab.bounding_box(css(".landmark")).y
       == tab.bounding_box(css(".marker-tick", text: "4")).y
-    expect tab.texts(css("tbody tr"))[3] == "4 River 2 h 1 h 23:00–01:00"
+    expect marker_rows(tab)[3] == "4 River 2 h 1 h 23:00–01:00"
   })
 }
 

@@ -5,9 +5,9 @@ import server/scenarios { wait }
 import ../share/samples { at, march, north_walk, south_walk }
 import ../share/walk { Walk }
 import ./helpers/plans { approve_day, is_approved, leading, plan_for }
+import ./helpers/screens { figures, first_night, has_band }
 import ./helpers/seasons { open_season }
 import ./main { play }
-import ./night_screen { figures, first_night, has_band }
 import ./walks
 
 with scenarios, test_tabs

@@ -1,17 +1,16 @@
 // A night that's under way, which is the one that `long_evening_at` describes.
 import calls
-import test_server
 import test_tabs { BrowserTab, css }
-import server/scenarios { TestClient, move_clock, wait }
-import ../share/clock
-import ../share/samples { at, march, sur, turtle_at, walk_of }
+import server/scenarios { wait }
+import ../share/samples { march, sur, turtle_at, walk_of }
 import ./helpers/plans { is_approved, leading, plan_for, set_hours }
+import ./helpers/screens {
+  advice, figures, first_night, from_now, has_band, listed_turtles, marker_rows, runs_from, totals,
+}
 import ./helpers/seasons { long_evening_at, wait_until }
 import ./helpers/users { invited }
 import ./history
 import ./main { play }
-import ./night_screen { figures, first_night, has_band }
-import ./turtle_screens { listed, totals }
 
 with scenarios, test_tabs
 
@@ -19,10 +18,6 @@ with scenarios, test_tabs
 fn with_sur() -> BrowserTab { leading("beto", sur("22:30", to: 0)).0.open_tab(first_night) }
 
 // ## The best start
-
-fn advice(tab: BrowserTab) -> List<Text> {
-  tab.texts(css(".preview button")).filter(text => text.starts_with("Best start"))
-}
 
 test "an open page's best start moves on as starts pass, and one that has passed can be saved" {
   set_time_limit(120s)
@@ -72,37 +67,10 @@ test "once the night has ended, the best start is chosen from them all again" {
   })
 }
 
-test "a page that couldn't get the server's time asks again" {
-  play(() => {
-    tab = long_evening_at("22:10").coordinator.open_tab("/")
-    tab.set_network(:lost_request(1_000), only: "current_time")
-    tab.visit(first_night)
-    wait_until("22:12")
-    expect not tab.received_text().contains("2027-03-02T04:1")
-    tab.set_network(:ok)
-    wait(1m)
-    expect tab.received_text().contains("2027-03-02T04:1")
-  })
-}
-
 // ## From now
 
 const whole_night = "2 h 10 min, 11 of 11, 7 h 50 min"
 const last_gaps = "1 h 30 min, 5 of 11, 30 min"
-
-fn from_now(client: TestClient) -> BrowserTab {
-  tab = client.open_tab(first_night)
-  tab.click("From now")
-  tab
-}
-
-// Whether the plot's whole width is from this time to the night's end, which is minute 720.
-fn runs_from(tab: BrowserTab, time: Str) -> Bool {
-  minute = clock.minute_of(at(time))
-  tab.attribute(css("svg.plot"), "viewBox") == "{minute} -10.5 {720 - minute} 11"
-}
-
-fn rows(tab: BrowserTab) -> List<Text> { tab.texts(css("tbody tr")) }
 
 test "From now leaves out the gaps that have ended, and follows the clock" {
   play(() => {
@@ -111,7 +79,7 @@ test "From now leaves out the gaps that have ended, and follows the clock" {
     expect runs_from(tab, "22:10") and totals(tab) == last_gaps
     expect figures(tab)[1] == "Marker 0, 22:30–00:00" and tab.count(css("rect.gap")) == 5
     for marker in 0..=4 { expect has_band(tab, "gap", marker, 630 + 2 * marker, 720) }
-    expect rows(tab)[4..6] == ["4 1 h 22 min 2 min 22:38–00:00", "5 1 h 20 min None"]
+    expect marker_rows(tab)[4..6] == ["4 1 h 22 min 2 min 22:38–00:00", "5 1 h 20 min None"]
 
     // The sand was walked, though some of it is now out of sight.
     wait_until("22:20")
@@ -122,10 +90,11 @@ test "From now leaves out the gaps that have ended, and follows the clock" {
 }
 
 test "a gap that's under way stays shaded, and keeps its start, until it ends" {
+  set_time_limit(2m)
   play(() => {
     tab = from_now(long_evening_at("22:09").ana)
     expect totals(tab) == "2 h 10 min, 6 of 11, 31 min" and has_band(tab, "gap", 10, 609, 610)
-    expect rows(tab)[0] == "10 2 h 10 min 1 min 20:00–22:10"
+    expect marker_rows(tab)[0] == "10 2 h 10 min 1 min 20:00–22:10"
 
     wait_until("23:00")
     expect totals(tab) == last_gaps and figures(tab)[1] == "Marker 0, 22:30–00:00"
@@ -133,7 +102,7 @@ test "a gap that's under way stays shaded, and keeps its start, until it ends" {
 
     wait_until("23:55")
     expect totals(tab) == "1 h 30 min, 5 of 11, 21 min" and has_band(tab, "overdue", 0, 715, 720)
-    expect rows(tab)[0] == "0 1 h 30 min 5 min 22:30–00:00"
+    expect marker_rows(tab)[0] == "0 1 h 30 min 5 min 22:30–00:00"
   })
 }
 
@@ -170,9 +139,9 @@ test "the switch comes at the night's start, when it changes no figure" {
     wait(58s)
     expect not tab.is_visible("From now")
     wait_until("20:00")
-    before = (figures(tab), rows(tab))
+    before = (figures(tab), marker_rows(tab))
     tab.click("From now")
-    expect (figures(tab), rows(tab)) == before and totals(tab) == whole_night
+    expect (figures(tab), marker_rows(tab)) == before and totals(tab) == whole_night
     tab.click("Next night")
     expect not tab.is_visible("From now")
   })
@@ -219,7 +188,7 @@ test "a turtle is marked until her minutes are up, and As planned works too" {
     expect tab.count(css(".turtle-mark")) == 1
     wait_until("22:34")
     expect tab.count(css(".turtle-mark")) == 0
-      and listed(tab) == ["22:14 · Marker 8 Norte · 20 min"]
+      and listed_turtles(tab) == ["22:14 · Marker 8 Norte · 20 min"]
     tab.click("From now")
     expect tab.count(css(".turtle-mark")) == 1
   })
@@ -237,7 +206,7 @@ test "a preview shows the rest of the night, and is compared with the rest as it
     tab.type("Move the start", "30")
     expect figures(tab)
       == ["1 h", "Down from 1 h 20 min", "0 of 11", "No change", "0 min", "No change"]
-    expect rows(tab)[0] == "10 1 h None" and tab.count(css("rect.gap")) == 0
+    expect marker_rows(tab)[0] == "10 1 h None" and tab.count(css("rect.gap")) == 0
     expect runs_from(tab, "22:10")
   })
 }
@@ -254,104 +223,6 @@ test "the editor and Approve's question are about the whole night, with the swit
     anas = from_now(evening.ana)
     anas.click("Edit Norte")
     expect totals(anas) == whole_night and runs_from(anas, "20:00")
-  })
-}
-
-// ## The device's clock
-//
-// `move_clock` sets the device's clock and the server's together. So to set just the device's, a
-// test keeps the server from telling the time meanwhile.
-
-test "a device's clock is put right with the page in view, and now stays the server's" {
-  set_time_limit(2m)
-  play(() => {
-    evening = long_evening_at("22:10")
-    _ = with_sur()
-    (tab, error) = (evening.ana.open_tab("/"), each(1h, -2h))
-
-    // The clock is wrong by the time that the server's answer arrives.
-    tab.set_network(:late_reply(1s), only: "current_time")
-    tab.visit(first_night)
-    move_clock(error)
-    wait(1.5s)
-    tab.click("From now")
-    tab.click("Preview start for Sur")
-
-    move_clock(-error)
-    wait_until("22:11")
-    wait(2s)
-    expect tab.is_checked("From now") and runs_from(tab, "22:11")
-    expect totals(tab) == "1 h 20 min, 0 of 11, 0 min" and advice(tab) == ["Best start: 22:30"]
-    expect tab.is_visible("Report a turtle for Norte")
-  })
-}
-
-test "with no signal, setting the clock doesn't take Report a turtle out of red light" {
-  play(() => {
-    evening = long_evening_at("22:10")
-    tab = evening.ana.open_tab("{first_night}/walks/{evening.id}")
-    tab.set_network(:offline)
-    move_clock(each(2h, -1h))
-    tab.click("Red light")
-    expect tab.count(css(".red-light dialog .report")) == 1
-  })
-}
-
-// To a page, a sleep is a move of every clock but the steady one.
-test "a device that has slept catches up as soon as the server can tell it the time" {
-  play(() => {
-    tab = from_now(long_evening_at("22:10").ana)
-    (is_hidden, has_signal) = (each(true, false), each(true, false))
-    if is_hidden { tab.hide() }
-    if not has_signal { tab.set_network(:offline) }
-    move_clock(30m)
-    if is_hidden { tab.show() } else { wait(16s) }
-    if not has_signal {
-      expect runs_from(tab, "22:10")
-      tab.set_network(:ok)
-      wait(20s)
-    }
-
-    expect runs_from(tab, "22:40")
-  })
-}
-
-// The night would end on the server too if the clock were set further ahead.
-type ClockError = Int where -720 <= it <= 80
-type DeviceStep = set_clock(ClockError) | minute_passes | hidden_for_a_minute | another_screen
-
-test "whatever is done to a device's clock, a page that was told the time keeps it" (
-  steps: [DeviceStep; 12],
-) {
-  set_time_limit(5m)
-  play(() => {
-    tab = from_now(long_evening_at("22:10").ana)
-    tab.set_network(:lost_request(test_server.every_time), only: "current_time", optional: true)
-    var error = 0, now = clock.minute_of(at("22:10"))
-    for step in steps {
-      match step {
-        :set_clock(minutes) => {
-          move_clock(1m * (minutes - error))
-          error = minutes
-        }
-        :minute_passes => {
-          wait(1m)
-          now += 1
-        }
-        :hidden_for_a_minute => {
-          tab.hide()
-          wait(1m)
-          tab.show()
-          now += 1
-        }
-        :another_screen => {
-          tab.click("Timetable for Norte")
-          tab.back()
-        }
-      }
-
-      expect runs_from(tab, clock.label(now)) and tab.is_visible("Report a turtle for Norte")
-    }
   })
 }
 

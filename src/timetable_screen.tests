@@ -4,10 +4,10 @@ import server/scenarios { kill, start, wait }
 import ../share/beach { Beach, Landmark }
 import ../share/samples { march, north_walk, short_beach, south_walk, walk_of }
 import ./helpers/plans { leading }
+import ./helpers/screens { first_night }
 import ./helpers/seasons { open_season }
 import ./helpers/users { invited }
 import ./main { play }
-import ./night_screen { first_night }
 import ./nights
 import ./people
 import ./survey

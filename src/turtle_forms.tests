@@ -6,11 +6,10 @@ import ../share/clock
 import ../share/samples { first_turtle, march, there_and_back, turtle_at, walk_of }
 import ../share/walk { Walk }
 import ./helpers/plans { plan_for, turtles_on }
+import ./helpers/screens { first_night, listed_turtles, totals, warnings }
 import ./helpers/seasons { Evening, evening_at, wait_until }
 import ./helpers/users { invited }
 import ./main { play }
-import ./night_screen { first_night }
-import ./turtle_screens { listed, totals }
 import ./turtles
 import ./walks
 
@@ -270,7 +269,7 @@ test "a leader corrects a turtle and withdraws her, and the history has it all" 
     correct_to(tab, 20)
     expect totals(tab) == "1 h 10 min, 3 of 11, 18 min"
     correct_to(tab, 110)
-    expect tab.texts(css(".warnings li")) == ["Nobody walks between markers 5 and 10."]
+    expect warnings(tab) == ["Nobody walks between markers 5 and 10."]
     expect evening.coordinator.open_tab("/").texts(css(".night .row"))[0]
       == "Approved as planned 1 warning"
 
@@ -282,7 +281,9 @@ test "a leader corrects a turtle and withdraws her, and the history has it all" 
 
     tab.click(withdraw)
     tab.click("Withdraw her")
-    expect tab.count(css("rect.gap")) == 0 and tab.is_visible("Approved") and listed(tab).is_empty()
+    expect tab.count(css("rect.gap")) == 0
+      and tab.is_visible("Approved")
+      and listed_turtles(tab).is_empty()
     tab.click("Recent changes")
     expect tab.texts(css(".history div > span, .history .badge"))[..5] == [
       "ana withdrew the turtle for Norte at marker 4 at 20:08",

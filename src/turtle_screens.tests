@@ -1,23 +1,20 @@
 // What the page shows of turtles, in the season of evenings, with a limit of an hour.
 import calls { Seen }
-import test_tabs { BrowserTab, css }
+import test_tabs { css }
 import server/scenarios { becomes_true, wait }
 import ../share/samples { first_turtle, march, turtle_at, walk_of }
 import ./helpers/plans { is_approved, leading }
+import ./helpers/screens {
+  figures, first_night, has_band, listed_turtles, marker_rows, totals, warnings,
+}
 import ./helpers/seasons { evening_at }
 import ./helpers/users { invited }
 import ./main { play }
-import ./night_screen { figures, first_night, has_band }
 import ./people
 import ./turtles
 import ./walks
 
 with scenarios, test_tabs
-
-// The longest gap, the markers over the limit and the time over it.
-pub fn totals(tab: BrowserTab) -> Text { tab.texts(css(".figures dt + dd")).join(", ") }
-
-fn warnings(tab: BrowserTab) -> List<Text> { tab.texts(css(".warnings li")) }
 
 const planned_line = "M480,0 L500,10 H510 L530,0 H540 L560,10 H570 L590,0"
 
@@ -32,7 +29,7 @@ test "an open page comes to count a turtle, marks her, and keeps the planned lin
     expect becomes_true(15s, () => tab.is_visible("Approved as planned"))
     expect totals(tab) == "1 h 50 min, 10 of 11, 4 h 26 min"
     expect figures(tab)[1] == "Marker 0, 20:00–21:50" and has_band(tab, "gap", 10, 480, 560)
-    expect tab.texts(css("tbody tr"))[0] == "0 1 h 50 min 50 min 20:00–21:50"
+    expect marker_rows(tab)[0] == "0 1 h 50 min 50 min 20:00–21:50"
     expect tab.texts(css(".walk-card p")) == ["20:00–22:50 · 4.0 km at 3.0 km/h"]
     expect tab.attribute(css("path.saved"), "d")
       == "M480,0 L488,4 H548 L560,10 H570 L590,0 H600 L620,10 H630 L650,0"
@@ -118,13 +115,11 @@ test "a turtle can put a leader's teams out at the same time, and Approve counts
   })
 }
 
-pub fn listed(tab: BrowserTab) -> List<Text> { tab.texts(css(".turtles li > :first-child")) }
-
 test "As planned shows the night without its turtles, but Approve still counts them" {
   play(() => {
     evening = evening_at("20:10")
     tab = evening.coordinator.open_tab(first_night)
-    planned_rows = tab.texts(css("tbody tr"))
+    planned_rows = marker_rows(tab)
     expect not tab.is_visible("As planned")
     evening.report(turtle_at(4, "20:08", 110))
     wait(15s)
@@ -135,8 +130,8 @@ test "As planned shows the night without its turtles, but Approve still counts t
     expect totals(tab) == "50 min, 0 of 11, 0 min" and warnings(tab).is_empty()
     expect tab.count(css("rect.gap, path.planned, .turtle-mark")) == 0
     expect tab.attribute(css("path.saved"), "d") == planned_line
-    expect tab.texts(css("tbody tr")) == planned_rows
-    expect listed(tab) == ["20:08 · Marker 4 Norte · 110 min"]
+    expect marker_rows(tab) == planned_rows
+    expect listed_turtles(tab) == ["20:08 · Marker 4 Norte · 110 min"]
 
     tab.click("Withdraw approval")
     expect tab.has_text(css("body"), "changed")  // She came while the page was open.
@@ -169,7 +164,8 @@ test "a timetable has each turtle, before any rest, and all that follows slips" 
     evening.report(turtle_at(7, "20:51", 10, pass: 2))
     tab = invited("vera", :volunteer).0.open_tab(first_night)
     expect totals(tab) == "1 h 15 min, 4 of 11, 36 min"
-    expect listed(tab) == ["20:20 · Marker 10 Norte · 15 min", "20:51 · Marker 7 Norte · 10 min"]
+    expect listed_turtles(tab)
+      == ["20:20 · Marker 10 Norte · 15 min", "20:51 · Marker 7 Norte · 10 min"]
 
     tab.click("Timetable for Norte")
     expect tab.has_text(css("hgroup"), "20:00–22:15") and tab.is_visible("Approved as planned")
@@ -192,7 +188,7 @@ test "a leaver's turtle stays listed and marked, and is no cover" {
     evening.coordinator.send(Server.people.set_disabled(evening.ana_id, true, agreed: :up_to(1)))
     tab = evening.coordinator.open_tab(first_night)
     expect totals(tab) == "2 h, 11 of 11, 11 h" and has_band(tab, "gap", 4, 480, 600)
-    expect listed(tab) == ["20:08 · Marker 4 Norte · 60 min"]
+    expect listed_turtles(tab) == ["20:08 · Marker 4 Norte · 60 min"]
     expect tab.count(css(".turtle-mark")) == 1 and tab.count(css("path.walk")) == 0
     tab.click("Settings")
     expect tab.is_disabled("Cancel the night")

@@ -9,10 +9,10 @@ import ./account
 import ./helpers/plans {
   approve_day, is_approved, leading, plan_for, resurvey, set_hours, teams_on,
 }
+import ./helpers/screens { figures, first_night }
 import ./helpers/seasons { open_evenings, open_season }
 import ./helpers/users { invited, sign_in_by_form }
 import ./main { play }
-import ./night_screen { figures, first_night }
 import ./walks
 
 with scenarios, test_tabs

@@ -5,16 +5,15 @@ import ../share/clock
 import ../share/samples { march, norte, sur, walk_of }
 import ../share/walk { Walk }
 import ./helpers/plans { is_approved, leading, plan_for, plan_on }
+import ./helpers/screens { figures, first_night, warnings }
 import ./helpers/seasons { open_evenings }
 import ./helpers/users { invited, known_as }
 import ./main { play }
-import ./night_screen { figures, first_night }
 import ./nights { Plan }
 import ./walks
 
 with scenarios, test_tabs
 
-fn warnings(tab: BrowserTab) -> List<Text> { tab.texts(css(".warnings li")) }
 fn question(tab: BrowserTab) -> Text { tab.texts(css("dialog[open] p")).join(" ") }
 
 // ## Sand that nobody walks
