@@ -8,7 +8,7 @@ import ../share/terms { Terms }
 import ../share/walk { Walk }
 import ./helpers/plans { approve_day, is_approved, leading, plan_for }
 import ./helpers/screens { figures, first_night }
-import ./helpers/seasons { open_evenings, open_season }
+import ./helpers/seasons { open_evenings, open_season, wait_until }
 import ./main { play }
 import ./survey
 import ./walks
@@ -85,7 +85,7 @@ test "a night isn't approved if it's empty, has changed unseen or is over" {
     expect coordinator.send(Server.approvals.approve(seen)) fails e
       and e.message.contains("has changed since you saw it")
 
-    wait(22h)
+    wait_until("01:00")
     expect approve_day(coordinator, 1) fails e and e.message.contains("That night is over")
   })
 }

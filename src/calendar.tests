@@ -1,8 +1,8 @@
 import test_tabs { css }
-import server/scenarios { wait }
+import server/scenarios
 import ../share/samples { at, march, north_walk, short_night, south_walk }
 import ./helpers/plans { approve_day, leading, plan_for }
-import ./helpers/seasons { open_season }
+import ./helpers/seasons { open_season, wait_until }
 import ./helpers/users { as_coordinator, invited }
 import ./main { play }
 import ./walks
@@ -62,9 +62,9 @@ test "a new project leads its coordinator to the beach" with test_tabs {
 test "tonight lasts until the night's end, past midnight" {
   play(() => {
     coordinator = open_season()
-    wait(21h + 30m)
+    wait_until("00:30")
     expect coordinator.send(Server.calendar.week(none)).tonight == march(1)
-    wait(31m)
+    wait_until("01:01")
     expect coordinator.send(Server.calendar.week(none)).tonight == march(2)
   })
 }

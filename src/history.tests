@@ -1,13 +1,13 @@
 import calls { Edit, Seen }
 import test_tabs { css }
 import server/saved_state
-import server/scenarios { wait }
+import server/scenarios
 import ../share/samples { at, march, north_walk, short_night }
 import ../share/terms { Terms }
 import ../share/walk { Walk }
 import ./helpers/plans { approve_day, leading }
 import ./helpers/screens { first_night }
-import ./helpers/seasons { open_season }
+import ./helpers/seasons { open_season, wait_until }
 import ./main { play }
 import ./nights
 import ./state { put_events }
@@ -20,7 +20,7 @@ test "the history says who did what, and which change ended the approval" with t
     (coordinator, (ana, id)) = (open_season(), leading("ana", north_walk()))
     _ = ana.send(Server.walks.add(march(2), north_walk()))
     approve_day(coordinator, 1)
-    wait(12h)
+    wait_until("15:00")
     later = Walk { ..north_walk(), start: at("23:20") }
     slower = Walk { ..north_walk(), pace: 2.0 }
     _ = ana.send(Server.walks.change(march(1), id, Edit.of(north_walk(), later)))

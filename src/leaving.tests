@@ -8,7 +8,7 @@ import ./account
 import ./approvals
 import ./helpers/plans { approve_day, is_approved, plan_for, plan_on, teams_on }
 import ./helpers/screens { figures }
-import ./helpers/seasons { open_evenings }
+import ./helpers/seasons { open_evenings, wait_until }
 import ./helpers/users { invited }
 import ./history
 import ./main { play }
@@ -23,7 +23,7 @@ test "a night that's under way loses a leaver's walk, and its approval" {
     plan_on(ana, norte(), [1])
     plan_on(beto, sur(), [1])
     approve_day(coordinator, 1)
-    wait(17h + 55m)  // Norte set out five minutes ago.
+    wait_until("20:55")  // Norte set out five minutes ago.
     coordinator.send(
       each(
         Server.people.set_disabled(ana_id, true, agreed: :however_many),
@@ -46,7 +46,7 @@ test "each of their walks goes into its night's history, and no other night or w
     plan_on(ana, sur(), [2])
     plan_on(coordinator, walk_of("Tarde", "21:00", 5, [(0, 0)]), [2, 3])
     for day in 1..=3 { approve_day(coordinator, day) }
-    wait(19h)  // March 1 has just ended.
+    wait_until("22:00")  // March 1 has just ended.
     untouched = [1, 3].map(day => (plan_for(coordinator, day), history_of(coordinator, day)))
 
     (leaving, returning) = each(
@@ -166,7 +166,7 @@ test "a coordinator is told how many walks will go, cancels, and then accepts" w
     plan_on(ana, norte(), [1, 2])
     plan_on(beto, sur(), [1, 2, 3])
     for day in 1..=3 { approve_day(coordinator, day) }
-    wait(42h)  // It's 21:00 on March 2.
+    wait_until("21:00", day: 2)
     before = [1, 2, 3].map(day => plan_for(coordinator, day))
 
     office = coordinator.open_tab("/people")
@@ -218,9 +218,9 @@ test "nothing is asked about someone whose last night ended while the list was o
   play(() => {
     (coordinator, (ana, _)) = (open_evenings(), invited("ana"))
     plan_on(ana, norte(), [1])
-    wait(18h + 58m)
+    wait_until("21:58")
     office = coordinator.open_tab("/people")
-    wait(2m)
+    wait_until("22:00")
     (choice, badge) = each(("Volunteer", "Volunteer"), ("Disable the account", "Disabled"))
     choose(office, choice)
     expect office.texts(css("tbody .badge")).has(badge) and teams_on(coordinator, 1) == ["Norte"]

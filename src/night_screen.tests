@@ -8,7 +8,7 @@
 //   1  23:00
 import calls { Edit }
 import test_tabs { BrowserTab, css }
-import server/scenarios { becomes_true, wait }
+import server/scenarios { becomes_true }
 import ../share/beach { Beach, Landmark, Name }
 import ../share/clock
 import ../share/coverage
@@ -16,7 +16,7 @@ import ../share/patrols { Patrols }
 import ../share/samples { march, north_walk, short_beach, short_night, south_walk, walk_of }
 import ./helpers/plans { leading }
 import ./helpers/screens { figures, first_night, has_band, marker_rows }
-import ./helpers/seasons { open_season }
+import ./helpers/seasons { open_season, wait_until }
 import ./main { play }
 import ./survey
 import ./walks
@@ -129,7 +129,7 @@ test "each walk is summed up, and a leader can remove only their own" {
 test "a night that's over has nothing to change" {
   play(() => {
     (coordinator, _) = (open_season(), leading("ana", north_walk()))
-    wait(22h)
+    wait_until("01:00")
     tab = coordinator.open_tab(first_night)
     expect tab.is_visible("This night is over")
     for button in ["Approve", "Settings", "More for North"] { expect not tab.is_visible(button) }

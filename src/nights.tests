@@ -1,7 +1,7 @@
-import server/scenarios { wait }
+import server/scenarios
 import ../share/samples { at, march, short_beach, short_night }
 import ./helpers/plans { plan_for }
-import ./helpers/seasons { open_season }
+import ./helpers/seasons { open_season, wait_until }
 import ./helpers/users { as_coordinator, invited }
 import ./main { play }
 import ./survey
@@ -56,7 +56,7 @@ test "the last night of a run may be a year ahead, and no more" {
 test "a night that's under way can't be given backward hours, or an end that has passed" {
   play(() => {
     coordinator = open_season()
-    wait(21h)
+    wait_until("00:00")
     for (ends, reason) in [
       ("22:00", "A night has to end after it starts, and before noon."),
       ("23:59", "That night would be over already."),
@@ -83,10 +83,10 @@ test "a night can be changed after midnight, but not once it has ended" {
   play(() => {
     coordinator = open_season()
     strict = Terms { ..short_night(), limit: 30 }
-    wait(21h + 58m)
+    wait_until("00:58")
     _ = coordinator.send(Server.nights.set_terms(march(1), Edit.of(short_night(), strict)))
 
-    wait(2m)
+    wait_until("01:00")
     expect coordinator.send(
       Server.nights.set_terms(march(1), Edit.of(strict, short_night()))
     ) fails e and e.message == "That night is over, so its plan can't be changed."
@@ -97,7 +97,7 @@ test "a night can be changed after midnight, but not once it has ended" {
 test "a change to the beach reaches the coming nights, and not those that are over" {
   play(() => {
     coordinator = open_season()
-    wait(24h)
+    wait_until("03:00")
     _ = coordinator.send(Server.survey.describe(Edit.of(short_beach, Beach {
       ..short_beach,
       last_marker: 9,

@@ -10,7 +10,7 @@ import ./helpers/plans {
   approve_day, is_approved, leading, plan_for, resurvey, set_hours, teams_on,
 }
 import ./helpers/screens { figures, first_night }
-import ./helpers/seasons { open_evenings, open_season }
+import ./helpers/seasons { open_evenings, open_season, wait_until }
 import ./helpers/users { invited, sign_in_by_form }
 import ./main { play }
 import ./walks
@@ -130,7 +130,7 @@ test "a leader copies last night's walk to the coming nights, which removes thei
     (coordinator, (ana, _)) = (open_season(), leading("ana", north_walk()))
     _ = coordinator.send(Server.walks.add(march(3), south_walk()))
     approve_day(coordinator, 3)
-    wait(24h)
+    wait_until("03:00")
 
     tab = ana.open_tab(first_night)
     tab.click("More for North")

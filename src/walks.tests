@@ -1,13 +1,13 @@
 import tasks
 import server/saved_state
-import server/scenarios { anonymous, kill, start, wait }
+import server/scenarios { anonymous, kill, start }
 import ../share/names { is_visible }
 import ../share/samples {
   at, march, norte, north_walk, short_beach, short_night, south_walk, sur, walk_of,
 }
 import ../share/terms { Terms }
 import ./helpers/plans { approve_day, is_approved, leading, plan_for, teams_on }
-import ./helpers/seasons { open_evenings, open_season }
+import ./helpers/seasons { open_evenings, open_season, wait_until }
 import ./helpers/users { invited, joined }
 import ./main { play }
 import ./nights
@@ -149,7 +149,7 @@ test "a walk isn't changed or removed from a screen that's out of date" {
 test "the walks of a night that's over stay as they were" {
   play(() => {
     (_, (ana, id)) = (open_season(), leading("ana", north_walk()))
-    wait(22h)
+    wait_until("01:00")
     expect not plan_for(ana, 1).walks[0].may_change and not plan_for(ana, 1).walks[0].may_remove
     expect ana.send(Server.walks.add(march(1), south_walk())) fails e and e.kind is :forbidden
     expect ana.send(Server.walks.change(march(1), id, Edit.of(north_walk(), south_walk()))) fails e
@@ -201,7 +201,7 @@ test "the spacing can't change so that a coming walk runs past noon, or misses i
       expect plan_for(coordinator, 1).beach == short_beach
     }
 
-    wait(48h)
+    wait_until("03:00", day: 2)
     wider = Beach { ..short_beach, spacing: 1_000 }
     _ = coordinator.send(Server.survey.describe(Edit.of(short_beach, wider)))
     expect [2, 3].map(day => plan_for(coordinator, day).beach.spacing) == [500, 1_000]
