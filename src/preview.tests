@@ -2,11 +2,12 @@
 import calls { Edit }
 import test_tabs { css }
 import server/scenarios { wait }
-import ../share/samples { at, march, north_walk, south_walk }
+import ../share/samples { at, march, north_walk, south_walk, there_and_back }
+import ../share/terms { Terms }
 import ../share/walk { Walk }
 import ./helpers/plans { approve_day, is_approved, leading, plan_for }
-import ./helpers/screens { figures, first_night, has_band }
-import ./helpers/seasons { open_season }
+import ./helpers/screens { figures, first_night, has_band, totals }
+import ./helpers/seasons { open_evenings, open_season }
 import ./main { play }
 import ./walks
 
@@ -89,5 +90,18 @@ test "a preview ends for good when its walk changes, but not when another does" 
       wait(15s)
       expect tab.count(css(".preview, .unsaved")) == 0 and tab.is_enabled("Approve")
     }
+  })
+}
+
+test "a start can be moved back to noon, and no further" {
+  play(() => {
+    _ = open_evenings(terms: Terms { starts: at("12:00"), ends: at("14:00"), limit: 60 })
+    tab = leading("ana", there_and_back(start: "12:30")).0.open_tab(first_night)
+    tab.click("Preview start for Norte")
+    tab.type("Move the start", "-30")
+    expect tab.is_visible("Save this start")
+    tab.click("Start earlier")
+    expect tab.is_visible("A start can't be moved across noon.")
+    expect not tab.is_visible("Save this start") and totals(tab) == "1 h, 0 of 11, 0 min"
   })
 }

@@ -193,6 +193,25 @@ test "a marker that's passed in the same minute doesn't take over the tick, and 
   })
 }
 
+test "a form that opens with no pass on offer ticks the first that comes within reach" {
+  play(() => {
+    evening = evening_at("20:39", walk: there_and_back())
+    evening.report(first_turtle())
+    tab = evening.ana.open_tab(first_night)
+    tab.click(report)
+    expect tab.value("Marker") == ""
+      and tab.is_visible(
+        "No pass at this marker is after the team's last turtle and at most 30 minutes ahead."
+      )
+    tab.type("Marker", "5")
+    expect tab.is_disabled("Report")
+    wait_until("20:40")
+    expect ticked(tab) == ["21:10 (pass 1)"]
+    tab.click("Report")
+    expect turtles_on(evening.ana) == ["20:08 4 Norte 60", "21:10 5 Norte 60"]
+  })
+}
+
 type FormStep = tap(u8) | step_marker(u8) | minutes_pass(u8) | replanned_elsewhere(u8)
 
 // Takes the step, and returns the arrival that the tick should stay with, if it should stay.

@@ -3,15 +3,15 @@ import calls { Edit, Seen }
 import test_tabs { BrowserTab, css }
 import server/scenarios { TestClient, becomes_true, wait }
 import ../share/clock
-import ../share/samples { at, march, north_walk, south_walk }
+import ../share/samples { at, evening_terms, march, north_walk, south_walk, there_and_back }
 import ../share/walk { Walk }
 import ./account
 import ./helpers/plans {
-  approve_day, is_approved, leading, plan_for, resurvey, set_hours, teams_on,
+  approve_day, is_approved, leading, plan_for, plan_on, resurvey, set_hours, teams_on,
 }
-import ./helpers/screens { figures, first_night }
+import ./helpers/screens { figures, first_night, totals, warnings }
 import ./helpers/seasons { open_evenings, open_season, wait_until }
-import ./helpers/users { invited, sign_in_by_form }
+import ./helpers/users { invited, known_as, sign_in_by_form }
 import ./main { play }
 import ./walks
 
@@ -55,6 +55,34 @@ test "a leader reorders and removes stops, and is warned that the approval will 
     tab.click("Save the walk")
     expect plan_for(ana, 1).walks[0].walk.stops.map(stop => stop.marker) == [4, 3]
     expect not is_approved(ana, 1)
+  })
+}
+
+test "a new walk's team is named for its leader, if that fits in 30 characters" {
+  play(() => {
+    _ = open_evenings()
+    (name, team) = each(
+      ("Abcdefghijklmnopqrstuvw Mora", "Abcdefghijklmnopqrstuvw's team"),
+      ("Abcdefghijklmnopqrstuvwx Mora", "My team"),
+    )
+    expect known_as(name, "ana").open_tab("{first_night}/new-walk").value("Team") == team
+  })
+}
+
+test "the figures and the warnings keep the last whole walk while a field is empty" {
+  play(() => {
+    (_, (ana, _)) = (open_evenings(terms: evening_terms(limit: 60)), invited("ana"))
+    tab = ana.open_tab("{first_night}/new-walk")
+    tab.type("Marker of stop 1", "5")
+    shown = (figures(tab), warnings(tab))
+    expect totals(tab).ends_with(", 8 h 30 min")
+    expect warnings(tab) == ["Nobody walks between markers 5 and 10."]
+
+    tab.type("Marker of stop 1", "")
+    expect (figures(tab), warnings(tab)) == shown and tab.texts(css(".arrival")) == ["–", "–"]
+    expect tab.is_visible(
+      "The chart will follow once every field is filled in, with markers from 0 to 10."
+    )
   })
 }
 
@@ -125,6 +153,26 @@ test "the editor says why it can't be used" {
   })
 }
 
+test "once a night is over, neither a preview nor an editor can change it" {
+  play(() => {
+    _ = open_evenings(terms: evening_terms(limit: 60))
+    (ana, id) = leading("ana", there_and_back())
+    wait_until("22:00")
+    tab = ana.open_tab(first_night)
+    expect tab.is_visible("Not approved") and tab.is_visible("This night is over")
+    tab.click("Preview start for Norte")
+    tab.click("Start later")
+    expect tab.is_visible("This night is over, so this can't be saved.")
+
+    for editor in ["walks/{id}/edit", "new-walk"] {
+      tab.visit("{first_night}/{editor}")
+      expect tab.is_visible("That night is over.")
+      tab.click("Back to the night")
+      expect tab.address() == first_night
+    }
+  })
+}
+
 test "a leader copies last night's walk to the coming nights, which removes their approval" {
   play(() => {
     (coordinator, (ana, _)) = (open_season(), leading("ana", north_walk()))
@@ -142,6 +190,18 @@ test "a leader copies last night's walk to the coming nights, which removes thei
     tab.click("Copy")
     expect teams_on(ana, 2) == ["North"] and teams_on(ana, 3) == ["North", "South"]
     expect not is_approved(ana, 3)
+  })
+}
+
+test "a team that walks every open night has none to be copied to" {
+  play(() => {
+    (_, (ana, _)) = (open_evenings(terms: evening_terms(limit: 60)), invited("ana"))
+    plan_on(ana, there_and_back(), [1, 2, 3])
+    tab = ana.open_tab(first_night)
+    tab.click("More for Norte")
+    tab.click("Copy to other nights")
+    expect tab.count(css("dialog label")) == 0
+    expect tab.is_visible("There's no open night that this team isn't walking already.")
   })
 }
 
@@ -304,6 +364,31 @@ test "two tabs each keep their own half-planned walk, begun before and after a c
     wait(5s)
     for tab in [first, second] { tab.reload() }
     expect entries(first) == norte_entries and entries(second) == "Sur 19:00 0 3.0 10 10 0 0"
+  })
+}
+
+test "each night keeps its own half-planned walk, whatever is in its leader's name" {
+  set_time_limit(2m)
+  play(() => {
+    (coordinator, ana) =
+      (open_evenings(terms: evening_terms(limit: 60)), known_as(`A"b#c Mora`, "ana"))
+    (first, second) = ("/nights/2027-03-01/new-walk", "/nights/2027-03-02/new-walk")
+    tab = ana.open_tab("/")
+    tab.visit(first)
+    tab.type("Rest at stop 1", "15")
+    tab.click("Night Beach Patrols")
+    tab.visit(second)
+    expect entries(tab) == `A"b#c's team 20:00 0 3.0 10 10 0 0`
+    tab.type("Team", "Sur")
+    tab.click("Night Beach Patrols")
+
+    set_hours(coordinator, "19:00", "22:00")
+    tab.visit(first)
+    expect entries(tab) == `A"b#c's team 20:00 0 3.0 10 15 0 0`
+    tab.click("Save the walk")
+    expect entries_of(plan_for(ana, 1).walks[0].walk) == `A"b#c's team 20:00 0 3.0 10 15 0 0`
+    tab.visit(second)
+    expect entries(tab) == "Sur 20:00 0 3.0 10 10 0 0"
   })
 }
 
