@@ -2,12 +2,13 @@
 import calls
 import test_tabs { BrowserTab, css }
 import server/scenarios { wait }
-import ../share/samples { march, sur, turtle_at, walk_of }
+import ../share/samples { at, march, sur, turtle_at, walk_of }
+import ../share/terms { Terms }
 import ./helpers/plans { is_approved, leading, plan_for, set_hours }
 import ./helpers/screens {
   advice, figures, first_night, from_now, has_band, listed_turtles, marker_rows, runs_from, totals,
 }
-import ./helpers/seasons { long_evening_at, wait_until }
+import ./helpers/seasons { long_evening_at, open_evenings, wait_until }
 import ./helpers/users { invited }
 import ./history
 import ./main { play }
@@ -235,6 +236,17 @@ test "the time axis begins with now, however little is left" {
       == ["22:10", "22:30", "22:45", "23:00", "23:15", "23:30", "23:45", "00:00"]
     wait_until("23:58")
     expect tab.texts(css(".time-tick")) == ["23:58", "23:59", "00:00"]
+  })
+}
+
+test "the time axis begins with now even at noon, which is a night's minute 0" {
+  play(() => {
+    coordinator = open_evenings(terms: Terms { starts: at("12:00"), ends: at("12:30"), limit: 60 })
+    wait_until("12:00")
+    tab = coordinator.open_tab(first_night)
+    expect tab.texts(css(".time-tick")) == ["12:00", "12:15", "12:30"]
+    tab.click("From now")
+    expect tab.texts(css(".time-tick"))[..3] == ["12:00", "12:05", "12:10"]
   })
 }
 

@@ -3,7 +3,7 @@ import calls { Edit, Seen }
 import test_tabs { BrowserTab, css }
 import server/scenarios { TestClient, becomes_true, wait }
 import ../share/clock
-import ../share/samples { at, evening_terms, march, north_walk, south_walk, there_and_back }
+import ../share/samples { at, evening_terms, march, norte, north_walk, south_walk, there_and_back }
 import ../share/walk { Walk }
 import ./account
 import ./helpers/plans {
@@ -392,24 +392,6 @@ test "each night keeps its own half-planned walk, whatever is in its leader's na
   })
 }
 
-// What the last release stored for a new walk whose team had been typed.
-const earlier_draft = `{"id":"earlier","place":"/nights/2027-03-01/new-walk#walk",`
-  + `"path":"/nights/2027-03-01/new-walk","key":"2027,3,1[]","presets":[],`
-  + `"changes":[[["team"],"{\"kind\":\"text\",\"isOptional\":false,\"names\":[],\"parts\":[],`
-  + `\"rowKey\":null,\"hasPassword\":false}",[0,"ana's team","ana's team",null,false,[]],`
-  + `[0,"Norte","Norte",null,false,[]]]],"fields":{"team":[{"label":"Team","text":"Norte"}]},`
-  + `"changedAt":1803891600331}`
-
-test "a half-planned walk that an earlier release kept is put back" {
-  play(() => {
-    (_, (ana, _)) = (open_evenings(), invited("ana"))
-    tab = ana.open_tab(first_night)
-    tab.store(:unsent, "stet-draft/earlier", earlier_draft)
-    tab.visit("{first_night}/new-walk")
-    expect entries(tab) == "Norte 20:00 0 3.0 10 10 0 0"
-  })
-}
-
 type PlanningStep =
   | night_moves(u8)
   | beach_moves(u8)
@@ -466,5 +448,48 @@ test "only its leader changes a new walk, and it's saved as it's shown or not at
     tab.click("Save the walk")
     saved = plan_for(ana, 1).walks.first().map(planned => entries_of(planned.walk))
     expect (saved else entries(tab)) == shown
+  })
+}
+
+// ## Drafts that are already on people's devices
+
+// Opens an editor on a device that has stored a draft of this name, in which the team was retyped
+// as Sur.
+fn open_with_draft(leader: TestClient, editor: Str, name: Str, team: Str) -> BrowserTab {
+  draft = `{"id":"earlier","place":"EDITOR#NAME","path":"EDITOR","key":"2027,3,1[]","presets":[],`
+    + `"changes":[[["team"],"{\"kind\":\"text\",\"isOptional\":false,\"names\":[],\"parts\":[],`
+    + `\"rowKey\":null,\"hasPassword\":false}",[0,"TEAM","TEAM",null,false,[]],`
+    + `[0,"Sur","Sur",null,false,[]]]],"fields":{"team":[{"label":"Team","text":"Sur"}]},`
+    + `"changedAt":1803891600331}`
+  tab = leader.open_tab(first_night)
+  filled_in = draft.replace("EDITOR", editor).replace("NAME", name).replace("TEAM", team)
+  tab.store(:unsent, "stet-draft/earlier", filled_in)
+  tab.visit(editor)
+  tab
+}
+
+test "a half-planned walk that an earlier release kept is put back" {
+  play(() => {
+    (_, (ana, _)) = (open_evenings(), invited("ana"))
+    tab = open_with_draft(ana, "{first_night}/new-walk", "walk", "ana's team")
+    expect entries(tab) == "Sur 20:00 0 3.0 10 10 0 0"
+  })
+}
+
+test "a stored draft whose name has a new walk's first values is put back with those" {
+  play(() => {
+    (_, (ana, _)) = (open_evenings(), invited("ana"))
+    name = `walk {\"team\":\"ana's team\",\"start\":\"20:30:00\",\"start_marker\":0,\"pace\":3.0,`
+      + `\"stops\":[{\"id\":1,\"marker\":8,\"rest\":10},{\"id\":2,\"marker\":0,\"rest\":0}]}`
+    tab = open_with_draft(ana, "{first_night}/new-walk", name, "ana's team")
+    expect entries(tab) == "Sur 20:30 0 3.0 8 10 0 0"
+  })
+}
+
+test "a stored change to a saved walk is put back" {
+  play(() => {
+    (_, (ana, id)) = (open_evenings(), leading("ana", norte()))
+    tab = open_with_draft(ana, "{first_night}/walks/{id}/edit", "walk", "Norte")
+    expect entries(tab) == "Sur 20:50 0 3.0 5 0"
   })
 }
