@@ -7,17 +7,18 @@ import ../../src/walks
 import ./layout { Layout }
 import ./account_screen
 import ./beach_screen
+import ./edit_walk_screen
+import ./new_walk_screen
 import ./night_screen
 import ./people_screen
 import ./preview
 import ./reset_screens
 import ./sign_in { SignInForm }
 import ./timetable_screen
-import ./walk_screens
 import ./week_screen
 
 // A preview changes nothing by itself. Only its Save button and the editor can change a walk.
-claim never uses walks.change except [preview.SaveStart, walk_screens.WalkEditor]
+claim never uses walks.change except [preview.SaveStart, edit_walk_screen.SavedWalkEditor]
 
 // A draft is part of a plan, so it mustn't stay behind on a station's shared computer.
 const config = site.Config { erase_unsent_at_sign_out: true }

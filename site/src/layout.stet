@@ -3,6 +3,7 @@ import avatar { Avatar }
 import drafts
 import icons { Icon }
 import router
+import time { Date }
 import widgets/dialog
 import widgets/toasts
 import widgets/tooltips
@@ -73,6 +74,12 @@ pub view Shell(children: view()) in Layout {
     </header>
     <main class="flow">children() <drafts.UnsavedDrafts/></main>
   </div>
+}
+
+// Says why one of a night's screens can't be used.
+pub view DeadEnd(date: Date, reason: Str) {
+  <h1>{reason}</h1>
+  <a href="/nights/{date}">"Back to the night"</a>
 }
 
 // An input and its label. If what's typed is refused, Stet puts the reason after the label, inside

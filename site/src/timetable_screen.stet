@@ -10,12 +10,11 @@ import ../../share/turtle { Turtle, ends_with_turtle }
 import ../../share/walk { Leg }
 import ../../src/nights { Plan, PlannedWalk }
 import ./approval { StatusBadge }
-import ./layout { Shell }
+import ./layout { DeadEnd, Shell }
 import ./plot
 import ./red_light
 import ./turtle_forms { ReportButton }
 import ./turtle_list { TurtleList }
-import ./walk_screens { DeadEnd }
 
 view TimetableScreen(date: Date, id: Text) at "/nights/{date}/walks/{id}" in Shell {
   live plan = await Server.nights.plan(date)
