@@ -1,4 +1,4 @@
-// What the server saves, and the rules that it follows. Rows are held in memory, and each change is
+// What the server saves, which has to pass rules.stet. Rows are held in memory, and each change is
 // synced to a log on disk before the reply is sent.
 import time { Date }
 import server/members
@@ -6,11 +6,11 @@ import server/private_rows { Private }
 import server/saved_state
 import server/store
 import ../share/beach { Beach, Name }
-import ../share/names { is_visible }
 import ../share/roles { Role }
 import ../share/terms { Terms }
-import ../share/turtle { Turtle, can_meet, max_turtles }
+import ../share/turtle { Turtle }
 import ../share/walk { Walk }
+import ./rules
 
 // A form shows the message that follows each `where`.
 pub type UserName = Text
@@ -85,268 +85,36 @@ pub State is saved_state.Stored {
   keeps_jobs = true
   staff_role = Role.coordinator.rank  // The lowest rank for an export that takes `Staff`.
 
-  // This runs after every change, whichever mutation, job or sign-up made it. If a rule is broken,
-  // nothing is saved.
+  // These two run after every change, whichever mutation, job or sign-up made it. If a rule is
+  // broken, nothing is saved.
   fn rules(before: State, after: State, edit tx: saved_state.Tx) {
-    State { names, beach, nights, walks, sightings, events } = after
-    is_coordinator = tx.role >= Role.coordinator.rank
+    // A new table won't compile until it's listed here. Give it rules too.
+    State { names: _, beach: _, nights: _, walks: _, sightings: _, events: _ } = after
 
-    only_own_name = names.all_changes(before.names, (member_id, _, _) => member_id == tx.user_id)
-    tx.guard_rule("only a coordinator can set someone else's name", only_own_name or is_coordinator)
+    // It's proved that no change breaks these.
+    rules.about_who_plans(before, after, edit tx)
+    rules.about_approvals(before, after, edit tx)
+    rules.about_times(before, after, edit tx)
+    rules.about_turtles(before, after, edit tx)
 
-    kept_beach = tx.keeps_rule(
-      "only a coordinator can describe the beach",
-      is_coordinator or beach == before.beach,
-    )
-    proved require kept_beach
+    // This claims nothing itself. Stet only asks each change to prove those functions' `proved
+    // require` lines if their caller has one too.
+    proved require true
 
-    same_settings = nights.all_changes(before.nights, (_, was, now) => have_same_settings(was, now))
-    kept_settings = tx.keeps_rule(
-      "only a coordinator can open, set or cancel a night",
-      is_coordinator or same_settings,
-    )
-    proved require kept_settings
-
-    is_plan_untouched = nights.all_changes(before.nights, (_, _, _) => false)
-      and walks.all_changes(before.walks, (_, _, _) => false)
-    kept_to_leaders = tx.keeps_rule(
-      "only a leader or a coordinator can change a plan",
-      tx.role >= Role.leader.rank or is_plan_untouched,
-    )
-    proved require kept_to_leaders
-
-    only_own_walks = walks.all_changes(before.walks, (_, was, now) => {
-      was_theirs = was is none or was?.owner == tx.user_id
-      if now is some(saved) {
-        was_theirs and saved.owner == tx.user_id
-      } else {
-        was_theirs or is_coordinator
-      }
-    })
-
-    kept_own_walks = tx.keeps_rule("leaders change only their own walks", only_own_walks)
-    proved require kept_own_walks
-
-    approved_by_coordinator = nights.all_new_values(
-      before.nights,
-      night => night.approval,
-      approval => {
-        approval is none or (is_coordinator and approval?.coordinator_id == tx.user_id)
-      },
-    )
-    kept_approver = tx.keeps_rule("only a coordinator can approve a night", approved_by_coordinator)
-    proved require kept_approver
-
-    // So an approval can't be copied, either from an earlier change or to a second night.
-    is_fresh = nights.all_new_values(
-      before.nights,
-      night => night.approval,
-      approval => approval is none or approval?.at == tx.now,
-    )
-    kept_fresh = tx.keeps_rule("an approval is given anew", is_fresh)
-    proved require kept_fresh
-
-    is_single = nights.all_changes(before.nights, (date, _, now) => {
-      now?.approval is none or nights.all_changes(before.nights, (other, _, _) => other == date)
-    })
-
-    kept_single = tx.keeps_rule("approving a night changes no other", is_single)
-    proved require kept_single
-
-    changes_unapprove = walks.all_changes(
-      before.walks,
-      (key, _, _) => nights.get(key.0)?.approval is none,
-    )
-      and nights.all_changes(
-        before.nights,
-        (_, was, now) => now?.approval is none or have_same_settings(was, now),
-      )
-    kept_unapproved = tx.keeps_rule("any change removes a night's approval", changes_unapprove)
-    proved require kept_unapproved
-
-    past_is_fixed = nights.all_changes(
-      before.nights,
-      (date, _, _) => not before.has_ended(date, tx.now) and not after.has_ended(date, tx.now),
-    ) and walks.all_changes(before.walks, (key, _, _) => not before.has_ended(key.0, tx.now))
-    kept_past = tx.keeps_rule("a night that has ended never changes", past_is_fixed)
-    proved require kept_past
-
-    // This isn't an invariant, since an earlier release may have left a walk that breaks it, and
-    // the server then wouldn't start.
-    saved_walks_are_timely = walks.all_changes(before.walks, (key, _, now) => {
-      stored = now else return true
-      is_timely(stored.read(private_rows.read_as(stored.owner)), nights.get(key.0))
-    })
-
-    // A night that's just been opened has no earlier walks, by the invariant below.
-    kept_walks_are_timely = nights.all_changes(before.nights, (date, was, now) => {
-      was is none or have_same_timing(was, now) or after.has_timely_walks(date)
-    })
-
-    kept_times = tx.keeps_rule(
-      "a walk meets its night's hours, and is over by noon",
-      saved_walks_are_timely and kept_walks_are_timely,
-    )
-    proved require kept_times
-
-    places_are_kept = sightings.all_changes(before.sightings, (_, was, now) => {
-      keeps_places(turtles_in(was), turtles_in(now))
-    })
-
-    kept_places = tx.keeps_rule("a turtle keeps her marker and time", places_are_kept)
-    proved require kept_places
-
-    // So no change to a plan can take a turtle with it, either.
-    same_turtles = sightings.all_changes(before.sightings, (_, was, now) => {
-      turtles_in(was) == turtles_in(now)
-    })
-
-    kept_as_news =
-      tx.keeps_rule("a turtle changes no walk or approval", same_turtles or is_plan_untouched)
-    proved require kept_as_news
-
-    only_own_turtles = sightings.all_changes(before.sightings, (key, was, now) => {
-      is_theirs = before.walks.get(key)?.owner == tx.user_id and tx.role >= Role.leader.rank
-      is_theirs or (is_coordinator and turtles_in(now).size < turtles_in(was).size)
-    })
-
-    kept_own_turtles = tx.keeps_rule("leaders report only their own turtles", only_own_turtles)
-    proved require kept_own_turtles
-
-    past_turtles_are_fixed =
-      sightings.all_changes(before.sightings, (key, _, _) => not before.has_ended(key.0, tx.now))
-    kept_past_turtles =
-      tx.keeps_rule("an ended night's turtles never change", past_turtles_are_fixed)
-    proved require kept_past_turtles
-
-    // An earlier release may have saved an invisible name too.
-    teams_are_visible = walks.all_changes(before.walks, (_, _, now) => {
-      stored = now else return true
-      stored.read(private_rows.read_as(stored.owner)) is some(walk) and is_visible(walk.team)
-    })
-
-    tx.guard_rule("a team's name can be seen", teams_are_visible)
-
-    people_are_visible = names.all_new_values(before.names, name => name, name => is_visible(name))
-    tx.guard_rule("a person's name can be seen", people_are_visible)
-
-    places_are_visible = beach == before.beach or beach?.has_visible_names() != false
-    tx.guard_rule("the beach's names can be seen", places_are_visible)
-
-    history_is_honest = events.all_changes(before.events, (_, was, now) => {
-      now is none or (was is none and now?.owner == tx.user_id)
-    })
-
-    tx.guard_rule("history is written once, in its author's name", history_is_honest)
-
-    // An earlier release may have left more, so this is only about a night that gets another.
-    history_is_short = events.all_changes(before.events, (key, _, now) => {
-      now is none or events.count_under(key.0) <= max_events
-    })
-
-    tx.guard_rule("a night keeps only its latest changes", history_is_short)
+    // These are only checked, and so are the invariants.
+    rules.about_names(before, after, edit tx)
+    rules.about_history(before, after, edit tx)
   }
 
   fn invariants(before: State, after: State, edit checks: saved_state.Checks) {
-    State { nights, walks, sightings, .. } = after
-
-    // This can be broken by saving a walk, or by changing or canceling its night.
-    saved_walks_fit = walks.all_changes(before.walks, (key, _, now) => {
-      stored = now else return true
-      fits(stored.read(private_rows.read_as(stored.owner)), nights.get(key.0))
-    })
-
-    kept_walks_fit = nights.all_changes(before.nights, (date, _, night) => {
-      walks.all()
-        .under(date)
-        .values()
-        .all(stored => fits(stored.read(private_rows.read_as(stored.owner)), night))
-    })
-
-    checks.guard_rule("a walk stays on its night's beach", saved_walks_fit and kept_walks_fit)
-
-    turtles_fit = sightings.all_changes(before.sightings, (key, _, _) => after.turtles_fit(key))
-      and walks.all_changes(before.walks, (key, _, _) => after.turtles_fit(key))
-      and nights.all_changes(before.nights, (date, _, _) => {
-        sightings.all().under(date).keys().all(key => after.turtles_fit(key))
-      })
-
-    checks.guard_rule("a turtle fits her night's beach, and her team's walk", turtles_fit)
-
-    turtles_are_few = sightings.all_changes(before.sightings, (key, _, _) => {
-      sightings.all().under(key.0).values().sum(row => turtles_in(row).size) <= max_turtles
-    })
-
-    checks.guard_rule("a night has no more turtles than it takes", turtles_are_few)
+    rules.about_where_walks_go(before, after, edit checks)
+    rules.about_where_turtles_are(before, after, edit checks)
   }
-}
-
-fn turtles_in(row: Private<Sightings>?) -> List<Turtle> {
-  stored = row else return []
-  stored.read(private_rows.read_as(stored.owner))?.turtles else []
-}
-
-// Either one turtle has been withdrawn and the rest are untouched, or none has moved.
-fn keeps_places(was: [Turtle], now: [Turtle]) -> Bool {
-  if now.size < was.size {
-    return now.size == was.size - 1 and any gone in 0..was.size {
-      every i in 0..now.size {
-        now[i] == was[if i < gone { i } else { i + 1 }]
-      }
-    }
-  }
-
-  every i in 0..was.size { now[i] == (Turtle { ..was[i], minutes: now[i].minutes }) }
-}
-
-fn State.turtles_fit(self, key: (Date, Text)) -> Bool {
-  turtles = turtles_in(@sightings.get(key) else return true)
-  night = @nights.get(key.0) else return false
-  if turtles.is_empty() or turtles.any(turtle => not night.beach.has(turtle.marker)) {
-    return false
-  }
-
-  stored = @walks.get(key) else return true
-  stored.read(private_rows.read_as(stored.owner)) is some(walk)
-    and can_meet(walk, turtles, night.beach.spacing)
-}
-
-fn have_same_settings(a: Night?, b: Night?) -> Bool {
-  a?.terms == b?.terms and a?.beach == b?.beach
 }
 
 // Nothing else about a night bears on whether a walk's times suit it.
 pub fn have_same_timing(a: Night?, b: Night?) -> Bool {
   a?.terms.hours() == b?.terms.hours() and a?.beach.spacing == b?.beach.spacing
-}
-
-// A walk that has no night is left to `fits`.
-fn is_timely(walk: read Walk?, night: Night?) -> Bool {
-  open = night else return true
-  walk is some(planned) and planned.timing_problem(open.beach.spacing, open.terms.hours()) is none
-}
-
-fn State.has_timely_walks(self, date: Date) -> Bool {
-  claim if succeeds {
-    if @nights.row(date) is some(night) {
-      result == every id: Text { @walk_suits((date, id), night) }
-    } else {
-      result
-    }
-  }
-
-  night = @nights.get(date)
-  rows = @walks.all().under(date).to_list()
-  prove every row in rows { row.0.0 == date }
-  prove every row in rows {
-    @walks.row((date, row.0.1)) is some(stored) and identical(stored, row.1)
-  }
-
-  rows.all(((_, stored)) => is_timely(stored.read(private_rows.read_as(stored.owner)), night))
-}
-
-fn fits(walk: read Walk?, night: Night?) -> Bool {
-  walk is some(planned) and night is some(open) and planned.stays_on(open.beach)
 }
 
 pub fn State.has_ended(self, date: Date, now: Moment) -> Bool {
@@ -375,6 +143,10 @@ fn record(
   excess = max(events.count_under(date) - max_events, 0)
   for oldest in events.all().under(date).limit(excess).keys() { events.remove(oldest) }
 }
+
+// ## What the claims say about the rows
+// These are never built, so they give no code a way into a private row. They open rows for
+// themselves, since they also judge the rules.
 
 // Each night that differs from `before` hadn't ended, still hasn't, and is now unapproved.
 pub spec fn State.only_reopens_nights_of(self, before: State, now: Moment) -> Bool {

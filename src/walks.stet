@@ -141,6 +141,10 @@ export mutation copy_to(
 }
 
 fn add_to(edit db: State, edit tx: Tx, date: Date, walk: Walk) -> Text {
+  claim if succeeds {
+    db.nights.row(date) is some(night) and db.walk_suits((date, result), night)
+  }
+
   night = access.night_to_change(db, tx, date)
   if db.walks.count_under(date) >= max_walks {
     fail calls.invalid("A night can have up to {max_walks} walks.")
