@@ -5,7 +5,7 @@ import widgets/dialog
 import ../../share/clock
 import ../../src/approvals
 import ../../src/nights { Plan }
-import ./plot
+import ./pictures { picture_of }
 import ./warnings
 
 pub view StatusBadge(plan: Plan) {
@@ -43,7 +43,7 @@ pub view ApprovalButton(plan: Plan, is_previewing: Bool) {
 
 // This counts the turtles, even if the chart is showing the night as planned.
 fn accepts_flaws(plan: Plan) -> Bool {
-  picture = plot.picture_of(plan)
+  picture = picture_of(plan)
   measured = picture.measure()
   var flaws = warnings.about(picture)
   has_gaps = not measured.long_gaps.is_empty()

@@ -6,7 +6,9 @@ import ../../share/clock
 import ../../share/coverage { Gap }
 import ../../share/turtle { Turtle }
 import ../../share/walk { Leg }
-import ./plot { Line, Picture, Plot }
+import ./pictures { Line, Picture }
+import ./plans { walked }
+import ./plot { Plot }
 
 data Spot { marker: Marker, minute: Int }
 

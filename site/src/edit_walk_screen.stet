@@ -6,7 +6,7 @@ import time { Date }
 import ../../src/nights { Plan, PlannedWalk }
 import ../../src/walks
 import ./layout { DeadEnd, Shell }
-import ./plot
+import ./plans { leader_of }
 import ./walk_editor { EditorBoard, WalkFields, walk_in_form }
 
 view EditWalkScreen(date: Date, id: Text) at "/nights/{date}/walks/{id}/edit" in Shell {
@@ -29,7 +29,7 @@ view SavedWalkEditor(plan: Plan, planned: PlannedWalk) {
     plan={plan}
     replaced_id={planned.id}
     walk={@walk.drawn}
-    leader={plot.leader_of(planned)}
+    leader={leader_of(planned)}
   >
     <form
       class="card"

@@ -1,7 +1,7 @@
 // The three numbers that sum up a night.
 import ../../share/clock
 import ../../share/coverage { Coverage }
-import ./plot { Picture }
+import ./pictures { Picture }
 
 // While a change is being tried out, `saved` is the night as it stands, to compare with.
 pub view Figures(picture: Picture, measured: Coverage, saved: Coverage? = none) {

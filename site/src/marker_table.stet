@@ -5,7 +5,7 @@ import ../../share/beach { Marker }
 import ../../share/clock
 import ../../share/coverage
 import ../../share/patrols { Patrols }
-import ./plot { Picture }
+import ./pictures { Picture }
 
 data MarkerRow { marker: Int, landmark: Text, longest: Int, over: Int, long_gaps: Text }
 

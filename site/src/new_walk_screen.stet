@@ -10,7 +10,7 @@ import ../../src/nights { Plan }
 import ../../src/walks
 import ./first_values { first_values }
 import ./layout { DeadEnd, Shell }
-import ./plot { Leader }
+import ./plans { Leader }
 import ./walk_editor { EditorBoard, WalkFields, walk_in_form }
 
 view NewWalkScreen(date: Date) at "/nights/{date}/new-walk" in Shell {

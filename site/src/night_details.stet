@@ -4,7 +4,7 @@ import widgets/tabs
 import ../../share/clock
 import ../../src/history { Entry }
 import ./marker_table { MarkerTable }
-import ./plot { Picture }
+import ./pictures { Picture }
 
 table Detail | title: Str {
   gaps       | "Gaps by marker"

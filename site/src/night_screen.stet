@@ -12,7 +12,8 @@ import ./figures { Figures }
 import ./layout { Shell }
 import ./night_details { NightDetails }
 import ./night_header { NightHeader }
-import ./plot
+import ./pictures { picture_of }
+import ./plans { without_turtles }
 import ./preview { Preview }
 import ./server_clock { beach_time }
 import ./turtle_list { TurtleList }
@@ -31,8 +32,8 @@ view NightScreen(date: Date) at "/nights/{date}" in Shell {
   var is_from_now = false
   live is_under_way = @plan.terms.hours().from <= @now < @plan.terms.hours().to
   live shown_from = if @is_from_now and @is_under_way { some(@now) } else { none }
-  live shown = if @is_as_planned { plot.without_turtles(@plan) } else { @plan }
-  live saved_picture = plot.picture_of(@shown).starting_at(@shown_from)
+  live shown = if @is_as_planned { without_turtles(@plan) } else { @plan }
+  live saved_picture = picture_of(@shown).starting_at(@shown_from)
   live saved = @saved_picture.measure()
   live previewed = preview.picture_during(@trial, @shown)?.starting_at(@shown_from)
   live picture = @previewed else @saved_picture

@@ -1,148 +1,7 @@
 // The drawing inside a chart. Its units are the night's own: x is a minute, and y is a marker.
-import ../../share/beach { Beach }
-import ../../share/clock { Span }
 import ../../share/coverage { Gap }
-import ../../share/patrols { Patrols }
-import ../../share/terms { Terms }
-import ../../share/turtle { Turtle, held_up }
-import ../../share/walk { Leg, Walk }
-import ../../src/nights { Plan, PlannedWalk }
-
-// A `proposed` line is a walk that isn't saved yet, and a `replaced` one is what it would replace.
-pub type Stroke = saved | proposed | replaced
-
-// Two accounts may have the same name.
-pub data Leader { id: Text, name: Text }
-
-pub fn leader_of(planned: PlannedWalk) -> Leader {
-  Leader { id: planned.leader_id, name: planned.leader }
-}
-
-// `walk` counts the team's turtles, and `planned` doesn't.
-pub data Line { walk: Walk, planned: Walk, leader: Leader, color: Int, stroke: Stroke = :saved }
-
-pub data Picture {
-  beach: Beach,
-  terms: Terms,
-  lines: List<Line>,
-  turtles: List<Turtle>,
-  now: Int? = none,  // If it's set, the picture shows just the rest of the night.
-}
-
-// The part of the night that's drawn. The gaps and the warnings still go by the night's own hours.
-pub fn Picture.shown_hours(self) -> Span {
-  Span { from: @now else @terms.hours().from, to: @terms.hours().to }
-}
-
-pub fn Picture.since(self) -> Int { @now else coverage.all_night }
-
-// The picture without what's over by `now`, if that's given.
-pub fn Picture.starting_at(self, now: Int?) -> Picture {
-  claim if now is none { result == self } else { result.now == now }
-  claim result.beach == @beach and result.terms == @terms and result.lines == @lines
-  claim if now is some(minute) {
-    every turtle: Turtle {
-      result.turtles.has(turtle)
-        == (@turtles.has(turtle) and minute - turtle.minute < turtle.minutes)
-    }
-  }
-
-  minute = now else return self
-  Picture { ..self, now, turtles: @turtles.filter(it => it.minute + it.minutes > minute) }
-}
-
-// The walk as it goes, with its turtles.
-pub fn walked(planned: PlannedWalk, beach: Beach) -> Walk {
-  claim result == held_up(planned.walk, planned.turtles, beach.spacing)
-
-  held_up(planned.walk, planned.turtles, beach.spacing) else panic("a saved walk meets its turtles")
-}
-
-pub fn turtles_of(plan: Plan, id: Text?) -> List<Turtle> {
-  spec position = plan.walks.find_where(planned => planned.id == id)
-  claim if position is some(i) { result == plan.walks[i].turtles } else { result.is_empty() }
-
-  plan.walks.first_where(planned => planned.id == id)?.turtles else []
-}
-
-// style.css has a `team-N` class for each of these.
-pub fn color_at(position: Int) -> Int { position % 6 + 1 }
-
-pub spec fn Picture.counts(self, walk: Walk) -> Bool {
-  any line in @lines { line.walk == walk and line.stroke is (:saved | :proposed) }
-}
-
-pub fn without_turtles(plan: Plan) -> Plan {
-  Plan { ..plan, walks: plan.walks.map(it => PlannedWalk { ..it, turtles: [] }), turtles: [] }
-}
-
-pub fn picture_of(plan: Plan) -> Picture {
-  claim result.beach == plan.beach and result.terms == plan.terms and result.now is none
-  claim every walk: Walk {
-    result.counts(walk) == any planned in plan.walks { walked(planned, plan.beach) == walk }
-  }
-
-  lines = List.filled_by(plan.walks.size, i => Line {
-    walk: walked(plan.walks[i], plan.beach),
-    planned: plan.walks[i].walk,
-    leader: leader_of(plan.walks[i]),
-    color: color_at(i),
-  })
-
-  Picture {
-    beach: plan.beach,
-    terms: plan.terms,
-    lines,
-    turtles: plan.turtles.map(it => it.turtle),
-  }
-}
-
-// The plan as it would be with `walk` in place of the one that has this id, or else added. It's
-// none if `walk` would miss one of that one's turtles.
-pub fn picture_with(plan: Plan, id: Text?, walk: Walk, leader: Leader) -> Picture? {
-  spec replaced = plan.walks.find_where(planned => planned.id == id)
-  spec proposed = held_up(walk, turtles_of(plan, id), plan.beach.spacing)
-  claim (result is none) == (proposed is none)
-  claim if result is some(shown) {
-    shown.beach == plan.beach
-      and shown.terms == plan.terms
-      and shown.now is none
-      and every other: Walk {
-        shown.counts(other)
-          == (other == proposed or any i in 0..plan.walks.size {
-            replaced != i and walked(plan.walks[i], plan.beach) == other
-          })
-      }
-  }
-
-  held = try held_up(walk, turtles_of(plan, id), plan.beach.spacing)
-  var picture = picture_of(plan)
-  position = plan.walks.find_where(planned => planned.id == id)
-  if position is some(i) { picture.lines[i].stroke = :replaced }
-  color = color_at(position else plan.walks.size)
-  picture.lines.push(Line { walk: held, planned: walk, leader, color, stroke: :proposed })
-  picture
-}
-
-pub fn Line.is_held_up(self) -> Bool { @stroke != :replaced and @walk != @planned }
-
-// The walks that count as cover.
-pub fn Picture.patrols(self) -> Patrols {
-  claim result.beach == @beach
-  claim every walk: Walk { result.walks.has(walk) == @counts(walk) }
-
-  Patrols(@beach, @lines.filter(line => line.stroke != :replaced).map(line => line.walk))
-}
-
-pub fn Picture.measure(self) -> coverage.Coverage {
-  claim any patrols: Patrols {
-    patrols.beach == @beach
-      and (every walk: Walk { patrols.walks.has(walk) == @counts(walk) })
-      and result.is_of(patrols, @terms, @now else coverage.all_night)
-  }
-
-  coverage.measure(@patrols(), @terms, since: @since())
-}
+import ../../share/walk { Leg }
+import ./pictures { Picture }
 
 pub view Plot(picture: Picture, long_gaps: [Gap], outlined: Gap? = none, ...svg) {
   live hours = picture.shown_hours()

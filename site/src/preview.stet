@@ -8,7 +8,8 @@ import ../../share/shifts { Shift, reach, step }
 import ../../share/walk { Walk }
 import ../../src/nights { Plan, PlannedWalk }
 import ../../src/walks
-import ./plot { Picture }
+import ./pictures { Picture, picture_with }
+import ./plans { leader_of, walked }
 
 // `of` is the walk as it was saved when the preview began. If that changes, the preview is over.
 pub data Preview { of: PlannedWalk, minutes: Int = 0 }
@@ -17,16 +18,16 @@ pub fn picture_during(preview: Preview?, plan: Plan) -> Picture? {
   trial = try preview
   if trial.minutes == 0 or not plan.walks.has(trial.of) { return none }
   moved = try trial.of.walk.shifted(trial.minutes)
-  plot.picture_with(plan, trial.of.id, moved, plot.leader_of(trial.of))
+  picture_with(plan, trial.of.id, moved, leader_of(trial.of))
 }
 
 fn walks_besides(plan: Plan, id: Str) -> List<Walk> {
   claim every walk: Walk {
     result.has(walk)
-      == any other in plan.walks { other.id != id and plot.walked(other, plan.beach) == walk }
+      == any other in plan.walks { other.id != id and walked(other, plan.beach) == walk }
   }
 
-  plan.walks.filter(other => other.id != id).map(other => plot.walked(other, plan.beach))
+  plan.walks.filter(other => other.id != id).map(other => walked(other, plan.beach))
 }
 
 pub view PreviewPanel(

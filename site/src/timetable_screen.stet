@@ -11,7 +11,7 @@ import ../../share/walk { Leg }
 import ../../src/nights { Plan, PlannedWalk }
 import ./approval { StatusBadge }
 import ./layout { DeadEnd, Shell }
-import ./plot
+import ./plans { walked }
 import ./red_light
 import ./turtle_forms { ReportButton }
 import ./turtle_list { TurtleList }
@@ -58,9 +58,7 @@ view Timetable(plan: Plan, planned: PlannedWalk) {
         <a href="/nights/{plan.date}">{locale.date(plan.date, :full)}</a>
         <StatusBadge plan={plan}/>
       </p>
-      <p>
-        "Led by {planned.leader} · {plot.walked(planned, plan.beach).summary(plan.beach.spacing)}"
-      </p>
+      <p>"Led by {planned.leader} · {walked(planned, plan.beach).summary(plan.beach.spacing)}"</p>
     </hgroup>
     <div class="row no-print">
       <button on.click={Window.print()}><Icon name={icons.printer}/>"Print"</button>
@@ -86,7 +84,7 @@ view TeamTurtles(plan: Plan, planned: PlannedWalk) {
 }
 
 view Steps(planned: PlannedWalk, beach: Beach) {
-  live legs = plot.walked(planned, beach).legs(beach.spacing)
+  live legs = walked(planned, beach).legs(beach.spacing)
 
   <ol class="steps">
     <Step

@@ -7,7 +7,7 @@ import ../../share/clock
 import ../../share/turtle { Pass, Stay, Turtle, max_minutes_ahead, max_stay, offered }
 import ../../src/nights { Plan, PlannedWalk }
 import ../../src/turtles
-import ./plot
+import ./plans { walked }
 import ./server_clock { beach_time }
 
 // This is for the walk's leader, and shows from the walk's start until the night's end.
@@ -34,7 +34,7 @@ view ReportDialog(plan: Plan, planned: PlannedWalk, now: Int, on.close) {
   var typed_marker: Int? = likely_marker(plan, planned, now)
   var typed_minutes: Int? = 60
   var ticked: Pass? = none
-  live held = plot.walked(planned, plan.beach)
+  live held = walked(planned, plan.beach)
   live passes = if @typed_marker is some(number) and Marker.of(number) is some(marker) {
     offered(marker, @held, planned.turtles, plan.beach.spacing, now)
   } else {
@@ -117,7 +117,7 @@ fn still_offered(ticked: Pass?, passes: [Pass]) -> Pass? {
 
 // Where the team should be about now, so that the real marker is a few presses away.
 fn likely_marker(plan: Plan, planned: PlannedWalk, now: Int) -> Int? {
-  held = plot.walked(planned, plan.beach)
+  held = walked(planned, plan.beach)
   nearest = plan.beach.markers().filter_map(marker => {
     passes = offered(marker, held, planned.turtles, plan.beach.spacing, now)
     (marker, (try passes.first()).minutes_from(now))

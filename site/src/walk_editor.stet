@@ -10,7 +10,8 @@ import ../../src/nights { Plan }
 import ./chart { Chart }
 import ./figures { Figures }
 import ./layout { Field }
-import ./plot { Leader }
+import ./pictures { picture_of, picture_with }
+import ./plans { Leader }
 import ./stop_fields { StopFields }
 import ./warnings { Warnings }
 
@@ -38,9 +39,9 @@ pub view EditorBoard(
   leader: Leader,
   children: view(),
 ) {
-  live picture = plot.picture_with(plan, replaced_id, walk, leader) else plot.picture_of(plan)
+  live picture = picture_with(plan, replaced_id, walk, leader) else picture_of(plan)
   live measured = @picture.measure()
-  live saved = plot.picture_of(plan).measure()
+  live saved = picture_of(plan).measure()
 
   <title>{heading}</title>
   <header>

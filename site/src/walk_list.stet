@@ -6,7 +6,8 @@ import widgets/menus
 import ../../src/nights { Plan, PlannedWalk }
 import ../../src/walks
 import ./copy_dialog { CopyDialog }
-import ./plot
+import ./pictures { color_at }
+import ./plans { walked }
 import ./preview { Preview, PreviewPanel }
 import ./turtle_forms { ReportButton }
 
@@ -15,7 +16,7 @@ pub view WalkList(plan: Plan, now: Int, edit trial: Preview?) {
     <p class="empty">"Nobody has planned a walk for this night."</p>
   }
   for i, planned in plan.walks {
-    <WalkCard plan={plan} planned={planned} color={plot.color_at(i)} now={now} trial={edit @trial}/>
+    <WalkCard plan={plan} planned={planned} color={color_at(i)} now={now} trial={edit @trial}/>
   }
 }
 
@@ -30,7 +31,7 @@ view WalkCard(plan: Plan, planned: PlannedWalk, color: Int, now: Int, edit trial
         if planned.is_mine { "Your team" } else { {planned.leader} }
       </span>
     </div>
-    <p>{plot.walked(planned, plan.beach).summary(plan.beach.spacing)}</p>
+    <p>{walked(planned, plan.beach).summary(plan.beach.spacing)}</p>
     <div class="row no-print">
       if planned.turtles.is_empty() {
         <button

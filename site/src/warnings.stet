@@ -3,7 +3,7 @@ import unicode
 import ../../share/patrols { Patrols }
 import ../../share/sand { Stretch }
 import ../../share/walk { Walk }
-import ./plot { Line, Picture }
+import ./pictures { Line, Picture }
 
 pub view Warnings(picture: Picture) {
   live sentences = about(picture)

@@ -9,6 +9,7 @@ import ../../src/nights { Plan }
 import ../../src/survey
 import ./approval { StatusBadge }
 import ./layout { Shell }
+import ./pictures { picture_of }
 import ./plot { Plot }
 import ./terms_forms { OpenNightsDialog }
 import ./warnings
@@ -112,7 +113,7 @@ view WeekLinks(week: Week) {
 }
 
 view NightCard(plan: Plan, name: Str) {
-  live picture = plot.picture_of(plan)
+  live picture = picture_of(plan)
   live measured = @picture.measure()
   live warning_count = warnings.about(@picture).size
 
