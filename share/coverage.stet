@@ -9,10 +9,10 @@ import ./terms { Terms }
 
 pub data Gap { marker: Marker, span: Span }
 
-// As `since`, this leaves nothing out. It's noon, and no night starts earlier.
-pub const all_night = 0
+// As `since`, this leaves nothing out. It's before noon, so it's no minute of any night.
+pub const all_night = -1
 
-claim every terms: Terms { all_night <= terms.hours().from }
+claim every terms: Terms { all_night < terms.hours().from }
 
 spec fn contains(outer: Span, inner: Span) -> Bool {
   outer.from <= inner.from < inner.to <= outer.to

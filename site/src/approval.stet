@@ -44,12 +44,12 @@ pub view ApprovalButton(plan: Plan, is_previewing: Bool) {
 // This counts the turtles, even if the chart is showing the night as planned.
 fn accepts_flaws(plan: Plan) -> Bool {
   picture = picture_of(plan)
-  measured = picture.measure()
+  figures = picture.measure()
   var flaws = warnings.about(picture)
-  has_gaps = not measured.long_gaps.is_empty()
+  has_gaps = not figures.long_gaps.is_empty()
   if has_gaps {
-    markers = measured.markers_over.with_noun("marker", "markers")
-    longest = clock.length(measured.longest_minutes())
+    markers = figures.markers_over.with_noun("marker", "markers")
+    longest = clock.length(figures.longest_minutes())
     flaws.insert(0, "{markers} would be over the limit, and the longest gap is {longest}.")
   }
 

@@ -16,10 +16,10 @@ pub view Chart(picture: Picture, long_gaps: [Gap]) {
   var spot: Spot? = none
 
   // A spot that the clock has overtaken goes along with the chart's edge.
-  live shown_spot = @spot.map(at => Spot { ..at, minute: max(at.minute, picture.since()) })
+  live shown_spot = @spot.map(at => Spot { ..at, minute: max(at.minute, picture.since) })
   live pointed_gap = if @shown_spot is some(at) { gap_at(picture, at) } else { none }
 
-  <figure class="chart" class.from-now={picture.now is not none}>
+  <figure class="chart" class.from-now={not picture.is_all_night()}>
     <div
       class="chart-area"
       tabindex="0"
@@ -86,8 +86,9 @@ view TimeAxis(picture: Picture) {
 fn time_ticks(picture: Picture) -> List<Int> {
   hours = picture.shown_hours()
   steps: List<Int> = [15, 30, 60, 120, 180]
-  now = picture.now else return ticks(hours.from, hours.to, steps)
-  [now] + ticks(now, hours.to, [1, 5] + steps).filter(minute => across(picture, minute) >= 10.0)
+  if picture.is_all_night() { return ticks(hours.from, hours.to, steps) }
+  later = ticks(picture.since, hours.to, [1, 5] + steps)
+  [picture.since] + later.filter(minute => across(picture, minute) >= 10.0)
 }
 
 view MarkerAxis(picture: Picture) {
@@ -118,7 +119,7 @@ view TeamLabel(picture: Picture, line: Line) {
   })
 
   on_a_leg = places.first_where(spot => hours.from <= spot.minute <= hours.to)
-  at = on_a_leg else spot_now(legs, picture) else return
+  at = on_a_leg else spot_at_left_edge(legs, picture) else return
 
   <span
     class="team-label team-{line.color}"
@@ -131,12 +132,13 @@ view TeamLabel(picture: Picture, line: Line) {
 }
 
 // Where a team that's still out has got to, for when its name's usual places have all passed.
-fn spot_now(legs: [Leg], picture: Picture) -> Spot? {
-  now = try picture.now
-  leg = try legs.first_where(leg => leg.sets_out() <= now < leg.moves_on())
-  if now >= leg.arrives() { return Spot { marker: leg.to, minute: now } }
-  walked = (leg.to - leg.from) * (now - leg.sets_out()) / (leg.arrives() - leg.sets_out())
-  Spot { marker: leg.from + walked, minute: now }
+fn spot_at_left_edge(legs: [Leg], picture: Picture) -> Spot? {
+  if picture.is_all_night() { return none }
+  since = picture.since
+  leg = try legs.first_where(leg => leg.sets_out() <= since < leg.moves_on())
+  if since >= leg.arrives() { return Spot { marker: leg.to, minute: since } }
+  walked = (leg.to - leg.from) * (since - leg.sets_out()) / (leg.arrives() - leg.sets_out())
+  Spot { marker: leg.from + walked, minute: since }
 }
 
 // One that was met outside the hours that show goes at the chart's edge.

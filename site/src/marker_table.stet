@@ -50,13 +50,13 @@ pub view MarkerTable(picture: Picture) {
 }
 
 fn row_for(picture: Picture, patrols: Patrols, marker: Marker) -> MarkerRow {
-  long_gaps = coverage.long_gaps_at(marker, patrols, picture.terms, picture.since())
-  longest = coverage.longest_at(marker, patrols, picture.terms.hours(), picture.since())
+  long_gaps = coverage.long_gaps_at(marker, patrols, picture.terms, picture.since)
+  longest = coverage.longest_at(marker, patrols, picture.terms.hours(), picture.since)
   MarkerRow {
     marker,
     landmark: picture.beach.landmark_at(marker) else "",
     longest: longest?.span.minutes() else 0,
-    over: long_gaps.sum(gap => coverage.overdue(gap, picture.terms, picture.since()).minutes()),
+    over: long_gaps.sum(gap => coverage.overdue(gap, picture.terms, picture.since).minutes()),
     long_gaps: long_gaps.map(gap => gap.label()).join(", "),
   }
 }

@@ -3,6 +3,7 @@ import icons { Icon }
 import locale
 import time { Date }
 import ../../share/clock
+import ../../share/coverage { all_night }
 import ../../src/account
 import ../../src/calendar
 import ../../src/history
@@ -31,13 +32,13 @@ view NightScreen(date: Date) at "/nights/{date}" in Shell {
   var is_as_planned = false
   var is_from_now = false
   live is_under_way = @plan.terms.hours().from <= @now < @plan.terms.hours().to
-  live shown_from = if @is_from_now and @is_under_way { some(@now) } else { none }
-  live shown = if @is_as_planned { without_turtles(@plan) } else { @plan }
-  live saved_picture = picture_of(@shown).starting_at(@shown_from)
-  live saved = @saved_picture.measure()
-  live previewed = preview.picture_during(@trial, @shown)?.starting_at(@shown_from)
-  live picture = @previewed else @saved_picture
-  live measured = @previewed?.measure() else @saved
+  live since = if @is_from_now and @is_under_way { @now } else { all_night }
+  live shown_plan = if @is_as_planned { without_turtles(@plan) } else { @plan }
+  live saved_picture = picture_of(@shown_plan).shown_since(@since)
+  live preview_picture = preview.picture_during(@trial, @shown_plan)?.shown_since(@since)
+  live shown_picture = @preview_picture else @saved_picture
+  live saved_figures = @saved_picture.measure()
+  live shown_figures = @preview_picture?.measure() else @saved_figures
 
   // The switch goes with the last turtle, and mustn't be left on to hide the next.
   task reset_as_planned {
@@ -65,11 +66,15 @@ view NightScreen(date: Date) at "/nights/{date}" in Shell {
     plan={@plan}
     neighbors={@neighbors}
     may_coordinate={@me.may_coordinate}
-    is_previewing={@previewed is not none}
+    is_previewing={@preview_picture is not none}
   />
   <div class="board">
     <div class="stack">
-      <Figures picture={@picture} measured={@measured} saved={@previewed.map(_ => @saved)}/>
+      <Figures
+        picture={@shown_picture}
+        figures={@shown_figures}
+        saved_figures={@preview_picture.map(_ => @saved_figures)}
+      />
       if @is_under_way or not @plan.turtles.is_empty() {
         <div class="row switches">
           if @is_under_way {
@@ -85,8 +90,8 @@ view NightScreen(date: Date) at "/nights/{date}" in Shell {
           }
         </div>
       }
-      <Warnings picture={@picture}/>
-      <Chart picture={@picture} long_gaps={@measured.long_gaps}/>
+      <Warnings picture={@shown_picture}/>
+      <Chart picture={@shown_picture} long_gaps={@shown_figures.long_gaps}/>
     </div>
     <aside class="stack" aria-label="Walks">
       <div class="row">
@@ -105,5 +110,5 @@ view NightScreen(date: Date) at "/nights/{date}" in Shell {
       <TurtleList heading="Turtles" date={date} turtles={@plan.turtles}/>
     </aside>
   </div>
-  <NightDetails picture={@picture} entries={@entries}/>
+  <NightDetails picture={@shown_picture} entries={@entries}/>
 }

@@ -2,7 +2,7 @@
 // much of it is left. The chart, figures, table and warnings all come from that.
 import ../../share/beach { Beach }
 import ../../share/clock { Span }
-import ../../share/coverage
+import ../../share/coverage { Coverage, all_night }
 import ../../share/patrols { Patrols }
 import ../../share/terms { Terms }
 import ../../share/turtle { Turtle, held_up }
@@ -21,29 +21,29 @@ pub data Picture {
   terms: Terms,
   lines: List<Line>,
   turtles: List<Turtle>,
-  now: Int? = none,  // If it's set, the picture shows just the rest of the night.
+  since: Int = all_night,  // For "From now", it's the minute that the picture starts at.
 }
+
+pub fn Picture.is_all_night(self) -> Bool { @since == all_night }
 
 // The part of the night that's drawn. The gaps and the warnings still go by the night's own hours.
 pub fn Picture.shown_hours(self) -> Span {
-  Span { from: @now else @terms.hours().from, to: @terms.hours().to }
+  Span { from: max(@since, @terms.hours().from), to: @terms.hours().to }
 }
 
-pub fn Picture.since(self) -> Int { @now else coverage.all_night }
-
-// The picture without what's over by `now`, if that's given.
-pub fn Picture.starting_at(self, now: Int?) -> Picture {
-  claim if now is none { result == self } else { result.now == now }
+// The picture without what's over by the minute `since`.
+pub fn Picture.shown_since(self, since: Int) -> Picture {
+  claim if since == all_night { result == self } else { result.since == since }
   claim result.beach == @beach and result.terms == @terms and result.lines == @lines
-  claim if now is some(minute) {
+  claim if since != all_night {
     every turtle: Turtle {
       result.turtles.has(turtle)
-        == (@turtles.has(turtle) and minute - turtle.minute < turtle.minutes)
+        == (@turtles.has(turtle) and since - turtle.minute < turtle.minutes)
     }
   }
 
-  minute = now else return self
-  Picture { ..self, now, turtles: @turtles.filter(it => it.minute + it.minutes > minute) }
+  if since == all_night { return self }
+  Picture { ..self, since, turtles: @turtles.filter(it => it.minute + it.minutes > since) }
 }
 
 // style.css has a `team-N` class for each of these.
@@ -54,7 +54,7 @@ pub spec fn Picture.counts(self, walk: Walk) -> Bool {
 }
 
 pub fn picture_of(plan: Plan) -> Picture {
-  claim result.beach == plan.beach and result.terms == plan.terms and result.now is none
+  claim result.beach == plan.beach and result.terms == plan.terms and result.since == all_night
   claim every walk: Walk {
     result.counts(walk) == any planned in plan.walks { walked(planned, plan.beach) == walk }
   }
@@ -83,7 +83,7 @@ pub fn picture_with(plan: Plan, id: Text?, walk: Walk, leader: Leader) -> Pictur
   claim if result is some(shown) {
     shown.beach == plan.beach
       and shown.terms == plan.terms
-      and shown.now is none
+      and shown.since == all_night
       and every other: Walk {
         shown.counts(other)
           == (other == proposed or any i in 0..plan.walks.size {
@@ -111,12 +111,12 @@ pub fn Picture.patrols(self) -> Patrols {
   Patrols(@beach, @lines.filter(line => line.stroke != :replaced).map(line => line.walk))
 }
 
-pub fn Picture.measure(self) -> coverage.Coverage {
+pub fn Picture.measure(self) -> Coverage {
   claim any patrols: Patrols {
     patrols.beach == @beach
       and (every walk: Walk { patrols.walks.has(walk) == @counts(walk) })
-      and result.is_of(patrols, @terms, @now else coverage.all_night)
+      and result.is_of(patrols, @terms, @since)
   }
 
-  coverage.measure(@patrols(), @terms, since: @since())
+  coverage.measure(@patrols(), @terms, since: @since)
 }

@@ -16,7 +16,7 @@ pub view Plot(picture: Picture, long_gaps: [Gap], outlined: Gap? = none, ...svg)
     // This puts the higher markers at the top.
     <g transform="scale(1 -1)">
       for i, gap in long_gaps key i {
-        overdue = coverage.overdue(gap.span, picture.terms, picture.since())
+        overdue = coverage.overdue(gap.span, picture.terms, picture.since)
         <Band
           class="gap"
           marker={gap.marker}

@@ -40,8 +40,8 @@ pub view EditorBoard(
   children: view(),
 ) {
   live picture = picture_with(plan, replaced_id, walk, leader) else picture_of(plan)
-  live measured = @picture.measure()
-  live saved = picture_of(plan).measure()
+  live figures = @picture.measure()
+  live saved_figures = picture_of(plan).measure()
 
   <title>{heading}</title>
   <header>
@@ -51,9 +51,9 @@ pub view EditorBoard(
   </header>
   <div class="board">
     <div class="stack">
-      <Figures picture={@picture} measured={@measured} saved={@saved}/>
+      <Figures picture={@picture} figures={@figures} saved_figures={@saved_figures}/>
       <Warnings picture={@picture}/>
-      <Chart picture={@picture} long_gaps={@measured.long_gaps}/>
+      <Chart picture={@picture} long_gaps={@figures.long_gaps}/>
     </div>
     children()
   </div>

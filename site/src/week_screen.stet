@@ -114,7 +114,7 @@ view WeekLinks(week: Week) {
 
 view NightCard(plan: Plan, name: Str) {
   live picture = picture_of(plan)
-  live measured = @picture.measure()
+  live figures = @picture.measure()
   live warning_count = warnings.about(@picture).size
 
   <a class="night" href="/nights/{plan.date}">
@@ -122,17 +122,17 @@ view NightCard(plan: Plan, name: Str) {
       if plan.walks.is_empty() {
         <Icon name={icons.turtle} class="lone-turtle"/> "Nobody on the beach"
       } else {
-        <Plot picture={@picture} long_gaps={@measured.long_gaps} aria-hidden="true"/>
+        <Plot picture={@picture} long_gaps={@figures.long_gaps} aria-hidden="true"/>
       }
     </div>
     <div class="summary">
       <DayName date={plan.date} name={name}/>
       <p class="muted">
         "{plan.walks.size.with_noun("team", "teams")} · "
-        if @measured.long_gaps.is_empty() {
+        if @figures.long_gaps.is_empty() {
           "all within the limit"
         } else {
-          "gaps up to {clock.length(@measured.longest_minutes())}"
+          "gaps up to {clock.length(@figures.longest_minutes())}"
         }
       </p>
       <div class="row">
