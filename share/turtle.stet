@@ -46,6 +46,12 @@ pub fn passes_at(marker: Marker, walk: Walk, spacing: Spacing) -> List<Pass> {
   passes
 }
 
+// A pass is known by its arrival, since a change to the plan can renumber it. Its `number` only
+// chooses among those that begin in the same minute.
+pub fn find_pass(passes: [Pass], arrival: Int, number: Int) -> Pass? {
+  passes.filter(pass => pass.span.from == arrival).min_by(pass => (pass.number - number).abs())
+}
+
 // The walk as it goes with these turtles, which are in the order that they were met. Each becomes
 // a stop, so whatever measures a walk counts them. It's none if the team would miss one.
 pub fn held_up(take walk: Walk, turtles: [Turtle], spacing: Spacing) -> Walk? {
@@ -102,9 +108,7 @@ fn meeting(turtle: Turtle, take walk: Walk, spacing: Spacing) -> Walk? {
     not meets(old walk, turtle, spacing)
   }
 
-  pass = try passes_at(turtle.marker, walk, spacing)
-    .filter(pass => pass.span.from == turtle.minute)
-    .min_by(pass => (pass.number - turtle.pass).abs())
+  pass = try find_pass(passes_at(turtle.marker, walk, spacing), turtle.minute, turtle.pass)
   walk.with_pause(pass.stop, Stop { id: 0, marker: turtle.marker, rest: turtle.minutes })
 }
 

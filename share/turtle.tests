@@ -37,6 +37,13 @@ test "of the passes in one minute, only those after the turtle slip" {
   }
 }
 
+test "a pass is found by its arrival, and then by the nearest number" {
+  // Each marker takes six seconds, so the first three passes are all at 20:00.
+  passes = passes_at(1, walk_of("Baula", "20:00", 1, [(2, 0), (0, 0), (2, 30), (1, 0)]), 5)
+  expect [0, 2, 9].map(number => find_pass(passes, 480, number)?.number) == [1, 2, 3]
+  expect find_pass(passes, 511, 1)?.number == 4 and find_pass(passes, 481, 1) is none
+}
+
 test "a changed walk keeps a turtle if it arrives at her time, by whichever pass" {
   walk = walk_of("Norte", "19:52", 4, [(0, 0), (10, 0)])
   expect labels(4, walk, [turtle_at(4, "20:08", 60)]) == "19:52–19:52 20:08–21:08"

@@ -4,7 +4,7 @@ import icons { Icon }
 import widgets/dialog
 import ../../share/beach { Marker }
 import ../../share/clock
-import ../../share/turtle { Pass, Stay, Turtle, max_minutes_ahead, max_stay, offered }
+import ../../share/turtle { Pass, Stay, Turtle, find_pass, max_minutes_ahead, max_stay, offered }
 import ../../src/nights { Plan, PlannedWalk }
 import ../../src/turtles
 import ./plans { walked }
@@ -30,10 +30,25 @@ pub view ReportButton(plan: Plan, planned: PlannedWalk) {
   }
 }
 
+// The pass that's ticked, and the marker that it was offered for.
+data Tick { marker: Int? = none, pass: Pass? = none }
+
+// The tick stays with its pass for as long as that's on offer at the same marker, even if the clock
+// brings another nearer. Otherwise it goes to the nearest, which is listed first.
+fn Tick.among(self, passes: [Pass], marker: Int?) -> Tick {
+  kept = if marker == @marker and @pass is some(ticked) {
+    find_pass(passes, ticked.span.from, ticked.number)
+  } else {
+    none
+  }
+
+  Tick { marker, pass: kept else passes.first() }
+}
+
 view ReportDialog(plan: Plan, planned: PlannedWalk, now: Int, on.close) {
   var typed_marker: Int? = likely_marker(plan, planned, now)
   var typed_minutes: Int? = 60
-  var ticked: Pass? = none
+  var tick = Tick {}
   live held = walked(planned, plan.beach)
   live passes = if @typed_marker is some(number) and Marker.of(number) is some(marker) {
     offered(marker, @held, planned.turtles, plan.beach.spacing, now)
@@ -41,23 +56,14 @@ view ReportDialog(plan: Plan, planned: PlannedWalk, now: Int, on.close) {
     []
   }
 
-  live chosen = still_offered(@ticked, @passes) else @passes.first()
+  task follow_offer {
+    restart on @typed_marker, @passes
 
-  task tick_nearest {
-    restart on @typed_marker
-
-    @ticked = @passes.first()
-  }
-
-  // The nearest pass changes with the clock, and the tick mustn't.
-  task hold_tick {
-    restart on @chosen
-
-    @ticked = @chosen
+    @tick = @tick.among(@passes, @typed_marker)
   }
 
   fn report(marker: Marker, minutes: Stay) {
-    pass = @chosen else return
+    pass = @tick.pass else return
     turtle = Turtle { marker, pass: pass.number, minute: pass.span.from, minutes }
     await Server.turtles.report(plan.date, planned.id, turtle)
     await on.close()
@@ -85,8 +91,8 @@ view ReportDialog(plan: Plan, planned: PlannedWalk, now: Int, on.close) {
               type="radio"
               name="pass"
               form=""
-              checked={pass == @chosen}
-              on.change={@ticked = pass}
+              checked={pass == @tick.pass}
+              on.change={@tick.pass = pass}
               on.keydown.enter={form.submit()}
             />
             {describe(pass)}
@@ -101,18 +107,10 @@ view ReportDialog(plan: Plan, planned: PlannedWalk, now: Int, on.close) {
       <StayField minutes={edit @typed_minutes}/>
       <footer>
         <button type="button" on.click={on.close()}>"Cancel"</button>
-        <button class="primary" disabled={@chosen is none}>"Report"</button>
+        <button class="primary" disabled={@tick.pass is none}>"Report"</button>
       </footer>
     </form>
   </dialog.Dialog>
-}
-
-// A pass is known by its arrival, as a turtle's is, since a change to the plan can renumber it.
-fn still_offered(ticked: Pass?, passes: [Pass]) -> Pass? {
-  wanted = try ticked
-  passes
-    .filter(pass => pass.span.from == wanted.span.from)
-    .min_by(pass => (pass.number - wanted.number).abs())
 }
 
 // Where the team should be about now, so that the real marker is a few presses away.
