@@ -13,3 +13,6 @@ pub table Role | rank: Int | title: Str {
 pub fn with_rank(rank: Int) -> Role {
   Role.all.filter(role => role.rank <= rank).max_by(role => role.rank) else :waiting
 }
+
+pub fn may_lead(rank: Int) -> Bool { rank >= Role.leader.rank }
+pub fn may_coordinate(rank: Int) -> Bool { rank >= Role.coordinator.rank }

@@ -5,7 +5,7 @@ import time { Date }
 import server/backend { Staff, Tx, User }
 import server/private_rows { Private }
 import ../share/beach { Beach }
-import ../share/roles { Role }
+import ../share/roles { Role, may_coordinate, may_lead }
 import ../share/turtle { Turtle }
 import ../share/walk { Walk }
 import ./state { Event, Night, Sightings, State }
@@ -29,9 +29,6 @@ fn admit(id: Str, rank: Int) -> Viewer {
 
   Viewer { id, rank }
 }
-
-pub fn may_lead(rank: Int) -> Bool { rank >= Role.leader.rank }
-pub fn may_coordinate(rank: Int) -> Bool { rank >= Role.coordinator.rank }
 
 fn check_may_lead(tx: Tx) {
   if not may_lead(tx.role) {

@@ -1,13 +1,10 @@
 // Joining, signing in, and a user's own account.
 import calls { Edit }
 import server/backend { Password, Session, Tx, User }
-import ./access
 import ./account_mail
 import ./naming
 import ../share/roles { Role }
-import ./state { database, State }
-
-pub type UserName = state.UserName
+import ./state { database, State, UserName }
 
 pub fn name_of(db: State, user_id: Str) -> UserName { db.names.get(user_id) else "Someone" }
 
@@ -19,8 +16,8 @@ export query me(user: User, db: State) -> Me {
     id: user.id,
     name: name_of(db, user.id),
     role: roles.with_rank(user.role),
-    may_lead: access.may_lead(user.role),
-    may_coordinate: access.may_coordinate(user.role),
+    may_lead: roles.may_lead(user.role),
+    may_coordinate: roles.may_coordinate(user.role),
   }
 }
 

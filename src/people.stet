@@ -10,12 +10,11 @@ import server/members
 import server/password_reset
 import ./access
 import ./account
-import ./account { UserName }
 import ./account_mail
 import ./naming
 import ../share/roles
 import ../share/roles { Role }
-import ./state { database, State }
+import ./state { database, State, UserName }
 import ./walks
 import ./walks { Agreed }
 
@@ -101,7 +100,7 @@ export mutation set_role(
   claim if role is (:leader | :coordinator) { identical(db, old db) }
 
   members.set_role(edit tx, id, role.rank, members.as_staff(staff), database)
-  if not access.may_lead(role.rank) { walks.remove_coming(edit db, edit tx, id, agreed) }
+  if not roles.may_lead(role.rank) { walks.remove_coming(edit db, edit tx, id, agreed) }
 }
 
 // For someone who has left. They're signed out and can't sign in, and their past walks stay.

@@ -1,11 +1,11 @@
 // What leaders do to their walks.
 import calls { Edit, Seen }
 import time { Date }
-import unicode
 import server/backend { Now, Tx, User }
 import server/private_rows { Private }
 import ../share/beach { Beach, Name }
 import ../share/clock
+import ../share/names
 import ../share/roles { Role }
 import ../share/walk { Walk, max_stops }
 import ./access { OwnedWalk, Viewer }
@@ -205,16 +205,6 @@ fn check_team_is_free(db: State, tx: Tx, date: Date, id: Str, team: Name) {
 }
 
 fn walk_of_team(db: State, viewer: Viewer, date: Date, team: Name) -> OwnedWalk? {
-  wanted = team_key(team)
-  access.walks(db, viewer, date).first_where(other => team_key(other.walk.team) == wanted)
-}
-
-// Names that read the same have the same key, whatever their spacing or invisible characters.
-fn team_key(team: Name) -> Text {
-  var visible = ""
-  for letter in team.chars {
-    if not unicode.is_default_ignorable(letter) { visible.push_char(letter) }
-  }
-
-  unicode.name_key(unicode.words(visible).join(" "))
+  wanted = names.key_of(team)
+  access.walks(db, viewer, date).first_where(other => names.key_of(other.walk.team) == wanted)
 }

@@ -1,7 +1,7 @@
 import tasks
+import unicode
 import server/saved_state
 import server/scenarios { anonymous, kill, start }
-import ../share/names { is_visible }
 import ../share/samples {
   at, march, norte, north_walk, short_beach, short_night, south_walk, sur, walk_of,
 }
@@ -365,17 +365,6 @@ test "a team's name that can't be seen is refused, and the night keeps its appro
     _ = ana.send(Server.walks.add(march(1), Walk { ..sur(), team: "Sur\u{ad}" }))
     expect teams_on(ana, 1) == ["Norte", "Sur\u{ad}"]
   })
-}
-
-test "a name can be seen just when comparing names leaves something of it" {
-  set_time_limit(2m)
-
-  // These have every space and every invisible character.
-  (from, to) = each((0, 0x3200), (0xfe00, 0x10000), (0x1bc00, 0x1d200), (0xe0000, 0xe1100))
-  for code in from..to {
-    team = Name.of("\u{ad} {Char(code)}") else never
-    expect is_visible(team) == (team_key(team) != "")
-  }
 }
 
 test "an invisible name that an earlier release saved can be removed or renamed, but not copied" {

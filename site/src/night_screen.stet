@@ -2,7 +2,6 @@
 import icons { Icon }
 import locale
 import time { Date }
-import ../../share/clock
 import ../../share/coverage { all_night }
 import ../../src/account
 import ../../src/calendar
@@ -26,13 +25,12 @@ view NightScreen(date: Date) at "/nights/{date}" in Shell {
   live neighbors = await Server.calendar.neighbors(date)
   live entries = await Server.history.recent(date)
   live me = await Server.account.me()
-  live time = beach_time()
-  live now = clock.minute_in(date, @time.now)
+  live time = beach_time(date)
   var trial: Preview? = none
   var is_as_planned = false
   var is_from_now = false
-  live is_under_way = @plan.terms.hours().from <= @now < @plan.terms.hours().to
-  live since = if @is_from_now and @is_under_way { @now } else { all_night }
+  live is_under_way = @plan.terms.hours().from <= @time.now < @plan.terms.hours().to
+  live since = if @is_from_now and @is_under_way { @time.now } else { all_night }
   live shown_plan = if @is_as_planned { without_turtles(@plan) } else { @plan }
   live saved_picture = picture_of(@shown_plan).shown_since(@since)
   live preview_picture = preview.picture_during(@trial, @shown_plan)?.shown_since(@since)
@@ -106,7 +104,7 @@ view NightScreen(date: Date) at "/nights/{date}" in Shell {
           </a>
         }
       </div>
-      <WalkList plan={@plan} now={@now} trial={edit @trial}/>
+      <WalkList plan={@plan} now={@time.now} trial={edit @trial}/>
       <TurtleList heading="Turtles" date={date} turtles={@plan.turtles}/>
     </aside>
   </div>

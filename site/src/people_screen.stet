@@ -57,7 +57,7 @@ view PersonMenu(person: Person) {
   live verb = if person.role is :waiting and not person.is_disabled { "Let in" } else { "Change" }
 
   fn set_role(role: Role) {
-    if leads(role) {
+    if roles.may_lead(role.rank) {
       await Server.people.set_role(person.id, role)
     } else {
       await once_agreed(person, "Make {person.name} a {role.title.lower_ascii()}?", agreed => {
@@ -94,8 +94,6 @@ view PersonMenu(person: Person) {
     }
   </menus.Menu>
 }
-
-fn leads(role: Role) -> Bool { role.rank >= Role.leader.rank }
 
 // Makes a change that removes someone's walks, once the coordinator has agreed to that. The walks
 // are counted at the press, since a night may have ended while the list was open.

@@ -1,6 +1,8 @@
 // What time it is. A phone's own clock may be wrong, and may be set at any moment. So the page
 // counts on from the server's time by the steady clock, which nobody can set.
 import tab
+import time { Date }
+import ../../share/clock
 import ../../src/calendar
 
 data Reading { time: Moment, at: MonotonicTime }
@@ -8,10 +10,11 @@ data Reading { time: Moment, at: MonotonicTime }
 // The whole page shares this, so that a view that appears with no signal knows the time too.
 var latest: Reading? = none
 
-// The server's time, to the minute. The steady clock may stop while a phone sleeps, so this asks
-// again when it wakes.
-pub helper beach_time() {
-  pub var now = best_time()
+// `now` is the minute of this night, by the server's time. The steady clock may stop while a phone
+// sleeps, so this asks again when it wakes.
+pub helper beach_time(night: Date) {
+  var moment = best_time()
+  pub live now = clock.minute_in(night, @moment)
 
   task ask_server {
     run while tab.visible
@@ -33,8 +36,8 @@ pub helper beach_time() {
     restart on @latest
 
     loop {
-      @now = best_time()
-      await sleep(1m - Duration.from_ms(@now.ms() % 60_000))
+      @moment = best_time()
+      await sleep(1m - Duration.from_ms(@moment.ms() % 60_000))
     }
   }
 }

@@ -13,6 +13,7 @@ import ./approval { StatusBadge }
 import ./layout { DeadEnd, Shell }
 import ./plans { walked }
 import ./red_light
+import ./server_clock { beach_time }
 import ./turtle_forms { ReportButton }
 import ./turtle_list { TurtleList }
 
@@ -77,10 +78,17 @@ view TeamTurtles(plan: Plan, planned: PlannedWalk) {
 
   <div class="stack no-print team-turtles">
     if planned.may_change {
-      <ReportButton key={planned.id} plan={plan} planned={planned}/>
+      <TimedReportButton key={planned.id} plan={plan} planned={planned}/>
     }
     <TurtleList heading="Latest turtle" date={plan.date} turtles={@latest}/>
   </div>
+}
+
+// Nothing else here needs the time, so only the leader's timetable asks the server for it.
+view TimedReportButton(plan: Plan, planned: PlannedWalk) {
+  live time = beach_time(plan.date)
+
+  <ReportButton plan={plan} planned={planned} now={@time.now}/>
 }
 
 view Steps(planned: PlannedWalk, beach: Beach) {

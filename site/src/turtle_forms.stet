@@ -8,15 +8,12 @@ import ../../share/turtle { Pass, Stay, Turtle, find_pass, max_minutes_ahead, ma
 import ../../src/nights { Plan, PlannedWalk }
 import ../../src/turtles
 import ./plans { walked }
-import ./server_clock { beach_time }
 
 // This is for the walk's leader, and shows from the walk's start until the night's end.
-pub view ReportButton(plan: Plan, planned: PlannedWalk) {
-  live time = beach_time()
-  live now = clock.minute_in(plan.date, @time.now)
+pub view ReportButton(plan: Plan, planned: PlannedWalk, now: Int) {
   var is_reporting = false
 
-  if clock.minute_of(planned.walk.start) <= @now < plan.terms.hours().to {
+  if clock.minute_of(planned.walk.start) <= now < plan.terms.hours().to {
     <button
       class="report no-print"
       aria-label="Report a turtle for {planned.walk.team}"
@@ -26,7 +23,7 @@ pub view ReportButton(plan: Plan, planned: PlannedWalk) {
     </button>
   }
   if @is_reporting {
-    <ReportDialog plan={plan} planned={planned} now={@now} on.close={@is_reporting = false}/>
+    <ReportDialog plan={plan} planned={planned} now={now} on.close={@is_reporting = false}/>
   }
 }
 

@@ -62,7 +62,7 @@ view WalkCard(plan: Plan, planned: PlannedWalk, color: Int, now: Int, edit trial
       if planned.may_copy or planned.may_remove { <WalkMenu plan={plan} planned={planned}/> }
     </div>
     if planned.may_change {
-      <ReportButton key={planned.id} plan={plan} planned={planned}/>
+      <ReportButton key={planned.id} plan={plan} planned={planned} now={now}/>
     }
     if @shift is some(minutes) {
       <PreviewPanel
