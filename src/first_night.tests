@@ -1,4 +1,5 @@
-// The example in README.md, from a new server to an approved night.
+// The example in README.md, from a new server to an approved night. A scene starts at 03:00, so
+// this plans tonight, where README.md has tomorrow.
 import test_tabs { css, open_tab }
 import server/scenarios
 import ./helpers/plans { plan_for }
