@@ -9,7 +9,7 @@ An indented line isn't one of these. It says how the rule above it works today.
 
 1. Nobody sees the beach, a plan or a turtle until a coordinator has let them in.
 2. A marker's gaps run between passes by any team. The first begins at the night's start, and the last runs to its end.
-3. Every gap that's longer than the night's limit is shaded, and no other is.
+3. Every gap that's longer than the night's limit is shaded, unless rule 20 leaves it out, and no other is.
 4. Every stretch that nobody walks, on a night with walks, is named, and no other is.
 5. Only a leader or a coordinator changes a plan in any way, and they plan walks only in their own name. Nobody changes someone else's walk, and only its leader or a coordinator removes it.
 6. Only a coordinator describes the beach, opens or cancels a night, sets its hours and limit, or approves it.
@@ -28,7 +28,7 @@ An indented line isn't one of these. It says how the rule above it works today.
     - A change to a walk or the beach is refused, naming the team and the turtle's time, if the team would no longer arrive at her marker at her time, or she'd be off the beach. The editor says so as it's typed, and meanwhile draws the saved plan. If the changed walk arrives there twice in that minute, she goes with the pass whose number is nearest to the one reported.
     - Removing a walk, by any route, leaves its turtles in the list and on the chart, and they're no cover. Only a coordinator can then withdraw them, in any order. A new walk for that team doesn't take them over.
 16. A turtle delays all that her team does after her by just her minutes, and moves nothing earlier, and no other team.
-    - Her time is the team's arrival, counting earlier turtles. The team watches that marker for her minutes, and then takes any rest.
+    - Her time is the team's arrival, counting earlier turtles. The team watches that marker for her minutes, and then takes any rest. A stay that would keep it out past noon is refused.
 17. Once the server has told a page the time, setting the device's clock doesn't change what that page takes for now.
     - Now is the whole minute on the server's clock, and an open page follows it without a reload.
 18. Once someone is disabled or demoted below patrol leader, no walk of theirs counts on a night that hasn't ended, and no more of their walks go than the coordinator agreed to.
