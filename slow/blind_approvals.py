@@ -9,6 +9,13 @@ from pathlib import Path
 
 PROJECT = Path(__file__).resolve().parent.parent
 
+
+def place_of(rule):
+    """A report that has an example of a broken rule gives only its line, and not its name."""
+    lines = (PROJECT / "src/rules.stet").read_text().splitlines()
+    return f"src/rules.stet:{lines.index(f'  proved require {rule}') + 1}:"
+
+
 # What each does, its parameters, its body, and what the refusal has to mention.
 EXPORTS = [
     ("saves an Approval", "date: Date", """
@@ -31,14 +38,14 @@ EXPORTS = [
   approval = db.nights.get(like)?.approval else return
   if approval.coordinator_id != tx.user_id { return }
   db.nights.put(date, Night { ..night, approval })
-""", "kept_fresh"),
+""", place_of("kept_fresh")),
     ("approves another night along with the one that was seen", "seen: Seen<Plan>, date: Date", """
   approve(staff, edit db, edit tx, seen)
   night = access.night_to_change(db, tx, date)
   approval = db.nights.get(seen.value.date)?.approval else return
   if approval.coordinator_id != tx.user_id or approval.at != tx.now { return }
   db.nights.put(date, Night { ..night, approval })
-""", "kept_single"),
+""", place_of("kept_single")),
 ]
 
 
